@@ -1,0 +1,98 @@
+// A plan is a bridge together with the order of its assembly.
+import ./piece { Piece }
+
+pub type Job = fit | remove
+pub data Step { job: Job, piece: Piece }
+
+pub fn fitting(piece: Piece) -> Step { Step { job: :fit, piece } }
+pub fn removal(piece: Piece) -> Step { Step { job: :remove, piece } }
+
+// A piece is paid for as it's fitted. Taking a stay down costs nothing, and refunds nothing.
+pub fn Step.charge(self) -> Int {
+  if @job == :fit { @piece.price() } else { 0 }
+}
+
+pub type Plan { pub readonly steps: List<Step> }
+  // No piece is fitted twice, or removed twice.
+  claim every later in 0..@steps.size {
+    every earlier in 0..later { @steps[earlier] != @steps[later] }
+  }
+  // Only stays are removed, and every stay is both fitted and removed.
+  claim every step in @steps {
+    if step.piece.is_stay() {
+      @steps.has(fitting(step.piece)) and @steps.has(removal(step.piece))
+    } else {
+      step.job == :fit
+    }
+  }
+  // A stay goes up before it comes down.
+  claim every later in 0..@steps.size {
+    every earlier in 0..later { @steps[earlier] != removal(@steps[later].piece) }
+  }
+
+pub fn Plan.new() -> Plan { Plan { steps: [] } }
+
+pub fn Plan.has(self, piece: Piece) -> Bool { @steps.has(fitting(piece)) }
+
+// All of the pieces, stays included, in the order that they're fitted.
+pub fn Plan.pieces(self) -> List<Piece> {
+  claim every piece: Piece { result.has(piece) == @has(piece) }
+  claim every later in 0..result.size {
+    every earlier in 0..later { result[earlier] != result[later] }
+  }
+
+  claim result.sum(piece => piece.price()) == @steps.sum(step => step.charge())
+
+  var pieces = List<Piece>()
+  for step in @steps {
+    if step.job == :fit { pieces.push(step.piece) }
+  }
+
+  pieces
+}
+
+pub fn Plan.cost(self) -> Int {
+  claim result == @pieces().sum(piece => piece.price())
+
+  @steps.sum(step => step.charge())
+}
+
+// Fits a new piece after the first `at` steps. A new stay comes down at the very end.
+pub fn Plan.add(edit self, piece: Piece, at: Size) {
+  require at <= @steps.size
+  proved require not @has(piece)
+  claim @steps[at] == fitting(piece)
+  claim @cost() == old @cost() + piece.price()
+
+  @steps.insert(at, fitting(piece))
+  if piece.is_stay() { @steps.push(removal(piece)) }
+}
+
+pub fn Plan.erase(edit self, piece: Piece) {
+  claim @steps == (old @steps).filter(step => step.piece != piece)
+
+  @steps.retain(step => step.piece != piece)
+}
+
+// Moves a step to another position. Returns false if a stay would come down before it went up.
+pub fn Plan.move(edit self, from: Size, to: Size) -> Bool {
+  require from < @steps.size and to < @steps.size
+  claim if result { @steps[to] == old @steps[from] } else { identical(self, old self) }
+  claim @cost() == old @cost()
+
+  var steps = @steps
+  steps.insert(to, steps.remove(from))
+  if removes_too_soon(steps) { return false }
+  prove is_permutation(steps, @steps)
+  prove every step: Step { steps.has(step) == @steps.has(step) }
+  @steps = steps
+  true
+}
+
+fn removes_too_soon(steps: [Step]) -> Bool {
+  for at, step in steps {
+    if steps[..at].has(removal(step.piece)) { return true }
+  }
+
+  false
+}
