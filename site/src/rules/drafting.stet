@@ -1,0 +1,40 @@
+// What may be drawn where. Whether it can be built is another matter.
+import ./gorge { Gorge }
+import ./piece { Kind, Piece, Point, is_within }
+
+pub table Objection | text: Str {
+  too_long          | "Too long"
+  in_rock           | "There's rock in the way"
+  in_lane           | "Keep the shipping lane clear"
+  on_ring           | "A ring only takes stays"
+  taken             | "There's a piece here already"
+  misses_joint      | "Beams only join at their ends"
+}
+
+// Steel that lies along the road is deck, so the player never has to choose.
+pub fn steel_between(gorge: Gorge, a: Point, b: Point) -> Piece? {
+  is_on_road = [a, b].all(point => point.y == 0 and 0 <= point.x <= gorge.span)
+  Piece.between(if is_on_road { Kind.deck } else { Kind.beam }, a, b)
+}
+
+// Why a piece can't be added to those that are drawn, or none if it can.
+pub fn objection_to(piece: Piece, gorge: Gorge, drawn: [Piece]) -> Objection? {
+  if not is_within(piece.across(), piece.up(), piece.kind.longest_meters) { return :too_long }
+  if gorge.has_rock_across(piece) { return :in_rock }
+  if gorge.shipping_lane is some(lane) and lane.is_entered_by(piece) { return :in_lane }
+  if drawn.any(other => other.from == piece.from and other.to == piece.to) { return :taken }
+  if piece.is_stay() { return none }
+
+  if gorge.rings.any(ring => piece.ends_at(ring)) { return :on_ring }
+  if gorge.anchors.any(anchor => piece.passes_through(anchor)) { return :misses_joint }
+  if drawn.any(other => not other.is_stay() and (ends_on(piece, other) or ends_on(other, piece))) {
+    return :misses_joint
+  }
+
+  none
+}
+
+// Two such beams would look joined, though there's no pin between them.
+fn ends_on(piece: Piece, other: Piece) -> Bool {
+  other.passes_through(piece.from) or other.passes_through(piece.to)
+}

@@ -1,0 +1,15 @@
+// A gorge and some bridges that the tests of the rules share.
+import ./gorge { Crane, Gorge }
+import ./notation { read_plan }
+import ./piece { Piece, Point }
+
+pub fn creek(tonnes: Int = 10) -> Gorge {
+  Gorge {
+    span: 6,
+    crane: Crane { tonnes, reach_meters: 7 },
+    anchors: [Point(0, 0), Point(0, -2), Point(6, 0), Point(6, -2)],
+    rings: [Point(-1, 4)],
+  }
+}
+
+pub fn pieces(text: Str) -> List<Piece> { read_plan(text).pieces() }
