@@ -3,6 +3,12 @@ import ./gorge { Crane, Gorge }
 import ./notation { read_plan }
 import ./piece { Piece, Point }
 
+// This crosses the creek, and uses a stay on the way.
+pub const stayed_bridge = """
+  deck 0,0 2,0; beam 0,-2 2,0; deck 2,0 4,0; stay -1,4 4,0
+  beam 4,0 6,-2; remove -1,4 4,0; deck 4,0 6,0
+  """
+
 pub fn creek(tonnes: Int = 10) -> Gorge {
   Gorge {
     span: 6,

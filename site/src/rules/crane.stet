@@ -1,0 +1,67 @@
+// Where the crane can drive, and what it can reach from there.
+import ./gorge { Gorge, bank_width }
+import ./piece { Coordinate, Piece, Point, is_within }
+
+// Reach is measured from the point of the road that the crane stands on.
+fn reaches_point(gorge: Gorge, crane_x: Coordinate, point: Point) -> Bool {
+  is_within(point.x - crane_x, point.y, gorge.crane.reach_meters)
+}
+
+// A beam is lifted whole, so both of its ends have to be in reach. A stay needs only one, since
+// riggers carry the other.
+pub fn reaches(gorge: Gorge, crane_x: Coordinate, piece: Piece) -> Bool {
+  claim if result and not piece.is_stay() {
+    every end in [piece.from, piece.to] {
+      (across, up, reach) = (2 * (end.x - crane_x), 2 * end.y, gorge.crane.reach_meters)
+      across * across + up * up <= reach * reach
+    }
+  }
+
+  has_from = reaches_point(gorge, crane_x, piece.from)
+  has_to = reaches_point(gorge, crane_x, piece.to)
+  if piece.is_stay() { has_from or has_to } else { has_from and has_to }
+}
+
+// Whether there's a bank or a deck from x to x + 1.
+pub fn has_road(gorge: Gorge, standing: [Piece], x: Int) -> Bool {
+  x < 0
+    or x >= gorge.span
+    or standing.any(piece => piece.kind == :deck and piece.from.x <= x < piece.to.x)
+}
+
+pub fn can_drive(gorge: Gorge, standing: [Piece], from: Coordinate, to: Coordinate) -> Bool {
+  claim result == every x in min(from, to)..max(from, to) { has_road(gorge, standing, x) }
+
+  for x in min(from, to)..max(from, to) {
+    if not has_road(gorge, standing, x) { return false }
+  }
+
+  true
+}
+
+// The nearest place that the crane can drive to and reach the piece from. Of two that are equally
+// near, it takes the one toward the near bank. It doesn't ask whether the deck will bear it.
+pub fn nearest_stand(
+  gorge: Gorge,
+  standing: [Piece],
+  crane_x: Coordinate,
+  piece: Piece,
+) -> Coordinate? {
+  claim if result is some(x) {
+    reaches(gorge, x, piece) and can_drive(gorge, standing, crane_x, x)
+  }
+
+  claim if result is none {
+    every x in -bank_width..=gorge.span + bank_width {
+      not (reaches(gorge, x, piece) and can_drive(gorge, standing, crane_x, x))
+    }
+  }
+
+  var nearest: Coordinate? = none
+  for x in -bank_width..=gorge.span + bank_width {
+    if nearest is some(best) and (best - crane_x).abs() <= (x - crane_x).abs() { continue }
+    if reaches(gorge, x, piece) and can_drive(gorge, standing, crane_x, x) { nearest = x }
+  }
+
+  nearest
+}

@@ -1,0 +1,132 @@
+// Turns a plan into stages. There's one for each square that the crane crawls, and one for each
+// step that it carries out. Whether a stage holds is decided elsewhere.
+import ./crane { can_drive, has_road, nearest_stand, reaches }
+import ./gorge { Gorge }
+import ./piece { Coordinate, Piece, Point }
+import ./plan { Plan, Step, fitting, removal }
+
+// The crane starts this many squares from the edge, and parks as far onto the other bank.
+const parking_distance = 2
+
+pub data Stage {
+  // How many of the plan's steps have been carried out.
+  done: Size,
+  crane_x: Coordinate,
+  standing: List<Piece>,
+  paid: Int,
+}
+
+// Why the next step can't be carried out.
+pub type Snag = out_of_reach | unattached
+
+pub type Ending = crossed | gap_in_deck | snagged(Snag)
+
+pub data Schedule { stages: List<Stage>, ending: Ending }
+
+// A stage has just the pieces that have been fitted and not removed, and has paid for all that
+// have been fitted.
+pub spec fn is_true_to(plan: Plan, stage: Stage) -> Bool {
+  stage.done <= plan.steps.size and {
+    so_far = plan.steps[..stage.done]
+    stage.paid == so_far.sum(step => step.charge()) and every piece: Piece {
+      stage.standing.has(piece) == (so_far.has(fitting(piece)) and not so_far.has(removal(piece)))
+    }
+  }
+}
+
+// Between two stages, the crane either crawls one square along a road that's already there, or
+// stands still and carries out the next step, which is within its reach.
+pub spec fn can_follow(gorge: Gorge, plan: Plan, before: Stage, after: Stage) -> Bool {
+  if after.done == before.done {
+    (after.crane_x == before.crane_x + 1 or after.crane_x == before.crane_x - 1)
+      and has_road(gorge, before.standing, min(before.crane_x, after.crane_x))
+  } else {
+    after.done == before.done + 1
+      and before.done < plan.steps.size
+      and after.crane_x == before.crane_x
+      and reaches(gorge, after.crane_x, plan.steps[before.done].piece)
+  }
+}
+
+pub spec fn is_faithful(gorge: Gorge, plan: Plan, stages: [Stage]) -> Bool {
+  stages.size > 0
+    and stages[0].done == 0
+    and stages[0].crane_x < 0
+    and (every stage in stages { is_true_to(plan, stage) })
+    and (every at in 1..stages.size { can_follow(gorge, plan, stages[at - 1], stages[at]) })
+}
+
+pub fn schedule(gorge: Gorge, plan: Plan) -> Schedule {
+  claim is_faithful(gorge, plan, result.stages)
+  claim if result.ending == :crossed {
+    last = result.stages[result.stages.size - 1]
+    last.done == plan.steps.size and last.crane_x > gorge.span
+  }
+
+  var stages: List<Stage> = [Stage { done: 0, crane_x: -parking_distance, standing: [], paid: 0 }]
+  for at, step in plan.steps {
+    invariant is_faithful(gorge, plan, stages) and latest(stages).done == at
+
+    now = latest(stages)
+    stand = nearest_stand(gorge, now.standing, now.crane_x, step.piece)
+      else return Schedule { stages, ending: :snagged(:out_of_reach) }
+
+    if not can_attach(gorge, now.standing, step.piece) {
+      return Schedule { stages, ending: :snagged(:unattached) }
+    }
+
+    drive(edit stages, gorge, plan, stand)
+    stages.push(after_next_step(plan, latest(stages)))
+  }
+
+  finished = latest(stages)
+  far_bank = gorge.span + parking_distance
+  if not can_drive(gorge, finished.standing, finished.crane_x, far_bank) {
+    return Schedule { stages, ending: :gap_in_deck }
+  }
+
+  drive(edit stages, gorge, plan, far_bank)
+  Schedule { stages, ending: :crossed }
+}
+
+pub fn latest(stages: [Stage]) -> read Stage { stages[stages.size - 1] }
+
+fn drive(edit stages: List<Stage>, gorge: Gorge, plan: Plan, goal: Coordinate) {
+  proved require is_faithful(gorge, plan, stages)
+  proved require can_drive(gorge, latest(stages).standing, latest(stages).crane_x, goal)
+  claim is_faithful(gorge, plan, stages)
+  claim latest(stages).crane_x == goal and latest(stages).done == old latest(stages).done
+
+  var now = copy latest(stages)
+  while now.crane_x != goal {
+    invariant is_faithful(gorge, plan, stages) and identical(latest(stages), now)
+    invariant can_drive(gorge, now.standing, now.crane_x, goal)
+
+    now.crane_x += if now.crane_x < goal { 1 } else { -1 }
+    stages.push(now)
+  }
+}
+
+fn after_next_step(plan: Plan, stage: Stage) -> Stage {
+  proved require is_true_to(plan, stage) and stage.done < plan.steps.size
+  claim is_true_to(plan, result)
+  claim result.done == stage.done + 1 and result.crane_x == stage.crane_x
+
+  step = plan.steps[stage.done]
+  standing = match step.job {
+    :fit => stage.standing + [step.piece]
+    :remove => stage.standing.filter(piece => piece != step.piece)
+  }
+
+  Stage { ..stage, done: stage.done + 1, standing, paid: stage.paid + step.charge() }
+}
+
+// A beam can stick out from one joint, but a stay has to be tied at both ends.
+fn can_attach(gorge: Gorge, standing: [Piece], piece: Piece) -> Bool {
+  held_ends = [piece.from, piece.to].count(end => is_joint(gorge, standing, end))
+  held_ends >= if piece.is_stay() { 2 } else { 1 }
+}
+
+fn is_joint(gorge: Gorge, standing: [Piece], point: Point) -> Bool {
+  gorge.holds(point) or standing.any(piece => not piece.is_stay() and piece.ends_at(point))
+}
