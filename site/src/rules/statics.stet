@@ -1,0 +1,105 @@
+// Works out the force in every piece, by the stiffness method.
+import ./equations { Solution, solve }
+import ./frame { Bar, Frame, crane_weights }
+import ./gorge { Gorge }
+import ./piece { Coordinate, Piece, Point, meters_per_square }
+import ./vector { Vector }
+
+// These are the forces, in kilograms, that would double a piece's length.
+const steel_stiffness = 60_000_000.0
+const stay_stiffness = 45_000_000.0
+
+// A slack stay keeps a trace of its stiffness, so that the equations still have an answer. If even
+// that trace is pushing with a real force, the frame is leaning on a cable.
+const slack_share = 0.000_000_1
+const real_push = 20.0
+
+// Anything less stiff than this, in kilograms a meter, is only rounding error.
+const least_stiffness = 0.01
+
+pub type Response =
+  // Each force is in kilograms, and is positive for a pull. A stub or a slack stay has none.
+  | balanced(forces: Map<Piece, F64>, shifts: Map<Point, Vector>)
+  // Nothing stops this piece from turning on its pin.
+  | swinging(Piece)
+  // Only a push from this stay could hold the frame up.
+  | leaning_on(Piece)
+
+pub fn analyze(gorge: Gorge, standing: [Piece], crane_x: Coordinate) -> Response {
+  frame = Frame(gorge, standing)
+  crane = crane_weights(gorge, standing, crane_x)
+  for piece in standing {
+    if crane.any(weight => piece.ends_at(weight.on) and frame.tips.has(weight.on)) {
+      return :swinging(piece)
+    }
+  }
+
+  settle(frame, frame.loads(crane + standing.flat_map(piece => frame.weights_of(piece))))
+}
+
+// Which stays are slack isn't known in advance. So this starts with none, and corrects the first
+// wrong guess until there are no more. That's Murty's method, which can't go round in circles.
+fn settle(frame: Frame, loads: [F64]) -> Response {
+  var slack = Set<Piece>()
+  loop {
+    movement = match movement_under(frame, loads, slack) {
+      :free(swing) => return :swinging(first_to_move(frame, swing))
+      :settled(found) => found
+    }
+
+    wrong = frame.bars.first_where(bar => is_guessed_wrong(bar, movement, slack))
+      else return response_to(frame, movement, slack)
+
+    if slack.has(wrong.piece) { slack.swap_remove(wrong.piece) } else { slack.add(wrong.piece) }
+  }
+}
+
+// A stay with less than a kilogram on it could be called either, so it's left as it is.
+fn is_guessed_wrong(bar: Bar, movement: [F64], slack: Set<Piece>) -> Bool {
+  if not bar.piece.is_stay() { return false }
+  force_if_taut = bar.stretch(movement) * stiffness(bar.piece, Set())
+  if slack.has(bar.piece) { force_if_taut > 1.0 } else { force_if_taut < -1.0 }
+}
+
+fn stiffness(piece: Piece, slack: Set<Piece>) -> F64 {
+  if not piece.is_stay() { return steel_stiffness / piece.meters() }
+  stay_stiffness / piece.meters() * (if slack.has(piece) { slack_share } else { 1.0 })
+}
+
+fn movement_under(frame: Frame, loads: [F64], slack: Set<Piece>) -> Solution {
+  var rows = List.filled(loads.size, List.filled(loads.size, 0.0))
+  for bar in frame.bars {
+    spring = stiffness(bar.piece, slack)
+    for a in bar.terms {
+      for b in bar.terms { rows[a.unknown][b.unknown] += spring * a.share * b.share }
+    }
+  }
+
+  solve(rows, loads, if slack.size == 0 { least_stiffness } else { 0.0 })
+}
+
+// The earliest piece that moves is the one at the hinge, since the rest were built out from it.
+fn first_to_move(frame: Frame, swing: [F64]) -> Piece {
+  moving = frame.bars.first_where(bar => bar.terms.any(term => swing[term.unknown].abs() > 0.000_1))
+  moving?.piece else panic("every piece is attached to the ground by some bar")
+}
+
+fn response_to(frame: Frame, movement: [F64], slack: Set<Piece>) -> Response {
+  var forces = Map<Piece, F64>()
+  for bar in frame.bars {
+    force = bar.stretch(movement) * stiffness(bar.piece, slack)
+    if not slack.has(bar.piece) {
+      forces[bar.piece] = force
+    } else if force < -real_push {
+      return :leaning_on(bar.piece)
+    }
+  }
+
+  var shifts = Map<Point, Vector>()
+  for point, joint in frame.joints {
+    meters = Vector { x: movement[2 * joint], y: movement[2 * joint + 1] }
+    shifts[point] = meters / F64(meters_per_square)
+  }
+
+  :balanced(forces, shifts)
+}
