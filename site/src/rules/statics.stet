@@ -80,8 +80,11 @@ fn movement_under(frame: Frame, loads: [F64], slack: Set<Piece>) -> Solution {
 
 // The earliest piece that moves is the one at the hinge, since the rest were built out from it.
 fn first_to_move(frame: Frame, swing: [F64]) -> Piece {
-  moving = frame.bars.first_where(bar => bar.terms.any(term => swing[term.unknown].abs() > 0.000_1))
-  moving?.piece else panic("every piece is attached to the ground by some bar")
+  for bar in frame.bars {
+    if bar.terms.any(term => swing[term.unknown].abs() > 0.000_1) { return bar.piece }
+  }
+
+  panic("every piece is attached to the ground by some bar")
 }
 
 fn response_to(frame: Frame, movement: [F64], slack: Set<Piece>) -> Response {

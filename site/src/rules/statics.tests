@@ -1,6 +1,8 @@
 // The expected forces were worked out by hand, joint by joint. A 4 m deck weighs 1,200 kg, a 4 m
 // beam 600 kg, and a diagonal 848.5 kg.
+import random
 import ./notation { read_piece }
+import ./piece { Kind }
 import ./samples { creek, pieces }
 
 const bracket = "deck 0,0 2,0; beam 0,-2 2,0"
@@ -60,4 +62,50 @@ test "a stay never pushes" {
 
 test "an upright mast stands between stays that its own weight has slackened" {
   expect forces("beam 0,0 0,2; stay 0,2 6,0; stay 0,2 6,-2", 0) == [-300, 0, 0]
+}
+
+// Hangs each new joint from two or three earlier ones, by a mix of beams and stays.
+fn random_frame(seed: u16) -> List<Piece> {
+  var rng = random.new(seed)
+  var joints = creek().anchors + [Point(2, 0)]
+  var standing = pieces(bracket)
+  for _ in 0..=rng.below(12) {
+    joint = Point(rng.below(7), rng.below(7) - 3)
+    for nth in 0..2 + rng.below(3) {
+      kind = if nth > 0 and rng.below(3) == 0 { Kind.stay } else { Kind.beam }
+      piece = Piece.between(kind, joint, joints[rng.below(joints.size)]) else continue
+      if not standing.has(piece) { standing.push(piece) }
+    }
+
+    joints.push(joint)
+  }
+
+  standing
+}
+
+// What's left over when the weights and forces on a joint are added up, from first principles.
+fn imbalance(joint: Point, standing: [Piece], found: Map<Piece, F64>) -> F64 {
+  var total = Vector { y: if joint == Point(2, 0) { -10_000.0 } else { 0.0 } }
+  for piece in standing.filter(piece => piece.ends_at(joint)) {
+    other = if piece.from == joint { piece.to } else { piece.from }
+    along = Vector.at(other) - Vector.at(joint)
+    total = total + along * ((found.get(piece) else 0.0) / along.length())
+    is_stub = not creek().holds(other) and standing.count(each => each.ends_at(other)) == 1
+    total.y -= piece.kilograms() / (if is_stub { 1.0 } else { 2.0 })
+  }
+
+  total.length()
+}
+
+test "in any frame that stands, every joint is in balance and no stay pushes" {
+  var standing_frames = 0
+  for seed in 0..2000 {
+    standing = random_frame(u16(seed))
+    :balanced(found, shifts) = analyze(creek(), standing, 2) else continue
+    standing_frames += 1
+    for joint, _ in shifts { expect imbalance(joint, standing, found) < 20.0 }
+    expect found.all((piece, force) => not piece.is_stay() or force >= -1.0)
+  }
+
+  expect standing_frames > 500
 }

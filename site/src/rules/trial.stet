@@ -1,0 +1,64 @@
+// Builds a plan stage by stage, until it's finished or something fails.
+import ./gorge { Gorge }
+import ./piece { Piece }
+import ./plan { Plan }
+import ./schedule { Snag, Stage, is_faithful, is_true_to, latest, schedule }
+import ./verdict { Failure, Verdict, judge }
+
+pub type Outcome = opened | gap_in_deck | snagged(Snag) | collapsed(Failure)
+
+// There's a verdict for each stage.
+pub data Trial { stages: List<Stage>, verdicts: List<Verdict>, outcome: Outcome }
+
+pub fn try_building(gorge: Gorge, plan: Plan) -> Trial {
+  claim is_faithful(gorge, plan, result.stages) and result.verdicts.size == result.stages.size
+
+  // Every stage is judged on what stands at that moment, with the crane where it then is.
+  claim every at, stage in result.stages {
+    identical(result.verdicts[at], judge(gorge, stage.standing, stage.crane_x))
+  }
+
+  // A trial ends at the first stage that fails.
+  claim every at in 0..result.verdicts.size - 1 { result.verdicts[at].failure is none }
+  claim match result.outcome {
+    :collapsed(failure) => result.verdicts[result.verdicts.size - 1].failure == failure
+    else => result.verdicts[result.verdicts.size - 1].failure is none
+  }
+
+  // No bridge opens before the crane is across, with a stay still up or a beam missing, or with a
+  // bill that isn't the price of each of its pieces taken once.
+  claim if result.outcome == :opened {
+    last = latest(result.stages)
+    last.crane_x > gorge.span and is_finished(plan, last)
+  }
+
+  planned = schedule(gorge, plan)
+  var verdicts = List<Verdict>()
+  for at, stage in planned.stages {
+    verdict = judge(gorge, stage.standing, stage.crane_x)
+    verdicts.push(verdict)
+    if verdict.failure is some(failure) {
+      return Trial { stages: planned.stages[..at + 1], verdicts, outcome: :collapsed(failure) }
+    }
+  }
+
+  proof finishes_with_last_step(plan, latest(planned.stages))
+  outcome: Outcome = match planned.ending {
+    :crossed => :opened
+    :gap_in_deck => :gap_in_deck
+    :snagged(snag) => :snagged(snag)
+  }
+
+  Trial { stages: planned.stages, verdicts, outcome }
+}
+
+spec fn is_finished(plan: Plan, stage: Stage) -> Bool {
+  stage.paid == plan.pieces().sum(piece => piece.price()) and every piece: Piece {
+    stage.standing.has(piece) == (plan.has(piece) and not piece.is_stay())
+  }
+}
+
+proof fn finishes_with_last_step(plan: Plan, stage: Stage) {
+  require is_true_to(plan, stage)
+  claim if stage.done == plan.steps.size { is_finished(plan, stage) }
+}

@@ -1,0 +1,47 @@
+import ./notation { read_piece, read_plan }
+import ./samples { creek, stayed_bridge }
+import ./verdict { Cause }
+
+fn trial(text: Str, tonnes: Int = 10) -> Trial {
+  try_building(creek(tonnes: tonnes), read_plan(text))
+}
+
+fn collapse(piece: Str, cause: Cause) -> Outcome {
+  :collapsed(Failure { piece: read_piece(piece), cause })
+}
+
+test "a sound plan opens" { expect trial(stayed_bridge).outcome == :opened }
+
+test "the same bridge falls without its stay, as soon as the crane rolls onto the loose deck" {
+  found = trial("deck 0,0 2,0; beam 0,-2 2,0; deck 2,0 4,0; beam 4,0 6,-2; deck 4,0 6,0")
+  expect found.outcome == collapse("deck 2,0 4,0", :swung)
+  expect latest(found.stages).done == 3 and latest(found.stages).crane_x == 3
+}
+
+test "a stay that comes down too soon drops the crane" {
+  found = trial("deck 0,0 2,0; stay -1,4 2,0; beam 2,0 2,3; remove -1,4 2,0; beam 0,-2 2,0")
+  expect found.outcome == collapse("deck 0,0 2,0", :swung)
+  expect latest(found.stages).done == 4
+}
+
+test "a strut buckles just past its limit" {
+  // The strut bears 25,000 kg. Under 16 tonnes it carries 24,925, and under 17 it carries 26,339.
+  bracket = "deck 0,0 2,0; beam 0,-2 2,0; beam 2,0 4,0"
+  pieces = read_plan(bracket).pieces()
+  expect judge(creek(tonnes: 16), pieces, 2).strains.map(strain => strain.percent) == [40, 100, 0]
+  expect judge(creek(tonnes: 16), pieces, 2).failure is none
+  expect judge(creek(tonnes: 17), pieces, 2).failure
+    == Failure { piece: pieces[1], cause: :buckled }
+}
+
+test "of two overloaded pieces, the one that's further over is blamed" {
+  found = trial("deck 0,0 2,0; stay -1,4 2,0; deck 2,0 4,0", tonnes: 140)
+  strains = found.verdicts[found.verdicts.size - 1].strains
+  expect strains.map(strain => strain.percent) == [118, 253]
+  expect found.outcome == collapse("stay -1,4 2,0", :snapped)
+}
+
+test "a bridge that stands but doesn't cross isn't opened" {
+  expect trial("deck 0,0 2,0; beam 0,-2 2,0").outcome == :gap_in_deck
+  expect trial("deck 4,0 6,0").outcome == :snagged(:out_of_reach)
+}

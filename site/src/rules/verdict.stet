@@ -1,0 +1,71 @@
+// Decides whether one stage holds.
+import ./gorge { Gorge }
+import ./piece { Coordinate, Kind, Piece, Point, meters_per_square }
+import ./statics { analyze }
+import ./vector { Vector }
+
+// The most that a piece can pull, in kilograms.
+pub table pull_limit(kind: Kind) -> Int {
+  :deck => 45_000
+  :beam => 40_000
+  :stay => 35_000
+}
+
+// A long piece buckles under less than it could pull. As Euler found, twice the length bears a
+// quarter of the load.
+pub fn push_limit(piece: Piece) -> Int {
+  squares = piece.across() * piece.across() + piece.up() * piece.up()
+  min(pull_limit(piece.kind), 800_000 / (squares * meters_per_square * meters_per_square))
+}
+
+// `kilograms` is positive for a pull, and `percent` is the share of the limit, rounded up.
+pub data Strain { piece: Piece, kilograms: Int = 0, percent: Int = 0 }
+
+pub type Cause = snapped | buckled | swung | slackened
+pub data Failure { piece: Piece, cause: Cause }
+
+pub data Verdict { strains: List<Strain>, shifts: Map<Point, Vector> = Map(), failure: Failure? }
+
+// This is given nothing of the plan, so nothing that comes later can help a stage or harm it.
+pub fn judge(gorge: Gorge, standing: [Piece], crane_x: Coordinate) -> Verdict {
+  claim result.strains.size == standing.size
+  claim every at, strain in result.strains { strain.piece == standing[at] }
+  claim if result.failure is none {
+    every strain in result.strains { strain.percent <= 100 }
+  }
+
+  match analyze(gorge, standing, crane_x) {
+    :swinging(piece) => unstable(standing, Failure { piece, cause: :swung })
+    :leaning_on(piece) => unstable(standing, Failure { piece, cause: :slackened })
+    :balanced(forces, shifts) => {
+      strains = standing.map(piece => strain_under(piece, forces.get(piece) else 0.0))
+      Verdict { strains, shifts, failure: first_to_break(strains) }
+    }
+  }
+}
+
+fn unstable(standing: [Piece], failure: Failure) -> Verdict {
+  Verdict { strains: standing.map(piece => Strain { piece }), failure }
+}
+
+fn strain_under(piece: Piece, force: F64) -> Strain {
+  kilograms = force.round().to_int() else panic("a frame that stands has finite forces")
+  limit = if kilograms < 0 { push_limit(piece) } else { pull_limit(piece.kind) }
+  Strain { piece, kilograms, percent: (kilograms.abs() * 100).ceil_div(limit) }
+}
+
+// Of the pieces that are overloaded, the one that's furthest over would have given way first.
+fn first_to_break(strains: [Strain]) -> Failure? {
+  claim (result is none) == every strain in strains { strain.percent <= 100 }
+  claim if result is some(failure) {
+    any worst in strains {
+      worst.piece == failure.piece and every other in strains { other.percent <= worst.percent }
+    }
+  }
+
+  worst = try strains.max_by(strain => strain.percent)
+  if worst.percent <= 100 { return none }
+  Failure { piece: worst.piece, cause: if worst.kilograms < 0 { :buckled } else { :snapped } }
+}
+
+pub fn Verdict.worst(self) -> Strain? { @strains.max_by(strain => strain.percent) }
