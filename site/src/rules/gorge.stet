@@ -3,6 +3,9 @@ import ./piece { Piece, Point }
 
 // How many squares of each bank belong to the site.
 pub const bank_width = 5
+
+// These are heights, in squares.
+pub const water_level = -4.4
 pub const river_bed = -8
 
 pub type Span = Int where 1 <= it <= 50

@@ -1,4 +1,4 @@
-import ./piece { Point }
+import ./piece { Piece, Point }
 
 // A position or a movement, in squares of the grid, with y pointing up.
 pub data Vector { x: F64 = 0.0, y: F64 = 0.0 }
@@ -10,3 +10,5 @@ pub fn Vector.length(self) -> F64 { (@x * @x + @y * @y).sqrt() }
 
 // The point that's a given share of the way to another.
 pub fn Vector.toward(self, other: Vector, share: F64) -> Vector { self + (other - self) * share }
+
+pub fn middle_of(piece: Piece) -> Vector { Vector.at(piece.from).toward(Vector.at(piece.to), 0.5) }

@@ -1,0 +1,30 @@
+// How the grid maps onto the SVG, whose y points down.
+import ../rules/gorge { Gorge, bank_width }
+import ../rules/vector { Vector }
+
+// The side of a square, in the SVG's units.
+pub const square = 40.0
+
+// The part of the grid that's in view, in squares.
+pub data Camera { left: F64, top: F64, width: F64, height: F64 }
+
+// A wider gorge is seen from further off, and most of the extra height goes to the sky.
+pub fn Camera.new(gorge: Gorge) -> Camera {
+  margin = F64(bank_width + 1)
+  width = F64(gorge.span) + 2.0 * margin
+  height = width * 9.0 / 16.0
+  Camera { left: -margin, top: height * 0.7 - 2.4, width, height }
+}
+
+pub fn Camera.view_box(self) -> Text {
+  "{spot(Vector { x: @left, y: @top })} {@width * square} {@height * square}"
+}
+
+// A position as it's written in a path or a transform.
+pub fn spot(at: Vector) -> Text { "{units(at.x)} {units(-at.y)}" }
+
+// Adding zero turns a negative zero into a plain one.
+fn units(squares: F64) -> F64 { (squares * square).round_to(1) + 0.0 }
+
+pub fn line(from: Vector, to: Vector) -> Text { "M {spot(from)} L {spot(to)}" }
+pub fn placed(at: Vector) -> Text { "translate({spot(at)})" }
