@@ -56,7 +56,18 @@ h1 em { color: var(--gold) }
   background: var(--panel);
 }
 
-#scene { display: block; width: 100%; user-select: none }
+#scene { display: block; width: 100%; user-select: none; touch-action: pinch-zoom; cursor: crosshair }
+
+.callout {
+  fill: #fff;
+  stroke: var(--night);
+  stroke-width: 4;
+  stroke-linejoin: round;
+  paint-order: stroke;
+  font-size: 13px;
+  font-weight: 600;
+  text-anchor: middle;
+}
 
 @media (max-width: 60rem) {
   .game { padding-inline: 0.5rem }

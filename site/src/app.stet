@@ -1,11 +1,21 @@
 // A game in which a bridge has to hold up the crane that's building it.
+import widgets/shortcuts
 import widgets/tabs
+import widgets/toasts
+import widgets/tooltips
+import ./panels/toolbar { Toolbar }
 import ./picture/scene { Scene }
 import ./rules/levels { Level }
+import ./state/commands
 import ./state/desk
 
 view Page() {
-  <div class="game dark">
+  var listener = shortcuts.Listener()
+
+  <div
+    class="game dark"
+    on.keydown={if @listener.press(event, commands.all) is some(chosen) { commands.run(chosen) }}
+  >
     <header>
       <h1>"A Bridge Built " <em>"Outward"</em></h1>
       <tabs.Tabs
@@ -13,7 +23,7 @@ view Page() {
         aria-label="Crossings"
         items={Level.all}
         selected={desk.level}
-        on.select={desk.open(value)}
+        on.select={commands.run(:open(value))}
       >
         view label(level) { <span>{level.title}</span> }
       </tabs.Tabs>
@@ -21,9 +31,12 @@ view Page() {
     <main>
       <tabs.Panel id="levels" class="workspace">
         <section class="site" aria-label="The site">
+          <Toolbar/>
           <Scene/>
         </section>
       </tabs.Panel>
     </main>
+    <toasts.ToastList/>
+    <tooltips.Tooltips/>
   </div>
 }

@@ -1,5 +1,6 @@
 // How the grid maps onto the SVG, whose y points down.
 import ../rules/gorge { Gorge, bank_width }
+import ../rules/piece { Piece }
 import ../rules/vector { Vector }
 
 // The side of a square, in the SVG's units.
@@ -20,6 +21,12 @@ pub fn Camera.view_box(self) -> Text {
   "{spot(Vector { x: @left, y: @top })} {@width * square} {@height * square}"
 }
 
+// The position that's these shares of the way across and down, or none if that's out of view.
+pub fn Camera.position_at(self, across: F64, down: F64) -> Vector? {
+  if not (0.0 <= across <= 1.0 and 0.0 <= down <= 1.0) { return none }
+  Vector { x: @left + across * @width, y: @top - down * @height }
+}
+
 // A position as it's written in a path or a transform.
 pub fn spot(at: Vector) -> Text { "{units(at.x)} {units(-at.y)}" }
 
@@ -27,4 +34,5 @@ pub fn spot(at: Vector) -> Text { "{units(at.x)} {units(-at.y)}" }
 fn units(squares: F64) -> F64 { (squares * square).round_to(1) + 0.0 }
 
 pub fn line(from: Vector, to: Vector) -> Text { "M {spot(from)} L {spot(to)}" }
+pub fn line_of(piece: Piece) -> Text { line(Vector.at(piece.from), Vector.at(piece.to)) }
 pub fn placed(at: Vector) -> Text { "translate({spot(at)})" }

@@ -1,5 +1,5 @@
 import ./answers { starting_plan, worked_answer }
-import ./drafting { objection_to, steel_between }
+import ./placement { objection_to, steel_between }
 import ./notation { read_plan }
 import ./plan { Plan }
 import ./trial { try_building }

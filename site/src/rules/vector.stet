@@ -6,7 +6,8 @@ pub Vector is vector
 
 pub fn Vector.at(point: Point) -> Vector { Vector { x: F64(point.x), y: F64(point.y) } }
 
-pub fn Vector.length(self) -> F64 { (@x * @x + @y * @y).sqrt() }
+pub fn Vector.dot(self, other: Vector) -> F64 { @x * other.x + @y * other.y }
+pub fn Vector.length(self) -> F64 { @dot(self).sqrt() }
 
 // The point that's a given share of the way to another.
 pub fn Vector.toward(self, other: Vector, share: F64) -> Vector { self + (other - self) * share }

@@ -1,0 +1,3 @@
+.toolbar { display: flex; flex-wrap: wrap; align-items: center; gap: 0.25rem; padding: 0.5rem }
+.tools { display: flex; gap: 2px; margin-right: 0.5rem; border-radius: 8px; background: var(--night) }
+.tools [aria-pressed="true"] { background: var(--edge); color: var(--gold) }

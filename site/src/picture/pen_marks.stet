@@ -1,0 +1,44 @@
+// What helps the player to aim: the grid, and a preview of what the tool would do.
+import ../rules/gorge { Gorge }
+import ../rules/piece { Piece }
+import ../rules/placement { objection_to }
+import ../rules/pointing { grid_points }
+import ../rules/vector { Vector, middle_of }
+import ../state/desk
+import ../state/pen
+import ../words { dollars, length_of }
+import ./camera { line_of, placed, spot }
+
+pub view Grid(gorge: Gorge) {
+  live dots = grid_points(gorge).map(point => "M {spot(Vector.at(point))} h 0").join(" ")
+
+  <path class="dots" d={@dots}/>
+}
+
+pub view PenMarks() {
+  if pen.is_drawing_tool {
+    if pen.sketch is some(piece) { <Sketch piece={piece}/> }
+    if pen.start is some(start) {
+      <circle class="start" transform={placed(Vector.at(start))} r="5"/>
+    }
+    if pen.point is some(point) {
+      <circle class="aim" transform={placed(Vector.at(point))} r="9"/>
+    }
+  } else if pen.piece_under is some(piece) {
+    <path class="picked" class.doomed={pen.tool == :erase} d={line_of(piece)}/>
+  }
+}
+
+view Sketch(piece: Piece) {
+  live objection = objection_to(piece, desk.gorge, desk.pieces)
+
+  <g class="sketch {piece.kind.name}" class.refused={@objection is not none}>
+    <path d={line_of(piece)}/>
+    <text class="callout" transform={placed(middle_of(piece))} y="-16">
+      match @objection {
+        some(reason) => "{reason.text}"
+        none => "{piece.kind.label} · {length_of(piece)} · {dollars(piece.price())}"
+      }
+    </text>
+  </g>
+}

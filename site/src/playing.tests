@@ -1,0 +1,28 @@
+// What the page tests share: ways to play as a person would.
+import test_tabs { BrowserTab, css, open_tab }
+
+// Moves the pointer to a place on the grid.
+pub fn aim(tab: BrowserTab, x: F64, y: F64) { tab.point_at(css("#scene"), x * 40.0, y * -40.0) }
+
+pub fn click_at(tab: BrowserTab, x: F64, y: F64) {
+  aim(tab, x, y)
+  tab.pointer_down()
+  tab.pointer_up()
+}
+
+pub fn draw(tab: BrowserTab, from: (F64, F64), to: (F64, F64)) {
+  aim(tab, from.0, from.1)
+  tab.pointer_down()
+  aim(tab, to.0, to.1)
+  tab.pointer_up()
+}
+
+pub fn go_to(tab: BrowserTab, crossing: Str) { tab.click(css("[role=tab] span", text: crossing)) }
+
+pub fn open_at(crossing: Str) -> BrowserTab {
+  tab = open_tab("/")
+  go_to(tab, crossing)
+  tab
+}
+
+pub fn shown(tab: BrowserTab, selector: Str) -> Text { tab.texts(css(selector)).join(" | ") }

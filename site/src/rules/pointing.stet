@@ -1,0 +1,38 @@
+// What the player means by pointing at a place.
+import ./gorge { Gorge, bank_width }
+import ./piece { Piece, Point, meters_per_square }
+import ./vector { Vector }
+
+// How many squares away from a piece the pointer can be, and still pick it.
+const pick_distance = 0.45
+
+// The points that can be drawn to: the rings, and every point in the open that's near enough to
+// the road's level for the crane to reach.
+pub fn grid_points(gorge: Gorge) -> List<Point> {
+  rows = gorge.crane.reach_meters / meters_per_square
+  var points = gorge.rings.filter(ring => ring.y > rows)
+  for x in -bank_width..=gorge.span + bank_width {
+    for y in -rows..=rows {
+      is_in_pier = gorge.pier is some(pier) and pier.left < x < pier.right and y < pier.top
+      if (y >= 0 or 0 <= x <= gorge.span) and not is_in_pier { points.push(Point(x, y)) }
+    }
+  }
+
+  points
+}
+
+pub fn nearest_point(gorge: Gorge, at: Vector) -> Point {
+  nearest = grid_points(gorge).min_by(point => (Vector.at(point) - at).length())
+  nearest else panic("the road is always on the grid")
+}
+
+pub fn nearest_piece(pieces: [Piece], at: Vector) -> Piece? {
+  nearest = try pieces.min_by(piece => distance(piece, at))
+  if distance(nearest, at) <= pick_distance { nearest } else { none }
+}
+
+fn distance(piece: Piece, at: Vector) -> F64 {
+  (from, to) = (Vector.at(piece.from), Vector.at(piece.to))
+  share = (at - from).dot(to - from) / (to - from).dot(to - from)
+  (from.toward(to, share.clamp(0.0, 1.0)) - at).length()
+}

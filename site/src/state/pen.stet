@@ -1,0 +1,70 @@
+// The tool in the player's hand, and the stroke that it's making.
+import widgets/toasts
+import ../rules/piece { Piece, Point }
+import ../rules/placement { objection_to, steel_between }
+import ../rules/pointing { nearest_piece, nearest_point }
+import ../rules/vector { Vector }
+import ./desk
+
+pub type Tool = beam | stay | erase
+
+// A press either begins a stroke, or ends one that an earlier click began.
+data Press { pointer_id: Int, began_stroke: Bool }
+
+pub var tool = Tool.beam
+pub var start: Point? = none
+var position: Vector? = none
+var press: Press? = none
+
+pub live is_drawing_tool = @tool == :beam or @tool == :stay
+pub live point: Point? = @position.map(at => nearest_point(desk.gorge, at))
+
+pub live piece_under: Piece? = if @position is some(at) {
+  nearest_piece(desk.pieces, at)
+} else {
+  none
+}
+
+// The piece that the stroke would make if it ended now.
+pub live sketch: Piece? = sketched_piece()
+
+fn sketched_piece() -> Piece? {
+  (from, to) = (try @start, try @point)
+  if @tool == :stay { Piece.between(:stay, from, to) } else { steel_between(desk.gorge, from, to) }
+}
+
+pub fn pick_up(tool: Tool) { @tool = tool }
+
+pub fn move_to(position: Vector?) { @position = position }
+
+pub fn cancel() {
+  @start = none
+  @press = none
+}
+
+pub fn put_down(pointer_id: Int) {
+  // A second finger is a pinch or a slip, and not the other end of a beam.
+  if @press is some(first) and first.pointer_id != pointer_id { return cancel() }
+
+  @press = Press { pointer_id, began_stroke: @start is none }
+  if @is_drawing_tool and @start is none { @start = @point }
+}
+
+pub fn lift() {
+  ended = @press.take() else return
+  match @tool {
+    :beam | :stay => if @point != @start or not ended.began_stroke { finish_stroke() }
+    :erase => if @piece_under is some(piece) { desk.erase(piece) }
+  }
+}
+
+fn finish_stroke() {
+  if @sketch is some(piece) {
+    match objection_to(piece, desk.gorge, desk.pieces) {
+      some(objection) => toasts.show("{objection.text}.", kind: :warning)
+      none => desk.add(piece)
+    }
+  }
+
+  cancel()
+}
