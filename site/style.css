@@ -56,6 +56,19 @@ h1 em { color: var(--gold) }
   background: var(--panel);
 }
 
+/* The list scrolls, so that it's never taller than the picture beside it. */
+aside { display: flex; flex-direction: column; contain: size; min-height: 26rem }
+
+aside h2 {
+  margin: 0;
+  color: var(--muted-foreground);
+  font-size: 0.75rem;
+  letter-spacing: 0.1em;
+  text-transform: uppercase;
+}
+
+.stars { color: var(--gold) }
+
 #scene { display: block; width: 100%; user-select: none; touch-action: pinch-zoom; cursor: crosshair }
 
 .callout {

@@ -3,6 +3,8 @@ import widgets/shortcuts
 import widgets/tabs
 import widgets/toasts
 import widgets/tooltips
+import ./panels/bill { Bill }
+import ./panels/order { Order }
 import ./panels/toolbar { Toolbar }
 import ./picture/scene { Scene }
 import ./rules/levels { Level }
@@ -34,6 +36,10 @@ view Page() {
           <Toolbar/>
           <Scene/>
         </section>
+        <aside>
+          <Bill/>
+          <Order/>
+        </aside>
       </tabs.Panel>
     </main>
     <toasts.ToastList/>

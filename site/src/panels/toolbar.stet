@@ -13,6 +13,9 @@ pub view Toolbar() {
       <ToolButton tool={:stay} tip="Draw a temporary cable.">
         <Icon name={icons.cable}/>"Stay"
       </ToolButton>
+      <ToolButton tool={:number} tip="Click pieces in the order that they should be fitted.">
+        <Icon name={icons.list_ordered}/>"Number"
+      </ToolButton>
       <ToolButton tool={:erase} tip="Click a piece to erase it.">
         <Icon name={icons.eraser}/>"Erase"
       </ToolButton>

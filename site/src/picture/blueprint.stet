@@ -4,31 +4,35 @@ import ../rules/plan { Plan, removal }
 import ../rules/vector { Vector, middle_of }
 import ./camera { line, placed }
 
-pub view Blueprint(plan: Plan) {
+// Pieces that aren't standing at the marker are faint.
+pub view Blueprint(plan: Plan, marker: Size) {
+  so_far = plan.steps[..marker]
+
   for step in plan.steps key step {
-    if step.job == :fit { <Drawn piece={step.piece}/> }
+    if step.job == :remove { continue }
+    <Drawn piece={step.piece} is_absent={not so_far.has(step) or so_far.has(removal(step.piece))}/>
   }
   for at, step in plan.steps key step {
     if step.job == :remove { continue }
     until = plan.steps.find(removal(step.piece)).map(end => "–{end + 1}") else ""
-    <Tag piece={step.piece} label="{at + 1}{until}"/>
+    <Tag piece={step.piece} label="{at + 1}{until}" is_later={at >= marker}/>
   }
 }
 
-view Drawn(piece: Piece) {
+view Drawn(piece: Piece, is_absent: Bool) {
   (from, to) = (Vector.at(piece.from), Vector.at(piece.to))
 
-  <g class="drawn {piece.kind.name}">
+  <g class="drawn {piece.kind.name}" class.absent={is_absent}>
     <path d={line(from, to)}/>
     <circle transform={placed(from)} r="3"/>
     <circle transform={placed(to)} r="3"/>
   </g>
 }
 
-view Tag(piece: Piece, label: Str) {
+view Tag(piece: Piece, label: Str, is_later: Bool) {
   width = max(16, 6 * label.char_count() + 6)
 
-  <g class="tag {piece.kind.name}" transform={placed(middle_of(piece))}>
+  <g class="tag {piece.kind.name}" class.later={is_later} transform={placed(middle_of(piece))}>
     <rect x={-width / 2} y="-8" width={width} height="16" rx="8"/>
     <text y="3.5">{label}</text>
   </g>

@@ -29,6 +29,12 @@ pub view PenMarks() {
   }
 }
 
+pub view PointedOut() {
+  if pen.pointed_out is some(piece) and desk.plan.has(piece) {
+    <path class="picked" d={line_of(piece)}/>
+  }
+}
+
 view Sketch(piece: Piece) {
   live objection = objection_to(piece, desk.gorge, desk.pieces)
 

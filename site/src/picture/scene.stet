@@ -3,7 +3,7 @@ import ../state/desk
 import ../state/pen
 import ./blueprint { Blueprint }
 import ./camera { Camera }
-import ./pen_marks { Grid, PenMarks }
+import ./pen_marks { Grid, PenMarks, PointedOut }
 import ./scenery { Backdrop, Ground, River }
 
 pub view Scene() {
@@ -33,8 +33,9 @@ pub view Scene() {
     <Backdrop gorge={desk.gorge}/>
     <Ground gorge={desk.gorge}/>
     <Grid gorge={desk.gorge}/>
-    <Blueprint plan={desk.plan}/>
+    <Blueprint plan={desk.plan} marker={desk.marker}/>
     <PenMarks/>
+    <PointedOut/>
     <River gorge={desk.gorge}/>
   </svg>
 }

@@ -1,14 +1,28 @@
 // A plan while it's being edited, with a marker where the next piece goes.
 import ./piece { Piece }
-import ./plan { Plan }
+import ./plan { Plan, fitting }
 
 // Until the marker is placed, it stays after the last piece that's fitted.
-pub data Draft { plan: Plan, placed_marker: Size? = none }
+pub type Draft { pub readonly plan: Plan, placed_marker: Size? = none }
+  claim if @placed_marker is some(marker) { marker <= @plan.steps.size }
+
+pub fn Draft.new(take plan: Plan) -> Draft { Draft { plan } }
 
 // How many steps come before the marker.
 pub fn Draft.marker(self) -> Size {
   if @placed_marker is some(marker) { return marker }
   @plan.steps.find_last_where(step => step.job == :fit).map(at => at + 1) else 0
+}
+
+pub fn Draft.place_marker(edit self, marker: Size) {
+  @placed_marker = min(marker, @plan.steps.size)
+}
+
+pub fn Draft.release_marker(edit self) { @placed_marker = none }
+
+// Numbering starts from 1, unless the marker has been placed before some later step.
+pub fn Draft.begin_numbering(edit self) {
+  if @placed_marker is none or @marker() == @plan.steps.size { @place_marker(0) }
 }
 
 pub fn Draft.add(edit self, piece: Piece) {
@@ -19,8 +33,21 @@ pub fn Draft.add(edit self, piece: Piece) {
 
 pub fn Draft.erase(edit self, piece: Piece) {
   if edit @placed_marker is some(marker) {
-    marker -= @plan.steps[..marker].count(step => step.piece == piece)
+    marker = @plan.steps[..marker].count(step => step.piece != piece)
   }
 
   @plan.erase(piece)
+}
+
+pub fn Draft.move(edit self, from: Size, to: Size) -> Bool { @plan.move(from, to) }
+
+// Makes the piece's next step the one at the marker, so a stay that's already up comes down there.
+// If the piece has no step left, numbering carries on from it instead.
+pub fn Draft.number(edit self, piece: Piece) {
+  marker = @marker()
+  if @plan.steps[marker..].find_where(step => step.piece == piece) is some(ahead) {
+    if @move(marker + ahead, marker) { @place_marker(marker + 1) }
+  } else if @plan.steps.find(fitting(piece)) is some(at) {
+    @place_marker(at + 1)
+  }
 }

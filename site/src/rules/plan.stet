@@ -34,6 +34,9 @@ pub fn Plan.new() -> Plan { Plan { steps: [] } }
 
 pub fn Plan.has(self, piece: Piece) -> Bool { @steps.has(fitting(piece)) }
 
+// Steps are numbered from 1.
+pub fn Plan.number_of(self, step: Step) -> Int? { @steps.find(step).map(at => at + 1) }
+
 // All of the pieces, stays included, in the order that they're fitted.
 pub fn Plan.pieces(self) -> List<Piece> {
   claim every piece: Piece { result.has(piece) == @has(piece) }
@@ -61,7 +64,7 @@ pub fn Plan.cost(self) -> Int {
 pub fn Plan.add(edit self, piece: Piece, at: Size) {
   require at <= @steps.size
   proved require not @has(piece)
-  claim @steps[at] == fitting(piece)
+  claim @steps.size > old @steps.size and @steps[at] == fitting(piece)
   claim @cost() == old @cost() + piece.price()
 
   @steps.insert(at, fitting(piece))
@@ -78,7 +81,7 @@ pub fn Plan.erase(edit self, piece: Piece) {
 pub fn Plan.move(edit self, from: Size, to: Size) -> Bool {
   require from < @steps.size and to < @steps.size
   claim if result { @steps[to] == old @steps[from] } else { identical(self, old self) }
-  claim @cost() == old @cost()
+  claim @steps.size == old @steps.size and @cost() == old @cost()
 
   var steps = @steps
   steps.insert(to, steps.remove(from))

@@ -1,31 +1,56 @@
 // The crossing that's being worked on, and every change to its plan.
 import extra/undo { History }
+import widgets/toasts
 import ../rules/answers { starting_plan }
 import ../rules/draft { Draft }
 import ../rules/levels { Level }
 import ../rules/piece { Piece }
 
 pub var level = Level.mill_race
-var current = Draft { plan: starting_plan(:mill_race) }
+var current = Draft(starting_plan(:mill_race))
 var history = History<Draft>.new()
 
 pub live gorge = @level.gorge()
 pub live plan = @current.plan
 pub live pieces = @plan.pieces()
+pub live marker = @current.marker()
 pub live can_undo = @history.can_undo()
 pub live can_redo = @history.can_redo()
 
 pub fn open(level: Level) {
   if level == @level { return }
   @level = level
-  @current = Draft { plan: starting_plan(level) }
+  @current = Draft(starting_plan(level))
   @history.clear()
 }
 
+pub fn place_marker(marker: Size) { @current.place_marker(marker) }
+pub fn begin_numbering() { @current.begin_numbering() }
+pub fn release_marker() { @current.release_marker() }
+
 pub fn add(piece: Piece) { change(it => it.add(piece)) }
 pub fn erase(piece: Piece) { change(it => it.erase(piece)) }
+pub fn number(piece: Piece) { change(it => it.number(piece)) }
 
-fn change(make_change: fn(edit Draft)) { @history.change(edit @current, make_change) }
+pub fn move_step(from: Size, to: Size) {
+  var moved = copy @current
+  if moved.move(from, to) {
+    adopt(moved)
+  } else {
+    toasts.show("A stay has to go up before it comes down.", kind: :warning)
+  }
+}
+
+fn change(make_change: fn(edit Draft)) {
+  var changed = copy @current
+  make_change(edit changed)
+  adopt(changed)
+}
+
+fn adopt(changed: Draft) {
+  if changed.plan != @plan { @history.record(@current) }
+  @current = changed
+}
 
 pub fn undo_change() { @history.undo(edit @current) }
 

@@ -6,7 +6,7 @@ import ../rules/pointing { nearest_piece, nearest_point }
 import ../rules/vector { Vector }
 import ./desk
 
-pub type Tool = beam | stay | erase
+pub type Tool = beam | stay | number | erase
 
 // A press either begins a stroke, or ends one that an earlier click began.
 data Press { pointer_id: Int, began_stroke: Bool }
@@ -15,6 +15,9 @@ pub var tool = Tool.beam
 pub var start: Point? = none
 var position: Vector? = none
 var press: Press? = none
+
+// The piece whose row in the list is under the pointer.
+pub var pointed_out: Piece? = none
 
 pub live is_drawing_tool = @tool == :beam or @tool == :stay
 pub live point: Point? = @position.map(at => nearest_point(desk.gorge, at))
@@ -33,7 +36,12 @@ fn sketched_piece() -> Piece? {
   if @tool == :stay { Piece.between(:stay, from, to) } else { steel_between(desk.gorge, from, to) }
 }
 
-pub fn pick_up(tool: Tool) { @tool = tool }
+pub fn pick_up(tool: Tool) {
+  if tool == :number { desk.begin_numbering() }
+  @tool = tool
+}
+
+pub fn point_out(piece: Piece?) { @pointed_out = piece }
 
 pub fn move_to(position: Vector?) { @position = position }
 
@@ -54,6 +62,7 @@ pub fn lift() {
   ended = @press.take() else return
   match @tool {
     :beam | :stay => if @point != @start or not ended.began_stroke { finish_stroke() }
+    :number => if @piece_under is some(piece) { desk.number(piece) }
     :erase => if @piece_under is some(piece) { desk.erase(piece) }
   }
 }

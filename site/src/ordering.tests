@@ -1,0 +1,67 @@
+import test_tabs { BrowserTab, css }
+import ./playing { click_at, draw, open_at, shown }
+
+with test_tabs
+
+// A deck, a stay and a strut, in that order.
+fn bracket() -> BrowserTab {
+  tab = open_at("Otter Gap")
+  draw(tab, (0.0, 0.0), (2.0, 0.0))
+  tab.click("Stay")
+  draw(tab, (2.0, 0.0), (8.0, 0.0))
+  tab.click("Beam")
+  draw(tab, (0.0, -2.0), (2.0, 0.0))
+  tab
+}
+
+fn names(tab: BrowserTab) -> Text { shown(tab, ".step .name") }
+
+test "the list and the bill charge for each piece once" {
+  tab = bracket()
+  expect names(tab) == "Deck, 4.0 m | Stay, 12.0 m | Beam, 5.7 m | Remove stay 2"
+  expect shown(tab, ".charge") == "$600 | $360 | $570 | free"
+  expect shown(tab, "#cost") == "$1,530"
+  expect shown(tab, ".margin") == "$5,470 left | $3,670 left"
+  expect shown(open_at("Mill Race"), ".margin") == "$380 left | $2,120 over"
+}
+
+test "a new piece goes in after the step that's chosen" {
+  tab = bracket()
+  tab.click(css(".step.deck"))
+  expect tab.count(css(".drawn.absent")) == 2
+  draw(tab, (0.0, 0.0), (0.0, 1.0))
+  draw(tab, (2.0, 0.0), (2.0, 3.0))
+  expect names(tab).starts_with("Deck, 4.0 m | Beam, 2.0 m | Beam, 6.0 m | Stay")
+  tab.click("Go to the last piece")
+  draw(tab, (2.0, 0.0), (5.0, 0.0))
+  expect names(tab).ends_with("Beam, 5.7 m | Deck, 6.0 m | Remove stay 4")
+}
+
+test "Number orders pieces as they're clicked, and a second click takes a stay down" {
+  tab = bracket()
+  tab.click("Number")
+  click_at(tab, 1.0, -1.0)
+  click_at(tab, 5.0, 0.0)
+  click_at(tab, 5.0, 0.0)
+  expect names(tab) == "Beam, 5.7 m | Stay, 12.0 m | Remove stay 2 | Deck, 4.0 m"
+  expect shown(tab, ".tag.stay") == "2–3" and shown(tab, "#cost") == "$1,530"
+
+  // A piece that has its number already is where the numbering carries on from.
+  click_at(tab, 1.0, -1.0)
+  click_at(tab, 1.0, 0.0)
+  expect names(tab) == "Beam, 5.7 m | Deck, 4.0 m | Stay, 12.0 m | Remove stay 3"
+}
+
+fn move_up(tab: BrowserTab, row: Int) {
+  tab.focus(css(".steps li:nth-child({row}) button:not(.step)"))
+  for key in ["space", "up", "space"] { tab.press(key) }
+}
+
+test "steps can be moved in the list, but a stay can't come down before it's up" {
+  tab = bracket()
+  move_up(tab, 4)
+  expect names(tab) == "Deck, 4.0 m | Stay, 12.0 m | Remove stay 2 | Beam, 5.7 m"
+  move_up(tab, 3)
+  expect names(tab) == "Deck, 4.0 m | Stay, 12.0 m | Remove stay 2 | Beam, 5.7 m"
+  expect tab.is_visible("A stay has to go up before it comes down.")
+}

@@ -1,0 +1,26 @@
+// What the plan costs, against the prices that earn stars.
+import ../state/desk
+import ../words { dollars, stars }
+
+pub view Bill() {
+  live cost = desk.plan.cost()
+
+  <section class="bill">
+    <header>
+      <h2>"Cost"</h2>
+      <strong id="cost">{dollars(@cost)}</strong>
+    </header>
+    <Target star_count={2} limit={desk.level.budget} cost={@cost}/>
+    <Target star_count={3} limit={desk.level.thrifty} cost={@cost}/>
+  </section>
+}
+
+view Target(star_count: Int, limit: Int, cost: Int) {
+  <p class="target" class.over={cost > limit}>
+    <span class="stars" role="img" aria-label="{star_count} stars">{stars(star_count)}</span>
+    <span class="limit">"up to {dollars(limit)}"</span>
+    <span class="margin">
+      if cost > limit { "{dollars(cost - limit)} over" } else { "{dollars(limit - cost)} left" }
+    </span>
+  </p>
+}

@@ -1,0 +1,67 @@
+// The plan as a list of steps, which can be dragged into another order.
+import icons { Icon }
+import extra/sortable { Sortable }
+import ../rules/plan { Step }
+import ../state/commands { run }
+import ../state/desk
+import ../state/pen
+import ../words { dollars, step_name }
+
+pub view Order() {
+  <section class="order">
+    <header>
+      <h2>"Order of work"</h2>
+      <button
+        class="ghost icon small"
+        aria-label="Go to the start"
+        data-tip="Go to the start"
+        on.click={run(:go_to(0))}
+      >
+        <Icon name={icons.arrow_up_to_line}/>
+      </button>
+      <button
+        class="ghost icon small"
+        aria-label="Go to the last piece"
+        data-tip="Go to the last piece"
+        on.click={run(:go_to_end)}
+      >
+        <Icon name={icons.arrow_down_to_line}/>
+      </button>
+    </header>
+    <div class="steps" class.at-start={desk.marker == 0}>
+      if desk.plan.steps.is_empty() {
+        <p>"Nothing is drawn yet. Drag from a green anchor to draw the first piece."</p>
+      }
+      <Sortable
+        items={desk.plan.steps}
+        id={step => step}
+        name={step => step_name(desk.plan, step)}
+        label="Steps"
+        on.move={run(:move(value.from.index, value.to.index))}
+      >
+        view row(step) { <Row step={step}/> }
+      </Sortable>
+    </div>
+  </section>
+}
+
+view Row(step: Step) {
+  live number = desk.plan.number_of(step) else 0
+
+  <button
+    class="plain step {step.piece.kind.name}"
+    class.later={@number > desk.marker}
+    class.removal={step.job == :remove}
+    aria-current={if @number == desk.marker { "step" } else { "false" }}
+    on.click={run(:go_to(@number))}
+    on.pointerenter={pen.point_out(step.piece)}
+    on.pointerleave={pen.point_out(none)}
+  >
+    <span class="position">"{@number}"</span>
+    <span class="swatch"></span>
+    <span class="name">{step_name(desk.plan, step)}</span>
+    <span class="charge">
+      if step.job == :fit { "{dollars(step.charge())}" } else { "free" }
+    </span>
+  </button>
+}
