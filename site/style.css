@@ -71,6 +71,15 @@ aside h2 {
 
 #scene { display: block; width: 100%; user-select: none; touch-action: pinch-zoom; cursor: crosshair }
 
+/* The piece that stopped the work. */
+.culprit { stroke: #ff3b4e; stroke-width: 18; stroke-linecap: round; opacity: 0.6 }
+
+@media (prefers-reduced-motion: no-preference) {
+  .culprit { animation: throb 0.7s ease-in-out infinite alternate }
+}
+
+@keyframes throb { to { opacity: 0.25 } }
+
 .callout {
   fill: #fff;
   stroke: var(--night);

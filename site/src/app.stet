@@ -4,6 +4,7 @@ import widgets/tabs
 import widgets/toasts
 import widgets/tooltips
 import ./panels/bill { Bill }
+import ./panels/caption { Caption }
 import ./panels/order { Order }
 import ./panels/toolbar { Toolbar }
 import ./picture/scene { Scene }
@@ -35,6 +36,7 @@ view Page() {
         <section class="site" aria-label="The site">
           <Toolbar/>
           <Scene/>
+          <Caption/>
         </section>
         <aside>
           <Bill/>

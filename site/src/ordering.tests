@@ -65,3 +65,26 @@ test "steps can be moved in the list, but a stay can't come down before it's up"
   expect names(tab) == "Deck, 4.0 m | Stay, 12.0 m | Remove stay 2 | Beam, 5.7 m"
   expect tab.is_visible("A stay has to go up before it comes down.")
 }
+
+test "the crane stands where it would fit the chosen step" {
+  tab = open_at("Mill Race")
+  for (row, x) in [(1, -80), (5, -40), (7, 40), (13, 120), (14, 200)] {
+    tab.click(css(".steps li:nth-child({row}) .step"))
+    expect tab.attribute(css(".crane"), "transform") == "translate({x} 0) rotate(0)"
+    expect tab.attribute(css(".reach"), "transform") == "translate({x} 0)"
+  }
+
+  expect tab.attribute(css(".reach circle"), "r") == "140"
+}
+
+test "a step that can't be done is pointed out until it's mended" {
+  tab = open_at("Otter Gap")
+  draw(tab, (2.0, 0.0), (4.0, 0.0))
+  draw(tab, (0.0, 0.0), (2.0, 0.0))
+  expect shown(tab, ".caption h2") == "Step 1 is out of the crane's reach"
+  expect tab.attribute(css(".culprit"), "d") == "M 80 0 L 160 0"
+  move_up(tab, 2)
+  expect shown(tab, ".caption h2") == "Otter Gap, 16 m" and tab.count(css(".culprit")) == 0
+  draw(tab, (1.0, 1.0), (2.0, 1.0))
+  expect shown(tab, ".caption h2") == "Step 3 has nothing to hold on to"
+}

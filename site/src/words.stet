@@ -1,6 +1,8 @@
 // How the game puts things into words.
+import ./rules/levels { Level }
 import ./rules/piece { Piece }
 import ./rules/plan { Plan, Step, fitting }
+import ./rules/schedule { Snag }
 
 pub fn dollars(amount: Int) -> Text { "${amount.with_commas()}" }
 
@@ -18,5 +20,34 @@ pub fn step_name(plan: Plan, step: Step) -> Text {
   match step.job {
     :fit => "{step.piece.kind.label}, {length_of(step.piece)}"
     :remove => "Remove {piece_name(plan, step.piece)}"
+  }
+}
+
+pub table brief(level: Level) -> Str {
+  :mill_race   => "The last engineer left a sound bridge, numbered in an unsound order. Every stage has to hold up the crane that's building it. Press Build, and see what happens."
+  :otter_gap   => "A blank sheet. Draw triangles outward from the green anchors, with a deck along the road. Pieces are fitted in the order that you draw them."
+  :the_stack   => "A heavier crane, and a rock halfway. The longer an arm grows, the harder it works its root, so get a foot down on the stack as soon as you can."
+  :ferry_cut   => "One pin can't hold an arm out, and nothing may hang below the deck. Hold the truss up with stays from the mast's ring until it lands on the far side."
+  :ravens_leap => "There's no mast here, only a ring in the ground. A stay needs height to pull from, so you'll have to raise that yourself."
+  :long_water  => "The long one. Move your stays outward as the deck grows, and mind the order that they come down in: the bridge has to stand without them."
+}
+
+pub fn snag_headline(plan: Plan, step: Step, snag: Snag) -> Text {
+  trouble = match snag {
+    :out_of_reach => "is out of the crane's reach"
+    :unattached => "has nothing to hold on to"
+  }
+
+  "Step {plan.number_of(step) else 0} {trouble}"
+}
+
+pub fn snag_advice(step: Step, snag: Snag) -> Str {
+  match (snag, step.piece.is_stay()) {
+    (:out_of_reach, false) => "The crane has to get both ends of a beam inside its circle, and it can only drive on deck. Lay more deck first."
+    (:out_of_reach, true) => "The crane has to get one end of a stay inside its circle, and it can only drive on deck. Lay more deck first."
+    (:unattached, false) =>
+      "One end has to meet an anchor, or a beam that's already standing. Give it a later number."
+    (:unattached, true) =>
+      "Both ends of a stay have to meet a ring, an anchor, or a beam that's already standing."
   }
 }

@@ -1,8 +1,11 @@
 // The whole picture, which is also what the player draws on.
+import ../motion/pose { Pose }
+import ../rules/vector { Vector }
 import ../state/desk
 import ../state/pen
 import ./blueprint { Blueprint }
-import ./camera { Camera }
+import ./camera { Camera, line_of }
+import ./crawler { Crawler, Reach }
 import ./pen_marks { Grid, PenMarks, PointedOut }
 import ./scenery { Backdrop, Ground, River }
 
@@ -32,10 +35,19 @@ pub view Scene() {
   >
     <Backdrop gorge={desk.gorge}/>
     <Ground gorge={desk.gorge}/>
-    <Grid gorge={desk.gorge}/>
-    <Blueprint plan={desk.plan} marker={desk.marker}/>
-    <PenMarks/>
+    <DrawingBoard/>
     <PointedOut/>
     <River gorge={desk.gorge}/>
   </svg>
+}
+
+view DrawingBoard() {
+  live base = Vector { x: F64(desk.crane_x) }
+
+  <Grid gorge={desk.gorge}/>
+  <Reach crane={desk.gorge.crane} base={@base}/>
+  <Crawler crane={desk.gorge.crane} pose={Pose { base: @base }}/>
+  if desk.snag is some((step, _)) { <path class="culprit" d={line_of(step.piece)}/> }
+  <Blueprint plan={desk.plan} marker={desk.marker}/>
+  <PenMarks/>
 }

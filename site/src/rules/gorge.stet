@@ -1,5 +1,5 @@
 // The place to be bridged, and the crane that's been hired for it.
-import ./piece { Piece, Point }
+import ./piece { Piece, Point, meters_per_square }
 
 // How many squares of each bank belong to the site.
 pub const bank_width = 5
@@ -24,6 +24,8 @@ pub data Gorge {
   pier: Zone? = none,
   shipping_lane: Zone? = none,
 }
+
+pub fn Gorge.meters(self) -> Int { @span * meters_per_square }
 
 // Whether the ground holds this point still.
 pub fn Gorge.holds(self, point: Point) -> Bool { @anchors.has(point) or @rings.has(point) }

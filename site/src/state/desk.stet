@@ -5,6 +5,8 @@ import ../rules/answers { starting_plan }
 import ../rules/draft { Draft }
 import ../rules/levels { Level }
 import ../rules/piece { Piece }
+import ../rules/plan { Step }
+import ../rules/schedule { Snag, latest, schedule }
 
 pub var level = Level.mill_race
 var current = Draft(starting_plan(:mill_race))
@@ -16,6 +18,17 @@ pub live pieces = @plan.pieces()
 pub live marker = @current.marker()
 pub live can_undo = @history.can_undo()
 pub live can_redo = @history.can_redo()
+
+// Where the crane goes is known while drawing. Whether the bridge bears it is found by building.
+live planned = schedule(@gorge, @plan)
+
+pub live crane_x =
+  (@planned.stages.first_where(stage => stage.done == @marker) else latest(@planned.stages)).crane_x
+
+pub live snag: (Step, Snag)? = match @planned.ending {
+  :snagged(reason) => (@plan.steps[latest(@planned.stages).done], reason)
+  else => none
+}
 
 pub fn open(level: Level) {
   if level == @level { return }
