@@ -26,3 +26,8 @@ pub fn open_at(crossing: Str) -> BrowserTab {
 }
 
 pub fn shown(tab: BrowserTab, selector: Str) -> Text { tab.texts(css(selector)).join(" | ") }
+
+pub fn build(tab: BrowserTab) {
+  tab.click("Build")
+  tab.click("Skip to the result")
+}

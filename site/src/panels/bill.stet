@@ -1,6 +1,6 @@
 // What the plan costs, against the prices that earn stars.
 import ../state/desk
-import ../words { dollars, stars }
+import ../words/names { dollars, stars }
 
 pub view Bill() {
   live cost = desk.plan.cost()

@@ -1,17 +1,29 @@
 // The words under the picture, which say what's happening and what to do about it.
+import ../rules/plan { Step }
+import ../rules/schedule { Snag, latest }
+import ../rules/trial { Trial }
+import ../state/commands { run }
 import ../state/desk
 import ../state/pen
-import ../words { brief, snag_advice, snag_headline }
+import ../state/playback
+import ../words/advice { brief, snag_advice, snag_headline }
+import ../words/names { capitalized, dollars, piece_name, stars }
+import ../words/report { activity, failure_advice, failure_headline, whereabouts }
 
 pub view Caption() {
-  <div class="caption" role="status"><WhileDrawing/></div>
+  // While it's busy, a screen reader waits and doesn't read out every stage.
+  <div class="caption" role="status" aria-busy={playback.phase != :still}>
+    match playback.trial {
+      none => <WhileDrawing/>
+      some(trial) if playback.stage < trial.last_stage() => <Progress trial={trial}/>
+      some(trial) => <Outcome trial={trial}/>
+    }
+  </div>
 }
 
 view WhileDrawing() {
   if desk.snag is some((step, snag)) {
-    <Message title={snag_headline(desk.plan, step, snag)} is_alarm>
-      {snag_advice(step, snag)}
-    </Message>
+    <Snagged step={step} snag={snag}/>
   } else if pen.tool == :number and desk.marker < desk.plan.steps.size {
     <Message title="Which piece is step {desk.marker + 1}?">
       "Click a faint piece to fit it next, or a stay that's up to take it down next."
@@ -30,4 +42,46 @@ view Message(title: Str, is_alarm: Bool = false, children: view()) {
     <h2>{title}</h2>
     <p>children()</p>
   </div>
+}
+
+view Progress(trial: Trial) {
+  stage = trial.stages[playback.stage]
+
+  <Message title={capitalized(activity(trial, playback.stage))}>
+    "The crane is {whereabouts(desk.gorge, stage.crane_x)}, and {dollars(stage.paid)} has been paid."
+    if trial.verdicts[playback.stage].worst() is some(worst) and worst.percent > 0 {
+      " Hardest worked is {piece_name(trial.plan, worst.piece)}, at {worst.percent}% of its limit."
+    }
+  </Message>
+}
+
+view Outcome(trial: Trial) {
+  last = latest(trial.stages)
+
+  match trial.outcome {
+    :opened => {
+      <Message title="The bridge is open {stars(desk.level.stars_for(last.paid))}">
+        "Every stage held, and the worst strain was {trial.peak_percent()}%. You paid {dollars(last.paid)} for {trial.plan.pieces().size.with_noun("piece", "pieces")}."
+      </Message>
+      if desk.level.next() is some(next) {
+        <button on.click={run(:open(next))}>"On to {next.title}"</button>
+      }
+    }
+    :gap_in_deck => <Message title="The deck doesn't reach the far bank" is_alarm>
+      "Nothing fell, but the crane has to drive all the way across. Lay deck along the whole road."
+    </Message>
+    :snagged(snag) => <Snagged step={trial.plan.steps[last.done]} snag={snag}/>
+    :collapsed(failure) => {
+      <Message title={failure_headline(trial, failure)} is_alarm>
+        {failure_advice(trial, failure)}
+      </Message>
+      if trial.steps_before_trouble() is not none {
+        <button on.click={run(:pick_up(:number))}>"Renumber from here"</button>
+      }
+    }
+  }
+}
+
+view Snagged(step: Step, snag: Snag) {
+  <Message title={snag_headline(desk.plan, step, snag)} is_alarm>{snag_advice(step, snag)}</Message>
 }

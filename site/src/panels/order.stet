@@ -5,7 +5,8 @@ import ../rules/plan { Step }
 import ../state/commands { run }
 import ../state/desk
 import ../state/pen
-import ../words { dollars, step_name }
+import ../state/playback
+import ../words/names { dollars, step_name }
 
 pub view Order() {
   <section class="order">
@@ -28,7 +29,7 @@ pub view Order() {
         <Icon name={icons.arrow_down_to_line}/>
       </button>
     </header>
-    <div class="steps" class.at-start={desk.marker == 0}>
+    <div class="steps" class.at-start={playback.steps_done == 0}>
       if desk.plan.steps.is_empty() {
         <p>"Nothing is drawn yet. Drag from a green anchor to draw the first piece."</p>
       }
@@ -50,9 +51,9 @@ view Row(step: Step) {
 
   <button
     class="plain step {step.piece.kind.name}"
-    class.later={@number > desk.marker}
+    class.later={@number > playback.steps_done}
     class.removal={step.job == :remove}
-    aria-current={if @number == desk.marker { "step" } else { "false" }}
+    aria-current={if @number == playback.steps_done { "step" } else { "false" }}
     on.click={run(:go_to(@number))}
     on.pointerenter={pen.point_out(step.piece)}
     on.pointerleave={pen.point_out(none)}

@@ -3,6 +3,7 @@ import icons { Icon }
 import ../state/commands { run }
 import ../state/desk
 import ../state/pen { Tool }
+import ../state/playback
 
 pub view Toolbar() {
   <div class="toolbar">
@@ -38,6 +39,7 @@ pub view Toolbar() {
     >
       <Icon name={icons.redo_2}/>
     </button>
+    <PlayButtons/>
   </div>
 }
 
@@ -50,4 +52,44 @@ view ToolButton(tool: Tool, tip: Str, children: view()) {
   >
     children()
   </button>
+}
+
+view PlayButtons() {
+  <div class="play">
+    if playback.trial is not none {
+      <button class="ghost" on.click={run(:edit_plan)}><Icon name={icons.pencil}/>"Edit"</button>
+      <button
+        class="ghost icon"
+        aria-label="Fast"
+        data-tip="Fast"
+        aria-pressed={playback.is_fast}
+        on.click={playback.toggle_speed()}
+      >
+        <Icon name={icons.fast_forward}/>
+      </button>
+      <button
+        class="ghost icon"
+        aria-label="Skip to the result"
+        data-tip="Skip to the result"
+        disabled={playback.is_at_result}
+        on.click={playback.show_result()}
+      >
+        <Icon name={icons.skip_forward}/>
+      </button>
+    }
+    <button class="primary" on.click={run(:play)}>
+      if playback.phase != :still {
+        <Icon name={icons.pause}/>"Pause"
+      } else {
+        <Icon name={icons.play}/>
+        if playback.trial is none {
+          "Build"
+        } else if playback.is_at_result {
+          "Replay"
+        } else {
+          "Resume"
+        }
+      }
+    </button>
+  </div>
 }

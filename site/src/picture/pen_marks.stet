@@ -6,7 +6,7 @@ import ../rules/pointing { grid_points }
 import ../rules/vector { Vector, middle_of }
 import ../state/desk
 import ../state/pen
-import ../words { dollars, length_of }
+import ../words/names { dollars, length_of }
 import ./camera { line_of, placed, spot }
 
 pub view Grid(gorge: Gorge) {

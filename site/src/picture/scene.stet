@@ -3,11 +3,13 @@ import ../motion/pose { Pose }
 import ../rules/vector { Vector }
 import ../state/desk
 import ../state/pen
+import ../state/playback
 import ./blueprint { Blueprint }
 import ./camera { Camera, line_of }
 import ./crawler { Crawler, Reach }
 import ./pen_marks { Grid, PenMarks, PointedOut }
 import ./scenery { Backdrop, Ground, River }
+import ./works { Works }
 
 pub view Scene() {
   live camera = Camera(desk.gorge)
@@ -23,7 +25,11 @@ pub view Scene() {
     aria-label="The gorge"
     on.pointerdown={
       follow(event)
-      if event.button == 0 { pen.put_down(event.id) } else { pen.cancel() }
+      if event.button == 0 and playback.trial is none {
+        pen.put_down(event.id)
+      } else {
+        pen.cancel()
+      }
     }
     on.pointermove={follow(event)}
     on.pointerup={
@@ -35,7 +41,11 @@ pub view Scene() {
   >
     <Backdrop gorge={desk.gorge}/>
     <Ground gorge={desk.gorge}/>
-    <DrawingBoard/>
+    if playback.trial is some(trial) and playback.moment is some(moment) {
+      <Works trial={trial} moment={moment}/>
+    } else {
+      <DrawingBoard/>
+    }
     <PointedOut/>
     <River gorge={desk.gorge}/>
   </svg>

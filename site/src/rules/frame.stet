@@ -4,7 +4,7 @@ import ./piece { Coordinate, Piece, Point }
 import ./vector { Vector }
 
 // Joint n has two unknowns: 2n is how far it moves across, and 2n + 1 how far up.
-pub data Frame { joints: Map<Point, Int>, bars: List<Bar>, tips: Set<Point> }
+pub data Frame { joints: Map<Point, Int>, bars: List<Bar>, stubs: List<Piece>, tips: Set<Point> }
 
 // A bar lengthens by the sum of each term's unknown times its share.
 pub data Bar { piece: Piece, terms: List<Term> }
@@ -13,14 +13,18 @@ pub data Term { unknown: Int, share: F64 }
 // A piece that sticks out with nothing on its tip is a stub. Its pin is tight enough to hold up the
 // stub itself, or no triangle could ever be closed, so it counts as a weight and not as a bar.
 pub fn Frame.new(gorge: Gorge, standing: [Piece]) -> Frame {
-  var frame = Frame { joints: Map(), bars: [], tips: Set() }
+  var frame = Frame { joints: Map(), bars: [], stubs: [], tips: Set() }
   for point, count in pieces_at_each_end(standing) {
     if gorge.holds(point) { continue }
     if count == 1 { frame.tips.add(point) } else { frame.joints[point] = frame.joints.size }
   }
 
   for piece in standing {
-    if not frame.is_stub(piece) { frame.bars.push(frame.bar_for(piece)) }
+    if frame.is_stub(piece) {
+      frame.stubs.push(piece)
+    } else {
+      frame.bars.push(frame.bar_for(piece))
+    }
   }
 
   frame

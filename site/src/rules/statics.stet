@@ -28,7 +28,7 @@ pub type Response =
 pub fn analyze(gorge: Gorge, standing: [Piece], crane_x: Coordinate) -> Response {
   frame = Frame(gorge, standing)
   crane = crane_weights(gorge, standing, crane_x)
-  for piece in standing {
+  for piece in frame.stubs {
     if crane.any(weight => piece.ends_at(weight.on) and frame.tips.has(weight.on)) {
       return :swinging(piece)
     }
@@ -98,11 +98,21 @@ fn response_to(frame: Frame, movement: [F64], slack: Set<Piece>) -> Response {
     }
   }
 
+  :balanced(forces, shifts_of(frame, movement))
+}
+
+// How far each point has moved, in squares. A stub's tip goes along with its root.
+fn shifts_of(frame: Frame, movement: [F64]) -> Map<Point, Vector> {
   var shifts = Map<Point, Vector>()
   for point, joint in frame.joints {
     meters = Vector { x: movement[2 * joint], y: movement[2 * joint + 1] }
     shifts[point] = meters / F64(meters_per_square)
   }
 
-  :balanced(forces, shifts)
+  for stub in frame.stubs {
+    (root, tip) = if frame.tips.has(stub.to) { (stub.from, stub.to) } else { (stub.to, stub.from) }
+    shifts[tip] = shifts.get(root) else Vector {}
+  }
+
+  shifts
 }

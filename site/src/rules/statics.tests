@@ -101,9 +101,12 @@ test "in any frame that stands, every joint is in balance and no stay pushes" {
   var standing_frames = 0
   for seed in 0..2000 {
     standing = random_frame(u16(seed))
-    :balanced(found, shifts) = analyze(creek(), standing, 2) else continue
+    :balanced(found, _) = analyze(creek(), standing, 2) else continue
     standing_frames += 1
-    for joint, _ in shifts { expect imbalance(joint, standing, found) < 20.0 }
+    for joint, _ in Frame(creek(), standing).joints {
+      expect imbalance(joint, standing, found) < 20.0
+    }
+
     expect found.all((piece, force) => not piece.is_stay() or force >= -1.0)
   }
 

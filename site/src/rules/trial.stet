@@ -1,14 +1,14 @@
 // Builds a plan stage by stage, until it's finished or something fails.
 import ./gorge { Gorge }
 import ./piece { Piece }
-import ./plan { Plan }
+import ./plan { Plan, Step }
 import ./schedule { Snag, Stage, is_faithful, is_true_to, latest, schedule }
 import ./verdict { Failure, Verdict, judge }
 
 pub type Outcome = opened | gap_in_deck | snagged(Snag) | collapsed(Failure)
 
 // There's a verdict for each stage.
-pub data Trial { stages: List<Stage>, verdicts: List<Verdict>, outcome: Outcome }
+pub data Trial { plan: Plan, stages: List<Stage>, verdicts: List<Verdict>, outcome: Outcome }
 
 pub fn try_building(gorge: Gorge, plan: Plan) -> Trial {
   claim is_faithful(gorge, plan, result.stages) and result.verdicts.size == result.stages.size
@@ -38,7 +38,12 @@ pub fn try_building(gorge: Gorge, plan: Plan) -> Trial {
     verdict = judge(gorge, stage.standing, stage.crane_x)
     verdicts.push(verdict)
     if verdict.failure is some(failure) {
-      return Trial { stages: planned.stages[..at + 1], verdicts, outcome: :collapsed(failure) }
+      return Trial {
+        plan,
+        stages: planned.stages[..at + 1],
+        verdicts,
+        outcome: :collapsed(failure),
+      }
     }
   }
 
@@ -49,7 +54,7 @@ pub fn try_building(gorge: Gorge, plan: Plan) -> Trial {
     :snagged(snag) => :snagged(snag)
   }
 
-  Trial { stages: planned.stages, verdicts, outcome }
+  Trial { plan, stages: planned.stages, verdicts, outcome }
 }
 
 spec fn is_finished(plan: Plan, stage: Stage) -> Bool {
@@ -61,4 +66,32 @@ spec fn is_finished(plan: Plan, stage: Stage) -> Bool {
 proof fn finishes_with_last_step(plan: Plan, stage: Stage) {
   require is_true_to(plan, stage)
   claim if stage.done == plan.steps.size { is_finished(plan, stage) }
+}
+
+pub fn Trial.last_stage(self) -> Size { @stages.size - 1 }
+
+// The step that this stage completed, or none if the crane only moved.
+pub fn Trial.step_done_at(self, stage: Size) -> Step? {
+  if stage == 0 or @stages[stage].done == @stages[stage - 1].done { return none }
+  @plan.steps[@stages[stage - 1].done]
+}
+
+pub fn Trial.peak_percent(self) -> Int {
+  @verdicts.map(verdict => verdict.worst_percent()).max() else 0
+}
+
+// The piece that failed, or that the crane couldn't deal with.
+pub fn Trial.culprit(self) -> Piece? {
+  match @outcome {
+    :collapsed(failure) => failure.piece
+    :snagged(_) => @plan.steps[latest(@stages).done].piece
+    :opened | :gap_in_deck => none
+  }
+}
+
+// How many steps were safely done, if the trouble came before the last of them was.
+pub fn Trial.steps_before_trouble(self) -> Size? {
+  last_sound_stage = if @outcome is :collapsed(_) { @last_stage() - 1 } else { @last_stage() }
+  done = @stages[last_sound_stage].done
+  if done < @plan.steps.size { done } else { none }
 }

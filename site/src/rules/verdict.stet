@@ -50,9 +50,18 @@ fn unstable(standing: [Piece], failure: Failure) -> Verdict {
 
 fn strain_under(piece: Piece, force: F64) -> Strain {
   kilograms = force.round().to_int() else panic("a frame that stands has finite forces")
-  limit = if kilograms < 0 { push_limit(piece) } else { pull_limit(piece.kind) }
-  Strain { piece, kilograms, percent: (kilograms.abs() * 100).ceil_div(limit) }
+  Strain {
+    piece,
+    kilograms,
+    percent: (kilograms.abs() * 100).ceil_div(limit_for(piece, kilograms)),
+  }
 }
+
+fn limit_for(piece: Piece, kilograms: Int) -> Int {
+  if kilograms < 0 { push_limit(piece) } else { pull_limit(piece.kind) }
+}
+
+pub fn Strain.limit(self) -> Int { limit_for(@piece, @kilograms) }
 
 // Of the pieces that are overloaded, the one that's furthest over would have given way first.
 fn first_to_break(strains: [Strain]) -> Failure? {
@@ -69,3 +78,11 @@ fn first_to_break(strains: [Strain]) -> Failure? {
 }
 
 pub fn Verdict.worst(self) -> Strain? { @strains.max_by(strain => strain.percent) }
+pub fn Verdict.worst_percent(self) -> Int { @worst()?.percent else 0 }
+
+// A loose frame is already moving, so it has no forces to report.
+pub fn Verdict.is_loose(self) -> Bool { @failure?.cause is some(:swung | :slackened) }
+
+pub fn Verdict.strain_on(self, piece: Piece) -> Strain {
+  @strains.first_where(strain => strain.piece == piece) else Strain { piece }
+}

@@ -3,6 +3,7 @@ import widgets/shortcuts { Command }
 import ../rules/levels { Level }
 import ./desk
 import ./pen { Tool }
+import ./playback
 
 pub type Action =
   | open(Level)
@@ -12,7 +13,8 @@ pub type Action =
   | move(from: Size, to: Size)
   | undo
   | redo
-  | cancel
+  | play
+  | edit_plan
 
 pub live all: List<Command<Action>> = [
   Command { id: :pick_up(:beam), label: "Draw beams", keys: "b" },
@@ -21,11 +23,23 @@ pub live all: List<Command<Action>> = [
   Command { id: :pick_up(:erase), label: "Erase", keys: "e" },
   Command { id: :undo, label: "Undo", keys: "mod+z" },
   Command { id: :redo, label: "Redo", keys: "mod+shift+z" },
-  Command { id: :cancel, label: "Cancel", keys: "escape" },
+  Command { id: :play, label: "Build or pause", keys: "p" },
+  Command { id: :edit_plan, label: "Drop a stroke, or leave a build", keys: "escape" },
 ]
 
 pub fn run(chosen: Action) {
   pen.cancel()
+  match chosen {
+    :play => playback.play_or_pause()
+    :go_to(step) if playback.trial is not none => playback.show_step(step)
+    :go_to_end if playback.trial is not none => playback.show_result()
+    else => run_at_desk(chosen)
+  }
+}
+
+// A build shows the plan as it was, so it's put away before anything can change that.
+fn run_at_desk(chosen: Action) {
+  playback.close()
   match chosen {
     :open(level) => desk.open(level)
     :pick_up(tool) => pen.pick_up(tool)
@@ -34,6 +48,6 @@ pub fn run(chosen: Action) {
     :move(from, to) => desk.move_step(from, to)
     :undo => desk.undo_change()
     :redo => desk.redo_change()
-    :cancel => {}
+    :edit_plan | :play => {}
   }
 }

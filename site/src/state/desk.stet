@@ -7,6 +7,7 @@ import ../rules/levels { Level }
 import ../rules/piece { Piece }
 import ../rules/plan { Step }
 import ../rules/schedule { Snag, latest, schedule }
+import ../rules/trial { Trial }
 
 pub var level = Level.mill_race
 var current = Draft(starting_plan(:mill_race))
@@ -40,6 +41,11 @@ pub fn open(level: Level) {
 pub fn place_marker(marker: Size) { @current.place_marker(marker) }
 pub fn begin_numbering() { @current.begin_numbering() }
 pub fn release_marker() { @current.release_marker() }
+
+// Leaves the marker where a build went wrong, ready for the mend.
+pub fn take_in(trial: Trial) {
+  if trial.steps_before_trouble() is some(done) { place_marker(done) } else { release_marker() }
+}
 
 pub fn add(piece: Piece) { change(it => it.add(piece)) }
 pub fn erase(piece: Piece) { change(it => it.erase(piece)) }

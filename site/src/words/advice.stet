@@ -1,27 +1,7 @@
-// How the game puts things into words.
-import ./rules/levels { Level }
-import ./rules/piece { Piece }
-import ./rules/plan { Plan, Step, fitting }
-import ./rules/schedule { Snag }
-
-pub fn dollars(amount: Int) -> Text { "${amount.with_commas()}" }
-
-pub fn length_of(piece: Piece) -> Text { "{piece.meters().to_fixed(1)} m" }
-
-pub fn stars(count: Int) -> Text { "★".repeat(count) + "☆".repeat(3 - count) }
-
-// A piece goes by the number of the step that fits it, as in "beam 7".
-pub fn piece_name(plan: Plan, piece: Piece) -> Text {
-  number = plan.number_of(fitting(piece)) else return piece.kind.name
-  "{piece.kind.name} {number}"
-}
-
-pub fn step_name(plan: Plan, step: Step) -> Text {
-  match step.job {
-    :fit => "{step.piece.kind.label}, {length_of(step.piece)}"
-    :remove => "Remove {piece_name(plan, step.piece)}"
-  }
-}
+// What the player is told while drawing.
+import ../rules/levels { Level }
+import ../rules/plan { Plan, Step }
+import ../rules/schedule { Snag }
 
 pub table brief(level: Level) -> Str {
   :mill_race   => "The last engineer left a sound bridge, numbered in an unsound order. Every stage has to hold up the crane that's building it. Press Build, and see what happens."

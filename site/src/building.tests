@@ -1,0 +1,87 @@
+import test_tabs { BrowserTab, css, open_tab, wait }
+import ./playing { aim, build, click_at, draw, go_to, open_at, shown }
+
+with test_tabs
+
+fn headline(tab: BrowserTab) -> Text { shown(tab, ".caption h2") }
+
+test "the first bridge falls, and opens once one beam is renumbered" {
+  tab = open_tab("/")
+  build(tab)
+  expect headline(tab) == "Deck 13 swung loose while the crane was crawling to step 14"
+  expect tab.count(css(".member")) == 13 and tab.count(css(".unbuilt")) == 5
+
+  tab.click("Renumber from here")
+  expect headline(tab) == "Which piece is step 14?"
+  click_at(tab, 5.5, 1.0)
+  build(tab)
+  expect headline(tab) == "The bridge is open ★★☆"
+  expect shown(tab, ".caption p").ends_with("You paid $8,620 for 18 pieces.")
+  tab.click("On to Otter Gap")
+  expect headline(tab) == "Otter Gap, 16 m"
+}
+
+test "the forces and colors are those that statics gives" {
+  tab = open_at("Otter Gap")
+  draw(tab, (0.0, 0.0), (2.0, 0.0))
+  draw(tab, (0.0, -2.0), (2.0, 0.0))
+  draw(tab, (2.0, 0.0), (5.0, 0.0))
+  build(tab)
+  expect headline(tab) == "The deck doesn't reach the far bank"
+
+  // The joint carries the crane, the last deck and half of each other piece, which is 10,824 kg.
+  aim(tab, 1.0, 0.0)
+  expect shown(tab, ".reading") == "Deck 1 · 10.8 t pull · 25%"
+  aim(tab, 1.0, -1.0)
+  expect shown(tab, ".reading") == "Beam 2 · 15.3 t push · 62%"
+  expect tab.attribute(css(".member.beam path"), "stroke") == "hsl(42 85% 70%)"
+}
+
+test "an overloaded beam is named, with its load and its limit" {
+  tab = open_at("Otter Gap")
+  draw(tab, (0.0, 0.0), (2.0, 0.0))
+  draw(tab, (0.0, -2.0), (2.0, 0.0))
+  draw(tab, (0.0, 0.0), (2.0, 2.0))
+  draw(tab, (2.0, 0.0), (2.0, 2.0))
+  draw(tab, (2.0, 0.0), (4.0, 0.0))
+  draw(tab, (2.0, 2.0), (4.0, 0.0))
+  draw(tab, (4.0, 0.0), (7.0, 0.0))
+  build(tab)
+
+  // With the crane 6 m out, the moment about the top anchor is 68.5 t m, and the strut's lever is
+  // 2.83 m, which gives 24.2 t. It fails one square later.
+  expect headline(tab) == "Beam 2 buckled while the crane was crawling to step 7"
+  expect shown(tab, ".caption p").starts_with("It was pushed with 29.9 t, and its limit is 25.0 t.")
+}
+
+test "a build plays by itself, and can be paused, stepped through and resumed" {
+  tab = open_tab("/")
+  tab.set_frame_rate(10)
+  tab.click("Build")
+  wait(1500ms)
+  tab.click("Pause")
+  wait(2s)
+  expect tab.count(css(".member")) == 2
+
+  tab.click(css(".steps li:nth-child(7) .step"))
+  expect headline(tab) == "Fitting beam 7" and tab.count(css(".member")) == 7
+  expect shown(tab, ".caption p").starts_with("The crane is 2 m out, and $3,320 has been paid.")
+  tab.click("Resume")
+  wait(900ms)
+  expect headline(tab) == "Fitting beam 8"
+}
+
+test "the plan can't be drawn on during a build, and any change ends the build" {
+  tab = open_at("Otter Gap")
+  draw(tab, (0.0, 0.0), (2.0, 0.0))
+  tab.click("Build")
+  draw(tab, (0.0, -2.0), (2.0, 0.0))
+  expect shown(tab, "#cost") == "$600"
+  tab.click("Undo")
+  expect tab.is_visible("Build") and tab.count(css(".unbuilt")) == 0
+
+  tab.click("Build")
+  go_to(tab, "Mill Race")
+  wait(200ms)
+  expect headline(tab) == "Mill Race, 16 m"
+}

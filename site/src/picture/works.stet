@@ -1,0 +1,65 @@
+// The bridge as it's being built, glowing with strain.
+import ../motion/snapshot { Rod, Snapshot }
+import ../rules/trial { Trial }
+import ../state/desk
+import ../state/pen
+import ../state/playback
+import ../words/report { reading }
+import ./camera { line, line_of, placed }
+import ./crawler { Crawler, Reach }
+
+pub view Works(trial: Trial, moment: Snapshot) {
+  live culprit = if playback.is_at_result { trial.culprit() } else { none }
+
+  for step in trial.plan.steps[playback.steps_done..] key step {
+    if step.job == :fit {
+      <path class="unbuilt" d={line_of(step.piece)}/>
+      if step.piece == @culprit { <path class="culprit" d={line_of(step.piece)}/> }
+    }
+  }
+  <Reach crane={desk.gorge.crane} base={moment.crane.base}/>
+  <filter id="blur" filterUnits="userSpaceOnUse" x="-240" y="-320" width="1200" height="560">
+    <feGaussianBlur stdDeviation="5"/>
+  </filter>
+  <g filter="url(#blur)">
+    for at, rod in moment.rods key at { <Glow rod={rod}/> }
+  </g>
+  for at, rod in moment.rods key at {
+    if rod.piece == @culprit { <path class="culprit" d={line(rod.from, rod.to)}/> }
+    <Member rod={rod}/>
+  }
+  <Crawler crane={desk.gorge.crane} pose={moment.crane}/>
+  if playback.phase == :still {
+    inspected = pen.piece_under else pen.pointed_out else @culprit
+    if moment.rods.first_where(rod => rod.piece == inspected) is some(rod) {
+      <text class="callout reading" transform={placed(rod.from.toward(rod.to, 0.5))} y="26">
+        {reading(trial, playback.stage, rod.piece)}
+      </text>
+    }
+  }
+}
+
+// Steel at rest is blue, and it warms through yellow to red as it nears its limit.
+pub fn hue_for(percent: F64) -> Int {
+  hue = if percent < 50.0 { 215.0 - percent * 3.2 } else { 55.0 - (percent - 50.0) * 1.1 }
+  hue.round().to_int_clamped(0, 360)
+}
+
+view Glow(rod: Rod) {
+  share = min(rod.percent / 100.0, 1.0)
+
+  <path
+    d={line(rod.from, rod.to)}
+    stroke="hsl({hue_for(rod.percent)} 100% 55%)"
+    stroke-width={(if rod.piece.is_stay() { 8.0 } else { 16.0 }) * share}
+    opacity={rod.opacity}
+  />
+}
+
+view Member(rod: Rod) {
+  <g class="member {rod.piece.kind.name}" opacity={rod.opacity}>
+    <path d={line(rod.from, rod.to)} stroke="hsl({hue_for(rod.percent)} 85% 70%)"/>
+    <circle transform={placed(rod.from)} r="3"/>
+    <circle transform={placed(rod.to)} r="3"/>
+  </g>
+}

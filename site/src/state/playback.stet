@@ -1,0 +1,83 @@
+// Plays a build. The whole trial is judged at the start, and this only moves through it.
+import ../motion/snapshot { Snapshot, snapshot_at }
+import ../rules/trial { Trial, try_building }
+import ./desk
+
+const seconds_a_step = 0.55
+const seconds_a_square = 0.3
+const fast_speed = 4.0
+
+pub type Phase = still | building
+
+// There's no trial while the player is drawing.
+pub var trial: Trial? = none
+pub var phase = Phase.still
+pub var is_fast = false
+
+// This counts stages, and has a fraction on the way from one to the next.
+var time = 0.0
+
+pub live stage: Size = @time.floor().to_int_clamped(0, @trial?.last_stage() else 0)
+pub live is_at_result = @phase == :still and @trial?.last_stage() == @stage
+pub live steps_done = if @trial is some(trial) { trial.stages[@stage].done } else { desk.marker }
+pub live moment: Snapshot? = @trial.map(trial => snapshot_at(trial, @time))
+
+pub fn build() {
+  @time = 0.0
+  @trial = try_building(desk.gorge, desk.plan)
+  @phase = :building
+}
+
+pub fn close() {
+  @trial = none
+  @phase = :still
+}
+
+pub fn toggle_speed() { @is_fast = not @is_fast }
+
+pub fn play_or_pause() {
+  if @trial is none or @is_at_result {
+    build()
+  } else if @phase == :still {
+    @phase = :building
+  } else {
+    show(@stage)
+  }
+}
+
+// Stops at a stage, or at the last one if the build didn't get that far.
+pub fn show(stage: Int) {
+  if @trial is some(trial) {
+    @time = F64(stage.clamp(0, trial.last_stage()))
+    @phase = :still
+    if @is_at_result { desk.take_in(trial) }
+  }
+}
+
+pub fn show_result() { show(Int.max_value()) }
+
+pub fn show_step(number: Size) {
+  show(@trial?.stages.find_where(each => each.done == number) else Int.max_value())
+}
+
+task animate {
+  run while @phase != :still
+
+  var last_frame = await Window.next_frame()
+  loop {
+    now = await Window.next_frame()
+
+    // A hidden tab gets no frames, so a long gap counts as a short one.
+    advance(min(now - last_frame, 100.0) / 1000.0)
+    last_frame = now
+  }
+}
+
+fn advance(seconds: F64) {
+  if @trial is some(trial) {
+    if @stage == trial.last_stage() { return show_result() }
+    pace = if trial.step_done_at(@stage + 1) is none { seconds_a_square } else { seconds_a_step }
+    speed = if @is_fast { fast_speed } else { 1.0 }
+    @time = min(@time + seconds * speed / pace, F64(trial.last_stage()))
+  }
+}

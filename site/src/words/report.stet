@@ -1,0 +1,63 @@
+// What the player is told about a build.
+import ../rules/gorge { Gorge }
+import ../rules/piece { Coordinate, Piece, meters_per_square }
+import ../rules/trial { Trial }
+import ../rules/verdict { Cause, Failure, Strain }
+import ./names { capitalized, piece_name, tonnes }
+
+// What the crane did to arrive at this stage.
+pub fn activity(trial: Trial, stage: Size) -> Text {
+  if stage == 0 { return "ready to begin" }
+  done = trial.stages[stage].done
+  if trial.step_done_at(stage) is some(step) {
+    name = piece_name(trial.plan, step.piece)
+    return if step.job == :fit { "fitting {name}" } else { "removing {name}" }
+  }
+
+  if done < trial.plan.steps.size { "crawling to step {done + 1}" } else { "driving across" }
+}
+
+pub fn whereabouts(gorge: Gorge, crane_x: Coordinate) -> Text {
+  if crane_x <= 0 { return "on the near bank" }
+  if crane_x >= gorge.span { "on the far bank" } else { "{crane_x * meters_per_square} m out" }
+}
+
+table fate(cause: Cause) -> Str {
+  :snapped   => "snapped"
+  :buckled   => "buckled"
+  :swung     => "swung loose"
+  :slackened => "went slack"
+}
+
+pub fn failure_headline(trial: Trial, failure: Failure) -> Text {
+  name = capitalized(piece_name(trial.plan, failure.piece))
+  "{name} {fate(failure.cause)} while the crane was {activity(trial, trial.last_stage())}"
+}
+
+pub fn failure_advice(trial: Trial, failure: Failure) -> Text {
+  strain = trial.verdicts[trial.last_stage()].strain_on(failure.piece)
+  load = "{tonnes(strain.kilograms)}, and its limit is {tonnes(strain.limit())}"
+  match failure.cause {
+    :snapped => "It was pulled with {load}. Share its load with a stay, or make the truss deeper."
+    :buckled => "It was pushed with {load}. Long beams buckle soonest. Try a stay, or a deeper truss of shorter beams."
+    :swung => "Nothing stopped it from turning on its pin. A loose piece can hold up only itself, so close its triangle or stay it before it has to carry anything."
+    :slackened => "The frame leaned on it, and a cable can't push. Hold it from the other side."
+  }
+}
+
+// The label on a piece that's pointed at.
+pub fn reading(trial: Trial, stage: Size, piece: Piece) -> Text {
+  verdict = trial.verdicts[stage]
+  name = capitalized(piece_name(trial.plan, piece))
+  if verdict.is_loose() and verdict.failure is some(failure) {
+    return if failure.piece == piece { "{name} {fate(failure.cause)}" } else { name }
+  }
+
+  "{name} · {load_on(verdict.strain_on(piece))}"
+}
+
+fn load_on(strain: Strain) -> Text {
+  if strain.kilograms == 0 { return "no load" }
+  way = if strain.kilograms > 0 { "pull" } else { "push" }
+  "{tonnes(strain.kilograms)} {way} · {strain.percent}%"
+}
