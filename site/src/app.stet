@@ -6,6 +6,7 @@ import widgets/tooltips
 import ./panels/bill { Bill }
 import ./panels/caption { Caption }
 import ./panels/order { Order }
+import ./panels/timeline { Strip }
 import ./panels/toolbar { Toolbar }
 import ./picture/scene { Scene }
 import ./rules/levels { Level }
@@ -37,6 +38,7 @@ view Page() {
           <Toolbar/>
           <Scene/>
           <Caption/>
+          <Strip/>
         </section>
         <aside>
           <Bill/>

@@ -85,3 +85,25 @@ test "the plan can't be drawn on during a build, and any change ends the build" 
   wait(200ms)
   expect headline(tab) == "Mill Race, 16 m"
 }
+
+test "the timeline has each stage's worst strain, and goes to any stage" {
+  tab = open_at("Otter Gap")
+  draw(tab, (0.0, 0.0), (2.0, 0.0))
+  draw(tab, (0.0, -2.0), (2.0, 0.0))
+  draw(tab, (2.0, 0.0), (5.0, 0.0))
+  tab.click("Build")
+  expect tab.count(css(".chart rect[height='62']")) == 0
+  tab.click("Skip to the result")
+  expect shown(tab, "#stage") == "Stage 7 of 7"
+
+  // The strut bears 25 t, and carries 1.4 t, then 7.1, 12.8 and 15.3.
+  heights = [4, 5, 6, 7].map(n => tab.attribute(css(".chart rect[x='{n}.1']"), "height") else "")
+  expect heights == ["6", "29", "52", "62"]
+
+  tab.type("Stage", "5")
+  expect headline(tab) == "Crawling to step 3" and tab.count(css(".member")) == 2
+  expect shown(tab, ".caption p")
+    == "The crane is 2 m out, and $1,170 has been paid. Hardest worked is beam 2, at 29% of its limit."
+  expect (tab.attribute(css(".crane"), "transform") else "").starts_with("translate(40 ")
+  expect tab.count(css(".chart rect[height='62']")) == 1
+}

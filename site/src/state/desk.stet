@@ -23,6 +23,8 @@ pub live can_redo = @history.can_redo()
 // Where the crane goes is known while drawing. Whether the bridge bears it is found by building.
 live planned = schedule(@gorge, @plan)
 
+pub live last_stage = @planned.stages.size - 1
+
 pub live crane_x =
   (@planned.stages.first_where(stage => stage.done == @marker) else latest(@planned.stages)).crane_x
 

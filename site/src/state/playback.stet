@@ -16,6 +16,7 @@ pub var is_fast = false
 
 // This counts stages, and has a fraction on the way from one to the next.
 var time = 0.0
+pub var furthest_stage = 0
 
 pub live stage: Size = @time.floor().to_int_clamped(0, @trial?.last_stage() else 0)
 pub live is_at_result = @phase == :still and @trial?.last_stage() == @stage
@@ -24,6 +25,7 @@ pub live moment: Snapshot? = @trial.map(trial => snapshot_at(trial, @time))
 
 pub fn build() {
   @time = 0.0
+  @furthest_stage = 0
   @trial = try_building(desk.gorge, desk.plan)
   @phase = :building
 }
@@ -48,7 +50,7 @@ pub fn play_or_pause() {
 // Stops at a stage, or at the last one if the build didn't get that far.
 pub fn show(stage: Int) {
   if @trial is some(trial) {
-    @time = F64(stage.clamp(0, trial.last_stage()))
+    move_to(F64(stage.clamp(0, trial.last_stage())))
     @phase = :still
     if @is_at_result { desk.take_in(trial) }
   }
@@ -58,6 +60,11 @@ pub fn show_result() { show(Int.max_value()) }
 
 pub fn show_step(number: Size) {
   show(@trial?.stages.find_where(each => each.done == number) else Int.max_value())
+}
+
+fn move_to(time: F64) {
+  @time = time
+  @furthest_stage = max(@furthest_stage, @stage)
 }
 
 task animate {
@@ -78,6 +85,6 @@ fn advance(seconds: F64) {
     if @stage == trial.last_stage() { return show_result() }
     pace = if trial.step_done_at(@stage + 1) is none { seconds_a_square } else { seconds_a_step }
     speed = if @is_fast { fast_speed } else { 1.0 }
-    @time = min(@time + seconds * speed / pace, F64(trial.last_stage()))
+    move_to(min(@time + seconds * speed / pace, F64(trial.last_stage())))
   }
 }

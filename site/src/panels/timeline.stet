@@ -1,0 +1,63 @@
+// The strip under the picture. It has a bar for each stage of a build, and otherwise the catalog.
+import ../picture/works { hue_for }
+import ../rules/piece { Kind }
+import ../rules/trial { Trial }
+import ../rules/verdict { pull_limit }
+import ../state/desk
+import ../state/playback
+import ../words/names { dollars }
+import ../words/report { activity }
+
+pub view Strip() {
+  <div class="strip">
+    if playback.trial is some(trial) { <Timeline trial={trial}/> } else { <Catalog/> }
+  </div>
+}
+
+// The scale has room for every planned stage, so that its length doesn't give the ending away.
+view Timeline(trial: Trial) {
+  <p>
+    <strong id="stage">"Stage {playback.stage} of {desk.last_stage}"</strong>
+    "Worst strain in each"
+  </p>
+  <div class="chart">
+    <svg viewBox="0 0 {desk.last_stage + 1} 100" preserveAspectRatio="none" aria-hidden="true">
+      for stage, verdict in trial.verdicts key stage {
+        if stage > playback.furthest_stage { continue }
+        height = if verdict.failure is none { verdict.worst_percent() } else { 100 }
+        <rect
+          x={F64(stage) + 0.1}
+          y={100 - height}
+          width="0.8"
+          height={height}
+          fill="hsl({hue_for(F64(height))} 80% 62%)"
+        />
+      }
+      <path class="now" d="M {playback.stage} 0 h 1 v 100 h -1 Z"/>
+    </svg>
+    <input
+      type="range"
+      aria-label="Stage"
+      aria-valuetext={activity(trial, playback.stage)}
+      min="0"
+      max={trial.last_stage()}
+      style.width="{F64(trial.stages.size * 100) / F64(desk.last_stage + 1)}%"
+      value={Int(playback.stage)}
+      on.input={playback.show(value)}
+    />
+  </div>
+}
+
+table strength_note(kind: Kind) -> Str {
+  :deck or :beam => ", or less if it buckles"
+  :stay          => ", and only pulls"
+}
+
+view Catalog() {
+  for kind in Kind.all {
+    <p class="entry {kind.name}">
+      <strong>"{kind.label} · {dollars(kind.dollars_a_meter)} a meter"</strong>
+      "Bears {pull_limit(kind) / 1000} t{strength_note(kind)}"
+    </p>
+  }
+}
