@@ -91,6 +91,8 @@ aside h2 {
   text-anchor: middle;
 }
 
+.callout.rewinding { fill: var(--gold); font-size: 20px }
+
 @media (max-width: 60rem) {
   .game { padding-inline: 0.5rem }
   .workspace { grid-template-columns: minmax(0, 1fr) }

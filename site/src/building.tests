@@ -1,4 +1,4 @@
-import test_tabs { BrowserTab, css, open_tab, wait }
+import test_tabs { BrowserTab, becomes_true, css, open_tab, wait }
 import ./playing { aim, build, click_at, draw, go_to, open_at, shown }
 
 with test_tabs
@@ -106,4 +106,33 @@ test "the timeline has each stage's worst strain, and goes to any stage" {
     == "The crane is 2 m out, and $1,170 has been paid. Hardest worked is beam 2, at 29% of its limit."
   expect (tab.attribute(css(".crane"), "transform") else "").starts_with("translate(40 ")
   expect tab.count(css(".chart rect[height='62']")) == 1
+}
+
+test "a collapse plays out, and then rewinds to the stage and the piece that failed" {
+  tab = open_tab("/")
+  tab.set_frame_rate(10)
+  build(tab)
+  at_failure = tab.attribute(css(".crane"), "transform")
+  tab.type("Stage", "19")
+  tab.click("Resume")
+  wait(2500ms)
+  expect tab.attribute(css(".crane"), "transform") != at_failure
+  expect becomes_true(1s, () => tab.is_visible("◀◀ Rewinding"))
+  wait(2s)
+  expect shown(tab, "#stage") == "Stage 20 of 30" and tab.is_visible("Replay")
+  expect tab.attribute(css(".crane"), "transform") == at_failure
+  expect shown(tab, ".reading") == "Deck 13 swung loose" and tab.count(css(".culprit")) == 1
+}
+
+test "a collapse that's cut short leaves nothing behind" {
+  tab = open_tab("/")
+  tab.set_frame_rate(10)
+  tab.click("Build")
+  tab.click("Fast")
+  expect becomes_true(4s, () => headline(tab).starts_with("Deck 13"))
+  wait(1s)
+  tab.click("Renumber from here")
+  expect headline(tab) == "Which piece is step 14?"
+  tab.click("Build")
+  expect tab.count(css(".member")) == 0
 }

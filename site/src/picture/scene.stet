@@ -5,7 +5,7 @@ import ../state/desk
 import ../state/pen
 import ../state/playback
 import ./blueprint { Blueprint }
-import ./camera { Camera, line_of }
+import ./camera { Camera, line_of, placed }
 import ./crawler { Crawler, Reach }
 import ./pen_marks { Grid, PenMarks, PointedOut }
 import ./scenery { Backdrop, Ground, River }
@@ -48,6 +48,10 @@ pub view Scene() {
     }
     <PointedOut/>
     <River gorge={desk.gorge}/>
+    if playback.phase == :rewinding {
+      overhead = Vector { x: F64(desk.gorge.span) / 2.0, y: @camera.top - 1.2 }
+      <text class="callout rewinding" transform={placed(overhead)}>"◀◀ Rewinding"</text>
+    }
   </svg>
 }
 

@@ -1,6 +1,8 @@
 // The bridge as it's being built, glowing with strain.
 import ../motion/snapshot { Rod, Snapshot }
+import ../rules/gorge { water_level }
 import ../rules/trial { Trial }
+import ../rules/vector { Vector }
 import ../state/desk
 import ../state/pen
 import ../state/playback
@@ -17,7 +19,9 @@ pub view Works(trial: Trial, moment: Snapshot) {
       if step.piece == @culprit { <path class="culprit" d={line_of(step.piece)}/> }
     }
   }
-  <Reach crane={desk.gorge.crane} base={moment.crane.base}/>
+  if playback.phase is :still | :building {
+    <Reach crane={desk.gorge.crane} base={moment.crane.base}/>
+  }
   <filter id="blur" filterUnits="userSpaceOnUse" x="-240" y="-320" width="1200" height="560">
     <feGaussianBlur stdDeviation="5"/>
   </filter>
@@ -29,6 +33,7 @@ pub view Works(trial: Trial, moment: Snapshot) {
     <Member rod={rod}/>
   }
   <Crawler crane={desk.gorge.crane} pose={moment.crane}/>
+  if moment.crane.base.y < water_level { <Splash sinking={moment.crane.base}/> }
   if playback.phase == :still {
     inspected = pen.piece_under else pen.pointed_out else @culprit
     if moment.rods.first_where(rod => rod.piece == inspected) is some(rod) {
@@ -62,4 +67,15 @@ view Member(rod: Rod) {
     <circle transform={placed(rod.from)} r="3"/>
     <circle transform={placed(rod.to)} r="3"/>
   </g>
+}
+
+// The spray goes by how deep the crane has sunk, and not by the clock, so it rewinds too.
+view Splash(sinking: Vector) {
+  age = min((water_level - sinking.y) / 1.8, 1.0)
+
+  for drop in -8..=8 {
+    height = (1.5 + (F64(drop) * 2.4).cos()) * 3.0 * age * (1.0 - age)
+    at = Vector { x: sinking.x + F64(drop) * 0.25 * age, y: water_level + height }
+    <circle class="spray" transform={placed(at)} r={5.0 * (1.0 - age)}/>
+  }
 }

@@ -30,12 +30,12 @@ pub fn Gorge.meters(self) -> Int { @span * meters_per_square }
 // Whether the ground holds this point still.
 pub fn Gorge.holds(self, point: Point) -> Bool { @anchors.has(point) or @rings.has(point) }
 
-pub fn Gorge.has_rock_across(self, piece: Piece) -> Bool {
+// The two banks, and any pier.
+pub fn Gorge.rocks(self) -> List<Zone> {
   near_bank = Zone { left: -1000, right: 0, bottom: -1000, top: 0 }
-  far_bank = Zone { ..near_bank, left: @span, right: 1000 }
-  near_bank.is_entered_by(piece)
-    or far_bank.is_entered_by(piece)
-    or (@pier is some(pier) and pier.is_entered_by(piece))
+  var rocks: List<Zone> = [near_bank, Zone { ..near_bank, left: @span, right: 1000 }]
+  if @pier is some(pier) { rocks.push(pier) }
+  rocks
 }
 
 pub fn Zone.is_entered_by(self, piece: Piece) -> Bool {

@@ -20,7 +20,7 @@ pub fn steel_between(gorge: Gorge, a: Point, b: Point) -> Piece? {
 // Why a piece can't be added to those that are drawn, or none if it can.
 pub fn objection_to(piece: Piece, gorge: Gorge, drawn: [Piece]) -> Objection? {
   if not is_within(piece.across(), piece.up(), piece.kind.longest_meters) { return :too_long }
-  if gorge.has_rock_across(piece) { return :in_rock }
+  if gorge.rocks().any(rock => rock.is_entered_by(piece)) { return :in_rock }
   if gorge.shipping_lane is some(lane) and lane.is_entered_by(piece) { return :in_lane }
   if drawn.any(other => other.from == piece.from and other.to == piece.to) { return :taken }
   if piece.is_stay() { return none }

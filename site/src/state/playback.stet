@@ -1,13 +1,15 @@
 // Plays a build. The whole trial is judged at the start, and this only moves through it.
 import ../motion/snapshot { Snapshot, snapshot_at }
+import ../motion/wreck { film_collapse, frames_a_second }
 import ../rules/trial { Trial, try_building }
 import ./desk
 
 const seconds_a_step = 0.55
 const seconds_a_square = 0.3
 const fast_speed = 4.0
+const rewind_speed = 2.5
 
-pub type Phase = still | building
+pub type Phase = still | building | falling | rewinding
 
 // There's no trial while the player is drawing.
 pub var trial: Trial? = none
@@ -18,10 +20,17 @@ pub var is_fast = false
 var time = 0.0
 pub var furthest_stage = 0
 
+var film: List<Snapshot> = []
+var film_frame = 0.0
+
 pub live stage: Size = @time.floor().to_int_clamped(0, @trial?.last_stage() else 0)
 pub live is_at_result = @phase == :still and @trial?.last_stage() == @stage
 pub live steps_done = if @trial is some(trial) { trial.stages[@stage].done } else { desk.marker }
-pub live moment: Snapshot? = @trial.map(trial => snapshot_at(trial, @time))
+
+pub live moment: Snapshot? = match @phase {
+  :still | :building => @trial.map(trial => snapshot_at(trial, @time))
+  :falling | :rewinding => @film[@film_frame.to_int_clamped(0, @film.size - 1)]
+}
 
 pub fn build() {
   @time = 0.0
@@ -50,9 +59,8 @@ pub fn play_or_pause() {
 // Stops at a stage, or at the last one if the build didn't get that far.
 pub fn show(stage: Int) {
   if @trial is some(trial) {
-    move_to(F64(stage.clamp(0, trial.last_stage())))
+    move_to(trial, F64(stage))
     @phase = :still
-    if @is_at_result { desk.take_in(trial) }
   }
 }
 
@@ -62,9 +70,10 @@ pub fn show_step(number: Size) {
   show(@trial?.stages.find_where(each => each.done == number) else Int.max_value())
 }
 
-fn move_to(time: F64) {
-  @time = time
+fn move_to(trial: Trial, time: F64) {
+  @time = time.clamp(0.0, F64(trial.last_stage()))
   @furthest_stage = max(@furthest_stage, @stage)
+  if @stage == trial.last_stage() { desk.take_in(trial) }
 }
 
 task animate {
@@ -81,10 +90,33 @@ task animate {
 }
 
 fn advance(seconds: F64) {
-  if @trial is some(trial) {
-    if @stage == trial.last_stage() { return show_result() }
-    pace = if trial.step_done_at(@stage + 1) is none { seconds_a_square } else { seconds_a_step }
-    speed = if @is_fast { fast_speed } else { 1.0 }
-    move_to(min(@time + seconds * speed / pace, F64(trial.last_stage())))
+  match @phase {
+    :building => if @trial is some(trial) { advance_build(trial, seconds) }
+    :falling => {
+      @film_frame += seconds * frames_a_second
+      if @film_frame >= F64(@film.size) { @phase = :rewinding }
+    }
+    :rewinding => {
+      @film_frame -= seconds * frames_a_second * rewind_speed
+      if @film_frame <= 0.0 { show_result() }
+    }
+    :still => {}
+  }
+}
+
+fn advance_build(trial: Trial, seconds: F64) {
+  next = min(@stage + 1, trial.last_stage())
+  pace = if trial.step_done_at(next) is none { seconds_a_square } else { seconds_a_step }
+  speed = if @is_fast { fast_speed } else { 1.0 }
+  move_to(trial, @time + seconds * speed / pace)
+  if @stage < trial.last_stage() { return }
+
+  wants_motion = not Window.matches_media("(prefers-reduced-motion: reduce)")
+  if trial.outcome is :collapsed(_) and wants_motion {
+    @film = film_collapse(desk.gorge, trial)
+    @film_frame = 0.0
+    @phase = :falling
+  } else {
+    @phase = :still
   }
 }

@@ -1,0 +1,24 @@
+import ../rules/answers { starting_plan, worked_answer }
+import ../rules/levels { Level }
+import ../rules/trial { try_building }
+
+test "the crane goes into the river with a loose deck, and the sound truss stays up" {
+  gorge = Level.mill_race.gorge()
+  film = film_collapse(gorge, try_building(gorge, starting_plan(:mill_race)))
+  end = film[film.size - 1]
+  expect end.crane.base.y < water_level
+  for rod in end.rods[..12] { expect (rod.to - Vector.at(rod.piece.to)).length() < 0.5 }
+}
+
+test "whichever piece a bridge lacks, its wreck stays in the gorge" {
+  gorge = Level.ravens_leap.gorge()
+  for piece in worked_answer(:ravens_leap).pieces() {
+    var plan = worked_answer(:ravens_leap)
+    plan.erase(piece)
+    trial = try_building(gorge, plan)
+    if trial.outcome is not :collapsed(_) { continue }
+
+    film = film_collapse(gorge, trial)
+    for rod in film[film.size - 1].rods { expect max(rod.from.length(), rod.to.length()) < 15.0 }
+  }
+}
