@@ -39,6 +39,8 @@ h1 { margin: 0; font: 500 1.5rem Georgia, "Times New Roman", serif }
 h1 em { color: var(--gold) }
 
 [role="tablist"] { max-width: 100%; margin: 0; border: 0; box-shadow: none }
+[role="tab"] { flex-direction: column; gap: 0; height: auto; padding-block: 0.1rem 0.25rem; line-height: 1.2 }
+[role="tab"] .stars { font-size: 0.75rem }
 
 .workspace {
   display: grid;

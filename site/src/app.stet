@@ -3,13 +3,14 @@ import widgets/shortcuts
 import widgets/tabs
 import widgets/toasts
 import widgets/tooltips
-import ./panels/bill { Bill }
+import ./panels/bill { Bill, Stars }
 import ./panels/caption { Caption }
 import ./panels/order { Order }
 import ./panels/timeline { Strip }
 import ./panels/toolbar { Toolbar }
 import ./picture/scene { Scene }
 import ./rules/levels { Level }
+import ./state/archive
 import ./state/commands
 import ./state/desk
 
@@ -29,7 +30,10 @@ view Page() {
         selected={desk.level}
         on.select={commands.run(:open(value))}
       >
-        view label(level) { <span>{level.title}</span> }
+        view label(level) {
+          <span>{level.title}</span>
+          <Stars count={archive.stars_at(level)}/>
+        }
       </tabs.Tabs>
     </header>
     <main>

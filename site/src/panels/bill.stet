@@ -17,10 +17,14 @@ pub view Bill() {
 
 view Target(star_count: Int, limit: Int, cost: Int) {
   <p class="target" class.over={cost > limit}>
-    <span class="stars" role="img" aria-label="{star_count} stars">{stars(star_count)}</span>
+    <Stars count={star_count}/>
     <span class="limit">"up to {dollars(limit)}"</span>
     <span class="margin">
       if cost > limit { "{dollars(cost - limit)} over" } else { "{dollars(limit - cost)} left" }
     </span>
   </p>
+}
+
+pub view Stars(count: Int) {
+  <span class="stars" role="img" aria-label={count.with_noun("star", "stars")}>{stars(count)}</span>
 }

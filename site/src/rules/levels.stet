@@ -1,4 +1,5 @@
 // The crossings that come with the game.
+import json { Json }
 import ./gorge { Crane, Gorge, Zone, river_bed }
 import ./piece { Point }
 
@@ -11,6 +12,8 @@ pub table Level | title: Str     | budget: Int | thrifty: Int {
   ravens_leap   | "Raven's Leap" | 12_500      | 10_500
   long_water    | "Long Water"   | 21_500      | 17_500
 }
+
+pub Level is Json
 
 pub fn Level.stars_for(self, cost: Int) -> Int {
   if cost <= @thrifty { 3 } else if cost <= @budget { 2 } else { 1 }

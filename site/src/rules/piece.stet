@@ -1,4 +1,5 @@
 // The pieces that a bridge is made of, and the grid that they're drawn on.
+import json { Json }
 
 pub const meters_per_square = 2
 
@@ -7,6 +8,7 @@ pub type Coordinate = Int where -100 <= it <= 100
 
 // A point of the grid, in squares from the near bank's edge. The road is at y = 0, and y points up.
 pub data Point { x: Coordinate, y: Coordinate }
+pub Point is Json
 
 pub fn Point.new(x: Coordinate, y: Coordinate) -> Point { Point { x, y } }
 
@@ -24,8 +26,11 @@ pub table Kind | label: Str | dollars_a_meter: Int | kilograms_a_meter: Int | lo
   stay         | "Stay"     | 30                   | 0                      | 30
 }
 
+pub Kind is Json
+
 // The ends are kept in order, so a piece is the same whichever way it was drawn.
 pub data Piece { kind: Kind, from: Point, to: Point } where from.is_before(to)
+pub Piece is Json
 
 pub fn Piece.between(kind: Kind, a: Point, b: Point) -> Piece? {
   claim (result is none) == (a == b)

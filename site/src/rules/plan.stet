@@ -1,8 +1,12 @@
 // A plan is a bridge together with the order of its assembly.
+import json { Json }
 import ./piece { Piece }
 
 pub type Job = fit | remove
+pub Job is Json
+
 pub data Step { job: Job, piece: Piece }
+pub Step is Json
 
 pub fn fitting(piece: Piece) -> Step { Step { job: :fit, piece } }
 pub fn removal(piece: Piece) -> Step { Step { job: :remove, piece } }
@@ -29,6 +33,8 @@ pub type Plan { pub readonly steps: List<Step> }
   claim every later in 0..@steps.size {
     every earlier in 0..later { @steps[earlier] != removal(@steps[later].piece) }
   }
+
+pub Plan is Json
 
 pub fn Plan.new() -> Plan { Plan { steps: [] } }
 

@@ -1,6 +1,7 @@
 // What the buttons and their keyboard shortcuts do.
 import widgets/shortcuts { Command }
 import ../rules/levels { Level }
+import ./archive
 import ./desk
 import ./pen { Tool }
 import ./playback
@@ -50,4 +51,11 @@ fn run_at_desk(chosen: Action) {
     :redo => desk.redo_change()
     :edit_plan | :play => {}
   }
+}
+
+// Takes up a change that another tab has made to this crossing's plan.
+pub fn follow_other_tab() {
+  if archive.plan_for(desk.level) == desk.plan { return }
+  run(:edit_plan)
+  desk.load_plan()
 }

@@ -1,16 +1,16 @@
 // The crossing that's being worked on, and every change to its plan.
 import extra/undo { History }
 import widgets/toasts
-import ../rules/answers { starting_plan }
 import ../rules/draft { Draft }
 import ../rules/levels { Level }
 import ../rules/piece { Piece }
 import ../rules/plan { Step }
 import ../rules/schedule { Snag, latest, schedule }
 import ../rules/trial { Trial }
+import ./archive
 
-pub var level = Level.mill_race
-var current = Draft(starting_plan(:mill_race))
+pub var level = archive.last_level()
+var current = Draft(archive.plan_for(archive.last_level()))
 var history = History<Draft>.new()
 
 pub live gorge = @level.gorge()
@@ -36,7 +36,12 @@ pub live snag: (Step, Snag)? = match @planned.ending {
 pub fn open(level: Level) {
   if level == @level { return }
   @level = level
-  @current = Draft(starting_plan(level))
+  archive.keep_level(level)
+  load_plan()
+}
+
+pub fn load_plan() {
+  @current = Draft(archive.plan_for(@level))
   @history.clear()
 }
 
@@ -44,8 +49,9 @@ pub fn place_marker(marker: Size) { @current.place_marker(marker) }
 pub fn begin_numbering() { @current.begin_numbering() }
 pub fn release_marker() { @current.release_marker() }
 
-// Leaves the marker where a build went wrong, ready for the mend.
+// Records a success, or leaves the marker where a build went wrong, ready for the mend.
 pub fn take_in(trial: Trial) {
+  if trial.outcome == :opened { archive.record_opening(@level, latest(trial.stages).paid) }
   if trial.steps_before_trouble() is some(done) { place_marker(done) } else { release_marker() }
 }
 
@@ -71,8 +77,15 @@ fn change(make_change: fn(edit Draft)) {
 fn adopt(changed: Draft) {
   if changed.plan != @plan { @history.record(@current) }
   @current = changed
+  save()
 }
 
-pub fn undo_change() { @history.undo(edit @current) }
+pub fn undo_change() {
+  if @history.undo(edit @current) { save() }
+}
 
-pub fn redo_change() { @history.redo(edit @current) }
+pub fn redo_change() {
+  if @history.redo(edit @current) { save() }
+}
+
+fn save() { archive.keep_plan(@level, @plan) }

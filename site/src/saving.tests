@@ -1,0 +1,57 @@
+import test_tabs { css, open_tab }
+import ./playing { build, click_at, draw, go_to, open_at, shown }
+
+with test_tabs
+
+test "each crossing keeps its plan through a reload, and so does an undo" {
+  tab = open_at("Otter Gap")
+  draw(tab, (0.0, 0.0), (2.0, 0.0))
+  draw(tab, (0.0, -2.0), (2.0, 0.0))
+  tab.click("Undo")
+  tab.reload()
+  expect shown(tab, ".caption h2") == "Otter Gap, 16 m" and shown(tab, "#cost") == "$600"
+  go_to(tab, "Mill Race")
+  expect shown(tab, "#cost") == "$8,620"
+  go_to(tab, "Otter Gap")
+  expect shown(tab, "#cost") == "$600"
+}
+
+test "only an opened bridge earns stars, and a dearer one doesn't lose them" {
+  tab = open_tab("/")
+  build(tab)
+  expect shown(tab, "[aria-selected=true] .stars") == "☆☆☆"
+  tab.click("Renumber from here")
+  click_at(tab, 5.5, 1.0)
+  build(tab)
+  tab.click("Beam")
+  draw(tab, (7.0, 2.0), (9.0, 2.0))
+  build(tab)
+  expect shown(tab, ".caption h2") == "The bridge is open ★☆☆"
+  tab.reload()
+  expect shown(tab, "[role=tab] .stars") == "★★☆ | ☆☆☆ | ☆☆☆ | ☆☆☆ | ☆☆☆ | ☆☆☆"
+}
+
+test "two tabs work on one plan, and neither undoes the other's work" {
+  (first, second) = (open_at("Otter Gap"), open_at("Otter Gap"))
+  draw(first, (0.0, 0.0), (2.0, 0.0))
+  build(first)
+  draw(second, (0.0, -2.0), (2.0, 0.0))
+  expect shown(first, "#cost") == "$1,170" and shown(second, "#cost") == "$1,170"
+  expect first.is_disabled("Undo") and first.is_visible("Build")
+
+  // Work on another crossing disturbs nothing.
+  go_to(first, "The Stack")
+  draw(first, (0.0, 0.0), (2.0, 0.0))
+  expect shown(second, "#cost") == "$1,170" and second.is_enabled("Undo")
+}
+
+test "a saved plan that fits a piece twice isn't trusted" {
+  step = `{"job":"fit","piece":{"kind":"deck","from":{"x":0,"y":0},"to":{"x":2,"y":0}}}`
+  tab = open_tab("/")
+  for (copies, drawn) in [(1, 1), (2, 18)] {
+    steps = List.filled(copies, step).join(",")
+    tab.store(:local, "bridges", `{"plans":[["mill_race",{"steps":[` + steps + `]}]]}`)
+    tab.reload()
+    expect tab.count(css(".drawn")) == drawn
+  }
+}

@@ -1,0 +1,33 @@
+// What's kept in the browser between visits.
+import json { Json }
+import storage
+import ../rules/answers { starting_plan }
+import ../rules/levels { Level }
+import ../rules/plan { Plan }
+import ./commands
+
+data Archive {
+  last_level: Level = :mill_race,
+  plans: Map<Level, Plan> = Map(),
+  lowest_costs: Map<Level, Int> = Map(),
+}
+
+Archive is Json
+
+live slot = storage.slot("bridges", Archive {}, on.outside_change: commands.follow_other_tab())
+
+pub fn last_level() -> Level { @slot.value.last_level }
+
+pub fn plan_for(level: Level) -> Plan { @slot.value.plans.get(level) else starting_plan(level) }
+
+pub fn stars_at(level: Level) -> Int {
+  @slot.value.lowest_costs.get(level).map(cost => level.stars_for(cost)) else 0
+}
+
+pub fn keep_level(level: Level) { @slot.change(it => it.last_level = level) }
+
+pub fn keep_plan(level: Level, plan: Plan) { @slot.change(it => it.plans[level] = plan) }
+
+pub fn record_opening(level: Level, cost: Int) {
+  @slot.change(it => it.lowest_costs[level] = min(cost, it.lowest_costs.get(level) else cost))
+}
