@@ -35,7 +35,7 @@
   padding: 0.5rem 0;
 }
 
-h1 { margin: 0; font: 500 1.5rem Georgia, "Times New Roman", serif }
+h1 { flex: 1; white-space: nowrap; margin: 0; font: 500 1.5rem Georgia, "Times New Roman", serif }
 h1 em { color: var(--gold) }
 
 [role="tablist"] { max-width: 100%; margin: 0; border: 0; box-shadow: none }
@@ -97,5 +97,6 @@ aside h2 {
 
 @media (max-width: 60rem) {
   .game { padding-inline: 0.5rem }
+  [role="tablist"] { order: 1; width: 100% }
   .workspace { grid-template-columns: minmax(0, 1fr) }
 }

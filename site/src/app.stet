@@ -5,6 +5,7 @@ import widgets/toasts
 import widgets/tooltips
 import ./panels/bill { Bill, Stars }
 import ./panels/caption { Caption }
+import ./panels/help { Help }
 import ./panels/order { Order }
 import ./panels/timeline { Strip }
 import ./panels/toolbar { Toolbar }
@@ -35,6 +36,7 @@ view Page() {
           <Stars count={archive.stars_at(level)}/>
         }
       </tabs.Tabs>
+      <Help/>
     </header>
     <main>
       <tabs.Panel id="levels" class="workspace">

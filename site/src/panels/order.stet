@@ -43,6 +43,18 @@ pub view Order() {
         view row(step) { <Row step={step}/> }
       </Sortable>
     </div>
+    <footer>
+      <button
+        class="ghost small"
+        data-tip="Replaces your plan. Undo brings it back."
+        on.click={run(:show_answer)}
+      >
+        <Icon name={icons.lightbulb}/>"Show an answer"
+      </button>
+      <button class="ghost small" disabled={desk.plan.steps.is_empty()} on.click={run(:clear)}>
+        <Icon name={icons.trash_2}/>"Clear"
+      </button>
+    </footer>
   </section>
 }
 

@@ -1,6 +1,8 @@
 // What the buttons and their keyboard shortcuts do.
 import widgets/shortcuts { Command }
+import ../rules/answers { worked_answer }
 import ../rules/levels { Level }
+import ../rules/plan { Plan }
 import ./archive
 import ./desk
 import ./pen { Tool }
@@ -12,6 +14,8 @@ pub type Action =
   | go_to(step: Size)
   | go_to_end
   | move(from: Size, to: Size)
+  | clear
+  | show_answer
   | undo
   | redo
   | play
@@ -47,6 +51,8 @@ fn run_at_desk(chosen: Action) {
     :go_to(step) => desk.place_marker(step)
     :go_to_end => desk.release_marker()
     :move(from, to) => desk.move_step(from, to)
+    :clear => desk.replace_plan(Plan())
+    :show_answer => desk.replace_plan(worked_answer(desk.level))
     :undo => desk.undo_change()
     :redo => desk.redo_change()
     :edit_plan | :play => {}

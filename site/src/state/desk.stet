@@ -4,7 +4,7 @@ import widgets/toasts
 import ../rules/draft { Draft }
 import ../rules/levels { Level }
 import ../rules/piece { Piece }
-import ../rules/plan { Step }
+import ../rules/plan { Plan, Step }
 import ../rules/schedule { Snag, latest, schedule }
 import ../rules/trial { Trial }
 import ./archive
@@ -58,6 +58,7 @@ pub fn take_in(trial: Trial) {
 pub fn add(piece: Piece) { change(it => it.add(piece)) }
 pub fn erase(piece: Piece) { change(it => it.erase(piece)) }
 pub fn number(piece: Piece) { change(it => it.number(piece)) }
+pub fn replace_plan(plan: Plan) { adopt(Draft(plan)) }
 
 pub fn move_step(from: Size, to: Size) {
   var moved = copy @current
