@@ -73,6 +73,9 @@ aside h2 {
 
 #scene { display: block; width: 100%; user-select: none; touch-action: pinch-zoom; cursor: crosshair }
 
+#scene:focus { outline: none }
+#scene:focus-visible { outline: 2px solid var(--gold); outline-offset: -2px }
+
 /* The piece that stopped the work. */
 .culprit { stroke: #ff3b4e; stroke-width: 18; stroke-linecap: round; opacity: 0.6 }
 

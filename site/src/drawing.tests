@@ -85,3 +85,13 @@ test "erasing takes only the piece that's clicked, and can be undone and redone"
   tab.click("Redo")
   expect shown(tab, ".tag.deck") == "5 | 12 | 13"
 }
+
+test "the keyboard alone can draw, reach a mast's ring, and erase" {
+  tab = open_at("Ferry Cut")
+  tab.focus(css("#scene"))
+  for key in "right enter left enter s right enter up up up up up enter".words() { tab.press(key) }
+  expect tab.attribute(css(".drawn.deck path"), "d") == "M 0 0 L 40 0"
+  expect tab.attribute(css(".drawn.stay path"), "d") == "M -40 -200 L 40 0"
+  for key in "e down enter".words() { tab.press(key) }
+  expect shown(tab, ".tag") == "1"
+}

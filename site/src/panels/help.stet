@@ -36,7 +36,7 @@ view Instructions() {
     <li>
       <b>"Draw a truss. "</b>
       "Drag from dot to dot, starting at a green anchor. Every joint is a pin, so only triangles "
-      "keep their shape. Steel along the road becomes deck."
+      "keep their shape. Steel along the road becomes deck. The arrow keys and Enter draw too."
     </li>
     <li>
       <b>"Put it in order. "</b>

@@ -21,8 +21,10 @@ pub view Scene() {
   <svg
     id="scene"
     viewBox={@camera.view_box()}
-    role="img"
-    aria-label="The gorge"
+    role="application"
+    aria-label="The gorge. The arrow keys move the pen, and Enter presses it."
+    tabindex="0"
+    on.keydown={if playback.trial is none { steer_pen(event) }}
     on.pointerdown={
       follow(event)
       if event.button == 0 and playback.trial is none {
@@ -37,7 +39,7 @@ pub view Scene() {
       pen.lift()
     }
     on.pointercancel={pen.cancel()}
-    on.pointerleave={pen.move_to(none)}
+    on.pointerleave={if not event.touch { pen.move_to(none) }}
   >
     <Backdrop gorge={desk.gorge}/>
     <Ground gorge={desk.gorge}/>
@@ -53,6 +55,19 @@ pub view Scene() {
       <text class="callout rewinding" transform={placed(overhead)}>"◀◀ Rewinding"</text>
     }
   </svg>
+}
+
+fn steer_pen(event: KeyEvent) {
+  match event.key {
+    "ArrowLeft" => pen.nudge(Vector { x: -1.0 })
+    "ArrowRight" => pen.nudge(Vector { x: 1.0 })
+    "ArrowUp" => pen.nudge(Vector { y: 1.0 })
+    "ArrowDown" => pen.nudge(Vector { y: -1.0 })
+    "Enter" | " " => pen.tap()
+    else => return
+  }
+
+  event.prevent_default()
 }
 
 view DrawingBoard() {

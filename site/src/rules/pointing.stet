@@ -26,6 +26,14 @@ pub fn nearest_point(gorge: Gorge, at: Vector) -> Point {
   nearest else panic("the road is always on the grid")
 }
 
+// The nearest point that lies in a given direction. At the grid's edge, it's the one that we're at.
+pub fn next_point(gorge: Gorge, from: Vector, direction: Vector) -> Vector {
+  here = Vector.at(nearest_point(gorge, from))
+  offsets = grid_points(gorge).map(point => Vector.at(point) - here)
+  ahead = offsets.filter(offset => offset.dot(direction) > 0.0)
+  here + (ahead.min_by(offset => offset.length()) else Vector {})
+}
+
 pub fn nearest_piece(pieces: [Piece], at: Vector) -> Piece? {
   nearest = try pieces.min_by(piece => distance(piece, at))
   if distance(nearest, at) <= pick_distance { nearest } else { none }

@@ -2,7 +2,7 @@
 import widgets/toasts
 import ../rules/piece { Piece, Point }
 import ../rules/placement { objection_to, steel_between }
-import ../rules/pointing { nearest_piece, nearest_point }
+import ../rules/pointing { nearest_piece, nearest_point, next_point }
 import ../rules/vector { Vector }
 import ./desk
 
@@ -10,6 +10,8 @@ pub type Tool = beam | stay | number | erase
 
 // A press either begins a stroke, or ends one that an earlier click began.
 data Press { pointer_id: Int, began_stroke: Bool }
+
+const keyboard_id = -1
 
 pub var tool = Tool.beam
 pub var start: Point? = none
@@ -44,6 +46,21 @@ pub fn pick_up(tool: Tool) {
 pub fn point_out(piece: Piece?) { @pointed_out = piece }
 
 pub fn move_to(position: Vector?) { @position = position }
+
+// The keys move half a square at a time with Number or Erase, so as to land on a piece's middle.
+pub fn nudge(direction: Vector) {
+  from = @position else Vector {}
+  @position = if @is_drawing_tool {
+    next_point(desk.gorge, from, direction)
+  } else {
+    from + direction / 2.0
+  }
+}
+
+pub fn tap() {
+  put_down(keyboard_id)
+  lift()
+}
 
 pub fn cancel() {
   @start = none
