@@ -19,6 +19,8 @@ test "the first bridge falls, and opens once one beam is renumbered" {
   expect shown(tab, ".caption p").ends_with("You paid $8,620 for 18 pieces.")
   tab.click("On to Otter Gap")
   expect headline(tab) == "Otter Gap, 16 m"
+  draw(tab, (0.0, 0.0), (2.0, 0.0))
+  expect shown(tab, "#cost") == "$600"
 }
 
 test "the forces and colors are those that statics gives" {
@@ -135,4 +137,19 @@ test "a collapse that's cut short leaves nothing behind" {
   expect headline(tab) == "Which piece is step 14?"
   tab.click("Build")
   expect tab.count(css(".member")) == 0
+}
+
+test "dragging over the bars shows the stage under the pointer, and the list keeps up" {
+  tab = open_at("Long Water")
+  tab.click("Show an answer")
+  tab.click("Build")
+  tab.point_at(css(".chart svg"), 3.8, 50.0)
+  tab.pointer_down()
+  expect shown(tab, "#stage") == "Stage 3 of 75"
+  tab.point_at(css(".chart svg"), 46.2, 50.0)
+  tab.pointer_up()
+  tab.point_at(css(".chart svg"), 10.0, 50.0)
+  expect shown(tab, "#stage") == "Stage 46 of 75"
+  expect shown(tab, "[aria-current=step] .position") == "34"
+  expect tab.bounding_box(css("[aria-current=step]")).overlaps(tab.bounding_box(css(".steps")))
 }

@@ -1,4 +1,4 @@
-import test_tabs { BrowserTab, css }
+import test_tabs { BrowserTab, css, wait }
 import ./playing { click_at, draw, open_at, shown }
 
 with test_tabs
@@ -87,4 +87,17 @@ test "a step that can't be done is pointed out until it's mended" {
   expect shown(tab, ".caption h2") == "Otter Gap, 16 m" and tab.count(css(".culprit")) == 0
   draw(tab, (1.0, 1.0), (2.0, 1.0))
   expect shown(tab, ".caption h2") == "Step 3 has nothing to hold on to"
+}
+
+test "a step can be dragged down the list by its name" {
+  tab = bracket()
+  tab.point_at(css(".step.deck"), 100.0, 14.0)
+  tab.pointer_down()
+  for y in [24.0, 50.0, 84.0] {
+    tab.point_at(css(".steps"), 130.0, y)
+    wait(100ms)
+  }
+
+  tab.pointer_up()
+  expect names(tab) == "Stay, 12.0 m | Beam, 5.7 m | Deck, 4.0 m | Remove stay 1"
 }

@@ -6,7 +6,7 @@ import ../state/commands { run }
 import ../state/desk
 import ../state/pen
 import ../state/playback
-import ../words/advice { brief, snag_advice, snag_headline }
+import ../words/advice { introduction, snag_advice, snag_headline }
 import ../words/names { capitalized, dollars, piece_name, stars }
 import ../words/report { activity, failure_advice, failure_headline, whereabouts }
 
@@ -33,7 +33,9 @@ view WhileDrawing() {
       "Faint pieces aren't standing at this point. Choose a step in the list to work from there."
     </Message>
   } else {
-    <Message title="{desk.level.title}, {desk.gorge.meters()} m">{brief(desk.level)}</Message>
+    <Message title="{desk.level.title}, {desk.gorge.meters()} m">
+      {introduction(desk.level, desk.plan)}
+    </Message>
   }
 }
 

@@ -1,4 +1,5 @@
 // The plan as a list of steps, which can be dragged into another order.
+import browser
 import icons { Icon }
 import extra/sortable { Sortable }
 import ../rules/plan { Step }
@@ -9,6 +10,13 @@ import ../state/playback
 import ../words/names { dollars, step_name }
 
 pub view Order() {
+  task follow_marker {
+    restart on playback.steps_done
+
+    await next_draw()
+    scroll_to_marker()
+  }
+
   <section class="order">
     <header>
       <h2>"Order of work"</h2>
@@ -77,4 +85,18 @@ view Row(step: Step) {
       if step.job == :fit { "{dollars(step.charge())}" } else { "free" }
     </span>
   </button>
+}
+
+// This scrolls only the list, since scrolling the page would take the picture off a phone's screen.
+fn scroll_to_marker() {
+  list = document.query_selector(".steps") else return
+  row = list.query_selector("[aria-current=step]") else {
+    list.scroll_top = 0.0
+    return
+  }
+
+  (frame, place) = (list.get_bounding_client_rect(), row.get_bounding_client_rect())
+  if place.top < frame.top or place.bottom > frame.bottom {
+    list.scroll_top += place.top - frame.top - frame.height / 2.0
+  }
 }

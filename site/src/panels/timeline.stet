@@ -16,11 +16,29 @@ pub view Strip() {
 
 // The scale has room for every planned stage, so that its length doesn't give the ending away.
 view Timeline(trial: Trial) {
+  var is_dragging = false
+
+  fn scrub(event: PointerEvent) {
+    playback.show((event.x / event.width * F64(desk.last_stage + 1)).to_int_clamped())
+  }
+
   <p>
     <strong id="stage">"Stage {playback.stage} of {desk.last_stage}"</strong>
     "Worst strain in each"
   </p>
-  <div class="chart">
+  <div
+    class="chart"
+    on.pointerdown={
+      @is_dragging = true
+      scrub(event)
+    }
+    on.pointermove={if @is_dragging { scrub(event) }}
+    on.pointerup={
+      @is_dragging = false
+      Window.focus("stage-slider")
+    }
+    on.pointercancel={@is_dragging = false}
+  >
     <svg viewBox="0 0 {desk.last_stage + 1} 100" preserveAspectRatio="none" aria-hidden="true">
       for stage, verdict in trial.verdicts key stage {
         if stage > playback.furthest_stage { continue }
@@ -36,12 +54,12 @@ view Timeline(trial: Trial) {
       <path class="now" d="M {playback.stage} 0 h 1 v 100 h -1 Z"/>
     </svg>
     <input
+      id="stage-slider"
       type="range"
       aria-label="Stage"
       aria-valuetext={activity(trial, playback.stage)}
       min="0"
       max={trial.last_stage()}
-      style.width="{F64(trial.stages.size * 100) / F64(desk.last_stage + 1)}%"
       value={Int(playback.stage)}
       on.input={playback.show(value)}
     />

@@ -47,7 +47,7 @@ view ToolButton(tool: Tool, tip: Str, children: view()) {
   <button
     class="ghost"
     data-tip={tip}
-    aria-pressed={pen.tool == tool}
+    aria-pressed={pen.tool == tool and playback.trial is none}
     on.click={run(:pick_up(tool))}
   >
     children()

@@ -57,6 +57,9 @@ fn run_at_desk(chosen: Action) {
     :redo => desk.redo_change()
     :edit_plan | :play => {}
   }
+
+  // A fresh sheet has nothing to number or erase.
+  if chosen is :open(_) | :clear { pen.pick_up(:beam) }
 }
 
 // Takes up a change that another tab has made to this crossing's plan.
