@@ -10,12 +10,13 @@ test "the first bridge falls, and opens once one beam is renumbered" {
   build(tab)
   expect headline(tab) == "Deck 13 swung loose while the crane was crawling to step 14"
   expect tab.count(css(".member")) == 13 and tab.count(css(".unbuilt")) == 5
+  expect tab.count(css(".firework")) == 0
 
   tab.click("Renumber from here")
   expect headline(tab) == "Which piece is step 14?"
   click_at(tab, 5.5, 1.0)
   build(tab)
-  expect headline(tab) == "The bridge is open ★★☆"
+  expect headline(tab) == "The bridge is open ★★☆" and tab.count(css(".firework")) == 5
   expect shown(tab, ".caption p").ends_with("You paid $8,620 for 18 pieces.")
   tab.click("On to Otter Gap")
   expect headline(tab) == "Otter Gap, 16 m"

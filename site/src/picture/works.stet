@@ -8,6 +8,7 @@ import ../state/pen
 import ../state/playback
 import ../words/report { reading }
 import ./camera { line, line_of, placed }
+import ./celebration { Celebration }
 import ./crawler { Crawler, Reach }
 
 pub view Works(trial: Trial, moment: Snapshot) {
@@ -19,7 +20,9 @@ pub view Works(trial: Trial, moment: Snapshot) {
       if step.piece == @culprit { <path class="culprit" d={line_of(step.piece)}/> }
     }
   }
-  if playback.phase is :still | :building {
+  if playback.is_at_result and trial.outcome == :opened {
+    <Celebration span={desk.gorge.span}/>
+  } else if playback.phase is :still | :building {
     <Reach crane={desk.gorge.crane} base={moment.crane.base}/>
   }
   <filter id="blur" filterUnits="userSpaceOnUse" x="-240" y="-320" width="1200" height="560">
