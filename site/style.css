@@ -8,6 +8,8 @@
   --panel: #121829;
   --edge: #262e4a;
   --gold: #ffc53d;
+  --secondary: #262e4a;
+  --accent: #262e4a;
   --alarm: #ff6b6b;
   --stay: #d9a8ff;
 }
@@ -91,12 +93,12 @@ aside h2 {
   stroke-width: 4;
   stroke-linejoin: round;
   paint-order: stroke;
-  font-size: 13px;
+  font-size: 1.3em;
   font-weight: 600;
   text-anchor: middle;
 }
 
-.callout.rewinding { fill: var(--gold); font-size: 20px }
+.callout.rewinding { fill: var(--gold); font-size: 2em }
 
 @media (max-width: 60rem) {
   .game { padding-inline: 0.5rem }

@@ -10,7 +10,7 @@ test "a drag or two clicks draw a piece between the nearest points" {
 
   click_at(tab, 2.0, 0.0)
   aim(tab, 0.0, -2.0)
-  expect shown(tab, ".sketch") == "Beam · 5.7 m · $570"
+  expect shown(tab, ".sketch text") == "Beam · 5.7 m · $570 | Buckles at 25.0 t"
   click_at(tab, 0.0, -2.0)
   expect tab.attribute(css(".drawn.beam path"), "d") == "M 0 80 L 80 0"
 
@@ -94,4 +94,12 @@ test "the keyboard alone can draw, reach a mast's ring, and erase" {
   expect tab.attribute(css(".drawn.stay path"), "d") == "M -40 -200 L 40 0"
   for key in "e down enter".words() { tab.press(key) }
   expect shown(tab, ".tag") == "1"
+}
+
+test "the numbers on two crossed braces don't cover each other" {
+  tab = open_at("Otter Gap")
+  draw(tab, (0.0, 0.0), (2.0, -2.0))
+  draw(tab, (0.0, -2.0), (2.0, 0.0))
+  tags = tab.bounding_boxes(css(".tag"))
+  expect not tags[0].overlaps(tags[1])
 }

@@ -3,6 +3,7 @@ import ../rules/frame { deck_under }
 import ../rules/piece { Piece, Point }
 import ../rules/trial { Trial }
 import ../rules/vector { Vector, middle_of }
+import ../rules/verdict { Verdict }
 import ./pose { Pose, resting_hook }
 
 // Real steel sags too little to see.
@@ -33,15 +34,15 @@ fn eased(share: F64) -> F64 {
 }
 
 pub fn snapshot_of(trial: Trial, stage: Size) -> Snapshot {
-  // A frame that has come loose has no resting shape, so it keeps the one that it last had.
-  verdict = trial.verdicts[stage]
-  shifts = trial.verdicts[if verdict.is_loose() { stage - 1 } else { stage }].shifts
-  rods = verdict.strains.map(strain => sagged(strain.piece, shifts, F64(strain.percent)))
-  Snapshot { rods, crane: crane_pose(trial, stage, shifts) }
+  // A frame that has come loose has no resting state, so it keeps its last shape and glow.
+  settled = trial.verdicts[if trial.verdicts[stage].is_loose() { stage - 1 } else { stage }]
+  rods = trial.stages[stage].standing.map(piece => sagged(piece, settled))
+  Snapshot { rods, crane: crane_pose(trial, stage, settled.shifts) }
 }
 
-fn sagged(piece: Piece, shifts: Map<Point, Vector>, percent: F64) -> Rod {
-  Rod { piece, from: shifted(piece.from, shifts), to: shifted(piece.to, shifts), percent }
+fn sagged(piece: Piece, verdict: Verdict) -> Rod {
+  (from, to) = (shifted(piece.from, verdict.shifts), shifted(piece.to, verdict.shifts))
+  Rod { piece, from, to, percent: F64(verdict.strain_on(piece).percent) }
 }
 
 fn shifted(point: Point, shifts: Map<Point, Vector>) -> Vector {

@@ -39,7 +39,7 @@ pub fn film_collapse(gorge: Gorge, trial: Trial) -> List<Snapshot> {
     wreck.advance(rocks)
     rods = wreck.rods()
     if 0 < stage.crane_x < gorge.span { crane.ride(rocks, rods.filter(rod => rod.piece == deck)) }
-    tilt = (start.crane.base.y - crane.at.y) * 24.0
+    tilt = (start.crane.base.y - crane.at.y).powi(2) * 4.5
     film.push(Snapshot { rods, crane: Pose { ..start.crane, base: crane.at, tilt } })
   }
 

@@ -5,7 +5,9 @@ import ../rules/vector { Vector, middle_of }
 import ./camera { line, placed }
 
 // Pieces that aren't standing at the marker are faint.
-pub view Blueprint(plan: Plan, marker: Size) {
+pub view Blueprint(plan: Plan, marker: Size, label_scale: F64) {
+  live pieces = plan.pieces()
+
   so_far = plan.steps[..marker]
 
   for step in plan.steps key step {
@@ -14,9 +16,17 @@ pub view Blueprint(plan: Plan, marker: Size) {
   }
   for at, step in plan.steps key step {
     if step.job == :remove { continue }
-    until = plan.steps.find(removal(step.piece)).map(end => "–{end + 1}") else ""
-    <Tag piece={step.piece} label="{at + 1}{until}" is_later={at >= marker}/>
+    until = plan.number_of(removal(step.piece)).map(end => "–{end}") else ""
+    <g transform="{placed(tag_position(step.piece, @pieces))} scale({label_scale})">
+      <Tag piece={step.piece} label="{at + 1}{until}" is_later={at >= marker}/>
+    </g>
   }
+}
+
+// Where two pieces cross at their middles, each tag moves aside so that both can be read.
+fn tag_position(piece: Piece, pieces: [Piece]) -> Vector {
+  is_crossed = pieces.any(other => other != piece and middle_of(other) == middle_of(piece))
+  Vector.at(piece.from).toward(Vector.at(piece.to), if is_crossed { 0.27 } else { 0.5 })
 }
 
 view Drawn(piece: Piece, is_absent: Bool) {
@@ -32,7 +42,7 @@ view Drawn(piece: Piece, is_absent: Bool) {
 view Tag(piece: Piece, label: Str, is_later: Bool) {
   width = max(16, 6 * label.char_count() + 6)
 
-  <g class="tag {piece.kind.name}" class.later={is_later} transform={placed(middle_of(piece))}>
+  <g class="tag {piece.kind.name}" class.later={is_later}>
     <rect x={-width / 2} y="-8" width={width} height="16" rx="8"/>
     <text y="3.5">{label}</text>
   </g>

@@ -17,6 +17,9 @@ pub fn Camera.new(gorge: Gorge) -> Camera {
   Camera { left: -margin, top: height * 0.7 - 2.4, width, height }
 }
 
+// Labels shrink less than the gorge does, so that they can still be read from further off.
+pub fn Camera.label_scale(self) -> F64 { (@width / 20.0).pow(0.7).round_to(2) }
+
 pub fn Camera.view_box(self) -> Text {
   "{spot(Vector { x: @left, y: @top })} {@width * square} {@height * square}"
 }

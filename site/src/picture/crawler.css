@@ -11,4 +11,4 @@
 .wheels { stroke: #6c738f; stroke-width: 6; stroke-linecap: round; stroke-dasharray: 0 10.5 }
 .crane text { fill: #2a1e02; font-size: 10px; font-weight: 700; text-anchor: middle }
 .reach circle { fill: #ffc53d08; stroke: #ffc53d66; stroke-dasharray: 3 5 }
-.reach text { fill: #e6c272; font-size: 10px; text-anchor: middle }
+.reach text { fill: #e6c272; text-anchor: middle }

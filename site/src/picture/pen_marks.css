@@ -5,3 +5,4 @@
 .sketch.refused path { stroke: var(--alarm) }
 .picked { stroke: var(--gold); stroke-width: 14; stroke-linecap: round; opacity: 0.35 }
 .picked.doomed { stroke: var(--alarm) }
+.caution { fill: #ffc9a8; font-size: 1.1em }

@@ -4,9 +4,10 @@ import ../rules/piece { Piece }
 import ../rules/placement { objection_to }
 import ../rules/pointing { grid_points }
 import ../rules/vector { Vector, middle_of }
+import ../rules/verdict { pull_limit, push_limit }
 import ../state/desk
 import ../state/pen
-import ../words/names { dollars, length_of }
+import ../words/names { dollars, length_of, tonnes }
 import ./camera { line_of, placed, spot }
 
 pub view Grid(gorge: Gorge) {
@@ -46,5 +47,10 @@ view Sketch(piece: Piece) {
         none => "{piece.kind.label} · {length_of(piece)} · {dollars(piece.price())}"
       }
     </text>
+    if @objection is none and not piece.is_stay() and push_limit(piece) < pull_limit(piece.kind) {
+      <text class="callout caution" transform={placed(middle_of(piece))} y="24">
+        "Buckles at {tonnes(push_limit(piece))}"
+      </text>
+    }
   </g>
 }

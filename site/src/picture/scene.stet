@@ -21,6 +21,7 @@ pub view Scene() {
   <svg
     id="scene"
     viewBox={@camera.view_box()}
+    style.font-size="{10.0 * @camera.label_scale()}px"
     role="application"
     aria-label="The gorge. The arrow keys move the pen, and Enter presses it."
     tabindex="0"
@@ -77,6 +78,6 @@ view DrawingBoard() {
   <Reach crane={desk.gorge.crane} base={@base}/>
   <Crawler crane={desk.gorge.crane} pose={Pose { base: @base }}/>
   if desk.snag is some((step, _)) { <path class="culprit" d={line_of(step.piece)}/> }
-  <Blueprint plan={desk.plan} marker={desk.marker}/>
+  <Blueprint plan={desk.plan} marker={desk.marker} label_scale={Camera(desk.gorge).label_scale()}/>
   <PenMarks/>
 }
