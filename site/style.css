@@ -8,8 +8,8 @@
   --panel: #121829;
   --edge: #262e4a;
   --gold: #ffc53d;
-  --secondary: #262e4a;
-  --accent: #262e4a;
+  --secondary: light-dark(#e4e8f5, #262e4a);
+  --accent: light-dark(#e4e8f5, #262e4a);
   --alarm: #ff6b6b;
   --stay: #d9a8ff;
 }

@@ -7,15 +7,21 @@ fn reaches_point(gorge: Gorge, crane_x: Coordinate, point: Point) -> Bool {
   is_within(point.x - crane_x, point.y, gorge.crane.reach_meters)
 }
 
+// The same in the claims' own words, where a square is 2 m.
+spec fn is_in_circle(gorge: Gorge, crane_x: Coordinate, point: Point) -> Bool {
+  (across, up, reach) = (2 * (point.x - crane_x), 2 * point.y, gorge.crane.reach_meters)
+  across * across + up * up <= reach * reach
+}
+
 // A beam is lifted whole, so both of its ends have to be in reach. A stay needs only one, since
 // riggers carry the other.
 pub fn reaches(gorge: Gorge, crane_x: Coordinate, piece: Piece) -> Bool {
-  claim if result and not piece.is_stay() {
-    every end in [piece.from, piece.to] {
-      (across, up, reach) = (2 * (end.x - crane_x), 2 * end.y, gorge.crane.reach_meters)
-      across * across + up * up <= reach * reach
+  claim result
+    == if piece.is_stay() {
+      any end in [piece.from, piece.to] { is_in_circle(gorge, crane_x, end) }
+    } else {
+      every end in [piece.from, piece.to] { is_in_circle(gorge, crane_x, end) }
     }
-  }
 
   has_from = reaches_point(gorge, crane_x, piece.from)
   has_to = reaches_point(gorge, crane_x, piece.to)
@@ -24,6 +30,13 @@ pub fn reaches(gorge: Gorge, crane_x: Coordinate, piece: Piece) -> Bool {
 
 // Whether there's a bank or a deck from x to x + 1.
 pub fn has_road(gorge: Gorge, standing: [Piece], x: Int) -> Bool {
+  // The crane never drives on thin air.
+  claim if result and 0 <= x < gorge.span {
+    any piece in standing {
+      piece.kind == :deck and piece.from.x <= x and x + 1 <= piece.to.x
+    }
+  }
+
   x < 0
     or x >= gorge.span
     or standing.any(piece => piece.kind == :deck and piece.from.x <= x < piece.to.x)

@@ -18,10 +18,12 @@ pub fn Step.charge(self) -> Int {
 
 pub type Plan { pub readonly steps: List<Step> }
   // No piece is fitted twice, or removed twice.
+  // allow(slow-guard): A plan is drawn by hand, so it stays small.
   claim every later in 0..@steps.size {
     every earlier in 0..later { @steps[earlier] != @steps[later] }
   }
   // Only stays are removed, and every stay is both fitted and removed.
+  // allow(slow-guard): As above.
   claim every step in @steps {
     if step.piece.is_stay() {
       @steps.has(fitting(step.piece)) and @steps.has(removal(step.piece))
@@ -30,6 +32,7 @@ pub type Plan { pub readonly steps: List<Step> }
     }
   }
   // A stay goes up before it comes down.
+  // allow(slow-guard): As above.
   claim every later in 0..@steps.size {
     every earlier in 0..later { @steps[earlier] != removal(@steps[later].piece) }
   }

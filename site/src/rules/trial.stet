@@ -11,6 +11,7 @@ pub type Outcome = opened | gap_in_deck | snagged(Snag) | collapsed(Failure)
 pub data Trial { plan: Plan, stages: List<Stage>, verdicts: List<Verdict>, outcome: Outcome }
 
 pub fn try_building(gorge: Gorge, plan: Plan) -> Trial {
+  claim result.plan == plan
   claim is_faithful(gorge, plan, result.stages) and result.verdicts.size == result.stages.size
 
   // Every stage is judged on what stands at that moment, with the crane where it then is.

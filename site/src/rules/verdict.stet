@@ -31,7 +31,16 @@ pub fn judge(gorge: Gorge, standing: [Piece], crane_x: Coordinate) -> Verdict {
   claim result.strains.size == standing.size
   claim every at, strain in result.strains { strain.piece == standing[at] }
   claim if result.failure is none {
-    every strain in result.strains { strain.percent <= 100 }
+    every strain in result.strains { is_bearable(strain) }
+  }
+
+  // A piece is only said to break if it's overloaded, and no other is further over.
+  claim if result.failure is some(failure) and failure.cause is :snapped | :buckled {
+    any worst in result.strains {
+      worst.piece == failure.piece
+        and not is_bearable(worst)
+        and every other in result.strains { other.percent <= worst.percent }
+    }
   }
 
   match analyze(gorge, standing, crane_x) {
@@ -44,11 +53,17 @@ pub fn judge(gorge: Gorge, standing: [Piece], crane_x: Coordinate) -> Verdict {
   }
 }
 
+spec fn is_bearable(strain: Strain) -> Bool {
+  -push_limit(strain.piece) <= strain.kilograms <= pull_limit(strain.piece.kind)
+}
+
 fn unstable(standing: [Piece], failure: Failure) -> Verdict {
   Verdict { strains: standing.map(piece => Strain { piece }), failure }
 }
 
 fn strain_under(piece: Piece, force: F64) -> Strain {
+  claim result.piece == piece and (result.percent <= 100) == is_bearable(result)
+
   kilograms = force.round().to_int() else panic("a frame that stands has finite forces")
   Strain {
     piece,
