@@ -47,3 +47,16 @@ test "the instructions open and close" {
   tab.click("Close")
   expect not tab.is_visible("The building is the test")
 }
+
+test "the page fits a phone, while drawing and while building" {
+  tab = open_tab("/")
+  tab.resize(360, 740)
+  for selector in ["html", ".site"] { expect not tab.overflows_horizontally(css(selector)) }
+  build(tab)
+  for selector in ["html", ".site"] { expect not tab.overflows_horizontally(css(selector)) }
+}
+
+test "the page survives being used at random" {
+  set_time_limit(120s)
+  open_tab("/").run_random_steps(80)
+}

@@ -1,3 +1,5 @@
+import ./answers { worked_answer }
+import ./levels { Level }
 import ./notation { read_piece, read_plan }
 import ./samples { creek, stayed_bridge }
 import ./verdict { Cause }
@@ -44,4 +46,24 @@ test "of two overloaded pieces, the one that's further over is blamed" {
 test "a bridge that stands but doesn't cross isn't opened" {
   expect trial("deck 0,0 2,0; beam 0,-2 2,0").outcome == :gap_in_deck
   expect trial("deck 4,0 6,0").outcome == :snagged(:out_of_reach)
+}
+
+test "however a plan is shuffled, its later steps make no difference to its earlier stages" (
+  level: Level,
+  moves: [(u8, u8); 2],
+  kept: u8,
+) {
+  var plan = worked_answer(level)
+  size = plan.steps.size
+  for (from, to) in moves { _ = plan.move(Int(from) % size, Int(to) % size) }
+
+  cut = Int(kept) % size
+  var shortened = copy plan
+  for step in plan.steps[cut..] {
+    if step.job == :fit { shortened.erase(step.piece) }
+  }
+
+  (whole, part) = (try_building(level.gorge(), plan), try_building(level.gorge(), shortened))
+  shared = whole.stages.find_where(stage => stage.done == cut) else whole.last_stage()
+  expect part.verdicts[..shared + 1] == whole.verdicts[..shared + 1]
 }
