@@ -154,3 +154,16 @@ test "dragging over the bars shows the stage under the pointer, and the list kee
   expect shown(tab, "[aria-current=step] .position") == "34"
   expect tab.bounding_box(css("[aria-current=step]")).overlaps(tab.bounding_box(css(".steps")))
 }
+
+test "when fitting a piece brings the bridge down, the mend goes in just before that piece" {
+  tab = open_at("Otter Gap")
+  draw(tab, (0.0, 0.0), (2.0, 0.0))
+  draw(tab, (2.0, 0.0), (2.0, 1.0))
+  build(tab)
+  expect headline(tab) == "Deck 1 swung loose while the crane was fitting beam 2"
+  tab.click("Edit")
+  expect headline(tab) == "What you draw now becomes step 2"
+  draw(tab, (0.0, -2.0), (2.0, 0.0))
+  build(tab)
+  expect headline(tab) == "The deck doesn't reach the far bank"
+}

@@ -28,7 +28,7 @@ pub view Works(trial: Trial, moment: Snapshot) {
   <filter id="blur" filterUnits="userSpaceOnUse" x="-240" y="-320" width="1200" height="560">
     <feGaussianBlur stdDeviation="5"/>
   </filter>
-  <g filter="url(#blur)">
+  <g class="glow" filter="url(#blur)">
     for at, rod in moment.rods key at { <Glow rod={rod}/> }
   </g>
   for at, rod in moment.rods key at {
