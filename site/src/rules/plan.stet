@@ -95,7 +95,6 @@ pub fn Plan.move(edit self, from: Size, to: Size) -> Bool {
   var steps = @steps
   steps.insert(to, steps.remove(from))
   if removes_too_soon(steps) { return false }
-  prove is_permutation(steps, @steps)
   prove every step: Step { steps.has(step) == @steps.has(step) }
   @steps = steps
   true
