@@ -26,11 +26,18 @@ pub data Schedule { stages: List<Stage>, ending: Ending }
 // A stage has just the pieces that have been fitted and not removed, and has paid for all that
 // have been fitted.
 pub spec fn is_true_to(plan: Plan, stage: Stage) -> Bool {
-  stage.done <= plan.steps.size and {
+  stage.done <= plan.steps.size and has_no_repeats(stage.standing) and {
     so_far = plan.steps[..stage.done]
-    stage.paid == so_far.sum(step => step.charge()) and every piece: Piece {
-      stage.standing.has(piece) == (so_far.has(fitting(piece)) and not so_far.has(removal(piece)))
-    }
+    stage.paid == so_far.sum(step => if step.job == :fit { step.piece.price() } else { 0 })
+      and every piece: Piece {
+        stage.standing.has(piece) == (so_far.has(fitting(piece)) and not so_far.has(removal(piece)))
+      }
+  }
+}
+
+spec fn has_no_repeats(pieces: [Piece]) -> Bool {
+  every later in 0..pieces.size {
+    every earlier in 0..later { pieces[earlier] != pieces[later] }
   }
 }
 
