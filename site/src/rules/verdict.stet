@@ -14,6 +14,11 @@ pub table pull_limit(kind: Kind) -> Int {
 // A long piece buckles under less than it could pull. As Euler found, twice the length bears a
 // quarter of the load.
 pub fn push_limit(piece: Piece) -> Int {
+  spec across = 2 * (piece.to.x - piece.from.x)
+  spec up = 2 * (piece.to.y - piece.from.y)
+  claim result == min(pull_limit(piece.kind), 800_000 / (across * across + up * up))
+  claim result > 0
+
   squares = piece.across() * piece.across() + piece.up() * piece.up()
   min(pull_limit(piece.kind), 800_000 / (squares * meters_per_square * meters_per_square))
 }
@@ -30,15 +35,28 @@ pub data Verdict { strains: List<Strain>, shifts: Map<Point, Vector> = Map(), fa
 pub fn judge(gorge: Gorge, standing: [Piece], crane_x: Coordinate) -> Verdict {
   claim result.strains.size == standing.size
   claim every at, strain in result.strains { strain.piece == standing[at] }
+  claim (result.failure is none) == holds_up(gorge, standing, crane_x)
   claim if result.failure is none {
     every strain in result.strains { is_bearable(strain) }
   }
 
-  // A piece is only said to break if it's overloaded, and no other is further over.
+  // The verdict is the solver's answer for these pieces, with the crane at this spot.
+  claim match analyze(gorge, standing, crane_x) {
+    :swinging(piece) => result.failure == Failure { piece, cause: :swung }
+    :leaning_on(piece) => result.failure == Failure { piece, cause: :slackened }
+    :balanced(forces, shifts) => result.failure?.cause is none | some(:snapped | :buckled)
+      and identical(result.shifts, shifts)
+      and every strain in result.strains { load_on(strain.piece, forces) == strain.kilograms }
+  }
+
+  claim every strain in result.strains { has_true_percent(strain) }
+
+  // A piece only snaps under too much pull, and only buckles under too much push. No other piece is
+  // further over its limit.
   claim if result.failure is some(failure) and failure.cause is :snapped | :buckled {
     any worst in result.strains {
       worst.piece == failure.piece
-        and not is_bearable(worst)
+        and is_broken_by(failure.cause, worst)
         and every other in result.strains { other.percent <= worst.percent }
     }
   }
@@ -53,8 +71,37 @@ pub fn judge(gorge: Gorge, standing: [Piece], crane_x: Coordinate) -> Verdict {
   }
 }
 
-spec fn is_bearable(strain: Strain) -> Bool {
-  -push_limit(strain.piece) <= strain.kilograms <= pull_limit(strain.piece.kind)
+// Whether the solver finds the frame rigid, with every piece inside its limits.
+pub spec fn holds_up(gorge: Gorge, standing: [Piece], crane_x: Coordinate) -> Bool {
+  analyze(gorge, standing, crane_x) is :balanced(forces, _) and every piece in standing {
+    load_on(piece, forces) is some(kilograms) and can_bear(piece, kilograms)
+  }
+}
+
+// The solver's force, to the nearest kilogram.
+spec fn load_on(piece: Piece, forces: Map<Piece, F64>) -> Int? {
+  (forces.get(piece) else 0.0).round().to_int()
+}
+
+spec fn can_bear(piece: Piece, kilograms: Int) -> Bool {
+  -push_limit(piece) <= kilograms <= pull_limit(piece.kind)
+}
+
+spec fn is_bearable(strain: Strain) -> Bool { can_bear(strain.piece, strain.kilograms) }
+
+spec fn is_broken_by(cause: Cause, strain: Strain) -> Bool {
+  (cause == :snapped and strain.kilograms > pull_limit(strain.piece.kind))
+    or (cause == :buckled and strain.kilograms < -push_limit(strain.piece))
+}
+
+spec fn has_true_percent(strain: Strain) -> Bool {
+  limit = if strain.kilograms < 0 {
+    push_limit(strain.piece)
+  } else {
+    pull_limit(strain.piece.kind)
+  }
+
+  (strain.percent - 1) * limit < 100 * strain.kilograms.abs() <= strain.percent * limit
 }
 
 fn unstable(standing: [Piece], failure: Failure) -> Verdict {
@@ -63,6 +110,7 @@ fn unstable(standing: [Piece], failure: Failure) -> Verdict {
 
 fn strain_under(piece: Piece, force: F64) -> Strain {
   claim result.piece == piece and (result.percent <= 100) == is_bearable(result)
+  claim force.round().to_int() == result.kilograms and has_true_percent(result)
 
   kilograms = force.round().to_int() else panic("a frame that stands has finite forces")
   Strain {
@@ -83,7 +131,9 @@ fn first_to_break(strains: [Strain]) -> Failure? {
   claim (result is none) == every strain in strains { strain.percent <= 100 }
   claim if result is some(failure) {
     any worst in strains {
-      worst.piece == failure.piece and every other in strains { other.percent <= worst.percent }
+      worst.piece == failure.piece
+        and failure.cause == (if worst.kilograms < 0 { :buckled } else { :snapped })
+        and every other in strains { other.percent <= worst.percent }
     }
   }
 
