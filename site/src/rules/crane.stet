@@ -15,13 +15,16 @@ spec fn is_in_circle(gorge: Gorge, crane_x: Coordinate, point: Point) -> Bool {
 
 // A beam is lifted whole, so both of its ends have to be in reach. A stay needs only one, since
 // riggers carry the other.
+pub spec fn is_in_reach(gorge: Gorge, crane_x: Coordinate, piece: Piece) -> Bool {
+  if piece.kind == :stay {
+    any end in [piece.from, piece.to] { is_in_circle(gorge, crane_x, end) }
+  } else {
+    every end in [piece.from, piece.to] { is_in_circle(gorge, crane_x, end) }
+  }
+}
+
 pub fn reaches(gorge: Gorge, crane_x: Coordinate, piece: Piece) -> Bool {
-  claim result
-    == if piece.is_stay() {
-      any end in [piece.from, piece.to] { is_in_circle(gorge, crane_x, end) }
-    } else {
-      every end in [piece.from, piece.to] { is_in_circle(gorge, crane_x, end) }
-    }
+  claim result == is_in_reach(gorge, crane_x, piece)
 
   has_from = reaches_point(gorge, crane_x, piece.from)
   has_to = reaches_point(gorge, crane_x, piece.to)
@@ -61,12 +64,14 @@ pub fn nearest_stand(
   piece: Piece,
 ) -> Coordinate? {
   claim if result is some(x) {
-    reaches(gorge, x, piece) and can_drive(gorge, standing, crane_x, x)
+    -bank_width <= x <= gorge.span + bank_width
+      and is_in_reach(gorge, x, piece)
+      and can_drive(gorge, standing, crane_x, x)
   }
 
   claim if result is none {
     every x in -bank_width..=gorge.span + bank_width {
-      not (reaches(gorge, x, piece) and can_drive(gorge, standing, crane_x, x))
+      not (is_in_reach(gorge, x, piece) and can_drive(gorge, standing, crane_x, x))
     }
   }
 

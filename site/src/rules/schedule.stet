@@ -1,6 +1,9 @@
 // Turns a plan into stages. There's one for each square that the crane crawls, and one for each
 // step that it carries out. Whether a stage holds is decided elsewhere.
-import ./crane { can_drive, has_road, nearest_stand, reaches }
+import ./buildable {
+  can_be_reached, can_do_first, has_a_hold, is_buildable, is_decked, is_held, road_leads_to,
+}
+import ./crane { can_drive, has_road, is_in_reach, nearest_stand }
 import ./gorge { Gorge }
 import ./piece { Coordinate, Piece, Point }
 import ./plan { Plan, Step, fitting, removal }
@@ -51,7 +54,7 @@ pub spec fn can_follow(gorge: Gorge, plan: Plan, before: Stage, after: Stage) ->
     after.done == before.done + 1
       and before.done < plan.steps.size
       and after.crane_x == before.crane_x
-      and reaches(gorge, after.crane_x, plan.steps[before.done].piece)
+      and is_in_reach(gorge, after.crane_x, plan.steps[before.done].piece)
   }
 }
 
@@ -63,18 +66,40 @@ pub spec fn is_faithful(gorge: Gorge, plan: Plan, stages: [Stage]) -> Bool {
     and (every at in 1..stages.size { can_follow(gorge, plan, stages[at - 1], stages[at]) })
 }
 
+// The step after those that are done can't be carried out, for the reason that's given.
+pub spec fn is_real_snag(gorge: Gorge, plan: Plan, done: Size, snag: Snag) -> Bool {
+  done < plan.steps.size and match snag {
+    :out_of_reach => not can_be_reached(gorge, plan.steps[..done], plan.steps[done].piece)
+    :unattached => not has_a_hold(gorge, plan.steps[..done], plan.steps[done].piece)
+  }
+}
+
+// Every step has been done, and some square between the banks has no deck.
+pub spec fn is_real_gap(gorge: Gorge, plan: Plan, done: Size) -> Bool {
+  done == plan.steps.size and not road_leads_to(gorge, plan.steps, gorge.span)
+}
+
 pub fn schedule(gorge: Gorge, plan: Plan) -> Schedule {
   claim is_faithful(gorge, plan, result.stages)
-  claim if result.ending == :crossed {
-    last = result.stages[result.stages.size - 1]
-    last.done == plan.steps.size and last.crane_x > gorge.span
+  claim can_do_first(gorge, plan, latest(result.stages).done)
+  claim {
+    last = latest(result.stages)
+    match result.ending {
+      :crossed =>
+        is_buildable(gorge, plan) and last.done == plan.steps.size and last.crane_x > gorge.span
+      :gap_in_deck => is_real_gap(gorge, plan, last.done)
+      :snagged(snag) => is_real_snag(gorge, plan, last.done, snag)
+    }
   }
 
   var stages: List<Stage> = [Stage { done: 0, crane_x: -parking_distance, standing: [], paid: 0 }]
   for at, step in plan.steps {
     invariant is_faithful(gorge, plan, stages) and latest(stages).done == at
+    invariant can_do_first(gorge, plan, at)
+    invariant road_leads_to(gorge, plan.steps[..at], latest(stages).crane_x)
 
     now = latest(stages)
+    proof steel_stays_up(gorge, plan, now)
     stand = nearest_stand(gorge, now.standing, now.crane_x, step.piece)
       else return Schedule { stages, ending: :snagged(:out_of_reach) }
 
@@ -87,6 +112,7 @@ pub fn schedule(gorge: Gorge, plan: Plan) -> Schedule {
   }
 
   finished = latest(stages)
+  proof steel_stays_up(gorge, plan, finished)
   far_bank = gorge.span + parking_distance
   if not can_drive(gorge, finished.standing, finished.crane_x, far_bank) {
     return Schedule { stages, ending: :gap_in_deck }
@@ -94,6 +120,18 @@ pub fn schedule(gorge: Gorge, plan: Plan) -> Schedule {
 
   drive(edit stages, gorge, plan, far_bank)
   Schedule { stages, ending: :crossed }
+}
+
+// Only stays come down, so the road and the joints can be read from the steps that are done.
+proof fn steel_stays_up(gorge: Gorge, plan: Plan, stage: Stage) {
+  require is_true_to(plan, stage)
+  claim every x in 0..gorge.span {
+    has_road(gorge, stage.standing, x) == is_decked(plan.steps[..stage.done], x)
+  }
+
+  claim every point: Point {
+    is_joint(gorge, stage.standing, point) == is_held(gorge, plan.steps[..stage.done], point)
+  }
 }
 
 pub fn latest(stages: [Stage]) -> read Stage { stages[stages.size - 1] }

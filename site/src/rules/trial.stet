@@ -1,9 +1,12 @@
 // Builds a plan stage by stage, until it's finished or something fails.
+import ./buildable { can_do_first, is_buildable }
 import ./gorge { Gorge }
 import ./piece { Piece }
 import ./plan { Plan, Step }
-import ./schedule { Snag, Stage, is_faithful, is_true_to, latest, schedule }
-import ./verdict { Failure, Verdict, judge }
+import ./schedule {
+  Snag, Stage, is_faithful, is_real_gap, is_real_snag, is_true_to, latest, schedule,
+}
+import ./verdict { Failure, Verdict, holds_up, judge }
 
 pub type Outcome = opened | gap_in_deck | snagged(Snag) | collapsed(Failure)
 
@@ -33,7 +36,21 @@ pub fn try_building(gorge: Gorge, plan: Plan) -> Trial {
     last.crane_x > gorge.span and is_finished(plan, last)
   }
 
+  // A sound bridge always opens, and no other does.
+  claim (result.outcome == :opened)
+    == (is_buildable(gorge, plan)
+      and every stage in result.stages { holds_up(gorge, stage.standing, stage.crane_x) })
+
+  // Work goes on up to the first step that can't be done, and a snag or a gap is never made up.
+  claim can_do_first(gorge, plan, latest(result.stages).done)
+  claim match result.outcome {
+    :snagged(snag) => is_real_snag(gorge, plan, latest(result.stages).done, snag)
+    :gap_in_deck => is_real_gap(gorge, plan, latest(result.stages).done)
+    :opened | :collapsed(_) => true
+  }
+
   planned = schedule(gorge, plan)
+  proof never_goes_back(gorge, plan, planned.stages)
   var verdicts = List<Verdict>()
   for at, stage in planned.stages {
     verdict = judge(gorge, stage.standing, stage.crane_x)
@@ -62,6 +79,13 @@ spec fn is_finished(plan: Plan, stage: Stage) -> Bool {
   stage.paid == plan.pieces().sum(piece => piece.price()) and every piece: Piece {
     stage.standing.has(piece) == (plan.has(piece) and not piece.is_stay())
   }
+}
+
+proof fn never_goes_back(gorge: Gorge, plan: Plan, stages: [Stage]) {
+  require is_faithful(gorge, plan, stages)
+  claim every stage in stages { stage.done <= latest(stages).done }
+
+  if stages.size > 1 { never_goes_back(gorge, plan, stages[..stages.size - 1]) }
 }
 
 proof fn finishes_with_last_step(plan: Plan, stage: Stage) {
