@@ -63,15 +63,10 @@ pub fn nearest_stand(
   crane_x: Coordinate,
   piece: Piece,
 ) -> Coordinate? {
-  claim if result is some(x) {
-    -bank_width <= x <= gorge.span + bank_width
-      and is_in_reach(gorge, x, piece)
-      and can_drive(gorge, standing, crane_x, x)
-  }
-
-  claim if result is none {
-    every x in -bank_width..=gorge.span + bank_width {
-      not (is_in_reach(gorge, x, piece) and can_drive(gorge, standing, crane_x, x))
+  claim match result {
+    some(x) => is_nearest_stand(gorge, standing, crane_x, piece, x)
+    none => every x in -bank_width..=gorge.span + bank_width {
+      not is_stand(gorge, standing, crane_x, piece, x)
     }
   }
 
@@ -82,4 +77,32 @@ pub fn nearest_stand(
   }
 
   nearest
+}
+
+spec fn is_stand(
+  gorge: Gorge,
+  standing: [Piece],
+  crane_x: Coordinate,
+  piece: Piece,
+  x: Coordinate,
+) -> Bool {
+  -bank_width <= x <= gorge.span + bank_width
+    and is_in_reach(gorge, x, piece)
+    and can_drive(gorge, standing, crane_x, x)
+}
+
+pub spec fn is_nearest_stand(
+  gorge: Gorge,
+  standing: [Piece],
+  crane_x: Coordinate,
+  piece: Piece,
+  x: Coordinate,
+) -> Bool {
+  is_stand(gorge, standing, crane_x, piece, x)
+    and every other in -bank_width..=gorge.span + bank_width {
+      further_by = (other - crane_x).abs() - (x - crane_x).abs()
+      if is_stand(gorge, standing, crane_x, piece, other) {
+        further_by > 0 or (further_by == 0 and x <= other)
+      }
+    }
 }

@@ -3,7 +3,7 @@
 import ./buildable {
   can_be_reached, can_do_first, has_a_hold, is_buildable, is_decked, is_held, road_leads_to,
 }
-import ./crane { can_drive, has_road, is_in_reach, nearest_stand }
+import ./crane { can_drive, has_road, is_in_reach, is_nearest_stand, nearest_stand }
 import ./gorge { Gorge }
 import ./piece { Coordinate, Piece, Point }
 import ./plan { Plan, Step, fitting, removal }
@@ -50,12 +50,26 @@ pub spec fn can_follow(gorge: Gorge, plan: Plan, before: Stage, after: Stage) ->
   if after.done == before.done {
     (after.crane_x == before.crane_x + 1 or after.crane_x == before.crane_x - 1)
       and has_road(gorge, before.standing, min(before.crane_x, after.crane_x))
+      and is_on_the_way(gorge, plan, before, after.crane_x)
   } else {
     after.done == before.done + 1
       and before.done < plan.steps.size
       and after.crane_x == before.crane_x
       and is_in_reach(gorge, after.crane_x, plan.steps[before.done].piece)
   }
+}
+
+// The crane makes no detour, which could bring a sound bridge down. It heads for the nearest spot
+// that reaches its next piece, and after the last step, for the far bank.
+spec fn is_on_the_way(gorge: Gorge, plan: Plan, stage: Stage, next_x: Coordinate) -> Bool {
+  any goal: Coordinate {
+    is_goal(gorge, plan, stage, goal) and (goal - next_x).abs() < (goal - stage.crane_x).abs()
+  }
+}
+
+spec fn is_goal(gorge: Gorge, plan: Plan, stage: Stage, x: Coordinate) -> Bool {
+  step = plan.steps.get(stage.done) else return x == gorge.span + parking_distance
+  is_nearest_stand(gorge, stage.standing, stage.crane_x, step.piece, x)
 }
 
 pub spec fn is_faithful(gorge: Gorge, plan: Plan, stages: [Stage]) -> Bool {
@@ -139,13 +153,14 @@ pub fn latest(stages: [Stage]) -> read Stage { stages[stages.size - 1] }
 fn drive(edit stages: List<Stage>, gorge: Gorge, plan: Plan, goal: Coordinate) {
   proved require is_faithful(gorge, plan, stages)
   proved require can_drive(gorge, latest(stages).standing, latest(stages).crane_x, goal)
+  proved require is_goal(gorge, plan, latest(stages), goal)
   claim is_faithful(gorge, plan, stages)
   claim latest(stages).crane_x == goal and latest(stages).done == old latest(stages).done
 
   var now = copy latest(stages)
   while now.crane_x != goal {
     invariant is_faithful(gorge, plan, stages) and identical(latest(stages), now)
-    invariant can_drive(gorge, now.standing, now.crane_x, goal)
+    invariant can_drive(gorge, now.standing, now.crane_x, goal) and is_goal(gorge, plan, now, goal)
 
     now.crane_x += if now.crane_x < goal { 1 } else { -1 }
     stages.push(now)

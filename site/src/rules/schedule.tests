@@ -43,3 +43,10 @@ test "an empty plan leaves the crane on the bank" {
   found = schedule(creek(), Plan())
   expect found.stages.size == 1 and found.ending == :gap_in_deck
 }
+
+test "of two spots that are equally near, the crane takes the one toward the near bank" {
+  // From 5, the stay's ends are both just out of reach, and a square either way would do.
+  gorge = Gorge { ..creek(), span: 10, rings: [Point(1, 1), Point(9, 1)] }
+  found = schedule(gorge, read_plan("deck 0,0 3,0; deck 3,0 5,0; deck 5,0 8,0; stay 1,1 9,1"))
+  expect found.stages.filter(stage => stage.done == 3).map(stage => stage.crane_x) == [5, 4]
+}
