@@ -26,6 +26,10 @@ pub fn Draft.begin_numbering(edit self) {
 }
 
 pub fn Draft.add(edit self, piece: Piece) {
+  // Drawing a piece again doesn't charge for it again.
+  claim @plan.has(piece)
+  claim @plan.cost() == old @plan.cost() + (if old @plan.has(piece) { 0 } else { piece.price() })
+
   if @plan.has(piece) { return }
   @plan.add(piece, @marker())
   if edit @placed_marker is some(marker) { marker += 1 }
@@ -44,6 +48,8 @@ pub fn Draft.move(edit self, from: Size, to: Size) -> Bool { @plan.move(from, to
 // Makes the piece's next step the one at the marker, so a stay that's already up comes down there.
 // If the piece has no step left, numbering carries on from it instead.
 pub fn Draft.number(edit self, piece: Piece) {
+  claim is_permutation(@plan.steps, old @plan.steps) and @plan.cost() == old @plan.cost()
+
   marker = @marker()
   if @plan.steps[marker..].find_where(step => step.piece == piece) is some(ahead) {
     if @move(marker + ahead, marker) { @place_marker(marker + 1) }

@@ -13,6 +13,10 @@ pub data Term { unknown: Int, share: F64 }
 // A piece that sticks out with nothing on its tip is a stub. Its pin is tight enough to hold up the
 // stub itself, or no triangle could ever be closed, so it counts as a weight and not as a bar.
 pub fn Frame.new(gorge: Gorge, standing: [Piece]) -> Frame {
+  // The model has every piece that's standing, and no other.
+  claim result.stubs == standing.filter(piece => result.is_stub(piece))
+  claim result.bars.map(bar => bar.piece) == standing.filter(piece => not result.is_stub(piece))
+
   var frame = Frame { joints: Map(), bars: [], stubs: [], tips: Set() }
   for point, count in pieces_at_each_end(standing) {
     if gorge.holds(point) { continue }

@@ -13,6 +13,10 @@ pub table Objection | text: Str {
 
 // Steel that lies along the road is deck, so the player never has to choose.
 pub fn steel_between(gorge: Gorge, a: Point, b: Point) -> Piece? {
+  // The crane takes any deck for road, so none may be anywhere else.
+  claim (result?.kind == :deck)
+    == (a != b and a.y == 0 and b.y == 0 and min(a.x, b.x) >= 0 and max(a.x, b.x) <= gorge.span)
+
   is_on_road = [a, b].all(point => point.y == 0 and 0 <= point.x <= gorge.span)
   Piece.between(if is_on_road { Kind.deck } else { Kind.beam }, a, b)
 }

@@ -75,6 +75,7 @@ pub fn Plan.add(edit self, piece: Piece, at: Size) {
   proved require not @has(piece)
   claim @steps.size > old @steps.size and @steps[at] == fitting(piece)
   claim @cost() == old @cost() + piece.price()
+  claim @steps.filter(step => step.piece != piece) == old @steps
 
   @steps.insert(at, fitting(piece))
   if piece.is_stay() { @steps.push(removal(piece)) }
@@ -91,6 +92,14 @@ pub fn Plan.move(edit self, from: Size, to: Size) -> Bool {
   require from < @steps.size and to < @steps.size
   claim if result { @steps[to] == old @steps[from] } else { identical(self, old self) }
   claim @steps.size == old @steps.size and @cost() == old @cost()
+  claim is_permutation(@steps, old @steps)
+
+  // The other steps keep their order, and steel can always be moved.
+  claim if result {
+    @steps[..to] + @steps[to + 1..] == old (@steps[..from] + @steps[from + 1..])
+  }
+
+  claim result or @steps[from].piece.is_stay()
 
   var steps = @steps
   steps.insert(to, steps.remove(from))

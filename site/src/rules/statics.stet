@@ -26,6 +26,8 @@ pub type Response =
   | leaning_on(Piece)
 
 pub fn analyze(gorge: Gorge, standing: [Piece], crane_x: Coordinate) -> Response {
+  claim no_stay_pushes(result) and names_only(result, standing)
+
   frame = Frame(gorge, standing)
   crane = crane_weights(gorge, standing, crane_x)
   for piece in frame.stubs {
@@ -37,9 +39,25 @@ pub fn analyze(gorge: Gorge, standing: [Piece], crane_x: Coordinate) -> Response
   settle(frame, frame.loads(crane + standing.flat_map(piece => frame.weights_of(piece))))
 }
 
+// A push of under a kilogram counts as none.
+spec fn no_stay_pushes(response: Response) -> Bool {
+  :balanced(forces, _) = response else return true
+  every piece, force in forces { not (piece.kind == :stay and force < -1.0) }
+}
+
+// No other piece carries a load, or gets the blame.
+spec fn names_only(response: Response, pieces: [Piece]) -> Bool {
+  match response {
+    :balanced(forces, _) => every piece, _ in forces { pieces.has(piece) }
+    :swinging(piece) | :leaning_on(piece) => pieces.has(piece)
+  }
+}
+
 // Which stays are slack isn't known in advance. So this starts with none, and corrects the first
 // wrong guess until there are no more. That's Murty's method, which can't go round in circles.
 fn settle(frame: Frame, loads: [F64]) -> Response {
+  claim no_stay_pushes(result) and names_only(result, frame.bars.map(bar => bar.piece))
+
   var slack = Set<Piece>()
   loop {
     movement = match movement_under(frame, loads, slack) {
@@ -88,6 +106,9 @@ fn first_to_move(frame: Frame, swing: [F64]) -> Piece {
 }
 
 fn response_to(frame: Frame, movement: [F64], slack: Set<Piece>) -> Response {
+  proved require every bar in frame.bars { not is_guessed_wrong(bar, movement, slack) }
+  claim no_stay_pushes(result) and names_only(result, frame.bars.map(bar => bar.piece))
+
   var forces = Map<Piece, F64>()
   for bar in frame.bars {
     force = bar.stretch(movement) * stiffness(bar.piece, slack)
