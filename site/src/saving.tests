@@ -1,4 +1,4 @@
-import test_tabs { css, open_tab }
+import test_tabs { BrowserTab, css, open_tab }
 import ./playing { build, click_at, draw, go_to, open_at, shown }
 
 with test_tabs
@@ -54,4 +54,55 @@ test "a saved plan that fits a piece twice isn't trusted" {
     tab.reload()
     expect tab.count(css(".drawn")) == drawn
   }
+}
+
+// A deck that costs $600, which is then replaced.
+fn replaced_deck(button: Str) -> BrowserTab {
+  tab = open_at("Otter Gap")
+  draw(tab, (0.0, 0.0), (2.0, 0.0))
+  tab.click(button)
+  expect shown(tab, "#cost") != "$600"
+  tab
+}
+
+test "a plan that an answer replaced comes back after a visit to another crossing" {
+  tab = replaced_deck("Show an answer")
+  go_to(tab, "Mill Race")
+  expect tab.is_disabled("Undo")
+  go_to(tab, "Otter Gap")
+  tab.click("Undo")
+  expect shown(tab, "#cost") == "$600"
+}
+
+test "a cleared plan comes back after a reload, and so does the work that it then replaces" {
+  tab = replaced_deck("Clear")
+  draw(tab, (0.0, 0.0), (3.0, 0.0))
+  for cost in ["$600", "$900"] {
+    tab.reload()
+    tab.click("Undo")
+    expect shown(tab, "#cost") == cost and tab.is_disabled("Undo")
+  }
+}
+
+test "changing an answer and then clearing it doesn't push out the player's first plan" {
+  tab = replaced_deck("Show an answer")
+  draw(tab, (0.0, 0.0), (0.0, 1.0))
+  changed_answer = shown(tab, "#cost")
+  for button in ["Clear", "Show an answer", "Undo", "Redo"] { tab.click(button) }
+  tab.reload()
+  for cost in [changed_answer, "$600"] {
+    tab.click("Undo")
+    expect shown(tab, "#cost") == cost
+  }
+
+  expect tab.is_disabled("Undo")
+}
+
+test "either tab can bring back a plan that the other replaced" {
+  (first, second) = (open_at("Otter Gap"), replaced_deck("Clear"))
+  draw(second, (0.0, 0.0), (3.0, 0.0))
+  first.click("Undo")
+  expect shown(first, "#cost") == "$600" and shown(second, "#cost") == "$600"
+  second.click("Undo")
+  expect shown(first, "#cost") == "$900" and shown(second, "#cost") == "$900"
 }

@@ -1,14 +1,16 @@
 // What's kept in the browser between visits.
 import json { Json }
 import storage
-import ../rules/answers { starting_plan }
+import ../rules/answers { starting_plan, worked_answer }
 import ../rules/levels { Level }
 import ../rules/plan { Plan }
+import ../rules/shelf { shelved }
 import ./commands
 
 data Archive {
   last_level: Level = :mill_race,
   plans: Map<Level, Plan> = Map(),
+  shelves: Map<Level, List<Plan>> = Map(),
   lowest_costs: Map<Level, Int> = Map(),
 }
 
@@ -20,6 +22,8 @@ pub fn last_level() -> Level { @slot.value.last_level }
 
 pub fn plan_for(level: Level) -> Plan { @slot.value.plans.get(level) else starting_plan(level) }
 
+pub fn shelf_for(level: Level) -> List<Plan> { @slot.value.shelves.get(level) else [] }
+
 pub fn stars_at(level: Level) -> Int {
   @slot.value.lowest_costs.get(level).map(cost => level.stars_for(cost)) else 0
 }
@@ -27,6 +31,11 @@ pub fn stars_at(level: Level) -> Int {
 pub fn keep_level(level: Level) { @slot.change(it => it.last_level = level) }
 
 pub fn keep_plan(level: Level, plan: Plan) { @slot.change(it => it.plans[level] = plan) }
+
+pub fn shelve(level: Level, plan: Plan) {
+  answer = worked_answer(level)
+  @slot.change(it => it.shelves[level] = shelved(it.shelves.get(level) else [], plan, answer))
+}
 
 pub fn record_opening(level: Level, cost: Int) {
   @slot.change(it => it.lowest_costs[level] = min(cost, it.lowest_costs.get(level) else cost))

@@ -11,7 +11,10 @@ import ./archive
 
 pub var level = archive.last_level()
 var current = Draft(archive.plan_for(archive.last_level()))
-var history = History<Draft>.new()
+var history = history_from_shelf(archive.last_level())
+
+// The plan as it was loaded. An Undo from here brings back a different plan, from the shelf.
+var loaded = archive.plan_for(archive.last_level())
 
 pub live gorge = @level.gorge()
 pub live plan = @current.plan
@@ -41,8 +44,19 @@ pub fn open(level: Level) {
 }
 
 pub fn load_plan() {
-  @current = Draft(archive.plan_for(@level))
-  @history.clear()
+  @loaded = archive.plan_for(@level)
+  @current = Draft(@loaded)
+  @history = history_from_shelf(@level)
+}
+
+// Single edits are forgotten between visits, but Undo still leads to the plans that were replaced.
+fn history_from_shelf(level: Level) -> History<Draft> {
+  var earlier = History<Draft>.new()
+  for plan in archive.shelf_for(level) {
+    if plan != archive.plan_for(level) { earlier.record(Draft(plan)) }
+  }
+
+  earlier
 }
 
 pub fn place_marker(marker: Size) { @current.place_marker(marker) }
@@ -58,7 +72,11 @@ pub fn take_in(trial: Trial) {
 pub fn add(piece: Piece) { change(it => it.add(piece)) }
 pub fn erase(piece: Piece) { change(it => it.erase(piece)) }
 pub fn number(piece: Piece) { change(it => it.number(piece)) }
-pub fn replace_plan(plan: Plan) { adopt(Draft(plan)) }
+
+pub fn replace_plan(plan: Plan) {
+  archive.shelve(@level, @plan)
+  adopt(Draft(plan))
+}
 
 pub fn move_step(from: Size, to: Size) {
   var moved = copy @current
@@ -82,6 +100,7 @@ fn adopt(changed: Draft) {
 }
 
 pub fn undo_change() {
+  if @can_undo and @plan == @loaded { archive.shelve(@level, @plan) }
   if @history.undo(edit @current) { save() }
 }
 
