@@ -25,3 +25,17 @@ test "a distance is within a limit that it meets exactly" {
   expect is_within(3, -4, 10)
   expect not is_within(3, -4, 9)
 }
+
+test "every piece that can be drawn is priced to the nearest tenth of a meter" {
+  for x in 1..=15 {
+    for y in -15..=15 {
+      // A square is 20 tenths. Doubling both sides keeps the halfway mark in whole numbers.
+      var tenths = 0
+      while (2 * tenths + 1).pow(2) < 40 * 40 * (x * x + y * y) { tenths += 1 }
+      for (kind, dollars_a_tenth) in [(Kind.deck, 15), (Kind.beam, 10), (Kind.stay, 3)] {
+        expect piece(kind, x, y).price() == tenths * dollars_a_tenth
+        expect piece(kind, y, x).price() == tenths * dollars_a_tenth
+      }
+    }
+  }
+}

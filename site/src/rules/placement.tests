@@ -48,3 +48,44 @@ test "only a stay is tied to a ring" {
   expect objection("beam -1,4 0,2") == :on_ring
   expect objection("stay -1,4 0,2") is none
 }
+
+// Walks along the piece in steps that are too small to miss a corner.
+fn has_a_point_inside(piece: Piece, zone: Zone) -> Bool {
+  for step in 0..=100 {
+    x = piece.from.x * (100 - step) + piece.to.x * step
+    y = piece.from.y * (100 - step) + piece.to.y * step
+    if zone.left * 100 < x < zone.right * 100 and zone.bottom * 100 < y < zone.top * 100 {
+      return true
+    }
+  }
+
+  false
+}
+
+test "of all the pieces around a zone, just those with a point inside it are kept out" {
+  zone = Zone { left: 2, right: 4, bottom: 1, top: 4 }
+  gorge = Gorge { ..creek(), shipping_lane: zone }
+  points = List.filled_by(49, n => Point(n % 7, n / 7))
+  for a in points {
+    for b in points {
+      stay = Piece.between(:stay, a, b) else continue
+      expected: Objection? = if has_a_point_inside(stay, zone) { :in_lane } else { none }
+      expect objection_to(stay, gorge, []) == expected
+    }
+  }
+}
+
+// The crane's weight goes on the first deck that's found under it, so there must be only one.
+test "two decks can be drawn together unless they share some road" {
+  var decks = List<Piece>()
+  for from in 0..6 {
+    for to in from + 1..=min(from + 3, 6) { decks.push(read_piece("deck {from},0 {to},0")) }
+  }
+
+  for first in decks {
+    for second in decks {
+      are_apart = first.to.x <= second.from.x or second.to.x <= first.from.x
+      expect (objection_to(second, creek(), [first]) is none) == are_apart
+    }
+  }
+}

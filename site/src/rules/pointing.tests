@@ -1,0 +1,38 @@
+import ./levels { Level }
+import ./samples { creek, pieces }
+
+test "every anchor and ring can be drawn to" {
+  for level in Level.all {
+    gorge = level.gorge()
+    for point in gorge.anchors + gorge.rings {
+      expect nearest_point(gorge, Vector.at(point)) == point
+    }
+  }
+}
+
+fn snapped(x: F64, y: F64) -> Point { nearest_point(Level.the_stack.gorge(), Vector { x, y }) }
+
+// The grid goes as high and as low as a 9 m crane reaches, and stays out of the rock.
+test snapped {
+  3.0, 9.0   => Point(3, 4)
+  3.0, -9.0  => Point(3, -4)
+  -9.0, 1.0  => Point(-5, 1)
+  30.0, 1.0  => Point(21, 1)
+  -3.0, -1.0 => Point(-3, 0)
+  17.0, -3.0 => Point(16, -3)
+  8.1, -4.0  => Point(9, -4)
+  8.0, -2.0  => Point(8, -2)
+}
+
+test "the keys stop at the edge of the grid" {
+  edge = Vector { x: 3.0, y: -3.0 }
+  expect next_point(creek(), edge, Vector { y: -1.0 }) == edge
+}
+
+test "the nearest piece is picked, and none from beyond its end" {
+  drawn = pieces("deck 0,0 3,0; beam 0,0 3,1")
+  expect nearest_piece(drawn, Vector { x: 1.5, y: 0.2 }) == drawn[0]
+  expect nearest_piece(drawn, Vector { x: 1.5, y: 0.3 }) == drawn[1]
+  expect nearest_piece(drawn, Vector { x: 3.4 }) == drawn[0]
+  expect nearest_piece(drawn, Vector { x: 3.5 }) is none
+}
