@@ -1,5 +1,7 @@
 import ../rules/answers { starting_plan, worked_answer }
 import ../rules/levels { Level }
+import ../rules/notation { read_plan }
+import ../rules/samples { creek }
 import ../rules/trial { try_building }
 
 test "the crane goes into the river with a loose deck, and the sound truss stays up" {
@@ -21,4 +23,12 @@ test "whichever piece a bridge lacks, its wreck stays in the gorge" {
     film = film_collapse(gorge, trial)
     for rod in film[film.size - 1].rods { expect max(rod.from.length(), rod.to.length()) < 15.0 }
   }
+}
+
+test "the film starts at the stage that failed, and then the piece that buckled is in two" {
+  gorge = creek(tonnes: 17)
+  trial = try_building(gorge, read_plan("deck 0,0 2,0; beam 0,-2 2,0; deck 2,0 5,0"))
+  film = film_collapse(gorge, trial)
+  expect film[0].rods.map(rod => (rod.piece.kind, rod.percent)) == [(:deck, 41.0), (:beam, 102.0)]
+  expect film[1].rods.map(rod => rod.piece.kind) == [:deck, :beam, :beam]
 }
