@@ -127,6 +127,17 @@ test "a collapse plays out, and then rewinds to the stage and the piece that fai
   expect shown(tab, ".reading") == "Deck 13 swung loose" and tab.count(css(".culprit")) == 1
 }
 
+test "a device that asks for less motion goes straight to the piece that failed" {
+  tab = open_tab("/")
+  tab.set_reduced_motion(true)
+  tab.set_frame_rate(10)
+  build(tab)
+  tab.type("Stage", "19")
+  tab.click("Resume")
+  wait(1s)
+  expect shown(tab, ".reading") == "Deck 13 swung loose" and tab.is_visible("Replay")
+}
+
 test "a collapse that's cut short leaves nothing behind" {
   tab = open_tab("/")
   tab.set_frame_rate(10)

@@ -25,6 +25,14 @@ test "the list and the bill charge for each piece once" {
   expect shown(open_at("Mill Race"), ".margin") == "$380 left | $2,120 over"
 }
 
+test "a cost that meets a target exactly isn't over it" {
+  tab = open_at("Ferry Cut")
+  tab.click("Show an answer")
+  tab.click("Erase")
+  for x in [0.0, 1.3, 2.0] { click_at(tab, x, 3.3) }
+  expect shown(tab, ".margin") == "$2,000 left | $0 left" and tab.count(css(".over")) == 0
+}
+
 test "a new piece goes in after the step that's chosen" {
   tab = bracket()
   tab.click(css(".step.deck"))

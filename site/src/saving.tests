@@ -31,6 +31,38 @@ test "only an opened bridge earns stars, and a dearer one doesn't lose them" {
   expect shown(tab, "[role=tab] .stars") == "★★☆ | ☆☆☆ | ☆☆☆ | ☆☆☆ | ☆☆☆ | ☆☆☆"
 }
 
+test "a redo is kept through a reload" {
+  tab = open_at("Otter Gap")
+  draw(tab, (0.0, 0.0), (2.0, 0.0))
+  tab.click("Undo")
+  tab.click("Redo")
+  tab.reload()
+  expect shown(tab, "#cost") == "$600"
+}
+
+test "stars go to the crossing that opened, count its stays, and aren't given for a gap" {
+  tab = open_at("Ferry Cut")
+  draw(tab, (0.0, 0.0), (2.0, 0.0))
+  build(tab)
+  expect shown(tab, "[aria-selected=true] .stars") == "☆☆☆"
+
+  // Without its stays, this would cost $11,000 and earn three.
+  tab.click("Show an answer")
+  tab.click("Build")
+  expect shown(tab, "[aria-selected=true] .stars") == "☆☆☆" and tab.count(css(".firework")) == 0
+  tab.click("Skip to the result")
+  expect shown(tab, "[role=tab] .stars") == "☆☆☆ | ☆☆☆ | ☆☆☆ | ★★☆ | ☆☆☆ | ☆☆☆"
+}
+
+test "what was saved before there were shelves is still read" {
+  tab = open_tab("/")
+  step = `{"job":"fit","piece":{"kind":"deck","from":{"x":0,"y":0},"to":{"x":2,"y":0}}}`
+  plans = `"plans":[["mill_race",{"steps":[` + step + `]}]]`
+  tab.store(:local, "bridges", `{"lowest_costs":[["mill_race",8620]],` + plans + `}`)
+  tab.reload()
+  expect shown(tab, "#cost") == "$600" and shown(tab, "[aria-selected=true] .stars") == "★★☆"
+}
+
 test "two tabs work on one plan, and neither undoes the other's work" {
   (first, second) = (open_at("Otter Gap"), open_at("Otter Gap"))
   draw(first, (0.0, 0.0), (2.0, 0.0))

@@ -23,6 +23,9 @@ pub var furthest_stage = 0
 var film: List<Snapshot> = []
 var film_frame = 0.0
 
+// The build that's shown is always of the plan on the desk.
+tested claim if @trial is some(shown) { shown.plan == desk.plan }
+
 pub live stage: Size = @time.floor().to_int_clamped(0, @trial?.last_stage() else 0)
 pub live is_at_result = @phase == :still and @trial?.last_stage() == @stage
 pub live steps_done = if @trial is some(trial) { trial.stages[@stage].done } else { desk.marker }

@@ -1,0 +1,28 @@
+import ../rules/notation { read_plan }
+import ../rules/samples { creek }
+import ../rules/trial { try_building }
+
+fn report_on(plan: Str, crane: Int = 10) -> Text {
+  trial = try_building(creek(tonnes: crane), read_plan(plan))
+  :collapsed(failure) = trial.outcome else return "It stood."
+  "{failure_headline(trial, failure)}. {failure_advice(trial, failure)}"
+}
+
+test "a stay that's pulled too hard is said to snap" {
+  // Half of the crane and half of the deck hang from a 3-4-5 triangle, which gives 88,875 kg.
+  report = report_on("deck 0,0 2,0; stay -1,4 2,0; deck 2,0 4,0", crane: 141)
+  expect report.starts_with("Stay 2 snapped while the crane was crawling to step 3.")
+  expect report.contains("It was pulled with 88.9 t, and its limit is 35.0 t.")
+}
+
+test "a stay that's leaned on is said to go slack" {
+  report = report_on("deck 0,0 2,0; stay -1,4 2,0; stay 0,-2 2,0; remove -1,4 2,0")
+  expect report.starts_with(
+    "Stay 3 went slack while the crane was removing stay 2. The frame leaned"
+  )
+}
+
+test "the crane is on a bank up to its very edge" {
+  expect [0, 1, 5, 6].map(x => whereabouts(creek(), x))
+    == ["on the near bank", "2 m out", "10 m out", "on the far bank"]
+}
