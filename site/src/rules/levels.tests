@@ -34,7 +34,7 @@ test "a price that meets a target exactly earns its star" {
 }
 
 // These were found by a random search.
-fn thrifty_plan(level: Level) -> Text {
+pub fn thrifty_plan(level: Level) -> Text {
   match level {
     :mill_race => """
       beam -1,2 0,0; beam -3,0 -1,2; deck 0,0 2,0; beam 0,0 2,1

@@ -4,7 +4,8 @@
 import random
 import ./answers { worked_answer }
 import ./gorge { Gorge }
-import ./levels { Level }
+import ./levels { Level, thrifty_plan }
+import ./notation { read_plan }
 import ./piece { Piece, Point }
 import ./placement { objection_to, steel_between }
 import ./plan { Plan }
@@ -13,10 +14,9 @@ import ./schedule { Stage, schedule }
 import ./statics { analyze }
 import ./vector { Vector }
 
-// A worked answer, or just the start of one, with some pieces added, moved or erased.
-fn altered_answer(level: Level, seed: u16) -> Plan {
-  gorge = level.gorge()
-  var rng = random.new(seed), plan = worked_answer(level)
+// A plan, or just the start of one, with some pieces added, moved or erased.
+fn altered(gorge: Gorge, take plan: Plan, seed: u16) -> Plan {
+  var rng = random.new(seed)
   if rng.below(2) == 0 {
     for piece in plan.pieces()[rng.below(7)..] { plan.erase(piece) }
   }
@@ -184,9 +184,11 @@ fn Model.check_solver(self) -> Finding {
   }
 }
 
+// The thrifty plans have longer decks than the worked answers, and less regular frames.
 fn check_every_stage(level: Level, seed: u16) -> List<Finding> {
   gorge = level.gorge()
-  stages = schedule(gorge, altered_answer(level, seed)).stages
+  answers = [worked_answer(level), read_plan(thrifty_plan(level))]
+  stages = answers.flat_map(answer => schedule(gorge, altered(gorge, answer, seed)).stages)
   stages.map(stage => Model { gorge, stage }.check_solver())
 }
 
