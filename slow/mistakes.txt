@@ -1,0 +1,249 @@
+# Each mistake has its file, the command that has to catch it, the right code and the wrong code.
+
+# The rules, where a claim has to catch it.
+
+rules/verdict.stet: stet prove judge
+- strain_under(piece, forces.get(piece) else 0.0)
++ strain_under(piece, (forces.get(piece) else 0.0) / 2.0)
+
+rules/verdict.stet: stet prove judge
+-   match analyze(gorge, standing, crane_x)
++   match analyze(gorge, standing, min(crane_x, -1))
+
+rules/verdict.stet: stet prove judge
+- unstable(standing, Failure { piece, cause: :swung })
++ Verdict { ..unstable(standing, Failure { piece, cause: :swung }), failure: none }
+
+rules/verdict.stet: stet prove first_to_break
+- cause: if worst.kilograms < 0
++ cause: if worst.kilograms > 0
+
+rules/trial.stet: stet prove try_building
+- :crossed => :opened
++ :crossed => if plan.steps.size > 60 { :gap_in_deck } else { :opened }
+
+rules/schedule.stet: stet prove schedule
+- if piece.is_stay() { 2 } else { 1 }
++ if piece.is_stay() or standing.size > 60 { 2 } else { 1 }
+
+rules/schedule.stet: stet prove schedule
+- ending: :snagged(:unattached)
++ ending: :snagged(:out_of_reach)
+
+rules/crane.stet: stet prove nearest_stand
+- (best - crane_x).abs() <= (x
++ (best - crane_x).abs() < (x
+
+# The solver.
+
+rules/frame.stet: stet test site/src/rules/physics.tests
+- per_square * F64(deck.to.x - crane_x)
++ per_square * F64(min(deck.to.x - crane_x, 1))
+
+rules/statics.stet: stet test site/src/rules/physics.tests
+- least_stiffness = 0.01
++ least_stiffness = 0.0
+
+rules/statics.stet: stet test site/src/rules/physics.tests
+- force_if_taut > 1.0
++ force_if_taut > 1.0e30
+
+# What the first tests of the drawing were aimed at.
+
+picture/works.stet: stet test site/src/picture.tests --only failed
+- "culprit" d={line(rod.from, rod.to)}
++ "culprit" d={line(moment.rods[0].from, moment.rods[0].to)}
+
+motion/snapshot.stet: stet test site/src/picture.tests --only failed
+- F64(crane_x - deck.from.x) / F64(deck.across())
++ F64(crane_x - deck.from.x)
+
+picture/works.stet: stet test site/src/picture.tests --only members
+- <path d={line(rod.from, rod.to)}
++ <path d={line(rod.from, rod.from.toward(rod.to, 0.5))}
+
+picture/works.stet: stet test site/src/picture.tests --only members
+- share = min(rod.percent / 100.0, 1.0)
++ share = max(rod.percent / 100.0, 1.0)
+
+motion/snapshot.stet: stet test site/src/picture.tests --only members
+- grip(step.piece, base) - base
++ grip(step.piece, base)
+
+panels/timeline.stet: stet test site/src/picture.tests --only catalog
+- dollars(kind.dollars_a_meter)
++ dollars(kind.kilograms_a_meter)
+
+panels/timeline.stet: stet test site/src/picture.tests --only catalog
+- pull_limit(kind) / 1000
++ pull_limit(:beam) / 1000
+
+rules/trial.stet: stet test site/src/building.tests --only mend
+- { @last_stage() - 1 } else
++ { max(@last_stage(), 1) } else
+
+# The rest of the page.
+
+picture/works.stet: stet test site/src/picture.tests --only members
+-   d={line(rod.from, rod.to)}
++   d={line(rod.from, rod.from)}
+
+picture/works.stet: stet test site/src/picture.tests --only members
+- hue_for(rod.percent)} 100%
++ hue_for(0.0)} 100%
+
+picture/works.stet: stet test site/src/picture.tests --only members
+- 215.0 - percent * 3.2
++ 215.0 + percent * 3.2
+
+picture/works.stet: stet test site/src/picture.tests --only snags
+- class="unbuilt" d={line_of(step.piece)}
++ class="unbuilt" d={line_of(trial.plan.steps[0].piece)}
+
+rules/trial.stet: stet test site/src/picture.tests --only snags
+- @plan.steps[latest(@stages).done].piece
++ @plan.steps[0].piece
+
+picture/works.stet: stet test site/src/picture.tests --only members
+- base={moment.crane.base}/>
++ base={Vector {}}/>
+
+picture/works.stet: stet test site/src/picture.tests --only members
+- placed(rod.from.toward(rod.to, 0.5))
++ placed(moment.crane.base)
+
+picture/works.stet: stet test site/src/picture.tests --only failed
+- if playback.is_at_result { trial.culprit() } else { none }
++ trial.culprit()
+
+picture/works.stet: stet test site/src/saving.tests --only stays
+- playback.is_at_result and trial.outcome == :opened
++ trial.outcome == :opened
+
+motion/snapshot.stet: stet test site/src/motion/snapshot.tests
+- Vector.at(point) + shift
++ Vector.at(point) - shift
+
+motion/snapshot.stet: stet test site/src/motion/snapshot.tests
+- sag_exaggeration = 10.0
++ sag_exaggeration = 1.0
+
+motion/snapshot.stet: stet test site/src/motion/snapshot.tests
+- { stage - 1 } else { stage }
++ { max(stage, 1) } else { stage }
+
+motion/snapshot.stet: stet test site/src/motion/snapshot.tests
+- { from } else { to }
++ { to } else { from }
+
+motion/snapshot.stet: stet test site/src/motion/snapshot.tests
+- opacity: 1.0 - settling
++ opacity: settling
+
+motion/snapshot.stet: stet test site/src/motion/snapshot.tests
+- before.crane.base.toward(after.crane.base, settling)
++ after.crane.base.toward(before.crane.base, settling)
+
+picture/blueprint.stet: stet test site/src/picture.tests --only faint
+- tag_position(step.piece, @pieces)
++ tag_position(step.piece, @pieces) + Vector { x: 2.0 }
+
+picture/blueprint.stet: stet test site/src/picture.tests --only faint
+- so_far.has(step) or so_far.has(removal(step.piece))
++ so_far.has(step)
+
+picture/blueprint.stet: stet test site/src/picture.tests --only faint
+- at >= marker
++ at > marker
+
+picture/scenery.stet: stet test site/src/picture.tests --only anchors
+- placed(Vector.at(anchor))
++ placed(Vector { x: F64(anchor.x), y: F64(-anchor.y) })
+
+picture/scenery.stet: stet test site/src/picture.tests --only anchors
+- placed(Vector.at(ring))
++ placed(Vector { x: F64(ring.x) })
+
+picture/scenery.stet: stet test site/src/picture.tests --only anchors
+- translate({F64(gorge.span) * square} 0)
++ translate({F64(gorge.span + 1) * square} 0)
+
+picture/scenery.stet: stet test site/src/picture.tests --only anchors
+- x: F64(zone.left), y
++ x: F64(zone.right), y
+
+picture/crawler.stet: stet test site/src/picture.tests --only anchors
+- "{crane.tonnes} t"
++ "{crane.reach_meters} t"
+
+picture/pen_marks.stet: stet test site/src/picture.tests --only stroke
+- placed(Vector.at(start))
++ placed(Vector.at(start) * 2.0)
+
+picture/pen_marks.stet: stet test site/src/picture.tests --only stroke
+- pen.tool == :erase} d={line_of(piece)}
++ pen.tool == :erase} d={line_of(desk.pieces.first() else piece)}
+
+rules/pointing.stet: stet test site/src/rules/pointing.tests
+- for y in -rows..=rows
++ for y in 1 - rows..=rows
+
+rules/pointing.stet: stet test site/src/rules/pointing.tests
+- share.clamp(0.0, 1.0)
++ share.clamp(0.0, 1.3)
+
+words/report.stet: stet test site/src/words/report.tests
+- :snapped   => "snapped"
++ :snapped   => "buckled"
+
+words/report.stet: stet test site/src/words/report.tests
+- "went slack"
++ "snapped"
+
+words/report.stet: stet test site/src/words/report.tests
+- "removing {name}"
++ "fitting a {name}"
+
+words/report.stet: stet test site/src/words/report.tests
+- crane_x >= gorge.span
++ crane_x > gorge.span
+
+panels/bill.stet: stet test site/src/ordering.tests --only target
+- if cost > limit
++ if cost >= limit
+
+panels/timeline.stet: stet test site/src/picture.tests --only failed
+- else { 100 }
++ else { 0 }
+
+state/playback.stet: stet test site/src/building.tests --only motion
+- (prefers-reduced-motion: reduce)
++ (max-width: 1px)
+
+state/desk.stet: stet test site/src/saving.tests --only redo
+- if @history.redo(edit @current) { save() }
++ @history.redo(edit @current)
+
+state/desk.stet: stet test site/src/saving.tests --only stays
+- trial.outcome == :opened
++ trial.outcome is not :collapsed(_)
+
+state/desk.stet: stet test site/src/saving.tests --only stays
+- latest(trial.stages).paid
++ latest(trial.stages).standing.sum(piece => piece.price())
+
+state/desk.stet: stet test site/src/saving.tests --only stays
+- record_opening(@level
++ record_opening(:mill_race
+
+state/desk.stet: stet test site/src/saving.tests --only visit
+- @history = history_from_shelf(@level)
++ _ = history_from_shelf(@level)
+
+motion/wreck.stet: stet test site/src/motion/wreck.tests
+- broken.has(rod.piece))
++ broken.has(rod.piece) and broken.size > 50)
+
+state/desk.stet: stet test site/src/saving.tests --only cleared
+- @can_undo and @plan == @loaded
++ @can_redo and @plan == @loaded
