@@ -43,6 +43,21 @@ test "of two overloaded pieces, the one that's further over is blamed" {
   expect found.outcome == collapse("stay -1,4 2,0", :snapped)
 }
 
+test "the piece that reaches its limit first is blamed, though another ends up further over" {
+  // As the crane crawls from 3 to 4, the stay passes its limit before halfway, and the deck after.
+  plan = read_plan("""
+    deck 0,0 2,0; beam 0,0 2,1; stay -1,5 2,0; beam 2,0 2,1
+    deck 2,0 4,0; beam 2,1 4,1; beam 2,0 4,1; beam 4,0 4,1
+    beam 4,1 6,2; deck 4,0 6,0; deck 6,0 9,0
+    """)
+
+  found = try_building(Level.ferry_cut.gorge(), plan)
+  last_two = found.verdicts[found.last_stage() - 1..]
+  expect last_two.map(verdict => verdict.strains[0].percent) == [79, 113]
+  expect last_two.map(verdict => verdict.strains[2].percent) == [91, 111]
+  expect found.outcome == collapse("stay -1,5 2,0", :snapped)
+}
+
 test "a bridge that stands but doesn't cross isn't opened" {
   expect trial("deck 0,0 2,0; beam 0,-2 2,0").outcome == :gap_in_deck
   expect trial("deck 4,0 6,0").outcome == :snagged(:out_of_reach)
