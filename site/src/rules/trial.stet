@@ -6,7 +6,7 @@ import ./plan { Plan, Step }
 import ./schedule {
   Snag, Stage, is_faithful, is_real_gap, is_real_snag, is_true_to, latest, schedule,
 }
-import ./verdict { Failure, Verdict, holds_up, judge }
+import ./verdict { Failure, Verdict, broke_first, holds_up, judge }
 
 pub type Outcome = opened | gap_in_deck | snagged(Snag) | collapsed(Failure)
 
@@ -27,6 +27,13 @@ pub fn try_building(gorge: Gorge, plan: Plan) -> Trial {
   claim match result.outcome {
     :collapsed(failure) => result.verdicts[result.verdicts.size - 1].failure == failure
     else => result.verdicts[result.verdicts.size - 1].failure is none
+  }
+
+  // Unless the frame came loose, the piece that's blamed is the first to have passed its limit.
+  claim if result.outcome is :collapsed(failure) {
+    last = result.verdicts.size - 1
+    result.verdicts[last].is_loose()
+      or (last > 0 and broke_first(failure, result.verdicts[last - 1], result.verdicts[last]))
   }
 
   // No bridge opens before the crane is across, with a stay still up or a beam missing, or with a

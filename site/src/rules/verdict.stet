@@ -142,6 +142,27 @@ fn first_to_break(strains: [Strain]) -> Failure? {
   Failure { piece: worst.piece, cause: if worst.kilograms < 0 { :buckled } else { :snapped } }
 }
 
+// The loads change steadily from one stage to the next, over this many moments.
+const moments = 1000
+
+// The piece broke in the way that's said, and no other was past its limit any sooner.
+pub spec fn broke_first(failure: Failure, before: Verdict, after: Verdict) -> Bool {
+  any named in after.strains {
+    named.piece == failure.piece
+      and is_broken_by(failure.cause, named)
+      and every other in after.strains {
+        every moment in 0..=moments {
+          if is_over_at(moment, before, other) { is_over_at(moment, before, named) }
+        }
+      }
+  }
+}
+
+spec fn is_over_at(moment: Int, before: Verdict, after: Strain) -> Bool {
+  load = before.strain_on(after.piece).kilograms * (moments - moment) + after.kilograms * moment
+  not (-push_limit(after.piece) * moments <= load <= pull_limit(after.piece.kind) * moments)
+}
+
 pub fn Verdict.worst(self) -> Strain? { @strains.max_by(strain => strain.percent) }
 pub fn Verdict.worst_percent(self) -> Int { @worst()?.percent else 0 }
 
