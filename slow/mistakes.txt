@@ -14,9 +14,13 @@ rules/verdict.stet: stet prove judge
 - unstable(standing, Failure { piece, cause: :swung })
 + Verdict { ..unstable(standing, Failure { piece, cause: :swung }), failure: none }
 
+rules/verdict.stet: stet prove furthest_over
+- cause: if strain.kilograms < 0
++ cause: if strain.kilograms > 0
+
 rules/verdict.stet: stet prove first_to_break
-- cause: if worst.kilograms < 0
-+ cause: if worst.kilograms > 0
+- overloaded.min_by(strain => breaking_moment(before, strain))
++ overloaded.max_by(strain => strain.percent)
 
 rules/trial.stet: stet prove try_building
 - :crossed => :opened

@@ -2,7 +2,7 @@
 import ../rules/frame { deck_under }
 import ../rules/gorge { Gorge, Zone, water_level }
 import ../rules/piece { Piece, Point }
-import ../rules/schedule { Stage, latest }
+import ../rules/schedule { latest }
 import ../rules/trial { Trial }
 import ../rules/vector { Vector }
 import ../rules/verdict { judge }
@@ -27,7 +27,7 @@ data Wreck { masses: List<Mass> = [], links: List<Link> = [], joints: Map<Point,
 pub fn film_collapse(gorge: Gorge, trial: Trial) -> List<Snapshot> {
   stage = latest(trial.stages)
   start = snapshot_of(trial, trial.last_stage())
-  broken = pieces_that_break(gorge, stage)
+  broken = pieces_that_break(gorge, trial)
   var wreck = Wreck {}
   for rod in start.rods { wreck.add(gorge, rod, broken.has(rod.piece)) }
 
@@ -47,14 +47,17 @@ pub fn film_collapse(gorge: Gorge, trial: Trial) -> List<Snapshot> {
 }
 
 // When one piece breaks, its load may break others.
-fn pieces_that_break(gorge: Gorge, stage: Stage) -> List<Piece> {
-  var broken = List<Piece>()
-  loop {
-    verdict = judge(gorge, stage.standing.filter(piece => not broken.has(piece)), stage.crane_x)
-    failure = verdict.failure else return broken
-    if failure.cause == :swung { return broken }
+fn pieces_that_break(gorge: Gorge, trial: Trial) -> List<Piece> {
+  :collapsed(first) = trial.outcome else panic("only a collapse is filmed")
+  stage = latest(trial.stages)
+  var broken = List<Piece>(), failure = first
+  while failure.cause != :swung {
     broken.push(failure.piece)
+    verdict = judge(gorge, stage.standing.filter(piece => not broken.has(piece)), stage.crane_x)
+    failure = verdict.failure else break
   }
+
+  broken
 }
 
 fn Wreck.add(edit self, gorge: Gorge, rod: Rod, is_broken: Bool) {

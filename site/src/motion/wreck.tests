@@ -1,7 +1,7 @@
 import ../rules/answers { starting_plan, worked_answer }
 import ../rules/levels { Level }
 import ../rules/notation { read_plan }
-import ../rules/samples { creek }
+import ../rules/samples { creek, overworked_stay }
 import ../rules/trial { try_building }
 
 test "the crane goes into the river with a loose deck, and the sound truss stays up" {
@@ -31,4 +31,10 @@ test "the film starts at the stage that failed, and then the piece that buckled 
   film = film_collapse(gorge, trial)
   expect film[0].rods.map(rod => (rod.piece.kind, rod.percent)) == [(:deck, 41.0), (:beam, 102.0)]
   expect film[1].rods.map(rod => rod.piece.kind) == [:deck, :beam, :beam]
+}
+
+test "the piece that's seen to break is the one that's blamed" {
+  gorge = Level.ferry_cut.gorge()
+  trial = try_building(gorge, read_plan(overworked_stay))
+  expect pieces_that_break(gorge, trial).map(piece => piece.kind) == [:stay]
 }

@@ -9,6 +9,13 @@ pub const stayed_bridge = """
   beam 4,0 6,-2; remove -1,4 4,0; deck 4,0 6,0
   """
 
+// At Ferry Cut, one crawl takes both the stay and the first deck past their limits.
+pub const overworked_stay = """
+  deck 0,0 2,0; beam 0,0 2,1; stay -1,5 2,0; beam 2,0 2,1
+  deck 2,0 4,0; beam 2,1 4,1; beam 2,0 4,1; beam 4,0 4,1
+  beam 4,1 6,2; deck 4,0 6,0; deck 6,0 9,0
+  """
+
 pub fn creek(tonnes: Int = 10) -> Gorge {
   Gorge {
     span: 6,

@@ -6,7 +6,7 @@ import ./plan { Plan, Step }
 import ./schedule {
   Snag, Stage, is_faithful, is_real_gap, is_real_snag, is_true_to, latest, schedule,
 }
-import ./verdict { Failure, Verdict, broke_first, holds_up, judge }
+import ./verdict { Failure, Verdict, broke_first, first_to_break, holds_up, judge }
 
 pub type Outcome = opened | gap_in_deck | snagged(Snag) | collapsed(Failure)
 
@@ -24,16 +24,17 @@ pub fn try_building(gorge: Gorge, plan: Plan) -> Trial {
 
   // A trial ends at the first stage that fails.
   claim every at in 0..result.verdicts.size - 1 { result.verdicts[at].failure is none }
-  claim match result.outcome {
-    :collapsed(failure) => result.verdicts[result.verdicts.size - 1].failure == failure
-    else => result.verdicts[result.verdicts.size - 1].failure is none
-  }
+  claim (result.outcome is :collapsed(_))
+    == (result.verdicts[result.verdicts.size - 1].failure is not none)
 
-  // Unless the frame came loose, the piece that's blamed is the first to have passed its limit.
+  // The blame goes to the piece that came loose, or else to the first that passed its limit.
   claim if result.outcome is :collapsed(failure) {
     last = result.verdicts.size - 1
-    result.verdicts[last].is_loose()
-      or (last > 0 and broke_first(failure, result.verdicts[last - 1], result.verdicts[last]))
+    if result.verdicts[last].is_loose() {
+      result.verdicts[last].failure == failure
+    } else {
+      last > 0 and broke_first(failure, result.verdicts[last - 1], result.verdicts[last])
+    }
   }
 
   // No bridge opens before the crane is across, with a stay still up or a beam missing, or with a
@@ -63,12 +64,8 @@ pub fn try_building(gorge: Gorge, plan: Plan) -> Trial {
     verdict = judge(gorge, stage.standing, stage.crane_x)
     verdicts.push(verdict)
     if verdict.failure is some(failure) {
-      return Trial {
-        plan,
-        stages: planned.stages[..at + 1],
-        verdicts,
-        outcome: :collapsed(failure),
-      }
+      first = if verdict.is_loose() { failure } else { first_to_break(verdicts[at - 1], verdict) }
+      return Trial { plan, stages: planned.stages[..at + 1], verdicts, outcome: :collapsed(first) }
     }
   }
 

@@ -1,7 +1,7 @@
 import ./answers { worked_answer }
 import ./levels { Level }
 import ./notation { read_piece, read_plan }
-import ./samples { creek, stayed_bridge }
+import ./samples { creek, overworked_stay, stayed_bridge }
 import ./verdict { Cause }
 
 fn trial(text: Str, tonnes: Int = 10) -> Trial {
@@ -36,7 +36,7 @@ test "a strut buckles just past its limit" {
     == Failure { piece: pieces[1], cause: :buckled }
 }
 
-test "of two overloaded pieces, the one that's further over is blamed" {
+test "of two pieces that are overloaded from almost nothing, the one that's further over is blamed" {
   found = trial("deck 0,0 2,0; stay -1,4 2,0; deck 2,0 4,0", tonnes: 140)
   strains = found.verdicts[found.verdicts.size - 1].strains
   expect strains.map(strain => strain.percent) == [118, 253]
@@ -45,13 +45,7 @@ test "of two overloaded pieces, the one that's further over is blamed" {
 
 test "the piece that reaches its limit first is blamed, though another ends up further over" {
   // As the crane crawls from 3 to 4, the stay passes its limit before halfway, and the deck after.
-  plan = read_plan("""
-    deck 0,0 2,0; beam 0,0 2,1; stay -1,5 2,0; beam 2,0 2,1
-    deck 2,0 4,0; beam 2,1 4,1; beam 2,0 4,1; beam 4,0 4,1
-    beam 4,1 6,2; deck 4,0 6,0; deck 6,0 9,0
-    """)
-
-  found = try_building(Level.ferry_cut.gorge(), plan)
+  found = try_building(Level.ferry_cut.gorge(), read_plan(overworked_stay))
   last_two = found.verdicts[found.last_stage() - 1..]
   expect last_two.map(verdict => verdict.strains[0].percent) == [79, 113]
   expect last_two.map(verdict => verdict.strains[2].percent) == [91, 111]

@@ -66,7 +66,7 @@ pub fn judge(gorge: Gorge, standing: [Piece], crane_x: Coordinate) -> Verdict {
     :leaning_on(piece) => unstable(standing, Failure { piece, cause: :slackened })
     :balanced(forces, shifts) => {
       strains = standing.map(piece => strain_under(piece, forces.get(piece) else 0.0))
-      Verdict { strains, shifts, failure: first_to_break(strains) }
+      Verdict { strains, shifts, failure: furthest_over(strains) }
     }
   }
 }
@@ -126,8 +126,8 @@ fn limit_for(piece: Piece, kilograms: Int) -> Int {
 
 pub fn Strain.limit(self) -> Int { limit_for(@piece, @kilograms) }
 
-// Of the pieces that are overloaded, the one that's furthest over would have given way first.
-fn first_to_break(strains: [Strain]) -> Failure? {
+// Which piece gave way first also depends on the stage before, so that's left to `first_to_break`.
+fn furthest_over(strains: [Strain]) -> Failure? {
   claim (result is none) == every strain in strains { strain.percent <= 100 }
   claim if result is some(failure) {
     any worst in strains {
@@ -139,7 +139,11 @@ fn first_to_break(strains: [Strain]) -> Failure? {
 
   worst = try strains.max_by(strain => strain.percent)
   if worst.percent <= 100 { return none }
-  Failure { piece: worst.piece, cause: if worst.kilograms < 0 { :buckled } else { :snapped } }
+  breaking_of(worst)
+}
+
+fn breaking_of(strain: Strain) -> Failure {
+  Failure { piece: strain.piece, cause: if strain.kilograms < 0 { :buckled } else { :snapped } }
 }
 
 // The loads change steadily from one stage to the next, over this many moments.
@@ -150,17 +154,56 @@ pub spec fn broke_first(failure: Failure, before: Verdict, after: Verdict) -> Bo
   any named in after.strains {
     named.piece == failure.piece
       and is_broken_by(failure.cause, named)
-      and every other in after.strains {
-        every moment in 0..=moments {
-          if is_over_at(moment, before, other) { is_over_at(moment, before, named) }
-        }
-      }
+      and every other in after.strains { is_no_sooner(before, other, named) }
+  }
+}
+
+spec fn is_no_sooner(before: Verdict, other: Strain, named: Strain) -> Bool {
+  every moment in 0..=moments {
+    if is_over_at(moment, before, other) { is_over_at(moment, before, named) }
   }
 }
 
 spec fn is_over_at(moment: Int, before: Verdict, after: Strain) -> Bool {
   load = before.strain_on(after.piece).kilograms * (moments - moment) + after.kilograms * moment
   not (-push_limit(after.piece) * moments <= load <= pull_limit(after.piece.kind) * moments)
+}
+
+// The piece that gives way first, on the way from a stage that held to one that's overloaded.
+pub fn first_to_break(before: Verdict, after: Verdict) -> Failure {
+  proved require every strain in before.strains { is_bearable(strain) }
+  proved require any strain in after.strains { not is_bearable(strain) }
+  claim broke_first(result, before, after)
+
+  overloaded = after.strains.filter(strain => strain.kilograms.abs() > strain.limit())
+  first = overloaded.min_by(strain => breaking_moment(before, strain))
+    else panic("some piece is overloaded")
+
+  prove after.strains.has(first) and is_broken_by(breaking_of(first).cause, first)
+  prove every other in after.strains { is_no_sooner(before, other, first) } by {
+    outlasts(before, other, first)
+  }
+
+  breaking_of(first)
+}
+
+// A piece that's within its limits at both stages is within them all the way between.
+proof fn outlasts(before: Verdict, other: Strain, first: Strain) {
+  require every strain in before.strains { is_bearable(strain) }
+  require not is_bearable(first)
+  require is_bearable(other) or breaking_moment(before, first) <= breaking_moment(before, other)
+  claim is_no_sooner(before, other, first)
+}
+
+// The first moment at which a piece that ends up overloaded is past its limit.
+fn breaking_moment(before: Verdict, after: Strain) -> Int {
+  proved require every strain in before.strains { is_bearable(strain) }
+  proved require not is_bearable(after)
+  claim every moment in 0..=moments { is_over_at(moment, before, after) == (moment >= result) }
+
+  earlier = before.strain_on(after.piece).kilograms
+  start = if after.kilograms < 0 { -earlier } else { earlier }
+  (after.limit() - start) * moments / (after.kilograms.abs() - start) + 1
 }
 
 pub fn Verdict.worst(self) -> Strain? { @strains.max_by(strain => strain.percent) }

@@ -2,7 +2,7 @@ import ./notation { read_piece }
 import ./samples { creek, pieces }
 
 fn fate(piece: Str, force: F64) -> Cause? {
-  first_to_break([strain_under(read_piece(piece), force)])?.cause
+  furthest_over([strain_under(read_piece(piece), force)])?.cause
 }
 
 // Each piece bears its limit exactly, and not a kilogram more.
