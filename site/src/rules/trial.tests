@@ -52,6 +52,13 @@ test "the piece that reaches its limit first is blamed, though another ends up f
   expect found.outcome == collapse("stay -1,5 2,0", :snapped)
 }
 
+test "a frame that leans on a stay falls, however lightly it leans" {
+  // Once the second beam hangs from its stay, the first stay would have to push with about 18 kg.
+  plan = read_plan("beam 0,0 1,3; stay -1,5 1,3; beam 1,3 2,3; stay -1,5 2,3")
+  found = try_building(Level.ferry_cut.gorge(), plan)
+  expect found.outcome == collapse("stay -1,5 1,3", :slackened) and latest(found.stages).done == 4
+}
+
 test "a bridge that stands but doesn't cross isn't opened" {
   expect trial("deck 0,0 2,0; beam 0,-2 2,0").outcome == :gap_in_deck
   expect trial("deck 4,0 6,0").outcome == :snagged(:out_of_reach)
