@@ -143,9 +143,9 @@ fn force_from_stretch(piece: Piece, shifts: Map<Point, Vector>) -> F64 {
   if piece.kind == :stay { max(strain * 45_000_000.0, 0.0) } else { strain * 60_000_000.0 }
 }
 
-// The solver leaves a slack stay a ten-millionth of its stiffness, which may push with up to 20 kg.
+// The solver leaves a slack stay a ten-millionth of its stiffness.
 fn unreported_push(piece: Piece, shifts: Map<Point, Vector>) -> F64 {
-  if piece.kind == :stay { (strain_of(piece, shifts) * -4.5).clamp(0.0, 20.0) } else { 0.0 }
+  if piece.kind == :stay { max(strain_of(piece, shifts) * -4.5, 0.0) } else { 0.0 }
 }
 
 type Finding = taut | some_slack | swinging | leaning
@@ -178,6 +178,11 @@ fn Model.check_solver(self) -> Finding {
       for bar in bars {
         expect (forces.get(bar) else 0.0).is_near(force_from_stretch(bar, shifts), 1.0)
       }
+
+      // A frame that stands moves only because its loaded pieces give, and no lever on this grid
+      // makes a thousand times as much of that. One that's falling against a stay moves far more.
+      give = forces.keys().map(bar => strain_of(bar, shifts).abs()).max() else 0.0
+      for bar in bars { expect strain_of(bar, shifts).abs() <= 1000.0 * give + 0.001 }
 
       if forces.size == bars.size { :taut } else { :some_slack }
     }
@@ -214,4 +219,17 @@ test "the crane puts no weight on a beam that's lying on the bank" {
 
 test "a frame that moves by meters, past its slack stays, is still in balance" {
   expect check_every_stage(:ravens_leap, 28_690).has(:some_slack)
+}
+
+// Some of these are very nearly balanced, which few random plans are.
+test "the solver obeys statics for every pair of beams that hangs from two stays" {
+  gorge = Level.ferry_cut.gorge()
+  points = List.filled_by(28, n => Point(n % 7 - 3, n / 7 + 1))
+  for elbow in points {
+    for tip in points.filter(point => point != elbow) {
+      (a, b) = ("{elbow.x},{elbow.y}", "{tip.x},{tip.y}")
+      standing = pieces("beam 0,0 {a}; stay -1,5 {a}; beam {a} {b}; stay -1,5 {b}")
+      _ = Model { gorge, stage: Stage { done: 4, crane_x: 0, standing, paid: 0 } }.check_solver()
+    }
+  }
 }
