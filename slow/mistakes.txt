@@ -52,6 +52,10 @@ rules/statics.stet: stet test site/src/rules/physics.tests
 - force_if_taut > 1.0
 + force_if_taut > 1.0e30
 
+rules/statics.stet: stet test site/src/rules/physics.tests
+- least_lean = 0.001
++ least_lean = 100.0
+
 # What the first tests of the drawing were aimed at.
 
 picture/works.stet: stet test site/src/picture.tests --only failed

@@ -179,10 +179,11 @@ fn Model.check_solver(self) -> Finding {
         expect (forces.get(bar) else 0.0).is_near(force_from_stretch(bar, shifts), 1.0)
       }
 
-      // A frame that stands moves only because its loaded pieces give, and no lever on this grid
-      // makes a thousand times as much of that. One that's falling against a stay moves far more.
+      // A frame that needs its slack stays to be rigid only stands if it's balanced. Then it moves
+      // just as its loaded pieces give, and one that's falling against a stay moves far more.
       give = forces.keys().map(bar => strain_of(bar, shifts).abs()).max() else 0.0
-      for bar in bars { expect strain_of(bar, shifts).abs() <= 1000.0 * give + 0.001 }
+      has_hardly_moved = bars.all(bar => strain_of(bar, shifts).abs() <= 1000.0 * give + 0.001)
+      expect has_hardly_moved or @freedoms(forces.keys()) == 0
 
       if forces.size == bars.size { :taut } else { :some_slack }
     }
@@ -219,6 +220,7 @@ test "the crane puts no weight on a beam that's lying on the bank" {
 
 test "a frame that moves by meters, past its slack stays, is still in balance" {
   expect check_every_stage(:ravens_leap, 28_690).has(:some_slack)
+  expect check_every_stage(:long_water, 22_702).has(:some_slack)
 }
 
 // Some of these are very nearly balanced, which few random plans are.

@@ -9,10 +9,11 @@ import ./vector { Vector }
 const steel_stiffness = 60_000_000.0
 const stay_stiffness = 45_000_000.0
 
-// A slack stay keeps a trace of its stiffness, so that the equations still have an answer. If even
-// that trace is pushing with a real force, the frame is leaning on a cable.
+// A slack stay keeps a trace of its stiffness, so that the equations still have an answer.
 const slack_share = 0.000_000_1
-const real_push = 20.0
+
+// A stay that has shortened by less than this, in meters, isn't being leaned on.
+const least_lean = 0.001
 
 // Anything less stiff than this, in kilograms a meter, is only rounding error.
 const least_stiffness = 0.01
@@ -60,13 +61,15 @@ fn settle(frame: Frame, loads: [F64]) -> Response {
 
   var slack = Set<Piece>()
   loop {
-    movement = match movement_under(frame, loads, slack) {
+    movement = match movement_under(frame, loads, slack, slack_share) {
       :free(swing) => return :swinging(first_to_move(frame, swing))
       :settled(found) => found
     }
 
-    wrong = frame.bars.first_where(bar => is_guessed_wrong(bar, movement, slack))
-      else return response_to(frame, movement, slack)
+    wrong = frame.bars.first_where(bar => is_guessed_wrong(bar, movement, slack)) else {
+      if leaned_on(frame, loads, movement, slack) is some(stay) { return :leaning_on(stay.piece) }
+      return balance(frame, movement, slack)
+    }
 
     if slack.has(wrong.piece) { slack.swap_remove(wrong.piece) } else { slack.add(wrong.piece) }
   }
@@ -75,19 +78,18 @@ fn settle(frame: Frame, loads: [F64]) -> Response {
 // A stay with less than a kilogram on it could be called either, so it's left as it is.
 fn is_guessed_wrong(bar: Bar, movement: [F64], slack: Set<Piece>) -> Bool {
   if not bar.piece.is_stay() { return false }
-  force_if_taut = bar.stretch(movement) * stiffness(bar.piece, Set())
+  force_if_taut = bar.stretch(movement) * stiffness(bar.piece)
   if slack.has(bar.piece) { force_if_taut > 1.0 } else { force_if_taut < -1.0 }
 }
 
-fn stiffness(piece: Piece, slack: Set<Piece>) -> F64 {
-  if not piece.is_stay() { return steel_stiffness / piece.meters() }
-  stay_stiffness / piece.meters() * (if slack.has(piece) { slack_share } else { 1.0 })
+fn stiffness(piece: Piece) -> F64 {
+  (if piece.is_stay() { stay_stiffness } else { steel_stiffness }) / piece.meters()
 }
 
-fn movement_under(frame: Frame, loads: [F64], slack: Set<Piece>) -> Solution {
+fn movement_under(frame: Frame, loads: [F64], slack: Set<Piece>, share: F64) -> Solution {
   var rows = List.filled(loads.size, List.filled(loads.size, 0.0))
   for bar in frame.bars {
-    spring = stiffness(bar.piece, slack)
+    spring = stiffness(bar.piece) * (if slack.has(bar.piece) { share } else { 1.0 })
     for a in bar.terms {
       for b in bar.terms { rows[a.unknown][b.unknown] += spring * a.share * b.share }
     }
@@ -105,17 +107,27 @@ fn first_to_move(frame: Frame, swing: [F64]) -> Piece {
   panic("every piece is attached to the ground by some bar")
 }
 
-fn response_to(frame: Frame, movement: [F64], slack: Set<Piece>) -> Response {
+// A stay that only hangs shortens by the same amount, whatever its trace of stiffness. If a firmer
+// trace holds it much longer, that trace is what's holding the frame up.
+fn leaned_on(frame: Frame, loads: [F64], movement: [F64], slack: Set<Piece>) -> Bar? {
+  shortened = frame.bars.filter(bar => slack.has(bar.piece) and bar.stretch(movement) < -least_lean)
+  if shortened.is_empty() { return none }
+
+  :settled(firmer) = movement_under(frame, loads, slack, 10.0 * slack_share)
+    else panic("firmer stays can't loosen a frame")
+
+  pushed = shortened.filter(bar => bar.stretch(firmer) > bar.stretch(movement) / 2.0)
+  pushed.min_by(bar => bar.stretch(movement))
+}
+
+fn balance(frame: Frame, movement: [F64], slack: Set<Piece>) -> Response {
   proved require every bar in frame.bars { not is_guessed_wrong(bar, movement, slack) }
   claim no_stay_pushes(result) and names_only(result, frame.bars.map(bar => bar.piece))
 
   var forces = Map<Piece, F64>()
   for bar in frame.bars {
-    force = bar.stretch(movement) * stiffness(bar.piece, slack)
     if not slack.has(bar.piece) {
-      forces[bar.piece] = force
-    } else if force < -real_push {
-      return :leaning_on(bar.piece)
+      forces[bar.piece] = bar.stretch(movement) * stiffness(bar.piece)
     }
   }
 
