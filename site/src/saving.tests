@@ -1,5 +1,7 @@
-import test_tabs { BrowserTab, css, open_tab }
+import json
+import test_tabs { BrowserTab, css, open_blank_tab, open_tab }
 import ./playing { build, click_at, draw, go_to, open_at, shown }
+import ./rules/notation { read_plan }
 
 with test_tabs
 
@@ -137,4 +139,56 @@ test "either tab can bring back a plan that the other replaced" {
   expect shown(first, "#cost") == "$600" and shown(second, "#cost") == "$600"
   second.click("Undo")
   expect shown(first, "#cost") == "$900" and shown(second, "#cost") == "$900"
+}
+
+// Presses a button until it's disabled, and gives the cost of each plan on the way.
+fn costs_through(tab: BrowserTab, button: Str) -> List<Text> {
+  var costs = List<Text>()
+  while tab.is_enabled(button) {
+    tab.click(button)
+    costs.push(shown(tab, "#cost"))
+  }
+
+  costs
+}
+
+test "the plan that an Undo replaces can be had back, even after a stroke" {
+  tab = replaced_deck("Clear")
+  draw(tab, (0.0, 0.0), (3.0, 0.0))
+  tab.reload()
+  tab.click("Undo")
+  draw(tab, (0.0, 0.0), (0.0, 1.0))
+  expect costs_through(tab, "Undo") == ["$600", "$900"]
+}
+
+// A plan of one stay, which costs $60 for each square of its length.
+fn saved_stay(length: Int) -> Text { json.encode(read_plan("stay 0,1 {length},1")) }
+
+// The shelf has plans of $60 to $600, and the one on the desk costs $660.
+fn with_full_shelf() -> BrowserTab {
+  shelf = List.filled_by(10, n => saved_stay(n + 1)).join(",")
+  plans = `"plans":[["mill_race",` + saved_stay(11) + `]]`
+  tab = open_blank_tab()
+  tab.store(:local, "bridges", `{"shelves":[["mill_race",[` + shelf + `]]],` + plans + `}`)
+  tab.visit("/")
+  tab
+}
+
+test "an Undo and a Redo don't push the oldest plan off a full shelf" {
+  tab = with_full_shelf()
+  tab.click("Undo")
+  tab.click("Redo")
+  tab.reload()
+  expect costs_through(tab, "Undo").has("$60")
+}
+
+test "undoing a single edit doesn't push the oldest plan off a full shelf" {
+  tab = with_full_shelf()
+  draw(tab, (2.0, 0.0), (4.0, 0.0))
+  tab.click("Erase")
+  click_at(tab, 3.0, 0.0)
+  tab.click("Undo")
+  tab.click("Undo")
+  tab.reload()
+  expect costs_through(tab, "Undo").has("$60")
 }
