@@ -1,4 +1,5 @@
 import json
+import random
 import test_tabs { BrowserTab, css, open_blank_tab, open_tab }
 import ./playing { build, click_at, draw, go_to, open_at, shown }
 import ./rules/notation { read_plan }
@@ -164,10 +165,10 @@ test "the plan that an Undo replaces can be had back, even after a stroke" {
 // A plan of one stay, which costs $60 for each square of its length.
 fn saved_stay(length: Int) -> Text { json.encode(read_plan("stay 0,1 {length},1")) }
 
-// The shelf has plans of $60 to $600, and the one on the desk costs $660.
-fn with_full_shelf() -> BrowserTab {
-  shelf = List.filled_by(10, n => saved_stay(n + 1)).join(",")
-  plans = `"plans":[["mill_race",` + saved_stay(11) + `]]`
+// The shelf has plans of $60, $120 and so on, and the next in that series is on the desk.
+fn with_shelf_of(count: Int) -> BrowserTab {
+  shelf = List.filled_by(count, n => saved_stay(n + 1)).join(",")
+  plans = `"plans":[["mill_race",` + saved_stay(count + 1) + `]]`
   tab = open_blank_tab()
   tab.store(:local, "bridges", `{"shelves":[["mill_race",[` + shelf + `]]],` + plans + `}`)
   tab.visit("/")
@@ -175,7 +176,7 @@ fn with_full_shelf() -> BrowserTab {
 }
 
 test "an Undo and a Redo don't push the oldest plan off a full shelf" {
-  tab = with_full_shelf()
+  tab = with_shelf_of(10)
   tab.click("Undo")
   tab.click("Redo")
   tab.reload()
@@ -183,7 +184,7 @@ test "an Undo and a Redo don't push the oldest plan off a full shelf" {
 }
 
 test "undoing a single edit doesn't push the oldest plan off a full shelf" {
-  tab = with_full_shelf()
+  tab = with_shelf_of(10)
   draw(tab, (2.0, 0.0), (4.0, 0.0))
   tab.click("Erase")
   click_at(tab, 3.0, 0.0)
@@ -191,4 +192,63 @@ test "undoing a single edit doesn't push the oldest plan off a full shelf" {
   tab.click("Undo")
   tab.reload()
   expect costs_through(tab, "Undo").has("$60")
+}
+
+type Move = stroke | clear | undo | redo | reload
+
+// Each stroke is a stay of a new length, so the names of a plan's steps tell it from any other.
+fn strokes(tab: BrowserTab) -> List<Text> { tab.texts(css(".step:not(.removal) .name")) }
+
+fn make_move(tab: BrowserTab, move: Move, count: Int) {
+  match move {
+    :stroke => {
+      tab.click("Stay")
+      draw(tab, (-3.0, 2.0), (F64(count) - 2.0, 3.0))
+    }
+    :clear => if tab.is_enabled("Clear") { tab.click("Clear") }
+    :undo => tab.press("ctrl+z")
+    :redo => tab.press("ctrl+shift+z")
+    :reload => tab.reload()
+  }
+}
+
+// The plans that Redo and Undo lead to, without leaving the page.
+fn within_reach(tab: BrowserTab) -> List<List<Text>> {
+  var plans: List<List<Text>> = [strokes(tab)]
+  for button in ["Redo", "Undo"] {
+    while tab.is_enabled(button) {
+      tab.click(button)
+      plans.push(strokes(tab))
+    }
+  }
+
+  plans
+}
+
+test "after any two moves, Undo or Redo leads to every plan that was replaced whole" {
+  set_time_limit(120s)
+  tab = with_shelf_of(1)
+  var replaced: List<List<Text>> = [["Stay, 2.0 m"]]
+  for count, move in [each(Move.all), each(Move.all)] {
+    before = strokes(tab)
+    make_move(tab, move, count)
+    after = strokes(tab)
+    is_single_edit = after.starts_with(before) or (before.starts_with(after) and move != :clear)
+    if not is_single_edit { replaced.push(before) }
+  }
+
+  reached = within_reach(tab)
+  for plan in replaced { expect reached.has(plan) }
+}
+
+test "going back and forth on a full shelf loses none of its plans" {
+  set_time_limit(120s)
+  tab = with_shelf_of(10)
+  var rng = random.new(0)
+  for _ in 0..40 {
+    make_move(tab, [Move.undo, :undo, :undo, :redo, :reload][rng.below(5)], 0)
+  }
+
+  tab.reload()
+  expect Set.of(within_reach(tab)).size == 11
 }
