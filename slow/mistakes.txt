@@ -245,13 +245,13 @@ state/desk.stet: stet test site/src/saving.tests --only stays
 + record_opening(:mill_race
 
 state/desk.stet: stet test site/src/saving.tests --only visit
-- @history = history_from_shelf(@level)
-+ _ = history_from_shelf(@level)
+- archive.shelf_for(@level)
++ archive.shelf_for(:mill_race)
 
 motion/wreck.stet: stet test site/src/motion/wreck.tests
 - broken.has(rod.piece))
 + broken.has(rod.piece) and broken.size > 50)
 
 state/desk.stet: stet test site/src/saving.tests --only cleared
-- @can_undo and @plan == @loaded
-+ @can_redo and @plan == @loaded
+- archive.exchange(@level, @plan, wanted)
++ archive.exchange(@level, wanted, wanted)

@@ -15,7 +15,7 @@ pub fn shelved(shelf: [Plan], plan: Plan, answer: Plan) -> List<Plan> {
   // Nothing is dropped while there's room, and then only the oldest.
   claim every at, kept in shelf { at < shelf.size - 9 or result.has(kept) }
 
-  if plan.steps.is_empty() or plan == answer { return shelf }
+  if can_be_had_again(plan, answer) { return shelf }
   plans = shelf.filter(other => other != plan) + [plan]
 
   // The nine newest and this plan come last, so trimming the front never reaches them.
@@ -24,3 +24,20 @@ pub fn shelved(shelf: [Plan], plan: Plan, answer: Plan) -> List<Plan> {
   prove plans == shelf[..cut].filter(other => other != plan) + newest
   plans[max(plans.size - shelf_size, 0)..]
 }
+
+// The shelf once `wanted` has been brought back, and has replaced `plan` on the desk.
+pub fn exchanged(shelf: [Plan], plan: Plan, wanted: Plan, answer: Plan) -> List<Plan> {
+  // Bringing a plan back loses no other, even if the shelf is full.
+  claim if shelf.has(wanted) {
+    (plan.steps.is_empty() or plan == answer or result.has(plan))
+      and every kept in shelf { kept == wanted or result.has(kept) }
+  }
+
+  claim result.size <= max(shelf.size, 10)
+
+  if shelf.has(plan) or can_be_had_again(plan, answer) { return shelf }
+  if shelf.size < shelf_size or not shelf.has(wanted) { return shelved(shelf, plan, answer) }
+  shelf.map(kept => if kept == wanted { plan } else { kept })
+}
+
+fn can_be_had_again(plan: Plan, answer: Plan) -> Bool { plan.steps.is_empty() or plan == answer }

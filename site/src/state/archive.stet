@@ -4,7 +4,7 @@ import storage
 import ../rules/answers { starting_plan, worked_answer }
 import ../rules/levels { Level }
 import ../rules/plan { Plan }
-import ../rules/shelf { shelved }
+import ../rules/shelf { exchanged, shelved }
 import ./commands
 
 data Archive {
@@ -35,6 +35,14 @@ pub fn keep_plan(level: Level, plan: Plan) { @slot.change(it => it.plans[level] 
 pub fn shelve(level: Level, plan: Plan) {
   answer = worked_answer(level)
   @slot.change(it => it.shelves[level] = shelved(it.shelves.get(level) else [], plan, answer))
+}
+
+pub fn exchange(level: Level, plan: Plan, wanted: Plan) {
+  answer = worked_answer(level)
+  @slot.change(it => {
+    it.shelves[level] = exchanged(it.shelves.get(level) else [], plan, wanted, answer)
+    it.plans[level] = wanted
+  })
 }
 
 pub fn record_opening(level: Level, cost: Int) {

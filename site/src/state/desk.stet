@@ -11,17 +11,21 @@ import ./archive
 
 pub var level = archive.last_level()
 var current = Draft(archive.plan_for(archive.last_level()))
-var history = history_from_shelf(archive.last_level())
+var history = History<Draft>.new()
 
-// The plan as it was loaded. An Undo from here brings back a different plan, from the shelf.
-var loaded = archive.plan_for(archive.last_level())
+// When no edit is left to undo, Undo goes on to the shelf. These are the plans that it has left
+// behind since then, for Redo to return to.
+var left_behind = List<Plan>()
 
 pub live gorge = @level.gorge()
 pub live plan = @current.plan
 pub live pieces = @plan.pieces()
 pub live marker = @current.marker()
-pub live can_undo = @history.can_undo()
-pub live can_redo = @history.can_redo()
+pub live can_undo = @history.can_undo() or @next_on_shelf is not none
+pub live can_redo = @history.can_redo() or not @left_behind.is_empty()
+
+live next_on_shelf: Plan? =
+  archive.shelf_for(@level).last_where(kept => kept != @plan and not @left_behind.has(kept))
 
 // Where the crane goes is known while drawing. Whether the bridge bears it is found by building.
 live planned = schedule(@gorge, @plan)
@@ -44,19 +48,9 @@ pub fn open(level: Level) {
 }
 
 pub fn load_plan() {
-  @loaded = archive.plan_for(@level)
-  @current = Draft(@loaded)
-  @history = history_from_shelf(@level)
-}
-
-// Single edits are forgotten between visits, but Undo still leads to the plans that were replaced.
-fn history_from_shelf(level: Level) -> History<Draft> {
-  var earlier = History<Draft>.new()
-  for plan in archive.shelf_for(level) {
-    if plan != archive.plan_for(level) { earlier.record(Draft(plan)) }
-  }
-
-  earlier
+  @current = Draft(archive.plan_for(@level))
+  @history.clear()
+  @left_behind.clear()
 }
 
 pub fn place_marker(marker: Size) { @current.place_marker(marker) }
@@ -94,18 +88,35 @@ fn change(make_change: fn(edit Draft)) {
 }
 
 fn adopt(changed: Draft) {
-  if changed.plan != @plan { @history.record(@current) }
+  if changed.plan != @plan {
+    @history.record(@current)
+    @left_behind.clear()
+  }
+
   @current = changed
   save()
 }
 
 pub fn undo_change() {
-  if @can_undo and @plan == @loaded { archive.shelve(@level, @plan) }
-  if @history.undo(edit @current) { save() }
+  if @history.undo(edit @current) {
+    save()
+  } else if copy @next_on_shelf is some(wanted) {
+    @left_behind.push(@plan)
+    bring_back(wanted)
+  }
 }
 
 pub fn redo_change() {
-  if @history.redo(edit @current) { save() }
+  if @left_behind.pop() is some(wanted) {
+    bring_back(wanted)
+  } else if @history.redo(edit @current) {
+    save()
+  }
+}
+
+fn bring_back(wanted: Plan) {
+  archive.exchange(@level, @plan, wanted)
+  @current = Draft(wanted)
 }
 
 fn save() { archive.keep_plan(@level, @plan) }
