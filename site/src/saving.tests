@@ -252,3 +252,29 @@ test "going back and forth on a full shelf loses none of its plans" {
   tab.reload()
   expect Set.of(within_reach(tab)).size == 11
 }
+
+// What would be saved if another tab drew a $900 deck at a crossing. A tab that's frozen, or in the
+// browser's back/forward cache, doesn't hear of that.
+fn saved_elsewhere(tab: BrowserTab, crossing: Str) -> Text? {
+  other = open_blank_tab(browser: "other")
+  other.store(:local, "bridges", tab.stored(:local, "bridges"))
+  other.visit("/")
+  go_to(other, crossing)
+  draw(other, (5.0, 0.0), (8.0, 0.0))
+  other.stored(:local, "bridges")
+}
+
+test "a tab that was asleep doesn't save over what another tab has drawn" {
+  tab = open_at("Otter Gap")
+  tab.store(:local, "bridges", saved_elsewhere(tab, "Otter Gap"), is_heard: false)
+  draw(tab, (0.0, 0.0), (2.0, 0.0))
+  tab.reload()
+  expect shown(tab, ".charge").contains("$900")
+}
+
+test "a stroke isn't wiped off because another tab has been at another crossing" {
+  tab = open_at("Otter Gap")
+  tab.store(:local, "bridges", saved_elsewhere(tab, "The Stack"), is_heard: false)
+  draw(tab, (0.0, 0.0), (2.0, 0.0))
+  expect shown(tab, "#cost") == "$600"
+}
