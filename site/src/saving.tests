@@ -278,3 +278,27 @@ test "a stroke isn't wiped off because another tab has been at another crossing"
   draw(tab, (0.0, 0.0), (2.0, 0.0))
   expect shown(tab, "#cost") == "$600"
 }
+
+test "whatever a tab does after missing a save, it keeps that work and shows what it has saved" {
+  set_time_limit(120s)
+
+  // Undo and Redo both have somewhere to go, either through the edits or through the shelf.
+  tab = with_shelf_of(2)
+  if each(false, true) {
+    for count in 0..2 { make_move(tab, :stroke, count) }
+  }
+
+  tab.click("Undo")
+  before = shown(tab, ".charge")
+  crossing = each("Mill Race", "The Stack")
+  tab.store(:local, "bridges", saved_elsewhere(tab, crossing), is_heard: false)
+  make_move(tab, each(Move.stroke, :clear, :undo, :redo), 2)
+  after = shown(tab, ".charge")
+  expect after != before
+
+  tab.reload()
+  go_to(tab, "Mill Race")
+  expect shown(tab, ".charge") == after
+  go_to(tab, crossing)
+  expect shown(tab, ".charge").contains("$900")
+}
