@@ -38,6 +38,10 @@ rules/crane.stet: stet prove nearest_stand
 - (best - crane_x).abs() <= (x
 + (best - crane_x).abs() < (x
 
+state/desk.stet: stet prove site/src/app.stet
+- pub fn release_marker() { @current.release_marker() }
++ pub fn release_marker() { save() }
+
 # The solver.
 
 rules/frame.stet: stet test site/src/rules/physics.tests

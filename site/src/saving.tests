@@ -302,3 +302,14 @@ test "whatever a tab does after missing a save, it keeps that work and shows wha
   go_to(tab, crossing)
   expect shown(tab, ".charge").contains("$900")
 }
+
+test "while the storage is full, a plan is still kept until the page is left" {
+  tab = open_at("Otter Gap")
+  tab.set_storage_full(true)
+  draw(tab, (0.0, 0.0), (2.0, 0.0))
+  draw(tab, (0.0, -2.0), (2.0, 0.0))
+  tab.click("Clear")
+  go_to(tab, "Mill Race")
+  go_to(tab, "Otter Gap")
+  expect costs_through(tab, "Undo") == ["$1,170"]
+}

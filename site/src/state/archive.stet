@@ -28,6 +28,9 @@ pub fn stars_at(level: Level) -> Int {
   @slot.value.lowest_costs.get(level).map(cost => level.stars_for(cost)) else 0
 }
 
+// A tab that's frozen, or in the back/forward cache, doesn't hear of other tabs' saves.
+pub fn catch_up() { @slot.read_again() }
+
 pub fn keep_level(level: Level) { @slot.change(it => it.last_level = level) }
 
 pub fn keep_plan(level: Level, plan: Plan) { @slot.change(it => it.plans[level] = plan) }

@@ -68,11 +68,13 @@ pub fn erase(piece: Piece) { change(it => it.erase(piece)) }
 pub fn number(piece: Piece) { change(it => it.number(piece)) }
 
 pub fn replace_plan(plan: Plan) {
+  if is_overtaken() { return }
   archive.shelve(@level, @plan)
   adopt(Draft(plan))
 }
 
 pub fn move_step(from: Size, to: Size) {
+  if is_overtaken() { return }
   var moved = copy @current
   if moved.move(from, to) {
     adopt(moved)
@@ -82,6 +84,7 @@ pub fn move_step(from: Size, to: Size) {
 }
 
 fn change(make_change: fn(edit Draft)) {
+  if is_overtaken() { return }
   var changed = copy @current
   make_change(edit changed)
   adopt(changed)
@@ -98,6 +101,7 @@ fn adopt(changed: Draft) {
 }
 
 pub fn undo_change() {
+  if is_overtaken() { return }
   if @history.undo(edit @current) {
     save()
   } else if copy @next_on_shelf is some(wanted) {
@@ -107,6 +111,7 @@ pub fn undo_change() {
 }
 
 pub fn redo_change() {
+  if is_overtaken() { return }
   if @left_behind.pop() is some(wanted) {
     bring_back(wanted)
   } else if @history.redo(edit @current) {
@@ -117,6 +122,16 @@ pub fn redo_change() {
 fn bring_back(wanted: Plan) {
   archive.exchange(@level, @plan, wanted)
   @current = Draft(wanted)
+}
+
+// Takes up any save that this tab has missed. If that changes the plan, what the player asked for
+// was meant for the old one, and has to be dropped.
+pub fn is_overtaken() -> Bool {
+  seen = copy @plan
+  archive.catch_up()
+  if @plan == seen { return false }
+  toasts.show("Another tab has changed this plan. Try that again.", kind: :warning)
+  true
 }
 
 fn save() { archive.keep_plan(@level, @plan) }
