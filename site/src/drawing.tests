@@ -103,3 +103,13 @@ test "the numbers on two crossed braces don't cover each other" {
   tags = tab.bounding_boxes(css(".tag"))
   expect not tags[0].overlaps(tags[1])
 }
+
+test "a piece that lies along a longer one is erased by a click on its number" {
+  tab = open_at("Ferry Cut")
+  tab.click("Stay")
+  draw(tab, (-1.0, 5.0), (4.0, 0.0))
+  draw(tab, (-1.0, 5.0), (2.0, 2.0))
+  tab.click("Erase")
+  click_at(tab, 0.5, 3.5)
+  expect shown(tab, ".step:not(.removal) .name") == "Stay, 14.1 m"
+}
