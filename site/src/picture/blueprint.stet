@@ -1,7 +1,8 @@
 // The plan as it's drawn, with the number of its step on each piece.
 import ../rules/piece { Piece }
 import ../rules/plan { Plan, removal }
-import ../rules/vector { Vector, middle_of }
+import ../rules/pointing { tag_position }
+import ../rules/vector { Vector }
 import ./camera { line, placed }
 
 // Pieces that aren't standing at the marker are faint.
@@ -21,12 +22,6 @@ pub view Blueprint(plan: Plan, marker: Size, label_scale: F64) {
       <Tag piece={step.piece} label="{at + 1}{until}" is_later={at >= marker}/>
     </g>
   }
-}
-
-// Where two pieces cross at their middles, each tag moves aside so that both can be read.
-fn tag_position(piece: Piece, pieces: [Piece]) -> Vector {
-  is_crossed = pieces.any(other => other != piece and middle_of(other) == middle_of(piece))
-  Vector.at(piece.from).toward(Vector.at(piece.to), if is_crossed { 0.27 } else { 0.5 })
 }
 
 view Drawn(piece: Piece, is_absent: Bool) {

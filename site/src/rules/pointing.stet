@@ -1,7 +1,7 @@
 // What the player means by pointing at a place.
 import ./gorge { Gorge, bank_width }
 import ./piece { Piece, Point, meters_per_square }
-import ./vector { Vector }
+import ./vector { Vector, middle_of }
 
 // How many squares away from a piece the pointer can be, and still pick it.
 const pick_distance = 0.45
@@ -32,6 +32,13 @@ pub fn next_point(gorge: Gorge, from: Vector, direction: Vector) -> Vector {
   offsets = grid_points(gorge).map(point => Vector.at(point) - here)
   ahead = offsets.filter(offset => offset.dot(direction) > 0.0)
   here + (ahead.min_by(offset => offset.length()) else Vector {})
+}
+
+// Where a piece's number is shown. If two pieces have the same middle, each tag moves aside so that
+// both can be read.
+pub fn tag_position(piece: Piece, pieces: [Piece]) -> Vector {
+  is_crossed = pieces.any(other => other != piece and middle_of(other) == middle_of(piece))
+  Vector.at(piece.from).toward(Vector.at(piece.to), if is_crossed { 0.27 } else { 0.5 })
 }
 
 pub fn nearest_piece(pieces: [Piece], at: Vector) -> Piece? {

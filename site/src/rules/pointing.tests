@@ -36,3 +36,23 @@ test "the nearest piece is picked, and none from beyond its end" {
   expect nearest_piece(drawn, Vector { x: 3.4 }) == drawn[0]
   expect nearest_piece(drawn, Vector { x: 3.5 }) is none
 }
+
+type Near = Int where 0 <= it <= 4
+
+// On so small a grid, pieces often cross, share a middle or lie along each other.
+fn tangle(ends: [(Near, Near, Near, Near)]) -> List<Piece> {
+  var drawn = List<Piece>()
+  for (a, b, c, d) in ends {
+    piece = Piece.between(:stay, Point(a, b), Point(c, d)) else continue
+    if not drawn.has(piece) { drawn.push(piece) }
+  }
+
+  drawn
+}
+
+test "pointing at any piece's number picks that piece" (ends: List<(Near, Near, Near, Near)>) {
+  drawn = tangle(ends)
+  for piece in drawn {
+    expect nearest_piece(drawn, tag_position(piece, drawn)) == piece
+  }
+}
