@@ -6,6 +6,8 @@ import ./vector { Vector, middle_of }
 // How many squares away from a piece the pointer can be, and still pick it.
 const pick_distance = 0.45
 
+const rounding_error = 0.000_001
+
 // The points that can be drawn to: the rings, and every point in the open that's near enough to
 // the road's level for the crane to reach.
 pub fn grid_points(gorge: Gorge) -> List<Point> {
@@ -41,9 +43,12 @@ pub fn tag_position(piece: Piece, pieces: [Piece]) -> Vector {
   Vector.at(piece.from).toward(Vector.at(piece.to), if is_crossed { 0.27 } else { 0.5 })
 }
 
+// Pieces that lie along each other are equally near, so the one with the nearest number is picked.
 pub fn nearest_piece(pieces: [Piece], at: Vector) -> Piece? {
-  nearest = try pieces.min_by(piece => distance(piece, at))
-  if distance(nearest, at) <= pick_distance { nearest } else { none }
+  least = try pieces.map(piece => distance(piece, at)).min()
+  if least > pick_distance { return none }
+  nearest = pieces.filter(piece => distance(piece, at) < least + rounding_error)
+  nearest.min_by(piece => (tag_position(piece, pieces) - at).length())
 }
 
 fn distance(piece: Piece, at: Vector) -> F64 {
