@@ -55,8 +55,8 @@ view Instructions() {
     </li>
     <li>
       <b>"Build. "</b>
-      "Steel glows from blue to red with strain. Pause, and point at a piece to read its load. "
-      "The bridge opens when the crane drives off the far end."
+      "Steel glows from blue to red with strain. Pause, and point at a piece to read its load, "
+      "or pick it with the arrow keys. The bridge opens when the crane drives off the far end."
     </li>
   </ol>
 }

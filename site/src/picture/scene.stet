@@ -25,7 +25,7 @@ pub view Scene() {
     role="application"
     aria-label="The gorge. The arrow keys move the pen, and Enter presses it."
     tabindex="0"
-    on.keydown={if playback.trial is none { steer_pen(event) }}
+    on.keydown={steer_pen(event)}
     on.pointerdown={
       follow(event)
       if event.button == 0 and playback.trial is none {
@@ -60,15 +60,21 @@ pub view Scene() {
 
 fn steer_pen(event: KeyEvent) {
   match event.key {
-    "ArrowLeft" => pen.nudge(Vector { x: -1.0 })
-    "ArrowRight" => pen.nudge(Vector { x: 1.0 })
-    "ArrowUp" => pen.nudge(Vector { y: 1.0 })
-    "ArrowDown" => pen.nudge(Vector { y: -1.0 })
-    "Enter" | " " => pen.tap()
+    "ArrowLeft" => move_pen(Vector { x: -1.0 })
+    "ArrowRight" => move_pen(Vector { x: 1.0 })
+    "ArrowUp" => move_pen(Vector { y: 1.0 })
+    "ArrowDown" => move_pen(Vector { y: -1.0 })
+    "Enter" | " " if playback.trial is none => pen.tap()
     else => return
   }
 
   event.prevent_default()
+}
+
+// During a build, the pen only reads the loads of the pieces that are standing.
+fn move_pen(direction: Vector) {
+  trial = playback.trial else return pen.nudge(direction)
+  pen.hop(direction, trial.stages[playback.stage].standing)
 }
 
 view DrawingBoard() {

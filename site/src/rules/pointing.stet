@@ -43,6 +43,23 @@ pub fn tag_position(piece: Piece, pieces: [Piece]) -> Vector {
   Vector.at(piece.from).toward(Vector.at(piece.to), if is_crossed { 0.27 } else { 0.5 })
 }
 
+// The next number in a direction, or the nearest if there's none that way. Left and right go
+// through them column by column, so that they skip none.
+pub fn next_tag(tags: [Vector], from: Vector, direction: Vector) -> Vector? {
+  ahead = if direction.x == 0.0 {
+    tags.filter(tag => (tag - from).dot(direction) > 0.0).min_by(tag => (tag - from).length())
+  } else {
+    later = tags.filter(tag => column_order(tag, direction) > column_order(from, direction))
+    later.min_by(tag => column_order(tag, direction))
+  }
+
+  ahead else tags.min_by(tag => (tag - from).length())
+}
+
+fn column_order(at: Vector, direction: Vector) -> (F64, F64) {
+  (at.x * direction.x, at.y * direction.x)
+}
+
 // Pieces that lie along each other are equally near, so the one with the nearest number is picked.
 pub fn nearest_piece(pieces: [Piece], at: Vector) -> Piece? {
   least = try pieces.map(piece => distance(piece, at)).min()

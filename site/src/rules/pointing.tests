@@ -56,3 +56,17 @@ test "pointing at any piece's number picks that piece" (ends: List<(Near, Near, 
     expect nearest_piece(drawn, tag_position(piece, drawn)) == piece
   }
 }
+
+test "either side key goes through every number in turn" (ends: List<(Near, Near, Near, Near)>) {
+  drawn = tangle(ends)
+  tags = drawn.map(piece => tag_position(piece, drawn))
+  for side in [-1.0, 1.0] {
+    var at = Vector { x: -9.0 * side }, visited = List<Vector>()
+    for _ in tags {
+      at = next_tag(tags, at, Vector { x: side }) else panic("there's a tag")
+      visited.push(at)
+    }
+
+    expect tags.all(tag => visited.has(tag))
+  }
+}

@@ -2,7 +2,7 @@
 import widgets/toasts
 import ../rules/piece { Piece, Point }
 import ../rules/placement { objection_to, steel_between }
-import ../rules/pointing { nearest_piece, nearest_point, next_point }
+import ../rules/pointing { nearest_piece, nearest_point, next_point, next_tag, tag_position }
 import ../rules/vector { Vector }
 import ./desk
 
@@ -47,14 +47,15 @@ pub fn point_out(piece: Piece?) { @pointed_out = piece }
 
 pub fn move_to(position: Vector?) { @position = position }
 
-// The keys move half a square at a time with Number or Erase, so as to land on a piece's middle.
+// The keys move the pen from dot to dot while drawing, and otherwise from piece to piece.
 pub fn nudge(direction: Vector) {
-  from = @position else Vector {}
-  @position = if @is_drawing_tool {
-    next_point(desk.gorge, from, direction)
-  } else {
-    from + direction / 2.0
-  }
+  if not @is_drawing_tool { return hop(direction, desk.pieces) }
+  @position = next_point(desk.gorge, @position else Vector {}, direction)
+}
+
+pub fn hop(direction: Vector, among: [Piece]) {
+  tags = among.map(piece => tag_position(piece, desk.pieces))
+  @position = next_tag(tags, @position else Vector {}, direction)
 }
 
 pub fn tap() {
