@@ -1,4 +1,4 @@
-import test_tabs { BrowserTab, becomes_true, css, open_tab, wait }
+import test_tabs { BrowserTab, becomes_true, css, open_blank_tab, open_tab, wait }
 import ./playing { aim, build, click_at, draw, go_to, open_at, shown }
 
 with test_tabs
@@ -177,4 +177,15 @@ test "when fitting a piece brings the bridge down, the mend goes in just before 
   draw(tab, (0.0, -2.0), (2.0, 0.0))
   build(tab)
   expect headline(tab) == "The deck doesn't reach the far bank"
+}
+
+test "the piece that failed is labeled, and not one that a finger last touched" {
+  tab = open_blank_tab()
+  tab.add_touch_screen()
+  tab.visit("/")
+  tab.finger_down(css("#scene"), 40.0, 0.0)
+  tab.finger_up()
+  tab.tap("Build")
+  tab.tap("Skip to the result")
+  expect shown(tab, ".reading") == "Deck 13 swung loose"
 }
