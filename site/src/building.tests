@@ -189,3 +189,29 @@ test "the piece that failed is labeled, and not one that a finger last touched" 
   tab.tap("Skip to the result")
   expect shown(tab, ".reading") == "Deck 13 swung loose"
 }
+
+test "however a collapse is reached, the label is on what failed until another is pointed at" {
+  set_time_limit(120s)
+  tab = open_tab("/")
+  tab.set_frame_rate(10)
+  tab.press("p")
+  tab.type("Stage", "19")
+  tab.press_in(css("#scene"), "up")
+  expect shown(tab, ".reading").contains("%")
+
+  match each(0..4) {
+    0 => tab.press_in("Skip to the result", "enter")
+    1 => tab.type("Stage", "20")
+    2 => tab.press_in(css(".steps li:nth-child(18) .step"), "enter")
+    else => {
+      tab.press("p")
+      expect becomes_true(6s, () => tab.is_visible("Replay"))
+    }
+  }
+
+  expect shown(tab, ".reading") == "Deck 13 swung loose"
+  tab.press_in(css("#scene"), "right")
+  expect shown(tab, ".reading") == "Beam 3"
+  tab.hover(css(".steps li:nth-child(5) .step"))
+  expect shown(tab, ".reading") == "Deck 5"
+}
