@@ -215,3 +215,16 @@ test "however a collapse is reached, the label is on what failed until another i
   tab.hover(css(".steps li:nth-child(5) .step"))
   expect shown(tab, ".reading") == "Deck 5"
 }
+
+test "a row that's undone from under the pointer doesn't keep the label" {
+  tab = open_at("Otter Gap")
+  draw(tab, (0.0, 0.0), (2.0, 0.0))
+  draw(tab, (2.0, 0.0), (2.0, 1.0))
+  draw(tab, (0.0, 0.0), (0.0, 1.0))
+  tab.hover(css(".steps li:nth-child(3) .step"))
+  tab.press("ctrl+z")
+  build(tab)
+  expect shown(tab, ".reading") == "Deck 1 swung loose"
+  aim(tab, 2.0, 0.6)
+  expect shown(tab, ".reading") == "Beam 2"
+}

@@ -38,7 +38,7 @@ pub view Works(trial: Trial, moment: Snapshot) {
   <Crawler crane={desk.gorge.crane} pose={moment.crane}/>
   if moment.crane.base.y < water_level { <Splash sinking={moment.crane.base}/> }
   if playback.phase == :still {
-    inspected = pen.piece_under else pen.pointed_out else @culprit
+    inspected = pen.pointed_out else pen.piece_under else @culprit
     if moment.rods.first_where(rod => rod.piece == inspected) is some(rod) {
       <text class="callout reading" transform={placed(rod.from.toward(rod.to, 0.5))} y="26">
         {reading(trial, playback.stage, rod.piece)}

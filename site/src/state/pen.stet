@@ -45,17 +45,21 @@ pub fn pick_up(tool: Tool) {
 
 pub fn point_out(piece: Piece?) { @pointed_out = piece }
 
-pub fn move_to(position: Vector?) { @position = position }
+// A row that's taken from under the pointer never hears it leave, so this lets go of that too.
+pub fn move_to(position: Vector?) {
+  @position = position
+  @pointed_out = none
+}
 
 // The keys move the pen from dot to dot while drawing, and otherwise from piece to piece.
 pub fn nudge(direction: Vector) {
   if not @is_drawing_tool { return hop(direction, desk.pieces) }
-  @position = next_point(desk.gorge, @position else Vector {}, direction)
+  move_to(next_point(desk.gorge, @position else Vector {}, direction))
 }
 
 pub fn hop(direction: Vector, among: [Piece]) {
   tags = among.map(piece => tag_position(piece, desk.pieces))
-  @position = next_tag(tags, @position else Vector {}, direction)
+  move_to(next_tag(tags, @position else Vector {}, direction))
 }
 
 pub fn tap() {

@@ -3,6 +3,7 @@ import ../motion/snapshot { Snapshot, snapshot_at }
 import ../motion/wreck { film_collapse, frames_a_second }
 import ../rules/trial { Trial, try_building }
 import ./desk
+import ./pen
 
 const seconds_a_step = 0.55
 const seconds_a_square = 0.3
@@ -76,7 +77,12 @@ pub fn show_step(number: Size) {
 fn move_to(trial: Trial, time: F64) {
   @time = time.clamp(0.0, F64(trial.last_stage()))
   @furthest_stage = max(@furthest_stage, @stage)
-  if @stage == trial.last_stage() { desk.take_in(trial) }
+  if @stage < trial.last_stage() { return }
+
+  desk.take_in(trial)
+
+  // A finger or the keys leave the pen on a piece, which would take the label from the culprit.
+  if trial.culprit() is not none { pen.move_to(none) }
 }
 
 task animate {
