@@ -26,3 +26,8 @@ test "the crane is on a bank up to its very edge" {
   expect [0, 1, 5, 6].map(x => whereabouts(creek(), x))
     == ["on the near bank", "2 m out", "10 m out", "on the far bank"]
 }
+
+test "a piece that's only just over its limit isn't said to be at it" {
+  report = report_on("deck 0,0 2,0; beam 0,-2 2,0; beam 2,0 3,2; deck 2,0 5,0", crane: 16)
+  expect report.contains("It was pushed with 25,025 kg, and its limit is 25,000 kg.")
+}
