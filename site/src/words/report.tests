@@ -31,3 +31,15 @@ test "a piece that's only just over its limit isn't said to be at it" {
   report = report_on("deck 0,0 2,0; beam 0,-2 2,0; beam 2,0 3,2; deck 2,0 5,0", crane: 16)
   expect report.contains("It was pushed with 25,025 kg, and its limit is 25,000 kg.")
 }
+
+test "a report's load always reads as more than its limit" {
+  var trial =
+    try_building(creek(tonnes: 17), read_plan("deck 0,0 2,0; beam 0,-2 2,0; deck 2,0 5,0"))
+  :collapsed(failure) = trial.outcome else panic("the strut should buckle")
+  for excess in 1..=200 {
+    trial.verdicts[trial.last_stage()].strains[1].kilograms = -25_000 - excess
+    advice = failure_advice(trial, failure).replace(",", "")
+    figures = advice.words().list().filter_map(word => word.to_float())
+    expect figures[0] > figures[1]
+  }
+}
