@@ -35,14 +35,20 @@ pub fn failure_headline(trial: Trial, failure: Failure) -> Text {
 }
 
 pub fn failure_advice(trial: Trial, failure: Failure) -> Text {
-  strain = trial.verdicts[trial.last_stage()].strain_on(failure.piece)
-  load = "{tonnes(strain.kilograms)}, and its limit is {tonnes(strain.limit())}"
+  load = against_limit(trial.verdicts[trial.last_stage()].strain_on(failure.piece))
   match failure.cause {
     :snapped => "It was pulled with {load}. Share its load with a stay, or make the truss deeper."
     :buckled => "It was pushed with {load}. Long beams buckle soonest. Try a stay, or a deeper truss of shorter beams."
     :swung => "Nothing stopped it from turning on its pin. A loose piece can hold up only itself, so close its triangle or stay it before it has to carry anything."
     :slackened => "The frame leaned on it, and a cable can't push. Hold it from the other side."
   }
+}
+
+// Rounded to tonnes, a load that's only just too much would read the same as its limit.
+fn against_limit(strain: Strain) -> Text {
+  (load, limit) = (strain.kilograms.abs(), strain.limit())
+  if tonnes(load) != tonnes(limit) { return "{tonnes(load)}, and its limit is {tonnes(limit)}" }
+  "{load.with_commas()} kg, and its limit is {limit.with_commas()} kg"
 }
 
 // The label on a piece that's pointed at.
