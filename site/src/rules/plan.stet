@@ -101,6 +101,11 @@ pub fn Plan.move(edit self, from: Size, to: Size) -> Bool {
 
   claim result or @steps[from].piece.is_stay()
 
+  // A move is only refused if it would pass the same stay's other step.
+  claim result or any passed in min(from, to)..=max(from, to) {
+    passed != from and @steps[passed].piece == @steps[from].piece
+  }
+
   var steps = @steps
   steps.insert(to, steps.remove(from))
   if removes_too_soon(steps) { return false }
