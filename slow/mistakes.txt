@@ -233,8 +233,8 @@ state/playback.stet: stet test site/src/building.tests --only motion
 + (max-width: 1px)
 
 state/desk.stet: stet test site/src/saving.tests --only redo
-- if @history.redo(edit @current) { save() }
-+ @history.redo(edit @current)
+- else if @history.redo(edit @current) {
++ else if @history.redo(edit @current) and @can_redo {
 
 state/desk.stet: stet test site/src/saving.tests --only stays
 - trial.outcome == :opened
