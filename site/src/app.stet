@@ -17,7 +17,6 @@ import ./state/desk
 
 // Whatever saves a plan first looks for another tab's change to it.
 claim before archive.keep_plan(_, _) { desk.is_overtaken returned false }
-claim before archive.shelve(_, _) { desk.is_overtaken returned false }
 claim before archive.exchange(_, _, _) { desk.is_overtaken returned false }
 
 view Page() {

@@ -31,3 +31,16 @@ pub fn build(tab: BrowserTab) {
   tab.click("Build")
   tab.click("Skip to the result")
 }
+
+// The costs of the plans that Kept plans lists, from the top.
+pub fn kept_costs(tab: BrowserTab) -> List<Text> {
+  tab.click("Kept plans")
+  costs = tab.texts(css(".choice strong"))
+  tab.click("Close")
+  costs
+}
+
+pub fn choose(tab: BrowserTab, cost: Str) {
+  tab.click("Kept plans")
+  tab.click(css(".choice strong", text: cost))
+}

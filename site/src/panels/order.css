@@ -1,6 +1,7 @@
 .order { display: flex; flex: 1; flex-direction: column; min-height: 0 }
 header { display: flex; align-items: center; padding: 0.5rem 0.5rem 0.25rem 1rem }
-footer { display: flex; justify-content: space-between; padding: 0.4rem; border-top: 1px solid var(--edge) }
+footer { display: flex; flex-wrap: wrap; justify-content: space-between; gap: 0.25rem; padding: 0.4rem; border-top: 1px solid var(--edge) }
+.shelf { display: grid; width: 100% }
 h2 { flex: 1 }
 p { margin: 1rem 0.5rem; color: var(--muted-foreground) }
 

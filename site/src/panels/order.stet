@@ -8,6 +8,7 @@ import ../state/desk
 import ../state/pen
 import ../state/playback
 import ../words/names { dollars, step_name }
+import ./kept_plans { KeptPlans }
 
 pub view Order() {
   task follow_marker {
@@ -52,6 +53,7 @@ pub view Order() {
       </Sortable>
     </div>
     <footer>
+      <div class="shelf"><KeptPlans/></div>
       <button
         class="ghost small"
         data-tip="Replaces your plan. Undo brings it back."

@@ -25,7 +25,7 @@ pub fn shelved(shelf: [Plan], plan: Plan, answer: Plan) -> List<Plan> {
   plans[max(plans.size - shelf_size, 0)..]
 }
 
-// The shelf once `wanted` has been brought back, and has replaced `plan` on the desk.
+// The shelf once `wanted`, which may have come from it, has replaced `plan` on the desk.
 pub fn exchanged(shelf: [Plan], plan: Plan, wanted: Plan, answer: Plan) -> List<Plan> {
   // Bringing a plan back loses no other, even if the shelf is full.
   claim if shelf.has(wanted) {
@@ -35,9 +35,17 @@ pub fn exchanged(shelf: [Plan], plan: Plan, wanted: Plan, answer: Plan) -> List<
 
   claim result.size <= max(shelf.size, 10)
 
-  if shelf.has(plan) or can_be_had_again(plan, answer) { return shelf }
+  // The plan that's replaced becomes the newest, unless it needn't be kept.
+  claim if plan == wanted or plan.steps.is_empty() or plan == answer {
+    result == shelf
+  } else {
+    result.last() == plan
+  }
+
+  if plan == wanted or can_be_had_again(plan, answer) { return shelf }
   if shelf.size < shelf_size or not shelf.has(wanted) { return shelved(shelf, plan, answer) }
-  shelf.map(kept => if kept == wanted { plan } else { kept })
+  making_room = if shelf.has(plan) { plan } else { wanted }
+  shelf.filter(kept => kept != making_room) + [plan]
 }
 
 fn can_be_had_again(plan: Plan, answer: Plan) -> Bool { plan.steps.is_empty() or plan == answer }

@@ -4,7 +4,7 @@ import storage
 import ../rules/answers { starting_plan, worked_answer }
 import ../rules/levels { Level }
 import ../rules/plan { Plan }
-import ../rules/shelf { exchanged, shelved }
+import ../rules/shelf { exchanged }
 import ./commands
 
 data Archive {
@@ -34,11 +34,6 @@ pub fn catch_up() { @slot.read_again() }
 pub fn keep_level(level: Level) { @slot.change(it => it.last_level = level) }
 
 pub fn keep_plan(level: Level, plan: Plan) { @slot.change(it => it.plans[level] = plan) }
-
-pub fn shelve(level: Level, plan: Plan) {
-  answer = worked_answer(level)
-  @slot.change(it => it.shelves[level] = shelved(it.shelves.get(level) else [], plan, answer))
-}
 
 pub fn exchange(level: Level, plan: Plan, wanted: Plan) {
   answer = worked_answer(level)

@@ -16,6 +16,7 @@ pub type Action =
   | move(from: Size, to: Size)
   | clear
   | show_answer
+  | choose(Plan)
   | undo
   | redo
   | play
@@ -53,6 +54,7 @@ fn run_at_desk(chosen: Action) {
     :move(from, to) => desk.move_step(from, to)
     :clear => desk.replace_plan(Plan())
     :show_answer => desk.replace_plan(worked_answer(desk.level))
+    :choose(plan) => desk.replace_plan(plan)
     :undo => desk.undo_change()
     :redo => desk.redo_change()
     :edit_plan | :play => {}

@@ -69,7 +69,7 @@ pub fn number(piece: Piece) { change(it => it.number(piece)) }
 
 pub fn replace_plan(plan: Plan) {
   if is_overtaken() { return }
-  archive.shelve(@level, @plan)
+  archive.exchange(@level, @plan, plan)
   adopt(Draft(plan))
 }
 

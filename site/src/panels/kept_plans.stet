@@ -1,0 +1,60 @@
+// The button that lists a crossing's kept plans, and its dialog.
+import icons { Icon }
+import widgets/dialog
+import ../picture/thumbnail { Thumbnail }
+import ../rules/plan { Plan }
+import ../state/archive
+import ../state/commands { run }
+import ../state/desk
+import ../words/names { dollars }
+
+pub view KeptPlans() {
+  var is_open = false
+
+  fn choose(plan: Plan) {
+    @is_open = false
+    run(:choose(plan))
+  }
+
+  <button class="small" on.click={@is_open = true}><Icon name={icons.library}/>"Kept plans"</button>
+  if @is_open {
+    <dialog.Dialog class="kept" aria-labelledby="kept-title" on.close={@is_open = false}>
+      <header>
+        <h2 id="kept-title">"Kept plans for {desk.level.title}"</h2>
+        <button class="ghost icon" aria-label="Close" on.click={@is_open = false}>
+          <Icon name={icons.x}/>
+        </button>
+      </header>
+      <Choices on.choose={choose(value)}/>
+    </dialog.Dialog>
+  }
+}
+
+view Choices(on.choose: Plan) {
+  live newest_first = archive.shelf_for(desk.level).reversed()
+
+  if @newest_first.is_empty() {
+    <p>
+      "Nothing is kept here yet. Your plan is kept when Clear, Show an answer or another kept plan "
+      "replaces it."
+    </p>
+  } else {
+    <p>"Choose one to work on. The plan that it replaces is kept here, among the last ten."</p>
+    <ul>
+      for at, plan in @newest_first key at { <Choice plan={plan} on.choose={on.choose(plan)}/> }
+    </ul>
+  }
+}
+
+view Choice(plan: Plan, on.choose) {
+  <li>
+    <button class="plain choice" on.click={on.choose()}>
+      <Thumbnail gorge={desk.gorge} plan={plan}/>
+      <span class="facts">
+        <strong>{dollars(plan.cost())}</strong>
+        <span class="pieces">{plan.pieces().size.with_noun("piece", "pieces")}</span>
+        if plan == desk.plan { <small>"On the desk now"</small> }
+      </span>
+    </button>
+  </li>
+}
