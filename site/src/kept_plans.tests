@@ -13,6 +13,17 @@ fn second_try() -> BrowserTab {
   tab
 }
 
+test "Undo doesn't swap the plan for a cleared one, after a visit elsewhere or a reload" {
+  tab = second_try()
+  go_to(tab, "Mill Race")
+  go_to(tab, "Otter Gap")
+  for _ in 0..2 {
+    tab.press("ctrl+z")
+    expect shown(tab, "#cost") == "$1,170" and tab.is_disabled("Undo")
+    tab.reload()
+  }
+}
+
 test "a cleared plan is listed and can be chosen, which is one change to undo" {
   tab = second_try()
   tab.reload()
