@@ -194,7 +194,9 @@ test "undoing a single edit doesn't push the oldest plan off a full shelf" {
   expect costs_through(tab, "Undo").has("$60")
 }
 
-type Move = stroke | clear | undo | redo | reload
+type Move = stroke | clear | choose | undo | redo | reload | look_away
+
+const old_moves = [Move.stroke, :clear, :undo, :redo, :reload]
 
 // Each stroke is a stay of a new length, so the names of a plan's steps tell it from any other.
 fn strokes(tab: BrowserTab) -> List<Text> { tab.texts(css(".step:not(.removal) .name")) }
@@ -206,9 +208,14 @@ fn make_move(tab: BrowserTab, move: Move, count: Int) {
       draw(tab, (-3.0, 2.0), (F64(count) - 2.0, 3.0))
     }
     :clear => if tab.is_enabled("Clear") { tab.click("Clear") }
+    :choose => {
+      tab.click("Kept plans")
+      tab.click(css("dialog li:last-child .choice"))
+    }
     :undo => tab.press("ctrl+z")
     :redo => tab.press("ctrl+shift+z")
     :reload => tab.reload()
+    :look_away => for crossing in ["Otter Gap", "Mill Race"] { go_to(tab, crossing) }
   }
 }
 
@@ -229,7 +236,7 @@ test "after any two moves, Undo or Redo leads to every plan that was replaced wh
   set_time_limit(120s)
   tab = with_shelf_of(1)
   var replaced: List<List<Text>> = [["Stay, 2.0 m"]]
-  for count, move in [each(Move.all), each(Move.all)] {
+  for count, move in [each(old_moves), each(old_moves)] {
     before = strokes(tab)
     make_move(tab, move, count)
     after = strokes(tab)
@@ -239,6 +246,38 @@ test "after any two moves, Undo or Redo leads to every plan that was replaced wh
 
   reached = within_reach(tab)
   for plan in replaced { expect reached.has(plan) }
+}
+
+test "Undo and Redo retrace the changes since the crossing was opened, and go no further" {
+  set_time_limit(120s)
+  tab = with_shelf_of(2)
+  moves = Move.all[..] + [Move.stroke, :undo, :undo, :redo]
+  var rng = random.new(each(0..3))
+  var earlier = List<List<Text>>(), later = List<List<Text>>(), count = 0
+  for _ in 0..24 {
+    before = strokes(tab)
+    move = moves[rng.below(moves.size)]
+    make_move(tab, move, count)
+    if move == :stroke { count += 1 }
+    var expected = copy before
+    match move {
+      :stroke | :clear | :choose => if strokes(tab) != before {
+        expected = strokes(tab)
+        earlier.push(before)
+        later.clear()
+      }
+      :undo => if earlier.pop() is some(plan) { later.push(replace(edit expected, plan)) }
+      :redo => if later.pop() is some(plan) { earlier.push(replace(edit expected, plan)) }
+      :reload | :look_away => {
+        earlier.clear()
+        later.clear()
+      }
+    }
+
+    expect strokes(tab) == expected
+    expect tab.is_disabled("Undo") == earlier.is_empty()
+    expect tab.is_disabled("Redo") == later.is_empty()
+  }
 }
 
 test "going back and forth on a full shelf loses none of its plans" {
