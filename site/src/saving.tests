@@ -1,7 +1,7 @@
 import json
 import random
 import test_tabs { BrowserTab, css, open_blank_tab, open_tab }
-import ./playing { build, click_at, draw, go_to, open_at, shown }
+import ./playing { build, choose, click_at, draw, go_to, kept_costs, open_at, shown }
 import ./rules/notation { read_plan }
 
 with test_tabs
@@ -103,9 +103,9 @@ fn replaced_deck(button: Str) -> BrowserTab {
 test "a plan that an answer replaced comes back after a visit to another crossing" {
   tab = replaced_deck("Show an answer")
   go_to(tab, "Mill Race")
-  expect tab.is_disabled("Undo")
+  expect kept_costs(tab).is_empty()
   go_to(tab, "Otter Gap")
-  tab.click("Undo")
+  choose(tab, "$600")
   expect shown(tab, "#cost") == "$600"
 }
 
@@ -114,8 +114,8 @@ test "a cleared plan comes back after a reload, and so does the work that it the
   draw(tab, (0.0, 0.0), (3.0, 0.0))
   for cost in ["$600", "$900"] {
     tab.reload()
-    tab.click("Undo")
-    expect shown(tab, "#cost") == cost and tab.is_disabled("Undo")
+    choose(tab, cost)
+    expect shown(tab, "#cost") == cost
   }
 }
 
@@ -125,41 +125,25 @@ test "changing an answer and then clearing it doesn't push out the player's firs
   changed_answer = shown(tab, "#cost")
   for button in ["Clear", "Show an answer", "Undo", "Redo"] { tab.click(button) }
   tab.reload()
-  for cost in [changed_answer, "$600"] {
-    tab.click("Undo")
-    expect shown(tab, "#cost") == cost
-  }
-
-  expect tab.is_disabled("Undo")
+  expect kept_costs(tab) == [changed_answer, "$600"]
 }
 
 test "either tab can bring back a plan that the other replaced" {
   (first, second) = (open_at("Otter Gap"), replaced_deck("Clear"))
   draw(second, (0.0, 0.0), (3.0, 0.0))
-  first.click("Undo")
+  choose(first, "$600")
   expect shown(first, "#cost") == "$600" and shown(second, "#cost") == "$600"
-  second.click("Undo")
+  choose(second, "$900")
   expect shown(first, "#cost") == "$900" and shown(second, "#cost") == "$900"
 }
 
-// Presses a button until it's disabled, and gives the cost of each plan on the way.
-fn costs_through(tab: BrowserTab, button: Str) -> List<Text> {
-  var costs = List<Text>()
-  while tab.is_enabled(button) {
-    tab.click(button)
-    costs.push(shown(tab, "#cost"))
-  }
-
-  costs
-}
-
-test "the plan that an Undo replaces can be had back, even after a stroke" {
+test "the plan that a choice replaces can be had back, even after a stroke" {
   tab = replaced_deck("Clear")
   draw(tab, (0.0, 0.0), (3.0, 0.0))
   tab.reload()
-  tab.click("Undo")
+  choose(tab, "$600")
   draw(tab, (0.0, 0.0), (0.0, 1.0))
-  expect costs_through(tab, "Undo") == ["$600", "$900"]
+  expect kept_costs(tab) == ["$900", "$600"]
 }
 
 // A plan of one stay, which costs $60 for each square of its length.
@@ -177,10 +161,11 @@ fn with_shelf_of(count: Int) -> BrowserTab {
 
 test "an Undo and a Redo don't push the oldest plan off a full shelf" {
   tab = with_shelf_of(10)
+  choose(tab, "$600")
   tab.click("Undo")
   tab.click("Redo")
   tab.reload()
-  expect costs_through(tab, "Undo").has("$60")
+  expect kept_costs(tab).has("$60")
 }
 
 test "undoing a single edit doesn't push the oldest plan off a full shelf" {
@@ -191,12 +176,10 @@ test "undoing a single edit doesn't push the oldest plan off a full shelf" {
   tab.click("Undo")
   tab.click("Undo")
   tab.reload()
-  expect costs_through(tab, "Undo").has("$60")
+  expect kept_costs(tab).has("$60")
 }
 
 type Move = stroke | clear | choose | undo | redo | reload | look_away
-
-const old_moves = [Move.stroke, :clear, :undo, :redo, :reload]
 
 // Each stroke is a stay of a new length, so the names of a plan's steps tell it from any other.
 fn strokes(tab: BrowserTab) -> List<Text> { tab.texts(css(".step:not(.removal) .name")) }
@@ -209,8 +192,10 @@ fn make_move(tab: BrowserTab, move: Move, count: Int) {
     }
     :clear => if tab.is_enabled("Clear") { tab.click("Clear") }
     :choose => {
+      // This chooses the oldest plan that isn't on the desk.
       tab.click("Kept plans")
-      tab.click(css("dialog li:last-child .choice"))
+      from_end = 1 + tab.count(css("li:last-child .choice small"))
+      tab.click(css("li:nth-last-child({from_end}) .choice"))
     }
     :undo => tab.press("ctrl+z")
     :redo => tab.press("ctrl+shift+z")
@@ -219,33 +204,24 @@ fn make_move(tab: BrowserTab, move: Move, count: Int) {
   }
 }
 
-// The plans that Redo and Undo lead to, without leaving the page.
-fn within_reach(tab: BrowserTab) -> List<List<Text>> {
-  var plans: List<List<Text>> = [strokes(tab)]
-  for button in ["Redo", "Undo"] {
-    while tab.is_enabled(button) {
-      tab.click(button)
-      plans.push(strokes(tab))
-    }
-  }
+// The costs of the plan on the desk and of those that are kept.
+fn within_reach(tab: BrowserTab) -> List<Text> { kept_costs(tab) + [shown(tab, "#cost")] }
 
-  plans
-}
-
-test "after any two moves, Undo or Redo leads to every plan that was replaced whole" {
+test "after any two moves, every plan that was replaced whole is on the desk or kept" {
   set_time_limit(120s)
-  tab = with_shelf_of(1)
-  var replaced: List<List<Text>> = [["Stay, 2.0 m"]]
-  for count, move in [each(old_moves), each(old_moves)] {
-    before = strokes(tab)
+  tab = with_shelf_of(2)
+  moves = [Move.stroke, :clear, :choose, :undo, :redo, :reload]
+  var replaced: List<Text> = ["$60", "$120"]
+  for count, move in [each(moves), each(moves)] {
+    (before, cost) = (strokes(tab), shown(tab, "#cost"))
     make_move(tab, move, count)
     after = strokes(tab)
     is_single_edit = after.starts_with(before) or (before.starts_with(after) and move != :clear)
-    if not is_single_edit { replaced.push(before) }
+    if not is_single_edit { replaced.push(cost) }
   }
 
   reached = within_reach(tab)
-  for plan in replaced { expect reached.has(plan) }
+  for cost in replaced { expect reached.has(cost) }
 }
 
 test "Undo and Redo retrace the changes since the crossing was opened, and go no further" {
@@ -285,7 +261,7 @@ test "going back and forth on a full shelf loses none of its plans" {
   tab = with_shelf_of(10)
   var rng = random.new(0)
   for _ in 0..40 {
-    make_move(tab, [Move.undo, :undo, :undo, :redo, :reload][rng.below(5)], 0)
+    make_move(tab, [Move.choose, :choose, :choose, :reload][rng.below(4)], 0)
   }
 
   tab.reload()
@@ -321,17 +297,16 @@ test "a stroke isn't wiped off because another tab has been at another crossing"
 test "whatever a tab does after missing a save, it keeps that work and shows what it has saved" {
   set_time_limit(120s)
 
-  // Undo and Redo both have somewhere to go, either through the edits or through the shelf.
+  // Undo and Redo both have somewhere to go, either through edits or through choices.
   tab = with_shelf_of(2)
-  if each(false, true) {
-    for count in 0..2 { make_move(tab, :stroke, count) }
-  }
+  first_move = each(Move.choose, :stroke)
+  for count in 0..2 { make_move(tab, first_move, count) }
 
   tab.click("Undo")
   before = shown(tab, ".charge")
   crossing = each("Mill Race", "The Stack")
   tab.store(:local, "bridges", saved_elsewhere(tab, crossing), is_heard: false)
-  make_move(tab, each(Move.stroke, :clear, :undo, :redo), 2)
+  make_move(tab, each(Move.stroke, :clear, :choose, :undo, :redo), 2)
   after = shown(tab, ".charge")
   expect after != before
 
@@ -350,5 +325,5 @@ test "while the storage is full, a plan is still kept until the page is left" {
   tab.click("Clear")
   go_to(tab, "Mill Race")
   go_to(tab, "Otter Gap")
-  expect costs_through(tab, "Undo") == ["$1,170"]
+  expect kept_costs(tab) == ["$1,170"]
 }

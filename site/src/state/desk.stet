@@ -13,19 +13,12 @@ pub var level = archive.last_level()
 var current = Draft(archive.plan_for(archive.last_level()))
 var history = History<Draft>.new()
 
-// When no edit is left to undo, Undo goes on to the shelf. These are the plans that it has left
-// behind since then, for Redo to return to.
-var left_behind = List<Plan>()
-
 pub live gorge = @level.gorge()
 pub live plan = @current.plan
 pub live pieces = @plan.pieces()
 pub live marker = @current.marker()
-pub live can_undo = @history.can_undo() or @next_on_shelf is not none
-pub live can_redo = @history.can_redo() or not @left_behind.is_empty()
-
-live next_on_shelf: Plan? =
-  archive.shelf_for(@level).last_where(kept => kept != @plan and not @left_behind.has(kept))
+pub live can_undo = @history.can_undo()
+pub live can_redo = @history.can_redo()
 
 // Where the crane goes is known while drawing. Whether the bridge bears it is found by building.
 live planned = schedule(@gorge, @plan)
@@ -50,7 +43,6 @@ pub fn open(level: Level) {
 pub fn load_plan() {
   @current = Draft(archive.plan_for(@level))
   @history.clear()
-  @left_behind.clear()
 }
 
 pub fn place_marker(marker: Size) { @current.place_marker(marker) }
@@ -91,37 +83,19 @@ fn change(make_change: fn(edit Draft)) {
 }
 
 fn adopt(changed: Draft) {
-  if changed.plan != @plan {
-    @history.record(@current)
-    @left_behind.clear()
-  }
-
+  if changed.plan != @plan { @history.record(@current) }
   @current = changed
   save()
 }
 
 pub fn undo_change() {
   if is_overtaken() { return }
-  if @history.undo(edit @current) {
-    save()
-  } else if copy @next_on_shelf is some(wanted) {
-    @left_behind.push(@plan)
-    bring_back(wanted)
-  }
+  if @history.undo(edit @current) { save() }
 }
 
 pub fn redo_change() {
   if is_overtaken() { return }
-  if @left_behind.pop() is some(wanted) {
-    bring_back(wanted)
-  } else if @history.redo(edit @current) {
-    save()
-  }
-}
-
-fn bring_back(wanted: Plan) {
-  archive.exchange(@level, @plan, wanted)
-  @current = Draft(wanted)
+  if @history.redo(edit @current) { save() }
 }
 
 // Takes up any save that this tab has missed. If that changes the plan, what the player asked for
