@@ -16,8 +16,7 @@ import ./state/commands
 import ./state/desk
 
 // Whatever saves a plan first looks for another tab's change to it.
-claim before archive.keep_plan(_, _) { desk.is_overtaken returned false }
-claim before archive.exchange(_, _, _) { desk.is_overtaken returned false }
+claim before archive.keep_plans(_, _, _) { desk.is_overtaken returned false }
 
 view Page() {
   var listener = shortcuts.Listener()

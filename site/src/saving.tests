@@ -261,7 +261,7 @@ test "going back and forth on a full shelf loses none of its plans" {
   tab = with_shelf_of(10)
   var rng = random.new(0)
   for _ in 0..40 {
-    make_move(tab, [Move.choose, :choose, :choose, :reload][rng.below(4)], 0)
+    make_move(tab, [Move.choose, :undo, :undo, :redo, :reload][rng.below(5)], 0)
   }
 
   tab.reload()
@@ -315,6 +315,19 @@ test "whatever a tab does after missing a save, it keeps that work and shows wha
   expect shown(tab, ".charge") == after
   go_to(tab, crossing)
   expect shown(tab, ".charge").contains("$900")
+}
+
+test "a plan that another tab has shelved isn't lost, though the desk looks the same" {
+  tab = replaced_deck("Clear")
+  other = open_blank_tab(browser: "other")
+  other.store(:local, "bridges", saved_elsewhere(tab, "Otter Gap"))
+  other.visit("/")
+  other.click("Clear")
+  tab.store(:local, "bridges", other.stored(:local, "bridges"), is_heard: each(false, true))
+  tab.press("ctrl+z")
+  draw(tab, (0.0, 0.0), (1.0, 0.0))
+  tab.reload()
+  expect shown(tab, "#cost") == "$300" and kept_costs(tab) == ["$900", "$600"]
 }
 
 test "while the storage is full, a plan is still kept until the page is left" {

@@ -3,7 +3,6 @@ import icons { Icon }
 import widgets/dialog
 import ../picture/thumbnail { Thumbnail }
 import ../rules/plan { Plan }
-import ../state/archive
 import ../state/commands { run }
 import ../state/desk
 import ../words/names { dollars }
@@ -31,7 +30,7 @@ pub view KeptPlans() {
 }
 
 view Choices(on.choose: Plan) {
-  live newest_first = archive.shelf_for(desk.level).reversed()
+  live newest_first = desk.shelf.reversed()
 
   if @newest_first.is_empty() {
     <p>

@@ -4,7 +4,9 @@ import ./plan { Plan }
 // A browser's storage is small, and all of it is written again at each stroke.
 const shelf_size = 10
 
-pub fn shelved(shelf: [Plan], plan: Plan, answer: Plan) -> List<Plan> {
+pub fn is_full(shelf: [Plan]) -> Bool { shelf.size >= shelf_size }
+
+fn shelved(shelf: [Plan], plan: Plan, answer: Plan) -> List<Plan> {
   // A blank sheet or the answer can be had again, so neither pushes out the player's own work.
   claim if plan.steps.is_empty() or plan == answer {
     result == shelf
@@ -43,7 +45,7 @@ pub fn exchanged(shelf: [Plan], plan: Plan, wanted: Plan, answer: Plan) -> List<
   }
 
   if plan == wanted or can_be_had_again(plan, answer) { return shelf }
-  if shelf.size < shelf_size or not shelf.has(wanted) { return shelved(shelf, plan, answer) }
+  if not is_full(shelf) or not shelf.has(wanted) { return shelved(shelf, plan, answer) }
   making_room = if shelf.has(plan) { plan } else { wanted }
   shelf.filter(kept => kept != making_room) + [plan]
 }

@@ -1,10 +1,9 @@
 // What's kept in the browser between visits.
 import json { Json }
 import storage
-import ../rules/answers { starting_plan, worked_answer }
+import ../rules/answers { starting_plan }
 import ../rules/levels { Level }
 import ../rules/plan { Plan }
-import ../rules/shelf { exchanged }
 import ./commands
 
 data Archive {
@@ -33,13 +32,10 @@ pub fn catch_up() { @slot.read_again() }
 
 pub fn keep_level(level: Level) { @slot.change(it => it.last_level = level) }
 
-pub fn keep_plan(level: Level, plan: Plan) { @slot.change(it => it.plans[level] = plan) }
-
-pub fn exchange(level: Level, plan: Plan, wanted: Plan) {
-  answer = worked_answer(level)
+pub fn keep_plans(level: Level, plan: Plan, shelf: [Plan]) {
   @slot.change(it => {
-    it.shelves[level] = exchanged(it.shelves.get(level) else [], plan, wanted, answer)
-    it.plans[level] = wanted
+    it.plans[level] = plan
+    it.shelves[level] = shelf
   })
 }
 

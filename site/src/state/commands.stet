@@ -64,9 +64,12 @@ fn run_at_desk(chosen: Action) {
   if chosen is :open(_) | :clear { pen.pick_up(:beam) }
 }
 
-// Takes up a change that another tab has made to this crossing's plan.
+// Takes up a change that another tab has made to this crossing's plan or its shelf.
 pub fn follow_other_tab() {
-  if archive.plan_for(desk.level) == desk.plan { return }
+  if archive.plan_for(desk.level) == desk.plan and archive.shelf_for(desk.level) == desk.shelf {
+    return
+  }
+
   run(:edit_plan)
   desk.load_plan()
 }

@@ -1,24 +1,25 @@
 // The crossing that's being worked on, and every change to its plan.
-import extra/undo { History }
 import widgets/toasts
+import ../rules/answers { worked_answer }
 import ../rules/draft { Draft }
 import ../rules/levels { Level }
 import ../rules/piece { Piece }
 import ../rules/plan { Plan, Step }
 import ../rules/schedule { Snag, latest, schedule }
 import ../rules/trial { Trial }
+import ../rules/workbench { Workbench }
 import ./archive
 
 pub var level = archive.last_level()
-var current = Draft(archive.plan_for(archive.last_level()))
-var history = History<Draft>.new()
+var bench = saved_bench(archive.last_level())
 
 pub live gorge = @level.gorge()
-pub live plan = @current.plan
+pub live plan = @bench.draft().plan
+pub live shelf: List<Plan> = @bench.shelf()
 pub live pieces = @plan.pieces()
-pub live marker = @current.marker()
-pub live can_undo = @history.can_undo()
-pub live can_redo = @history.can_redo()
+pub live marker = @bench.draft().marker()
+pub live can_undo = @bench.can_undo()
+pub live can_redo = @bench.can_redo()
 
 // Where the crane goes is known while drawing. Whether the bridge bears it is found by building.
 live planned = schedule(@gorge, @plan)
@@ -40,14 +41,15 @@ pub fn open(level: Level) {
   load_plan()
 }
 
-pub fn load_plan() {
-  @current = Draft(archive.plan_for(@level))
-  @history.clear()
+pub fn load_plan() { @bench = saved_bench(@level) }
+
+fn saved_bench(level: Level) -> Workbench {
+  Workbench(archive.plan_for(level), archive.shelf_for(level))
 }
 
-pub fn place_marker(marker: Size) { @current.place_marker(marker) }
-pub fn begin_numbering() { @current.begin_numbering() }
-pub fn release_marker() { @current.release_marker() }
+pub fn place_marker(marker: Size) { @bench.change(it => it.place_marker(marker)) }
+pub fn begin_numbering() { @bench.change(it => it.begin_numbering()) }
+pub fn release_marker() { @bench.change(it => it.release_marker()) }
 
 // Records a success, or leaves the marker where a build went wrong, ready for the mend.
 pub fn take_in(trial: Trial) {
@@ -55,57 +57,38 @@ pub fn take_in(trial: Trial) {
   if trial.steps_before_trouble() is some(done) { place_marker(done) } else { release_marker() }
 }
 
-pub fn add(piece: Piece) { change(it => it.add(piece)) }
-pub fn erase(piece: Piece) { change(it => it.erase(piece)) }
-pub fn number(piece: Piece) { change(it => it.number(piece)) }
-
-pub fn replace_plan(plan: Plan) {
-  if is_overtaken() { return }
-  archive.exchange(@level, @plan, plan)
-  adopt(Draft(plan))
-}
+pub fn add(piece: Piece) { change_draft(it => it.add(piece)) }
+pub fn erase(piece: Piece) { change_draft(it => it.erase(piece)) }
+pub fn number(piece: Piece) { change_draft(it => it.number(piece)) }
 
 pub fn move_step(from: Size, to: Size) {
-  if is_overtaken() { return }
-  var moved = copy @current
-  if moved.move(from, to) {
-    adopt(moved)
-  } else {
+  change_draft(it => if not it.move(from, to) {
     toasts.show("A stay has to go up before it comes down.", kind: :warning)
-  }
+  })
 }
 
-fn change(make_change: fn(edit Draft)) {
+pub fn replace_plan(plan: Plan) {
+  answer = worked_answer(@level)
+  change(it => it.replace_plan(plan, answer))
+}
+
+pub fn undo_change() { change(it => it.undo()) }
+pub fn redo_change() { change(it => it.redo()) }
+
+fn change_draft(make_change: fn(edit Draft)) { change(it => it.change(make_change)) }
+
+fn change(make_change: fn(edit Workbench)) {
   if is_overtaken() { return }
-  var changed = copy @current
-  make_change(edit changed)
-  adopt(changed)
+  make_change(edit @bench)
+  archive.keep_plans(@level, @plan, @shelf)
 }
 
-fn adopt(changed: Draft) {
-  if changed.plan != @plan { @history.record(@current) }
-  @current = changed
-  save()
-}
-
-pub fn undo_change() {
-  if is_overtaken() { return }
-  if @history.undo(edit @current) { save() }
-}
-
-pub fn redo_change() {
-  if is_overtaken() { return }
-  if @history.redo(edit @current) { save() }
-}
-
-// Takes up any save that this tab has missed. If that changes the plan, what the player asked for
-// was meant for the old one, and has to be dropped.
+// Takes up any save that this tab has missed. If that changes the plan or the shelf, what the
+// player asked for was meant for the old one, and has to be dropped.
 pub fn is_overtaken() -> Bool {
-  seen = copy @plan
+  seen = (@plan, @shelf)
   archive.catch_up()
-  if @plan == seen { return false }
+  if (@plan, @shelf) == seen { return false }
   toasts.show("Another tab has changed this plan. Try that again.", kind: :warning)
   true
 }
-
-fn save() { archive.keep_plan(@level, @plan) }

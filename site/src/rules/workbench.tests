@@ -1,0 +1,97 @@
+import ./notation { read_piece, read_plan }
+
+type Move = stroke | clear | show_answer | choose_oldest | choose_newest | undo | redo
+
+fn plan_of(length: Int) -> Plan { read_plan("stay 0,0 {length},1") }
+
+const answer = plan_of(0)
+
+// The shelf has plans 1, 2 and so on, and the next in that series is on the desk.
+fn with_shelf_of(count: Size) -> Workbench {
+  Workbench(plan_of(count + 1), List.filled_by(count, n => plan_of(n + 1)))
+}
+
+// `count` makes each stroke a new piece.
+fn make(edit bench: Workbench, move: Move, count: Int) {
+  match move {
+    :stroke => bench.change(it => it.add(read_piece("beam 0,0 {count % 100},{2 + count / 100}")))
+    :clear => bench.replace_plan(Plan(), answer)
+    :show_answer => bench.replace_plan(answer, answer)
+    :choose_oldest => bench.replace_plan(copy bench.shelf()[0], answer)
+    :choose_newest => bench.replace_plan(copy bench.shelf()[bench.shelf().size - 1], answer)
+    :undo => bench.undo()
+    :redo => bench.redo()
+  }
+}
+
+fn own_plans(bench: Workbench) -> List<Plan> {
+  (bench.shelf() + [bench.draft().plan]).filter(plan => plan != Plan() and plan != answer)
+}
+
+// Makes the moves, beside two plain lists of what Undo and Redo would take back and make again.
+fn expect_no_choice_loses_a_plan(shelved: Size, moves: [Move]) {
+  var bench = with_shelf_of(shelved), done = List<Move>(), undone = List<Move>()
+  for count, move in moves {
+    (plan, plans) = (copy bench.draft().plan, own_plans(bench))
+    make(edit bench, move, count)
+    var change: Move? = move
+    if move == :undo {
+      change = done.pop()
+      if change is some(taken_back) { undone.push(taken_back) }
+    } else if move == :redo {
+      change = undone.pop()
+      if change is some(made_again) { done.push(made_again) }
+    } else if bench.draft().plan != plan {
+      done.push(move)
+      undone.clear()
+    }
+
+    if change is none | some(:choose_oldest | :choose_newest) {
+      left = own_plans(bench)
+      expect plans.all(kept => left.has(kept))
+    }
+
+    expect bench.can_undo() != done.is_empty() and bench.can_redo() != undone.is_empty()
+    expect shelved <= bench.shelf().size <= 10 and Set.of(bench.shelf()).size == bench.shelf().size
+    expect not bench.shelf().has(Plan()) and not bench.shelf().has(answer)
+  }
+}
+
+fn there_and_back(moves: [Move]) -> List<Move> {
+  moves + moves.map(_ => Move.undo) + moves.map(_ => Move.redo)
+}
+
+test "no choice loses a plan, and nor does undoing or redoing one" (moves: List<Move>) {
+  for shelved in 7..=10 {
+    expect_no_choice_loses_a_plan(shelved, there_and_back(moves))
+  }
+}
+
+test "that holds for every four moves, on a shelf that's full or nearly" {
+  for n in 0..7.pow(4) {
+    moves = List.filled_by(4, place => Move.all[n / 7.pow(place) % 7])
+    for shelved in [9, 10] {
+      expect_no_choice_loses_a_plan(shelved, there_and_back(moves))
+    }
+  }
+}
+
+test "it holds when later Clears have pushed out both the plan chosen and the one replaced" {
+  var moves: List<Move> = [:choose_oldest]
+  for _ in 0..11 { moves += [:stroke, :clear] }
+  for shelved in [1, 9, 10] {
+    expect_no_choice_loses_a_plan(shelved, there_and_back(moves))
+  }
+}
+
+test "Undo puts a full shelf back in order, and leaves a plan on one that had room" {
+  for move in [Move.clear, :choose_oldest] {
+    for (shelved, left) in [(10, 10), (9, 10), (2, 3)] {
+      var bench = with_shelf_of(shelved)
+      make(edit bench, move, 0)
+      bench.undo()
+      expect bench.draft().plan == plan_of(shelved + 1)
+      expect bench.shelf() == with_shelf_of(left).shelf()
+    }
+  }
+}
