@@ -1,5 +1,5 @@
 import test_tabs { BrowserTab, css, open_blank_tab }
-import ./playing { choose, draw, go_to, kept_costs, open_at, shown }
+import ./playing { build, choose, click_at, draw, go_to, kept_costs, open_at, shown }
 
 with test_tabs
 
@@ -29,6 +29,7 @@ test "a cleared plan is listed and can be chosen, which is one change to undo" {
   tab.reload()
   tab.click("Kept plans")
   expect shown(tab, ".choice strong") == "$900" and shown(tab, ".choice .pieces") == "1 piece"
+  expect not tab.is_visible("Best")
   expect tab.attribute(css(".thumbnail .deck"), "d") == "M 0 0 L 120 0"
   tab.click(css(".choice"))
   expect shown(tab, "#cost") == "$900" and tab.count(css("dialog")) == 0
@@ -84,4 +85,96 @@ test "a finger can choose a kept plan on a phone" {
   expect not tab.overflows_horizontally(css("dialog"))
   tab.tap(css(".choice"))
   expect shown(tab, "#cost") == "$8,680"
+}
+
+// The answer has opened Otter Gap, and then a dearer plan has, which has since been spoiled.
+fn spoiled_bridge() -> BrowserTab {
+  tab = open_at("Otter Gap")
+  tab.click("Show an answer")
+  build(tab)
+  expect shown(tab, ".caption p").ends_with("You paid $6,670 for 14 pieces.")
+  tab.click("Beam")
+  draw(tab, (5.0, -2.0), (8.0, -2.0))
+  build(tab)
+  expect shown(tab, ".caption p").ends_with("You paid $7,270 for 15 pieces.")
+  tab.click("Erase")
+  click_at(tab, 1.0, 0.0)
+  tab.reload()
+  tab
+}
+
+test "Best is the cheapest plan that has opened the crossing, whatever is on the desk" {
+  set_time_limit(120s)
+  tab = spoiled_bridge()
+  tab.click("Kept plans")
+  expect shown(tab, ".choice .facts > *") == "Best | $6,670 | 14 pieces"
+  tab.click(css(".best .choice"))
+  build(tab)
+  expect shown(tab, ".caption h2") == "The bridge is open ★★☆"
+  go_to(tab, "Mill Race")
+  build(tab)
+  expect kept_costs(tab).is_empty()
+}
+
+// Draws a plan of one stay, which costs $60 for each square of its length.
+fn draw_stay(tab: BrowserTab, length: Int) {
+  tab.press("s")
+  draw(tab, (-2.0, 1.0), (F64(length) - 2.0, 1.0))
+}
+
+test "the list has Best and the last ten, and only choosing Best pushes one out" {
+  set_time_limit(240s)
+  tab = spoiled_bridge()
+  tab.click("Clear")
+  for length in 1..=11 {
+    draw_stay(tab, length)
+    tab.click("Clear")
+  }
+
+  listed = "$6,670 $660 $600 $540 $480 $420 $360 $300 $240 $180 $120"
+  expect kept_costs(tab).join(" ") == listed
+  draw_stay(tab, 12)
+  choose(tab, "$120")
+  expect kept_costs(tab).join(" ") == "$6,670 $720 $660 $600 $540 $480 $420 $360 $300 $240 $180"
+  tab.click("Undo")
+  tab.reload()
+  expect shown(tab, "#cost") == "$720" and kept_costs(tab).join(" ") == listed
+
+  choose(tab, "$6,670")
+  expect kept_costs(tab).join(" ") == "$6,670 $720 $660 $600 $540 $480 $420 $360 $300 $240 $180"
+}
+
+test "an opening at the same cost leaves Best as it was, and a cheaper one replaces it" {
+  set_time_limit(120s)
+  tab = open_at("Otter Gap")
+  tab.click("Show an answer")
+  for (from, to) in [((5.0, -2.0), (8.0, -2.0)), ((8.0, 0.0), (8.0, -2.0))] { draw(tab, from, to) }
+  build(tab)
+
+  // The last two pieces change places.
+  tab.click("Edit")
+  tab.click(css(".steps li:nth-child(14) .step"))
+  tab.click("Number")
+  click_at(tab, 8.0, -1.0)
+  expect shown(tab, ".charge").ends_with("$400 | $600")
+  build(tab)
+  expect shown(tab, ".caption h2") == "The bridge is open ★☆☆"
+  choose(tab, "$7,670")
+  expect shown(tab, ".charge").ends_with("$600 | $400")
+
+  tab.click("Show an answer")
+  build(tab)
+  tab.click("Kept plans")
+  expect shown(tab, ".best strong") == "$6,670"
+}
+
+test "an older save keeps its stars, and has no Best until a bridge next opens" {
+  tab = open_blank_tab()
+  tab.store(:local, "bridges", `{"last_level":"otter_gap","lowest_costs":[["otter_gap",5000]]}`)
+  tab.visit("/")
+  expect kept_costs(tab).is_empty()
+  tab.click("Show an answer")
+  build(tab)
+  tab.reload()
+  expect kept_costs(tab) == ["$6,670"] and shown(tab, "[aria-selected=true] .stars") == "★★★"
 }

@@ -330,6 +330,17 @@ test "a plan that another tab has shelved isn't lost, though the desk looks the 
   expect shown(tab, "#cost") == "$300" and kept_costs(tab) == ["$900", "$600"]
 }
 
+test "a bridge that opens in a tab that was asleep is Best, and spoils no other tab's work" {
+  tab = open_at("Otter Gap")
+  elsewhere = saved_elsewhere(tab, "Otter Gap")
+  for button in ["Show an answer", "Build"] { tab.click(button) }
+  tab.store(:local, "bridges", elsewhere, is_heard: false)
+  tab.click("Skip to the result")
+  expect shown(tab, "#cost") == "$900"
+  tab.reload()
+  expect shown(tab, "#cost") == "$900" and kept_costs(tab) == ["$6,670"]
+}
+
 test "while the storage is full, a plan is still kept until the page is left" {
   tab = open_at("Otter Gap")
   tab.set_storage_full(true)

@@ -10,3 +10,4 @@ li { margin: 0 }
 .facts { display: grid; justify-items: start; font-variant-numeric: tabular-nums }
 strong { font-size: 1.15rem }
 small { color: var(--muted-foreground) }
+.best:not(:last-child) { margin-bottom: 0.4rem; padding-bottom: 0.4rem; border-bottom: 1px solid var(--edge) }

@@ -3,6 +3,7 @@ import icons { Icon }
 import widgets/dialog
 import ../picture/thumbnail { Thumbnail }
 import ../rules/plan { Plan }
+import ../state/archive
 import ../state/commands { run }
 import ../state/desk
 import ../words/names { dollars }
@@ -30,26 +31,29 @@ pub view KeptPlans() {
 }
 
 view Choices(on.choose: Plan) {
+  live best = archive.best_for(desk.level)
   live newest_first = desk.shelf.reversed()
 
-  if @newest_first.is_empty() {
+  if @best is none and @newest_first.is_empty() {
     <p>
       "Nothing is kept here yet. Your plan is kept when Clear, Show an answer or another kept plan "
-      "replaces it."
+      "replaces it. So is the cheapest plan that opens this crossing."
     </p>
   } else {
     <p>"Choose one to work on. The plan that it replaces is kept here, among the last ten."</p>
     <ul>
+      if @best is some(plan) { <Choice plan={plan} is_best on.choose={on.choose(plan)}/> }
       for at, plan in @newest_first key at { <Choice plan={plan} on.choose={on.choose(plan)}/> }
     </ul>
   }
 }
 
-view Choice(plan: Plan, on.choose) {
-  <li>
+view Choice(plan: Plan, is_best: Bool = false, on.choose) {
+  <li class.best={is_best}>
     <button class="plain choice" on.click={on.choose()}>
       <Thumbnail gorge={desk.gorge} plan={plan}/>
       <span class="facts">
+        if is_best { <span class="badge primary">"Best"</span> }
         <strong>{dollars(plan.cost())}</strong>
         <span class="pieces">{plan.pieces().size.with_noun("piece", "pieces")}</span>
         if plan == desk.plan { <small>"On the desk now"</small> }

@@ -53,7 +53,7 @@ pub fn release_marker() { @bench.change(it => it.release_marker()) }
 
 // Records a success, or leaves the marker where a build went wrong, ready for the mend.
 pub fn take_in(trial: Trial) {
-  if trial.outcome == :opened { archive.record_opening(@level, latest(trial.stages).paid) }
+  if trial.outcome == :opened { archive.record_opening(@level, trial.plan) }
   if trial.steps_before_trouble() is some(done) { place_marker(done) } else { release_marker() }
 }
 
