@@ -1,7 +1,7 @@
 // What the player finds when something in the browser's save is damaged.
 import json
 import test_tabs { BrowserTab, css, open_blank_tab }
-import ./playing { go_to, shown }
+import ./playing { draw, go_to, kept_costs, shown }
 import ./rules/notation { read_plan }
 
 with test_tabs
@@ -35,4 +35,81 @@ test "a saved deck that leaves the road gives way to the starting plan" {
   tab = open_with(`{"plans":[["mill_race",` + saved("deck 0,0 2,1") + "]]}")
   expect shown(tab, "#cost") == "$8,620"
   expect notices(tab).size == 1 and notices(tab)[0].contains("Mill Race")
+}
+
+// None of these is a plan that could be made at Ferry Cut.
+fn damaged_plans() -> List<Text> {
+  unreadable: List<Text> = [
+    "null",
+    `"a plan"`,
+    fitted_twice,
+    saved("deck 0,0 2,0").replace("deck", "rope"),
+    saved("stay 0,1 2,1").replace("stay", "beam"),
+  ]
+
+  undrawable = [
+    "deck 0,1 2,1",
+    "beam 0,0 2,0",
+    "beam 0,1 4,1",
+    "beam 0,5 1,5",
+    "beam 1,0 2,-1",
+    "beam -1,5 0,3",
+    "deck 0,0 2,0; beam 1,0 1,1",
+  ]
+
+  unreadable + undrawable.map(saved)
+}
+
+type Place = desk | shelf | best
+
+// Ferry Cut has $300 on its desk, $60 and $120 on its shelf and $600 as its Best, except that the
+// damaged plan is put in one of those places.
+fn save_with(damaged: Str, place: Place) -> Text {
+  on_desk = if place == :desk { damaged } else { saved("deck 0,0 1,0") }
+  best = if place == :best { damaged } else { saved("deck 0,0 2,0") }
+  var shelf: List<Text> = [saved("stay 0,1 1,1"), saved("stay 0,1 2,1")]
+  if place == :shelf { shelf.insert(1, damaged) }
+  other = saved("deck 0,0 3,0")
+
+  `{"last_level":"ferry_cut","lowest_costs":[["mill_race",8620],["ferry_cut",11000]],`
+    + `"plans":[["ferry_cut",`
+    + on_desk
+    + `],["mill_race",`
+    + other
+    + `]],`
+    + `"shelves":[["ferry_cut",[`
+    + shelf.join(",")
+    + `]],["mill_race",[`
+    + other
+    + `]]],`
+    + `"bests":[["ferry_cut",`
+    + best
+    + `],["mill_race",`
+    + other
+    + `]]}`
+}
+
+test "however and wherever a plan is damaged, it alone is set aside, with one notice" {
+  set_time_limit(120s)
+  (damaged, place) = (each(damaged_plans()), each(Place.all))
+  tab = open_with(save_with(damaged, place))
+  expect notices(tab).size == 1 and notices(tab)[0].contains("Ferry Cut")
+  tab.reload()
+  expect notices(tab).is_empty()
+  expect shown(tab, "[role=tab] .stars") == "★★☆ | ☆☆☆ | ☆☆☆ | ★★★ | ☆☆☆ | ☆☆☆"
+  expect shown(tab, "#cost") == if place == :desk { "$0" } else { "$300" }
+  expect kept_costs(tab).join(" ") == if place == :best { "$120 $60" } else { "$600 $120 $60" }
+
+  go_to(tab, "Mill Race")
+  expect shown(tab, "#cost") == "$900" and kept_costs(tab) == ["$900", "$900"]
+  expect (tab.stored(:local, "bridges") else "").contains(damaged)
+}
+
+test "a save that can't be read at all starts every crossing afresh, and its text is kept" {
+  cut_short = save_with("null", :desk)[..200]
+  tab = open_with(cut_short)
+  expect shown(tab, "#cost") == "$8,620" and shown(tab, "[aria-selected=true] .stars") == "☆☆☆"
+  expect tab.stored(:local, "bridges") == cut_short
+  draw(tab, (0.0, 0.0), (0.0, -1.0))
+  expect tab.stored(:local, "bridges.unread") == cut_short
 }
