@@ -105,6 +105,38 @@ test "however and wherever a plan is damaged, it alone is set aside, with one no
   expect (tab.stored(:local, "bridges") else "").contains(damaged)
 }
 
+test "a damaged shelf, or a plan with no crossing, is set aside too" {
+  sound = `["mill_race",` + saved("deck 0,0 2,0") + "]"
+  tab = open_with(`{"plans":[["atlantis",17],` + sound + `],"shelves":[["the_stack",18]]}`)
+  expect shown(tab, "#cost") == "$600" and notices(tab).size == 2
+  expect tab.is_visible("A saved plan was damaged, and has been set aside.")
+  expect tab.is_visible("A saved plan for The Stack was damaged, and has been set aside.")
+}
+
+test "later damage gets a notice of its own, and doesn't push out what was set aside before" {
+  tab = open_with(save_with(fitted_twice, :best))
+  tab.reload()
+  again = (tab.stored(:local, "bridges") else "").replace(saved("deck 0,0 3,0"), `"torn"`)
+  tab.store(:local, "bridges", again)
+
+  // Three of Mill Race's plans have gone.
+  expect notices(tab).size == 1 and notices(tab)[0].contains("Mill Race")
+  draw(tab, (1.0, 0.0), (2.0, 0.0))
+  now = tab.stored(:local, "bridges") else ""
+  expect now.contains(fitted_twice) and now.split_text(`"torn"`).list().size == 4
+}
+
+test "while the storage is full, a damaged plan stays where it was, and isn't harped on" {
+  save = save_with(fitted_twice, :desk)
+  tab = open_blank_tab()
+  tab.store(:local, "bridges", save)
+  tab.set_storage_full(true)
+  tab.visit("/")
+  for x in [0.0, 1.0] { draw(tab, (x, 0.0), (x + 1.0, 0.0)) }
+  expect notices(tab).count(notice => notice.contains("Ferry Cut")) == 1
+  expect shown(tab, "#cost") == "$600" and tab.stored(:local, "bridges") == save
+}
+
 test "a save that can't be read at all starts every crossing afresh, and its text is kept" {
   cut_short = save_with("null", :desk)[..200]
   tab = open_with(cut_short)

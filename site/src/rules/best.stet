@@ -1,7 +1,7 @@
 // A crossing's Best is the cheapest plan that has opened it.
 import ./plan { Plan }
 
-pub fn best_after(best: Plan?, opened: Plan) -> Plan {
+pub fn best_after(best: read Plan?, opened: Plan) -> Plan {
   claim result == opened or result == best
   claim result.cost() <= opened.cost()
 
