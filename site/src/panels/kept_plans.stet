@@ -42,7 +42,9 @@ view Choices(on.choose: Plan) {
   } else {
     <p>"Choose one to work on. The plan that it replaces is kept here, among the last ten."</p>
     <ul>
-      if @best is some(plan) { <Choice plan={plan} is_best on.choose={on.choose(plan)}/> }
+      if @best is some(plan) {
+        <Choice plan={plan} is_best on.choose={on.choose(plan)}/>
+      }
       for at, plan in @newest_first key at { <Choice plan={plan} on.choose={on.choose(plan)}/> }
     </ul>
   }

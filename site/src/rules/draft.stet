@@ -27,7 +27,10 @@ pub fn Draft.begin_numbering(edit self) {
 
 pub fn Draft.add(edit self, piece: Piece) {
   // Drawing a piece again doesn't charge for it again.
-  claim @plan.has(piece)
+  claim every other: Piece {
+    @plan.has(other) == (other == piece or (old @plan).has(other))
+  }
+
   claim @plan.cost() == old @plan.cost() + (if old @plan.has(piece) { 0 } else { piece.price() })
 
   if @plan.has(piece) { return }
@@ -36,6 +39,10 @@ pub fn Draft.add(edit self, piece: Piece) {
 }
 
 pub fn Draft.erase(edit self, piece: Piece) {
+  claim every other: Piece {
+    @plan.has(other) == (other != piece and (old @plan).has(other))
+  }
+
   if edit @placed_marker is some(marker) {
     marker = @plan.steps[..marker].count(step => step.piece != piece)
   }

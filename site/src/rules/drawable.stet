@@ -1,22 +1,55 @@
 // Whether a plan that was read from a save is one that the pen could have made.
 import ./gorge { Gorge }
 import ./piece { Piece, Point }
-import ./placement { objection_to, steel_between }
+import ./placement { clash, objection_to, steel_between, suits_site }
 import ./plan { Plan }
 import ./pointing { grid_points }
 
 pub fn could_be_drawn(plan: Plan, gorge: Gorge) -> Bool {
-  (pieces, dots) = (plan.pieces(), grid_points(gorge))
-  for at, piece in pieces {
-    if not is_stroke(piece, gorge, dots) { return false }
-    if objection_to(piece, gorge, pieces[..at]) is not none { return false }
-  }
+  claim result == are_sound(plan.pieces(), gorge, grid_points(gorge))
 
-  true
+  (pieces, dots) = (plan.pieces(), grid_points(gorge))
+  pieces.all(piece => {
+    others = pieces.filter(other => other != piece)
+    is_stroke(piece, gorge, dots) and objection_to(piece, gorge, others) is none
+  })
 }
 
 // A stroke goes from dot to dot, and its steel is deck just where it lies along the road.
 fn is_stroke(piece: Piece, gorge: Gorge, dots: [Point]) -> Bool {
   if not dots.has(piece.from) or not dots.has(piece.to) { return false }
   piece.is_stay() or steel_between(gorge, piece.from, piece.to) == piece
+}
+
+spec fn are_sound(pieces: [Piece], gorge: Gorge, dots: [Point]) -> Bool {
+  every piece in pieces {
+    is_stroke(piece, gorge, dots)
+      and suits_site(piece, gorge)
+      and every other in pieces { other == piece or not clash(piece, other) }
+  }
+}
+
+// No edit of a sound plan gets it set aside as damaged. An edit leaves some of its pieces, in any
+// order, and at most one that's new.
+pub proof fn edits_stay_sound(before: Plan, after: Plan, gorge: Gorge, drawn: Piece?) {
+  require could_be_drawn(before, gorge) returns _ and could_be_drawn(before, gorge)
+  require every piece in after.pieces() { before.has(piece) or drawn == piece }
+  require if drawn is some(piece) { pen_allows(piece, gorge, before) }
+  claim if could_be_drawn(after, gorge) returns is_sound { is_sound }
+
+  prove if drawn is some(piece) { is_stroke(piece, gorge, grid_points(gorge)) }
+  prove are_sound(after.pieces(), gorge, grid_points(gorge))
+}
+
+spec fn pen_allows(piece: Piece, gorge: Gorge, plan: Plan) -> Bool {
+  (dots, drawn) = (grid_points(gorge), plan.pieces())
+  is_from_dot_to_dot = any a in dots {
+    any b in dots {
+      Piece.between(:stay, a, b) == piece or steel_between(gorge, a, b) == piece
+    }
+  }
+
+  is_from_dot_to_dot
+    and objection_to(piece, gorge, drawn) returns _
+    and objection_to(piece, gorge, drawn) is none
 }

@@ -23,6 +23,10 @@ pub fn steel_between(gorge: Gorge, a: Point, b: Point) -> Piece? {
 
 // Why a piece can't be added to those that are drawn, or none if it can.
 pub fn objection_to(piece: Piece, gorge: Gorge, drawn: [Piece]) -> Objection? {
+  // A piece is judged by itself, and against each other piece, so their order never matters.
+  claim (result is none)
+    == (suits_site(piece, gorge) and every other in drawn { not clash(piece, other) })
+
   if not is_within(piece.across(), piece.up(), piece.kind.longest_meters) { return :too_long }
   if gorge.rocks().any(rock => rock.is_entered_by(piece)) { return :in_rock }
   if gorge.shipping_lane is some(lane) and lane.is_entered_by(piece) { return :in_lane }
@@ -41,4 +45,20 @@ pub fn objection_to(piece: Piece, gorge: Gorge, drawn: [Piece]) -> Objection? {
 // Two such beams would look joined, though there's no pin between them.
 fn ends_on(piece: Piece, other: Piece) -> Bool {
   other.passes_through(piece.from) or other.passes_through(piece.to)
+}
+
+pub spec fn suits_site(piece: Piece, gorge: Gorge) -> Bool {
+  opaque
+
+  is_within(piece.across(), piece.up(), piece.kind.longest_meters)
+    and not gorge.rocks().any(rock => rock.is_entered_by(piece))
+    and not (gorge.shipping_lane is some(lane) and lane.is_entered_by(piece))
+    and (piece.is_stay()
+      or not (gorge.rings.any(ring => piece.ends_at(ring))
+        or gorge.anchors.any(anchor => piece.passes_through(anchor))))
+}
+
+pub spec fn clash(a: Piece, b: Piece) -> Bool {
+  (a.from == b.from and a.to == b.to)
+    or (not a.is_stay() and not b.is_stay() and (ends_on(a, b) or ends_on(b, a)))
 }

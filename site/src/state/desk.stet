@@ -2,6 +2,7 @@
 import widgets/toasts
 import ../rules/answers { worked_answer }
 import ../rules/draft { Draft }
+import ../rules/drawable { could_be_drawn }
 import ../rules/levels { Level }
 import ../rules/piece { Piece }
 import ../rules/plan { Plan, Step }
@@ -20,6 +21,9 @@ pub live pieces = @plan.pieces()
 pub live marker = @bench.draft().marker()
 pub live can_undo = @bench.can_undo()
 pub live can_redo = @bench.can_redo()
+
+// Whatever the player has done, the plan will be read back as sound.
+tested claim could_be_drawn(@plan, @gorge)
 
 // Where the crane goes is known while drawing. Whether the bridge bears it is found by building.
 live planned = schedule(@gorge, @plan)
