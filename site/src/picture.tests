@@ -104,3 +104,21 @@ test "the pen marks where a stroke begins and ends, and the piece that it would 
   aim(tab, 3.0, 0.0)
   expect squares(tab, ".picked.doomed", "d") == [2.0, 0.0, 4.0, 0.0]
 }
+
+fn crane_opacity(tab: BrowserTab) -> F64 {
+  (tab.attribute(css(".crane"), "opacity") else "1").to_float() else panic("it's a number")
+}
+
+test "the crane is faint behind the numbers, and in full color for a build" {
+  tab = open_at("Long Water")
+  tab.resize(1366, 768)
+  tab.click("Show an answer")
+  expect is_drawn_at(tab, ".crane", 14, 0) and is_drawn_at(tab, ".reach", 14, 0)
+  for number in ["34", "37"] {
+    expect tab.bounding_box(css(".tag", text: number)).overlaps(tab.bounding_box(css(".crane")))
+  }
+
+  expect 0.15 <= crane_opacity(tab) <= 0.3 and tab.count(css(".crane ~ .drawn")) == 45
+  tab.click("Build")
+  expect crane_opacity(tab) == 1.0
+}
