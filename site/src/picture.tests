@@ -122,3 +122,15 @@ test "the crane is faint behind the numbers, and in full color for a build" {
   tab.click("Build")
   expect crane_opacity(tab) == 1.0
 }
+
+test "the crane is faint just when no build is showing, however that came about" {
+  set_time_limit(120s)
+  tab = open_tab("/")
+  expect crane_opacity(tab) <= 0.3
+  for button in ["Edit", "Stay", "Number", "Erase", "Renumber from here", "Clear", "Undo"] {
+    build(tab)
+    expect crane_opacity(tab) == 1.0
+    tab.click(button)
+    expect 0.15 <= crane_opacity(tab) <= 0.3 and tab.count(css(".reach circle")) == 1
+  }
+}
