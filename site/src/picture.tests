@@ -127,7 +127,7 @@ test "the crane is faint just when no build is showing, however that came about"
   set_time_limit(120s)
   tab = open_tab("/")
   expect crane_opacity(tab) <= 0.3
-  for button in ["Edit", "Stay", "Number", "Erase", "Renumber from here", "Clear", "Undo"] {
+  for button in ["Edit", "Stay", "Erase", "Renumber from here", "Show an answer", "Undo", "Clear"] {
     build(tab)
     expect crane_opacity(tab) == 1.0
     tab.click(button)

@@ -5,12 +5,12 @@ import ../rules/piece { meters_per_square }
 import ../rules/vector { Vector }
 import ./camera { line, placed, square }
 
-pub view Crawler(crane: Crane, pose: Pose) {
+pub view Crawler(crane: Crane, pose: Pose, opacity: F64 = 1.0) {
   facing = if pose.hook.x < 0.0 { -1.0 } else { 1.0 }
   tip = pose.boom_tip()
   boom = line(Vector { x: 0.3 * facing, y: 0.55 }, tip)
 
-  <g class="crane" transform="{placed(pose.base)} rotate({pose.tilt})">
+  <g class="crane" transform="{placed(pose.base)} rotate({pose.tilt})" opacity={opacity}>
     <path class="rope" d={line(Vector { x: -0.5 * facing, y: 1.3 }, tip)}/>
     <path class="boom" d={boom}/>
     <path class="lattice" d={boom}/>

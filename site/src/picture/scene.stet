@@ -77,12 +77,13 @@ fn move_pen(direction: Vector) {
   pen.hop(direction, trial.stages[playback.stage].standing)
 }
 
+// The crane is faint here, so that the plan can be read over it.
 view DrawingBoard() {
   live base = Vector { x: F64(desk.crane_x) }
 
   <Grid gorge={desk.gorge}/>
   <Reach crane={desk.gorge.crane} base={@base}/>
-  <Crawler crane={desk.gorge.crane} pose={Pose { base: @base }}/>
+  <Crawler crane={desk.gorge.crane} pose={Pose { base: @base }} opacity={0.25}/>
   if desk.snag is some((step, _)) { <path class="culprit" d={line_of(step.piece)}/> }
   <Blueprint plan={desk.plan} marker={desk.marker} label_scale={Camera(desk.gorge).label_scale()}/>
   <PenMarks/>
