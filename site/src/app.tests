@@ -1,4 +1,4 @@
-import test_tabs { css, open_tab }
+import test_tabs { BrowserTab, css, open_tab }
 import ./playing { build, open_at, shown }
 
 with test_tabs
@@ -54,6 +54,19 @@ test "the page fits a phone, while drawing and while building" {
   for selector in ["html", ".site"] { expect not tab.overflows_horizontally(css(selector)) }
   build(tab)
   for selector in ["html", ".site"] { expect not tab.overflows_horizontally(css(selector)) }
+}
+
+fn is_tab_in_view(tab: BrowserTab, window_width: Int) -> Bool {
+  (chosen, row) =
+    (tab.bounding_box(css("[aria-selected=true]")), tab.bounding_box(css("[role=tablist]")))
+  chosen.x >= max(row.x, 0.0)
+    and chosen.x + chosen.width <= min(row.x + row.width, F64(window_width)) + 0.5
+}
+
+test "Long Water's tab stays in view when the window is narrowed" {
+  tab = open_at("Long Water")
+  tab.resize(390, 844)
+  expect is_tab_in_view(tab, 390)
 }
 
 test "the page survives being used at random" {
