@@ -1,5 +1,5 @@
 import test_tabs { BrowserTab, css, open_tab }
-import ./playing { build, open_at, shown }
+import ./playing { build, go_to, open_at, shown }
 
 with test_tabs
 
@@ -67,6 +67,25 @@ test "Long Water's tab stays in view when the window is narrowed" {
   tab = open_at("Long Water")
   tab.resize(390, 844)
   expect is_tab_in_view(tab, 390)
+}
+
+test "the chosen tab is in view at any width, however the crossing was opened" {
+  set_time_limit(120s)
+  tab = open_tab("/")
+  for level in Level.all {
+    tab.resize(1366, 768)
+    go_to(tab, level.title)
+    for width in [961, 600, 480, 390, 320] {
+      tab.resize(width, 844)
+      expect is_tab_in_view(tab, width)
+    }
+
+    tab.reload()
+    expect is_tab_in_view(tab, 320)
+  }
+
+  tab.press_in(css("[aria-selected=true]"), "right")
+  expect is_tab_in_view(tab, 320)
 }
 
 test "the page survives being used at random" {
