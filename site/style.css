@@ -40,7 +40,7 @@
 h1 { flex: 1; white-space: nowrap; margin: 0; font: 500 1.5rem Georgia, "Times New Roman", serif }
 h1 em { color: var(--gold) }
 
-[role="tablist"] { max-width: 100%; margin: 0; border: 0; box-shadow: none }
+[role="tablist"] { flex-wrap: wrap; max-width: 100%; margin: 0; border: 0; box-shadow: none }
 [role="tab"] { flex-direction: column; gap: 0; height: auto; padding-block: 0.1rem 0.25rem; line-height: 1.2 }
 [role="tab"] .stars { font-size: 0.75rem }
 
@@ -104,4 +104,9 @@ aside h2 {
   .game { padding-inline: 0.5rem }
   [role="tablist"] { order: 1; width: 100% }
   .workspace { grid-template-columns: minmax(0, 1fr) }
+}
+
+/* The tabs take two rows where one is too short, so that none is ever out of view. */
+@media (max-width: 34rem) {
+  [role="tablist"] { display: grid; grid-template-columns: repeat(3, 1fr); gap: 0.25rem 0.5rem }
 }
