@@ -9,6 +9,7 @@ import ./panels/help { Help }
 import ./panels/order { Order }
 import ./panels/timeline { Strip }
 import ./panels/toolbar { Toolbar }
+import ./panels/view_controls { ViewControls }
 import ./picture/scene { Scene }
 import ./rules/levels { Level }
 import ./state/archive
@@ -23,7 +24,9 @@ view Page() {
 
   <div
     class="game dark"
-    on.keydown={if @listener.press(event, commands.all) is some(chosen) { commands.run(chosen) }}
+    on.keydown={
+      if @listener.press(event, commands.with_aliases) is some(chosen) { commands.run(chosen) }
+    }
   >
     <header>
       <h1>"A Bridge Built " <em>"Outward"</em></h1>
@@ -46,6 +49,7 @@ view Page() {
         <section class="site" aria-label="The site">
           <Toolbar/>
           <Scene/>
+          <ViewControls/>
           <Caption/>
           <Strip/>
         </section>

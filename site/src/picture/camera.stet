@@ -20,8 +20,10 @@ pub fn Camera.new(gorge: Gorge) -> Camera {
 // Labels shrink less than the gorge does, so that they can still be read from further off.
 pub fn Camera.label_scale(self) -> F64 { (@width / 20.0).pow(0.7).round_to(2) }
 
+pub fn Camera.middle(self) -> Vector { Vector { x: @left + @width / 2.0, y: @top - @height / 2.0 } }
+
 pub fn Camera.view_box(self) -> Text {
-  "{spot(Vector { x: @left, y: @top })} {@width * square} {@height * square}"
+  "{spot(Vector { x: @left, y: @top })} {units(@width)} {units(@height)}"
 }
 
 // The position that's these shares of the way across and down, or none if that's out of view.

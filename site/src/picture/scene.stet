@@ -2,28 +2,27 @@
 import ../motion/pose { Pose }
 import ../rules/vector { Vector }
 import ../state/desk
+import ../state/framing { Direction }
 import ../state/pen
 import ../state/playback
 import ./blueprint { Blueprint }
-import ./camera { Camera, line_of, placed }
+import ./camera { line_of, placed }
 import ./crawler { Crawler, Reach }
 import ./pen_marks { Grid, PenMarks, PointedOut }
 import ./scenery { Backdrop, Ground, River }
 import ./works { Works }
 
 pub view Scene() {
-  live camera = Camera(desk.gorge)
-
   fn follow(event: PointerEvent) {
-    pen.move_to(@camera.position_at(event.x / event.width, event.y / event.height))
+    pen.move_to(framing.camera.position_at(event.x / event.width, event.y / event.height))
   }
 
   <svg
     id="scene"
-    viewBox={@camera.view_box()}
-    style.font-size="{10.0 * @camera.label_scale()}px"
+    viewBox={framing.camera.view_box()}
+    style.font-size="{10.0 * framing.viewport.label_scale()}px"
     role="application"
-    aria-label="The gorge. The arrow keys move the pen, and Enter presses it."
+    aria-label="The gorge. The arrow keys move the pen, and Enter presses it. With Shift, they move the view."
     tabindex="0"
     on.keydown={steer_pen(event)}
     on.pointerdown={
@@ -52,7 +51,7 @@ pub view Scene() {
     <PointedOut/>
     <River gorge={desk.gorge}/>
     if playback.phase == :rewinding {
-      overhead = Vector { x: F64(desk.gorge.span) / 2.0, y: @camera.top - 1.2 }
+      overhead = Vector { x: framing.camera.middle().x, y: framing.camera.top - 1.2 }
       <text class="callout rewinding" transform={placed(overhead)}>"◀◀ Rewinding"</text>
     }
   </svg>
@@ -60,15 +59,19 @@ pub view Scene() {
 
 fn steer_pen(event: KeyEvent) {
   match event.key {
-    "ArrowLeft" => move_pen(Vector { x: -1.0 })
-    "ArrowRight" => move_pen(Vector { x: 1.0 })
-    "ArrowUp" => move_pen(Vector { y: 1.0 })
-    "ArrowDown" => move_pen(Vector { y: -1.0 })
+    "ArrowLeft" => steer(:left, event)
+    "ArrowRight" => steer(:right, event)
+    "ArrowUp" => steer(:up, event)
+    "ArrowDown" => steer(:down, event)
     "Enter" | " " if playback.trial is none => pen.tap()
     else => return
   }
 
   event.prevent_default()
+}
+
+fn steer(direction: Direction, event: KeyEvent) {
+  if event.shift { framing.look(:toward(direction)) } else { move_pen(direction.vector()) }
 }
 
 // During a build, the pen only reads the loads of the pieces that are standing.
@@ -85,6 +88,6 @@ view DrawingBoard() {
   <Reach crane={desk.gorge.crane} base={@base}/>
   <Crawler crane={desk.gorge.crane} pose={Pose { base: @base }} opacity={0.25}/>
   if desk.snag is some((step, _)) { <path class="culprit" d={line_of(step.piece)}/> }
-  <Blueprint plan={desk.plan} marker={desk.marker} label_scale={Camera(desk.gorge).label_scale()}/>
+  <Blueprint plan={desk.plan} marker={desk.marker} label_scale={framing.viewport.label_scale()}/>
   <PenMarks/>
 }

@@ -5,6 +5,7 @@ import ../rules/levels { Level }
 import ../rules/plan { Plan }
 import ./archive
 import ./desk
+import ./framing { Look }
 import ./pen { Tool }
 import ./playback
 
@@ -19,6 +20,7 @@ pub type Action =
   | choose(Plan)
   | undo
   | redo
+  | look(Look)
   | play
   | edit_plan
 
@@ -31,11 +33,21 @@ pub live all: List<Command<Action>> = [
   Command { id: :redo, label: "Redo", keys: "mod+shift+z" },
   Command { id: :play, label: "Build or pause", keys: "p" },
   Command { id: :edit_plan, label: "Drop a stroke, or leave a build", keys: "escape" },
+  Command { id: :look(:closer), label: "Zoom in", keys: "plus" },
+  Command { id: :look(:further), label: "Zoom out", keys: "-" },
+  Command { id: :look(:whole), label: "Show the whole picture", keys: "0" },
+]
+
+// On many keyboards, + is typed with Shift, and the same key without it gives =.
+pub live with_aliases = @all + [
+  Command { id: Action.look(:closer), label: "Zoom in", keys: "shift+plus" },
+  Command { id: Action.look(:closer), label: "Zoom in", keys: "=" },
 ]
 
 pub fn run(chosen: Action) {
-  pen.cancel()
+  if chosen is not :look(_) { pen.cancel() }
   match chosen {
+    :look(way) => framing.look(way)
     :play => playback.play_or_pause()
     :go_to(step) if playback.trial is not none => playback.show_step(step)
     :go_to_end if playback.trial is not none => playback.show_result()
@@ -57,11 +69,12 @@ fn run_at_desk(chosen: Action) {
     :choose(plan) => desk.replace_plan(plan)
     :undo => desk.undo_change()
     :redo => desk.redo_change()
-    :edit_plan | :play => {}
+    :edit_plan | :play | :look(_) => {}
   }
 
   // A fresh sheet has nothing to number or erase.
   if chosen is :open(_) | :clear { pen.pick_up(:beam) }
+  if chosen is :open(_) { framing.look(:whole) }
 }
 
 // Takes up a change that another tab has made to this crossing's plan or its shelf.

@@ -72,6 +72,12 @@ pub fn cancel() {
   @press = none
 }
 
+// Drops the press that's under way, which was aimed at a picture that has since moved. A stroke
+// that an earlier click began is kept, so that its other end can be out of view.
+pub fn interrupt() {
+  if @press.take() is some(press) and press.began_stroke { @start = none }
+}
+
 pub fn put_down(pointer_id: Int) {
   // A second finger is a pinch or a slip, and not the other end of a beam.
   if @press is some(first) and first.pointer_id != pointer_id { return cancel() }

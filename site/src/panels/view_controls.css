@@ -1,0 +1,17 @@
+.view-controls { position: relative }
+.arrows { position: absolute; bottom: 0.5rem; left: 0.5rem; display: flex; gap: 0.25rem }
+
+/* A phone's picture is too small to have buttons on it, so they get a row of their own. */
+@media (max-width: 60rem) {
+  .view-controls {
+    display: flex;
+    flex-wrap: wrap-reverse;
+    justify-content: end;
+    gap: 0.25rem;
+    padding: 0.4rem 0.5rem;
+    border-bottom: 1px solid var(--edge);
+  }
+
+  .view-controls > :global(*) { position: static }
+  .arrows { margin-right: auto }
+}

@@ -1,0 +1,115 @@
+import test_tabs { BrowserTab, css, open_blank_tab }
+import ./playing { click_at, draw, go_to, open_at, shown }
+
+with test_tabs
+
+// The left, top, width and height of what's in view, in squares, with y pointing up.
+fn view_of(tab: BrowserTab) -> (F64, F64, F64, F64) {
+  numbers = (tab.attribute(css("#scene"), "viewBox") else "").words().list()
+  [left, top, width, height] = numbers.filter_map(n => n.to_float()) else panic("it's a box")
+  (
+    (left / 40.0).round_to(1),
+    (top / -40.0).round_to(1),
+    (width / 40.0).round_to(1),
+    (height / 40.0).round_to(1),
+  )
+}
+
+const whole_long_water = (-6.0, 9.4, 30.0, 16.9)
+
+fn on_phone(width: Int = 390) -> BrowserTab {
+  tab = open_blank_tab()
+  tab.add_touch_screen()
+  tab.resize(width, 844)
+  tab.visit("/")
+  tab.tap(css("[role=tab] span", text: "Long Water"))
+  tab
+}
+
+fn touch(tab: BrowserTab, x: F64, y: F64, finger: Int = 1) {
+  tab.finger_down(css("#scene"), x * 40.0, y * -40.0, finger: finger)
+}
+
+fn slide(tab: BrowserTab, x: F64, y: F64, finger: Int = 1) {
+  tab.finger_move(css("#scene"), x * 40.0, y * -40.0, finger: finger)
+}
+
+fn draw_deck_by_touch(tab: BrowserTab, from: F64) {
+  touch(tab, from, 0.0)
+  slide(tab, from + 2.0, 0.0)
+  tab.finger_up()
+}
+
+test "on a phone, Long Water can be enlarged and drawn on at both banks, and its numbers read" {
+  tab = on_phone()
+  for button in ["Zoom in", "Zoom in", "Look left"] { tab.tap(button) }
+  expect tab.bounding_box(css("#scene")).width / view_of(tab).2 >= 30.0
+  draw_deck_by_touch(tab, 0.0)
+  for _ in 0..3 { tab.tap("Look right") }
+  draw_deck_by_touch(tab, 16.0)
+  expect shown(tab, "#cost") == "$1,200" and shown(tab, ".tag") == "1 | 2"
+  for path in ["M 0 0 L 80 0", "M 640 0 L 720 0"] {
+    expect tab.count(css(".drawn.deck path[d='{path}']")) == 1
+  }
+
+  // A number's type is 10 units high, in a tag of 16 with an outline of 1.
+  for tag in tab.bounding_boxes(css(".tag rect")) { expect tag.height * 10.0 / 17.0 >= 10.0 }
+}
+
+test "on a narrow phone, the view's buttons cover neither the picture nor each other" {
+  tab = on_phone(width: 320)
+  tab.tap("Zoom in")
+  boxes = tab.bounding_boxes(css("#scene, .view-controls button"))
+  expect boxes.size == 8
+  for at, box in boxes { expect not boxes[..at].any(other => other.overlaps(box)) }
+}
+
+test "the buttons and the keys enlarge the picture, move about in it and return to all of it" {
+  tab = open_at("Long Water")
+  by_keys = each(false, true)
+  for (button, key, expected) in [
+    ("Zoom in", "+", (-0.4, 6.2, 18.8, 10.5)),
+    ("Zoom in", "=", (3.1, 4.3, 11.7, 6.6)),
+    ("Look right", "shift+right", (7.0, 4.3, 11.7, 6.6)),
+    ("Look up", "shift+up", (7.0, 6.5, 11.7, 6.6)),
+    ("Look left", "shift+left", (3.1, 6.5, 11.7, 6.6)),
+    ("Look down", "shift+down", (3.1, 4.3, 11.7, 6.6)),
+    ("Zoom out", "-", (-0.4, 6.2, 18.8, 10.5)),
+    ("Look left", "shift+left", (-6.0, 6.2, 18.8, 10.5)),
+    ("Show all", "0", whole_long_water),
+  ] {
+    if by_keys { tab.press_in(css("#scene"), key) } else { tab.click(button) }
+    expect view_of(tab) == expected
+  }
+
+  expect tab.is_disabled("Undo")
+}
+
+test "each crossing opens on the whole view" {
+  tab = open_at("Long Water")
+  tab.click("Zoom in")
+  go_to(tab, "Otter Gap")
+  expect view_of(tab).2 == 20.0
+  tab.click("Zoom in")
+  go_to(tab, "Long Water")
+  expect view_of(tab) == whole_long_water
+}
+
+test "every tool works while it's enlarged, and a stay can end out of view of its start" {
+  tab = open_at("Long Water")
+  for button in ["Zoom in", "Zoom in", "Look left", "Look left"] { tab.click(button) }
+  draw(tab, (0.0, 0.0), (2.0, 0.0))
+  draw(tab, (0.0, -2.0), (2.0, 0.0))
+  tab.click("Number")
+  click_at(tab, 1.0, -1.0)
+  expect shown(tab, ".step .name") == "Beam, 5.7 m | Deck, 4.0 m"
+  tab.click("Erase")
+  click_at(tab, 1.0, 0.0)
+
+  tab.click("Stay")
+  click_at(tab, 0.0, 0.0)
+  tab.click("Look right")
+  tab.press_in(css("#scene"), "shift+right")
+  click_at(tab, 12.0, 0.0)
+  expect shown(tab, ".step:not(.removal) .name") == "Beam, 5.7 m | Stay, 24.0 m"
+}
