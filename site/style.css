@@ -73,7 +73,7 @@ aside h2 {
 
 .stars { color: var(--gold) }
 
-#scene { display: block; width: 100%; user-select: none; touch-action: pinch-zoom; cursor: crosshair }
+#scene { display: block; width: 100%; user-select: none; touch-action: none; cursor: crosshair }
 
 #scene:focus { outline: none }
 #scene:focus-visible { outline: 2px solid var(--gold); outline-offset: -2px }

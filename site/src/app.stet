@@ -15,6 +15,7 @@ import ./rules/levels { Level }
 import ./state/archive
 import ./state/commands
 import ./state/desk
+import ./state/pen
 
 // Whatever saves a plan first looks for another tab's change to it.
 claim before archive.keep_plans(_, _, _) { desk.is_overtaken returned false }
@@ -24,6 +25,7 @@ view Page() {
 
   <div
     class="game dark"
+    on.pointerdown={pen.hear_of(event.id)}
     on.keydown={
       if @listener.press(event, commands.with_aliases) is some(chosen) { commands.run(chosen) }
     }

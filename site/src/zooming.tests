@@ -1,5 +1,5 @@
 import test_tabs { BrowserTab, css, open_blank_tab }
-import ./playing { click_at, draw, go_to, open_at, shown }
+import ./playing { aim, build, click_at, draw, go_to, open_at, shown }
 
 with test_tabs
 
@@ -112,4 +112,94 @@ test "every tool works while it's enlarged, and a stay can end out of view of it
   tab.press_in(css("#scene"), "shift+right")
   click_at(tab, 12.0, 0.0)
   expect shown(tab, ".step:not(.removal) .name") == "Beam, 5.7 m | Stay, 24.0 m"
+}
+
+// Slides a finger across the screen, to so many pixels from the picture's top left corner.
+fn slide_on_screen(tab: BrowserTab, x: F64, y: F64, finger: Int = 1) {
+  (picture, page) = (tab.bounding_box(css("#scene")), tab.bounding_box(css(".game")))
+  tab.finger_move(css(".game"), picture.x - page.x + x, picture.y - page.y + y, finger: finger)
+}
+
+test "two fingers enlarge the picture and move it, and keep a stroke that a tap began" {
+  tab = on_phone()
+  tab.tap("Stay")
+  touch(tab, 0.0, 0.0)
+  tab.finger_up()
+
+  // These land 62 pixels apart, and 117 from the top.
+  touch(tab, 4.0, 0.0)
+  touch(tab, 9.0, 0.0, finger: 2)
+  slide_on_screen(tab, 310.0, 117.0, finger: 2)
+  expect view_of(tab).2 == 10.0 and view_of(tab).0 == 0.7
+  for (finger, x) in [(1, 12.0), (2, 198.0)] { slide_on_screen(tab, x, 117.0, finger: finger) }
+  for finger in [1, 2] { tab.finger_up(finger: finger) }
+  expect view_of(tab).0 > 3.0 and shown(tab, "#cost") == "$0"
+
+  touch(tab, 10.0, 0.0)
+  tab.finger_up()
+  expect shown(tab, "#cost") == "$600"
+}
+
+// A test's wheel doesn't carry a held Ctrl, so this can't try zooming by it.
+test "the wheel moves the picture, once it's enlarged" {
+  tab = open_at("Long Water")
+  tab.resize(1366, 768)
+  tab.scroll_by(css("#scene"), 100.0, 100.0)
+  expect view_of(tab) == whole_long_water
+  tab.click("Zoom in")
+  (left, top, width, _) = view_of(tab)
+  tab.scroll_by(css("#scene"), 50.0, 30.0)
+  expect view_of(tab).0 > left and view_of(tab).1 < top and view_of(tab).2 == width
+}
+
+test "during a build, a drag moves the picture" {
+  tab = open_at("Long Water")
+  tab.click("Show an answer")
+  build(tab)
+  tab.click("Zoom in")
+  left = view_of(tab).0
+  draw(tab, (left + 4.0, 1.0), (left + 7.0, 1.0))
+  expect view_of(tab).0 < left - 2.0 and shown(tab, "#cost") == "$20,981"
+}
+
+type Gesture = pinch | three_fingers | first_misses | second_misses | wheel | key
+
+// Each begins on deck 24 of the answer, or drags along an empty row above it.
+fn make(tab: BrowserTab, gesture: Gesture, y: F64) {
+  if gesture is :wheel | :key {
+    aim(tab, 9.0, y)
+    tab.pointer_down()
+    aim(tab, 8.0, y)
+    if gesture == :key { tab.press("=") } else { tab.scroll_by(css("#scene"), 20.0, 0.0) }
+    return tab.pointer_up()
+  }
+
+  if gesture == :first_misses { tab.finger_down(css(".caption"), 20.0, 20.0, finger: 2) }
+  touch(tab, 9.0, y)
+  slide(tab, 8.0, y)
+  if gesture == :second_misses { tab.finger_down(css(".caption"), 20.0, 20.0, finger: 2) }
+  if gesture is :pinch | :three_fingers { touch(tab, 11.0, y, finger: 2) }
+  if gesture == :three_fingers {
+    touch(tab, 9.0, y, finger: 3)
+    slide(tab, 10.0, y, finger: 3)
+    tab.finger_up(finger: 3)
+  }
+
+  tab.finger_up(finger: 2)
+  slide(tab, 7.5, y)
+  tab.finger_up()
+}
+
+test "no way of enlarging or moving the picture changes the plan, whatever tool is in hand" {
+  set_time_limit(240s)
+  tab = on_phone()
+  tab.tap("Show an answer")
+  steps = shown(tab, ".step .name")
+  (tool, y) = each(("Beam", 3.0), ("Stay", 3.0), ("Number", 0.0), ("Erase", 0.0))
+  tab.tap(tool)
+  for gesture in Gesture.all {
+    for key in ["0", "="] { tab.press(key) }
+    make(tab, gesture, y)
+    expect shown(tab, ".step .name") == steps and tab.count(css(".start")) == 0
+  }
 }

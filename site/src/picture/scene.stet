@@ -1,4 +1,6 @@
 // The whole picture, which is also what the player draws on.
+import browser
+import extra/gestures { Pointers }
 import ../motion/pose { Pose }
 import ../rules/vector { Vector }
 import ../state/desk
@@ -13,8 +15,34 @@ import ./scenery { Backdrop, Ground, River }
 import ./works { Works }
 
 pub view Scene() {
+  var pointers = Pointers()
+
   fn follow(event: PointerEvent) {
     pen.move_to(framing.camera.position_at(event.x / event.width, event.y / event.height))
+  }
+
+  fn press(event: PointerEvent) {
+    follow(event)
+    if event.button != 0 { return pen.cancel() }
+    @pointers.press(event)
+    if playback.trial is none and not is_second_finger(event) { pen.put_down(event.id) }
+  }
+
+  // A drag that isn't the pen's, as with two fingers or during a build, moves the picture.
+  fn drag(event: PointerEvent) {
+    if @pointers.move(event) is some(motion) and not pen.is_pressed {
+      framing.follow(motion, event.width, event.height)
+    }
+
+    if @pointers.count() > 1 { pen.move_to(none) } else { follow(event) }
+  }
+
+  // With nothing to move, the wheel is left to scroll the page.
+  fn turn_wheel(event: PointerEvent) {
+    if not (event.ctrl or event.meta or framing.viewport.is_enlarged()) { return }
+    event.prevent_default()
+    framing.follow(gestures.wheel(event), event.width, event.height)
+    follow(event)
   }
 
   <svg
@@ -25,20 +53,18 @@ pub view Scene() {
     aria-label="The gorge. The arrow keys move the pen, and Enter presses it. With Shift, they move the view."
     tabindex="0"
     on.keydown={steer_pen(event)}
-    on.pointerdown={
-      follow(event)
-      if event.button == 0 and playback.trial is none {
-        pen.put_down(event.id)
-      } else {
-        pen.cancel()
-      }
-    }
-    on.pointermove={follow(event)}
+    on.pointerdown={press(event)}
+    on.pointermove={drag(event)}
     on.pointerup={
+      @pointers.lift(event)
       follow(event)
       pen.lift()
     }
-    on.pointercancel={pen.cancel()}
+    on.pointercancel={
+      @pointers.cancel(event)
+      pen.cancel()
+    }
+    on.wheel={turn_wheel(event)}
     on.pointerleave={if not event.touch { pen.move_to(none) }}
   >
     <Backdrop gorge={desk.gorge}/>
@@ -55,6 +81,11 @@ pub view Scene() {
       <text class="callout rewinding" transform={placed(overhead)}>"◀◀ Rewinding"</text>
     }
   </svg>
+}
+
+// The first may be anywhere on the page, since a pinch can miss a small picture with one finger.
+fn is_second_finger(event: PointerEvent) -> Bool {
+  event.touch and browser.event_of(event.handle)?.as<browser.PointerEvent>()?.is_primary == false
 }
 
 fn steer_pen(event: KeyEvent) {

@@ -1,4 +1,5 @@
 // The part of the picture that the player is looking at.
+import extra/gestures { Motion }
 import extra/zoomable/zoom { Zoom }
 import ../picture/camera { Camera }
 import ../picture/viewport { Viewport }
@@ -35,6 +36,12 @@ pub fn look(way: Look) {
     :whole => @zoom = Zoom()
     :toward(direction) => @zoom = @viewport.shifted(stride(direction)).zoom
   }
+}
+
+// Follows a gesture, on a picture that's drawn so many pixels wide and high.
+pub fn follow(motion: Motion, width: F64, height: F64) {
+  pen.interrupt()
+  @zoom = @viewport.after(motion, width, height).zoom
 }
 
 fn stride(direction: Direction) -> Vector {

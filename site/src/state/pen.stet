@@ -22,6 +22,7 @@ var press: Press? = none
 pub var pointed_out: Piece? = none
 
 pub live is_drawing_tool = @tool == :beam or @tool == :stay
+pub live is_pressed = @press is not none
 pub live point: Point? = @position.map(at => nearest_point(desk.gorge, at))
 
 pub live piece_under: Piece? = if @position is some(at) {
@@ -78,8 +79,13 @@ pub fn interrupt() {
   if @press.take() is some(press) and press.began_stroke { @start = none }
 }
 
+// A second finger, anywhere on the page, is a pinch or a slip, and not the other end of a beam.
+pub fn hear_of(pointer_id: Int) {
+  if @press is some(first) and first.pointer_id != pointer_id { interrupt() }
+}
+
 pub fn put_down(pointer_id: Int) {
-  // A second finger is a pinch or a slip, and not the other end of a beam.
+  // A key or a mouse can't take over from another's press.
   if @press is some(first) and first.pointer_id != pointer_id { return cancel() }
 
   @press = Press { pointer_id, began_stroke: @start is none }
