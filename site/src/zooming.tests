@@ -1,5 +1,8 @@
-import test_tabs { BrowserTab, css, open_blank_tab }
+import json
+import test_tabs { BrowserTab, css, open_blank_tab, wait }
 import ./playing { aim, build, click_at, draw, go_to, open_at, shown }
+import ./rules/notation { read_plan }
+import ./rules/samples { overworked_stay }
 
 with test_tabs
 
@@ -202,4 +205,99 @@ test "no way of enlarging or moving the picture changes the plan, whatever tool 
     make(tab, gesture, y)
     expect shown(tab, ".step .name") == steps and tab.count(css(".start")) == 0
   }
+}
+
+fn is_in_view(tab: BrowserTab, selector: Str) -> Bool {
+  (picture, box) = (tab.bounding_box(css("#scene")), tab.bounding_box(css(selector)))
+  picture.x <= box.x
+    and box.x + box.width <= picture.x + picture.width
+    and picture.y <= box.y
+    and box.y + box.height <= picture.y + picture.height
+}
+
+fn zoom_right_in(tab: BrowserTab) {
+  for _ in 0..3 { tab.press("=") }
+  expect view_of(tab).2 == 7.5
+}
+
+test "the keyboard's pen stays in view, as it moves and as the view does" {
+  set_time_limit(120s)
+  tab = open_at("Long Water")
+  tab.focus(css("#scene"))
+  for key in [
+    "left = = = up up up up up shift+right shift+right shift+right shift+up shift+up",
+    "down down down down down down down down right right right right right right right right",
+    "shift+down shift+left shift+left shift+left - = shift+up shift+up",
+  ].join(" ").words() {
+    tab.press(key)
+    expect is_in_view(tab, ".aim")
+  }
+
+  expect view_of(tab).2 == 7.5 and shown(tab, "#cost") == "$0"
+}
+
+test "the view follows the keys from piece to piece, with Erase or in a build" {
+  set_time_limit(120s)
+  tab = open_at("Otter Gap")
+  tab.click("Show an answer")
+  is_building = each(false, true)
+  if is_building { build(tab) } else { tab.click("Erase") }
+  zoom_right_in(tab)
+  tab.focus(css("#scene"))
+  for key in List.filled(14, "right") + List.filled(14, "left") {
+    tab.press(key)
+    expect is_in_view(tab, if is_building { ".reading" } else { ".picked" })
+  }
+}
+
+test "the crane stays in view through a build, which is still enlarged at its end" {
+  set_time_limit(120s)
+  tab = open_at("Long Water")
+  tab.set_frame_rate(10)
+  tab.click("Show an answer")
+  zoom_right_in(tab)
+  for button in ["Build", "Fast"] { tab.click(button) }
+  while not tab.is_visible("Replay") {
+    expect is_in_view(tab, ".crane")
+    wait(300ms)
+  }
+
+  expect view_of(tab).2 < 10.0
+  tab.type("Stage", "5")
+  expect is_in_view(tab, ".crane")
+}
+
+test "the piece that failed is in view with the crane, even if it's a long stay or far off" {
+  set_time_limit(120s)
+  plan = read_plan(each(overworked_stay, "deck 0,0 2,0; deck 10,0 12,0"))
+  tab = open_blank_tab()
+  tab.store(:local, "bridges", json.fill(`{"plans":[["ferry_cut",?]]}`, plan))
+  tab.visit("/")
+  go_to(tab, "Ferry Cut")
+  zoom_right_in(tab)
+  tab.click("Look right")
+  build(tab)
+  expect is_in_view(tab, ".culprit") and is_in_view(tab, ".crane") and view_of(tab).2 < 20.0
+}
+
+test "a collapse comes back to the piece that failed, and zooming in closes on it" {
+  tab = open_at("Mill Race")
+  tab.set_frame_rate(10)
+  build(tab)
+  zoom_right_in(tab)
+  expect is_in_view(tab, ".culprit") and is_in_view(tab, ".reading")
+  tab.type("Stage", "19")
+  tab.click("Resume")
+  wait(6s)
+  expect is_in_view(tab, ".culprit") and is_in_view(tab, ".reading") and is_in_view(tab, ".crane")
+}
+
+test "the keys start from what's in view, and a stroke's price can be read at its edge" {
+  tab = open_at("Long Water")
+  zoom_right_in(tab)
+  for _ in 0..3 { tab.click("Look right") }
+  left = view_of(tab).0
+  tab.focus(css("#scene"))
+  for key in ["right", "enter", "left"] { tab.press(key) }
+  expect view_of(tab).0 > left - 1.0 and is_in_view(tab, ".sketch .callout")
 }

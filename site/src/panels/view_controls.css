@@ -13,5 +13,6 @@
   }
 
   .view-controls > :global(*) { position: static }
+  .view-controls :global(button) { width: 2.5rem; min-width: 0; height: 2.5rem; min-height: 0; padding: 0 }
   .arrows { margin-right: auto }
 }

@@ -22,6 +22,16 @@ pub fn Camera.label_scale(self) -> F64 { (@width / 20.0).pow(0.7).round_to(2) }
 
 pub fn Camera.middle(self) -> Vector { Vector { x: @left + @width / 2.0, y: @top - @height / 2.0 } }
 
+// The nearest position that's at least `margin` inside the view.
+pub fn Camera.nearest_inside(self, at: Vector, margin: F64) -> Vector {
+  Vector {
+    x: at.x.clamp(@left + margin, @left + @width - margin),
+    y: at.y.clamp(@top - @height + margin, @top - margin),
+  }
+}
+
+pub fn Camera.shows(self, at: Vector) -> Bool { @nearest_inside(at, 0.0) == at }
+
 pub fn Camera.view_box(self) -> Text {
   "{spot(Vector { x: @left, y: @top })} {units(@width)} {units(@height)}"
 }

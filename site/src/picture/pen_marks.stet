@@ -6,6 +6,7 @@ import ../rules/pointing { grid_points }
 import ../rules/vector { Vector, middle_of }
 import ../rules/verdict { pull_limit, push_limit }
 import ../state/desk
+import ../state/framing
 import ../state/pen
 import ../words/names { dollars, length_of, tonnes }
 import ./camera { line_of, placed, spot }
@@ -39,16 +40,18 @@ pub view PointedOut() {
 view Sketch(piece: Piece) {
   live objection = objection_to(piece, desk.gorge, desk.pieces)
 
+  text = match @objection {
+    some(reason) => "{reason.text}"
+    none => "{piece.kind.label} · {length_of(piece)} · {dollars(piece.price())}"
+  }
+
+  at = framing.viewport.callout_position(middle_of(piece), text)
+
   <g class="sketch {piece.kind.name}" class.refused={@objection is not none}>
     <path d={line_of(piece)}/>
-    <text class="callout" transform={placed(middle_of(piece))} y="-16">
-      match @objection {
-        some(reason) => "{reason.text}"
-        none => "{piece.kind.label} · {length_of(piece)} · {dollars(piece.price())}"
-      }
-    </text>
+    <text class="callout" transform={placed(at)} y="-16">{text}</text>
     if @objection is none and not piece.is_stay() and push_limit(piece) < pull_limit(piece.kind) {
-      <text class="callout caution" transform={placed(middle_of(piece))} y="24">
+      <text class="callout caution" transform={placed(at)} y="24">
         "Buckles at {tonnes(push_limit(piece))}"
       </text>
     }

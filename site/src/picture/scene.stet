@@ -107,8 +107,13 @@ fn steer(direction: Direction, event: KeyEvent) {
 
 // During a build, the pen only reads the loads of the pieces that are standing.
 fn move_pen(direction: Vector) {
-  trial = playback.trial else return pen.nudge(direction)
-  pen.hop(direction, trial.stages[playback.stage].standing)
+  framing.fetch_pen()
+  match playback.trial {
+    some(trial) => pen.hop(direction, trial.stages[playback.stage].standing)
+    none => pen.nudge(direction)
+  }
+
+  if playback.trial is not none or not pen.is_drawing_tool { framing.show_picked_piece() }
 }
 
 // The crane is faint here, so that the plan can be read over it.

@@ -7,6 +7,12 @@ import ./camera { Camera }
 // The closest view is this many squares wide, which leaves room for any beam.
 const least_width = 7.5
 
+// What's brought into view is kept this many squares from its edge.
+pub const margin = 0.7
+
+// A callout's letters are about this many squares wide, before they're scaled.
+const letter_width = 0.2
+
 pub data Viewport { whole: Camera, zoom: Zoom }
 
 pub fn Viewport.camera(self) -> Camera {
@@ -45,4 +51,29 @@ pub fn Viewport.enlarged(self, factor: F64) -> Viewport {
 // Moves the view by so many squares, or as far as the picture goes.
 pub fn Viewport.shifted(self, offset: Vector) -> Viewport {
   @after(Motion { x: 0.0, y: 0.0, dx: -offset.x, dy: offset.y }, @camera().width, @camera().height)
+}
+
+// The view that shows all of these points, after the least move. It only draws back if it has to.
+pub fn Viewport.showing(self, points: [Vector]) -> Viewport {
+  (xs, ys) = (points.map(at => at.x), points.map(at => at.y))
+  low = Vector { x: xs.min() else return self, y: ys.min() else return self }
+  high = Vector { x: xs.max() else return self, y: ys.max() else return self }
+  needed = high - low + Vector { x: margin, y: margin } * 2.0
+  room = min(@camera().width / needed.x, @camera().height / needed.y)
+
+  var viewport = @enlarged(min(room, 1.0))
+  for corner in [low, high] {
+    viewport = viewport.shifted(corner - viewport.camera().nearest_inside(corner, margin))
+  }
+
+  viewport
+}
+
+// Where a callout about `at` goes, so that none of its text is cut off by the edge of the view.
+pub fn Viewport.callout_position(self, at: Vector, text: Str) -> Vector {
+  camera = @camera()
+  half_width = F64(text.char_count()) * letter_width * @label_scale() / 2.0
+  leeway = max(camera.width / 2.0 - half_width, 0.0)
+  x = at.x.clamp(camera.middle().x - leeway, camera.middle().x + leeway)
+  Vector { x, y: camera.nearest_inside(at, 0.9).y }
 }

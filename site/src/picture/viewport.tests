@@ -27,3 +27,19 @@ test "the view never leaves the picture" (level: Level, moves: List<(u8, i8, i8)
     expect off_middle.y.abs() <= (whole.height - part.height) / 2.0 + 0.001
   }
 }
+
+type Across = Int where -5 <= it <= 13
+type Up = Int where -4 <= it <= 4
+
+test "what's brought into view is all in it" (level: Level, steps: u8, spots: List<(Across, Up)>) {
+  before = whole_of(level).enlarged(1.0 + F64(steps) / 4.0)
+  points = spots.map(((x, y)) => Vector { x: F64(x), y: F64(y) })
+  (old_view, view) = (before.camera(), before.showing(points).camera())
+  for at in points { expect (view.nearest_inside(at, 0.69) - at).length() == 0.0 }
+
+  // It draws back only for what can't fit, and doesn't move for what's in view already.
+  if points.size == 1 { expect view.width == old_view.width }
+  if points.all(at => old_view.nearest_inside(at, 0.71) == at) {
+    expect (view.middle() - old_view.middle()).length() < 0.001
+  }
+}

@@ -4,6 +4,7 @@ import ../rules/gorge { water_level }
 import ../rules/trial { Trial }
 import ../rules/vector { Vector }
 import ../state/desk
+import ../state/framing
 import ../state/pen
 import ../state/playback
 import ../words/report { reading }
@@ -40,11 +41,18 @@ pub view Works(trial: Trial, moment: Snapshot) {
   if playback.phase == :still {
     inspected = pen.pointed_out else pen.piece_under else @culprit
     if moment.rods.first_where(rod => rod.piece == inspected) is some(rod) {
-      <text class="callout reading" transform={placed(rod.from.toward(rod.to, 0.5))} y="26">
-        {reading(trial, playback.stage, rod.piece)}
-      </text>
+      <Reading rod={rod} text={reading(trial, playback.stage, rod.piece)}/>
     }
   }
+}
+
+// It's left behind with a piece that's out of view, so that it isn't taken for another's.
+view Reading(rod: Rod, text: Str) {
+  middle = rod.from.toward(rod.to, 0.5)
+  is_seen = framing.camera.shows(middle) or rod.piece == pen.piece_under
+  at = if is_seen { framing.viewport.callout_position(middle, text) } else { middle }
+
+  <text class="callout reading" transform={placed(at)} y="26">{text}</text>
 }
 
 // Steel at rest is blue, and it warms through yellow to red as it nears its limit.

@@ -1,11 +1,13 @@
 // The part of the picture that the player is looking at.
 import extra/gestures { Motion }
 import extra/zoomable/zoom { Zoom }
+import ../motion/pose { Pose }
 import ../picture/camera { Camera }
-import ../picture/viewport { Viewport }
-import ../rules/vector { Vector }
+import ../picture/viewport { Viewport, margin }
+import ../rules/vector { Vector, middle_of }
 import ./desk
 import ./pen
+import ./playback
 
 // Two steps put Long Water's dots over 30 pixels apart on a phone.
 const zoom_step = 1.6
@@ -23,18 +25,76 @@ pub type Look = closer | further | whole | toward(Direction)
 
 var zoom = Zoom()
 
+// The middle of what was last brought into view, which is what the player would want enlarged.
+var focus: Vector? = none
+
 pub live viewport = Viewport { whole: Camera(desk.gorge), zoom: @zoom }
 pub live camera = @viewport.camera()
+
+// What has to stay in view as it moves. The first point is the one that matters most.
+live subject: List<Vector> = match playback.moment {
+  some(moment) => failed_piece() + crane(moment.crane)
+  none => [pen.steered_to].filter_map(at => at)
+}
+
+fn failed_piece() -> List<Vector> {
+  if not playback.is_at_result { return [] }
+  piece = playback.trial?.culprit() else return []
+  [middle_of(piece), Vector.at(piece.from), Vector.at(piece.to)]
+}
+
+fn crane(pose: Pose) -> List<Vector> {
+  middle = pose.base + pose.boom_tip() / 2.0
+  [middle][..] + pose.outline()
+}
+
+task follow_subject {
+  restart on @subject
+
+  bring_into_view(@subject)
+}
+
+// The keys take up the pen from inside the view, so that the first press doesn't leap away.
+pub fn fetch_pen() {
+  at = pen.position else Vector {}
+  if not @camera.shows(at) { pen.steer_to(@camera.nearest_inside(at, margin)) }
+}
+
+// Shows as much of it as fits, and always its number, where the pen is.
+pub fn show_picked_piece() {
+  (some(piece), some(at)) = (pen.piece_under, pen.position) else return
+  for point in [Vector.at(piece.from), Vector.at(piece.to), at] { bring_into_view([point]) }
+}
+
+fn bring_into_view(points: [Vector]) {
+  @focus = points.first()
+  if @viewport.is_enlarged() { @zoom = @viewport.showing(points).zoom }
+}
 
 pub fn can_look(toward: Direction) -> Bool { @viewport.can_shift(stride(toward)) }
 
 pub fn look(way: Look) {
   pen.interrupt()
   match way {
-    :closer => @zoom = @viewport.enlarged(zoom_step).zoom
-    :further => @zoom = @viewport.enlarged(1.0 / zoom_step).zoom
+    :closer => enlarge(zoom_step)
+    :further => enlarge(1.0 / zoom_step)
     :whole => @zoom = Zoom()
-    :toward(direction) => @zoom = @viewport.shifted(stride(direction)).zoom
+    :toward(direction) => shift(stride(direction))
+  }
+}
+
+fn enlarge(factor: F64) {
+  middle = if @focus is some(at) and @camera.shows(at) { at } else { @camera.middle() }
+  enlarged = @viewport.enlarged(factor)
+  @zoom = enlarged.shifted(middle - enlarged.camera().middle()).zoom
+}
+
+// The keyboard's pen is pushed along by the view's edge, and the view stops where the dots do.
+fn shift(offset: Vector) {
+  @zoom = @viewport.shifted(offset).zoom
+  if playback.trial is none and pen.steered_to is some(at) {
+    pen.steer_to(@camera.nearest_inside(at, margin + 0.5))
+    bring_into_view(@subject)
   }
 }
 

@@ -15,8 +15,9 @@ const keyboard_id = -1
 
 pub var tool = Tool.beam
 pub var start: Point? = none
-var position: Vector? = none
+pub var position: Vector? = none
 var press: Press? = none
+var is_on_keys = false
 
 // The piece whose row in the list is under the pointer.
 pub var pointed_out: Piece? = none
@@ -24,6 +25,15 @@ pub var pointed_out: Piece? = none
 pub live is_drawing_tool = @tool == :beam or @tool == :stay
 pub live is_pressed = @press is not none
 pub live point: Point? = @position.map(at => nearest_point(desk.gorge, at))
+
+// Where the pen shows, if the keys put it there.
+pub live steered_to: Vector? = if not @is_on_keys {
+  none
+} else if @is_drawing_tool {
+  @point.map(Vector.at)
+} else {
+  @position
+}
 
 pub live piece_under: Piece? = if @position is some(at) {
   nearest_piece(desk.pieces, at)
@@ -50,17 +60,23 @@ pub fn point_out(piece: Piece?) { @pointed_out = piece }
 pub fn move_to(position: Vector?) {
   @position = position
   @pointed_out = none
+  @is_on_keys = false
+}
+
+pub fn steer_to(position: Vector?) {
+  move_to(position)
+  @is_on_keys = true
 }
 
 // The keys move the pen from dot to dot while drawing, and otherwise from piece to piece.
 pub fn nudge(direction: Vector) {
   if not @is_drawing_tool { return hop(direction, desk.pieces) }
-  move_to(next_point(desk.gorge, @position else Vector {}, direction))
+  steer_to(next_point(desk.gorge, @position else Vector {}, direction))
 }
 
 pub fn hop(direction: Vector, among: [Piece]) {
   tags = among.map(piece => tag_position(piece, desk.pieces))
-  move_to(next_tag(tags, @position else Vector {}, direction))
+  steer_to(next_tag(tags, @position else Vector {}, direction))
 }
 
 pub fn tap() {
