@@ -1,4 +1,4 @@
-import test_tabs { BrowserTab, css, open_tab }
+import test_tabs { BrowserTab, css, open_blank_tab, open_tab }
 import ./playing { build, go_to, open_at, shown }
 
 with test_tabs
@@ -54,6 +54,22 @@ test "the page fits a phone, while drawing and while building" {
   for selector in ["html", ".site"] { expect not tab.overflows_horizontally(css(selector)) }
   build(tab)
   for selector in ["html", ".site"] { expect not tab.overflows_horizontally(css(selector)) }
+}
+
+test "no button is cut off on a touch screen, where they're larger" {
+  tab = open_blank_tab()
+  tab.add_touch_screen()
+  width = each(390, 360, 320)
+  tab.resize(width, 740)
+  tab.visit("/")
+  for button in ["Zoom in", "Build"] {
+    tab.tap(button)
+    for selector in ["html", ".site", "aside"] {
+      expect not tab.overflows_horizontally(css(selector))
+    }
+
+    for box in tab.bounding_boxes(css("button")) { expect box.x + box.width <= F64(width) - 8.0 }
+  }
 }
 
 fn is_tab_in_view(tab: BrowserTab, window_width: Int) -> Bool {
