@@ -9,7 +9,8 @@ pub const resting_hook = Vector { x: 1.5, y: 1.7 }
 // The boom's tip is straight above the hook, and always higher than the cab.
 pub fn Pose.boom_tip(self) -> Vector { Vector { x: @hook.x, y: max(@hook.y + 0.8, 2.6) } }
 
-// Points that have the whole crane between them: the corners of its body, its boom's tip and its hook.
+// Points that have the whole crane between them: the corners of its body, its boom's tip and its
+// hook.
 pub fn Pose.outline(self) -> List<Vector> {
   corners = [(-0.9, 0.0), (0.9, 0.0), (-0.9, 1.3), (0.9, 1.3)].map(((x, y)) => Vector { x, y })
   (sin, cos) = (@tilt.to_radians().sin(), @tilt.to_radians().cos())

@@ -58,5 +58,10 @@ view Instructions() {
       "Steel glows from blue to red with strain. Pause, and point at a piece to read its load, "
       "or pick it with the arrow keys. The bridge opens when the crane drives off the far end."
     </li>
+    <li>
+      <b>"Look closer. "</b>
+      "Enlarge the picture with its + button, a pinch, or Ctrl and the wheel. Move about with its "
+      "arrows, two fingers, the wheel, or Shift and the arrow keys."
+    </li>
   </ol>
 }

@@ -74,6 +74,8 @@ fn bring_into_view(points: [Vector]) {
 pub fn can_look(toward: Direction) -> Bool { @viewport.can_shift(stride(toward)) }
 
 pub fn look(way: Look) {
+  claim desk.change never called
+
   pen.interrupt()
   match way {
     :closer => enlarge(zoom_step)
@@ -100,6 +102,8 @@ fn shift(offset: Vector) {
 
 // Follows a gesture, on a picture that's drawn so many pixels wide and high.
 pub fn follow(motion: Motion, width: F64, height: F64) {
+  claim desk.change never called
+
   pen.interrupt()
   @zoom = @viewport.after(motion, width, height).zoom
 }
