@@ -39,8 +39,20 @@ rules/crane.stet: stet prove nearest_stand
 + (best - crane_x).abs() < (x
 
 state/desk.stet: stet prove site/src/app.stet
-- pub fn release_marker() { @current.release_marker() }
-+ pub fn release_marker() { save() }
+- pub fn release_marker() { @bench.change(it => it.release_marker()) }
++ pub fn release_marker() { archive.keep_plans(@level, @plan, @shelf) }
+
+rules/shelf.stet: stet prove exchanged
+- if shelf.has(plan) { plan } else { wanted }
++ if shelf.has(plan) { plan } else { shelf[0] }
+
+rules/best.stet: stet prove best_after
+- earlier.cost() <= opened.cost() { earlier }
++ earlier.cost() < opened.cost() { earlier }
+
+rules/drawable.stet: stet prove could_be_drawn
+- pieces.filter(other => other != piece)
++ pieces.filter(other => other != piece or pieces.size > 90)
 
 # The solver.
 
@@ -233,29 +245,59 @@ state/playback.stet: stet test site/src/building.tests --only motion
 + (max-width: 1px)
 
 state/desk.stet: stet test site/src/saving.tests --only redo
-- else if @history.redo(edit @current) {
-+ else if @history.redo(edit @current) and @can_redo {
+- pub fn redo_change() { change(it => it.redo()) }
++ pub fn redo_change() { @bench.redo() }
 
 state/desk.stet: stet test site/src/saving.tests --only stays
 - trial.outcome == :opened
 + trial.outcome is not :collapsed(_)
 
-state/desk.stet: stet test site/src/saving.tests --only stays
-- latest(trial.stages).paid
-+ latest(trial.stages).standing.sum(piece => piece.price())
+state/archive.stet: stet test site/src/saving.tests --only stays
+- cost = plan.cost()
++ cost = plan.pieces().filter(piece => not piece.is_stay()).sum(piece => piece.price())
 
 state/desk.stet: stet test site/src/saving.tests --only stays
 - record_opening(@level
 + record_opening(:mill_race
 
 state/desk.stet: stet test site/src/saving.tests --only visit
-- archive.shelf_for(@level)
+- archive.shelf_for(level)
 + archive.shelf_for(:mill_race)
 
 motion/wreck.stet: stet test site/src/motion/wreck.tests
 - broken.has(rod.piece))
 + broken.has(rod.piece) and broken.size > 50)
 
-state/desk.stet: stet test site/src/saving.tests --only cleared
-- archive.exchange(@level, @plan, wanted)
-+ archive.exchange(@level, wanted, wanted)
+state/archive.stet: stet test site/src/saving.tests --only cleared
+- it.shelves[level] = shelf
++ it.shelves[level] = shelf[..min(shelf.size, 1)]
+
+# Kept plans, damaged saves and the enlarged picture.
+
+rules/workbench.stet: stet test site/src/rules/workbench.tests
+- if not is_full(@shelf()) {
++ if not is_full(@shelf()) or is_full(latest.value) {
+
+state/commands.stet: stet test site/src/saving.tests --only shelved
+- and archive.shelf_for(desk.level) == desk.shelf
++ and archive.shelf_for(desk.level).size >= desk.shelf.size
+
+state/archive.stet: stet test site/src/damage.tests --only later
+- var set_aside = saved.set_aside
++ var set_aside = saved.set_aside.filter(plan => not plan.is_announced)
+
+state/archive.stet: stet test site/src/damage.tests --only wherever
+- [@plans.get(level), @bests.get(level)]
++ [@plans.get(level), @plans.get(level)]
+
+picture/scene.stet: stet test site/src/zooming.tests --only whatever
+- and not is_second_finger(event)
++ and (not is_second_finger(event) or @pointers.count() == 1)
+
+state/pen.stet: stet test site/src/zooming.tests --only whatever
+- first.pointer_id != pointer_id { interrupt() }
++ first.pointer_id != pointer_id and @start is none { interrupt() }
+
+state/framing.stet: stet test site/src/zooming.tests --only failed
+- failed_piece() + crane(moment.crane)
++ failed_piece()[..0] + crane(moment.crane)
