@@ -24,6 +24,13 @@ test "Undo doesn't swap the plan for a cleared one, after a visit elsewhere or a
   }
 }
 
+test "with nothing to undo or redo, their shortcuts don't even end a build" {
+  tab = open_at("Mill Race")
+  build(tab)
+  for keys in ["ctrl+z", "ctrl+shift+z"] { tab.press(keys) }
+  expect tab.is_visible("Replay")
+}
+
 test "a cleared plan is listed and can be chosen, which is one change to undo" {
   tab = second_try()
   tab.reload()

@@ -45,6 +45,7 @@ pub live with_aliases = @all + [
 ]
 
 pub fn run(chosen: Action) {
+  if (chosen == :undo and not desk.can_undo) or (chosen == :redo and not desk.can_redo) { return }
   if chosen is not :look(_) { pen.cancel() }
   match chosen {
     :look(way) => framing.look(way)
