@@ -133,8 +133,8 @@ picture/works.stet: stet test site/src/picture.tests --only members
 + base={Vector {}}/>
 
 picture/works.stet: stet test site/src/picture.tests --only members
-- placed(rod.from.toward(rod.to, 0.5))
-+ placed(moment.crane.base)
+- middle = rod.from.toward(rod.to, 0.5)
++ middle = rod.from.toward(rod.to, 0.0)
 
 picture/works.stet: stet test site/src/picture.tests --only failed
 - if playback.is_at_result { trial.culprit() } else { none }
