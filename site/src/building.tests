@@ -1,5 +1,7 @@
 import test_tabs { BrowserTab, becomes_true, css, open_blank_tab, open_tab, wait }
-import ./playing { aim, build, click_at, draw, go_to, open_at, shown }
+import ./playing { aim, build, click_at, draw, go_to, kept_costs, open_at, open_with_plan, shown }
+import ./rules/notation { read_plan }
+import ./rules/samples { frail_span }
 
 with test_tabs
 
@@ -122,7 +124,7 @@ test "a collapse plays out, and then rewinds to the stage and the piece that fai
   expect tab.attribute(css(".crane"), "transform") != at_failure
   expect becomes_true(1s, () => tab.is_visible("◀◀ Rewinding"))
   wait(2s)
-  expect shown(tab, "#stage") == "Stage 20 of 30" and tab.is_visible("Replay")
+  expect shown(tab, "#stage") == "Stage 20 of 42" and tab.is_visible("Replay")
   expect tab.attribute(css(".crane"), "transform") == at_failure
   expect shown(tab, ".reading") == "Deck 13 swung loose" and tab.count(css(".culprit")) == 1
 }
@@ -157,11 +159,11 @@ test "dragging over the bars shows the stage under the pointer, and the list kee
   tab.click("Build")
   tab.point_at(css(".chart svg"), 3.8, 50.0)
   tab.pointer_down()
-  expect shown(tab, "#stage") == "Stage 3 of 75"
+  expect shown(tab, "#stage") == "Stage 3 of 97"
   tab.point_at(css(".chart svg"), 46.2, 50.0)
   tab.pointer_up()
   tab.point_at(css(".chart svg"), 10.0, 50.0)
-  expect shown(tab, "#stage") == "Stage 46 of 75"
+  expect shown(tab, "#stage") == "Stage 46 of 97"
   expect shown(tab, "[aria-current=step] .position") == "34"
   expect tab.bounding_box(css("[aria-current=step]")).overlaps(tab.bounding_box(css(".steps")))
 }
@@ -227,4 +229,27 @@ test "a row that's undone from under the pointer doesn't keep the label" {
   expect shown(tab, ".reading") == "Deck 1 swung loose"
   aim(tab, 2.0, 0.6)
   expect shown(tab, ".reading") == "Beam 2"
+}
+
+test "the bridge opens only once the crane is home again" {
+  tab = open_at("Ferry Cut")
+  for button in ["Show an answer", "Build"] { tab.click(button) }
+  for (stage, activity) in [
+    ("45", "Driving across"), ("46", "Driving home"), ("60", "Driving home"),
+  ] {
+    tab.type("Stage", stage)
+    expect headline(tab) == activity and shown(tab, "[aria-selected=true] .stars") == "☆☆☆"
+  }
+
+  tab.type("Stage", "61")
+  expect headline(tab) == "The bridge is open ★★☆" and shown(tab, "#stage") == "Stage 61 of 61"
+}
+
+test "a bridge that falls on the drive home says where, and wins nothing" {
+  tab = open_with_plan(:long_water, read_plan(frail_span))
+  build(tab)
+  expect headline(tab) == "Beam 16 buckled while the crane was driving home, 26 m out"
+  expect shown(tab, ".caption p").starts_with("It was pushed with 24.0 t, and its limit is 20.0 t.")
+  expect shown(tab, "#stage") == "Stage 102 of 117" and shown(tab, "#cost") == "$14,201"
+  expect shown(tab, "[aria-selected=true] .stars") == "☆☆☆" and kept_costs(tab).is_empty()
 }

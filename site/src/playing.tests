@@ -1,5 +1,8 @@
 // What the page tests share: ways to play as a person would.
-import test_tabs { BrowserTab, css, open_tab }
+import json
+import test_tabs { BrowserTab, css, open_blank_tab, open_tab }
+import ./rules/levels { Level }
+import ./rules/plan { Plan }
 
 // Moves the pointer to a place on the grid.
 pub fn aim(tab: BrowserTab, x: F64, y: F64) { tab.point_at(css("#scene"), x * 40.0, y * -40.0) }
@@ -22,6 +25,14 @@ pub fn go_to(tab: BrowserTab, crossing: Str) { tab.click(css("[role=tab] span", 
 pub fn open_at(crossing: Str) -> BrowserTab {
   tab = open_tab("/")
   go_to(tab, crossing)
+  tab
+}
+
+// Opens a crossing with this plan on its desk, which is quicker than drawing it.
+pub fn open_with_plan(level: Level, plan: Plan) -> BrowserTab {
+  tab = open_blank_tab()
+  tab.store(:local, "bridges", json.fill(`{"last_level":?,"plans":[[?,?]]}`, level, level, plan))
+  tab.visit("/")
   tab
 }
 

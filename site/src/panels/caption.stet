@@ -74,7 +74,7 @@ view Outcome(trial: Trial) {
     </Message>
     :snagged(snag) => <Snagged step={trial.plan.steps[last.done]} snag={snag}/>
     :collapsed(failure) => {
-      <Message title={failure_headline(trial, failure)} is_alarm>
+      <Message title={failure_headline(desk.gorge, trial, failure)} is_alarm>
         {failure_advice(trial, failure)}
       </Message>
       if trial.steps_before_trouble() is not none {

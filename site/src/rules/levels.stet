@@ -10,7 +10,7 @@ pub table Level | title: Str     | budget: Int | thrifty: Int {
   the_stack     | "The Stack"    | 13_000      | 10_000
   ferry_cut     | "Ferry Cut"    | 13_000      | 11_000
   ravens_leap   | "Raven's Leap" | 12_500      | 10_500
-  long_water    | "Long Water"   | 21_500      | 17_500
+  long_water    | "Long Water"   | 21_500      | 19_000
 }
 
 pub Level is Json

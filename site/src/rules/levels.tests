@@ -23,6 +23,13 @@ test "three stars can be earned at every crossing" {
   for level in Level.all { expect stars_won(level, read_plan(thrifty_plan(level))) == 3 }
 }
 
+test "Long Water's third star goes up to $19,000, and a lean bridge can still earn it" {
+  expect [19_000, 19_001].map(cost => Level.long_water.stars_for(cost)) == [3, 2]
+  plan = read_plan(thrifty_plan(:long_water))
+  trial = try_building(Level.long_water.gorge(), plan)
+  expect (trial.last_stage(), plan.cost(), trial.peak_percent()) == (127, 18_066, 98)
+}
+
 test "the first bridge has the right pieces in the wrong order" {
   (given, answer) = (starting_plan(:mill_race), worked_answer(:mill_race))
   expect Set.of(given.pieces()) == Set.of(answer.pieces())
@@ -33,7 +40,7 @@ test "a price that meets a target exactly earns its star" {
   expect [6_500, 6_501, 9_000, 9_001].map(cost => Level.mill_race.stars_for(cost)) == [3, 2, 2, 1]
 }
 
-// These were found by a random search.
+// These were found by a random search, except that Long Water's is the owner's.
 pub fn thrifty_plan(level: Level) -> Text {
   match level {
     :mill_race => """
@@ -69,14 +76,17 @@ pub fn thrifty_plan(level: Level) -> Text {
       deck 7,0 10,0; remove 0,2 1,2; deck 6,0 7,0; remove -5,0 1,2
       """
     :long_water => """
-      deck 0,0 2,0; beam 0,-2 2,0; deck 2,0 5,0; stay -1,7 5,0
-      deck 5,0 8,0; stay -1,7 8,0; deck 8,0 11,0; beam 2,-1 2,0
-      stay 11,0 19,7; beam 5,0 8,1; beam 8,0 8,1; deck 11,0 14,0
-      beam 11,0 11,1; stay 14,0 19,7; beam 16,0 18,-2; beam 2,-1 5,0
-      deck 14,0 16,0; beam 16,-1 16,0; beam 0,-2 2,-1; deck 16,0 18,0
-      beam 8,1 11,1; beam 8,0 11,1; remove -1,7 5,0; beam 14,0 16,-1
-      remove -1,7 8,0; beam 11,1 14,0; beam 16,-1 18,-2; remove 11,0 19,7
-      remove 14,0 19,7
+      beam 0,-2 1,-1; deck 0,0 2,0; beam 0,0 1,-1; beam 1,-1 2,0
+      beam 2,0 3,2; deck 2,0 4,0; stay -1,7 4,0; stay 0,0 3,2
+      beam 4,0 6,2; beam 3,2 6,2; deck 4,0 6,0; beam 6,2 7,2
+      beam 6,0 6,2; deck 6,0 8,0; stay -1,7 8,0; beam 8,0 9,2
+      deck 8,0 11,0; beam 7,2 8,0; stay -1,7 11,0; beam 9,2 11,0
+      deck 11,0 14,0; beam 11,0 11,2; beam 11,0 13,2; beam 7,2 9,2
+      stay 14,0 19,7; beam 9,2 11,2; beam 11,2 13,2; beam 13,2 14,0
+      beam 17,-1 18,-2; beam 13,2 15,1; remove 0,0 3,2; beam 17,-1 18,0
+      beam 16,0 17,-1; beam 3,2 4,0; beam 6,0 7,2; remove -1,7 11,0
+      deck 16,0 18,0; beam 14,0 15,1; beam 15,1 16,0; remove -1,7 4,0
+      remove 14,0 19,7; remove -1,7 8,0; deck 14,0 16,0
       """
   }
 }

@@ -9,7 +9,7 @@ import ./notation { read_plan }
 import ./piece { Piece, Point }
 import ./placement { objection_to, steel_between }
 import ./plan { Plan }
-import ./samples { pieces }
+import ./samples { frail_span, pieces }
 import ./schedule { Stage, schedule }
 import ./statics { analyze }
 import ./vector { Vector }
@@ -193,7 +193,8 @@ fn Model.check_solver(self) -> Finding {
 // The thrifty plans have longer decks than the worked answers, and less regular frames.
 fn check_every_stage(level: Level, seed: u16) -> List<Finding> {
   gorge = level.gorge()
-  answers = [worked_answer(level), read_plan(thrifty_plan(level))]
+  var answers: List<Plan> = [worked_answer(level), read_plan(thrifty_plan(level))]
+  if level == :long_water { answers.push(read_plan(frail_span)) }
   stages = answers.flat_map(answer => schedule(gorge, altered(gorge, answer, seed)).stages)
   stages.map(stage => Model { gorge, stage }.check_solver())
 }

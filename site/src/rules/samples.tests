@@ -16,6 +16,18 @@ pub const overworked_stay = """
   beam 4,1 6,2; deck 4,0 6,0; deck 6,0 9,0
   """
 
+// At Long Water, every step of this holds, but the finished span can't bear the crane.
+pub const frail_span = """
+  deck 0,0 2,0; beam 0,-2 2,0; deck 2,0 5,0; stay -1,7 5,0
+  deck 5,0 8,0; stay -1,7 8,0; deck 8,0 11,0; beam 2,-1 2,0
+  stay 11,0 19,7; beam 5,0 8,1; beam 8,0 8,1; deck 11,0 14,0
+  beam 11,0 11,1; stay 14,0 19,7; beam 16,0 18,-2; beam 2,-1 5,0
+  deck 14,0 16,0; beam 16,-1 16,0; beam 0,-2 2,-1; deck 16,0 18,0
+  beam 8,1 11,1; beam 8,0 11,1; remove -1,7 5,0; beam 14,0 16,-1
+  remove -1,7 8,0; beam 11,1 14,0; beam 16,-1 18,-2; remove 11,0 19,7
+  remove 14,0 19,7
+  """
+
 pub fn creek(tonnes: Int = 10) -> Gorge {
   Gorge {
     span: 6,

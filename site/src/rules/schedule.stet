@@ -9,7 +9,10 @@ import ./piece { Coordinate, Piece, Point }
 import ./plan { Plan, Step, fitting, removal }
 
 // The crane starts this many squares from the edge, and parks as far onto the other bank.
-const parking_distance = 2
+pub const parking_distance = 2
+
+// The crane is building until it has parked on the far bank.
+pub type Errand = building | going_home
 
 pub data Stage {
   // How many of the plan's steps have been carried out.
@@ -17,6 +20,7 @@ pub data Stage {
   crane_x: Coordinate,
   standing: List<Piece>,
   paid: Int,
+  errand: Errand = :building,
 }
 
 // Why the next step can't be carried out.
@@ -47,20 +51,21 @@ spec fn has_no_repeats(pieces: [Piece]) -> Bool {
 // Between two stages, the crane either crawls one square along a road that's already there, or
 // stands still and carries out the next step, which is within its reach.
 pub spec fn can_follow(gorge: Gorge, plan: Plan, before: Stage, after: Stage) -> Bool {
-  if after.done == before.done {
-    (after.crane_x == before.crane_x + 1 or after.crane_x == before.crane_x - 1)
-      and has_road(gorge, before.standing, min(before.crane_x, after.crane_x))
-      and is_on_the_way(gorge, plan, before, after.crane_x)
-  } else {
-    after.done == before.done + 1
-      and before.done < plan.steps.size
-      and after.crane_x == before.crane_x
-      and is_in_reach(gorge, after.crane_x, plan.steps[before.done].piece)
-  }
+  after.errand == next_errand(gorge, plan, before)
+    and if after.done == before.done {
+      (after.crane_x == before.crane_x + 1 or after.crane_x == before.crane_x - 1)
+        and has_road(gorge, before.standing, min(before.crane_x, after.crane_x))
+        and is_on_the_way(gorge, plan, before, after.crane_x)
+    } else {
+      after.done == before.done + 1
+        and before.done < plan.steps.size
+        and after.crane_x == before.crane_x
+        and is_in_reach(gorge, after.crane_x, plan.steps[before.done].piece)
+    }
 }
 
 // The crane makes no detour, which could bring a sound bridge down. It heads for the nearest spot
-// that reaches its next piece, and after the last step, for the far bank.
+// that reaches its next piece, and after the last step, for the far bank and then for home.
 spec fn is_on_the_way(gorge: Gorge, plan: Plan, stage: Stage, next_x: Coordinate) -> Bool {
   any goal: Coordinate {
     is_goal(gorge, plan, stage, goal) and (goal - next_x).abs() < (goal - stage.crane_x).abs()
@@ -68,16 +73,35 @@ spec fn is_on_the_way(gorge: Gorge, plan: Plan, stage: Stage, next_x: Coordinate
 }
 
 spec fn is_goal(gorge: Gorge, plan: Plan, stage: Stage, x: Coordinate) -> Bool {
+  if next_errand(gorge, plan, stage) == :going_home { return x == -parking_distance }
   step = plan.steps.get(stage.done) else return x == gorge.span + parking_distance
   is_nearest_stand(gorge, stage.standing, stage.crane_x, step.piece, x)
+}
+
+// The crane turns for home once it has parked, with every step done.
+spec fn next_errand(gorge: Gorge, plan: Plan, stage: Stage) -> Errand {
+  has_parked = stage.done == plan.steps.size and stage.crane_x == gorge.span + parking_distance
+  if has_parked { :going_home } else { stage.errand }
 }
 
 pub spec fn is_faithful(gorge: Gorge, plan: Plan, stages: [Stage]) -> Bool {
   stages.size > 0
     and stages[0].done == 0
-    and stages[0].crane_x < 0
+    and stages[0].crane_x == -parking_distance
+    and stages[0].errand == :building
     and (every stage in stages { is_true_to(plan, stage) })
     and (every at in 1..stages.size { can_follow(gorge, plan, stages[at - 1], stages[at]) })
+}
+
+// The last stages take the finished bridge's crane over every square from the far bank to its
+// starting spot.
+pub spec fn ends_at_home(gorge: Gorge, plan: Plan, stages: [Stage]) -> Bool {
+  squares = gorge.span + 2 * parking_distance
+  stages.size > squares and every at in stages.size - 1 - squares..stages.size {
+    stages[at].done == plan.steps.size
+      and stages[at].crane_x == stages.size - 1 - at - parking_distance
+      and (at == stages.size - 1 - squares or stages[at].errand == :going_home)
+  }
 }
 
 // The step after those that are done can't be carried out, for the reason that's given.
@@ -99,8 +123,7 @@ pub fn schedule(gorge: Gorge, plan: Plan) -> Schedule {
   claim {
     last = latest(result.stages)
     match result.ending {
-      :crossed =>
-        is_buildable(gorge, plan) and last.done == plan.steps.size and last.crane_x > gorge.span
+      :crossed => is_buildable(gorge, plan) and ends_at_home(gorge, plan, result.stages)
       :gap_in_deck => is_real_gap(gorge, plan, last.done)
       :snagged(snag) => is_real_snag(gorge, plan, last.done, snag)
     }
@@ -109,7 +132,7 @@ pub fn schedule(gorge: Gorge, plan: Plan) -> Schedule {
   var stages: List<Stage> = [Stage { done: 0, crane_x: -parking_distance, standing: [], paid: 0 }]
   for at, step in plan.steps {
     invariant is_faithful(gorge, plan, stages) and latest(stages).done == at
-    invariant can_do_first(gorge, plan, at)
+    invariant can_do_first(gorge, plan, at) and latest(stages).errand == :building
     invariant road_leads_to(gorge, plan.steps[..at], latest(stages).crane_x)
 
     now = latest(stages)
@@ -133,6 +156,7 @@ pub fn schedule(gorge: Gorge, plan: Plan) -> Schedule {
   }
 
   drive(edit stages, gorge, plan, far_bank)
+  drive_home(edit stages, gorge, plan)
   Schedule { stages, ending: :crossed }
 }
 
@@ -153,17 +177,32 @@ pub fn latest(stages: [Stage]) -> read Stage { stages[stages.size - 1] }
 fn drive(edit stages: List<Stage>, gorge: Gorge, plan: Plan, goal: Coordinate) {
   proved require is_faithful(gorge, plan, stages)
   proved require can_drive(gorge, latest(stages).standing, latest(stages).crane_x, goal)
-  proved require is_goal(gorge, plan, latest(stages), goal)
-  claim is_faithful(gorge, plan, stages)
+  proved require is_goal(gorge, plan, latest(stages), goal) or latest(stages).crane_x == goal
+  proved require latest(stages).errand == :building
+  proved require latest(stages).done < plan.steps.size or goal == gorge.span + parking_distance
+  claim is_faithful(gorge, plan, stages) and latest(stages).errand == :building
   claim latest(stages).crane_x == goal and latest(stages).done == old latest(stages).done
 
   var now = copy latest(stages)
   while now.crane_x != goal {
     invariant is_faithful(gorge, plan, stages) and identical(latest(stages), now)
-    invariant can_drive(gorge, now.standing, now.crane_x, goal) and is_goal(gorge, plan, now, goal)
+    invariant can_drive(gorge, now.standing, now.crane_x, goal) and now.errand == :building
+    invariant now.crane_x == goal or is_goal(gorge, plan, now, goal)
 
     now.crane_x += if now.crane_x < goal { 1 } else { -1 }
     stages.push(now)
+  }
+}
+
+fn drive_home(edit stages: List<Stage>, gorge: Gorge, plan: Plan) {
+  proved require is_faithful(gorge, plan, stages) and latest(stages).done == plan.steps.size
+  proved require latest(stages).crane_x == gorge.span + parking_distance
+  proved require every x in 0..gorge.span { has_road(gorge, latest(stages).standing, x) }
+  claim is_faithful(gorge, plan, stages) and ends_at_home(gorge, plan, stages)
+
+  parked = copy latest(stages)
+  for crane_x in reverse -parking_distance..parked.crane_x {
+    stages.push(Stage { ..parked, crane_x, errand: :going_home })
   }
 }
 
@@ -171,6 +210,7 @@ fn after_next_step(plan: Plan, stage: Stage) -> Stage {
   proved require is_true_to(plan, stage) and stage.done < plan.steps.size
   claim is_true_to(plan, result)
   claim result.done == stage.done + 1 and result.crane_x == stage.crane_x
+  claim result.errand == stage.errand
 
   step = plan.steps[stage.done]
   standing = match step.job {

@@ -3,11 +3,22 @@ import ./samples { creek, pieces, stayed_bridge }
 
 fn schedule_of(text: Str) -> Schedule { schedule(creek(), read_plan(text)) }
 
-test "the crane crawls only as far as each step needs, and then crosses" {
+test "the crane crawls only as far as each step needs, and then crosses and drives home" {
   found = schedule_of(stayed_bridge)
   expect found.ending == :crossed
   expect found.stages.map(stage => "{stage.done}@{stage.crane_x}").join(" ")
     == "0@-2 0@-1 1@-1 2@-1 2@0 2@1 3@1 4@1 4@2 4@3 4@4 5@4 6@4 7@4 7@5 7@6 7@7 7@8"
+      + " 7@7 7@6 7@5 7@4 7@3 7@2 7@1 7@0 7@-1 7@-2"
+  expect found.stages.find_where(stage => stage.errand == :going_home) == 18
+}
+
+test "a crane that finishes at or beyond its parking spot still parks before it drives home" {
+  (last_piece, path) = each(("beam 11,0 11,1", "8 7 6"), ("beam 11,2 11,3", "10 9 8 7 6"))
+  gorge = Gorge { ..creek(), anchors: creek().anchors + [Point(11, 0), Point(11, 2)] }
+  found = schedule(gorge, read_plan("deck 0,0 3,0; deck 3,0 6,0; {last_piece}"))
+  finished = found.stages.filter(stage => stage.done == 3)
+  expect finished.map(stage => "{stage.crane_x}").join(" ").starts_with(path)
+  expect finished.count(stage => stage.errand == :going_home) == 10
 }
 
 test "a stay that has come down is gone, and is still paid for" {

@@ -4,7 +4,7 @@ import ./gorge { Gorge }
 import ./piece { Piece }
 import ./plan { Plan, Step }
 import ./schedule {
-  Snag, Stage, is_faithful, is_real_gap, is_real_snag, is_true_to, latest, schedule,
+  Snag, Stage, ends_at_home, is_faithful, is_real_gap, is_real_snag, is_true_to, latest, schedule,
 }
 import ./verdict { Failure, Verdict, broke_first, first_to_break, holds_up, judge }
 
@@ -37,11 +37,10 @@ pub fn try_building(gorge: Gorge, plan: Plan) -> Trial {
     }
   }
 
-  // No bridge opens before the crane is across, with a stay still up or a beam missing, or with a
-  // bill that isn't the price of each of its pieces taken once.
+  // No bridge opens before the crane is across and home again, with a stay still up or a beam
+  // missing, or with a bill that isn't the price of each of its pieces taken once.
   claim if result.outcome == :opened {
-    last = latest(result.stages)
-    last.crane_x > gorge.span and is_finished(plan, last)
+    ends_at_home(gorge, plan, result.stages) and is_finished(plan, latest(result.stages))
   }
 
   // A sound bridge always opens, and no other does.

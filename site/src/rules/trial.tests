@@ -1,7 +1,7 @@
 import ./answers { worked_answer }
 import ./levels { Level }
 import ./notation { read_piece, read_plan }
-import ./samples { creek, overworked_stay, stayed_bridge }
+import ./samples { creek, frail_span, overworked_stay, stayed_bridge }
 import ./verdict { Cause }
 
 fn trial(text: Str, tonnes: Int = 10) -> Trial {
@@ -57,6 +57,13 @@ test "a frame that leans on a stay falls, however lightly it leans" {
   plan = read_plan("beam 0,0 1,3; stay -1,5 1,3; beam 1,3 2,3; stay -1,5 2,3")
   found = try_building(Level.ferry_cut.gorge(), plan)
   expect found.outcome == collapse("stay -1,5 1,3", :slackened) and latest(found.stages).done == 4
+}
+
+test "a bridge that can't bear the crane's drive home doesn't open" {
+  found = try_building(Level.long_water.gorge(), read_plan(frail_span))
+  expect found.outcome == collapse("beam 2,-1 5,0", :buckled)
+  expect found.stages[95].crane_x == 20 and found.last_stage() == 102
+  expect latest(found.stages).crane_x == 13 and found.steps_before_trouble() is none
 }
 
 test "a bridge that stands but doesn't cross isn't opened" {

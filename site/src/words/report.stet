@@ -1,6 +1,7 @@
 // What the player is told about a build.
 import ../rules/gorge { Gorge }
 import ../rules/piece { Coordinate, Piece, meters_per_square }
+import ../rules/schedule { latest }
 import ../rules/trial { Trial }
 import ../rules/verdict { Cause, Failure, Strain }
 import ./names { capitalized, piece_name, tonnes }
@@ -8,6 +9,7 @@ import ./names { capitalized, piece_name, tonnes }
 // What the crane did to arrive at this stage.
 pub fn activity(trial: Trial, stage: Size) -> Text {
   if stage == 0 { return "ready to begin" }
+  if trial.stages[stage].errand == :going_home { return "driving home" }
   done = trial.stages[stage].done
   if trial.step_done_at(stage) is some(step) {
     name = piece_name(trial.plan, step.piece)
@@ -29,14 +31,24 @@ table fate(cause: Cause) -> Str {
   :slackened => "went slack"
 }
 
-pub fn failure_headline(trial: Trial, failure: Failure) -> Text {
-  name = capitalized(piece_name(trial.plan, failure.piece))
-  "{name} {fate(failure.cause)} while the crane was {activity(trial, trial.last_stage())}"
+pub fn failure_headline(gorge: Gorge, trial: Trial, failure: Failure) -> Text {
+  stage = latest(trial.stages)
+  event = "{capitalized(piece_name(trial.plan, failure.piece))} {fate(failure.cause)}"
+  match stage.errand {
+    :building => "{event} while the crane was {activity(trial, trial.last_stage())}"
+    :going_home => "{event} while the crane was driving home, {whereabouts(gorge, stage.crane_x)}"
+  }
 }
 
 pub fn failure_advice(trial: Trial, failure: Failure) -> Text {
   load = against_limit(trial.verdicts[trial.last_stage()].strain_on(failure.piece))
+
+  // A stay is no help to a finished span.
+  is_finished = latest(trial.stages).errand != :building
   match failure.cause {
+    :snapped if is_finished => "It was pulled with {load}. Make the truss deeper."
+    :buckled if is_finished =>
+      "It was pushed with {load}. Long beams buckle soonest. Try a deeper truss of shorter beams."
     :snapped => "It was pulled with {load}. Share its load with a stay, or make the truss deeper."
     :buckled => "It was pushed with {load}. Long beams buckle soonest. Try a stay, or a deeper truss of shorter beams."
     :swung => "Nothing stopped it from turning on its pin. A loose piece can hold up only itself, so close its triangle or stay it before it has to carry anything."

@@ -5,7 +5,7 @@ import ../rules/trial { try_building }
 fn report_on(plan: Str, crane: Int = 10) -> Text {
   trial = try_building(creek(tonnes: crane), read_plan(plan))
   :collapsed(failure) = trial.outcome else return "It stood."
-  "{failure_headline(trial, failure)}. {failure_advice(trial, failure)}"
+  "{failure_headline(creek(), trial, failure)}. {failure_advice(trial, failure)}"
 }
 
 test "a stay that's pulled too hard is said to snap" {
