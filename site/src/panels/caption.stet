@@ -69,6 +69,9 @@ view Outcome(trial: Trial) {
         <button on.click={run(:open(next))}>"On to {next.title}"</button>
       }
     }
+    :passed => <Message title="The span passes the test">
+      "It bore the crane all the way across, and the worst strain was {trial.peak_percent()}%. The bridge still has to be built."
+    </Message>
     :gap_in_deck => <Message title="The deck doesn't reach the far bank" is_alarm>
       "Nothing fell, but the crane has to drive all the way across. Lay deck along the whole road."
     </Message>

@@ -15,7 +15,7 @@ import ./statics { analyze }
 import ./vector { Vector }
 
 // A plan, or just the start of one, with some pieces added, moved or erased.
-fn altered(gorge: Gorge, take plan: Plan, seed: u16) -> Plan {
+pub fn altered(gorge: Gorge, take plan: Plan, seed: u16) -> Plan {
   var rng = random.new(seed)
   if rng.below(2) == 0 {
     for piece in plan.pieces()[rng.below(7)..] { plan.erase(piece) }

@@ -63,6 +63,13 @@ pub fn Plan.pieces(self) -> List<Piece> {
   pieces
 }
 
+// The pieces of the finished span, in the order that they're fitted.
+pub fn Plan.steel(self) -> List<Piece> {
+  claim every piece: Piece { result.has(piece) == (@has(piece) and not piece.is_stay()) }
+
+  @pieces().filter(piece => not piece.is_stay())
+}
+
 pub fn Plan.cost(self) -> Int {
   claim result == @pieces().sum(piece => piece.price())
 

@@ -2,6 +2,7 @@
 import ./gorge { Crane, Gorge }
 import ./notation { read_plan }
 import ./piece { Piece, Point }
+import ./plan { Plan }
 
 // This crosses the creek, and uses a stay on the way.
 pub const stayed_bridge = """
@@ -27,6 +28,22 @@ pub const frail_span = """
   remove -1,7 8,0; beam 11,1 14,0; beam 16,-1 18,-2; remove 11,0 19,7
   remove 14,0 19,7
   """
+
+// Otter Gap's answer with its decks first, and a stay that comes too late to help.
+pub const decks_first = """
+  deck 0,0 2,0; deck 2,0 4,0; deck 4,0 6,0; deck 6,0 8,0
+  beam 0,0 1,-2; beam 0,-2 1,-2; beam 1,-2 2,0; beam 1,-2 3,-2; beam 2,0 3,-2
+  beam 3,-2 4,0; beam 3,-2 5,-2; beam 4,0 5,-2; beam 5,-2 6,0; beam 6,0 8,-2
+  stay 0,0 3,-2
+  """
+
+// Across Long Water, a truss one square deep can't bear its own weight.
+pub fn shallow_truss() -> Plan {
+  decks = List.filled_by(9, n => "deck {2 * n},0 {2 * n + 2},0")
+  zigzag = List.filled_by(18, x => "beam {x},{x % 2} {x + 1},{1 - x % 2}")
+  top = List.filled_by(8, n => "beam {2 * n + 1},1 {2 * n + 3},1")
+  read_plan((decks + zigzag + top).join(";"))
+}
 
 pub fn creek(tonnes: Int = 10) -> Gorge {
   Gorge {

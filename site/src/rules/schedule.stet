@@ -11,8 +11,8 @@ import ./plan { Plan, Step, fitting, removal }
 // The crane starts this many squares from the edge, and parks as far onto the other bank.
 pub const parking_distance = 2
 
-// The crane is building until it has parked on the far bank.
-pub type Errand = building | going_home
+// In a build, the crane is building until it has parked on the far bank.
+pub type Errand = building | going_home | testing
 
 pub data Stage {
   // How many of the plan's steps have been carried out.

@@ -6,36 +6,17 @@ import ./plan { Plan, Step }
 import ./schedule {
   Snag, Stage, ends_at_home, is_faithful, is_real_gap, is_real_snag, is_true_to, latest, schedule,
 }
-import ./verdict { Failure, Verdict, broke_first, first_to_break, holds_up, judge }
+import ./verdict { Failure, Order, Verdict, arranged, broke_first, first_to_break, holds_up, judge }
 
-pub type Outcome = opened | gap_in_deck | snagged(Snag) | collapsed(Failure)
+// Only a build opens, and only a test passes.
+pub type Outcome = opened | passed | gap_in_deck | snagged(Snag) | collapsed(Failure)
 
 // There's a verdict for each stage.
 pub data Trial { plan: Plan, stages: List<Stage>, verdicts: List<Verdict>, outcome: Outcome }
 
 pub fn try_building(gorge: Gorge, plan: Plan) -> Trial {
   claim result.plan == plan
-  claim is_faithful(gorge, plan, result.stages) and result.verdicts.size == result.stages.size
-
-  // Every stage is judged on what stands at that moment, with the crane where it then is.
-  claim every at, stage in result.stages {
-    identical(result.verdicts[at], judge(gorge, stage.standing, stage.crane_x))
-  }
-
-  // A trial ends at the first stage that fails.
-  claim every at in 0..result.verdicts.size - 1 { result.verdicts[at].failure is none }
-  claim (result.outcome is :collapsed(_))
-    == (result.verdicts[result.verdicts.size - 1].failure is not none)
-
-  // The blame goes to the piece that came loose, or else to the first that passed its limit.
-  claim if result.outcome is :collapsed(failure) {
-    last = result.verdicts.size - 1
-    if result.verdicts[last].is_loose() {
-      result.verdicts[last].failure == failure
-    } else {
-      last > 0 and broke_first(failure, result.verdicts[last - 1], result.verdicts[last])
-    }
-  }
+  claim is_faithful(gorge, plan, result.stages) and is_fairly_judged(gorge, result)
 
   // No bridge opens before the crane is across and home again, with a stay still up or a beam
   // missing, or with a bill that isn't the price of each of its pieces taken once.
@@ -45,8 +26,7 @@ pub fn try_building(gorge: Gorge, plan: Plan) -> Trial {
 
   // A sound bridge always opens, and no other does.
   claim (result.outcome == :opened)
-    == (is_buildable(gorge, plan)
-      and every stage in result.stages { holds_up(gorge, stage.standing, stage.crane_x) })
+    == (is_buildable(gorge, plan) and every stage in result.stages { holds(gorge, stage) })
 
   // Work goes on up to the first step that can't be done, and a snag or a gap is never made up.
   claim can_do_first(gorge, plan, latest(result.stages).done)
@@ -54,28 +34,85 @@ pub fn try_building(gorge: Gorge, plan: Plan) -> Trial {
     :snagged(snag) => is_real_snag(gorge, plan, latest(result.stages).done, snag)
     :gap_in_deck => is_real_gap(gorge, plan, latest(result.stages).done)
     :opened | :collapsed(_) => true
+    :passed => false
   }
 
   planned = schedule(gorge, plan)
   proof never_goes_back(gorge, plan, planned.stages)
-  var verdicts = List<Verdict>()
-  for at, stage in planned.stages {
-    verdict = judge(gorge, stage.standing, stage.crane_x)
-    verdicts.push(verdict)
-    if verdict.failure is some(failure) {
-      first = if verdict.is_loose() { failure } else { first_to_break(verdicts[at - 1], verdict) }
-      return Trial { plan, stages: planned.stages[..at + 1], verdicts, outcome: :collapsed(first) }
-    }
-  }
-
   proof finishes_with_last_step(plan, latest(planned.stages))
-  outcome: Outcome = match planned.ending {
+  if_all_hold: Outcome = match planned.ending {
     :crossed => :opened
     :gap_in_deck => :gap_in_deck
     :snagged(snag) => :snagged(snag)
   }
 
-  Trial { plan, stages: planned.stages, verdicts, outcome }
+  judge_in_turn(gorge, plan, planned.stages, if_all_hold)
+}
+
+pub fn judge_in_turn(gorge: Gorge, plan: Plan, stages: [Stage], if_all_hold: Outcome) -> Trial {
+  proved require stages.size > 0 and if_all_hold is not :collapsed(_)
+  claim result.plan == plan and is_fairly_judged(gorge, result)
+  claim result.stages.size <= stages.size
+    and identical(result.stages[..], stages[..result.stages.size])
+  claim if result.outcome is :collapsed(_) {
+    not holds(gorge, latest(result.stages))
+  } else {
+    result.outcome == if_all_hold
+      and result.stages.size == stages.size
+      and every stage in stages { holds(gorge, stage) }
+  }
+
+  var verdicts = List<Verdict>()
+  for at, stage in stages {
+    verdict = judge(gorge, stage.standing, stage.crane_x, order_for(stage))
+    verdicts.push(verdict)
+    if verdict.failure is some(failure) {
+      first = if at == 0 or verdict.is_loose() {
+        failure
+      } else {
+        first_to_break(verdicts[at - 1], verdict)
+      }
+
+      return Trial { plan, stages: stages[..at + 1], verdicts, outcome: :collapsed(first) }
+    }
+  }
+
+  Trial { plan, stages, verdicts, outcome: if_all_hold }
+}
+
+// The drive home is solved just as the test is, so the two can't differ by so much as a rounding.
+fn order_for(stage: Stage) -> Order {
+  if stage.errand == :building { :as_fitted } else { :by_position }
+}
+
+pub spec fn holds(gorge: Gorge, stage: Stage) -> Bool {
+  holds_up(gorge, arranged(stage.standing, order_for(stage)), stage.crane_x)
+}
+
+pub spec fn is_fairly_judged(gorge: Gorge, trial: Trial) -> Bool {
+  (stages, verdicts, last) = (trial.stages, trial.verdicts, trial.verdicts.size - 1)
+  last >= 0
+    and verdicts.size == stages.size
+    // Every stage is judged on what stands at that moment, with the crane where it then is.
+    and (every at, stage in stages {
+      identical(verdicts[at], judge(gorge, stage.standing, stage.crane_x, order_for(stage)))
+    })
+    // A trial ends at the first stage that fails.
+    and (every at in 0..last { verdicts[at].failure is none })
+    and (trial.outcome is :collapsed(_)) == (verdicts[last].failure is not none)
+    and if trial.outcome is :collapsed(failure) { is_to_blame(failure, verdicts) } else { true }
+}
+
+// The blame goes to the piece that came loose, or else to the first that passed its limit. With no
+// stage before to go by, it's the one that's furthest over.
+spec fn is_to_blame(failure: Failure, verdicts: [Verdict]) -> Bool {
+  last = verdicts.size - 1
+  last >= 0
+    and if last == 0 or verdicts[last].is_loose() {
+      verdicts[last].failure == failure
+    } else {
+      broke_first(failure, verdicts[last - 1], verdicts[last])
+    }
 }
 
 spec fn is_finished(plan: Plan, stage: Stage) -> Bool {
@@ -96,6 +133,8 @@ proof fn finishes_with_last_step(plan: Plan, stage: Stage) {
   claim if stage.done == plan.steps.size { is_finished(plan, stage) }
 }
 
+pub fn Trial.is_test(self) -> Bool { @stages[0].errand == :testing }
+
 pub fn Trial.last_stage(self) -> Size { @stages.size - 1 }
 
 // The step that this stage completed, or none if the crane only moved.
@@ -113,7 +152,7 @@ pub fn Trial.culprit(self) -> Piece? {
   match @outcome {
     :collapsed(failure) => failure.piece
     :snagged(_) => @plan.steps[latest(@stages).done].piece
-    :opened | :gap_in_deck => none
+    :opened | :passed | :gap_in_deck => none
   }
 }
 

@@ -31,17 +31,38 @@ pub data Failure { piece: Piece, cause: Cause }
 
 pub data Verdict { strains: List<Strain>, shifts: Map<Point, Vector> = Map(), failure: Failure? }
 
+// The order in which the solver takes the pieces decides which loose one it names, and its last
+// digits. By position, even those owe nothing to the numbering.
+pub type Order = as_fitted | by_position
+
+pub fn arranged(pieces: [Piece], order: Order) -> List<Piece> {
+  claim is_permutation(result, pieces)
+
+  var list: List<Piece> = pieces
+  if order == :by_position { list.sort_by(position_of) }
+  list
+}
+
+fn position_of(piece: Piece) -> (Int, Int, Int, Int, Int) {
+  (piece.from.x, piece.from.y, piece.to.x, piece.to.y, Int(piece.kind))
+}
+
 // This is given nothing of the plan, so nothing that comes later can help a stage or harm it.
-pub fn judge(gorge: Gorge, standing: [Piece], crane_x: Coordinate) -> Verdict {
+pub fn judge(
+  gorge: Gorge,
+  standing: [Piece],
+  crane_x: Coordinate,
+  order: Order = :as_fitted,
+) -> Verdict {
   claim result.strains.size == standing.size
   claim every at, strain in result.strains { strain.piece == standing[at] }
-  claim (result.failure is none) == holds_up(gorge, standing, crane_x)
+  claim (result.failure is none) == holds_up(gorge, arranged(standing, order), crane_x)
   claim if result.failure is none {
     every strain in result.strains { is_bearable(strain) }
   }
 
   // The verdict is the solver's answer for these pieces, with the crane at this spot.
-  claim match analyze(gorge, standing, crane_x) {
+  claim match analyze(gorge, arranged(standing, order), crane_x) {
     :swinging(piece) => result.failure == Failure { piece, cause: :swung }
     :leaning_on(piece) => result.failure == Failure { piece, cause: :slackened }
     :balanced(forces, shifts) => result.failure?.cause is none | some(:snapped | :buckled)
@@ -52,16 +73,16 @@ pub fn judge(gorge: Gorge, standing: [Piece], crane_x: Coordinate) -> Verdict {
   claim every strain in result.strains { has_true_percent(strain) }
 
   // A piece only snaps under too much pull, and only buckles under too much push. No other piece is
-  // further over its limit.
+  // further over its limit, and no earlier one is as far.
   claim if result.failure is some(failure) and failure.cause is :snapped | :buckled {
-    any worst in result.strains {
+    any at, worst in result.strains {
       worst.piece == failure.piece
         and is_broken_by(failure.cause, worst)
-        and every other in result.strains { other.percent <= worst.percent }
+        and is_hardest_worked(result.strains, at)
     }
   }
 
-  match analyze(gorge, standing, crane_x) {
+  match analyze(gorge, arranged(standing, order), crane_x) {
     :swinging(piece) => unstable(standing, Failure { piece, cause: :swung })
     :leaning_on(piece) => unstable(standing, Failure { piece, cause: :slackened })
     :balanced(forces, shifts) => {
@@ -94,13 +115,21 @@ spec fn is_broken_by(cause: Cause, strain: Strain) -> Bool {
     or (cause == :buckled and strain.kilograms < -push_limit(strain.piece))
 }
 
-spec fn has_true_percent(strain: Strain) -> Bool {
-  limit = if strain.kilograms < 0 {
-    push_limit(strain.piece)
-  } else {
-    pull_limit(strain.piece.kind)
-  }
+spec fn true_limit(strain: Strain) -> Int {
+  if strain.kilograms < 0 { push_limit(strain.piece) } else { pull_limit(strain.piece.kind) }
+}
 
+// This compares the exact shares of the limits, and not the rounded percentages.
+spec fn is_hardest_worked(strains: [Strain], at: Size) -> Bool {
+  every other_at, other in strains {
+    lead = strains[at].kilograms.abs() * true_limit(other)
+      - other.kilograms.abs() * true_limit(strains[at])
+    lead > 0 or (lead == 0 and at <= other_at)
+  }
+}
+
+spec fn has_true_percent(strain: Strain) -> Bool {
+  limit = true_limit(strain)
   (strain.percent - 1) * limit < 100 * strain.kilograms.abs() <= strain.percent * limit
 }
 
@@ -128,18 +157,26 @@ pub fn Strain.limit(self) -> Int { limit_for(@piece, @kilograms) }
 
 // Which piece gave way first also depends on the stage before, so that's left to `first_to_break`.
 fn furthest_over(strains: [Strain]) -> Failure? {
-  claim (result is none) == every strain in strains { strain.percent <= 100 }
+  claim (result is none) == every strain in strains { is_bearable(strain) }
   claim if result is some(failure) {
-    any worst in strains {
+    any at, worst in strains {
       worst.piece == failure.piece
-        and failure.cause == (if worst.kilograms < 0 { :buckled } else { :snapped })
-        and every other in strains { other.percent <= worst.percent }
+        and is_broken_by(failure.cause, worst)
+        and is_hardest_worked(strains, at)
     }
   }
 
-  worst = try strains.max_by(strain => strain.percent)
-  if worst.percent <= 100 { return none }
-  breaking_of(worst)
+  if strains.all(strain => strain.kilograms.abs() <= strain.limit()) { return none }
+  var worst: Size = 0
+  for at, strain in strains {
+    if strain.is_worked_harder_than(strains[worst]) { worst = at }
+  }
+
+  breaking_of(strains[worst])
+}
+
+fn Strain.is_worked_harder_than(self, other: Strain) -> Bool {
+  @kilograms.abs() * other.limit() > other.kilograms.abs() * @limit()
 }
 
 fn breaking_of(strain: Strain) -> Failure {

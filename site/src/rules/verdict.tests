@@ -19,6 +19,13 @@ test fate {
   "stay 0,0 9,4", 35_001.0  => :snapped
 }
 
+test "of pieces with the same whole percentage, the one that's truly furthest over is named" {
+  beams = pieces("beam 0,0 1,0; beam 1,0 2,0; beam 2,0 3,0")
+  strains = List.filled_by(3, at => strain_under(beams[at], [-52_500.0, -52_700.0, 52_700.0][at]))
+  expect strains.map(strain => strain.percent) == [132, 132, 132]
+  expect furthest_over(strains) == Failure { piece: beams[1], cause: :buckled }
+}
+
 test "a frame that leans on a stay fails, though nothing is overloaded" {
   verdict = judge(creek(), pieces("deck 0,0 2,0; stay 0,-2 2,0"), -1)
   expect verdict.failure == Failure { piece: read_piece("stay 0,-2 2,0"), cause: :slackened }

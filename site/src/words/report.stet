@@ -8,6 +8,10 @@ import ./names { capitalized, piece_name, tonnes }
 
 // What the crane did to arrive at this stage.
 pub fn activity(trial: Trial, stage: Size) -> Text {
+  if trial.is_test() {
+    return if stage == 0 { "testing the span's own weight" } else { "testing the span" }
+  }
+
   if stage == 0 { return "ready to begin" }
   if trial.stages[stage].errand == :going_home { return "driving home" }
   done = trial.stages[stage].done
@@ -37,6 +41,7 @@ pub fn failure_headline(gorge: Gorge, trial: Trial, failure: Failure) -> Text {
   match stage.errand {
     :building => "{event} while the crane was {activity(trial, trial.last_stage())}"
     :going_home => "{event} while the crane was driving home, {whereabouts(gorge, stage.crane_x)}"
+    :testing => "{event} in the test, with the crane {whereabouts(gorge, stage.crane_x)}"
   }
 }
 
