@@ -7,6 +7,7 @@ import ./panels/bill { Bill, Stars }
 import ./panels/caption { Caption }
 import ./panels/help { Help }
 import ./panels/order { Order }
+import ./panels/run_label { RunLabel }
 import ./panels/timeline { Strip }
 import ./panels/toolbar { Toolbar }
 import ./panels/view_controls { ViewControls }
@@ -50,6 +51,7 @@ view Page() {
       <tabs.Panel id="levels" class="workspace">
         <section class="site" aria-label="The site">
           <Toolbar/>
+          <RunLabel/>
           <Scene/>
           <ViewControls/>
           <Caption/>

@@ -1,11 +1,11 @@
 import test_tabs { BrowserTab, becomes_true, css, open_blank_tab, open_tab, wait }
-import ./playing { aim, build, click_at, draw, go_to, kept_costs, open_at, open_with_plan, shown }
+import ./playing {
+  aim, build, click_at, draw, go_to, headline, kept_costs, open_at, open_with_plan, shown,
+}
 import ./rules/notation { read_plan }
 import ./rules/samples { frail_span }
 
 with test_tabs
-
-fn headline(tab: BrowserTab) -> Text { shown(tab, ".caption h2") }
 
 test "the first bridge falls, and opens once one beam is renumbered" {
   tab = open_tab("/")

@@ -43,6 +43,13 @@ pub fn build(tab: BrowserTab) {
   tab.click("Skip to the result")
 }
 
+pub fn test_span(tab: BrowserTab) {
+  tab.click("Test span")
+  tab.click("Skip to the result")
+}
+
+pub fn headline(tab: BrowserTab) -> Text { shown(tab, ".caption h2") }
+
 // The costs of the plans that Kept plans lists, from the top.
 pub fn kept_costs(tab: BrowserTab) -> List<Text> {
   tab.click("Kept plans")

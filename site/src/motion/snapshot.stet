@@ -35,7 +35,8 @@ fn eased(share: F64) -> F64 {
 
 pub fn snapshot_of(trial: Trial, stage: Size) -> Snapshot {
   // A frame that has come loose has no resting state, so it keeps its last shape and glow.
-  settled = trial.verdicts[if trial.verdicts[stage].is_loose() { stage - 1 } else { stage }]
+  has_come_loose = stage > 0 and trial.verdicts[stage].is_loose()
+  settled = trial.verdicts[if has_come_loose { stage - 1 } else { stage }]
   rods = trial.stages[stage].standing.map(piece => sagged(piece, settled))
   Snapshot { rods, crane: crane_pose(trial, stage, settled.shifts) }
 }

@@ -6,7 +6,9 @@ import ../state/commands { run }
 import ../state/desk
 import ../state/pen
 import ../state/playback
-import ../words/advice { introduction, snag_advice, snag_headline }
+import ../words/advice {
+  introduction, obstacle_advice, obstacle_headline, snag_advice, snag_headline,
+}
 import ../words/names { capitalized, dollars, piece_name, stars }
 import ../words/report { activity, failure_advice, failure_headline, whereabouts }
 
@@ -22,7 +24,11 @@ pub view Caption() {
 }
 
 view WhileDrawing() {
-  if desk.snag is some((step, snag)) {
+  if playback.obstacle is some(obstacle) {
+    <Message title={obstacle_headline(desk.plan, obstacle)} is_alarm>
+      {obstacle_advice(obstacle)}
+    </Message>
+  } else if desk.snag is some((step, snag)) {
     <Snagged step={step} snag={snag}/>
   } else if pen.tool == :number and desk.marker < desk.plan.steps.size {
     <Message title="Which piece is step {desk.marker + 1}?">
@@ -48,9 +54,10 @@ view Message(title: Str, is_alarm: Bool = false, children: view()) {
 
 view Progress(trial: Trial) {
   stage = trial.stages[playback.stage]
+  paid = if trial.is_test() { "" } else { ", and {dollars(stage.paid)} has been paid" }
 
   <Message title={capitalized(activity(trial, playback.stage))}>
-    "The crane is {whereabouts(desk.gorge, stage.crane_x)}, and {dollars(stage.paid)} has been paid."
+    "The crane is {whereabouts(desk.gorge, stage.crane_x)}{paid}."
     if trial.verdicts[playback.stage].worst() is some(worst) and worst.percent > 0 {
       " Hardest worked is {piece_name(trial.plan, worst.piece)}, at {worst.percent}% of its limit."
     }

@@ -1,9 +1,8 @@
-// The strip under the picture. It has a bar for each stage of a build, and otherwise the catalog.
+// The strip under the picture. It has a bar for each stage of a trial, and otherwise the catalog.
 import ../picture/works { hue_for }
 import ../rules/piece { Kind }
 import ../rules/trial { Trial }
 import ../rules/verdict { pull_limit }
-import ../state/desk
 import ../state/playback
 import ../words/names { dollars }
 import ../words/report { activity }
@@ -19,11 +18,11 @@ view Timeline(trial: Trial) {
   var is_dragging = false
 
   fn scrub(event: PointerEvent) {
-    playback.show((event.x / event.width * F64(desk.last_stage + 1)).to_int_clamped())
+    playback.show((event.x / event.width * F64(playback.planned_last_stage + 1)).to_int_clamped())
   }
 
   <p>
-    <strong id="stage">"Stage {playback.stage} of {desk.last_stage}"</strong>
+    <strong id="stage">"Stage {playback.stage} of {playback.planned_last_stage}"</strong>
     "Worst strain in each"
   </p>
   <div
@@ -39,7 +38,11 @@ view Timeline(trial: Trial) {
     }
     on.pointercancel={@is_dragging = false}
   >
-    <svg viewBox="0 0 {desk.last_stage + 1} 100" preserveAspectRatio="none" aria-hidden="true">
+    <svg
+      viewBox="0 0 {playback.planned_last_stage + 1} 100"
+      preserveAspectRatio="none"
+      aria-hidden="true"
+    >
       for stage, verdict in trial.verdicts key stage {
         if stage > playback.furthest_stage { continue }
         height = if verdict.failure is none { verdict.worst_percent() } else { 100 }

@@ -3,7 +3,7 @@ import icons { Icon }
 import ../state/commands { run }
 import ../state/desk
 import ../state/pen { Tool }
-import ../state/playback
+import ../state/playback { Run }
 
 pub view Toolbar() {
   <div class="toolbar">
@@ -39,7 +39,11 @@ pub view Toolbar() {
     >
       <Icon name={icons.redo_2}/>
     </button>
-    <PlayButtons/>
+    if playback.trial is not none { <RunButtons/> }
+    <div class="play">
+      <PlayButton kind={:span_test}><Icon name={icons.weight}/>"Test span"</PlayButton>
+      <PlayButton kind={:build}><Icon name={icons.play}/>"Build"</PlayButton>
+    </div>
   </div>
 }
 
@@ -54,42 +58,40 @@ view ToolButton(tool: Tool, tip: Str, children: view()) {
   </button>
 }
 
-view PlayButtons() {
-  <div class="play">
-    if playback.trial is not none {
-      <button class="ghost" on.click={run(:edit_plan)}><Icon name={icons.pencil}/>"Edit"</button>
-      <button
-        class="ghost icon"
-        aria-label="Fast"
-        data-tip="Fast"
-        aria-pressed={playback.is_fast}
-        on.click={playback.toggle_speed()}
-      >
-        <Icon name={icons.fast_forward}/>
-      </button>
-      <button
-        class="ghost icon"
-        aria-label="Skip to the result"
-        data-tip="Skip to the result"
-        disabled={playback.is_at_result}
-        on.click={playback.show_result()}
-      >
-        <Icon name={icons.skip_forward}/>
-      </button>
-    }
-    <button class="primary" on.click={run(:play)}>
-      if playback.phase != :still {
-        <Icon name={icons.pause}/>"Pause"
-      } else {
-        <Icon name={icons.play}/>
-        if playback.trial is none {
-          "Build"
-        } else if playback.is_at_result {
-          "Replay"
-        } else {
-          "Resume"
-        }
-      }
+view RunButtons() {
+  <div class="run">
+    <button class="ghost" on.click={run(:edit_plan)}><Icon name={icons.pencil}/>"Edit"</button>
+    <button
+      class="ghost icon"
+      aria-label="Fast"
+      data-tip="Fast"
+      aria-pressed={playback.is_fast}
+      on.click={playback.toggle_speed()}
+    >
+      <Icon name={icons.fast_forward}/>
+    </button>
+    <button
+      class="ghost icon"
+      aria-label="Skip to the result"
+      data-tip="Skip to the result"
+      disabled={playback.is_at_result}
+      on.click={playback.show_result()}
+    >
+      <Icon name={icons.skip_forward}/>
     </button>
   </div>
+}
+
+// The button that starts a run also pauses, resumes and replays it.
+view PlayButton(kind: Run, children: view()) {
+  <button class.primary={kind == (playback.run else :build)} on.click={run(:play(kind))}>
+    if playback.run != kind {
+      children()
+    } else if playback.phase != :still {
+      <Icon name={icons.pause}/>"Pause"
+    } else {
+      <Icon name={icons.play}/>
+      if playback.is_at_result { "Replay" } else { "Resume" }
+    }
+  </button>
 }

@@ -2,6 +2,7 @@
 import browser
 import extra/gestures { Pointers }
 import ../motion/pose { Pose }
+import ../rules/piece { Piece }
 import ../rules/vector { Vector }
 import ../state/desk
 import ../state/framing { Direction }
@@ -119,11 +120,16 @@ fn move_pen(direction: Vector) {
 // The crane is faint here, so that the plan can be read over it.
 view DrawingBoard() {
   live base = Vector { x: F64(desk.crane_x) }
+  live culprit: Piece? = match playback.obstacle {
+    some(:unjoined(piece)) => piece
+    some(:gap_in_deck) => none
+    none => desk.snag.map(((step, _)) => step.piece)
+  }
 
   <Grid gorge={desk.gorge}/>
   <Reach crane={desk.gorge.crane} base={@base}/>
   <Crawler crane={desk.gorge.crane} pose={Pose { base: @base }} opacity={0.25}/>
-  if desk.snag is some((step, _)) { <path class="culprit" d={line_of(step.piece)}/> }
+  if @culprit is some(piece) { <path class="culprit" d={line_of(piece)}/> }
   <Blueprint plan={desk.plan} marker={desk.marker} label_scale={framing.viewport.label_scale()}/>
   <PenMarks/>
 }

@@ -1,4 +1,4 @@
-// The bridge as it's being built, glowing with strain.
+// The bridge as it's being built or tested, glowing with strain.
 import ../motion/snapshot { Rod, Snapshot }
 import ../rules/gorge { water_level }
 import ../rules/trial { Trial }
@@ -15,7 +15,7 @@ import ./crawler { Crawler, Reach }
 pub view Works(trial: Trial, moment: Snapshot) {
   live culprit = if playback.is_at_result { trial.culprit() } else { none }
 
-  for step in trial.plan.steps[playback.steps_done..] key step {
+  for step in trial.plan.steps[trial.stages[playback.stage].done..] key step {
     if step.job == :fit {
       <path class="unbuilt" d={line_of(step.piece)}/>
       if step.piece == @culprit { <path class="culprit" d={line_of(step.piece)}/> }
@@ -23,7 +23,7 @@ pub view Works(trial: Trial, moment: Snapshot) {
   }
   if playback.is_at_result and trial.outcome == :opened {
     <Celebration span={desk.gorge.span}/>
-  } else if playback.phase is :still | :building {
+  } else if playback.phase is :still | :running {
     <Reach crane={desk.gorge.crane} base={moment.crane.base}/>
   }
   <filter id="blur" filterUnits="userSpaceOnUse" x="-240" y="-320" width="1200" height="560">

@@ -7,7 +7,7 @@ import ./archive
 import ./desk
 import ./framing { Look }
 import ./pen { Tool }
-import ./playback
+import ./playback { Run }
 
 pub type Action =
   | open(Level)
@@ -21,7 +21,7 @@ pub type Action =
   | undo
   | redo
   | look(Look)
-  | play
+  | play(Run)
   | edit_plan
 
 pub live all: List<Command<Action>> = [
@@ -31,8 +31,9 @@ pub live all: List<Command<Action>> = [
   Command { id: :pick_up(:erase), label: "Erase", keys: "e" },
   Command { id: :undo, label: "Undo", keys: "mod+z" },
   Command { id: :redo, label: "Redo", keys: "mod+shift+z" },
-  Command { id: :play, label: "Build or pause", keys: "p" },
-  Command { id: :edit_plan, label: "Drop a stroke, or leave a build", keys: "escape" },
+  Command { id: :play(playback.run else :build), label: "Build, pause or replay", keys: "p" },
+  Command { id: :play(:span_test), label: "Test the span", keys: "t" },
+  Command { id: :edit_plan, label: "Drop a stroke, or leave a run", keys: "escape" },
   Command { id: :look(:closer), label: "Zoom in", keys: "plus" },
   Command { id: :look(:further), label: "Zoom out", keys: "-" },
   Command { id: :look(:whole), label: "Show the whole picture", keys: "0" },
@@ -49,14 +50,14 @@ pub fn run(chosen: Action) {
   if chosen is not :look(_) { pen.cancel() }
   match chosen {
     :look(way) => framing.look(way)
-    :play => playback.play_or_pause()
+    :play(kind) => playback.play_or_pause(kind)
     :go_to(step) if playback.trial is not none => playback.show_step(step)
     :go_to_end if playback.trial is not none => playback.show_result()
     else => run_at_desk(chosen)
   }
 }
 
-// A build shows the plan as it was, so it's put away before anything can change that.
+// A trial shows the plan as it was, so it's put away before anything can change that.
 fn run_at_desk(chosen: Action) {
   playback.close()
   match chosen {
@@ -70,7 +71,7 @@ fn run_at_desk(chosen: Action) {
     :choose(plan) => desk.replace_plan(plan)
     :undo => desk.undo_change()
     :redo => desk.redo_change()
-    :edit_plan | :play | :look(_) => {}
+    :edit_plan | :play(_) | :look(_) => {}
   }
 
   // A fresh sheet has nothing to number or erase.

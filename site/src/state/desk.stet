@@ -57,6 +57,9 @@ pub fn release_marker() { @bench.change(it => it.release_marker()) }
 
 // Records a success, or leaves the marker where a build went wrong, ready for the mend.
 pub fn take_in(trial: Trial) {
+  // A test never moves the marker, or counts toward Best or the stars.
+  proved require not trial.is_test()
+
   if trial.outcome == :opened { archive.record_opening(@level, trial.plan) }
   if trial.steps_before_trouble() is some(done) { place_marker(done) } else { release_marker() }
 }

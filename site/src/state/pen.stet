@@ -5,6 +5,7 @@ import ../rules/placement { objection_to, steel_between }
 import ../rules/pointing { nearest_piece, nearest_point, next_point, next_tag, tag_position }
 import ../rules/vector { Vector }
 import ./desk
+import ./playback
 
 pub type Tool = beam | stay | number | erase
 
@@ -36,7 +37,7 @@ pub live steered_to: Vector? = if not @is_on_keys {
 }
 
 pub live piece_under: Piece? = if @position is some(at) {
-  nearest_piece(desk.pieces, at)
+  nearest_piece(playback.pickable, at)
 } else {
   none
 }
@@ -75,7 +76,7 @@ pub fn nudge(direction: Vector) {
 }
 
 pub fn hop(direction: Vector, among: [Piece]) {
-  tags = among.map(piece => tag_position(piece, desk.pieces))
+  tags = among.map(piece => tag_position(piece, playback.pickable))
   steer_to(next_tag(tags, @position else Vector {}, direction))
 }
 

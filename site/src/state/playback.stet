@@ -1,6 +1,10 @@
-// Plays a build. The whole trial is judged at the start, and this only moves through it.
+// Plays a build or a test. The whole trial is judged at the start, and this only moves through it.
 import ../motion/snapshot { Snapshot, snapshot_at }
 import ../motion/wreck { film_collapse, frames_a_second }
+import ../rules/piece { Piece }
+import ../rules/plan { Plan }
+import ../rules/schedule { parking_distance }
+import ../rules/span_test { Obstacle, test_span }
 import ../rules/trial { Trial, try_building }
 import ./desk
 import ./pen
@@ -10,12 +14,16 @@ const seconds_a_square = 0.3
 const fast_speed = 4.0
 const rewind_speed = 2.5
 
-pub type Phase = still | building | falling | rewinding
+pub type Run = build | span_test
+pub type Phase = still | running | falling | rewinding
 
 // There's no trial while the player is drawing.
 pub var trial: Trial? = none
 pub var phase = Phase.still
 pub var is_fast = false
+
+// A plan that couldn't be tested, and why.
+var refused: (Plan, Obstacle)? = none
 
 // This counts stages, and has a fraction on the way from one to the next.
 var time = 0.0
@@ -24,43 +32,79 @@ pub var furthest_stage = 0
 var film: List<Snapshot> = []
 var film_frame = 0.0
 
-// The build that's shown is always of the plan on the desk.
+// The trial that's shown is always of the plan on the desk.
 tested claim if @trial is some(shown) { shown.plan == desk.plan }
+
+pub live run: Run? = @trial.map(trial => if trial.is_test() { Run.span_test } else { Run.build })
+
+// A stroke is made without leaving the desk, and may have mended this.
+pub live obstacle: Obstacle? = match @refused {
+  some((plan, found)) if plan == desk.plan => found
+  else => none
+}
+
+// The stage that would come last if nothing failed.
+pub live planned_last_stage = if @run == :span_test {
+  desk.gorge.span + 2 * parking_distance
+} else {
+  desk.last_stage
+}
+
+// What the pen can pick. A stay that a test leaves out mustn't hide the steel behind it.
+pub live pickable: List<Piece> = if @run == :span_test { desk.plan.steel() } else { desk.pieces }
 
 pub live stage: Size = @time.floor().to_int_clamped(0, @trial?.last_stage() else 0)
 pub live is_at_result = @phase == :still and @trial?.last_stage() == @stage
-pub live steps_done = if @trial is some(trial) { trial.stages[@stage].done } else { desk.marker }
+
+// A test follows no order, so it leaves the list's gold line alone.
+pub live steps_done = if @trial is some(trial) and not trial.is_test() {
+  trial.stages[@stage].done
+} else {
+  desk.marker
+}
 
 pub live moment: Snapshot? = match @phase {
-  :still | :building => @trial.map(trial => snapshot_at(trial, @time))
+  :still | :running => @trial.map(trial => snapshot_at(trial, @time))
   :falling | :rewinding => @film[@film_frame.to_int_clamped(0, @film.size - 1)]
 }
 
-pub fn build() {
+pub fn start(run: Run) {
+  close()
+  match run {
+    :build => play(try_building(desk.gorge, desk.plan))
+    :span_test => match test_span(desk.gorge, desk.plan) {
+      :tried(trial) => play(trial)
+      :refused(obstacle) => @refused = (desk.plan, obstacle)
+    }
+  }
+}
+
+fn play(take trial: Trial) {
   @time = 0.0
   @furthest_stage = 0
-  @trial = try_building(desk.gorge, desk.plan)
-  @phase = :building
+  @trial = trial
+  @phase = :running
 }
 
 pub fn close() {
   @trial = none
+  @refused = none
   @phase = :still
 }
 
 pub fn toggle_speed() { @is_fast = not @is_fast }
 
-pub fn play_or_pause() {
-  if @trial is none or @is_at_result {
-    build()
+pub fn play_or_pause(run: Run) {
+  if @run != run or @is_at_result {
+    start(run)
   } else if @phase == :still {
-    @phase = :building
+    @phase = :running
   } else {
     show(@stage)
   }
 }
 
-// Stops at a stage, or at the last one if the build didn't get that far.
+// Stops at a stage, or at the last one if the trial didn't get that far.
 pub fn show(stage: Int) {
   if @trial is some(trial) {
     move_to(trial, F64(stage))
@@ -70,7 +114,12 @@ pub fn show(stage: Int) {
 
 pub fn show_result() { show(Int.max_value()) }
 
+// A test has no stage for a step, so there this only points out the step's piece.
 pub fn show_step(number: Size) {
+  if @run == :span_test {
+    return if number == 0 { show(0) } else { pen.point_out(desk.plan.steps[number - 1].piece) }
+  }
+
   show(@trial?.stages.find_where(each => each.done == number) else Int.max_value())
 }
 
@@ -79,7 +128,7 @@ fn move_to(trial: Trial, time: F64) {
   @furthest_stage = max(@furthest_stage, @stage)
   if @stage < trial.last_stage() { return }
 
-  desk.take_in(trial)
+  if not trial.is_test() { desk.take_in(trial) }
 
   // A finger or the keys leave the pen on a piece, which would take the label from the culprit.
   if trial.culprit() is not none { pen.move_to(none) }
@@ -100,7 +149,7 @@ task animate {
 
 fn advance(seconds: F64) {
   match @phase {
-    :building => if @trial is some(trial) { advance_build(trial, seconds) }
+    :running => if @trial is some(trial) { advance_trial(trial, seconds) }
     :falling => {
       @film_frame += seconds * frames_a_second
       if @film_frame >= F64(@film.size) { @phase = :rewinding }
@@ -113,7 +162,7 @@ fn advance(seconds: F64) {
   }
 }
 
-fn advance_build(trial: Trial, seconds: F64) {
+fn advance_trial(trial: Trial, seconds: F64) {
   next = min(@stage + 1, trial.last_stage())
   pace = if trial.step_done_at(next) is none { seconds_a_square } else { seconds_a_step }
   speed = if @is_fast { fast_speed } else { 1.0 }

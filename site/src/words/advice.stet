@@ -3,6 +3,8 @@ import ../rules/answers { starting_plan }
 import ../rules/levels { Level }
 import ../rules/plan { Plan, Step }
 import ../rules/schedule { Snag }
+import ../rules/span_test { Obstacle }
+import ./names { capitalized, piece_name }
 
 pub fn introduction(level: Level, plan: Plan) -> Str {
   if level != :mill_race or plan != starting_plan(level) { return brief(level) }
@@ -35,5 +37,20 @@ pub fn snag_advice(step: Step, snag: Snag) -> Str {
       "One end has to meet an anchor, or a beam that's already standing. Give it a later number."
     (:unattached, true) =>
       "Both ends of a stay have to meet a ring, an anchor, or a beam that's already standing."
+  }
+}
+
+pub fn obstacle_headline(plan: Plan, obstacle: Obstacle) -> Text {
+  match obstacle {
+    :gap_in_deck => "The deck has a gap"
+    :unjoined(piece) => "{capitalized(piece_name(plan, piece))} is joined to no anchor"
+  }
+}
+
+pub fn obstacle_advice(obstacle: Obstacle) -> Str {
+  match obstacle {
+    :gap_in_deck => "Nothing was tested. Lay deck along the whole road, from bank to bank."
+    :unjoined(_) =>
+      "Nothing was tested. Join it to the rest with steel, or erase it. A stay doesn't count."
   }
 }

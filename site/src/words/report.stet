@@ -1,4 +1,4 @@
-// What the player is told about a build.
+// What the player is told about a build or a test.
 import ../rules/gorge { Gorge }
 import ../rules/piece { Coordinate, Piece, meters_per_square }
 import ../rules/schedule { latest }
@@ -41,6 +41,8 @@ pub fn failure_headline(gorge: Gorge, trial: Trial, failure: Failure) -> Text {
   match stage.errand {
     :building => "{event} while the crane was {activity(trial, trial.last_stage())}"
     :going_home => "{event} while the crane was driving home, {whereabouts(gorge, stage.crane_x)}"
+    :testing if trial.last_stage() == 0 =>
+      "{event} under the span's own weight, with the crane on the near bank"
     :testing => "{event} in the test, with the crane {whereabouts(gorge, stage.crane_x)}"
   }
 }
@@ -54,6 +56,7 @@ pub fn failure_advice(trial: Trial, failure: Failure) -> Text {
     :snapped if is_finished => "It was pulled with {load}. Make the truss deeper."
     :buckled if is_finished =>
       "It was pushed with {load}. Long beams buckle soonest. Try a deeper truss of shorter beams."
+    :swung if is_finished => "The frame is loose, and nothing stopped this piece from turning on its pin. Close its triangles with steel, since a finished span has no stays."
     :snapped => "It was pulled with {load}. Share its load with a stay, or make the truss deeper."
     :buckled => "It was pushed with {load}. Long beams buckle soonest. Try a stay, or a deeper truss of shorter beams."
     :swung => "Nothing stopped it from turning on its pin. A loose piece can hold up only itself, so close its triangle or stay it before it has to carry anything."

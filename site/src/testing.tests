@@ -1,0 +1,126 @@
+// The test of the finished span, as the player sees it.
+import test_tabs { BrowserTab, becomes_true, css, open_tab, wait }
+import ./playing {
+  aim, build, draw, headline, kept_costs, open_at, open_with_plan, shown, test_span,
+}
+import ./rules/levels { Level }
+import ./rules/notation { read_plan }
+import ./rules/samples { decks_first, frail_span, shallow_truss }
+
+with test_tabs
+
+test "the first bridge passes the test, which pays for nothing and opens nothing" {
+  tab = open_tab("/")
+  test_span(tab)
+  expect headline(tab) == "The span passes the test" and shown(tab, "#stage") == "Stage 12 of 12"
+  expect shown(tab, ".caption p")
+    == "It bore the crane all the way across, and the worst strain was 34%. The bridge still has to be built."
+  expect tab.count(css(".member")) == 18 and tab.count(css(".unbuilt, .firework")) == 0
+  expect shown(tab, "[aria-selected=true] .stars") == "☆☆☆" and kept_costs(tab).is_empty()
+  expect tab.is_disabled("Undo") and shown(tab, "#cost") == "$8,620"
+}
+
+test "a test plays, pauses and goes to any stage as a build does, and is labeled as a test" {
+  tab = open_tab("/")
+  tab.set_frame_rate(10)
+  expect shown(tab, ".run-label .badge") == ""
+  tab.press("t")
+  expect headline(tab) == "Testing the span's own weight" and tab.count(css(".member")) == 18
+  wait(1100ms)
+  tab.press("p")
+  wait(1s)
+  expect shown(tab, "#stage") == "Stage 3 of 12" and shown(tab, ".run-label .badge") == "Span test"
+  tab.type("Stage", "4")
+  expect shown(tab, ".caption p")
+    == "The crane is 4 m out. Hardest worked is beam 4, at 34% of its limit."
+
+  tab.click("Resume")
+  expect becomes_true(4s, () => tab.is_visible("Replay"))
+  tab.click("Replay")
+  expect shown(tab, "#stage") == "Stage 0 of 12"
+  tab.click("Build")
+  expect shown(tab, "#stage") == "Stage 0 of 42" and shown(tab, ".run-label .badge") == "The build"
+}
+
+test "a test has no stays, and one that it leaves out doesn't hide the steel behind it" {
+  tab = open_with_plan(:otter_gap, read_plan(decks_first))
+  test_span(tab)
+  expect headline(tab) == "The span passes the test" and shown(tab, "#cost") == "$6,886"
+  expect tab.count(css(".member")) == 14 and tab.count(css(".member.stay")) == 0
+  aim(tab, 1.2, -0.8)
+  expect shown(tab, ".reading").starts_with("Beam 7")
+}
+
+test "a deck with a gap isn't tested, and a chain of decks fails as a loose frame" {
+  tab = open_at("Otter Gap")
+  tab.set_frame_rate(10)
+  draw(tab, (0.0, 0.0), (3.0, 0.0))
+  draw(tab, (3.0, 0.0), (5.0, 0.0))
+  tab.click("Test span")
+  expect headline(tab) == "The deck has a gap" and tab.count(css("#stage, .member")) == 0
+
+  draw(tab, (5.0, 0.0), (8.0, 0.0))
+  expect headline(tab) == "Otter Gap, 16 m"
+  tab.click("Test span")
+  expect becomes_true(4s, () => tab.is_visible("◀◀ Rewinding"))
+  wait(2s)
+  expect headline(tab)
+    == "Deck 1 swung loose under the span's own weight, with the crane on the near bank"
+  expect shown(tab, ".caption p").starts_with("The frame is loose")
+  expect shown(tab, "#stage") == "Stage 0 of 12" and not tab.is_visible("Renumber from here")
+}
+
+test "steel that's joined to no anchor is named and marked, and nothing is tested" {
+  tab = open_at("Otter Gap")
+  tab.click("Show an answer")
+  draw(tab, (2.0, 2.0), (4.0, 2.0))
+  build(tab)
+  tab.click("Test span")
+  expect headline(tab) == "Beam 15 is joined to no anchor"
+    and tab.count(css("#stage, .member")) == 0
+  expect tab.attribute(css(".culprit"), "d") == "M 80 -80 L 160 -80"
+  tab.press("escape")
+  expect headline(tab) == "Step 15 has nothing to hold on to"
+}
+
+test "a span that can't bear its own weight fails at its first stage" {
+  tab = open_with_plan(:long_water, shallow_truss())
+  test_span(tab)
+  expect headline(tab)
+    == "Beam 31 buckled under the span's own weight, with the crane on the near bank"
+  expect shown(tab, "#stage") == "Stage 0 of 22" and shown(tab, "#cost") == "$13,640"
+  expect shown(tab, ".reading") == "Beam 31 · 52.7 t push · 132%"
+  aim(tab, 10.0, 1.0)
+  expect shown(tab, ".reading") == "Beam 32 · 52.7 t push · 132%"
+}
+
+// All that a test has to leave alone.
+fn desk_and_save(tab: BrowserTab) -> (Text, Bool, Bool, Text?) {
+  marked_step = shown(tab, "[aria-current=step] .position")
+  (marked_step, tab.is_enabled("Undo"), tab.is_enabled("Redo"), tab.stored(:local, "bridges"))
+}
+
+test "a test that passes, fails or is refused leaves the gold line, Undo and the save alone" {
+  set_time_limit(120s)
+  (level, plan) = each(
+    (Level.otter_gap, decks_first),
+    (Level.long_water, frail_span),
+    (Level.otter_gap, "deck 0,0 2,0; beam 0,-2 2,0; deck 2,0 5,0"),
+  )
+  tab = open_with_plan(level, read_plan(plan))
+  for button in ["Clear", "Undo"] { tab.click(button) }
+  tab.click(css(".steps li:nth-child(2) .step"))
+  before = desk_and_save(tab)
+  expect before.0 == "2" and before.2
+
+  tab.click("Test span")
+  if tab.is_visible("Pause") {
+    for button in ["Go to the start", "Go to the last piece"] { tab.click(button) }
+    tab.click(css(".steps li:nth-child(3) .step"))
+    expect tab.is_visible("Replay") and shown(tab, ".reading").starts_with("Deck 3")
+  }
+
+  expect desk_and_save(tab) == before
+  tab.press("escape")
+  expect desk_and_save(tab) == before
+}
