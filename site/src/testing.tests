@@ -1,10 +1,11 @@
 // The test of the finished span, as the player sees it.
 import test_tabs { BrowserTab, becomes_true, css, open_tab, wait }
 import ./playing {
-  aim, build, draw, headline, kept_costs, open_at, open_with_plan, shown, test_span,
+  aim, build, click_at, draw, headline, kept_costs, open_at, open_with_plan, shown, test_span,
 }
+import ./rules/answers { starting_plan, worked_answer }
 import ./rules/levels { Level }
-import ./rules/notation { read_plan }
+import ./rules/notation { read_piece, read_plan }
 import ./rules/samples { decks_first, frail_span, shallow_truss }
 
 with test_tabs
@@ -123,4 +124,58 @@ test "a test that passes, fails or is refused leaves the gold line, Undo and the
   expect desk_and_save(tab) == before
   tab.press("escape")
   expect desk_and_save(tab) == before
+}
+
+fn diagnosis(tab: BrowserTab) -> Text { shown(tab, ".diagnosis") }
+
+test "a build that falls for its order says that the span passes" {
+  (level, plan, stage, fall) = each(
+    (Level.mill_race, starting_plan(:mill_race), "Stage 20 of", "Deck 13 swung loose"),
+    (Level.otter_gap, read_plan(decks_first), "Stage 4 of", "Deck 1 swung loose"),
+  )
+
+  tab = open_with_plan(level, plan)
+  test_span(tab)
+  expect diagnosis(tab) == ""
+  build(tab)
+  expect headline(tab).starts_with(fall) and shown(tab, "#stage").starts_with(stage)
+  expect diagnosis(tab) == "The finished span passes the test, so look at the order and the stays."
+  expect not tab.is_visible("See the test")
+}
+
+test "a build whose span fails too has a button that shows that test" {
+  tab = open_with_plan(:long_water, read_plan(frail_span))
+  build(tab)
+  expect diagnosis(tab) == "The finished span fails the test too."
+  for button in ["See the test", "Skip to the result"] { tab.click(button) }
+  expect headline(tab) == "Beam 16 buckled in the test, with the crane 6 m out"
+  expect shown(tab, ".caption p")
+    == "It was pushed with 32.4 t, and its limit is 20.0 t. Long beams buckle soonest. Try a deeper truss of shorter beams."
+  expect shown(tab, "#stage") == "Stage 5 of 22" and not tab.is_visible("See the test")
+}
+
+test "a build that falls with a gap in its deck says that the deck isn't finished" {
+  tab = open_with_plan(:otter_gap, read_plan("deck 0,0 3,0; deck 3,0 5,0"))
+  build(tab)
+  expect headline(tab).starts_with("Deck 1 swung loose") and not tab.is_visible("See the test")
+  expect diagnosis(tab) == "The span's deck isn't finished, so it can't be tested yet."
+}
+
+test "a build that snags says whether the order or the design is at fault" {
+  var plan = worked_answer(:otter_gap)
+  plan.add(read_piece("beam 2,2 4,2"), 0)
+  tab = open_with_plan(:otter_gap, plan)
+  tab.click("Build")
+  expect diagnosis(tab) == "The finished span fails the test too."
+  tab.click("See the test")
+  expect headline(tab) == "Beam 1 is joined to no anchor"
+
+  draw(tab, (2.0, 0.0), (2.0, 2.0))
+  tab.click("Erase")
+  click_at(tab, 3.0, 2.0)
+  tab.click("Go to the start")
+  tab.click("Number")
+  click_at(tab, 2.0, 1.0)
+  tab.click("Build")
+  expect headline(tab) == "Step 1 has nothing to hold on to" and diagnosis(tab).contains("passes")
 }

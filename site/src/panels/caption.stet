@@ -1,13 +1,13 @@
 // The words under the picture, which say what's happening and what to do about it.
-import ../rules/plan { Step }
-import ../rules/schedule { Snag, latest }
+import ../rules/schedule { latest }
+import ../rules/span_test { test_span }
 import ../rules/trial { Trial }
 import ../state/commands { run }
 import ../state/desk
 import ../state/pen
 import ../state/playback
 import ../words/advice {
-  introduction, obstacle_advice, obstacle_headline, snag_advice, snag_headline,
+  diagnosis, introduction, obstacle_advice, obstacle_headline, snag_advice, snag_headline,
 }
 import ../words/names { capitalized, dollars, piece_name, stars }
 import ../words/report { activity, failure_advice, failure_headline, whereabouts }
@@ -29,7 +29,9 @@ view WhileDrawing() {
       {obstacle_advice(obstacle)}
     </Message>
   } else if desk.snag is some((step, snag)) {
-    <Snagged step={step} snag={snag}/>
+    <Message title={snag_headline(desk.plan, step, snag)} is_alarm>
+      {snag_advice(step, snag)}
+    </Message>
   } else if pen.tool == :number and desk.marker < desk.plan.steps.size {
     <Message title="Which piece is step {desk.marker + 1}?">
       "Click a faint piece to fit it next, or a stay that's up to take it down next."
@@ -82,18 +84,38 @@ view Outcome(trial: Trial) {
     :gap_in_deck => <Message title="The deck doesn't reach the far bank" is_alarm>
       "Nothing fell, but the crane has to drive all the way across. Lay deck along the whole road."
     </Message>
-    :snagged(snag) => <Snagged step={trial.plan.steps[last.done]} snag={snag}/>
+    :snagged(snag) => {
+      step = trial.plan.steps[last.done]
+      <Setback
+        trial={trial}
+        title={snag_headline(trial.plan, step, snag)}
+        advice={snag_advice(step, snag)}
+      />
+    }
     :collapsed(failure) => {
-      <Message title={failure_headline(desk.gorge, trial, failure)} is_alarm>
-        {failure_advice(trial, failure)}
-      </Message>
-      if trial.steps_before_trouble() is not none {
-        <button on.click={run(:pick_up(:number))}>"Renumber from here"</button>
+      (title, advice) =
+        (failure_headline(desk.gorge, trial, failure), failure_advice(trial, failure))
+      if trial.is_test() {
+        <Message title={title} is_alarm>{advice}</Message>
+      } else {
+        <Setback trial={trial} title={title} advice={advice}/>
       }
     }
   }
 }
 
-view Snagged(step: Step, snag: Snag) {
-  <Message title={snag_headline(desk.plan, step, snag)} is_alarm>{snag_advice(step, snag)}</Message>
+// A build that has gone wrong, and whether the design or the order is at fault.
+view Setback(trial: Trial, title: Str, advice: Str) {
+  live finding = test_span(desk.gorge, trial.plan).finding()
+
+  <Message title={title} is_alarm>
+    "{advice} "
+    <strong class="diagnosis">{diagnosis(@finding)}</strong>
+  </Message>
+  if @finding == :fails {
+    <button on.click={run(:play(:span_test))}>"See the test"</button>
+  }
+  if trial.outcome is :collapsed(_) and trial.steps_before_trouble() is not none {
+    <button on.click={run(:pick_up(:number))}>"Renumber from here"</button>
+  }
 }

@@ -54,6 +54,14 @@ pub fn test_span(gorge: Gorge, plan: Plan) -> SpanTest {
   :tried(judge_in_turn(gorge, plan, stages, :passed))
 }
 
+pub type Finding = passes | fails | unfinished
+
+// Steel that's joined to no anchor is a fault of the design, which no order would mend.
+pub fn SpanTest.finding(self) -> Finding {
+  if self is :refused(:gap_in_deck) { return :unfinished }
+  if @has_passed() { :passes } else { :fails }
+}
+
 pub fn SpanTest.has_passed(self) -> Bool { self is :tried(trial) and trial.outcome == :passed }
 
 // What it takes to pass, which asks nothing of a plan but its steel.

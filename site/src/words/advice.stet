@@ -3,7 +3,7 @@ import ../rules/answers { starting_plan }
 import ../rules/levels { Level }
 import ../rules/plan { Plan, Step }
 import ../rules/schedule { Snag }
-import ../rules/span_test { Obstacle }
+import ../rules/span_test { Finding, Obstacle }
 import ./names { capitalized, piece_name }
 
 pub fn introduction(level: Level, plan: Plan) -> Str {
@@ -53,4 +53,10 @@ pub fn obstacle_advice(obstacle: Obstacle) -> Str {
     :unjoined(_) =>
       "Nothing was tested. Join it to the rest with steel, or erase it. A stay doesn't count."
   }
+}
+
+pub table diagnosis(finding: Finding) -> Str {
+  :passes     => "The finished span passes the test, so look at the order and the stays."
+  :fails      => "The finished span fails the test too."
+  :unfinished => "The span's deck isn't finished, so it can't be tested yet."
 }
