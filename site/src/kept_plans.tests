@@ -1,5 +1,8 @@
+import json
 import test_tabs { BrowserTab, css, open_blank_tab }
 import ./playing { build, choose, click_at, draw, go_to, kept_costs, open_at, shown }
+import ./rules/notation { read_plan }
+import ./rules/samples { frail_span }
 
 with test_tabs
 
@@ -184,4 +187,33 @@ test "an older save keeps its stars, and has no Best until a bridge next opens" 
   build(tab)
   tab.reload()
   expect kept_costs(tab) == ["$6,670"] and shown(tab, "[aria-selected=true] .stars") == "★★★"
+}
+
+test "an older Best that fails the test is marked until any bridge replaces it, and keeps its stars" {
+  set_time_limit(120s)
+  save = json.fill(
+    `{"last_level":"long_water","bests":[["long_water",?]],"lowest_costs":[["long_water",14201]]}`,
+    read_plan(frail_span),
+  )
+  tab = open_blank_tab()
+  tab.store(:local, "bridges", save)
+  tab.visit("/")
+  expect tab.count(css(".toast")) == 0 and shown(tab, "[aria-selected=true] .stars") == "★★★"
+
+  // A span that only passes the test doesn't replace it.
+  for button in ["Show an answer", "Test span", "Skip to the result", "Kept plans"] {
+    tab.click(button)
+  }
+
+  expect shown(tab, ".choice .facts > *") == "Best | $14,201 | 25 pieces | Fails the span test"
+  tab.click("Close")
+
+  build(tab)
+  expect shown(tab, ".caption h2") == "The bridge is open ★★☆"
+  for _ in 0..2 {
+    tab.click("Kept plans")
+    expect shown(tab, ".choice .facts > *") == "Best | $20,981 | 45 pieces | On the desk now"
+    expect shown(tab, "[aria-selected=true] .stars") == "★★★"
+    tab.reload()
+  }
 }

@@ -3,6 +3,7 @@ import icons { Icon }
 import widgets/dialog
 import ../picture/thumbnail { Thumbnail }
 import ../rules/plan { Plan }
+import ../rules/span_test { passes_test }
 import ../state/archive
 import ../state/commands { run }
 import ../state/desk
@@ -51,6 +52,8 @@ view Choices(on.choose: Plan) {
 }
 
 view Choice(plan: Plan, is_best: Bool = false, on.choose) {
+  live is_failing = is_best and not passes_test(desk.gorge, plan)
+
   <li class.best={is_best}>
     <button class="plain choice" on.click={on.choose()}>
       <Thumbnail gorge={desk.gorge} plan={plan}/>
@@ -58,6 +61,7 @@ view Choice(plan: Plan, is_best: Bool = false, on.choose) {
         if is_best { <span class="badge primary">"Best"</span> }
         <strong>{dollars(plan.cost())}</strong>
         <span class="pieces">{plan.pieces().size.with_noun("piece", "pieces")}</span>
+        if @is_failing { <span class="badge danger">"Fails the span test"</span> }
         if plan == desk.plan { <small>"On the desk now"</small> }
       </span>
     </button>

@@ -54,6 +54,8 @@ pub fn test_span(gorge: Gorge, plan: Plan) -> SpanTest {
   :tried(judge_in_turn(gorge, plan, stages, :passed))
 }
 
+pub fn passes_test(gorge: Gorge, plan: Plan) -> Bool { test_span(gorge, plan).has_passed() }
+
 pub type Finding = passes | fails | unfinished
 
 // Steel that's joined to no anchor is a fault of the design, which no order would mend.

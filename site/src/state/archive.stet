@@ -15,7 +15,7 @@ data Archive {
   plans: Map<Level, Plan> = Map(),
   shelves: Map<Level, List<Plan>> = Map(),
   bests: Map<Level, Plan> = Map(),
-  // Stars go by these, since an older save has them and no Best.
+  // Stars go by these, since an older save may have no Best, or one that a dearer bridge replaces.
   lowest_costs: Map<Level, Int> = Map(),
   set_aside: List<SetAside> = [],
 }
@@ -109,7 +109,7 @@ pub fn keep_plans(level: Level, plan: Plan, shelf: [Plan]) {
 pub fn record_opening(level: Level, plan: Plan) {
   cost = plan.cost()
   @slot.change(it => {
-    it.bests[level] = best_after(it.bests.get(level), plan)
+    it.bests[level] = best_after(level.gorge(), it.bests.get(level), plan)
     it.lowest_costs[level] = min(cost, it.lowest_costs.get(level) else cost)
   })
 }
