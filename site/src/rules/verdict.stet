@@ -71,6 +71,9 @@ pub fn judge(
   }
 
   claim every strain in result.strains { has_true_percent(strain) }
+  claim if result.is_loose() {
+    every strain in result.strains { strain.kilograms == 0 }
+  }
 
   // A piece only snaps under too much pull, and only buckles under too much push. No other piece is
   // further over its limit, and no earlier one is as far.
