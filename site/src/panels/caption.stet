@@ -10,13 +10,14 @@ import ../words/advice {
   diagnosis, introduction, obstacle_advice, obstacle_headline, snag_advice, snag_headline,
 }
 import ../words/names { capitalized, dollars, piece_name, stars }
-import ../words/report { activity, failure_advice, failure_headline, whereabouts }
+import ../words/report { activity, failure_advice, failure_headline, whereabouts, worst_reading }
 
 pub view Caption() {
   // While it's busy, a screen reader waits and doesn't read out every stage.
   <div class="caption" role="status" aria-busy={playback.phase != :still}>
     match playback.trial {
       none => <WhileDrawing/>
+      some(trial) if playback.is_showing_worst => <Worst trial={trial}/>
       some(trial) if playback.stage < trial.last_stage() => <Progress trial={trial}/>
       some(trial) => <Outcome trial={trial}/>
     }
@@ -64,6 +65,19 @@ view Progress(trial: Trial) {
       " Hardest worked is {piece_name(trial.plan, worst.piece)}, at {worst.percent}% of its limit."
     }
   </Message>
+}
+
+view Worst(trial: Trial) {
+  if playback.worst_pointed_at is some(load) {
+    <Message title={worst_reading(trial.plan, load)}>"Choose it to see that stage."</Message>
+    <button class="for-touch" on.click={playback.show(load.stage)}>
+      "Go to stage {load.stage}"
+    </button>
+  } else {
+    <Message title="Worst loads in this {if trial.is_test() { "test" } else { "build" }}">
+      "Each piece is colored by the nearest that it came to its limit, so blue steel has strength to spare. Point at one, or tap it, to read its load."
+    </Message>
+  }
 }
 
 view Outcome(trial: Trial) {

@@ -10,6 +10,7 @@
 
 p { margin: 0; color: var(--muted-foreground); font-size: 0.8rem }
 strong { display: block; color: var(--foreground); font-variant-numeric: tabular-nums }
+.worst { margin-left: auto; white-space: nowrap }
 .entry { flex: 1 1 11rem; padding-left: 0.6rem; border-left: var(--thickness) solid var(--ink) }
 
 .chart {

@@ -3,6 +3,7 @@ import ../picture/works { hue_for }
 import ../rules/piece { Kind }
 import ../rules/trial { Trial }
 import ../rules/verdict { pull_limit }
+import ../state/commands { run }
 import ../state/playback
 import ../words/names { dollars }
 import ../words/report { activity }
@@ -25,6 +26,16 @@ view Timeline(trial: Trial) {
     <strong id="stage">"Stage {playback.stage} of {playback.planned_last_stage}"</strong>
     "Worst strain in each"
   </p>
+  <label class="worst">
+    <input
+      type="checkbox"
+      role="switch"
+      disabled={not playback.is_at_result}
+      checked={playback.is_showing_worst}
+      on.change={run(:toggle_worst)}
+    />
+    "Worst loads"
+  </label>
   <div
     class="chart"
     on.pointerdown={

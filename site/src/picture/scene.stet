@@ -13,24 +13,51 @@ import ./camera { line_of, placed }
 import ./crawler { Crawler, Reach }
 import ./pen_marks { Grid, PenMarks, PointedOut }
 import ./scenery { Backdrop, Ground, River }
-import ./works { Works }
+import ./works { Works, WorstLoads }
+
+// A press that strays this many pixels is a drag.
+const tap_slop = 8.0
+
+// A press that will choose a piece in Worst loads, unless it turns into a gesture.
+data Tap { piece: Piece, x: F64, y: F64 }
 
 pub view Scene() {
   var pointers = Pointers()
+  var tap: Tap? = none
 
   fn follow(event: PointerEvent) {
     pen.move_to(framing.camera.position_at(event.x / event.width, event.y / event.height))
   }
 
   fn press(event: PointerEvent) {
+    last_read = playback.worst_pointed_at?.strain.piece
+    @tap = none
     follow(event)
     if event.button != 0 { return pen.cancel() }
     @pointers.press(event)
-    if playback.trial is none and not is_second_finger(event) { pen.put_down(event.id) }
+    if is_second_finger(event) { return }
+    if playback.trial is none { pen.put_down(event.id) }
+
+    // A finger can't hover, so its first tap on a piece only reads it.
+    if playback.worst_pointed_at?.strain.piece is some(piece)
+        and (piece == last_read or not event.touch) {
+      @tap = Tap { piece, x: event.x, y: event.y }
+    }
+  }
+
+  fn lift(event: PointerEvent) {
+    @pointers.lift(event)
+    follow(event)
+    pen.lift()
+    if @tap.take() is some(ended) { playback.choose(ended.piece) }
   }
 
   // A drag that isn't the pen's, as with two fingers or during a build, moves the picture.
   fn drag(event: PointerEvent) {
+    if @tap is some(begun) and (event.x - begun.x).hypot(event.y - begun.y) > tap_slop {
+      @tap = none
+    }
+
     if @pointers.move(event) is some(motion) and not pen.is_pressed {
       framing.follow(motion, event.width, event.height)
     }
@@ -56,13 +83,10 @@ pub view Scene() {
     on.keydown={steer_pen(event)}
     on.pointerdown={press(event)}
     on.pointermove={drag(event)}
-    on.pointerup={
-      @pointers.lift(event)
-      follow(event)
-      pen.lift()
-    }
+    on.pointerup={lift(event)}
     on.pointercancel={
       @pointers.cancel(event)
+      @tap = none
       pen.cancel()
     }
     on.wheel={turn_wheel(event)}
@@ -70,7 +94,9 @@ pub view Scene() {
   >
     <Backdrop gorge={desk.gorge}/>
     <Ground gorge={desk.gorge}/>
-    if playback.trial is some(trial) and playback.moment is some(moment) {
+    if playback.is_showing_worst {
+      <WorstLoads/>
+    } else if playback.trial is some(trial) and playback.moment is some(moment) {
       <Works trial={trial} moment={moment}/>
     } else {
       <DrawingBoard/>
@@ -96,6 +122,7 @@ fn steer_pen(event: KeyEvent) {
     "ArrowUp" => steer(:up, event)
     "ArrowDown" => steer(:down, event)
     "Enter" | " " if playback.trial is none => pen.tap()
+    "Enter" | " " if playback.worst_pointed_at is some(load) => playback.show(load.stage)
     else => return
   }
 
@@ -106,10 +133,11 @@ fn steer(direction: Direction, event: KeyEvent) {
   if event.shift { framing.look(:toward(direction)) } else { move_pen(direction.vector()) }
 }
 
-// During a build, the pen only reads the loads of the pieces that are standing.
+// During a trial, the pen only reads the loads of the pieces that are shown.
 fn move_pen(direction: Vector) {
   framing.fetch_pen()
   match playback.trial {
+    some(_) if playback.is_showing_worst => pen.hop(direction, playback.pickable)
     some(trial) => pen.hop(direction, trial.stages[playback.stage].standing)
     none => pen.nudge(direction)
   }

@@ -1,13 +1,15 @@
 // The bridge as it's being built or tested, glowing with strain.
 import ../motion/snapshot { Rod, Snapshot }
 import ../rules/gorge { water_level }
+import ../rules/piece { Piece }
 import ../rules/trial { Trial }
 import ../rules/vector { Vector }
+import ../rules/verdict { Strain }
 import ../state/desk
 import ../state/framing
 import ../state/pen
 import ../state/playback
-import ../words/report { reading }
+import ../words/report { reading, worst_reading }
 import ./camera { line, line_of, placed }
 import ./celebration { Celebration }
 import ./crawler { Crawler, Reach }
@@ -26,16 +28,7 @@ pub view Works(trial: Trial, moment: Snapshot) {
   } else if playback.phase is :still | :running {
     <Reach crane={desk.gorge.crane} base={moment.crane.base}/>
   }
-  <filter id="blur" filterUnits="userSpaceOnUse" x="-240" y="-320" width="1200" height="560">
-    <feGaussianBlur stdDeviation="5"/>
-  </filter>
-  <g class="glow" filter="url(#blur)">
-    for at, rod in moment.rods key at { <Glow rod={rod}/> }
-  </g>
-  for at, rod in moment.rods key at {
-    if rod.piece == @culprit { <path class="culprit" d={line(rod.from, rod.to)}/> }
-    <Member rod={rod}/>
-  }
+  <Rods rods={moment.rods} culprit={@culprit}/>
   <Crawler crane={desk.gorge.crane} pose={moment.crane}/>
   if moment.crane.base.y < water_level { <Splash sinking={moment.crane.base}/> }
   if playback.phase == :still {
@@ -43,6 +36,37 @@ pub view Works(trial: Trial, moment: Snapshot) {
     if moment.rods.first_where(rod => rod.piece == inspected) is some(rod) {
       <Reading rod={rod} text={reading(trial, playback.stage, rod.piece)}/>
     }
+  }
+}
+
+// Every piece that stood, colored by its worst load. It's no one stage, so it has no crane or sag.
+pub view WorstLoads() {
+  live rods = playback.worst.values().map(load => unsagged(load.strain))
+
+  if playback.worst_pointed_at is some(load) {
+    <path class="chosen" d={line_of(load.strain.piece)}/>
+  }
+  <Rods rods={@rods}/>
+  if playback.worst_pointed_at is some(load) {
+    <Reading rod={unsagged(load.strain)} text={worst_reading(desk.plan, load)}/>
+  }
+}
+
+fn unsagged(strain: Strain) -> Rod {
+  piece = strain.piece
+  Rod { piece, from: Vector.at(piece.from), to: Vector.at(piece.to), percent: F64(strain.percent) }
+}
+
+view Rods(rods: [Rod], culprit: Piece? = none) {
+  <filter id="blur" filterUnits="userSpaceOnUse" x="-240" y="-320" width="1200" height="560">
+    <feGaussianBlur stdDeviation="5"/>
+  </filter>
+  <g class="glow" filter="url(#blur)">
+    for at, rod in rods key at { <Glow rod={rod}/> }
+  </g>
+  for at, rod in rods key at {
+    if rod.piece == culprit { <path class="culprit" d={line(rod.from, rod.to)}/> }
+    <Member rod={rod}/>
   }
 }
 

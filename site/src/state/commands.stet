@@ -22,6 +22,7 @@ pub type Action =
   | redo
   | look(Look)
   | play(Run)
+  | toggle_worst
   | edit_plan
 
 pub live all: List<Command<Action>> = [
@@ -33,6 +34,7 @@ pub live all: List<Command<Action>> = [
   Command { id: :redo, label: "Redo", keys: "mod+shift+z" },
   Command { id: :play(playback.run else :build), label: "Build, pause or replay", keys: "p" },
   Command { id: :play(:span_test), label: "Test the span", keys: "t" },
+  Command { id: :toggle_worst, label: "Worst loads, at a result", keys: "w" },
   Command { id: :edit_plan, label: "Drop a stroke, or leave a run", keys: "escape" },
   Command { id: :look(:closer), label: "Zoom in", keys: "plus" },
   Command { id: :look(:further), label: "Zoom out", keys: "-" },
@@ -51,6 +53,7 @@ pub fn run(chosen: Action) {
   match chosen {
     :look(way) => framing.look(way)
     :play(kind) => playback.play_or_pause(kind)
+    :toggle_worst => playback.toggle_worst()
     :go_to(step) if playback.trial is not none => playback.show_step(step)
     :go_to_end if playback.trial is not none => playback.show_result()
     else => run_at_desk(chosen)
@@ -71,7 +74,7 @@ fn run_at_desk(chosen: Action) {
     :choose(plan) => desk.replace_plan(plan)
     :undo => desk.undo_change()
     :redo => desk.redo_change()
-    :edit_plan | :play(_) | :look(_) => {}
+    :edit_plan | :play(_) | :toggle_worst | :look(_) => {}
   }
 
   // A fresh sheet has nothing to number or erase.

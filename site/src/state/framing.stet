@@ -33,6 +33,7 @@ pub live camera = @viewport.camera()
 
 // What has to stay in view as it moves. The first point is the one that matters most.
 live subject: List<Vector> = match playback.moment {
+  some(_) if playback.is_showing_worst => []
   some(moment) => failed_piece() + crane(moment.crane)
   none => [pen.steered_to].filter_map(at => at)
 }

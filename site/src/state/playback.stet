@@ -6,6 +6,7 @@ import ../rules/plan { Plan }
 import ../rules/schedule { parking_distance }
 import ../rules/span_test { Obstacle, test_span }
 import ../rules/trial { Trial, try_building }
+import ../rules/worst_loads { WorstLoad, worst_loads }
 import ./desk
 import ./pen
 
@@ -21,6 +22,7 @@ pub type Phase = still | running | falling | rewinding
 pub var trial: Trial? = none
 pub var phase = Phase.still
 pub var is_fast = false
+pub var is_showing_worst = false
 
 // A plan that couldn't be tested, and why.
 var refused: (Plan, Obstacle)? = none
@@ -34,6 +36,8 @@ var film_frame = 0.0
 
 // The trial that's shown is always of the plan on the desk.
 tested claim if @trial is some(shown) { shown.plan == desk.plan }
+
+tested claim if @is_showing_worst { @is_at_result }
 
 pub live run: Run? = @trial.map(trial => if trial.is_test() { Run.span_test } else { Run.build })
 
@@ -50,8 +54,27 @@ pub live planned_last_stage = if @run == :span_test {
   desk.last_stage
 }
 
-// What the pen can pick. A stay that a test leaves out mustn't hide the steel behind it.
-pub live pickable: List<Piece> = if @run == :span_test { desk.plan.steel() } else { desk.pieces }
+// This is empty unless the switch is on.
+pub live worst: Map<Piece, WorstLoad> = if @is_showing_worst and @trial is some(trial) {
+  worst_loads(trial.verdicts)
+} else {
+  Map()
+}
+
+pub live worst_pointed_at: WorstLoad? = if (pen.pointed_out else pen.piece_under) is some(piece) {
+  @worst.get(piece)
+} else {
+  none
+}
+
+// What the pen can pick. A piece that the picture leaves out mustn't hide the one behind it.
+pub live pickable: List<Piece> = if @is_showing_worst {
+  @worst.keys()
+} else if @run == :span_test {
+  desk.plan.steel()
+} else {
+  desk.pieces
+}
 
 pub live stage: Size = @time.floor().to_int_clamped(0, @trial?.last_stage() else 0)
 pub live is_at_result = @phase == :still and @trial?.last_stage() == @stage
@@ -89,10 +112,18 @@ fn play(take trial: Trial) {
 pub fn close() {
   @trial = none
   @refused = none
+  @is_showing_worst = false
   @phase = :still
 }
 
 pub fn toggle_speed() { @is_fast = not @is_fast }
+
+pub fn toggle_worst() { @is_showing_worst = @is_at_result and not @is_showing_worst }
+
+// While the switch is on, goes to the stage of a piece's worst load.
+pub fn choose(piece: Piece) {
+  if @worst.get(piece) is some(load) { show(load.stage) }
+}
 
 pub fn play_or_pause(run: Run) {
   if @run != run or @is_at_result {
@@ -114,16 +145,18 @@ pub fn show(stage: Int) {
 
 pub fn show_result() { show(Int.max_value()) }
 
-// A test has no stage for a step, so there this only points out the step's piece.
+// In Worst loads, a step stands for its piece. So it does in a test, which has no stage for it.
 pub fn show_step(number: Size) {
-  if @run == :span_test {
-    return if number == 0 { show(0) } else { pen.point_out(desk.plan.steps[number - 1].piece) }
-  }
+  if number == 0 { return show(0) }
+  piece = desk.plan.steps[number - 1].piece
+  if @worst.has(piece) { return choose(piece) }
+  if @run == :span_test { return pen.point_out(piece) }
 
   show(@trial?.stages.find_where(each => each.done == number) else Int.max_value())
 }
 
 fn move_to(trial: Trial, time: F64) {
+  @is_showing_worst = false
   @time = time.clamp(0.0, F64(trial.last_stage()))
   @furthest_stage = max(@furthest_stage, @stage)
   if @stage < trial.last_stage() { return }

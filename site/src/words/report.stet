@@ -1,9 +1,11 @@
 // What the player is told about a build or a test.
 import ../rules/gorge { Gorge }
 import ../rules/piece { Coordinate, Piece, meters_per_square }
+import ../rules/plan { Plan }
 import ../rules/schedule { latest }
 import ../rules/trial { Trial }
 import ../rules/verdict { Cause, Failure, Strain }
+import ../rules/worst_loads { WorstLoad }
 import ./names { capitalized, piece_name, tonnes }
 
 // What the crane did to arrive at this stage.
@@ -80,6 +82,12 @@ pub fn reading(trial: Trial, stage: Size, piece: Piece) -> Text {
   }
 
   "{name} · {load_on(verdict.strain_on(piece))}"
+}
+
+// The same in Worst loads.
+pub fn worst_reading(plan: Plan, worst: WorstLoad) -> Text {
+  stage = if worst.strain.kilograms == 0 { "" } else { " at stage {worst.stage}" }
+  "{capitalized(piece_name(plan, worst.strain.piece))} · {load_on(worst.strain)}{stage}"
 }
 
 fn load_on(strain: Strain) -> Text {

@@ -1,0 +1,130 @@
+// The Worst loads switch, as the player sees it.
+import test_tabs { BrowserTab, css, open_tab }
+import ./playing {
+  aim, build, click_at, draw, go_to, headline, open_at, open_with_plan, shown, test_span,
+}
+import ./rules/notation { read_plan }
+import ./rules/samples { frail_span }
+
+with test_tabs
+
+fn reading_at(tab: BrowserTab, x: F64, y: F64) -> Text {
+  aim(tab, x, y)
+  shown(tab, ".reading")
+}
+
+fn ferry_cut_built() -> BrowserTab {
+  tab = open_at("Ferry Cut")
+  tab.click("Show an answer")
+  build(tab)
+  tab.click("Worst loads")
+  tab
+}
+
+test "the switch works only at a result, and colors each piece by its worst load" {
+  tab = open_tab("/")
+  tab.click("Test span")
+  tab.press("w")
+  expect tab.is_disabled("Worst loads") and not tab.is_checked("Worst loads")
+  for button in ["Skip to the result", "Worst loads"] { tab.click(button) }
+  expect headline(tab) == "Worst loads in this test" and tab.count(css(".crane")) == 0
+  expect reading_at(tab, 0.5, 1.0) == "Beam 4 · 13.6 t push · 34% at stage 4"
+  expect tab.attribute(css(".member path[d='M 0 0 L 40 -80']"), "stroke") == "hsl(106 85% 70%)"
+
+  tab.click("Worst loads")
+  expect headline(tab) == "The span passes the test" and tab.count(css(".crane")) == 1
+}
+
+test "a build's worst loads include a stay that came down, and a click goes to a piece's stage" {
+  tab = ferry_cut_built()
+  expect tab.count(css(".member")) == 26 and tab.count(css(".member.stay")) == 3
+  expect reading_at(tab, -0.4, 4.0) == "Stay 2 · 29.4 t pull · 85% at stage 16"
+  expect reading_at(tab, 6.4, 2.0) == "Beam 15 · 32.0 t push · 80% at stage 53"
+  expect reading_at(tab, 8.0, 2.0) == "Beam 20 · 28.4 t push · 72% at stage 39"
+  expect reading_at(tab, 4.6, 0.0) == "Deck 11 · 42.3 t push · 94% at stage 33"
+  expect headline(tab) == shown(tab, ".reading")
+
+  click_at(tab, 4.6, 0.0)
+  expect shown(tab, "#stage") == "Stage 33 of 61" and not tab.is_checked("Worst loads")
+  expect shown(tab, ".caption p").starts_with("The crane is 16 m out")
+  expect shown(tab, ".reading") == "Deck 11 · 42.3 t push · 94%"
+
+  test_span(tab)
+  tab.click("Worst loads")
+  expect reading_at(tab, 4.6, 0.0) == "Deck 11 · 10.2 t pull · 23% at stage 6"
+  expect tab.count(css(".member")) == 23
+}
+
+test "the piece that broke shows its overload, and choosing it turns the switch off" {
+  tab = open_with_plan(:long_water, read_plan(frail_span))
+  build(tab)
+  tab.click("Worst loads")
+  expect reading_at(tab, 2.6, -0.8) == "Beam 16 · 24.0 t push · 120% at stage 102"
+  click_at(tab, 2.6, -0.8)
+  expect headline(tab).starts_with("Beam 16 buckled") and not tab.is_checked("Worst loads")
+}
+
+test "a piece that bore nothing has no load, and one that never stood isn't shown" {
+  tab = open_tab("/")
+  build(tab)
+  tab.click("Worst loads")
+  expect reading_at(tab, 5.0, 0.0) == "Deck 13 · no load" and reading_at(tab, 7.0, 0.0) == ""
+  expect tab.count(css(".member")) == 13
+}
+
+test "the keys come to every piece, stays included, and Enter goes to its stage" {
+  set_time_limit(120s)
+  tab = open_at("Ferry Cut")
+  tab.click("Show an answer")
+  build(tab)
+  tab.press("w")
+  tab.focus(css("#scene"))
+  for _ in 0..3 { tab.press("left") }
+  var found = Set<Text>()
+  for _ in 0..26 {
+    found.add(shown(tab, ".reading"))
+    tab.press("right")
+  }
+
+  expect found.size == 26 and found.has("Stay 2 · 29.4 t pull · 85% at stage 16")
+  while not shown(tab, ".reading").starts_with("Beam 20") { tab.press("left") }
+  tab.press("enter")
+  expect shown(tab, "#stage") == "Stage 39 of 61" and not tab.is_checked("Worst loads")
+}
+
+test "a row of the list stands for its piece" {
+  tab = ferry_cut_built()
+  tab.hover(css(".steps li:nth-child(11) .step"))
+  expect shown(tab, ".reading") == "Deck 11 · 42.3 t push · 94% at stage 33"
+  tab.click(css(".steps li:nth-child(11) .step"))
+  expect shown(tab, "#stage") == "Stage 33 of 61"
+}
+
+test "a drag from a piece moves the picture, and chooses nothing" {
+  tab = ferry_cut_built()
+  tab.click("Zoom in")
+  view_before = tab.attribute(css("#scene"), "viewBox")
+  draw(tab, (4.6, 0.0), (6.6, 0.0))
+  expect tab.is_checked("Worst loads") and tab.attribute(css("#scene"), "viewBox") != view_before
+}
+
+test "going to any stage, or leaving the run, turns the switch off" {
+  set_time_limit(120s)
+  tab = ferry_cut_built()
+  expect tab.is_checked("Worst loads")
+  match each(
+    "slider",
+    "tab",
+    "Go to the start",
+    "Go to the last piece",
+    "Replay",
+    "Test span",
+    "Edit",
+  ) {
+    "slider" => tab.type("Stage", "60")
+    "tab" => go_to(tab, "Mill Race")
+    button => tab.click(button)
+  }
+
+  expect tab.count(css("[role=switch]:checked")) == 0 and tab.count(css(".crane")) == 1
+}
