@@ -7,7 +7,7 @@ import ./panels/bill { Bill, Stars }
 import ./panels/caption { Caption }
 import ./panels/help { Help }
 import ./panels/order { Order }
-import ./panels/run_label { RunLabel }
+import ./panels/run_bar { RunBar }
 import ./panels/timeline { Strip }
 import ./panels/toolbar { Toolbar }
 import ./panels/view_controls { ViewControls }
@@ -17,6 +17,7 @@ import ./state/archive
 import ./state/commands
 import ./state/desk
 import ./state/pen
+import ./state/playback
 
 // Whatever saves a plan first looks for another tab's change to it.
 claim before archive.keep_plans(_, _, _) { desk.is_overtaken returned false }
@@ -26,7 +27,7 @@ view Page() {
 
   <div
     class="game dark"
-    on.pointerdown={pen.hear_of(event.id)}
+    on.pointerdown={pen.hear_of(event.id, event.touch)}
     on.keydown={
       if @listener.press(event, commands.with_aliases) is some(chosen) { commands.run(chosen) }
     }
@@ -51,7 +52,7 @@ view Page() {
       <tabs.Panel id="levels" class="workspace">
         <section class="site" aria-label="The site">
           <Toolbar/>
-          <RunLabel/>
+          if playback.run is some(kind) { <RunBar kind={kind}/> }
           <Scene/>
           <ViewControls/>
           <Caption/>

@@ -16,7 +16,7 @@ test "the first bridge passes the test, which pays for nothing and opens nothing
   expect headline(tab) == "The span passes the test" and shown(tab, "#stage") == "Stage 12 of 12"
   expect shown(tab, ".caption p")
     == "It bore the crane all the way across, and the worst strain was 34%. The bridge still has to be built."
-  expect tab.count(css(".member")) == 18 and tab.count(css(".unbuilt, .firework")) == 0
+  expect tab.count(css(".member")) == 18 and tab.count(css(".unbuilt, .firework, .reach")) == 0
   expect shown(tab, "[aria-selected=true] .stars") == "☆☆☆" and kept_costs(tab).is_empty()
   expect tab.is_disabled("Undo") and shown(tab, "#cost") == "$8,620"
 }
@@ -24,13 +24,13 @@ test "the first bridge passes the test, which pays for nothing and opens nothing
 test "a test plays, pauses and goes to any stage as a build does, and is labeled as a test" {
   tab = open_tab("/")
   tab.set_frame_rate(10)
-  expect shown(tab, ".run-label .badge") == ""
+  expect shown(tab, ".run-bar .badge") == ""
   tab.press("t")
   expect headline(tab) == "Testing the span's own weight" and tab.count(css(".member")) == 18
   wait(1100ms)
   tab.press("p")
   wait(1s)
-  expect shown(tab, "#stage") == "Stage 3 of 12" and shown(tab, ".run-label .badge") == "Span test"
+  expect shown(tab, "#stage") == "Stage 3 of 12" and shown(tab, ".run-bar .badge") == "Span test"
   tab.type("Stage", "4")
   expect shown(tab, ".caption p")
     == "The crane is 4 m out. Hardest worked is beam 4, at 34% of its limit."
@@ -40,7 +40,7 @@ test "a test plays, pauses and goes to any stage as a build does, and is labeled
   tab.click("Replay")
   expect shown(tab, "#stage") == "Stage 0 of 12"
   tab.click("Build")
-  expect shown(tab, "#stage") == "Stage 0 of 42" and shown(tab, ".run-label .badge") == "The build"
+  expect shown(tab, "#stage") == "Stage 0 of 42" and shown(tab, ".run-bar .badge") == "The build"
 }
 
 test "a test has no stays, and one that it leaves out doesn't hide the steel behind it" {
@@ -178,4 +178,12 @@ test "a build that snags says whether the order or the design is at fault" {
   click_at(tab, 2.0, 1.0)
   tab.click("Build")
   expect headline(tab) == "Step 1 has nothing to hold on to" and diagnosis(tab).contains("passes")
+}
+
+test "on a small laptop, starting a run moves neither the picture nor the button that pauses it" {
+  tab = open_tab("/")
+  tab.resize(1280, 680)
+  before = tab.bounding_boxes(css("#scene, .play"))
+  tab.click("Build")
+  expect tab.bounding_boxes(css("#scene, .play")) == before
 }

@@ -1,5 +1,5 @@
 // The Worst loads switch, as the player sees it.
-import test_tabs { BrowserTab, css, open_tab }
+import test_tabs { BrowserTab, css, open_blank_tab, open_tab }
 import ./playing {
   aim, build, click_at, draw, go_to, headline, open_at, open_with_plan, shown, test_span,
 }
@@ -127,4 +127,59 @@ test "going to any stage, or leaving the run, turns the switch off" {
   }
 
   expect tab.count(css("[role=switch]:checked")) == 0 and tab.count(css(".crane")) == 1
+}
+
+fn touch(tab: BrowserTab, x: F64, y: F64, finger: Int = 1) {
+  tab.finger_down(css("#scene"), x * 40.0, y * -40.0, finger: finger)
+}
+
+fn expect_to_fit(tab: BrowserTab, width: Int) {
+  for selector in ["html", ".site"] { expect not tab.overflows_horizontally(css(selector)) }
+  site = tab.bounding_box(css(".site"))
+  boxes = tab.bounding_boxes(css(".site :is(button, label, .badge, .chart), #scene"))
+  for at, box in boxes {
+    expect site.x <= box.x and box.x + box.width <= min(site.x + site.width, F64(width))
+    expect not boxes[..at].any(other => other.overlaps(box))
+  }
+}
+
+test "on a phone, a finger tests Long Water, reads a worst load and goes to its stage" {
+  set_time_limit(120s)
+  (width, uses_button) = each((390, true), (320, false))
+  tab = open_blank_tab()
+  tab.add_touch_screen()
+  tab.resize(width, 844)
+  tab.visit("/")
+  tab.tap(css("[role=tab] span", text: "Long Water"))
+  for button in ["Show an answer", "Test span", "Skip to the result"] {
+    tab.tap(button)
+    expect_to_fit(tab, width)
+  }
+
+  expect shown(tab, "#stage") == "Stage 22 of 22" and shown(tab, ".caption p").contains("was 92%")
+  for button in ["Worst loads", "Zoom in", "Zoom in"] { tab.tap(button) }
+  for x in [10.0, 8.0] {
+    touch(tab, x, 2.0)
+    tab.finger_up()
+    expect tab.is_checked("Worst loads") and tab.count(css(".chosen")) == 1
+  }
+
+  expect headline(tab) == "Beam 22 · 36.6 t push · 92% at stage 10"
+  expect_to_fit(tab, width)
+
+  // A pinch that begins on that piece chooses nothing.
+  touch(tab, 8.0, 2.0)
+  touch(tab, 10.0, 1.0, finger: 2)
+  for finger in [2, 1] { tab.finger_up(finger: finger) }
+  expect tab.is_checked("Worst loads")
+
+  if uses_button {
+    tab.tap("Go to stage 10")
+  } else {
+    touch(tab, 8.0, 2.0)
+    tab.finger_up()
+  }
+
+  expect shown(tab, "#stage") == "Stage 10 of 22" and not tab.is_checked("Worst loads")
+  expect_to_fit(tab, width)
 }

@@ -159,6 +159,9 @@ test "during a build, a drag moves the picture" {
   tab = open_at("Long Water")
   tab.click("Show an answer")
   build(tab)
+
+  // The crane is parked on the far bank here, so there's room to move left.
+  tab.type("Stage", "75")
   tab.click("Zoom in")
   left = view_of(tab).0
   draw(tab, (left + 4.0, 1.0), (left + 7.0, 1.0))

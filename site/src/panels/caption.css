@@ -12,8 +12,3 @@ h2 { margin: 0 0 0.15rem; font: 500 1.25rem Georgia, "Times New Roman", serif }
 .alarm h2 { color: var(--alarm) }
 p { margin: 0; color: #b9c0dc }
 .diagnosis { color: var(--foreground); font-weight: 600 }
-
-/* A mouse stops pointing at its piece before it could reach this button. */
-@media not (any-pointer: coarse) {
-  .for-touch { display: none }
-}

@@ -69,10 +69,13 @@ view Progress(trial: Trial) {
 
 view Worst(trial: Trial) {
   if playback.worst_pointed_at is some(load) {
-    <Message title={worst_reading(trial.plan, load)}>"Choose it to see that stage."</Message>
-    <button class="for-touch" on.click={playback.show(load.stage)}>
-      "Go to stage {load.stage}"
-    </button>
+    way = if pen.is_on_touch { "Tap it again" } else { "Click it, or press Enter," }
+    <Message title={worst_reading(trial.plan, load)}>"{way} to see that stage."</Message>
+
+    // A mouse would stop pointing at its piece on the way to this.
+    if pen.is_on_touch {
+      <button on.click={playback.show(load.stage)}>"Go to stage {load.stage}"</button>
+    }
   } else {
     <Message title="Worst loads in this {if trial.is_test() { "test" } else { "build" }}">
       "Each piece is colored by the nearest that it came to its limit, so blue steel has strength to spare. Point at one, or tap it, to read its load."

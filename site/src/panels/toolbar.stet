@@ -39,7 +39,6 @@ pub view Toolbar() {
     >
       <Icon name={icons.redo_2}/>
     </button>
-    if playback.trial is not none { <RunButtons/> }
     <div class="play">
       <PlayButton kind={:span_test}><Icon name={icons.weight}/>"Test span"</PlayButton>
       <PlayButton kind={:build}><Icon name={icons.play}/>"Build"</PlayButton>
@@ -56,30 +55,6 @@ view ToolButton(tool: Tool, tip: Str, children: view()) {
   >
     children()
   </button>
-}
-
-view RunButtons() {
-  <div class="run">
-    <button class="ghost" on.click={run(:edit_plan)}><Icon name={icons.pencil}/>"Edit"</button>
-    <button
-      class="ghost icon"
-      aria-label="Fast"
-      data-tip="Fast"
-      aria-pressed={playback.is_fast}
-      on.click={playback.toggle_speed()}
-    >
-      <Icon name={icons.fast_forward}/>
-    </button>
-    <button
-      class="ghost icon"
-      aria-label="Skip to the result"
-      data-tip="Skip to the result"
-      disabled={playback.is_at_result}
-      on.click={playback.show_result()}
-    >
-      <Icon name={icons.skip_forward}/>
-    </button>
-  </div>
 }
 
 // The button that starts a run also pauses, resumes and replays it.

@@ -2,4 +2,4 @@
 .member path { stroke-width: var(--thickness); stroke-linecap: round }
 .member circle { fill: #0e1426; stroke: #e8edff; stroke-width: 1.2 }
 .spray { fill: #dbe6ff; opacity: 0.85 }
-.chosen { stroke: #fff; stroke-width: 14; stroke-linecap: round; opacity: 0.5 }
+.chosen { stroke: #fff; stroke-width: 12; stroke-linecap: round; opacity: 0.9 }

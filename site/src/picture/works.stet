@@ -25,7 +25,7 @@ pub view Works(trial: Trial, moment: Snapshot) {
   }
   if playback.is_at_result and trial.outcome == :opened {
     <Celebration span={desk.gorge.span}/>
-  } else if playback.phase is :still | :running {
+  } else if playback.phase is :still | :running and not trial.is_test() {
     <Reach crane={desk.gorge.crane} base={moment.crane.base}/>
   }
   <Rods rods={moment.rods} culprit={@culprit}/>
@@ -43,10 +43,7 @@ pub view Works(trial: Trial, moment: Snapshot) {
 pub view WorstLoads() {
   live rods = playback.worst.values().map(load => unsagged(load.strain))
 
-  if playback.worst_pointed_at is some(load) {
-    <path class="chosen" d={line_of(load.strain.piece)}/>
-  }
-  <Rods rods={@rods}/>
+  <Rods rods={@rods} chosen={playback.worst_pointed_at?.strain.piece}/>
   if playback.worst_pointed_at is some(load) {
     <Reading rod={unsagged(load.strain)} text={worst_reading(desk.plan, load)}/>
   }
@@ -57,7 +54,7 @@ fn unsagged(strain: Strain) -> Rod {
   Rod { piece, from: Vector.at(piece.from), to: Vector.at(piece.to), percent: F64(strain.percent) }
 }
 
-view Rods(rods: [Rod], culprit: Piece? = none) {
+view Rods(rods: [Rod], culprit: Piece? = none, chosen: Piece? = none) {
   <filter id="blur" filterUnits="userSpaceOnUse" x="-240" y="-320" width="1200" height="560">
     <feGaussianBlur stdDeviation="5"/>
   </filter>
@@ -66,6 +63,7 @@ view Rods(rods: [Rod], culprit: Piece? = none) {
   </g>
   for at, rod in rods key at {
     if rod.piece == culprit { <path class="culprit" d={line(rod.from, rod.to)}/> }
+    if rod.piece == chosen { <path class="chosen" d={line(rod.from, rod.to)}/> }
     <Member rod={rod}/>
   }
 }

@@ -20,6 +20,9 @@ pub var position: Vector? = none
 var press: Press? = none
 var is_on_keys = false
 
+// Whether the last press on the page was a finger's.
+pub var is_on_touch = false
+
 // The piece whose row in the list is under the pointer.
 pub var pointed_out: Piece? = none
 
@@ -97,7 +100,8 @@ pub fn interrupt() {
 }
 
 // A second finger, anywhere on the page, is a pinch or a slip, and not the other end of a beam.
-pub fn hear_of(pointer_id: Int) {
+pub fn hear_of(pointer_id: Int, is_touch: Bool) {
+  @is_on_touch = is_touch
   if @press is some(first) and first.pointer_id != pointer_id { interrupt() }
 }
 
