@@ -44,6 +44,10 @@ test "the instructions open and close" {
   tab = open_tab("/")
   tab.click("How to play")
   expect tab.is_visible("The building is the test")
+  for topic in ["Test span", "driven home", "Worst loads"] {
+    expect tab.has_text(css("dialog ol"), topic)
+  }
+
   tab.click("Close")
   expect not tab.is_visible("The building is the test")
 }

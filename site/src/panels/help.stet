@@ -39,6 +39,11 @@ view Instructions() {
       "keep their shape. Steel along the road becomes deck. The arrow keys and Enter draw too."
     </li>
     <li>
+      <b>"Test the span. "</b>
+      "Test span sets up all of your steel at once, with no stays, and drives the crane across. "
+      "If it fails, no order will save it. If it passes, the bridge still has to be built."
+    </li>
+    <li>
       <b>"Put it in order. "</b>
       "Click pieces with Number, or drag them in the list. New pieces go in at the list's gold "
       "line. A piece that sticks out can hold up itself, and nothing more."
@@ -56,7 +61,12 @@ view Instructions() {
     <li>
       <b>"Build. "</b>
       "Steel glows from blue to red with strain. Pause, and point at a piece to read its load, "
-      "or pick it with the arrow keys. The bridge opens when the crane drives off the far end."
+      "or pick it with the arrow keys. The bridge opens when the crane has crossed and driven home."
+    </li>
+    <li>
+      <b>"Find spare steel. "</b>
+      "At the result of a test or a build, Worst loads colors each piece by the most that it bore. "
+      "Point at one or tap it to read that load. A click, Enter or a second tap goes to its stage."
     </li>
     <li>
       <b>"Look closer. "</b>
