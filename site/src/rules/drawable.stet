@@ -53,3 +53,17 @@ spec fn pen_allows(piece: Piece, gorge: Gorge, plan: Plan) -> Bool {
     and objection_to(piece, gorge, drawn) returns _
     and objection_to(piece, gorge, drawn) is none
 }
+
+// The pen draws no deck beyond the far bank's edge, and no steel to a ring.
+pub spec fn is_in_place(gorge: Gorge, plan: Plan) -> Bool {
+  every piece in plan.steel() {
+    (piece.kind != :deck or piece.to.x <= gorge.span)
+      and not gorge.rings.has(piece.from)
+      and not gorge.rings.has(piece.to)
+  }
+}
+
+pub proof fn drawn_steel_is_in_place(gorge: Gorge, plan: Plan) {
+  require could_be_drawn(plan, gorge) returns _ and could_be_drawn(plan, gorge)
+  claim is_in_place(gorge, plan)
+}

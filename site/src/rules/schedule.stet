@@ -42,7 +42,7 @@ pub spec fn is_true_to(plan: Plan, stage: Stage) -> Bool {
   }
 }
 
-spec fn has_no_repeats(pieces: [Piece]) -> Bool {
+pub spec fn has_no_repeats(pieces: [Piece]) -> Bool {
   every later in 0..pieces.size {
     every earlier in 0..later { pieces[earlier] != pieces[later] }
   }

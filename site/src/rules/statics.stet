@@ -1,6 +1,6 @@
 // Works out the force in every piece, by the stiffness method.
 import ./equations { Solution, solve }
-import ./frame { Bar, Frame, crane_weights }
+import ./frame { Bar, Frame, Weight, crane_weights }
 import ./gorge { Gorge }
 import ./piece { Coordinate, Piece, Point, meters_per_square }
 import ./vector { Vector }
@@ -27,10 +27,13 @@ pub type Response =
   | leaning_on(Piece)
 
 pub fn analyze(gorge: Gorge, standing: [Piece], crane_x: Coordinate) -> Response {
+  response_to(gorge, standing, crane_weights(gorge, standing, crane_x))
+}
+
+pub fn response_to(gorge: Gorge, standing: [Piece], crane: [Weight]) -> Response {
   claim no_stay_pushes(result) and names_only(result, standing)
 
   frame = Frame(gorge, standing)
-  crane = crane_weights(gorge, standing, crane_x)
   for piece in frame.stubs {
     if crane.any(weight => piece.ends_at(weight.on) and frame.tips.has(weight.on)) {
       return :swinging(piece)

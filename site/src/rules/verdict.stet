@@ -1,7 +1,9 @@
 // Decides whether one stage holds.
+import ./frame { crane_weights }
 import ./gorge { Gorge }
 import ./piece { Coordinate, Kind, Piece, Point, meters_per_square }
-import ./statics { analyze }
+import ./schedule { has_no_repeats }
+import ./statics { analyze, response_to }
 import ./vector { Vector }
 
 // The most that a piece can pull, in kilograms.
@@ -41,6 +43,19 @@ pub fn arranged(pieces: [Piece], order: Order) -> List<Piece> {
   var list: List<Piece> = pieces
   if order == :by_position { list.sort_by(position_of) }
   list
+}
+
+// The same pieces come out in the same order, however they went in.
+pub proof fn position_forgets_order(a: [Piece], b: [Piece]) {
+  require has_no_repeats(a) and has_no_repeats(b)
+  require every piece: Piece { a.has(piece) == b.has(piece) }
+  claim identical(arranged(a, :by_position), arranged(b, :by_position))
+
+  same_members_sorted(
+    arranged(a, :by_position),
+    arranged(b, :by_position),
+    (x, y) => position_of(x) < position_of(y),
+  )
 }
 
 fn position_of(piece: Piece) -> (Int, Int, Int, Int, Int) {
@@ -97,7 +112,8 @@ pub fn judge(
 
 // Whether the solver finds the frame rigid, with every piece inside its limits.
 pub spec fn holds_up(gorge: Gorge, standing: [Piece], crane_x: Coordinate) -> Bool {
-  analyze(gorge, standing, crane_x) is :balanced(forces, _) and every piece in standing {
+  crane = crane_weights(gorge, standing, crane_x)
+  response_to(gorge, standing, crane) is :balanced(forces, _) and every piece in standing {
     load_on(piece, forces) is some(kilograms) and can_bear(piece, kilograms)
   }
 }
@@ -172,10 +188,24 @@ fn furthest_over(strains: [Strain]) -> Failure? {
   if strains.all(strain => strain.kilograms.abs() <= strain.limit()) { return none }
   var worst: Size = 0
   for at, strain in strains {
+    invariant worst < max(at, 1) and is_hardest_worked(strains[..max(at, 1)], worst)
+
     if strain.is_worked_harder_than(strains[worst]) { worst = at }
   }
 
+  prove is_hardest_worked(strains, worst)
+  prove every other in strains { is_bearable(other) or not is_bearable(strains[worst]) } by {
+    harder_than_overloaded(strains[worst], other)
+  }
+
+  prove not is_bearable(strains[worst])
+  prove is_broken_by(breaking_of(strains[worst]).cause, strains[worst])
   breaking_of(strains[worst])
+}
+
+proof fn harder_than_overloaded(worst: Strain, other: Strain) {
+  require worst.kilograms.abs() * true_limit(other) >= other.kilograms.abs() * true_limit(worst)
+  claim is_bearable(other) or not is_bearable(worst)
 }
 
 fn Strain.is_worked_harder_than(self, other: Strain) -> Bool {
