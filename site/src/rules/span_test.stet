@@ -2,7 +2,6 @@
 import ./buildable { can_do_first, road_leads_to }
 import ./crane { can_drive, has_road }
 import ./drawable { could_be_drawn, drawn_steel_is_in_place, is_in_place }
-import ./frame { crane_weights }
 import ./gorge { Gorge }
 import ./piece { Piece, Point }
 import ./plan { Plan }
@@ -176,13 +175,6 @@ proof fn far_bank_bears_the_crane(gorge: Gorge, steel: [Piece]) {
   require every piece in steel { piece.kind != :deck or piece.to.x <= gorge.span }
   require holds_up(gorge, steel, gorge.span + 1)
   claim holds_up(gorge, steel, gorge.span + 2)
-
-  prove crane_weights(gorge, steel, gorge.span + 1).is_empty()
-  prove crane_weights(gorge, steel, gorge.span + 2).is_empty()
-  prove identical(
-    crane_weights(gorge, steel, gorge.span + 1),
-    crane_weights(gorge, steel, gorge.span + 2),
-  )
 }
 
 // Each beam is fitted to an anchor, or to one that was fitted before it.

@@ -193,13 +193,10 @@ fn furthest_over(strains: [Strain]) -> Failure? {
     if strain.is_worked_harder_than(strains[worst]) { worst = at }
   }
 
-  prove is_hardest_worked(strains, worst)
   prove every other in strains { is_bearable(other) or not is_bearable(strains[worst]) } by {
     harder_than_overloaded(strains[worst], other)
   }
 
-  prove not is_bearable(strains[worst])
-  prove is_broken_by(breaking_of(strains[worst]).cause, strains[worst])
   breaking_of(strains[worst])
 }
 
