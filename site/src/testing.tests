@@ -187,3 +187,12 @@ test "on a small laptop, starting a run moves neither the picture nor the button
   tab.click("Build")
   expect tab.bounding_boxes(css("#scene, .play")) == before
 }
+
+test "the instructions list the same shortcuts while a test is showing" {
+  tab = open_tab("/")
+  tab.click("How to play")
+  listed = shown(tab, "dl.shortcuts")
+  expect listed.contains("Test the span") and listed.contains("Worst loads")
+  for button in ["Close", "Test span", "How to play"] { tab.click(button) }
+  expect shown(tab, "dl.shortcuts") == listed
+}

@@ -1,7 +1,8 @@
 import ../rules/answers { starting_plan, worked_answer }
 import ../rules/levels { Level }
 import ../rules/notation { read_plan }
-import ../rules/samples { creek, overworked_stay }
+import ../rules/samples { creek, frail_span, overworked_stay, shallow_truss }
+import ../rules/span_test { test_span }
 import ../rules/trial { try_building }
 
 test "the crane goes into the river with a loose deck, and the sound truss stays up" {
@@ -37,4 +38,21 @@ test "the piece that's seen to break is the one that's blamed" {
   gorge = Level.ferry_cut.gorge()
   trial = try_building(gorge, read_plan(overworked_stay))
   expect pieces_that_break(gorge, trial).map(piece => piece.kind) == [:stay]
+}
+
+test "a test's fall can be filmed too, whether it comes at the first stage or a later one" {
+  gorge = Level.long_water.gorge()
+  var chain = read_plan(frail_span)
+  for piece in chain.pieces() {
+    if piece.kind != :deck { chain.erase(piece) }
+  }
+
+  for plan in [chain, shallow_truss(), read_plan(frail_span)] {
+    :tried(trial) = test_span(gorge, plan) else panic("there's a span to test")
+    film = film_collapse(gorge, trial)
+    expect film[0].rods.map(rod => rod.piece) == plan.steel()
+
+    // It's pinned at both banks, so it only drops until it hangs from them.
+    expect film[film.size - 1].rods.any(rod => rod.to.y < F64(rod.piece.to.y) - 0.3)
+  }
 }
