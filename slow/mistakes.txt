@@ -7,8 +7,8 @@ rules/verdict.stet: stet prove judge
 + strain_under(piece, (forces.get(piece) else 0.0) / 2.0)
 
 rules/verdict.stet: stet prove judge
--   match analyze(gorge, standing, crane_x)
-+   match analyze(gorge, standing, min(crane_x, -1))
+-   match analyze(gorge, arranged(standing, order), crane_x)
++   match analyze(gorge, arranged(standing, order), min(crane_x, -1))
 
 rules/verdict.stet: stet prove judge
 - unstable(standing, Failure { piece, cause: :swung })
@@ -47,8 +47,8 @@ rules/shelf.stet: stet prove exchanged
 + if shelf.has(plan) { plan } else { shelf[0] }
 
 rules/best.stet: stet prove best_after
-- earlier.cost() <= opened.cost() { earlier }
-+ earlier.cost() < opened.cost() { earlier }
+- opened.cost() < earlier.cost() { return
++ opened.cost() <= earlier.cost() { return
 
 rules/drawable.stet: stet prove could_be_drawn
 - pieces.filter(other => other != piece)
@@ -301,3 +301,49 @@ state/pen.stet: stet test site/src/zooming.tests --only whatever
 state/framing.stet: stet test site/src/zooming.tests --only failed
 - failed_piece() + crane(moment.crane)
 + failed_piece()[..0] + crane(moment.crane)
+
+# The span test, the drive home and worst loads.
+
+rules/schedule.stet: stet prove drive_home
+- reverse -parking_distance..parked.crane_x
++ reverse 0..parked.crane_x
+
+rules/trial.stet: stet prove site/src/rules/span_test.stet
+- if stage.errand == :building { :as_fitted }
++ if stage.errand != :testing { :as_fitted }
+
+rules/verdict.stet: stet prove furthest_over
+- other.limit() > other.kilograms.abs()
++ other.limit() >= other.kilograms.abs()
+
+rules/span_test.stet: stet prove test_span
+- if steel.first_where(piece => not
++ if steel.last_where(piece => not
+
+rules/worst_loads.stet: stet prove worst_loads
+- worst.strain.percent >= strain.percent
++ worst.strain.percent > strain.percent
+
+rules/best.stet: stet prove best_after
+- if passes_test(gorge, earlier) { earlier }
++ if passes_test(gorge, opened) { earlier }
+
+state/playback.stet: stet prove site/src/app.stet
+- if not trial.is_test() { desk.take_in(trial) }
++ if trial.outcome != :passed { desk.take_in(trial) }
+
+state/playback.stet: stet test site/src/testing.tests --only gold
+- some(trial) and not trial.is_test() {
++ some(trial) and trial.last_stage() > 0 {
+
+state/playback.stet: stet test site/src/testing.tests --only hide
+-   desk.plan.steel()
++   desk.plan.pieces()
+
+picture/scene.stet: stet test site/src/worst_loads.tests --only finger
+- piece == last_read or not event.touch
++ piece == last_read or event.button == 0
+
+picture/scene.stet: stet test site/src/worst_loads.tests --only drag
+- tap_slop = 8.0
++ tap_slop = 800.0
