@@ -76,7 +76,7 @@ rules/statics.stet: stet test site/src/rules/physics.tests
 
 picture/works.stet: stet test site/src/picture.tests --only failed
 - "culprit" d={line(rod.from, rod.to)}
-+ "culprit" d={line(moment.rods[0].from, moment.rods[0].to)}
++ "culprit" d={line(rods[0].from, rods[0].to)}
 
 motion/snapshot.stet: stet test site/src/picture.tests --only failed
 - F64(crane_x - deck.from.x) / F64(deck.across())
@@ -291,8 +291,8 @@ state/archive.stet: stet test site/src/damage.tests --only wherever
 + [@plans.get(level), @plans.get(level)]
 
 picture/scene.stet: stet test site/src/zooming.tests --only whatever
-- and not is_second_finger(event)
-+ and (not is_second_finger(event) or @pointers.count() == 1)
+- if is_second_finger(event) {
++ if is_second_finger(event) and @pointers.count() > 1 {
 
 state/pen.stet: stet test site/src/zooming.tests --only whatever
 - first.pointer_id != pointer_id { interrupt() }
