@@ -1,4 +1,6 @@
 // A plan while it's being edited, with a marker where the next piece goes.
+import ./gorge { Gorge }
+import ./joint { Move, Refusal, try_moving }
 import ./piece { Piece }
 import ./plan { Plan, fitting }
 
@@ -51,6 +53,16 @@ pub fn Draft.erase(edit self, piece: Piece) {
 }
 
 pub fn Draft.move(edit self, from: Size, to: Size) -> Bool { @plan.move(from, to) }
+
+// Returns why the joint can't be moved, if it can't.
+pub fn Draft.move_joint(edit self, move: Move, gorge: Gorge) -> Refusal? {
+  match try_moving(@plan, move, gorge) {
+    :moved(plan) => @plan = plan
+    :refused(refusal) => return refusal
+  }
+
+  none
+}
 
 // Makes the piece's next step the one at the marker, so a stay that's already up comes down there.
 // If the piece has no step left, numbering carries on from it instead.

@@ -9,6 +9,7 @@ pub table Objection | text: Str {
   on_ring           | "A ring only takes stays"
   taken             | "There's a piece here already"
   misses_joint      | "Beams only join at their ends"
+  no_length         | "A piece's ends can't meet"
 }
 
 // Steel that lies along the road is deck, so the player never has to choose.

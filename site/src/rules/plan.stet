@@ -94,6 +94,22 @@ pub fn Plan.erase(edit self, piece: Piece) {
   @steps.retain(step => step.piece != piece)
 }
 
+// The same order of work, with `pieces[at]` as the piece of the step at `at`.
+pub fn Plan.with_pieces(self, pieces: [Piece]) -> Plan {
+  proved require pieces.size == @steps.size
+  proved require every at, step in @steps { pieces[at].is_stay() == step.piece.is_stay() }
+  proved require every at, step in @steps {
+    every other_at, other in @steps {
+      (pieces[at] == pieces[other_at]) == (step.piece == other.piece)
+    }
+  }
+
+  claim result.steps.size == @steps.size
+  claim every at, step in @steps { result.steps[at] == Step { job: step.job, piece: pieces[at] } }
+
+  Plan { steps: List.filled_by(@steps.size, at => Step { job: @steps[at].job, piece: pieces[at] }) }
+}
+
 // Moves a step to another position. Returns false if a stay would come down before it went up.
 pub fn Plan.move(edit self, from: Size, to: Size) -> Bool {
   require from < @steps.size and to < @steps.size

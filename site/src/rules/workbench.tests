@@ -1,4 +1,7 @@
+import ./joint
 import ./notation { read_piece, read_plan }
+import ./piece { Point }
+import ./samples { creek, stayed_bridge }
 
 type Move = stroke | clear | show_answer | choose_oldest | choose_newest | undo | redo
 
@@ -94,4 +97,26 @@ test "Undo puts a full shelf back in order, and leaves a plan on one that had ro
       expect bench.shelf() == with_shelf_of(left).shelf()
     }
   }
+}
+
+test "a joint's move is one change, which leaves the gold line and the shelf alone" {
+  var bench = Workbench(read_plan(stayed_bridge), with_shelf_of(each(2, 10)).shelf())
+  if each(false, true) { bench.change(it => it.place_marker(3)) }
+  (before, shelf) = (copy bench.draft(), copy bench.shelf())
+
+  // One is put back where it was, and the other is refused.
+  for to in [Point(4, 0), Point(2, 0)] {
+    bench.change(it => _ = it.move_joint(joint.Move { joint: Point(4, 0), to }, creek()))
+    expect bench.draft() == before and not bench.can_undo()
+  }
+
+  bench.change(
+    it => _ = it.move_joint(joint.Move { joint: Point(4, 0), to: Point(4, -1) }, creek())
+  )
+  after = copy bench.draft()
+  expect after.plan != before.plan and after.marker() == before.marker() and bench.shelf() == shelf
+  bench.undo()
+  expect bench.draft() == before and bench.shelf() == shelf and not bench.can_undo()
+  bench.redo()
+  expect bench.draft() == after and bench.shelf() == shelf
 }
