@@ -76,6 +76,27 @@ test "no button is cut off on a touch screen, where they're larger" {
   }
 }
 
+test "on a phone, all five tools can be read and tapped" {
+  tab = open_blank_tab()
+  tab.add_touch_screen()
+  tab.resize(each(390, 320), 844)
+  tab.visit("/")
+  for box in tab.bounding_boxes(css(".tools button")) { expect min(box.width, box.height) >= 44.0 }
+  for tool in ["Stay", "Number", "Erase", "Move", "Beam"] {
+    tab.tap(tool)
+    chosen = css(".tools [aria-pressed=true]")
+    expect tab.texts(chosen) == [tool] and not tab.overflows_horizontally(chosen)
+  }
+
+  expect not tab.overflows_horizontally(css("html"))
+}
+
+test "on a small laptop, the toolbar keeps to one row" {
+  tab = open_tab("/")
+  tab.resize(each(1280, 1024), 680)
+  expect tab.bounding_box(css(".tools")).y == tab.bounding_box(css(".play")).y
+}
+
 fn is_tab_in_view(tab: BrowserTab, window_width: Int) -> Bool {
   (chosen, row) =
     (tab.bounding_box(css("[aria-selected=true]")), tab.bounding_box(css("[role=tablist]")))

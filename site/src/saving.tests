@@ -287,6 +287,17 @@ test "a tab that was asleep doesn't save over what another tab has drawn" {
   expect shown(tab, ".charge").contains("$900")
 }
 
+test "nor does it save a move over that" {
+  tab = open_at("Otter Gap")
+  draw(tab, (0.0, 0.0), (2.0, 0.0))
+  tab.click("Move")
+  tab.store(:local, "bridges", saved_elsewhere(tab, "Otter Gap"), is_heard: false)
+  draw(tab, (2.0, 0.0), (1.0, 0.0))
+  expect tab.is_visible("Another tab has changed this plan. Try that again.")
+  tab.reload()
+  expect shown(tab, ".charge") == "$600 | $900"
+}
+
 test "a stroke isn't wiped off because another tab has been at another crossing" {
   tab = open_at("Otter Gap")
   tab.store(:local, "bridges", saved_elsewhere(tab, "The Stack"), is_heard: false)

@@ -143,6 +143,24 @@ test "two fingers enlarge the picture and move it, and keep a stroke that a tap 
   expect shown(tab, "#cost") == "$600"
 }
 
+test "on a phone, two taps move a joint in the enlarged picture, and a pinch between them doesn't" {
+  tab = on_phone()
+  for button in ["Show an answer", "Move", "Zoom in", "Look right"] { tab.tap(button) }
+  expect shown(tab, "#cost") == "$20,981"
+  touch(tab, 17.0, 2.0)
+  tab.finger_up()
+
+  touch(tab, 17.0, 3.0)
+  touch(tab, 14.0, 3.0, finger: 2)
+  slide(tab, 13.0, 3.0, finger: 2)
+  for finger in [1, 2] { tab.finger_up(finger: finger) }
+  expect view_of(tab).2 < 18.0 and shown(tab, "#cost") == "$20,981"
+
+  touch(tab, 17.0, 1.0)
+  tab.finger_up()
+  expect shown(tab, "#cost") == "$20,691"
+}
+
 // A test's wheel doesn't carry a held Ctrl, so this can't try zooming by it.
 test "the wheel moves the picture, once it's enlarged" {
   tab = open_at("Long Water")
@@ -170,7 +188,7 @@ test "during a build, a drag moves the picture" {
 
 type Gesture = pinch | three_fingers | first_misses | second_misses | wheel | key
 
-// Each begins on deck 24 of the answer, or drags along an empty row above it.
+// Each begins on deck 24 of the answer or the joint above it, or drags along an empty row.
 fn make(tab: BrowserTab, gesture: Gesture, y: F64) {
   if gesture is :wheel | :key {
     aim(tab, 9.0, y)
@@ -201,7 +219,7 @@ test "no way of enlarging or moving the picture changes the plan, whatever tool 
   tab = on_phone()
   tab.tap("Show an answer")
   steps = shown(tab, ".step .name")
-  (tool, y) = each(("Beam", 3.0), ("Stay", 3.0), ("Number", 0.0), ("Erase", 0.0))
+  (tool, y) = each(("Beam", 3.0), ("Stay", 3.0), ("Number", 0.0), ("Erase", 0.0), ("Move", 2.0))
   tab.tap(tool)
   for gesture in Gesture.all {
     for key in ["0", "="] { tab.press(key) }

@@ -20,6 +20,9 @@ pub view Toolbar() {
       <ToolButton tool={:erase} tip="Click a piece to erase it.">
         <Icon name={icons.eraser}/>"Erase"
       </ToolButton>
+      <ToolButton tool={:move} tip="Drag a joint to another dot. Its pieces follow.">
+        <Icon name={icons.move}/>"Move"
+      </ToolButton>
     </div>
     <button
       class="ghost icon"

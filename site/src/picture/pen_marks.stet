@@ -18,7 +18,7 @@ pub view Grid(gorge: Gorge) {
 }
 
 pub view PenMarks() {
-  if pen.is_drawing_tool {
+  if pen.aims_at_dots {
     if pen.sketch is some(piece) { <Sketch piece={piece}/> }
     if pen.start is some(start) {
       <circle class="start" transform={placed(Vector.at(start))} r="5"/>

@@ -142,7 +142,7 @@ fn move_pen(direction: Vector) {
     none => pen.nudge(direction)
   }
 
-  if playback.trial is not none or not pen.is_drawing_tool { framing.show_picked_piece() }
+  if playback.trial is not none or not pen.aims_at_dots { framing.show_picked_piece() }
 }
 
 // The crane is faint here, so that the plan can be read over it.

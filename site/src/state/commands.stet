@@ -30,12 +30,13 @@ pub live all: List<Command<Action>> = [
   Command { id: :pick_up(:stay), label: "Draw stays", keys: "s" },
   Command { id: :pick_up(:number), label: "Number the pieces", keys: "n" },
   Command { id: :pick_up(:erase), label: "Erase", keys: "e" },
+  Command { id: :pick_up(:move), label: "Move a joint", keys: "m" },
   Command { id: :undo, label: "Undo", keys: "mod+z" },
   Command { id: :redo, label: "Redo", keys: "mod+shift+z" },
   Command { id: :play(playback.run else :build), label: "Build, pause or replay", keys: "p" },
   Command { id: :play(:span_test), label: "Test the span", keys: "t" },
   Command { id: :toggle_worst, label: "Worst loads, at a result", keys: "w" },
-  Command { id: :edit_plan, label: "Drop a stroke, or leave a run", keys: "escape" },
+  Command { id: :edit_plan, label: "Drop a stroke or a move, or leave a run", keys: "escape" },
   Command { id: :look(:closer), label: "Zoom in", keys: "plus" },
   Command { id: :look(:further), label: "Zoom out", keys: "-" },
   Command { id: :look(:whole), label: "Show the whole picture", keys: "0" },

@@ -3,12 +3,14 @@ import widgets/toasts
 import ../rules/answers { worked_answer }
 import ../rules/draft { Draft }
 import ../rules/drawable { could_be_drawn }
+import ../rules/joint { Move }
 import ../rules/levels { Level }
 import ../rules/piece { Piece }
 import ../rules/plan { Plan, Step }
 import ../rules/schedule { Snag, latest, schedule }
 import ../rules/trial { Trial }
 import ../rules/workbench { Workbench }
+import ../words/advice { refusal_headline }
 import ./archive
 
 pub var level = archive.last_level()
@@ -71,6 +73,12 @@ pub fn number(piece: Piece) { change_draft(it => it.number(piece)) }
 pub fn move_step(from: Size, to: Size) {
   change_draft(it => if not it.move(from, to) {
     toasts.show("A stay has to go up before it comes down.", kind: :warning)
+  })
+}
+
+pub fn move_joint(move: Move) {
+  change_draft(it => if it.move_joint(move, @gorge) is some(refusal) {
+    toasts.show("{refusal_headline(it.plan, refusal)}. {refusal.objection.text}.", kind: :warning)
   })
 }
 

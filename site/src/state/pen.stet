@@ -1,5 +1,6 @@
 // The tool in the player's hand, and the stroke that it's making.
 import widgets/toasts
+import ../rules/joint { Move }
 import ../rules/piece { Piece, Point }
 import ../rules/placement { objection_to, steel_between }
 import ../rules/pointing { nearest_piece, nearest_point, next_point, next_tag, tag_position }
@@ -7,10 +8,10 @@ import ../rules/vector { Vector }
 import ./desk
 import ./playback
 
-pub type Tool = beam | stay | number | erase
+pub type Tool = beam | stay | number | erase | move
 
 // A press either begins a stroke, or ends one that an earlier click began.
-data Press { pointer_id: Int, began_stroke: Bool }
+data Press { pointer_id: Int, began_stroke: Bool, has_left_start: Bool = false }
 
 const keyboard_id = -1
 
@@ -26,14 +27,14 @@ pub var is_on_touch = false
 // The piece whose row in the list is under the pointer.
 pub var pointed_out: Piece? = none
 
-pub live is_drawing_tool = @tool == :beam or @tool == :stay
+pub live aims_at_dots = @tool is :beam | :stay | :move
 pub live is_pressed = @press is not none
 pub live point: Point? = @position.map(at => nearest_point(desk.gorge, at))
 
 // Where the pen shows, if the keys put it there.
 pub live steered_to: Vector? = if not @is_on_keys {
   none
-} else if @is_drawing_tool {
+} else if @aims_at_dots {
   @point.map(Vector.at)
 } else {
   @position
@@ -50,7 +51,19 @@ pub live sketch: Piece? = sketched_piece()
 
 fn sketched_piece() -> Piece? {
   (from, to) = (try @start, try @point)
-  if @tool == :stay { Piece.between(:stay, from, to) } else { steel_between(desk.gorge, from, to) }
+  match @tool {
+    :beam => steel_between(desk.gorge, from, to)
+    :stay => Piece.between(:stay, from, to)
+    :move | :number | :erase => none
+  }
+}
+
+// The move that would be made if the joint in hand were put down now. Outside the picture, it would
+// go back where it was.
+pub live held: Move? = if @tool == :move and @start is some(joint) {
+  Move { joint, to: @point else joint }
+} else {
+  none
 }
 
 pub fn pick_up(tool: Tool) {
@@ -65,6 +78,7 @@ pub fn move_to(position: Vector?) {
   @position = position
   @pointed_out = none
   @is_on_keys = false
+  if @is_pressed and @point != @start and edit @press is some(press) { press.has_left_start = true }
 }
 
 pub fn steer_to(position: Vector?) {
@@ -72,9 +86,9 @@ pub fn steer_to(position: Vector?) {
   @is_on_keys = true
 }
 
-// The keys move the pen from dot to dot while drawing, and otherwise from piece to piece.
+// The keys move the pen from dot to dot while drawing or moving, and otherwise from piece to piece.
 pub fn nudge(direction: Vector) {
-  if not @is_drawing_tool { return hop(direction, desk.pieces) }
+  if not @aims_at_dots { return hop(direction, desk.pieces) }
   steer_to(next_point(desk.gorge, @position else Vector {}, direction))
 }
 
@@ -110,13 +124,18 @@ pub fn put_down(pointer_id: Int) {
   if @press is some(first) and first.pointer_id != pointer_id { return cancel() }
 
   @press = Press { pointer_id, began_stroke: @start is none }
-  if @is_drawing_tool and @start is none { @start = @point }
+  if @start is none and @point is some(point) and can_start_at(point) { @start = point }
+}
+
+fn can_start_at(point: Point) -> Bool {
+  if @tool == :move { desk.pieces.any(piece => piece.ends_at(point)) } else { @aims_at_dots }
 }
 
 pub fn lift() {
   ended = @press.take() else return
   match @tool {
     :beam | :stay => if @point != @start or not ended.began_stroke { finish_stroke() }
+    :move => if ended.has_left_start or not ended.began_stroke { finish_move() }
     :number => if @piece_under is some(piece) { desk.number(piece) }
     :erase => if @piece_under is some(piece) { desk.erase(piece) }
   }
@@ -130,5 +149,10 @@ fn finish_stroke() {
     }
   }
 
+  cancel()
+}
+
+fn finish_move() {
+  if @held is some(move) and move.to != move.joint { desk.move_joint(move) }
   cancel()
 }

@@ -1,5 +1,6 @@
 // What the player is told while drawing.
 import ../rules/answers { starting_plan }
+import ../rules/joint { Refusal }
 import ../rules/levels { Level }
 import ../rules/plan { Plan, Step }
 import ../rules/schedule { Snag }
@@ -38,6 +39,10 @@ pub fn snag_advice(step: Step, snag: Snag) -> Str {
     (:unattached, true) =>
       "Both ends of a stay have to meet a ring, an anchor, or a beam that's already standing."
   }
+}
+
+pub fn refusal_headline(plan: Plan, refusal: Refusal) -> Text {
+  "{capitalized(piece_name(plan, refusal.piece))} can't follow the joint there"
 }
 
 pub fn obstacle_headline(plan: Plan, obstacle: Obstacle) -> Text {
