@@ -179,6 +179,27 @@ test "an empty dot gives nothing to pick up, and a joint that's let go changes n
   expect_starting_plan_and_empty_hand(tab)
 }
 
+test "a joint in hand shows where its pieces would go, and what the plan would cost" {
+  tab = moving_answer_at("Otter Gap")
+  pick_up_and_take(tab, (3.0, -2.0), (3.0, -1.0))
+  expect tab.count(css(".sketch")) == 4 and tab.count(css(".drawn.absent")) == 4
+  for path in ["M 40 80 L 120 40", "M 80 0 L 120 40", "M 120 40 L 160 0", "M 120 40 L 200 80"] {
+    expect tab.count(css(".sketch.beam path[d='{path}']")) == 1
+  }
+
+  expect shown(tab, ".callout") == "Cost $6,430" and headline(tab) == "The plan would cost $6,430"
+  expect shown(tab, "#cost") == "$6,670"
+
+  aim(tab, 4.0, -3.0)
+  expect shown(tab, ".callout") == "Too long" and shown(tab, ".caption p") == "Too long."
+  expect headline(tab) == "Beam 6 can't follow the joint there"
+  expect tab.attribute(css(".sketch.refused path"), "d") == "M 80 0 L 160 120"
+
+  aim(tab, 3.0, -1.0)
+  tab.pointer_up()
+  expect tab.count(css(".sketch, .callout, .absent")) == 0 and headline(tab) == "Otter Gap, 16 m"
+}
+
 test "a move that can't be made says why, and changes nothing" {
   tab = open_tab("/")
   tab.press("m")

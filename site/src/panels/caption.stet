@@ -7,7 +7,8 @@ import ../state/desk
 import ../state/pen
 import ../state/playback
 import ../words/advice {
-  diagnosis, introduction, obstacle_advice, obstacle_headline, snag_advice, snag_headline,
+  diagnosis, introduction, obstacle_advice, obstacle_headline, refusal_headline, snag_advice,
+  snag_headline,
 }
 import ../words/names { capitalized, dollars, piece_name, stars }
 import ../words/report { activity, failure_advice, failure_headline, whereabouts, worst_reading }
@@ -25,7 +26,15 @@ pub view Caption() {
 }
 
 view WhileDrawing() {
-  if playback.obstacle is some(obstacle) {
+  if pen.attempt is some(:moved(plan)) {
+    <Message title="The plan would cost {dollars(plan.cost())}">
+      "Put the joint down on another dot, or back where it was to change nothing."
+    </Message>
+  } else if pen.attempt is some(:refused(refusal)) {
+    <Message title={refusal_headline(desk.plan, refusal)} is_alarm>
+      "{refusal.objection.text}."
+    </Message>
+  } else if playback.obstacle is some(obstacle) {
     <Message title={obstacle_headline(desk.plan, obstacle)} is_alarm>
       {obstacle_advice(obstacle)}
     </Message>

@@ -1,19 +1,23 @@
 // The plan as it's drawn, with the number of its step on each piece.
-import ../rules/piece { Piece }
+import ../rules/piece { Piece, Point }
 import ../rules/plan { Plan, removal }
 import ../rules/pointing { tag_position }
 import ../rules/vector { Vector }
 import ./camera { line, placed }
 
-// Pieces that aren't standing at the marker are faint.
-pub view Blueprint(plan: Plan, marker: Size, label_scale: F64) {
+// Pieces that aren't standing at the marker are faint, and so are those of a joint that's `lifted`.
+pub view Blueprint(plan: Plan, marker: Size, lifted: Point?, label_scale: F64) {
   live pieces = plan.pieces()
 
   so_far = plan.steps[..marker]
 
   for step in plan.steps key step {
     if step.job == :remove { continue }
-    <Drawn piece={step.piece} is_absent={not so_far.has(step) or so_far.has(removal(step.piece))}/>
+    is_lifted = lifted is some(joint) and step.piece.ends_at(joint)
+    <Drawn
+      piece={step.piece}
+      is_absent={is_lifted or not so_far.has(step) or so_far.has(removal(step.piece))}
+    />
   }
   for at, step in plan.steps key step {
     if step.job == :remove { continue }

@@ -1,5 +1,6 @@
 // What helps the player to aim: the grid, and a preview of what the tool would do.
 import ../rules/gorge { Gorge }
+import ../rules/joint { Attempt, Move }
 import ../rules/piece { Piece }
 import ../rules/placement { objection_to }
 import ../rules/pointing { grid_points }
@@ -20,6 +21,9 @@ pub view Grid(gorge: Gorge) {
 pub view PenMarks() {
   if pen.aims_at_dots {
     if pen.sketch is some(piece) { <Sketch piece={piece}/> }
+    if pen.held is some(move) and pen.attempt is some(attempt) {
+      <Following move={move} attempt={attempt}/>
+    }
     if pen.start is some(start) {
       <circle class="start" transform={placed(Vector.at(start))} r="5"/>
     }
@@ -56,4 +60,22 @@ view Sketch(piece: Piece) {
       </text>
     }
   </g>
+}
+
+// The pieces of the joint in hand, where they would go.
+view Following(move: Move, attempt: Attempt) {
+  (text, culprit): (Text, Piece?) = match attempt {
+    :moved(plan) => ("Cost {dollars(plan.cost())}", none)
+    :refused(refusal) => ("{refusal.objection.text}", refusal.piece)
+  }
+
+  at = framing.viewport.callout_position(Vector.at(move.to) + Vector { y: 0.6 }, text)
+
+  for piece in desk.pieces.filter(piece => piece.ends_at(move.joint)) key piece {
+    moved = move.applied_to(piece, desk.gorge) else continue
+    <g class="sketch {moved.kind.name}" class.refused={piece == culprit}>
+      <path d={line_of(moved)}/>
+    </g>
+  }
+  <text class="callout" transform={placed(at)}>{text}</text>
 }

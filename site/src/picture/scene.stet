@@ -158,6 +158,11 @@ view DrawingBoard() {
   <Reach crane={desk.gorge.crane} base={@base}/>
   <Crawler crane={desk.gorge.crane} pose={Pose { base: @base }} opacity={0.25}/>
   if @culprit is some(piece) { <path class="culprit" d={line_of(piece)}/> }
-  <Blueprint plan={desk.plan} marker={desk.marker} label_scale={framing.viewport.label_scale()}/>
+  <Blueprint
+    plan={desk.plan}
+    marker={desk.marker}
+    lifted={pen.held?.joint}
+    label_scale={framing.viewport.label_scale()}
+  />
   <PenMarks/>
 }

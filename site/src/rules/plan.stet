@@ -105,7 +105,9 @@ pub fn Plan.with_pieces(self, pieces: [Piece]) -> Plan {
   }
 
   claim result.steps.size == @steps.size
-  claim every at, step in @steps { result.steps[at] == Step { job: step.job, piece: pieces[at] } }
+  claim every at, step in @steps {
+    result.steps[at] == Step { job: step.job, piece: pieces[at] }
+  }
 
   Plan { steps: List.filled_by(@steps.size, at => Step { job: @steps[at].job, piece: pieces[at] }) }
 }

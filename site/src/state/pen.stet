@@ -1,6 +1,6 @@
 // The tool in the player's hand, and the stroke that it's making.
 import widgets/toasts
-import ../rules/joint { Move }
+import ../rules/joint { Attempt, Move, try_moving }
 import ../rules/piece { Piece, Point }
 import ../rules/placement { objection_to, steel_between }
 import ../rules/pointing { nearest_piece, nearest_point, next_point, next_tag, tag_position }
@@ -65,6 +65,8 @@ pub live held: Move? = if @tool == :move and @start is some(joint) {
 } else {
   none
 }
+
+pub live attempt: Attempt? = @held.map(move => try_moving(desk.plan, move, desk.gorge))
 
 pub fn pick_up(tool: Tool) {
   if tool == :number { desk.begin_numbering() }
