@@ -44,7 +44,7 @@ test "the instructions open and close" {
   tab = open_tab("/")
   tab.click("How to play")
   expect tab.is_visible("The building is the test")
-  for topic in ["Test span", "driven home", "Worst loads"] {
+  for topic in ["Test span", "driven home", "Worst loads", "Move a joint"] {
     expect tab.has_text(css("dialog ol"), topic)
   }
 

@@ -69,6 +69,12 @@ view Instructions() {
       "Point at one or tap it to read that load. A click, Enter or a second tap goes to its stage."
     </li>
     <li>
+      <b>"Move a joint. "</b>
+      "With Move, take any dot where a piece ends to another dot, by a drag, two clicks or taps, "
+      "or the arrow keys and Enter. Its pieces follow, and keep their numbers. Put it on another "
+      "joint or an anchor to join them. Escape puts it back."
+    </li>
+    <li>
       <b>"Look closer. "</b>
       "Enlarge the picture with its + button, a pinch, or Ctrl and the wheel. Move about with its "
       "arrows, two fingers, the wheel, or Shift and the arrow keys."
