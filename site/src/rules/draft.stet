@@ -56,6 +56,12 @@ pub fn Draft.move(edit self, from: Size, to: Size) -> Bool { @plan.move(from, to
 
 // Returns why the joint can't be moved, if it can't.
 pub fn Draft.move_joint(edit self, move: Move, gorge: Gorge) -> Refusal? {
+  claim @marker() == old @marker()
+  claim match try_moving(old @plan, move, gorge) {
+    :moved(plan) => result is none and @plan == plan
+    :refused(refusal) => result == refusal and identical(self, old self)
+  }
+
   match try_moving(@plan, move, gorge) {
     :moved(plan) => @plan = plan
     :refused(refusal) => return refusal

@@ -1,5 +1,6 @@
 // Whether a plan that was read from a save is one that the pen could have made.
 import ./gorge { Gorge }
+import ./joint { Move, try_moving }
 import ./piece { Piece, Point }
 import ./placement { clash, objection_to, steel_between, suits_site }
 import ./plan { Plan }
@@ -39,6 +40,28 @@ pub proof fn edits_stay_sound(before: Plan, after: Plan, gorge: Gorge, drawn: Pi
 
   prove if drawn is some(piece) { is_stroke(piece, gorge, grid_points(gorge)) }
   prove are_sound(after.pieces(), gorge, grid_points(gorge))
+}
+
+// Nor does moving a joint to a dot.
+pub proof fn moves_stay_sound(before: Plan, after: Plan, gorge: Gorge, move: Move) {
+  require could_be_drawn(before, gorge) returns _ and could_be_drawn(before, gorge)
+  require grid_points(gorge).has(move.to)
+  require try_moving(before, move, gorge) returns _
+    and try_moving(before, move, gorge) == :moved(after)
+  claim if could_be_drawn(after, gorge) returns is_sound { is_sound }
+
+  (pieces, dots) = (before.pieces(), grid_points(gorge))
+  prove every at, step in before.steps {
+    before.has(step.piece) and move.applied_to(step.piece, gorge) == after.steps[at].piece
+  }
+
+  prove every moved in after.pieces() {
+    any piece in pieces { move.applied_to(piece, gorge) == moved }
+  }
+
+  prove every moved in after.pieces() { is_stroke(moved, gorge, dots) }
+  prove every moved in after.pieces() { suits_site(moved, gorge) }
+  prove are_sound(after.pieces(), gorge, dots)
 }
 
 spec fn pen_allows(piece: Piece, gorge: Gorge, plan: Plan) -> Bool {

@@ -1,6 +1,8 @@
 // A crossing's draft and its shelf, with the changes that have been made since it was opened.
 import extra/undo { History }
 import ./draft { Draft }
+import ./gorge { Gorge }
+import ./joint { Refusal }
 import ./plan { Plan }
 import ./shelf { exchanged, is_full }
 
@@ -8,6 +10,7 @@ import ./shelf { exchanged, is_full }
 data Version { draft: Draft, shelf: Frozen<List<Plan>> }
 
 pub type Workbench { now: Version, history: History<Version> }
+  claim @history.max_steps > 0
 
 pub fn Workbench.new(take plan: Plan, take shelf: List<Plan>) -> Workbench {
   Workbench { now: Version { draft: Draft(plan), shelf: Frozen.of(shelf) }, history: History.new() }
@@ -23,6 +26,27 @@ pub fn Workbench.change(edit self, make_change: fn(edit Draft)) {
   before = copy @now
   make_change(edit @now.draft)
   if @now.draft.plan != before.draft.plan { @history.record(before) }
+}
+
+pub fn Workbench.move_joint(edit self, move: joint.Move, gorge: Gorge) -> Refusal? {
+  claim @shelf() == old @shelf()
+
+  // One Undo puts back the plan and the gold line. If nothing moved, there's nothing new to undo.
+  claim if @draft().plan == old @draft().plan {
+    identical(@history, old @history)
+  } else {
+    undone(self).draft() == old @draft() and undone(self).shelf() == old @shelf()
+  }
+
+  var refusal: Refusal? = none
+  @change(it => refusal = it.move_joint(move, gorge))
+  refusal
+}
+
+spec fn undone(bench: Workbench) -> Workbench {
+  var after = bench
+  after.undo()
+  after
 }
 
 pub fn Workbench.replace_plan(edit self, wanted: Plan, answer: Plan) {

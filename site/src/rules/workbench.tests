@@ -1,4 +1,3 @@
-import ./joint
 import ./notation { read_piece, read_plan }
 import ./piece { Point }
 import ./samples { creek, stayed_bridge }
@@ -106,13 +105,11 @@ test "a joint's move is one change, which leaves the gold line and the shelf alo
 
   // One is put back where it was, and the other is refused.
   for to in [Point(4, 0), Point(2, 0)] {
-    bench.change(it => _ = it.move_joint(joint.Move { joint: Point(4, 0), to }, creek()))
+    _ = bench.move_joint(joint.Move { joint: Point(4, 0), to }, creek())
     expect bench.draft() == before and not bench.can_undo()
   }
 
-  bench.change(
-    it => _ = it.move_joint(joint.Move { joint: Point(4, 0), to: Point(4, -1) }, creek())
-  )
+  expect bench.move_joint(joint.Move { joint: Point(4, 0), to: Point(4, -1) }, creek()) is none
   after = copy bench.draft()
   expect after.plan != before.plan and after.marker() == before.marker() and bench.shelf() == shelf
   bench.undo()

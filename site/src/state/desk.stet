@@ -77,8 +77,11 @@ pub fn move_step(from: Size, to: Size) {
 }
 
 pub fn move_joint(move: Move) {
-  change_draft(it => if it.move_joint(move, @gorge) is some(refusal) {
-    toasts.show("{refusal_headline(it.plan, refusal)}. {refusal.objection.text}.", kind: :warning)
+  change(it => if it.move_joint(move, @gorge) is some(refusal) {
+    toasts.show(
+      "{refusal_headline(it.draft().plan, refusal)}. {refusal.objection.text}.",
+      kind: :warning,
+    )
   })
 }
 
