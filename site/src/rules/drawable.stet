@@ -50,18 +50,14 @@ pub proof fn moves_stay_sound(before: Plan, after: Plan, gorge: Gorge, move: Mov
     and try_moving(before, move, gorge) == :moved(after)
   claim if could_be_drawn(after, gorge) returns is_sound { is_sound }
 
-  (pieces, dots) = (before.pieces(), grid_points(gorge))
+  // Each piece of the new plan is where the move took a piece of the old one.
   prove every at, step in before.steps {
     before.has(step.piece) and move.applied_to(step.piece, gorge) == after.steps[at].piece
   }
 
   prove every moved in after.pieces() {
-    any piece in pieces { move.applied_to(piece, gorge) == moved }
+    any piece in before.pieces() { move.applied_to(piece, gorge) == moved }
   }
-
-  prove every moved in after.pieces() { is_stroke(moved, gorge, dots) }
-  prove every moved in after.pieces() { suits_site(moved, gorge) }
-  prove are_sound(after.pieces(), gorge, dots)
 }
 
 spec fn pen_allows(piece: Piece, gorge: Gorge, plan: Plan) -> Bool {

@@ -77,7 +77,7 @@ spec fn end_after(move: Move, end: Point) -> Point {
 }
 
 spec fn has_followed(piece: Piece, moved: Piece, move: Move, gorge: Gorge) -> Bool {
-  if not piece.ends_at(move.joint) { return moved == piece }
+  if piece.from != move.joint and piece.to != move.joint { return moved == piece }
   (a, b) = (end_after(move, piece.from), end_after(move, piece.to))
   is_on_road = a.y == 0 and b.y == 0 and 0 <= a.x <= gorge.span and 0 <= b.x <= gorge.span
   ((moved.from == a and moved.to == b) or (moved.from == b and moved.to == a))
