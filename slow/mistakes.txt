@@ -347,3 +347,37 @@ picture/scene.stet: stet test site/src/worst_loads.tests --only finger
 picture/scene.stet: stet test site/src/worst_loads.tests --only drag
 - tap_slop = 8.0
 + tap_slop = 800.0
+
+# Moving a joint.
+
+rules/joint.stet: stet prove applied_to
+-   steel_between(gorge, other_end, @to)
++   if gorge.span > 0 { Piece.between(piece.kind, other_end, @to) } else { steel_between(gorge, other_end, @to) }
+
+rules/joint.stet: stet prove applied_to
+- if not piece.ends_at(@joint) { return piece }
++ if piece.is_stay() or not piece.ends_at(@joint) { return piece }
+
+rules/joint.stet: stet prove refusal_of
+- filter_map(other => move.applied_to(other, gorge))
++ filter(other => not other.ends_at(move.joint))
+
+rules/draft.stet: stet prove Draft.move_joint
+- :moved(plan) => @plan = plan
++ :moved(plan) => self = Draft(plan)
+
+rules/workbench.stet: stet prove Workbench.move_joint
+-   @change(it => refusal = it.move_joint(move, gorge))
++   refusal = @now.draft.move_joint(move, gorge)
+
+state/pen.stet: stet test site/src/moving.tests --only empty
+- if ended.has_left_start or not ended.began_stroke
++ if (ended.has_left_start and @point != @start) or not ended.began_stroke
+
+state/pen.stet: stet test site/src/moving.tests --only empty
+- desk.pieces.any(piece => piece.ends_at(point))
++ desk.pieces.any(piece => piece.from.x == point.x)
+
+panels/caption.stet: stet test site/src/moving.tests --only would
+- would cost {dollars(plan.cost())}
++ would cost {dollars(max(plan.cost(), desk.plan.cost()))}
