@@ -38,6 +38,11 @@ pub fn open_with_plan(level: Level, plan: Plan) -> BrowserTab {
 
 pub fn shown(tab: BrowserTab, selector: Str) -> Text { tab.texts(css(selector)).join(" | ") }
 
+pub fn reading_at(tab: BrowserTab, x: F64, y: F64) -> Text {
+  aim(tab, x, y)
+  shown(tab, ".reading")
+}
+
 pub fn build(tab: BrowserTab) {
   tab.click("Build")
   tab.click("Skip to the result")

@@ -1,17 +1,12 @@
 // The Worst loads switch, as the player sees it.
 import test_tabs { BrowserTab, css, open_blank_tab, open_tab }
 import ./playing {
-  aim, build, click_at, draw, go_to, headline, open_at, open_with_plan, shown, test_span,
+  build, click_at, draw, go_to, headline, open_at, open_with_plan, reading_at, shown, test_span,
 }
 import ./rules/notation { read_plan }
 import ./rules/samples { frail_span }
 
 with test_tabs
-
-fn reading_at(tab: BrowserTab, x: F64, y: F64) -> Text {
-  aim(tab, x, y)
-  shown(tab, ".reading")
-}
 
 fn ferry_cut_built() -> BrowserTab {
   tab = open_at("Ferry Cut")
