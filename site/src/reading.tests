@@ -1,7 +1,15 @@
 // The load that's read belongs to the piece that's seen under the pointer.
 import test_tabs { BrowserTab, becomes_true, css }
-import ./playing { build, draw, open_at, open_with_plan, reading_at }
+import ./playing { build, draw, open_at, open_with_plan, reading_at, shown, test_span }
+import ./rules/answers { worked_answer }
+import ./rules/levels { Level }
+import ./rules/notation { read_piece }
+import ./rules/piece { Piece }
+import ./rules/plan { Plan }
 import ./rules/samples { shallow_truss }
+import ./rules/schedule { schedule }
+import ./rules/vector { Vector }
+import ./words/names { capitalized, piece_name }
 
 with test_tabs
 
@@ -36,4 +44,84 @@ test "a stay that has come down doesn't hide the beams that it lay along" {
   for x in [3.2, 3.4] {
     expect reading_at(tab, x, -2.0) == "Beam 9 · 1.6 t pull · 4%"
   }
+}
+
+// A piece, and the line that the page has drawn for it.
+data Seen { name: Text, from: Vector, to: Vector }
+
+fn Seen.distance_to(self, at: Vector) -> F64 {
+  along = @to - @from
+  (@from.toward(@to, ((at - @from).dot(along) / along.dot(along)).clamp(0.0, 1.0)) - at).length()
+}
+
+fn seen_on(tab: BrowserTab, plan: Plan, standing: [Piece]) -> List<Seen> {
+  expect tab.count(css(".member")) == standing.size
+  List.filled_by(standing.size, at => {
+    path = tab.attribute(css(":nth-child({at + 1} of .member) > path"), "d") else ""
+    [a, b, c, d] = path.words().list().filter_map(n => n.to_float()) else panic("it's a line")
+    Seen {
+      name: capitalized(piece_name(plan, standing[at])),
+      from: Vector { x: a, y: -b } / 40.0,
+      to: Vector { x: c, y: -d } / 40.0,
+    }
+  })
+}
+
+fn name_in(reading: Str) -> Text { reading.cut_text(" ·").0 }
+
+type Sight = sagging_test | long_arm | before_a_stay | after_a_stay
+
+// Shows a stage, and returns the pieces that are standing in the picture.
+fn show(sight: Sight) -> (BrowserTab, List<Seen>) {
+  if sight == :sagging_test {
+    tab = open_with_plan(:long_water, shallow_truss())
+    test_span(tab)
+    return (tab, seen_on(tab, shallow_truss(), shallow_truss().steel()))
+  }
+
+  level = if sight == :long_arm { Level.long_water } else { Level.otter_gap }
+  var plan = worked_answer(level)
+  if level == :otter_gap { plan.add(read_piece("stay 1,-2 5,-2"), plan.steps.size) }
+  stages = schedule(level.gorge(), plan).stages
+  steps_done = match sight {
+    :before_a_stay => 12
+    :after_a_stay => 16
+    else => 34
+  }
+
+  stage = stages.find_where(each => each.done == steps_done) else panic("the plan is sound")
+  tab = open_with_plan(level, plan)
+  tab.click("Build")
+  tab.type("Stage", "{stage}")
+  (tab, seen_on(tab, plan, stages[stage].standing))
+}
+
+test "wherever one piece alone is seen, pointing there reads that piece" {
+  set_time_limit(240s)
+  (tab, all_seen) = show(each(Sight.all))
+  var tried = 0
+  for seen in all_seen {
+    for share in [0.15, 0.55, 0.85] {
+      at = seen.from.toward(seen.to, share)
+      if all_seen.count(other => other.distance_to(at) < 0.1) > 1 { continue }
+      expect name_in(reading_at(tab, at.x, at.y)) == seen.name
+      tried += 1
+    }
+  }
+
+  expect tried >= 2 * all_seen.size
+}
+
+test "the keys come to every piece that's seen, however far it has sagged" {
+  set_time_limit(240s)
+  (tab, all_seen) = show(each(Sight.all))
+  tab.focus(css("#scene"))
+  for _ in 0..3 { tab.press("left") }
+  var found = Set<Text>()
+  for _ in all_seen {
+    found.add(name_in(shown(tab, ".reading")))
+    tab.press("right")
+  }
+
+  expect found == Set.of(all_seen.map(seen => seen.name))
 }
