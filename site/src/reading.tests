@@ -1,6 +1,6 @@
 // The load that's read belongs to the piece that's seen under the pointer.
 import test_tabs { BrowserTab, becomes_true, css }
-import ./playing { build, draw, open_at, open_with_plan, reading_at, shown, test_span }
+import ./playing { aim, build, draw, open_at, open_with_plan, reading_at, shown, test_span }
 import ./rules/answers { worked_answer }
 import ./rules/levels { Level }
 import ./rules/notation { read_piece }
@@ -22,6 +22,9 @@ test "a buckled beam is read where it has sagged to" {
   for x in [7.5, 8.0, 8.5] {
     expect reading_at(tab, x, 0.63) == "Beam 31 · 52.7 t push · 132%"
   }
+
+  tab.hover(css(".steps li:nth-child(31) .step"))
+  expect tab.attribute(css(".picked"), "d") == tab.attribute(css(".culprit"), "d")
 }
 
 test "a beam of a sound bridge is read where it has sagged to" {
@@ -44,6 +47,36 @@ test "a stay that has come down doesn't hide the beams that it lay along" {
   for x in [3.2, 3.4] {
     expect reading_at(tab, x, -2.0) == "Beam 9 · 1.6 t pull · 4%"
   }
+}
+
+test "a tap or the keys keep their piece at another stage, and a mouse reads what comes under it" {
+  set_time_limit(120s)
+  tab = open_with_plan(:long_water, worked_answer(:long_water))
+  tab.click("Build")
+  tab.type("Stage", "46")
+  way = each("tap", "keys", "mouse")
+  if way == "tap" {
+    tab.finger_down(css("#scene"), 13.8 * 40.0, -0.1 * -40.0)
+    tab.finger_up()
+  } else {
+    aim(tab, 13.8, -0.1)
+  }
+
+  // Up goes to the middle of the deck, and the beam's is the next to the right.
+  if way == "keys" {
+    for key in ["up", "right"] { tab.press_in(css("#scene"), key) }
+  }
+
+  expect name_in(shown(tab, ".reading")) == "Beam 34"
+  tab.type("Stage", "97")
+  expect name_in(shown(tab, ".reading")) == if way == "mouse" { "Deck 33" } else { "Beam 34" }
+}
+
+test "pointing at the outline of a piece that's still to come reads no other piece" {
+  tab = open_with_plan(:otter_gap, worked_answer(:otter_gap))
+  tab.click("Build")
+  tab.type("Stage", "4")
+  expect name_in(reading_at(tab, 1.85, 0.0)) == "Deck 3" and reading_at(tab, 1.85, -0.3) == ""
 }
 
 // A piece, and the line that the page has drawn for it.

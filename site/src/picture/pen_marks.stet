@@ -9,8 +9,9 @@ import ../rules/verdict { pull_limit, push_limit }
 import ../state/desk
 import ../state/framing
 import ../state/pen
+import ../state/playback
 import ../words/names { dollars, length_of, tonnes }
-import ./camera { line_of, placed, spot }
+import ./camera { line, line_of, placed, spot }
 
 pub view Grid(gorge: Gorge) {
   live dots = grid_points(gorge).map(point => "M {spot(Vector.at(point))} h 0").join(" ")
@@ -37,7 +38,8 @@ pub view PenMarks() {
 
 pub view PointedOut() {
   if pen.pointed_out is some(piece) and desk.plan.has(piece) {
-    <path class="picked" d={line_of(piece)}/>
+    sagged = playback.sagged?.first_where(each => each.piece == piece)
+    <path class="picked" d={sagged.map(it => line(it.from, it.to)) else line_of(piece)}/>
   }
 }
 

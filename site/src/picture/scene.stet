@@ -49,6 +49,7 @@ pub view Scene() {
     @pointers.lift(event)
     follow(event)
     pen.lift()
+    if event.touch and playback.trial is not none { pen.keep_tapped_piece() }
     if @tap.take() is some(ended) { playback.choose(ended.piece) }
   }
 

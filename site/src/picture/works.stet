@@ -17,11 +17,9 @@ import ./crawler { Crawler, Reach }
 pub view Works(trial: Trial, moment: Snapshot) {
   live culprit = if playback.is_at_result { trial.culprit() } else { none }
 
-  for step in trial.plan.steps[trial.stages[playback.stage].done..] key step {
-    if step.job == :fit {
-      <path class="unbuilt" d={line_of(step.piece)}/>
-      if step.piece == @culprit { <path class="culprit" d={line_of(step.piece)}/> }
-    }
+  for piece in playback.unbuilt key piece {
+    <path class="unbuilt" d={line_of(piece)}/>
+    if piece == @culprit { <path class="culprit" d={line_of(piece)}/> }
   }
   if playback.is_at_result and trial.outcome == :opened {
     <Celebration span={desk.gorge.span}/>

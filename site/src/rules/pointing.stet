@@ -6,6 +6,9 @@ import ./vector { Vector, middle_of }
 // How many squares away from a piece the pointer can be, and still pick it.
 const pick_distance = 0.45
 
+// The thickest piece is drawn about this many squares to each side of its line.
+const half_thickness = 0.1
+
 const rounding_error = 0.000_001
 
 // The points that can be drawn to: the rings, and every point in the open that's near enough to
@@ -60,16 +63,36 @@ fn column_order(at: Vector, direction: Vector) -> (F64, F64) {
   (at.x * direction.x, at.y * direction.x)
 }
 
-// Pieces that lie along each other are equally near, so the one with the nearest number is picked.
-pub fn nearest_piece(pieces: [Piece], at: Vector) -> Piece? {
-  least = try pieces.map(piece => distance(piece, at)).min()
-  if least > pick_distance { return none }
-  nearest = pieces.filter(piece => distance(piece, at) < least + rounding_error)
-  nearest.min_by(piece => (tag_position(piece, pieces) - at).length())
+// A piece, and where the picture shows its ends.
+pub data Line { piece: Piece, from: Vector, to: Vector }
+
+fn as_drawn(piece: Piece) -> Line {
+  Line { piece, from: Vector.at(piece.from), to: Vector.at(piece.to) }
 }
 
-fn distance(piece: Piece, at: Vector) -> F64 {
-  (from, to) = (Vector.at(piece.from), Vector.at(piece.to))
-  share = (at - from).dot(to - from) / (to - from).dot(to - from)
-  (from.toward(to, share.clamp(0.0, 1.0)) - at).length()
+pub fn nearest_piece(pieces: [Piece], at: Vector) -> Piece? { nearest_of(pieces.map(as_drawn), at) }
+
+// In a build or a test, what's standing has sagged, and covers the outlines of what's still to
+// come.
+pub fn piece_seen_at(standing: [Line], outlined: [Piece], at: Vector) -> Piece? {
+  if nearest_piece(outlined, at) is some(outline) {
+    clearance = as_drawn(outline).distance_to(at) + half_thickness
+    if standing.all(line => line.distance_to(at) > clearance) { return outline }
+  }
+
+  nearest_of(standing, at)
+}
+
+// Pieces that lie along each other are equally near, so the one with the nearest number is picked.
+fn nearest_of(lines: [Line], at: Vector) -> Piece? {
+  least = try lines.map(line => line.distance_to(at)).min()
+  if least > pick_distance { return none }
+  pieces = lines.map(line => line.piece)
+  nearest = lines.filter(line => line.distance_to(at) < least + rounding_error)
+  nearest.min_by(line => (tag_position(line.piece, pieces) - at).length())?.piece
+}
+
+fn Line.distance_to(self, at: Vector) -> F64 {
+  share = (at - @from).dot(@to - @from) / (@to - @from).dot(@to - @from)
+  (@from.toward(@to, share.clamp(0.0, 1.0)) - at).length()
 }

@@ -37,6 +37,15 @@ test "the nearest piece is picked, and none from beyond its end" {
   expect nearest_piece(drawn, Vector { x: 3.5 }) is none
 }
 
+test "an outline is picked only where no standing piece covers it" {
+  [beam, stay] = pieces("beam 0,0 4,0; stay 0,0 3,0") else panic("there are two")
+  standing = [Line { piece: beam, from: Vector {}, to: Vector { x: 4.0, y: -0.4 } }]
+  expect piece_seen_at(standing, [stay], Vector { x: 0.5 }) == beam
+  expect piece_seen_at(standing, [stay], Vector { x: 3.0 }) == stay
+  expect piece_seen_at(standing, [stay], Vector { x: 3.0, y: -0.3 }) == beam
+  expect piece_seen_at(standing, [], Vector { x: 4.0, y: 0.1 }) is none
+}
+
 type Near = Int where 0 <= it <= 4
 
 // On so small a grid, pieces often cross, share a middle or lie along each other.

@@ -21,6 +21,9 @@ pub var position: Vector? = none
 var press: Press? = none
 var is_on_keys = false
 
+// The piece that a finger was lifted from, during a build or a test.
+var tapped: Piece? = none
+
 // Whether the last press on the page was a finger's.
 pub var is_on_touch = false
 
@@ -40,10 +43,15 @@ pub live steered_to: Vector? = if not @is_on_keys {
   @position
 }
 
-pub live piece_under: Piece? = if @position is some(at) {
-  nearest_piece(playback.pickable, at)
-} else {
-  none
+pub live piece_under: Piece? = picked_piece()
+
+// A pointer goes by what's shown. The keys and a tap leave no pointer in the picture, so they keep
+// their piece however it sags at another stage.
+fn picked_piece() -> Piece? {
+  at = try @position
+  if @is_on_keys { return nearest_piece(playback.pickable, at) }
+  if playback.trial is not none and @tapped is some(piece) { return piece }
+  playback.piece_at(at)
 }
 
 // The piece that the stroke would make if it ended now.
@@ -79,9 +87,12 @@ pub fn point_out(piece: Piece?) { @pointed_out = piece }
 pub fn move_to(position: Vector?) {
   @position = position
   @pointed_out = none
+  @tapped = none
   @is_on_keys = false
   if @is_pressed and @point != @start and edit @press is some(press) { press.has_left_start = true }
 }
+
+pub fn keep_tapped_piece() { @tapped = @piece_under }
 
 pub fn steer_to(position: Vector?) {
   move_to(position)

@@ -3,9 +3,11 @@ import ../motion/snapshot { Snapshot, snapshot_at }
 import ../motion/wreck { film_collapse, frames_a_second }
 import ../rules/piece { Piece }
 import ../rules/plan { Plan }
+import ../rules/pointing { Line, nearest_piece, piece_seen_at }
 import ../rules/schedule { parking_distance }
 import ../rules/span_test { Obstacle, test_span }
 import ../rules/trial { Trial, try_building }
+import ../rules/vector { Vector }
 import ../rules/worst_loads { WorstLoad, worst_loads }
 import ./desk
 import ./pen
@@ -67,7 +69,7 @@ pub live worst_pointed_at: WorstLoad? = if (pen.pointed_out else pen.piece_under
   none
 }
 
-// What the pen can pick. A piece that the picture leaves out mustn't hide the one behind it.
+// What the pen can pick in the plan as it's drawn. A piece that the picture leaves out mustn't hide the one behind it.
 pub live pickable: List<Piece> = if @is_showing_worst {
   @worst.keys()
 } else if @run == :span_test {
@@ -89,6 +91,28 @@ pub live steps_done = if @trial is some(trial) and not trial.is_test() {
 pub live moment: Snapshot? = match @phase {
   :still | :running => @trial.map(trial => snapshot_at(trial, @time))
   :falling | :rewinding => @film[@film_frame.to_int_clamped(0, @film.size - 1)]
+}
+
+// The pieces that a build has still to fit, which are shown as outlines.
+pub live unbuilt: List<Piece> = match @trial {
+  some(trial) => trial.plan.steps[trial.stages[@stage].done..]
+    .filter(step => step.job == :fit)
+    .map(step => step.piece)
+  none => []
+}
+
+// Where the standing pieces are shown. It's none at the desk and in Worst loads, where nothing sags.
+pub live sagged: List<Line>? = if @moment is some(moment) and not @is_showing_worst {
+  moment.rods.map(rod => Line { piece: rod.piece, from: rod.from, to: rod.to })
+} else {
+  none
+}
+
+pub fn piece_at(at: Vector) -> Piece? {
+  match @sagged {
+    some(lines) => piece_seen_at(lines, @unbuilt, at)
+    none => nearest_piece(@pickable, at)
+  }
 }
 
 pub fn start(run: Run) {
