@@ -1,0 +1,64 @@
+// A phone that's held sideways.
+import test_tabs { BoundingBox, BrowserTab, css, open_blank_tab }
+import ./playing { shown }
+
+with test_tabs
+
+data Phone { tab: BrowserTab, width: F64, height: F64 }
+
+fn phone_of(width: Int, height: Int) -> Phone {
+  tab = open_blank_tab()
+  tab.add_touch_screen()
+  tab.resize(width, height)
+  tab.visit("/")
+  Phone { tab, width: F64(width), height: F64(height) }
+}
+
+fn Phone.box(self, selector: Str) -> BoundingBox { @tab.bounding_box(css(selector)) }
+
+fn Phone.shows(self, selector: Str) -> Bool {
+  @tab.bounding_boxes(css(selector)).all(box => {
+    box.x >= 0.0 and box.y >= 0.0 and box.x + box.width <= @width and box.y + box.height <= @height
+  })
+}
+
+// Swipes from the middle of the screen's height, `x` pixels from its left edge, to go `down` the
+// page.
+fn Phone.swipe(self, x: F64, down: F64) {
+  page = @box("body")
+  @tab.finger_down(css("body"), x - page.x, @height / 2.0 - page.y)
+  @tab.finger_move(css("body"), x - page.x, @height / 2.0 - page.y - down)
+  @tab.finger_up()
+}
+
+fn Phone.swipe_until_it_shows(self, selector: Str, down: F64) {
+  for _ in 0..30 {
+    if @shows(selector) { return }
+    @swipe(22.0, down)
+  }
+
+  expect @shows(selector)
+}
+
+const workplace = "#scene, .toolbar button"
+
+test "the picture fits with its tools, and swipes beside it go to both ends of the page" {
+  set_time_limit(240s)
+  (width, height) = each((844, 390), (568, 320), (667, 375), (932, 430))
+  phone = phone_of(width, height)
+  tab = phone.tab
+  expect phone.box("#scene").height <= phone.height
+  phone.swipe_until_it_shows(workplace, 25.0)
+  phone.swipe_until_it_shows("aside footer", 140.0)
+  for _ in 0..3 { phone.swipe(phone.width / 2.0, 140.0) }
+  expect phone.shows(".steps li:last-child")
+  expect phone.box(".steps li:last-child").overlaps(phone.box(".steps"))
+  phone.swipe_until_it_shows("[role=tab]", -140.0)
+  expect shown(tab, "#cost") == "$8,620" and tab.is_disabled("Undo")
+
+  phone.swipe_until_it_shows(workplace, 25.0)
+  tab.finger_down(css("#scene"), 160.0, 0.0)
+  tab.finger_move(css("#scene"), 160.0, 80.0)
+  tab.finger_up()
+  expect shown(tab, "#cost") == "$9,020" and not tab.overflows_horizontally(css("html"))
+}
