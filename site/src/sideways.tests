@@ -62,3 +62,34 @@ test "the picture fits with its tools, and swipes beside it go to both ends of t
   tab.finger_up()
   expect shown(tab, "#cost") == "$9,020" and not tab.overflows_horizontally(css("html"))
 }
+
+test "on any low screen, the picture and its tools fit, and a band at the side scrolls the page" {
+  set_time_limit(240s)
+  (width, height) = each((568, 320), (740, 320), (956, 440), (1096, 411), (960, 540))
+  phone = phone_of(width, height)
+  tab = phone.tab
+  for button in ["Zoom in", "Build", "Pause", "Edit"] {
+    tab.tap(button)
+    boxes = tab.bounding_boxes(css(workplace))
+    for box in boxes {
+      expect boxes.all(other => other.y + other.height - box.y <= phone.height - 16.0)
+      expect min(box.width, box.height) >= 44.0 and boxes.count(other => other.overlaps(box)) == 1
+    }
+
+    for selector in ["html", ".site", ".toolbar button"] {
+      expect not tab.overflows_horizontally(css(selector))
+    }
+  }
+
+  // Swipes at each edge of the band take turns, from the top of the page to its foot.
+  phone.swipe_until_it_shows("h1", -140.0)
+  var x = 1.0
+  while not phone.shows("aside footer") {
+    top = phone.box("body").y
+    phone.swipe(x, 90.0)
+    expect phone.box("body").y < top
+    x = 46.0 - x
+  }
+
+  expect tab.is_disabled("Undo")
+}
