@@ -110,3 +110,23 @@ aside h2 {
 @media (max-width: 34rem) {
   [role="tablist"] { display: grid; grid-template-columns: repeat(3, 1fr); gap: 0.25rem 0.5rem }
 }
+
+/* A swipe on the picture draws, so on a phone that's held sideways it must never fill the screen.
+   The tools stand beside it, and the list, which takes swipes too, leaves a band at each side. */
+@media (orientation: landscape) and (max-height: 37.5rem) and (pointer: coarse),
+  (orientation: landscape) and (max-height: 30rem) and (max-width: 60rem) {
+  .workspace { grid-template-columns: minmax(0, 1fr) }
+  .workspace > aside { margin-inline: 2.75rem }
+
+  .site { display: grid; grid-template-columns: 8.5rem minmax(0, 1fr) }
+  #scene { grid-area: 1 / 2; justify-self: center; max-width: calc((100svh - 1.5rem) * 16 / 9) }
+  main .site > .view-controls { grid-area: 2 / 2; border: 0 }
+  main .site > .run-bar { grid-area: 3 / 2; align-items: center; height: auto; translate: none }
+  main .site > :is(.caption, .strip) { grid-column: 1 / -1 }
+
+  main .site > .toolbar { grid-area: 1 / 1 / 4; display: grid; grid-template-columns: 1fr 1fr; align-content: start }
+  main .site > .toolbar > :is(.tools, .play) { grid-column: 1 / -1; display: grid; grid-template-columns: subgrid; margin: 0 }
+  main .site > .toolbar button { width: 100% }
+  main .site > .toolbar .tools button { flex-direction: column; gap: 0; height: 2.75rem; padding: 0; line-height: 1.2 }
+  main .site > .toolbar .play button { grid-column: 1 / -1 }
+}

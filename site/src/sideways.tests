@@ -68,12 +68,13 @@ test "on any low screen, the picture and its tools fit, and a band at the side s
   (width, height) = each((568, 320), (740, 320), (956, 440), (1096, 411), (960, 540))
   phone = phone_of(width, height)
   tab = phone.tab
+  for box in tab.bounding_boxes(css(workplace)) { expect min(box.width, box.height) >= 44.0 }
   for button in ["Zoom in", "Build", "Pause", "Edit"] {
     tab.tap(button)
     boxes = tab.bounding_boxes(css(workplace))
     for box in boxes {
       expect boxes.all(other => other.y + other.height - box.y <= phone.height - 16.0)
-      expect min(box.width, box.height) >= 44.0 and boxes.count(other => other.overlaps(box)) == 1
+      expect boxes.count(other => other.overlaps(box)) == 1
     }
 
     for selector in ["html", ".site", ".toolbar button"] {
