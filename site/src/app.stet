@@ -8,6 +8,7 @@ import ./panels/caption { Caption }
 import ./panels/help { Help }
 import ./panels/order { Order }
 import ./panels/run_bar { RunBar }
+import ./panels/shield { Shield }
 import ./panels/timeline { Strip }
 import ./panels/toolbar { Toolbar }
 import ./panels/view_controls { ViewControls }
@@ -28,6 +29,7 @@ view Page() {
   <div
     class="game dark"
     on.pointerdown={pen.hear_of(event.id, event.touch)}
+    on.pointerup={shield.hear_of(event)}
     on.keydown={
       if @listener.press(event, commands.with_aliases) is some(chosen) { commands.run(chosen) }
     }
@@ -64,6 +66,7 @@ view Page() {
         </aside>
       </tabs.Panel>
     </main>
+    <Shield/>
     <toasts.ToastList/>
     <tooltips.Tooltips/>
   </div>

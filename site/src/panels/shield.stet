@@ -1,0 +1,42 @@
+// A click in a dialog may close it, and the rest of a double click would then land on the page. So
+// for a moment, an unseen shield covers that spot.
+import browser
+
+const double_click_time = 500ms
+
+// How many pixels a second press can be from the first.
+const mouse_slop = 8.0
+const finger_slop = 32.0
+
+data Spot { x: F64, y: F64, slop: F64 }
+
+var covered: Spot? = none
+
+// This has to hear every pointer that's lifted on the page.
+pub fn hear_of(event: PointerEvent) {
+  if browser.event_of(event.handle)?.target_element?.closest("dialog") is none { return }
+  slop = if event.touch or event.pen { finger_slop } else { mouse_slop }
+  cover(Spot { x: event.client_x, y: event.client_y, slop })
+}
+
+action cover(spot: Spot) {
+  restart if running
+
+  @covered = spot
+  await sleep(double_click_time)
+  @covered = none
+}
+
+// A press on it keeps it up a little longer, and leaves the focus where it was.
+pub view Shield() {
+  if @covered is some(spot) {
+    <div
+      class="shield"
+      style.left="{spot.x}px"
+      style.top="{spot.y}px"
+      style.padding="{spot.slop}px"
+      on.pointerdown={cover(spot)}
+      on.mousedown.prevent={}
+    ></div>
+  }
+}
