@@ -85,3 +85,10 @@ test "a separate click on the same spot works as usual" {
   tab.click("Undo")
   expect shown(tab, "#cost") == "$7,270"
 }
+
+test "a double click on Edit, which lies over the picture, begins no stroke either" {
+  tab = open_tab("/")
+  tab.click("Build")
+  tab.double_click("Edit")
+  expect tab.is_visible("Build") and tab.count(css(".start")) == 0
+}

@@ -2,6 +2,7 @@
 import icons { Icon }
 import ../state/commands { run }
 import ../state/playback { Run }
+import ./shield
 
 pub view RunBar(kind: Run) {
   <div class="run-bar">
@@ -9,7 +10,14 @@ pub view RunBar(kind: Run) {
       :build => <span class="badge">"The build"</span>
       :span_test => <span class="badge testing">"Span test"</span>
     }
-    <button on.click={run(:edit_plan)}><Icon name={icons.pencil}/>"Edit"</button>
+    <button
+      on.click={
+        shield.raise(event)
+        run(:edit_plan)
+      }
+    >
+      <Icon name={icons.pencil}/>"Edit"
+    </button>
     <button
       class="icon"
       aria-label="Fast"

@@ -1,5 +1,5 @@
-// A click in a dialog may close it, and the rest of a double click would then land on the page. So
-// for a moment, an unseen shield covers that spot.
+// A click may take away what was clicked, as when it closes a dialog, and the rest of a double click
+// would then land on what's behind. So for a moment, an unseen shield covers that spot.
 import browser
 
 const double_click_time = 500ms
@@ -14,7 +14,10 @@ var covered: Spot? = none
 
 // This has to hear every pointer that's lifted on the page.
 pub fn hear_of(event: PointerEvent) {
-  if browser.event_of(event.handle)?.target_element?.closest("dialog") is none { return }
+  if browser.event_of(event.handle)?.target_element?.closest("dialog") is not none { raise(event) }
+}
+
+pub fn raise(event: PointerEvent) {
   slop = if event.touch or event.pen { finger_slop } else { mouse_slop }
   cover(Spot { x: event.client_x, y: event.client_y, slop })
 }
