@@ -40,7 +40,7 @@ view WhileDrawing() {
     </Message>
   } else if desk.snag is some((step, snag)) {
     <Message title={snag_headline(desk.plan, step, snag)} is_alarm>
-      {snag_advice(step, snag)}
+      {snag_advice(desk.plan, step, snag, desk.flaw)}
     </Message>
   } else if pen.tool == :number and desk.marker < desk.plan.steps.size {
     <Message title="Which piece is step {desk.marker + 1}?">
@@ -115,7 +115,8 @@ view Outcome(trial: Trial) {
       <Setback
         trial={trial}
         title={snag_headline(trial.plan, step, snag)}
-        advice={snag_advice(step, snag)}
+        advice={snag_advice(trial.plan, step, snag, desk.flaw)}
+        must_redraw={desk.flaw is not none}
       />
     }
     :collapsed(failure) => {
@@ -131,12 +132,12 @@ view Outcome(trial: Trial) {
 }
 
 // A build that has gone wrong, and whether the design or the order is at fault.
-view Setback(trial: Trial, title: Str, advice: Str) {
+view Setback(trial: Trial, title: Str, advice: Str, must_redraw: Bool = false) {
   live finding = test_span(desk.gorge, trial.plan).finding()
 
   <Message title={title} is_alarm>
     "{advice} "
-    <strong class="diagnosis">{diagnosis(@finding)}</strong>
+    <strong class="diagnosis">{diagnosis(@finding, must_redraw)}</strong>
   </Message>
   if @finding == :fails {
     <button on.click={run(:play(:span_test))}>"See the test"</button>

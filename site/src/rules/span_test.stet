@@ -22,7 +22,7 @@ pub fn test_span(gorge: Gorge, plan: Plan) -> SpanTest {
 
   // The piece that's named is the lowest numbered of those that aren't joined to an anchor.
   claim if result is :refused(:unjoined(named)) {
-    joined = joined_points(gorge, arranged(plan.steel(), :by_position))
+    joined = joined_points(gorge.anchors, arranged(plan.steel(), :by_position))
     plan.steel().first_where(piece => not touches(piece, joined)) == named
   }
 
@@ -38,7 +38,7 @@ pub fn test_span(gorge: Gorge, plan: Plan) -> SpanTest {
   steel = plan.steel()
   if not can_drive(gorge, steel, 0, gorge.span) { return :refused(:gap_in_deck) }
 
-  joints = joined_points(gorge, arranged(steel, :by_position))
+  joints = joined_points(gorge.anchors, arranged(steel, :by_position))
   if steel.first_where(piece => not touches(piece, joints)) is some(piece) {
     return :refused(:unjoined(piece))
   }
@@ -87,7 +87,7 @@ pub fn SpanTest.has_passed(self) -> Bool { self is :tried(trial) and trial.outco
 // What it takes to pass, which asks nothing of a plan but its steel.
 spec fn is_sound_span(gorge: Gorge, steel: [Piece]) -> Bool {
   is_decked_over(gorge, steel)
-    and (every piece in steel { touches(piece, joined_points(gorge, steel)) })
+    and (every piece in steel { touches(piece, joined_points(gorge.anchors, steel)) })
     and every x in -2..=gorge.span + 2 { holds_up(gorge, steel, x) }
 }
 
@@ -95,18 +95,18 @@ spec fn is_decked_over(gorge: Gorge, steel: [Piece]) -> Bool {
   every x in 0..gorge.span { has_road(gorge, steel, x) }
 }
 
-// The anchors, and every point that steel joins to one.
-fn joined_points(gorge: Gorge, steel: [Piece]) -> Set<Point> {
-  claim is_closed(gorge, steel, result)
+// The roots, and every point that steel joins to one.
+pub fn joined_points(roots: [Point], steel: [Piece]) -> Set<Point> {
+  claim is_closed(roots, steel, result)
   claim every other: Set<Point> {
-    if is_closed(gorge, steel, other) {
+    if is_closed(roots, steel, other) {
       every point in result { other.has(point) }
     }
   }
 
-  var joints = Set.of(gorge.anchors)
+  var joints = Set.of(roots)
   loop {
-    invariant every anchor in gorge.anchors { joints.has(anchor) }
+    invariant every root in roots { joints.has(root) }
 
     next =
       steel.first_where(piece => joints.has(piece.from) != joints.has(piece.to)) else return joints
@@ -115,13 +115,13 @@ fn joined_points(gorge: Gorge, steel: [Piece]) -> Set<Point> {
   }
 }
 
-// These points take in the anchors, and no piece leads out of them.
-spec fn is_closed(gorge: Gorge, steel: [Piece], points: Set<Point>) -> Bool {
-  (every anchor in gorge.anchors { points.has(anchor) })
+// These points take in the roots, and no piece leads out of them.
+pub spec fn is_closed(roots: [Point], steel: [Piece], points: Set<Point>) -> Bool {
+  (every root in roots { points.has(root) })
     and every piece in steel { points.has(piece.from) == points.has(piece.to) }
 }
 
-fn touches(piece: Piece, points: Set<Point>) -> Bool {
+pub fn touches(piece: Piece, points: Set<Point>) -> Bool {
   points.has(piece.from) or points.has(piece.to)
 }
 
@@ -149,10 +149,10 @@ pub proof fn opens_only_if_it_passes(gorge: Gorge, plan: Plan) {
 
   far_bank_bears_the_crane(gorge, steel)
   deck_is_steel(gorge, plan, steel)
-  prove if joined_points(gorge, steel) returns joints {
+  prove if joined_points(gorge.anchors, steel) returns joints {
     every piece in steel { touches(piece, joints) }
   } by {
-    fitted_steel_is_joined(gorge, plan, joined_points(gorge, steel), plan.steps.size)
+    fitted_steel_is_joined(gorge, plan, joined_points(gorge.anchors, steel), plan.steps.size)
   }
 }
 
@@ -179,7 +179,7 @@ proof fn far_bank_bears_the_crane(gorge: Gorge, steel: [Piece]) {
 
 // Each beam is fitted to an anchor, or to one that was fitted before it.
 proof fn fitted_steel_is_joined(gorge: Gorge, plan: Plan, joints: Set<Point>, count: Size) {
-  require is_in_place(gorge, plan) and is_closed(gorge, plan.steel(), joints)
+  require is_in_place(gorge, plan) and is_closed(gorge.anchors, plan.steel(), joints)
   require can_do_first(gorge, plan, count)
   claim every step in plan.steps[..count] {
     step.piece.is_stay() or (joints.has(step.piece.from) and joints.has(step.piece.to))

@@ -3,6 +3,7 @@ import widgets/toasts
 import ../rules/answers { worked_answer }
 import ../rules/draft { Draft }
 import ../rules/drawable { could_be_drawn }
+import ../rules/flaw { Flaw, flaw_in }
 import ../rules/joint { Move }
 import ../rules/levels { Level }
 import ../rules/piece { Piece }
@@ -38,6 +39,11 @@ pub live crane_x =
 pub live snag: (Step, Snag)? = match @planned.ending {
   :snagged(reason) => (@plan.steps[latest(@planned.stages).done], reason)
   else => none
+}
+
+pub live flaw: Flaw? = match @snag {
+  some((step, reason)) => flaw_in(@gorge, @plan, step.piece, reason)
+  none => none
 }
 
 pub fn open(level: Level) {

@@ -1,5 +1,6 @@
 // What the player is told while drawing.
 import ../rules/answers { starting_plan }
+import ../rules/flaw { Flaw }
 import ../rules/joint { Refusal }
 import ../rules/levels { Level }
 import ../rules/plan { Plan, Step }
@@ -30,7 +31,8 @@ pub fn snag_headline(plan: Plan, step: Step, snag: Snag) -> Text {
   "Step {plan.number_of(step) else 0} {trouble}"
 }
 
-pub fn snag_advice(step: Step, snag: Snag) -> Str {
+pub fn snag_advice(plan: Plan, step: Step, snag: Snag, flaw: Flaw?) -> Text {
+  if flaw is some(found) { return what_to_redraw(plan, found) }
   match (snag, step.piece.is_stay()) {
     (:out_of_reach, false) => "The crane has to get both ends of a beam inside its circle, and it can only drive on deck. Lay more deck first."
     (:out_of_reach, true) => "The crane has to get one end of a stay inside its circle, and it can only drive on deck. Lay more deck first."
@@ -38,6 +40,18 @@ pub fn snag_advice(step: Step, snag: Snag) -> Str {
       "One end has to meet an anchor, or a beam that's already standing. Give it a later number."
     (:unattached, true) =>
       "Both ends of a stay have to meet a ring, an anchor, or a beam that's already standing."
+  }
+}
+
+fn what_to_redraw(plan: Plan, flaw: Flaw) -> Text {
+  match flaw {
+    :beyond_reach =>
+      "The crane can't reach it from anywhere on the road. Redraw it shorter, or nearer the road."
+    :behind(link) => "It depends on {piece_name(plan, link)}, which the crane can't reach from anywhere on the road. Redraw that shorter, or nearer the road."
+    :unjoined => "No steel joins it to an anchor. Join it to the rest, or erase it."
+    :untied =>
+      "A stay can be tied only where steel ends, or to a ring or an anchor. Redraw it, or erase it."
+    :tied_to_unjoined(steel) => "It's tied to {piece_name(plan, steel)}, which no steel joins to an anchor. Join that to the rest, or erase the stay."
   }
 }
 
@@ -60,8 +74,9 @@ pub fn obstacle_advice(obstacle: Obstacle) -> Str {
   }
 }
 
-pub table diagnosis(finding: Finding) -> Str {
-  :passes     => "The finished span passes the test, so look at the order and the stays."
-  :fails      => "The finished span fails the test too."
-  :unfinished => "The span's deck isn't finished, so it can't be tested yet."
+pub table diagnosis(finding: Finding, must_redraw: Bool) -> Str {
+  :passes     | true  => "The finished span passes the test."
+  :passes     | false => "The finished span passes the test, so look at the order and the stays."
+  :fails      | _     => "The finished span fails the test too."
+  :unfinished | _     => "The span's deck isn't finished, so it can't be tested yet."
 }

@@ -1,6 +1,8 @@
 // Follows a snag's advice on plans that are drawn at random, to see that it can help.
 import random
+import ../rules/flaw { flaw_in }
 import ../rules/gorge { Gorge }
+import ../rules/notation { read_plan }
 import ../rules/piece { Piece, Point }
 import ../rules/placement { objection_to, steel_between }
 import ../rules/pointing { grid_points }
@@ -13,11 +15,11 @@ fn scribble(gorge: Gorge, seed: u16) -> Plan {
   var rng = random.new(seed), plan = Plan()
   if rng.below(2) == 0 { plan = with_whole_deck(gorge, plan, 2) else plan }
   dots = grid_points(gorge)
-  for _ in 0..=rng.below(24) {
+  for _ in 0..=rng.below(40) {
     joints = plan.pieces().flat_map(piece => [piece.from, piece.to]) + gorge.anchors
-    starts = if rng.below(8) == 0 { dots } else { joints }
+    starts = if rng.below(16) == 0 { dots } else { joints }
     from = starts[rng.below(starts.size)]
-    to = Point(from.x + rng.below(7) - 3, if rng.below(4) == 0 { from.y } else { rng.below(5) - 1 })
+    to = Point(from.x + rng.below(7) - 3, if rng.below(4) == 0 { from.y } else { rng.below(4) })
     drawn = if rng.below(8) == 0 {
       Piece.between(:stay, from, to)
     } else {
@@ -65,7 +67,8 @@ fn can_come_next(gorge: Gorge, take done: Plan, piece: Piece) -> Bool {
 
 // All that a build's caption says under its headline. While drawing, it's the first part of this.
 fn caption_for(gorge: Gorge, plan: Plan, step: Step, snag: Snag) -> Text {
-  "{snag_advice(step, snag)} {diagnosis(test_span(gorge, plan).finding())}"
+  (flaw, finding) = (flaw_in(gorge, plan, step.piece, snag), test_span(gorge, plan).finding())
+  "{snag_advice(plan, step, snag, flaw)} {diagnosis(finding, flaw is not none)}"
 }
 
 // Returns the caption, if the plan snags.
@@ -93,4 +96,30 @@ fn check_advice(seed: u16) -> Text? {
 
 test "a snag is sent to the order or the deck just when that could get it done" (seed: u16) {
   _ = check_advice(seed)
+}
+
+test "that holds for thousands of plans, which meet every kind of advice" {
+  set_time_limit(120s)
+  captions = List.filled_by(6000, n => check_advice(u16(n))).filter_map(caption => caption)
+  for words in [
+    "can't reach it", "It depends on", "No steel joins it", "can be tied only", "It's tied to",
+    "later number", "more deck", "Both ends of a stay",
+  ] {
+    expect captions.any(caption => caption.contains(words))
+  }
+}
+
+fn advice_on_first_step(text: Str) -> Text {
+  plan = read_plan(text)
+  :snagged(snag) = schedule(creek(), plan).ending else return "It can be done."
+  snag_advice(plan, plan.steps[0], snag, flaw_in(creek(), plan, plan.steps[0].piece, snag))
+}
+
+test "a step that's held up by another piece's flaw names that piece" {
+  // Neither beam 2 nor beam 3 is ever in reach, but only beam 3 leads to an anchor.
+  expect advice_on_first_step(
+    "beam 0,2 0,3; beam -3,3 0,3; beam 0,3 3,3; beam 3,3 2,0; deck 0,0 2,0"
+  ).starts_with("It depends on beam 3, which the crane can't reach")
+  expect advice_on_first_step("stay -1,4 1,1; beam 2,1 3,1; beam 1,1 2,1")
+    .starts_with("It's tied to beam 3, which no steel joins to an anchor.")
 }
