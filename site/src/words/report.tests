@@ -1,4 +1,8 @@
+import ../rules/answers { worked_answer }
+import ../rules/joint { Move, try_moving }
+import ../rules/levels { Level }
 import ../rules/notation { read_plan }
+import ../rules/piece { Point }
 import ../rules/samples { creek }
 import ../rules/trial { try_building }
 
@@ -42,4 +46,15 @@ test "a report's load always reads as more than its limit" {
     figures = advice.words().list().filter_map(word => word.to_float())
     expect figures[0] > figures[1]
   }
+}
+
+test "a bridge that falls on the drive across isn't told to try a stay" {
+  gorge = Level.otter_gap.gorge()
+  move = Move { joint: Point(8, -2), to: Point(7, -2) }
+  :moved(plan) = try_moving(worked_answer(:otter_gap), move, gorge) else panic("it can be moved")
+  trial = try_building(gorge, plan)
+  :collapsed(failure) = trial.outcome else panic("the span has lost its far strut")
+  expect failure_headline(gorge, trial, failure)
+    == "Beam 2 buckled while the crane was driving across"
+  expect failure_advice(trial, failure).ends_with("Try a deeper truss of shorter beams.")
 }
