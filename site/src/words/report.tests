@@ -58,3 +58,23 @@ test "a bridge that falls on the drive across isn't told to try a stay" {
     == "Beam 2 buckled while the crane was driving across"
   expect failure_advice(trial, failure).ends_with("Try a deeper truss of shorter beams.")
 }
+
+test "a stay is advised just when the frame that fell isn't yet the finished span" {
+  set_time_limit(120s)
+  var finished = 0
+  for level in Level.all {
+    for piece in worked_answer(level).steel() {
+      var plan = worked_answer(level)
+      plan.erase(piece)
+      trial = try_building(level.gorge(), plan)
+      :collapsed(failure) = trial.outcome else continue
+      if failure.cause == :slackened { continue }
+      is_finished = latest(trial.stages).done == plan.steps.size and piece.kind != :deck
+      advice = failure_advice(trial, failure)
+      expect (advice.contains("a stay") or advice.contains("stay it")) == not is_finished
+      if is_finished { finished += 1 }
+    }
+  }
+
+  expect finished >= 5
+}
