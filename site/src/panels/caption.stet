@@ -121,7 +121,7 @@ view Outcome(trial: Trial) {
     }
     :collapsed(failure) => {
       (title, advice) =
-        (failure_headline(desk.gorge, trial, failure), failure_advice(trial, failure))
+        (failure_headline(desk.gorge, trial, failure), failure_advice(desk.gorge, trial, failure))
       if trial.is_test() {
         <Message title={title} is_alarm>{advice}</Message>
       } else {

@@ -1,4 +1,5 @@
 // What the player is told about a build or a test.
+import ../rules/crane { can_drive }
 import ../rules/gorge { Gorge }
 import ../rules/piece { Coordinate, Piece, meters_per_square }
 import ../rules/plan { Plan }
@@ -49,11 +50,13 @@ pub fn failure_headline(gorge: Gorge, trial: Trial, failure: Failure) -> Text {
   }
 }
 
-pub fn failure_advice(trial: Trial, failure: Failure) -> Text {
+pub fn failure_advice(gorge: Gorge, trial: Trial, failure: Failure) -> Text {
   load = against_limit(trial.verdicts[trial.last_stage()].strain_on(failure.piece))
 
   // A stay is no help to a finished span.
-  is_finished = latest(trial.stages).errand != :building
+  stage = latest(trial.stages)
+  is_finished =
+    stage.done == trial.plan.steps.size and can_drive(gorge, stage.standing, 0, gorge.span)
   match failure.cause {
     :snapped if is_finished => "It was pulled with {load}. Make the truss deeper."
     :buckled if is_finished =>

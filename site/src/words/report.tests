@@ -9,7 +9,7 @@ import ../rules/trial { try_building }
 fn report_on(plan: Str, crane: Int = 10) -> Text {
   trial = try_building(creek(tonnes: crane), read_plan(plan))
   :collapsed(failure) = trial.outcome else return "It stood."
-  "{failure_headline(creek(), trial, failure)}. {failure_advice(trial, failure)}"
+  "{failure_headline(creek(), trial, failure)}. {failure_advice(creek(), trial, failure)}"
 }
 
 test "a stay that's pulled too hard is said to snap" {
@@ -42,7 +42,7 @@ test "a report's load always reads as more than its limit" {
   :collapsed(failure) = trial.outcome else panic("the strut should buckle")
   for excess in 1..=200 {
     trial.verdicts[trial.last_stage()].strains[1].kilograms = -25_000 - excess
-    advice = failure_advice(trial, failure).replace(",", "")
+    advice = failure_advice(creek(), trial, failure).replace(",", "")
     figures = advice.words().list().filter_map(word => word.to_float())
     expect figures[0] > figures[1]
   }
@@ -56,7 +56,7 @@ test "a bridge that falls on the drive across isn't told to try a stay" {
   :collapsed(failure) = trial.outcome else panic("the span has lost its far strut")
   expect failure_headline(gorge, trial, failure)
     == "Beam 2 buckled while the crane was driving across"
-  expect failure_advice(trial, failure).ends_with("Try a deeper truss of shorter beams.")
+  expect failure_advice(gorge, trial, failure).ends_with("Try a deeper truss of shorter beams.")
 }
 
 test "a stay is advised just when the frame that fell isn't yet the finished span" {
@@ -70,7 +70,7 @@ test "a stay is advised just when the frame that fell isn't yet the finished spa
       :collapsed(failure) = trial.outcome else continue
       if failure.cause == :slackened { continue }
       is_finished = latest(trial.stages).done == plan.steps.size and piece.kind != :deck
-      advice = failure_advice(trial, failure)
+      advice = failure_advice(level.gorge(), trial, failure)
       expect (advice.contains("a stay") or advice.contains("stay it")) == not is_finished
       if is_finished { finished += 1 }
     }
