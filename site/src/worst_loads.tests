@@ -1,10 +1,10 @@
 // The Worst loads switch, as the player sees it.
-import test_tabs { BrowserTab, css, open_blank_tab, open_tab }
+import test_tabs { BrowserTab, becomes_true, css, open_blank_tab, open_tab }
 import ./playing {
   build, click_at, draw, go_to, headline, open_at, open_with_plan, reading_at, shown, test_span,
 }
 import ./rules/notation { read_plan }
-import ./rules/samples { frail_span }
+import ./rules/samples { frail_span, shallow_truss }
 
 with test_tabs
 
@@ -65,6 +65,25 @@ test "a piece that bore nothing has no load, and one that never stood isn't show
   tab.click("Worst loads")
   expect reading_at(tab, 5.0, 0.0) == "Deck 13 · no load" and reading_at(tab, 7.0, 0.0) == ""
   expect tab.count(css(".member")) == 13
+}
+
+test "a span that's loose at stage 0 has no worst loads, but one that's overloaded there has" {
+  set_time_limit(120s)
+  tab = open_at("Otter Gap")
+  for button in ["Show an answer", "Erase"] { tab.click(button) }
+  for x in [2.0, 4.0] { click_at(tab, x, -2.0) }
+  tab.click("Test span")
+  tab.set_frame_rate(10)
+  expect becomes_true(6s, () => tab.is_visible("Replay")) and shown(tab, "#cost") == "$5,870"
+  expect tab.is_disabled("Worst loads")
+  tab.press("w")
+  expect headline(tab).starts_with("Beam 5 swung loose") and shown(tab, "#stage") == "Stage 0 of 12"
+  expect not tab.is_checked("Worst loads")
+
+  overloaded = open_with_plan(:long_water, shallow_truss())
+  test_span(overloaded)
+  overloaded.click("Worst loads")
+  expect reading_at(overloaded, 8.0, 1.0) == "Beam 31 · 52.7 t push · 132% at stage 0"
 }
 
 test "the keys come to every piece, stays included, and Enter goes to its stage" {
