@@ -75,10 +75,9 @@ test "a span that's loose at stage 0 has no worst loads, but one that's overload
   tab.click("Test span")
   tab.set_frame_rate(10)
   expect becomes_true(6s, () => tab.is_visible("Replay")) and shown(tab, "#cost") == "$5,870"
-  expect tab.is_disabled("Worst loads")
   tab.press("w")
   expect headline(tab).starts_with("Beam 5 swung loose") and shown(tab, "#stage") == "Stage 0 of 12"
-  expect not tab.is_checked("Worst loads")
+  expect tab.is_disabled("Worst loads") and not tab.is_checked("Worst loads")
 
   overloaded = open_with_plan(:long_water, shallow_truss())
   test_span(overloaded)

@@ -41,6 +41,11 @@ tested claim if @trial is some(shown) { shown.plan == desk.plan }
 
 tested claim if @is_showing_worst { @is_at_result }
 
+// Worst loads never passes off a frame whose loads weren't worked out as one that bore none.
+tested claim if @is_showing_worst and @trial is some(shown) {
+  shown.verdicts.any(verdict => not verdict.is_loose())
+}
+
 pub live run: Run? = @trial.map(trial => if trial.is_test() { Run.span_test } else { Run.build })
 
 // A stroke is made without leaving the desk, and may have mended this.
