@@ -30,7 +30,7 @@ view Timeline(trial: Trial) {
     <input
       type="checkbox"
       role="switch"
-      disabled={not playback.is_at_result}
+      disabled={not playback.can_show_worst}
       checked={playback.is_showing_worst}
       on.change={run(:toggle_worst)}
     />

@@ -86,6 +86,9 @@ pub live pickable: List<Piece> = if @is_showing_worst {
 pub live stage: Size = @time.floor().to_int_clamped(0, @trial?.last_stage() else 0)
 pub live is_at_result = @phase == :still and @trial?.last_stage() == @stage
 
+// A frame that's loose at stage 0 ends the run before any load has been worked out.
+pub live can_show_worst = @is_at_result and @trial is some(trial) and not trial.verdicts[0].is_loose()
+
 // A test follows no order, so it leaves the list's gold line alone.
 pub live steps_done = if @trial is some(trial) and not trial.is_test() {
   trial.stages[@stage].done
@@ -147,7 +150,7 @@ pub fn close() {
 
 pub fn toggle_speed() { @is_fast = not @is_fast }
 
-pub fn toggle_worst() { @is_showing_worst = @is_at_result and not @is_showing_worst }
+pub fn toggle_worst() { @is_showing_worst = @can_show_worst and not @is_showing_worst }
 
 // While the switch is on, goes to the stage of a piece's worst load.
 pub fn choose(piece: Piece) {
