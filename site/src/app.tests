@@ -15,6 +15,13 @@ test "the first crossing comes with a numbered bridge, and the next is blank" {
   expect tab.count(css(".anchor")) == 4
 }
 
+test "Otter Gap is called a blank sheet only until it has pieces" {
+  tab = open_at("Otter Gap")
+  expect shown(tab, ".caption p").starts_with("A blank sheet. Draw triangles")
+  tab.click("Show an answer")
+  expect shown(tab, ".caption p").starts_with("Draw triangles")
+}
+
 test "a worked answer opens the bridge, with its stays gone and paid for" {
   tab = open_at("Ferry Cut")
   tab.click("Show an answer")
