@@ -123,3 +123,8 @@ test "a step that's held up by another piece's flaw names that piece" {
   expect advice_on_first_step("stay -1,4 1,1; beam 2,1 3,1; beam 1,1 2,1")
     .starts_with("It's tied to beam 3, which no steel joins to an anchor.")
 }
+
+test "no crossing calls a plan with pieces a blank sheet" (level: Level, seed: u16) {
+  plan = scribble(level.gorge(), seed)
+  expect plan.steps.is_empty() or not introduction(level, plan).contains("blank")
+}
