@@ -8,14 +8,15 @@ import ../rules/schedule { Snag }
 import ../rules/span_test { Finding, Obstacle }
 import ./names { capitalized, piece_name }
 
-pub fn introduction(level: Level, plan: Plan) -> Str {
+pub fn introduction(level: Level, plan: Plan) -> Text {
+  if level == :otter_gap and plan.steps.is_empty() { return "A blank sheet. {brief(level)}" }
   if level != :mill_race or plan != starting_plan(level) { return brief(level) }
   "The last engineer left a sound bridge, numbered in an unsound order. Every stage has to hold up the crane that's building it. Press Build, and see what happens."
 }
 
 table brief(level: Level) -> Str {
   :mill_race   => "Every stage has to hold up the crane, so close each triangle before the crane rolls onto it. Once the bridge opens, see how much steel it can do without."
-  :otter_gap   => "A blank sheet. Draw triangles outward from the green anchors, with a deck along the road. Pieces are fitted in the order that you draw them."
+  :otter_gap   => "Draw triangles outward from the green anchors, with a deck along the road. Pieces are fitted in the order that you draw them."
   :the_stack   => "A heavier crane, and a rock halfway. The longer an arm grows, the harder it works its root, so get a foot down on the stack as soon as you can."
   :ferry_cut   => "One pin can't hold an arm out, and nothing may hang below the deck. Hold the truss up with stays from the mast's ring until it lands on the far side."
   :ravens_leap => "There's no mast here, only a ring in the ground. A stay needs height to pull from, so you'll have to raise that yourself."
