@@ -1,5 +1,5 @@
-// A click may take away what was clicked, as when it closes a dialog, and the rest of a double click
-// would then land on what's behind. So for a moment, an unseen shield covers that spot.
+// A click may take away what was clicked, as when it closes a dialog, and the rest of a double
+// click would then land on what's behind. So for a moment, an unseen shield covers that spot.
 import browser
 
 const double_click_time = 500ms

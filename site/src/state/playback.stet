@@ -74,20 +74,15 @@ pub live worst_pointed_at: WorstLoad? = if (pen.pointed_out else pen.piece_under
   none
 }
 
-// What the pen can pick in the plan as it's drawn. A piece that the picture leaves out mustn't hide the one behind it.
-pub live pickable: List<Piece> = if @is_showing_worst {
-  @worst.keys()
-} else if @run == :span_test {
-  desk.plan.steel()
-} else {
-  desk.pieces
-}
+// What the pen can pick in the plan as it's drawn. Worst loads leaves out a piece that never stood.
+pub live pickable: List<Piece> = if @is_showing_worst { @worst.keys() } else { desk.pieces }
 
 pub live stage: Size = @time.floor().to_int_clamped(0, @trial?.last_stage() else 0)
 pub live is_at_result = @phase == :still and @trial?.last_stage() == @stage
 
 // A frame that's loose at stage 0 ends the run before any load has been worked out.
-pub live can_show_worst = @is_at_result and @trial is some(trial) and not trial.verdicts[0].is_loose()
+pub live can_show_worst =
+  @is_at_result and @trial is some(trial) and not trial.verdicts[0].is_loose()
 
 // A test follows no order, so it leaves the list's gold line alone.
 pub live steps_done = if @trial is some(trial) and not trial.is_test() {
@@ -109,7 +104,8 @@ pub live unbuilt: List<Piece> = match @trial {
   none => []
 }
 
-// Where the standing pieces are shown. It's none at the desk and in Worst loads, where nothing sags.
+// Where the standing pieces are shown. It's none at the desk and in Worst loads, where nothing
+// sags.
 pub live sagged: List<Line>? = if @moment is some(moment) and not @is_showing_worst {
   moment.rods.map(rod => Line { piece: rod.piece, from: rod.from, to: rod.to })
 } else {
@@ -150,7 +146,9 @@ pub fn close() {
 
 pub fn toggle_speed() { @is_fast = not @is_fast }
 
-pub fn toggle_worst() { @is_showing_worst = @can_show_worst and not @is_showing_worst }
+pub fn toggle_worst() {
+  @is_showing_worst = @can_show_worst and not @is_showing_worst
+}
 
 // While the switch is on, goes to the stage of a piece's worst load.
 pub fn choose(piece: Piece) {
