@@ -1,5 +1,7 @@
 # Reviews
 
+The bugs below have since been fixed, and the owner has settled the questions. README.md says what holds today.
+
 ## 2027-01-08, at 57de66e
 
 I found three small bugs, all in what the page says or shows. None loses work, or gives a wrong verdict or price. Points are in squares, across from the near edge and up from the road, and each case starts with nothing saved.

@@ -121,7 +121,7 @@ picture/works.stet: stet test site/src/picture.tests --only members
 + 215.0 + percent * 3.2
 
 picture/works.stet: stet test site/src/picture.tests --only snags
-- class="unbuilt" d={line_of(step.piece)}
+- class="unbuilt" d={line_of(piece)}
 + class="unbuilt" d={line_of(trial.plan.steps[0].piece)}
 
 rules/trial.stet: stet test site/src/picture.tests --only snags
@@ -336,9 +336,9 @@ state/playback.stet: stet test site/src/testing.tests --only gold
 - some(trial) and not trial.is_test() {
 + some(trial) and trial.last_stage() > 0 {
 
-state/playback.stet: stet test site/src/testing.tests --only hide
--   desk.plan.steel()
-+   desk.plan.pieces()
+state/playback.stet: stet test site/src/reading.tests --only hide
+- piece_seen_at(lines, @unbuilt, at)
++ piece_seen_at(lines[..0], desk.pieces, at)
 
 picture/scene.stet: stet test site/src/worst_loads.tests --only finger
 - piece == last_read or not event.touch
@@ -381,3 +381,37 @@ state/pen.stet: stet test site/src/moving.tests --only empty
 panels/caption.stet: stet test site/src/moving.tests --only would
 - would cost {dollars(plan.cost())}
 + would cost {dollars(max(plan.cost(), desk.plan.cost()))}
+
+# Readings, double clicks and advice.
+
+state/playback.stet: stet test site/src/reading.tests --only outline
+- piece_seen_at(lines, @unbuilt, at)
++ piece_seen_at(lines, @unbuilt[..0], at)
+
+picture/scene.stet: stet test site/src/reading.tests --only another
+- if event.touch and playback.trial is not none
++ if event.pen and playback.trial is not none
+
+panels/shield.stet: stet test site/src/dialogs.tests --only taps
+- finger_slop = 32.0
++ finger_slop = 2.0
+
+panels/shield.stet: stet test site/src/dialogs.tests --only separate
+- double_click_time = 500ms
++ double_click_time = 5s
+
+rules/flaw.stet: stet prove site/src/rules/flaw.stet
+- gorge.anchors + gorge.rings + on_road
++ gorge.anchors + on_road
+
+rules/flaw.stet: stet test site/src/words/advice.tests
+- if snag == :out_of_reach {
++ if snag == :unattached {
+
+rules/flaw.stet: stet test site/src/words/advice.tests
+- steel.filter(piece => is_ever_in_reach(gorge, piece))
++ steel.filter(piece => is_ever_in_reach(gorge, piece) or piece.across() > 0)
+
+panels/caption.stet: stet test site/src/snags.tests --only middle
+- must_redraw={desk.flaw is not none}
++ must_redraw={desk.flaw is none}
