@@ -1,5 +1,5 @@
-import test_tabs { BrowserTab, css, open_blank_tab, open_tab }
-import ./playing { build, go_to, open_at, shown }
+import test_tabs { BrowserTab, css, open_tab }
+import ./playing { build, go_to, open_at, open_on_touch_screen, shown }
 
 with test_tabs
 
@@ -68,11 +68,8 @@ test "the page fits a phone, while drawing and while building" {
 }
 
 test "no button is cut off on a touch screen, where they're larger" {
-  tab = open_blank_tab()
-  tab.add_touch_screen()
   width = each(390, 360, 320)
-  tab.resize(width, 740)
-  tab.visit("/")
+  tab = open_on_touch_screen(width: width, height: 740)
   for button in ["Zoom in", "Build"] {
     tab.tap(button)
     for selector in ["html", ".site", "aside"] {
@@ -84,10 +81,7 @@ test "no button is cut off on a touch screen, where they're larger" {
 }
 
 test "on a phone, all five tools can be read and tapped" {
-  tab = open_blank_tab()
-  tab.add_touch_screen()
-  tab.resize(each(390, 320), 844)
-  tab.visit("/")
+  tab = open_on_touch_screen(width: each(390, 320), height: 844)
   for box in tab.bounding_boxes(css(".tools button")) { expect min(box.width, box.height) >= 44.0 }
   for tool in ["Stay", "Number", "Erase", "Move", "Beam"] {
     tab.tap(tool)

@@ -1,6 +1,7 @@
-import test_tabs { BrowserTab, becomes_true, css, open_blank_tab, open_tab, wait }
+import test_tabs { becomes_true, css, open_tab, wait }
 import ./playing {
-  aim, build, click_at, draw, go_to, headline, kept_costs, open_at, open_with_plan, shown,
+  aim, build, click_at, draw, go_to, headline, kept_costs, open_at, open_on_touch_screen,
+  open_with_plan, shown, tap_at,
 }
 import ./rules/notation { read_plan }
 import ./rules/samples { frail_span }
@@ -182,11 +183,8 @@ test "when fitting a piece brings the bridge down, the mend goes in just before 
 }
 
 test "the piece that failed is labeled, and not one that a finger last touched" {
-  tab = open_blank_tab()
-  tab.add_touch_screen()
-  tab.visit("/")
-  tab.finger_down(css("#scene"), 40.0, 0.0)
-  tab.finger_up()
+  tab = open_on_touch_screen()
+  tap_at(tab, 1.0, 0.0)
   tab.tap("Build")
   tab.tap("Skip to the result")
   expect shown(tab, ".reading") == "Deck 13 swung loose"

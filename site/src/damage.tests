@@ -1,7 +1,7 @@
 // What the player finds when something in the browser's save is damaged.
 import json
 import test_tabs { BrowserTab, css, open_blank_tab }
-import ./playing { draw, go_to, kept_costs, shown }
+import ./playing { draw, go_to, kept_costs, open_with_save, plant_save, save_of, shown }
 import ./rules/notation { read_plan }
 
 with test_tabs
@@ -11,18 +11,11 @@ fn saved(plan: Str) -> Text { json.encode(read_plan(plan)) }
 const fit_deck = `{"job":"fit","piece":{"kind":"deck","from":{"x":0,"y":0},"to":{"x":2,"y":0}}}`
 const fitted_twice = `{"steps":[` + fit_deck + "," + fit_deck + "]}"
 
-fn open_with(save: Str) -> BrowserTab {
-  tab = open_blank_tab()
-  tab.store(:local, "bridges", save)
-  tab.visit("/")
-  tab
-}
-
 fn notices(tab: BrowserTab) -> List<Text> { tab.texts(css(".toast")) }
 
 test "one damaged plan leaves the other crossings' plans and stars, and is mentioned once" {
   plans = `[["mill_race",` + saved("deck 0,0 2,0") + `],["otter_gap",` + fitted_twice + "]]"
-  tab = open_with(`{"lowest_costs":[["mill_race",8620]],"plans":` + plans + "}")
+  tab = open_with_save(`{"lowest_costs":[["mill_race",8620]],"plans":` + plans + "}")
   expect shown(tab, "#cost") == "$600" and shown(tab, "[aria-selected=true] .stars") == "★★☆"
   expect notices(tab).size == 1 and notices(tab)[0].contains("Otter Gap")
   tab.reload()
@@ -32,7 +25,7 @@ test "one damaged plan leaves the other crossings' plans and stars, and is menti
 }
 
 test "a saved deck that leaves the road gives way to the starting plan" {
-  tab = open_with(`{"plans":[["mill_race",` + saved("deck 0,0 2,1") + "]]}")
+  tab = open_with_save(`{"plans":[["mill_race",` + saved("deck 0,0 2,1") + "]]}")
   expect shown(tab, "#cost") == "$8,620"
   expect notices(tab).size == 1 and notices(tab)[0].contains("Mill Race")
 }
@@ -92,7 +85,7 @@ fn save_with(damaged: Str, place: Place) -> Text {
 test "however and wherever a plan is damaged, it alone is set aside, with one notice" {
   set_time_limit(120s)
   (damaged, place) = (each(damaged_plans()), each(Place.all))
-  tab = open_with(save_with(damaged, place))
+  tab = open_with_save(save_with(damaged, place))
   expect notices(tab).size == 1 and notices(tab)[0].contains("Ferry Cut")
   tab.reload()
   expect notices(tab).is_empty()
@@ -102,46 +95,46 @@ test "however and wherever a plan is damaged, it alone is set aside, with one no
 
   go_to(tab, "Mill Race")
   expect shown(tab, "#cost") == "$900" and kept_costs(tab) == ["$900", "$900"]
-  expect (tab.stored(:local, "bridges") else "").contains(damaged)
+  expect save_of(tab).contains(damaged)
 }
 
 test "a damaged shelf, or a plan with no crossing, is set aside too" {
   sound = `["mill_race",` + saved("deck 0,0 2,0") + "]"
-  tab = open_with(`{"plans":[["atlantis",17],` + sound + `],"shelves":[["the_stack",18]]}`)
+  tab = open_with_save(`{"plans":[["atlantis",17],` + sound + `],"shelves":[["the_stack",18]]}`)
   expect shown(tab, "#cost") == "$600" and notices(tab).size == 2
   expect tab.is_visible("A saved plan was damaged, and has been set aside.")
   expect tab.is_visible("A saved plan for The Stack was damaged, and has been set aside.")
 }
 
 test "later damage gets a notice of its own, and doesn't push out what was set aside before" {
-  tab = open_with(save_with(fitted_twice, :best))
+  tab = open_with_save(save_with(fitted_twice, :best))
   tab.reload()
-  again = (tab.stored(:local, "bridges") else "").replace(saved("deck 0,0 3,0"), `"torn"`)
-  tab.store(:local, "bridges", again)
+  again = save_of(tab).replace(saved("deck 0,0 3,0"), `"torn"`)
+  plant_save(tab, again)
 
   // Three of Mill Race's plans have gone.
   expect notices(tab).size == 1 and notices(tab)[0].contains("Mill Race")
   draw(tab, (1.0, 0.0), (2.0, 0.0))
-  now = tab.stored(:local, "bridges") else ""
+  now = save_of(tab)
   expect now.contains(fitted_twice) and now.split_text(`"torn"`).list().size == 4
 }
 
 test "while the storage is full, a damaged plan stays where it was, and isn't harped on" {
   save = save_with(fitted_twice, :desk)
   tab = open_blank_tab()
-  tab.store(:local, "bridges", save)
+  plant_save(tab, save)
   tab.set_storage_full(true)
   tab.visit("/")
   for x in [0.0, 1.0] { draw(tab, (x, 0.0), (x + 1.0, 0.0)) }
   expect notices(tab).count(notice => notice.contains("Ferry Cut")) == 1
-  expect shown(tab, "#cost") == "$600" and tab.stored(:local, "bridges") == save
+  expect shown(tab, "#cost") == "$600" and save_of(tab) == save
 }
 
 test "a save that can't be read at all starts every crossing afresh, and its text is kept" {
   cut_short = save_with("null", :desk)[..200]
-  tab = open_with(cut_short)
+  tab = open_with_save(cut_short)
   expect shown(tab, "#cost") == "$8,620" and shown(tab, "[aria-selected=true] .stars") == "☆☆☆"
-  expect tab.stored(:local, "bridges") == cut_short
+  expect save_of(tab) == cut_short
   draw(tab, (0.0, 0.0), (0.0, -1.0))
   expect tab.stored(:local, "bridges.unread") == cut_short
 }

@@ -1,5 +1,5 @@
-import test_tabs { css, open_blank_tab, open_tab }
-import ./playing { aim, click_at, draw, go_to, open_at, shown }
+import test_tabs { css, open_tab }
+import ./playing { aim, click_at, draw, go_to, open_at, open_on_touch_screen, shown, slide, touch }
 
 with test_tabs
 
@@ -55,16 +55,13 @@ test "a drag that's let go outside the picture draws nothing" {
 }
 
 test "a finger draws, unless it's interrupted or joined by another" {
-  tab = open_blank_tab()
-  tab.add_touch_screen()
-  tab.visit("/")
+  tab = open_on_touch_screen()
   go_to(tab, "Otter Gap")
-  scene = css("#scene")
   for way in 0..3 {
-    tab.finger_down(scene, 0.0, 0.0)
-    tab.finger_move(scene, 80.0, 0.0)
+    touch(tab, 0.0, 0.0)
+    slide(tab, 2.0, 0.0)
     if way == 1 {
-      tab.finger_down(scene, 40.0, -40.0, finger: 2)
+      touch(tab, 1.0, 1.0, finger: 2)
       tab.finger_up(finger: 2)
     }
 

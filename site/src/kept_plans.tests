@@ -1,6 +1,9 @@
 import json
-import test_tabs { BrowserTab, css, open_blank_tab }
-import ./playing { build, choose, click_at, draw, go_to, kept_costs, open_at, shown }
+import test_tabs { BrowserTab, css }
+import ./playing {
+  build, choose, click_at, draw, draw_by_touch, go_to, kept_costs, open_at, open_on_touch_screen,
+  open_with_save, shown,
+}
 import ./rules/notation { read_plan }
 import ./rules/samples { frail_span }
 
@@ -83,14 +86,9 @@ test "the keys alone can choose a kept plan, or leave the list" {
 }
 
 test "a finger can choose a kept plan on a phone" {
-  tab = open_blank_tab()
-  tab.add_touch_screen()
-  tab.resize(390, 844)
-  tab.visit("/")
+  tab = open_on_touch_screen(width: 390, height: 844)
   tab.tap("Stay")
-  tab.finger_down(css("#scene"), 0.0, -120.0)
-  tab.finger_move(css("#scene"), 40.0, -120.0)
-  tab.finger_up()
+  draw_by_touch(tab, (0.0, 3.0), (1.0, 3.0))
   for button in ["Clear", "Kept plans"] { tab.tap(button) }
   expect not tab.overflows_horizontally(css("dialog"))
   tab.tap(css(".choice"))
@@ -179,9 +177,7 @@ test "an opening at the same cost leaves Best as it was, and a cheaper one repla
 }
 
 test "an older save keeps its stars, and has no Best until a bridge next opens" {
-  tab = open_blank_tab()
-  tab.store(:local, "bridges", `{"last_level":"otter_gap","lowest_costs":[["otter_gap",5000]]}`)
-  tab.visit("/")
+  tab = open_with_save(`{"last_level":"otter_gap","lowest_costs":[["otter_gap",5000]]}`)
   expect kept_costs(tab).is_empty()
   tab.click("Show an answer")
   build(tab)
@@ -195,9 +191,7 @@ test "an older Best that fails the test is marked until any bridge replaces it, 
     `{"last_level":"long_water","bests":[["long_water",?]],"lowest_costs":[["long_water",14201]]}`,
     read_plan(frail_span),
   )
-  tab = open_blank_tab()
-  tab.store(:local, "bridges", save)
-  tab.visit("/")
+  tab = open_with_save(save)
   expect tab.count(css(".toast")) == 0 and shown(tab, "[aria-selected=true] .stars") == "★★★"
 
   // A span that only passes the test doesn't replace it.

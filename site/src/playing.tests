@@ -20,6 +20,26 @@ pub fn draw(tab: BrowserTab, from: (F64, F64), to: (F64, F64)) {
   tab.pointer_up()
 }
 
+// Puts a finger down on a place on the grid.
+pub fn touch(tab: BrowserTab, x: F64, y: F64, finger: Int = 1) {
+  tab.finger_down(css("#scene"), x * 40.0, y * -40.0, finger: finger)
+}
+
+pub fn slide(tab: BrowserTab, x: F64, y: F64, finger: Int = 1) {
+  tab.finger_move(css("#scene"), x * 40.0, y * -40.0, finger: finger)
+}
+
+pub fn tap_at(tab: BrowserTab, x: F64, y: F64) {
+  touch(tab, x, y)
+  tab.finger_up()
+}
+
+pub fn draw_by_touch(tab: BrowserTab, from: (F64, F64), to: (F64, F64)) {
+  touch(tab, from.0, from.1)
+  slide(tab, to.0, to.1)
+  tab.finger_up()
+}
+
 pub fn go_to(tab: BrowserTab, crossing: Str) { tab.click(css("[role=tab] span", text: crossing)) }
 
 pub fn open_at(crossing: Str) -> BrowserTab {
@@ -28,11 +48,38 @@ pub fn open_at(crossing: Str) -> BrowserTab {
   tab
 }
 
+pub fn open_with_save(save: Str, browser: Str = "tab") -> BrowserTab {
+  tab = open_blank_tab(browser: browser)
+  plant_save(tab, save)
+  tab.visit("/")
+  tab
+}
+
 // Opens a crossing with this plan on its desk, which is quicker than drawing it.
 pub fn open_with_plan(level: Level, plan: Plan) -> BrowserTab {
+  open_with_save(json.fill(`{"last_level":?,"plans":[[?,?]]}`, level, level, plan))
+}
+
+// An open page takes this for another tab's save, and one that's asleep doesn't hear of it.
+pub fn plant_save(tab: BrowserTab, save: Str, is_heard: Bool = true) {
+  tab.store(:local, "bridges", save, is_heard: is_heard)
+}
+
+pub fn save_of(tab: BrowserTab) -> Text {
+  tab.stored(:local, "bridges") else panic("nothing has been saved")
+}
+
+pub fn open_on_touch_screen(width: Int = 1280, height: Int = 800) -> BrowserTab {
   tab = open_blank_tab()
-  tab.store(:local, "bridges", json.fill(`{"last_level":?,"plans":[[?,?]]}`, level, level, plan))
+  tab.add_touch_screen()
+  tab.resize(width, height)
   tab.visit("/")
+  tab
+}
+
+pub fn long_water_on_phone(width: Int = 390) -> BrowserTab {
+  tab = open_on_touch_screen(width: width, height: 844)
+  tab.tap(css("[role=tab] span", text: "Long Water"))
   tab
 }
 

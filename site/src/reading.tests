@@ -1,6 +1,6 @@
 // The load that's read belongs to the piece that's seen under the pointer.
 import test_tabs { BrowserTab, becomes_true, css }
-import ./playing { aim, build, draw, open_at, open_with_plan, reading_at, shown, test_span }
+import ./playing { aim, build, draw, open_at, open_with_plan, reading_at, shown, tap_at, test_span }
 import ./rules/answers { worked_answer }
 import ./rules/levels { Level }
 import ./rules/notation { read_piece }
@@ -55,12 +55,7 @@ test "a tap or the keys keep their piece at another stage, and a mouse reads wha
   tab.click("Build")
   tab.type("Stage", "46")
   way = each("tap", "keys", "mouse")
-  if way == "tap" {
-    tab.finger_down(css("#scene"), 13.8 * 40.0, -0.1 * -40.0)
-    tab.finger_up()
-  } else {
-    aim(tab, 13.8, -0.1)
-  }
+  if way == "tap" { tap_at(tab, 13.8, -0.1) } else { aim(tab, 13.8, -0.1) }
 
   // Up goes to the middle of the deck, and the beam's is the next to the right.
   if way == "keys" {

@@ -1,7 +1,10 @@
 import json
 import random
-import test_tabs { BrowserTab, css, open_blank_tab, open_tab }
-import ./playing { build, choose, click_at, draw, go_to, kept_costs, open_at, shown }
+import test_tabs { BrowserTab, css, open_tab }
+import ./playing {
+  build, choose, click_at, draw, go_to, kept_costs, open_at, open_with_save, plant_save, save_of,
+  shown,
+}
 import ./rules/notation { read_plan }
 
 with test_tabs
@@ -58,11 +61,9 @@ test "stars go to the crossing that opened, count its stays, and aren't given fo
 }
 
 test "what was saved before there were shelves is still read" {
-  tab = open_tab("/")
   step = `{"job":"fit","piece":{"kind":"deck","from":{"x":0,"y":0},"to":{"x":2,"y":0}}}`
   plans = `"plans":[["mill_race",{"steps":[` + step + `]}]]`
-  tab.store(:local, "bridges", `{"lowest_costs":[["mill_race",8620]],` + plans + `}`)
-  tab.reload()
+  tab = open_with_save(`{"lowest_costs":[["mill_race",8620]],` + plans + `}`)
   expect shown(tab, "#cost") == "$600" and shown(tab, "[aria-selected=true] .stars") == "★★☆"
 }
 
@@ -85,7 +86,7 @@ test "a saved plan that fits a piece twice isn't trusted" {
   tab = open_tab("/")
   for (copies, drawn) in [(1, 1), (2, 18)] {
     steps = List.filled(copies, step).join(",")
-    tab.store(:local, "bridges", `{"plans":[["mill_race",{"steps":[` + steps + `]}]]}`)
+    plant_save(tab, `{"plans":[["mill_race",{"steps":[` + steps + `]}]]}`)
     tab.reload()
     expect tab.count(css(".drawn")) == drawn
   }
@@ -153,10 +154,7 @@ fn saved_stay(length: Int) -> Text { json.encode(read_plan("stay 0,1 {length},1"
 fn with_shelf_of(count: Int) -> BrowserTab {
   shelf = List.filled_by(count, n => saved_stay(n + 1)).join(",")
   plans = `"plans":[["mill_race",` + saved_stay(count + 1) + `]]`
-  tab = open_blank_tab()
-  tab.store(:local, "bridges", `{"shelves":[["mill_race",[` + shelf + `]]],` + plans + `}`)
-  tab.visit("/")
-  tab
+  open_with_save(`{"shelves":[["mill_race",[` + shelf + `]]],` + plans + `}`)
 }
 
 test "an Undo and a Redo don't push the oldest plan off a full shelf" {
@@ -270,18 +268,16 @@ test "going back and forth on a full shelf loses none of its plans" {
 
 // What would be saved if another tab drew a $900 deck at a crossing. A tab that's frozen, or in the
 // browser's back/forward cache, doesn't hear of that.
-fn saved_elsewhere(tab: BrowserTab, crossing: Str) -> Text? {
-  other = open_blank_tab(browser: "other")
-  other.store(:local, "bridges", tab.stored(:local, "bridges"))
-  other.visit("/")
+fn saved_elsewhere(tab: BrowserTab, crossing: Str) -> Text {
+  other = open_with_save(save_of(tab), browser: "other")
   go_to(other, crossing)
   draw(other, (5.0, 0.0), (8.0, 0.0))
-  other.stored(:local, "bridges")
+  save_of(other)
 }
 
 test "a tab that was asleep doesn't save over what another tab has drawn" {
   tab = open_at("Otter Gap")
-  tab.store(:local, "bridges", saved_elsewhere(tab, "Otter Gap"), is_heard: false)
+  plant_save(tab, saved_elsewhere(tab, "Otter Gap"), is_heard: false)
   draw(tab, (0.0, 0.0), (2.0, 0.0))
   tab.reload()
   expect shown(tab, ".charge").contains("$900")
@@ -291,7 +287,7 @@ test "nor does it save a move over that" {
   tab = open_at("Otter Gap")
   draw(tab, (0.0, 0.0), (2.0, 0.0))
   tab.click("Move")
-  tab.store(:local, "bridges", saved_elsewhere(tab, "Otter Gap"), is_heard: false)
+  plant_save(tab, saved_elsewhere(tab, "Otter Gap"), is_heard: false)
   draw(tab, (2.0, 0.0), (1.0, 0.0))
   expect tab.is_visible("Another tab has changed this plan. Try that again.")
   tab.reload()
@@ -300,7 +296,7 @@ test "nor does it save a move over that" {
 
 test "a stroke isn't wiped off because another tab has been at another crossing" {
   tab = open_at("Otter Gap")
-  tab.store(:local, "bridges", saved_elsewhere(tab, "The Stack"), is_heard: false)
+  plant_save(tab, saved_elsewhere(tab, "The Stack"), is_heard: false)
   draw(tab, (0.0, 0.0), (2.0, 0.0))
   expect shown(tab, "#cost") == "$600"
 }
@@ -316,7 +312,7 @@ test "whatever a tab does after missing a save, it keeps that work and shows wha
   tab.click("Undo")
   before = shown(tab, ".charge")
   crossing = each("Mill Race", "The Stack")
-  tab.store(:local, "bridges", saved_elsewhere(tab, crossing), is_heard: false)
+  plant_save(tab, saved_elsewhere(tab, crossing), is_heard: false)
   make_move(tab, each(Move.stroke, :clear, :choose, :undo, :redo), 2)
   after = shown(tab, ".charge")
   expect after != before
@@ -330,11 +326,9 @@ test "whatever a tab does after missing a save, it keeps that work and shows wha
 
 test "a plan that another tab has shelved isn't lost, though the desk looks the same" {
   tab = replaced_deck("Clear")
-  other = open_blank_tab(browser: "other")
-  other.store(:local, "bridges", saved_elsewhere(tab, "Otter Gap"))
-  other.visit("/")
+  other = open_with_save(saved_elsewhere(tab, "Otter Gap"), browser: "other")
   other.click("Clear")
-  tab.store(:local, "bridges", other.stored(:local, "bridges"), is_heard: each(false, true))
+  plant_save(tab, save_of(other), is_heard: each(false, true))
   tab.press("ctrl+z")
   draw(tab, (0.0, 0.0), (1.0, 0.0))
   tab.reload()
@@ -345,7 +339,7 @@ test "a bridge that opens in a tab that was asleep is Best, and spoils no other 
   tab = open_at("Otter Gap")
   elsewhere = saved_elsewhere(tab, "Otter Gap")
   for button in ["Show an answer", "Build"] { tab.click(button) }
-  tab.store(:local, "bridges", elsewhere, is_heard: false)
+  plant_save(tab, elsewhere, is_heard: false)
   tab.click("Skip to the result")
   expect shown(tab, "#cost") == "$900"
   tab.reload()

@@ -1,16 +1,13 @@
 // A phone that's held sideways.
-import test_tabs { BoundingBox, BrowserTab, css, open_blank_tab }
-import ./playing { shown }
+import test_tabs { BoundingBox, BrowserTab, css }
+import ./playing { draw_by_touch, open_on_touch_screen, shown }
 
 with test_tabs
 
 data Phone { tab: BrowserTab, width: F64, height: F64 }
 
 fn phone_of(width: Int, height: Int) -> Phone {
-  tab = open_blank_tab()
-  tab.add_touch_screen()
-  tab.resize(width, height)
-  tab.visit("/")
+  tab = open_on_touch_screen(width: width, height: height)
   Phone { tab, width: F64(width), height: F64(height) }
 }
 
@@ -57,9 +54,7 @@ test "the picture fits with its tools, and swipes beside it go to both ends of t
   expect shown(tab, "#cost") == "$8,620" and tab.is_disabled("Undo")
 
   phone.swipe_until_it_shows(workplace, 25.0)
-  tab.finger_down(css("#scene"), 160.0, 0.0)
-  tab.finger_move(css("#scene"), 160.0, 80.0)
-  tab.finger_up()
+  draw_by_touch(tab, (4.0, 0.0), (4.0, -2.0))
   expect shown(tab, "#cost") == "$9,020" and not tab.overflows_horizontally(css("html"))
 }
 

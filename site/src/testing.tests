@@ -1,7 +1,8 @@
 // The test of the finished span, as the player sees it.
 import test_tabs { BrowserTab, becomes_true, css, open_tab, wait }
 import ./playing {
-  aim, build, click_at, draw, headline, kept_costs, open_at, open_with_plan, shown, test_span,
+  aim, build, click_at, draw, headline, kept_costs, open_at, open_with_plan, save_of, shown,
+  test_span,
 }
 import ./rules/answers { starting_plan, worked_answer }
 import ./rules/levels { Level }
@@ -96,9 +97,9 @@ test "a span that can't bear its own weight fails at its first stage" {
 }
 
 // All that a test has to leave alone.
-fn desk_and_save(tab: BrowserTab) -> (Text, Bool, Bool, Text?) {
+fn desk_and_save(tab: BrowserTab) -> (Text, Bool, Bool, Text) {
   marked_step = shown(tab, "[aria-current=step] .position")
-  (marked_step, tab.is_enabled("Undo"), tab.is_enabled("Redo"), tab.stored(:local, "bridges"))
+  (marked_step, tab.is_enabled("Undo"), tab.is_enabled("Redo"), save_of(tab))
 }
 
 test "a test that passes, fails or is refused leaves the gold line, Undo and the save alone" {

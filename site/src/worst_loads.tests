@@ -1,7 +1,8 @@
 // The Worst loads switch, as the player sees it.
-import test_tabs { BrowserTab, becomes_true, css, open_blank_tab, open_tab }
+import test_tabs { BrowserTab, becomes_true, css, open_tab }
 import ./playing {
-  build, click_at, draw, go_to, headline, open_at, open_with_plan, reading_at, shown, test_span,
+  build, click_at, draw, go_to, headline, long_water_on_phone, open_at, open_with_plan, reading_at,
+  shown, tap_at, test_span, touch,
 }
 import ./rules/notation { read_plan }
 import ./rules/samples { frail_span, shallow_truss }
@@ -142,10 +143,6 @@ test "going to any stage, or leaving the run, turns the switch off" {
   expect tab.count(css("[role=switch]:checked")) == 0 and tab.count(css(".crane")) == 1
 }
 
-fn touch(tab: BrowserTab, x: F64, y: F64, finger: Int = 1) {
-  tab.finger_down(css("#scene"), x * 40.0, y * -40.0, finger: finger)
-}
-
 fn expect_to_fit(tab: BrowserTab, width: Int) {
   for selector in ["html", ".site"] { expect not tab.overflows_horizontally(css(selector)) }
   site = tab.bounding_box(css(".site"))
@@ -159,11 +156,7 @@ fn expect_to_fit(tab: BrowserTab, width: Int) {
 test "on a phone, a finger tests Long Water, reads a worst load and goes to its stage" {
   set_time_limit(120s)
   (width, uses_button) = each((390, true), (320, false))
-  tab = open_blank_tab()
-  tab.add_touch_screen()
-  tab.resize(width, 844)
-  tab.visit("/")
-  tab.tap(css("[role=tab] span", text: "Long Water"))
+  tab = long_water_on_phone(width: width)
   for button in ["Show an answer", "Test span", "Skip to the result"] {
     tab.tap(button)
     expect_to_fit(tab, width)
@@ -172,8 +165,7 @@ test "on a phone, a finger tests Long Water, reads a worst load and goes to its 
   expect shown(tab, "#stage") == "Stage 22 of 22" and shown(tab, ".caption p").contains("was 92%")
   for button in ["Worst loads", "Zoom in", "Zoom in"] { tab.tap(button) }
   for x in [10.0, 8.0] {
-    touch(tab, x, 2.0)
-    tab.finger_up()
+    tap_at(tab, x, 2.0)
     expect tab.is_checked("Worst loads") and tab.count(css(".chosen")) == 1
   }
 
@@ -186,13 +178,7 @@ test "on a phone, a finger tests Long Water, reads a worst load and goes to its 
   for finger in [2, 1] { tab.finger_up(finger: finger) }
   expect tab.is_checked("Worst loads")
 
-  if uses_button {
-    tab.tap("Go to stage 10")
-  } else {
-    touch(tab, 8.0, 2.0)
-    tab.finger_up()
-  }
-
+  if uses_button { tab.tap("Go to stage 10") } else { tap_at(tab, 8.0, 2.0) }
   expect shown(tab, "#stage") == "Stage 10 of 22" and not tab.is_checked("Worst loads")
   expect_to_fit(tab, width)
 }

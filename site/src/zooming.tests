@@ -1,6 +1,8 @@
-import json
-import test_tabs { BrowserTab, css, open_blank_tab, wait }
-import ./playing { aim, build, click_at, draw, go_to, open_at, shown }
+import test_tabs { BrowserTab, css, wait }
+import ./playing {
+  aim, build, click_at, draw, draw_by_touch, go_to, long_water_on_phone, open_at, open_with_plan,
+  shown, slide, tap_at, touch,
+}
 import ./rules/notation { read_plan }
 import ./rules/samples { overworked_stay }
 
@@ -20,36 +22,13 @@ fn view_of(tab: BrowserTab) -> (F64, F64, F64, F64) {
 
 const whole_long_water = (-6.0, 9.4, 30.0, 16.9)
 
-fn on_phone(width: Int = 390) -> BrowserTab {
-  tab = open_blank_tab()
-  tab.add_touch_screen()
-  tab.resize(width, 844)
-  tab.visit("/")
-  tab.tap(css("[role=tab] span", text: "Long Water"))
-  tab
-}
-
-fn touch(tab: BrowserTab, x: F64, y: F64, finger: Int = 1) {
-  tab.finger_down(css("#scene"), x * 40.0, y * -40.0, finger: finger)
-}
-
-fn slide(tab: BrowserTab, x: F64, y: F64, finger: Int = 1) {
-  tab.finger_move(css("#scene"), x * 40.0, y * -40.0, finger: finger)
-}
-
-fn draw_deck_by_touch(tab: BrowserTab, from: F64) {
-  touch(tab, from, 0.0)
-  slide(tab, from + 2.0, 0.0)
-  tab.finger_up()
-}
-
 test "on a phone, Long Water can be enlarged and drawn on at both banks, and its numbers read" {
-  tab = on_phone()
+  tab = long_water_on_phone()
   for button in ["Zoom in", "Zoom in", "Look left"] { tab.tap(button) }
   expect tab.bounding_box(css("#scene")).width / view_of(tab).2 >= 30.0
-  draw_deck_by_touch(tab, 0.0)
+  draw_by_touch(tab, (0.0, 0.0), (2.0, 0.0))
   for _ in 0..3 { tab.tap("Look right") }
-  draw_deck_by_touch(tab, 16.0)
+  draw_by_touch(tab, (16.0, 0.0), (18.0, 0.0))
   expect shown(tab, "#cost") == "$1,200" and shown(tab, ".tag") == "1 | 2"
   for path in ["M 0 0 L 80 0", "M 640 0 L 720 0"] {
     expect tab.count(css(".drawn.deck path[d='{path}']")) == 1
@@ -60,7 +39,7 @@ test "on a phone, Long Water can be enlarged and drawn on at both banks, and its
 }
 
 test "on a narrow phone, the view's buttons cover neither the picture nor each other" {
-  tab = on_phone(width: 320)
+  tab = long_water_on_phone(width: 320)
   tab.tap("Zoom in")
   boxes = tab.bounding_boxes(css("#scene, .view-controls button"))
   expect boxes.size == 8
@@ -124,10 +103,9 @@ fn slide_on_screen(tab: BrowserTab, x: F64, y: F64, finger: Int = 1) {
 }
 
 test "two fingers enlarge the picture and move it, and keep a stroke that a tap began" {
-  tab = on_phone()
+  tab = long_water_on_phone()
   tab.tap("Stay")
-  touch(tab, 0.0, 0.0)
-  tab.finger_up()
+  tap_at(tab, 0.0, 0.0)
 
   // These land 62 pixels apart, and 117 from the top.
   touch(tab, 4.0, 0.0)
@@ -138,17 +116,15 @@ test "two fingers enlarge the picture and move it, and keep a stroke that a tap 
   for finger in [1, 2] { tab.finger_up(finger: finger) }
   expect view_of(tab).0 > 3.0 and shown(tab, "#cost") == "$0"
 
-  touch(tab, 10.0, 0.0)
-  tab.finger_up()
+  tap_at(tab, 10.0, 0.0)
   expect shown(tab, "#cost") == "$600"
 }
 
 test "on a phone, two taps move a joint in the enlarged picture, and a pinch between them doesn't" {
-  tab = on_phone()
+  tab = long_water_on_phone()
   for button in ["Show an answer", "Move", "Zoom in", "Look right"] { tab.tap(button) }
   expect shown(tab, "#cost") == "$20,981"
-  touch(tab, 17.0, 2.0)
-  tab.finger_up()
+  tap_at(tab, 17.0, 2.0)
 
   touch(tab, 17.0, 3.0)
   touch(tab, 14.0, 3.0, finger: 2)
@@ -156,8 +132,7 @@ test "on a phone, two taps move a joint in the enlarged picture, and a pinch bet
   for finger in [1, 2] { tab.finger_up(finger: finger) }
   expect view_of(tab).2 < 18.0 and shown(tab, "#cost") == "$20,981"
 
-  touch(tab, 17.0, 1.0)
-  tab.finger_up()
+  tap_at(tab, 17.0, 1.0)
   expect shown(tab, "#cost") == "$20,691"
 }
 
@@ -216,7 +191,7 @@ fn make(tab: BrowserTab, gesture: Gesture, y: F64) {
 
 test "no way of enlarging or moving the picture changes the plan, whatever tool is in hand" {
   set_time_limit(240s)
-  tab = on_phone()
+  tab = long_water_on_phone()
   tab.tap("Show an answer")
   steps = shown(tab, ".step .name")
   (tool, y) = each(("Beam", 3.0), ("Stay", 3.0), ("Number", 0.0), ("Erase", 0.0), ("Move", 2.0))
@@ -291,10 +266,7 @@ test "the crane stays in view through a build, which is still enlarged at its en
 test "the piece that failed is in view with the crane, even if it's a long stay or far off" {
   set_time_limit(120s)
   plan = read_plan(each(overworked_stay, "deck 0,0 2,0; deck 10,0 12,0"))
-  tab = open_blank_tab()
-  tab.store(:local, "bridges", json.fill(`{"plans":[["ferry_cut",?]]}`, plan))
-  tab.visit("/")
-  go_to(tab, "Ferry Cut")
+  tab = open_with_plan(:ferry_cut, plan)
   zoom_right_in(tab)
   tab.click("Look right")
   build(tab)
