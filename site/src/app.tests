@@ -1,5 +1,7 @@
 import test_tabs { BrowserTab, css, open_tab }
-import ./playing { build, go_to, open_at, open_on_touch_screen, shown }
+import ./playing {
+  answer_at, build, go_to, is_inside, open_at, open_on_touch_screen, shown, window_of,
+}
 
 with test_tabs
 
@@ -23,8 +25,7 @@ test "Otter Gap is called a blank sheet only until it has pieces" {
 }
 
 test "a worked answer opens the bridge, with its stays gone and paid for" {
-  tab = open_at("Ferry Cut")
-  tab.click("Show an answer")
+  tab = answer_at("Ferry Cut")
   build(tab)
 
   // There are six decks, five chords and twelve diagonals, and stays of 11.7, 17.2 and 20.6 m.
@@ -98,17 +99,16 @@ test "on a small laptop, the toolbar keeps to one row" {
   expect tab.bounding_box(css(".tools")).y == tab.bounding_box(css(".play")).y
 }
 
-fn is_tab_in_view(tab: BrowserTab, window_width: Int) -> Bool {
-  (chosen, row) =
-    (tab.bounding_box(css("[aria-selected=true]")), tab.bounding_box(css("[role=tablist]")))
-  chosen.x >= max(row.x, 0.0)
-    and chosen.x + chosen.width <= min(row.x + row.width, F64(window_width)) + 0.5
+fn expect_tab_in_view(tab: BrowserTab, window_width: Int) {
+  for frame in [tab.bounding_box(css("[role=tablist]")), window_of(window_width, 844)] {
+    expect is_inside(tab, "[aria-selected=true]", frame)
+  }
 }
 
 test "Long Water's tab stays in view when the window is narrowed" {
   tab = open_at("Long Water")
   tab.resize(390, 844)
-  expect is_tab_in_view(tab, 390)
+  expect_tab_in_view(tab, 390)
 }
 
 test "the chosen tab is in view at any width, however the crossing was opened" {
@@ -119,15 +119,15 @@ test "the chosen tab is in view at any width, however the crossing was opened" {
     go_to(tab, level.title)
     for width in [961, 600, 480, 390, 320] {
       tab.resize(width, 844)
-      expect is_tab_in_view(tab, width)
+      expect_tab_in_view(tab, width)
     }
 
     tab.reload()
-    expect is_tab_in_view(tab, 320)
+    expect_tab_in_view(tab, 320)
   }
 
   tab.press_in(css("[aria-selected=true]"), "right")
-  expect is_tab_in_view(tab, 320)
+  expect_tab_in_view(tab, 320)
 }
 
 test "the page survives being used at random" {

@@ -1,7 +1,7 @@
 import test_tabs { becomes_true, css, open_tab, wait }
 import ./playing {
-  aim, build, click_at, draw, go_to, headline, kept_costs, open_at, open_on_touch_screen,
-  open_with_plan, shown, tap_at,
+  aim, answer_at, bracket, build, click_at, draw, go_to, headline, kept_costs, open_at,
+  open_on_touch_screen, open_with_plan, shown, tap_at,
 }
 import ./rules/notation { read_plan }
 import ./rules/samples { frail_span }
@@ -28,10 +28,7 @@ test "the first bridge falls, and opens once one beam is renumbered" {
 }
 
 test "the forces and colors are those that statics gives" {
-  tab = open_at("Otter Gap")
-  draw(tab, (0.0, 0.0), (2.0, 0.0))
-  draw(tab, (0.0, -2.0), (2.0, 0.0))
-  draw(tab, (2.0, 0.0), (5.0, 0.0))
+  tab = bracket()
   build(tab)
   expect headline(tab) == "The deck doesn't reach the far bank"
 
@@ -93,10 +90,7 @@ test "the plan can't be drawn on during a build, and any change ends the build" 
 }
 
 test "the timeline has each stage's worst strain, and goes to any stage" {
-  tab = open_at("Otter Gap")
-  draw(tab, (0.0, 0.0), (2.0, 0.0))
-  draw(tab, (0.0, -2.0), (2.0, 0.0))
-  draw(tab, (2.0, 0.0), (5.0, 0.0))
+  tab = bracket()
   tab.click("Build")
   expect tab.count(css(".chart rect[height='62']")) == 0
   tab.click("Skip to the result")
@@ -155,8 +149,7 @@ test "a collapse that's cut short leaves nothing behind" {
 }
 
 test "dragging over the bars shows the stage under the pointer, and the list keeps up" {
-  tab = open_at("Long Water")
-  tab.click("Show an answer")
+  tab = answer_at("Long Water")
   tab.click("Build")
   tab.point_at(css(".chart svg"), 3.8, 50.0)
   tab.pointer_down()
@@ -230,8 +223,8 @@ test "a row that's undone from under the pointer doesn't keep the label" {
 }
 
 test "the bridge opens only once the crane is home again" {
-  tab = open_at("Ferry Cut")
-  for button in ["Show an answer", "Build"] { tab.click(button) }
+  tab = answer_at("Ferry Cut")
+  tab.click("Build")
   for (stage, activity) in [
     ("45", "Driving across"), ("46", "Driving home"), ("60", "Driving home"),
   ] {

@@ -1,8 +1,8 @@
 import json
 import test_tabs { BrowserTab, css }
 import ./playing {
-  build, choose, click_at, draw, draw_by_touch, go_to, kept_costs, open_at, open_on_touch_screen,
-  open_with_save, shown,
+  answer_at, build, choose, click_at, draw, draw_by_touch, go_to, kept_costs, open_at,
+  open_on_touch_screen, open_with_save, shown,
 }
 import ./rules/notation { read_plan }
 import ./rules/samples { frail_span }
@@ -97,8 +97,7 @@ test "a finger can choose a kept plan on a phone" {
 
 // The answer has opened Otter Gap, and then a dearer plan has, which has since been spoiled.
 fn spoiled_bridge() -> BrowserTab {
-  tab = open_at("Otter Gap")
-  tab.click("Show an answer")
+  tab = answer_at("Otter Gap")
   build(tab)
   expect shown(tab, ".caption p").ends_with("You paid $6,670 for 14 pieces.")
   tab.click("Beam")
@@ -154,8 +153,7 @@ test "the list has Best and the last ten, and only choosing Best pushes one out"
 
 test "an opening at the same cost leaves Best as it was, and a cheaper one replaces it" {
   set_time_limit(120s)
-  tab = open_at("Otter Gap")
-  tab.click("Show an answer")
+  tab = answer_at("Otter Gap")
   for (from, to) in [((5.0, -2.0), (8.0, -2.0)), ((8.0, 0.0), (8.0, -2.0))] { draw(tab, from, to) }
   build(tab)
 

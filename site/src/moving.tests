@@ -1,17 +1,12 @@
 // The Move tool, as the player sees it.
 import test_tabs { BrowserTab, css, open_tab }
 import ./playing {
-  aim, build, click_at, draw, headline, kept_costs, open_at, open_with_plan, shown, test_span,
+  aim, answer_at, build, click_at, draw, headline, kept_costs, open_at, open_with_plan, shown,
+  test_span,
 }
 import ./rules/notation { read_plan }
 
 with test_tabs
-
-fn moving_answer_at(crossing: Str) -> BrowserTab {
-  tab = open_at(crossing)
-  for button in ["Show an answer", "Move"] { tab.click(button) }
-  tab
-}
 
 // Each step in the list, as in "Beam, 4.5 m $450".
 fn rows(tab: BrowserTab) -> List<Text> {
@@ -31,7 +26,8 @@ fn has_piece(tab: BrowserTab, path: Str) -> Bool { tab.count(css(".drawn path[d=
 fn gold_line(tab: BrowserTab) -> Text { shown(tab, "[aria-current=step] .position") }
 
 test "a drag or two clicks move a joint, and its pieces keep their numbers" {
-  tab = moving_answer_at("Otter Gap")
+  tab = answer_at("Otter Gap")
+  tab.click("Move")
   answer = rows(tab)
   expect shown(tab, "#cost") == "$6,670" and answer.size == 14
   draw(tab, (3.0, -2.0), (3.0, -1.0))
@@ -49,7 +45,8 @@ test "a drag or two clicks move a joint, and its pieces keep their numbers" {
 }
 
 test "a move is one change, which is saved and shelves nothing" {
-  tab = moving_answer_at("Otter Gap")
+  tab = answer_at("Otter Gap")
+  tab.click("Move")
   answer = rows(tab)
   draw(tab, (3.0, -2.0), (3.0, -1.0))
   click_at(tab, 5.0, -2.0)
@@ -67,8 +64,7 @@ test "a move is one change, which is saved and shelves nothing" {
 }
 
 test "a move leaves Best and the stars alone" {
-  tab = open_at("Otter Gap")
-  tab.click("Show an answer")
+  tab = answer_at("Otter Gap")
   build(tab)
   tab.click("Move")
   draw(tab, (3.0, -2.0), (3.0, -1.0))
@@ -78,8 +74,7 @@ test "a move leaves Best and the stars alone" {
 }
 
 test "a stay follows its joint and comes down at the same step, and the gold line stays" {
-  tab = open_at("Ferry Cut")
-  tab.click("Show an answer")
+  tab = answer_at("Ferry Cut")
   tab.click(css(".steps li:nth-child(5) .step"))
   answer = rows(tab)
   expect shown(tab, "#cost") == "$12,485"
@@ -104,7 +99,8 @@ test "a stay follows its joint and comes down at the same step, and the gold lin
 }
 
 test "a piece's end can be taken off an anchor, which stays, and put back on it" {
-  tab = moving_answer_at("Otter Gap")
+  tab = answer_at("Otter Gap")
+  tab.click("Move")
   (answer, anchors) = (rows(tab), tab.bounding_boxes(css(".anchor")))
   draw(tab, (8.0, -2.0), (7.0, -2.0))
   expect tab.bounding_boxes(css(".anchor")) == anchors and has_piece(tab, "M 240 0 L 280 80")
@@ -180,7 +176,8 @@ test "an empty dot gives nothing to pick up, and a joint that's let go changes n
 }
 
 test "a joint in hand shows where its pieces would go, and what the plan would cost" {
-  tab = moving_answer_at("Otter Gap")
+  tab = answer_at("Otter Gap")
+  tab.click("Move")
   pick_up_and_take(tab, (3.0, -2.0), (3.0, -1.0))
   expect tab.count(css(".sketch")) == 4 and tab.count(css(".drawn.absent")) == 4
   for path in ["M 40 80 L 120 40", "M 80 0 L 120 40", "M 120 40 L 160 0", "M 120 40 L 200 80"] {
@@ -230,8 +227,7 @@ test "deck that's moved off the road is saved as a beam, at a beam's price" {
 
 test "the keys alone move a joint, in the whole picture or an enlarged one" {
   set_time_limit(120s)
-  tab = open_at("Ferry Cut")
-  tab.click("Show an answer")
+  tab = answer_at("Ferry Cut")
   answer = rows(tab)
   tab.focus(css("#scene"))
   keys = "m up up {each("", "= = ")}{"right ".repeat(11)}enter down enter"
@@ -244,7 +240,8 @@ test "the keys alone move a joint, in the whole picture or an enlarged one" {
 }
 
 test "a joint in hand is let go when another tab changes the plan" {
-  (first, second) = (moving_answer_at("Otter Gap"), open_at("Otter Gap"))
+  (first, second) = (answer_at("Otter Gap"), open_at("Otter Gap"))
+  first.click("Move")
   click_at(first, 3.0, -2.0)
   second.click("Move")
   draw(second, (5.0, -2.0), (5.0, -1.0))

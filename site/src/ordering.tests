@@ -1,10 +1,10 @@
 import test_tabs { BrowserTab, css, wait }
-import ./playing { click_at, draw, open_at, shown }
+import ./playing { answer_at, click_at, draw, open_at, shown }
 
 with test_tabs
 
 // A deck, a stay and a strut, in that order.
-fn bracket() -> BrowserTab {
+fn stayed_deck() -> BrowserTab {
   tab = open_at("Otter Gap")
   draw(tab, (0.0, 0.0), (2.0, 0.0))
   tab.click("Stay")
@@ -17,7 +17,7 @@ fn bracket() -> BrowserTab {
 fn names(tab: BrowserTab) -> Text { shown(tab, ".step .name") }
 
 test "the list and the bill charge for each piece once" {
-  tab = bracket()
+  tab = stayed_deck()
   expect names(tab) == "Deck, 4.0 m | Stay, 12.0 m | Beam, 5.7 m | Remove stay 2"
   expect shown(tab, ".charge") == "$600 | $360 | $570 | free"
   expect shown(tab, "#cost") == "$1,530"
@@ -26,15 +26,14 @@ test "the list and the bill charge for each piece once" {
 }
 
 test "a cost that meets a target exactly isn't over it" {
-  tab = open_at("Ferry Cut")
-  tab.click("Show an answer")
+  tab = answer_at("Ferry Cut")
   tab.click("Erase")
   for x in [0.0, 1.3, 2.0] { click_at(tab, x, 3.3) }
   expect shown(tab, ".margin") == "$2,000 left | $0 left" and tab.count(css(".over")) == 0
 }
 
 test "a new piece goes in after the step that's chosen" {
-  tab = bracket()
+  tab = stayed_deck()
   tab.click(css(".step.deck"))
   expect tab.count(css(".drawn.absent")) == 2
   draw(tab, (0.0, 0.0), (0.0, 1.0))
@@ -46,7 +45,7 @@ test "a new piece goes in after the step that's chosen" {
 }
 
 test "Number orders pieces as they're clicked, and a second click takes a stay down" {
-  tab = bracket()
+  tab = stayed_deck()
   tab.click("Number")
   click_at(tab, 1.0, -1.0)
   click_at(tab, 5.0, 0.0)
@@ -66,7 +65,7 @@ fn move_up(tab: BrowserTab, row: Int) {
 }
 
 test "steps can be moved in the list, but a stay can't come down before it's up" {
-  tab = bracket()
+  tab = stayed_deck()
   move_up(tab, 4)
   expect names(tab) == "Deck, 4.0 m | Stay, 12.0 m | Remove stay 2 | Beam, 5.7 m"
   move_up(tab, 3)
@@ -98,7 +97,7 @@ test "a step that can't be done is pointed out until it's mended" {
 }
 
 test "a step can be dragged down the list by its name" {
-  tab = bracket()
+  tab = stayed_deck()
   tab.point_at(css(".step.deck"), 100.0, 14.0)
   tab.pointer_down()
   for y in [24.0, 50.0, 84.0] {

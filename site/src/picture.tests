@@ -1,6 +1,6 @@
 // These read the drawing of a build back, and compare it with what should be there.
 import test_tabs { BrowserTab, css, open_tab }
-import ./playing { aim, build, click_at, draw, go_to, open_at, shown }
+import ./playing { aim, answer_at, bracket, build, click_at, draw, go_to, open_at, shown }
 
 with test_tabs
 
@@ -24,10 +24,7 @@ test "the ring of blame is on the piece that failed" {
 }
 
 test "members stand where they were drawn, glow by their strain, and are fitted by the hook" {
-  tab = open_at("Otter Gap")
-  draw(tab, (0.0, 0.0), (2.0, 0.0))
-  draw(tab, (0.0, -2.0), (2.0, 0.0))
-  draw(tab, (2.0, 0.0), (5.0, 0.0))
+  tab = bracket()
   build(tab)
   expect squares(tab, ".member.beam path", "d") == [0.0, 2.0, 2.0, 0.0]
   expect squares(tab, ".crane", "transform") == [2.0, 0.0, 0.0]
@@ -83,8 +80,7 @@ test "the anchors, rings, rock and crane are drawn as the rules have them" {
 }
 
 test "a number sits on its piece, and what isn't standing at the marker is faint" {
-  tab = open_at("Ferry Cut")
-  tab.click("Show an answer")
+  tab = answer_at("Ferry Cut")
   expect shown(tab, "[transform^='translate(120 0)'] > .tag") == "7"
 
   // Step 13 puts up the second of three stays, and step 14 takes down the first.

@@ -1,6 +1,6 @@
 // What the page tests share: ways to play as a person would.
 import json
-import test_tabs { BrowserTab, css, open_blank_tab, open_tab }
+import test_tabs { BoundingBox, BrowserTab, css, open_blank_tab, open_tab }
 import ./rules/levels { Level }
 import ./rules/plan { Plan }
 
@@ -45,6 +45,21 @@ pub fn go_to(tab: BrowserTab, crossing: Str) { tab.click(css("[role=tab] span", 
 pub fn open_at(crossing: Str) -> BrowserTab {
   tab = open_tab("/")
   go_to(tab, crossing)
+  tab
+}
+
+pub fn answer_at(crossing: Str) -> BrowserTab {
+  tab = open_at(crossing)
+  tab.click("Show an answer")
+  tab
+}
+
+// At Otter Gap, a deck on a strut, and a second deck that sticks out from their joint.
+pub fn bracket() -> BrowserTab {
+  tab = open_at("Otter Gap")
+  draw(tab, (0.0, 0.0), (2.0, 0.0))
+  draw(tab, (0.0, -2.0), (2.0, 0.0))
+  draw(tab, (2.0, 0.0), (5.0, 0.0))
   tab
 }
 
@@ -101,6 +116,23 @@ pub fn test_span(tab: BrowserTab) {
 }
 
 pub fn headline(tab: BrowserTab) -> Text { shown(tab, ".caption h2") }
+
+// Whether all that the selector finds lies wholly within a frame, such as the picture or the
+// window.
+pub fn is_inside(tab: BrowserTab, selector: Str, frame: BoundingBox) -> Bool {
+  tab.bounding_boxes(css(selector)).all(box => {
+    frame.x <= box.x
+      and box.x + box.width <= frame.x + frame.width
+      and frame.y <= box.y
+      and box.y + box.height <= frame.y + frame.height
+  })
+}
+
+pub fn picture_of(tab: BrowserTab) -> BoundingBox { tab.bounding_box(css("#scene")) }
+
+pub fn window_of(width: Int, height: Int) -> BoundingBox {
+  BoundingBox { x: 0.0, y: 0.0, width: F64(width), height: F64(height) }
+}
 
 // The costs of the plans that Kept plans lists, from the top.
 pub fn kept_costs(tab: BrowserTab) -> List<Text> {

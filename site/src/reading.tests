@@ -1,6 +1,8 @@
 // The load that's read belongs to the piece that's seen under the pointer.
 import test_tabs { BrowserTab, becomes_true, css }
-import ./playing { aim, build, draw, open_at, open_with_plan, reading_at, shown, tap_at, test_span }
+import ./playing {
+  aim, answer_at, build, draw, open_with_plan, reading_at, shown, tap_at, test_span,
+}
 import ./rules/answers { worked_answer }
 import ./rules/levels { Level }
 import ./rules/notation { read_piece }
@@ -28,16 +30,15 @@ test "a buckled beam is read where it has sagged to" {
 }
 
 test "a beam of a sound bridge is read where it has sagged to" {
-  tab = open_at("Long Water")
-  tab.click("Show an answer")
+  tab = answer_at("Long Water")
   build(tab)
   tab.type("Stage", "46")
   expect reading_at(tab, 13.7, 0.15) == "Beam 34 · 1.0 t pull · 3%"
 }
 
 test "a stay that has come down doesn't hide the beams that it lay along" {
-  tab = open_at("Otter Gap")
-  for button in ["Show an answer", "Stay"] { tab.click(button) }
+  tab = answer_at("Otter Gap")
+  tab.click("Stay")
   draw(tab, (1.0, -2.0), (5.0, -2.0))
   build(tab)
   for x in [2.6, 2.8] {

@@ -1,16 +1,10 @@
 // What the caption advises when a step can't be done.
 import test_tabs { BrowserTab }
-import ./playing { build, draw, headline, open_at, shown }
+import ./playing { answer_at, build, draw, headline, open_at, shown }
 
 with test_tabs
 
 fn advice(tab: BrowserTab) -> Text { shown(tab, ".caption p") }
-
-fn answer_at(crossing: Str) -> BrowserTab {
-  tab = open_at(crossing)
-  tab.click("Show an answer")
-  tab
-}
 
 test "a stay that's tied to the middle of a deck is told where one can be tied" {
   tab = answer_at("Ferry Cut")

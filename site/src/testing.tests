@@ -1,8 +1,8 @@
 // The test of the finished span, as the player sees it.
 import test_tabs { BrowserTab, becomes_true, css, open_tab, wait }
 import ./playing {
-  aim, build, click_at, draw, headline, kept_costs, open_at, open_with_plan, save_of, shown,
-  test_span,
+  aim, answer_at, build, click_at, draw, headline, kept_costs, open_at, open_with_plan, save_of,
+  shown, test_span,
 }
 import ./rules/answers { starting_plan, worked_answer }
 import ./rules/levels { Level }
@@ -73,8 +73,7 @@ test "a deck with a gap isn't tested, and a chain of decks fails as a loose fram
 }
 
 test "steel that's joined to no anchor is named and marked, and nothing is tested" {
-  tab = open_at("Otter Gap")
-  tab.click("Show an answer")
+  tab = answer_at("Otter Gap")
   draw(tab, (2.0, 2.0), (4.0, 2.0))
   build(tab)
   tab.click("Test span")

@@ -1,8 +1,8 @@
 // The Worst loads switch, as the player sees it.
 import test_tabs { BrowserTab, becomes_true, css, open_tab }
 import ./playing {
-  build, click_at, draw, go_to, headline, long_water_on_phone, open_at, open_with_plan, reading_at,
-  shown, tap_at, test_span, touch,
+  answer_at, build, click_at, draw, go_to, headline, long_water_on_phone, open_with_plan,
+  reading_at, shown, tap_at, test_span, touch,
 }
 import ./rules/notation { read_plan }
 import ./rules/samples { frail_span, shallow_truss }
@@ -10,8 +10,7 @@ import ./rules/samples { frail_span, shallow_truss }
 with test_tabs
 
 fn ferry_cut_built() -> BrowserTab {
-  tab = open_at("Ferry Cut")
-  tab.click("Show an answer")
+  tab = answer_at("Ferry Cut")
   build(tab)
   tab.click("Worst loads")
   tab
@@ -70,8 +69,8 @@ test "a piece that bore nothing has no load, and one that never stood isn't show
 
 test "a span that's loose at stage 0 has no worst loads, but one that's overloaded there has" {
   set_time_limit(120s)
-  tab = open_at("Otter Gap")
-  for button in ["Show an answer", "Erase"] { tab.click(button) }
+  tab = answer_at("Otter Gap")
+  tab.click("Erase")
   for x in [2.0, 4.0] { click_at(tab, x, -2.0) }
   tab.click("Test span")
   tab.set_frame_rate(10)
@@ -88,8 +87,7 @@ test "a span that's loose at stage 0 has no worst loads, but one that's overload
 
 test "the keys come to every piece, stays included, and Enter goes to its stage" {
   set_time_limit(120s)
-  tab = open_at("Ferry Cut")
-  tab.click("Show an answer")
+  tab = answer_at("Ferry Cut")
   build(tab)
   tab.press("w")
   tab.focus(css("#scene"))

@@ -1,7 +1,7 @@
 import test_tabs { BrowserTab, css, wait }
 import ./playing {
-  aim, build, click_at, draw, draw_by_touch, go_to, long_water_on_phone, open_at, open_with_plan,
-  shown, slide, tap_at, touch,
+  aim, answer_at, build, click_at, draw, draw_by_touch, go_to, is_inside, long_water_on_phone,
+  open_at, open_with_plan, picture_of, shown, slide, tap_at, touch,
 }
 import ./rules/notation { read_plan }
 import ./rules/samples { overworked_stay }
@@ -25,7 +25,7 @@ const whole_long_water = (-6.0, 9.4, 30.0, 16.9)
 test "on a phone, Long Water can be enlarged and drawn on at both banks, and its numbers read" {
   tab = long_water_on_phone()
   for button in ["Zoom in", "Zoom in", "Look left"] { tab.tap(button) }
-  expect tab.bounding_box(css("#scene")).width / view_of(tab).2 >= 30.0
+  expect picture_of(tab).width / view_of(tab).2 >= 30.0
   draw_by_touch(tab, (0.0, 0.0), (2.0, 0.0))
   for _ in 0..3 { tab.tap("Look right") }
   draw_by_touch(tab, (16.0, 0.0), (18.0, 0.0))
@@ -98,7 +98,7 @@ test "every tool works while it's enlarged, and a stay can end out of view of it
 
 // Slides a finger across the screen, to so many pixels from the picture's top left corner.
 fn slide_on_screen(tab: BrowserTab, x: F64, y: F64, finger: Int = 1) {
-  (picture, page) = (tab.bounding_box(css("#scene")), tab.bounding_box(css(".game")))
+  (picture, page) = (picture_of(tab), tab.bounding_box(css(".game")))
   tab.finger_move(css(".game"), picture.x - page.x + x, picture.y - page.y + y, finger: finger)
 }
 
@@ -149,8 +149,7 @@ test "the wheel moves the picture, once it's enlarged" {
 }
 
 test "during a build, a drag moves the picture" {
-  tab = open_at("Long Water")
-  tab.click("Show an answer")
+  tab = answer_at("Long Water")
   build(tab)
 
   // The crane is parked on the far bank here, so there's room to move left.
@@ -203,14 +202,6 @@ test "no way of enlarging or moving the picture changes the plan, whatever tool 
   }
 }
 
-fn is_in_view(tab: BrowserTab, selector: Str) -> Bool {
-  (picture, box) = (tab.bounding_box(css("#scene")), tab.bounding_box(css(selector)))
-  picture.x <= box.x
-    and box.x + box.width <= picture.x + picture.width
-    and picture.y <= box.y
-    and box.y + box.height <= picture.y + picture.height
-}
-
 fn zoom_right_in(tab: BrowserTab) {
   for _ in 0..3 { tab.press("=") }
   expect view_of(tab).2 == 7.5
@@ -226,7 +217,7 @@ test "the keyboard's pen stays in view, as it moves and as the view does" {
     "shift+down shift+left shift+left shift+left - = shift+up shift+up",
   ].join(" ").words() {
     tab.press(key)
-    expect is_in_view(tab, ".aim")
+    expect is_inside(tab, ".aim", picture_of(tab))
   }
 
   expect view_of(tab).2 == 7.5 and shown(tab, "#cost") == "$0"
@@ -234,15 +225,14 @@ test "the keyboard's pen stays in view, as it moves and as the view does" {
 
 test "the view follows the keys from piece to piece, with Erase or in a build" {
   set_time_limit(120s)
-  tab = open_at("Otter Gap")
-  tab.click("Show an answer")
+  tab = answer_at("Otter Gap")
   is_building = each(false, true)
   if is_building { build(tab) } else { tab.click("Erase") }
   zoom_right_in(tab)
   tab.focus(css("#scene"))
   for key in List.filled(14, "right") + List.filled(14, "left") {
     tab.press(key)
-    expect is_in_view(tab, if is_building { ".reading" } else { ".picked" })
+    expect is_inside(tab, if is_building { ".reading" } else { ".picked" }, picture_of(tab))
   }
 }
 
@@ -254,13 +244,13 @@ test "the crane stays in view through a build, which is still enlarged at its en
   zoom_right_in(tab)
   for button in ["Build", "Fast"] { tab.click(button) }
   while not tab.is_visible("Replay") {
-    expect is_in_view(tab, ".crane")
+    expect is_inside(tab, ".crane", picture_of(tab))
     wait(300ms)
   }
 
   expect view_of(tab).2 < 10.0
   tab.type("Stage", "5")
-  expect is_in_view(tab, ".crane")
+  expect is_inside(tab, ".crane", picture_of(tab))
 }
 
 test "the piece that failed is in view with the crane, even if it's a long stay or far off" {
@@ -270,7 +260,8 @@ test "the piece that failed is in view with the crane, even if it's a long stay 
   zoom_right_in(tab)
   tab.click("Look right")
   build(tab)
-  expect is_in_view(tab, ".culprit") and is_in_view(tab, ".crane") and view_of(tab).2 < 20.0
+  for part in [".culprit", ".crane"] { expect is_inside(tab, part, picture_of(tab)) }
+  expect view_of(tab).2 < 20.0
 }
 
 test "a collapse comes back to the piece that failed, and zooming in closes on it" {
@@ -278,11 +269,11 @@ test "a collapse comes back to the piece that failed, and zooming in closes on i
   tab.set_frame_rate(10)
   build(tab)
   zoom_right_in(tab)
-  expect is_in_view(tab, ".culprit") and is_in_view(tab, ".reading")
+  for part in [".culprit", ".reading"] { expect is_inside(tab, part, picture_of(tab)) }
   tab.type("Stage", "19")
   tab.click("Resume")
   wait(6s)
-  expect is_in_view(tab, ".culprit") and is_in_view(tab, ".reading") and is_in_view(tab, ".crane")
+  for part in [".culprit", ".reading", ".crane"] { expect is_inside(tab, part, picture_of(tab)) }
 }
 
 test "the keys start from what's in view, and a stroke's price can be read at its edge" {
@@ -292,5 +283,5 @@ test "the keys start from what's in view, and a stroke's price can be read at it
   left = view_of(tab).0
   tab.focus(css("#scene"))
   for key in ["right", "enter", "left"] { tab.press(key) }
-  expect view_of(tab).0 > left - 1.0 and is_in_view(tab, ".sketch .callout")
+  expect view_of(tab).0 > left - 1.0 and is_inside(tab, ".sketch .callout", picture_of(tab))
 }
