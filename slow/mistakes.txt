@@ -260,7 +260,7 @@ state/desk.stet: stet test site/src/saving.tests --only stays
 - record_opening(@level
 + record_opening(:mill_race
 
-state/desk.stet: stet test site/src/saving.tests --only visit
+state/desk.stet: stet test site/src/kept_plans.tests --only visit
 - archive.shelf_for(level)
 + archive.shelf_for(:mill_race)
 
@@ -268,7 +268,7 @@ motion/wreck.stet: stet test site/src/motion/wreck.tests
 - broken.has(rod.piece))
 + broken.has(rod.piece) and broken.size > 50)
 
-state/archive.stet: stet test site/src/saving.tests --only cleared
+state/archive.stet: stet test site/src/kept_plans.tests --only cleared
 - it.shelves[level] = shelf
 + it.shelves[level] = shelf[..min(shelf.size, 1)]
 
@@ -278,7 +278,7 @@ rules/workbench.stet: stet test site/src/rules/workbench.tests
 - if not is_full(@shelf()) {
 + if not is_full(@shelf()) or is_full(latest.value) {
 
-state/commands.stet: stet test site/src/saving.tests --only shelved
+state/commands.stet: stet test site/src/two_tabs.tests --only shelved
 - and archive.shelf_for(desk.level) == desk.shelf
 + and archive.shelf_for(desk.level).size >= desk.shelf.size
 

@@ -1,6 +1,6 @@
 // What the player finds when something in the browser's save is damaged.
 import json
-import test_tabs { BrowserTab, css, open_blank_tab }
+import test_tabs { BrowserTab, css, open_blank_tab, open_tab }
 import ./playing { draw, go_to, kept_costs, open_with_save, plant_save, save_of, shown }
 import ./rules/notation { read_plan }
 
@@ -22,6 +22,16 @@ test "one damaged plan leaves the other crossings' plans and stars, and is menti
   expect notices(tab).is_empty() and shown(tab, "#cost") == "$600"
   go_to(tab, "Otter Gap")
   expect shown(tab, "#cost") == "$0"
+}
+
+test "a saved plan that fits a piece twice isn't trusted" {
+  tab = open_tab("/")
+  for (copies, drawn) in [(1, 1), (2, 18)] {
+    steps = List.filled(copies, fit_deck).join(",")
+    plant_save(tab, `{"plans":[["mill_race",{"steps":[` + steps + `]}]]}`)
+    tab.reload()
+    expect tab.count(css(".drawn")) == drawn
+  }
 }
 
 test "a saved deck that leaves the road gives way to the starting plan" {

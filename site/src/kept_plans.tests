@@ -1,5 +1,7 @@
+// The shelf and Best, as Kept plans lists them.
 import json
 import test_tabs { BrowserTab, css }
+import ./acts { replaced_deck }
 import ./playing {
   answer_at, build, choose, click_at, draw, draw_by_touch, go_to, kept_costs, open_at,
   open_on_touch_screen, open_with_save, shown,
@@ -30,13 +32,6 @@ test "Undo doesn't swap the plan for a cleared one, after a visit elsewhere or a
   }
 }
 
-test "with nothing to undo or redo, their shortcuts don't even end a build" {
-  tab = open_at("Mill Race")
-  build(tab)
-  for keys in ["ctrl+z", "ctrl+shift+z"] { tab.press(keys) }
-  expect tab.is_visible("Replay")
-}
-
 test "a cleared plan is listed and can be chosen, which is one change to undo" {
   tab = second_try()
   tab.reload()
@@ -56,6 +51,43 @@ test "a cleared plan is listed and can be chosen, which is one change to undo" {
   expect shown(tab, "#cost") == "$1,170"
   tab.click("Redo")
   expect shown(tab, "#cost") == "$900"
+}
+
+test "a plan that an answer replaced comes back after a visit to another crossing" {
+  tab = replaced_deck("Show an answer")
+  go_to(tab, "Mill Race")
+  expect kept_costs(tab).is_empty()
+  go_to(tab, "Otter Gap")
+  choose(tab, "$600")
+  expect shown(tab, "#cost") == "$600"
+}
+
+test "a cleared plan comes back after a reload, and so does the work that it then replaces" {
+  tab = replaced_deck("Clear")
+  draw(tab, (0.0, 0.0), (3.0, 0.0))
+  for cost in ["$600", "$900"] {
+    tab.reload()
+    choose(tab, cost)
+    expect shown(tab, "#cost") == cost
+  }
+}
+
+test "changing an answer and then clearing it doesn't push out the player's first plan" {
+  tab = replaced_deck("Show an answer")
+  draw(tab, (0.0, 0.0), (0.0, 1.0))
+  changed_answer = shown(tab, "#cost")
+  for button in ["Clear", "Show an answer", "Undo", "Redo"] { tab.click(button) }
+  tab.reload()
+  expect kept_costs(tab) == [changed_answer, "$600"]
+}
+
+test "the plan that a choice replaces can be had back, even after a stroke" {
+  tab = replaced_deck("Clear")
+  draw(tab, (0.0, 0.0), (3.0, 0.0))
+  tab.reload()
+  choose(tab, "$600")
+  draw(tab, (0.0, 0.0), (0.0, 1.0))
+  expect kept_costs(tab) == ["$900", "$600"]
 }
 
 test "an empty list says how plans get there, and takes no blank sheet or answer" {
