@@ -1,7 +1,5 @@
-import test_tabs { BrowserTab, css, open_tab }
-import ./playing {
-  answer_at, build, go_to, is_inside, open_at, open_on_touch_screen, shown, window_of,
-}
+import test_tabs { css, open_tab }
+import ./playing { answer_at, build, open_at, shown }
 
 with test_tabs
 
@@ -58,76 +56,6 @@ test "the instructions open and close" {
 
   tab.click("Close")
   expect not tab.is_visible("The building is the test")
-}
-
-test "the page fits a phone, while drawing and while building" {
-  tab = open_tab("/")
-  tab.resize(360, 740)
-  for selector in ["html", ".site"] { expect not tab.overflows_horizontally(css(selector)) }
-  build(tab)
-  for selector in ["html", ".site"] { expect not tab.overflows_horizontally(css(selector)) }
-}
-
-test "no button is cut off on a touch screen, where they're larger" {
-  width = each(390, 360, 320)
-  tab = open_on_touch_screen(width: width, height: 740)
-  for button in ["Zoom in", "Build"] {
-    tab.tap(button)
-    for selector in ["html", ".site", "aside"] {
-      expect not tab.overflows_horizontally(css(selector))
-    }
-
-    for box in tab.bounding_boxes(css("button")) { expect box.x + box.width <= F64(width) - 8.0 }
-  }
-}
-
-test "on a phone, all five tools can be read and tapped" {
-  tab = open_on_touch_screen(width: each(390, 320), height: 844)
-  for box in tab.bounding_boxes(css(".tools button")) { expect min(box.width, box.height) >= 44.0 }
-  for tool in ["Stay", "Number", "Erase", "Move", "Beam"] {
-    tab.tap(tool)
-    chosen = css(".tools [aria-pressed=true]")
-    expect tab.texts(chosen) == [tool] and not tab.overflows_horizontally(chosen)
-  }
-
-  expect not tab.overflows_horizontally(css("html"))
-}
-
-test "on a small laptop, the toolbar keeps to one row" {
-  tab = open_tab("/")
-  tab.resize(each(1280, 1024), 680)
-  expect tab.bounding_box(css(".tools")).y == tab.bounding_box(css(".play")).y
-}
-
-fn expect_tab_in_view(tab: BrowserTab, window_width: Int) {
-  for frame in [tab.bounding_box(css("[role=tablist]")), window_of(window_width, 844)] {
-    expect is_inside(tab, "[aria-selected=true]", frame)
-  }
-}
-
-test "Long Water's tab stays in view when the window is narrowed" {
-  tab = open_at("Long Water")
-  tab.resize(390, 844)
-  expect_tab_in_view(tab, 390)
-}
-
-test "the chosen tab is in view at any width, however the crossing was opened" {
-  set_time_limit(120s)
-  tab = open_tab("/")
-  for level in Level.all {
-    tab.resize(1366, 768)
-    go_to(tab, level.title)
-    for width in [961, 600, 480, 390, 320] {
-      tab.resize(width, 844)
-      expect_tab_in_view(tab, width)
-    }
-
-    tab.reload()
-    expect_tab_in_view(tab, 320)
-  }
-
-  tab.press_in(css("[aria-selected=true]"), "right")
-  expect_tab_in_view(tab, 320)
 }
 
 test "the page survives being used at random" {

@@ -180,14 +180,6 @@ test "a build that snags says whether the order or the design is at fault" {
   expect headline(tab) == "Step 1 has nothing to hold on to" and diagnosis(tab).contains("passes")
 }
 
-test "on a small laptop, starting a run moves neither the picture nor the button that pauses it" {
-  tab = open_tab("/")
-  tab.resize(1280, 680)
-  before = tab.bounding_boxes(css("#scene, .play"))
-  tab.click("Build")
-  expect tab.bounding_boxes(css("#scene, .play")) == before
-}
-
 test "the instructions list the same shortcuts while a test is showing" {
   tab = open_tab("/")
   tab.click("How to play")

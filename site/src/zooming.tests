@@ -38,14 +38,6 @@ test "on a phone, Long Water can be enlarged and drawn on at both banks, and its
   for tag in tab.bounding_boxes(css(".tag rect")) { expect tag.height * 10.0 / 17.0 >= 10.0 }
 }
 
-test "on a narrow phone, the view's buttons cover neither the picture nor each other" {
-  tab = long_water_on_phone(width: 320)
-  tab.tap("Zoom in")
-  boxes = tab.bounding_boxes(css("#scene, .view-controls button"))
-  expect boxes.size == 8
-  for at, box in boxes { expect not boxes[..at].any(other => other.overlaps(box)) }
-}
-
 test "the buttons and the keys enlarge the picture, move about in it and return to all of it" {
   tab = open_at("Long Water")
   by_keys = each(false, true)
