@@ -1,48 +1,16 @@
 // Checks the solver against the laws of statics, at every stage of plans that a player could draw.
 // This shares no code with the solver. A rigid frame has just one set of forces that balances every
 // joint and fits the stretch of every piece, so an answer that passes is the right one.
-import random
 import ./answers { worked_answer }
 import ./gorge { Gorge }
-import ./levels { Level, thrifty_plan }
+import ./levels { Level }
 import ./notation { read_plan }
 import ./piece { Piece, Point }
-import ./placement { objection_to, steel_between }
 import ./plan { Plan }
-import ./samples { frail_span, pieces }
+import ./samples { altered, frail_span, pieces, thrifty_plan }
 import ./schedule { Stage, schedule }
 import ./statics { analyze }
 import ./vector { Vector }
-
-// A plan, or just the start of one, with some pieces added, moved or erased.
-pub fn altered(gorge: Gorge, take plan: Plan, seed: u16) -> Plan {
-  var rng = random.new(seed)
-  if rng.below(2) == 0 {
-    for piece in plan.pieces()[rng.below(7)..] { plan.erase(piece) }
-  }
-
-  for _ in 0..=rng.below(60) {
-    at = rng.below(plan.steps.size + 1)
-    ends = plan.steps[..at].flat_map(step => [step.piece.from, step.piece.to])
-    joints = ends + gorge.anchors + gorge.rings
-    (from, to) = (joints[rng.below(joints.size)], joints[rng.below(joints.size)])
-    nearby = Point(from.x + rng.below(5) - 2, from.y + rng.below(5) - 2)
-    var added: Piece? = none
-    match rng.below(20) {
-      0 if at < plan.steps.size => plan.erase(plan.steps[at].piece)
-      1 | 2 if at < plan.steps.size => _ = plan.move(at, max(at - 1, 0))
-      3..=5 => added = steel_between(gorge, from, nearby)
-      6..=11 => added = steel_between(gorge, from, to)
-      else => added = Piece.between(:stay, from, to)
-    }
-
-    if added is some(piece) and objection_to(piece, gorge, plan.pieces()) is none {
-      plan.add(piece, at)
-    }
-  }
-
-  plan
-}
 
 data Model { gorge: Gorge, stage: Stage }
 

@@ -1,6 +1,4 @@
-import ./notation { read_plan }
-
-fn plan_of(length: Int) -> Plan { read_plan("stay 0,0 {length},1") }
+import ./samples { plan_of }
 
 test "a shelf has the last ten plans of the player's own, once each" {
   answer = plan_of(0)

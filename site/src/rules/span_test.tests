@@ -1,16 +1,10 @@
 import random
 import ./answers { starting_plan, worked_answer }
-import ./levels { Level, thrifty_plan }
+import ./levels { Level }
 import ./notation { read_piece, read_plan }
-import ./physics { altered }
-import ./samples { creek, frail_span, shallow_truss }
+import ./samples { altered, creek, frail_span, shallow_truss, tested, thrifty_plan }
 import ./trial { try_building }
 import ./verdict { Failure }
-
-pub fn tested(level: Level, plan: Plan) -> Trial {
-  :tried(trial) = test_span(level.gorge(), plan) else panic("there should be a span to test")
-  trial
-}
 
 fn obstacle(plan: Str) -> Obstacle? {
   if test_span(creek(), read_plan(plan)) is :refused(found) { found } else { none }

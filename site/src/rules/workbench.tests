@@ -1,10 +1,8 @@
 import ./notation { read_piece, read_plan }
 import ./piece { Point }
-import ./samples { creek, stayed_bridge }
+import ./samples { creek, plan_of, stayed_bridge }
 
 type Move = stroke | clear | show_answer | choose_oldest | choose_newest | undo | redo
-
-fn plan_of(length: Int) -> Plan { read_plan("stay 0,0 {length},1") }
 
 const answer = plan_of(0)
 

@@ -1,8 +1,7 @@
 import ./answers { starting_plan, worked_answer }
 import ./levels { Level }
 import ./notation { read_piece, read_plan }
-import ./samples { decks_first, frail_span }
-import ./span_test { tested }
+import ./samples { decks_first, frail_span, tested }
 import ./trial { Trial, try_building }
 
 // The load in hundreds of kilograms, its percentage and its stage.
