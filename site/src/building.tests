@@ -1,4 +1,4 @@
-import test_tabs { becomes_true, css, open_tab, wait }
+import test_tabs { BrowserTab, becomes_true, css, open_tab, wait }
 import ./playing {
   aim, answer_at, bracket, build, click_at, draw, go_to, headline, kept_costs, open_at,
   open_on_touch_screen, open_with_plan, shown, tap_at,
@@ -124,6 +124,34 @@ test "a collapse plays out, and then rewinds to the stage and the piece that fai
   expect shown(tab, ".reading") == "Deck 13 swung loose" and tab.count(css(".culprit")) == 1
 }
 
+// Where the crane and each standing piece are drawn.
+fn frame_and_crane(tab: BrowserTab) -> List<Text?> {
+  members = List.filled_by(tab.count(css(".member")), at => {
+    tab.attribute(css(":nth-child({at + 1} of .member) > path"), "d")
+  })
+
+  members + [tab.attribute(css(".crane"), "transform")]
+}
+
+test "a fall has no worst loads, and pausing it goes back to the stage that failed" {
+  set_time_limit(120s)
+  tab = open_tab("/")
+  tab.set_frame_rate(10)
+  build(tab)
+  at_failure = frame_and_crane(tab)
+  for button in ["Replay", "Fast"] { tab.click(button) }
+  expect becomes_true(4s, () => headline(tab).starts_with("Deck 13"))
+  wait(1s)
+  expect frame_and_crane(tab) != at_failure and tab.is_disabled("Worst loads")
+  tab.press("w")
+  expect not tab.is_checked("Worst loads") and headline(tab).starts_with("Deck 13")
+
+  tab.click("Pause")
+  expect frame_and_crane(tab) == at_failure and shown(tab, "#stage") == "Stage 20 of 42"
+  expect shown(tab, ".reading") == "Deck 13 swung loose"
+  expect tab.is_visible("Replay") and tab.is_enabled("Worst loads")
+}
+
 test "a device that asks for less motion goes straight to the piece that failed" {
   tab = open_tab("/")
   tab.set_reduced_motion(true)
@@ -173,6 +201,19 @@ test "when fitting a piece brings the bridge down, the mend goes in just before 
   draw(tab, (0.0, -2.0), (2.0, 0.0))
   build(tab)
   expect headline(tab) == "The deck doesn't reach the far bank"
+}
+
+test "a lone deck holds itself out, but falls once it has a stay from below" {
+  tab = open_at("Otter Gap")
+  draw(tab, (0.0, 0.0), (2.0, 0.0))
+  build(tab)
+  expect headline(tab) == "The deck doesn't reach the far bank"
+  expect shown(tab, ".caption p").starts_with("Nothing fell")
+  tab.click("Stay")
+  draw(tab, (0.0, -2.0), (2.0, 0.0))
+  build(tab)
+  expect headline(tab) == "Stay 2 went slack while the crane was fitting stay 2"
+  expect shown(tab, "#stage") == "Stage 3 of 4" and shown(tab, "#cost") == "$771"
 }
 
 test "the piece that failed is labeled, and not one that a finger last touched" {
@@ -234,6 +275,15 @@ test "the bridge opens only once the crane is home again" {
 
   tab.type("Stage", "61")
   expect headline(tab) == "The bridge is open ★★☆" and shown(tab, "#stage") == "Stage 61 of 61"
+}
+
+test "the last crossing opens with no next one to go on to" {
+  tab = answer_at("Long Water")
+  build(tab)
+  expect headline(tab) == "The bridge is open ★★☆" and shown(tab, "#stage") == "Stage 97 of 97"
+  expect shown(tab, ".caption p")
+    == "Every stage held, and the worst strain was 95%. You paid $20,981 for 45 pieces."
+  expect tab.count(css(".caption button")) == 0
 }
 
 test "a bridge that falls on the drive home says where, and wins nothing" {

@@ -117,6 +117,9 @@ pub fn test_span(tab: BrowserTab) {
 
 pub fn headline(tab: BrowserTab) -> Text { shown(tab, ".caption h2") }
 
+// A step's row in the list.
+pub fn step_row(number: Int) -> Text { css(".steps li:nth-child({number}) .step") }
+
 // Whether all that the selector finds lies wholly within a frame, such as the picture or the
 // window.
 pub fn is_inside(tab: BrowserTab, selector: Str, frame: BoundingBox) -> Bool {

@@ -45,6 +45,36 @@ test "a beam that's out of reach of the whole road is told to be redrawn" {
   expect advice(tab) == "{told} The finished span passes the test."
 }
 
+test "a beam that hangs on one that's out of reach names that one, on the desk and in a build" {
+  tab = answer_at("Otter Gap")
+  draw(tab, (3.0, 3.0), (3.0, 2.0))
+  draw(tab, (3.0, 3.0), (6.0, 3.0))
+  draw(tab, (6.0, 3.0), (6.0, 0.0))
+  told = advice(tab)
+  expect headline(tab) == "Step 15 has nothing to hold on to" and shown(tab, "#cost") == "$8,070"
+  expect told.starts_with("It depends on beam 16, which the crane can't reach")
+  build(tab)
+  expect shown(tab, "#stage").starts_with("Stage 22 of") and tab.is_visible("See the test")
+  expect advice(tab) == "{told} The finished span fails the test too."
+}
+
+test "a stay's advice follows what its far end is tied to" {
+  tab = answer_at("Otter Gap")
+  tab.click("Stay")
+  draw(tab, (0.0, 0.0), (2.0, 2.0))
+  expect advice(tab).starts_with("A stay can be tied only where steel ends")
+  expect shown(tab, "#cost") == "$6,841"
+
+  tab.click("Beam")
+  draw(tab, (2.0, 2.0), (4.0, 2.0))
+  expect advice(tab).starts_with("It's tied to beam 16, which no steel joins to an anchor.")
+  expect shown(tab, "#cost") == "$7,241"
+
+  draw(tab, (4.0, 2.0), (4.0, 0.0))
+  expect advice(tab).starts_with("Both ends of a stay have to meet")
+  expect shown(tab, "#cost") == "$7,641"
+}
+
 test "a deck that more deck would bring into reach is told to wait for that" {
   tab = open_at("Otter Gap")
   from = each(6.0, 4.0)

@@ -1,8 +1,8 @@
 // The Worst loads switch, as the player sees it.
 import test_tabs { BrowserTab, becomes_true, css, open_tab }
 import ./playing {
-  answer_at, build, click_at, draw, go_to, headline, long_water_on_phone, open_with_plan,
-  reading_at, shown, tap_at, test_span, touch,
+  answer_at, bracket, build, click_at, draw, go_to, headline, long_water_on_phone, open_with_plan,
+  reading_at, shown, step_row, tap_at, test_span, touch,
 }
 import ./rules/notation { read_plan }
 import ./rules/samples { frail_span, shallow_truss }
@@ -110,6 +110,46 @@ test "a row of the list stands for its piece" {
   expect shown(tab, ".reading") == "Deck 11 · 42.3 t push · 94% at stage 33"
   tab.click(css(".steps li:nth-child(11) .step"))
   expect shown(tab, "#stage") == "Stage 33 of 61"
+}
+
+test "the row that removes a stay stands for that stay too" {
+  tab = ferry_cut_built()
+  tab.hover(step_row(14))
+  expect shown(tab, ".steps li:nth-child(14) .name") == "Remove stay 2"
+  expect shown(tab, ".reading") == "Stay 2 · 29.4 t pull · 85% at stage 16"
+  tab.click(step_row(14))
+  expect not tab.is_checked("Worst loads") and shown(tab, "#stage") == "Stage 16 of 61"
+  expect headline(tab) == "Fitting beam 12"
+  expect shown(tab, ".caption p").contains(", and $5,651 has been paid.")
+}
+
+test "the row of a piece that never stood has no load, and leads back to the result" {
+  tab = open_tab("/")
+  build(tab)
+  tab.click("Worst loads")
+  tab.hover(step_row(16))
+  expect shown(tab, ".reading") == "" and headline(tab) == "Worst loads in this build"
+  tab.click(step_row(16))
+  expect not tab.is_checked("Worst loads") and shown(tab, "#stage") == "Stage 20 of 42"
+  expect shown(tab, ".reading") == "Deck 13 swung loose"
+}
+
+test "a deck with a gap has no worst loads in a test, but has them in a build" {
+  tab = bracket()
+  tab.set_frame_rate(10)
+  tab.click("Test span")
+  expect headline(tab) == "The deck has a gap" and shown(tab, "#cost") == "$2,070"
+  tab.press("w")
+  expect headline(tab) == "The deck has a gap"
+
+  tab.press("p")
+  expect becomes_true(4s, () => tab.is_visible("Replay")) and shown(tab, "#stage") == "Stage 7 of 7"
+  expect headline(tab) == "The deck doesn't reach the far bank"
+  tab.press("w")
+  expect tab.is_checked("Worst loads")
+  expect reading_at(tab, 1.0, 0.0) == "Deck 1 · 10.8 t pull · 25% at stage 7"
+  expect reading_at(tab, 1.0, -1.0) == "Beam 2 · 15.3 t push · 62% at stage 7"
+  expect reading_at(tab, 3.5, 0.0) == "Deck 3 · no load"
 }
 
 test "a drag from a piece moves the picture, and chooses nothing" {
