@@ -1,5 +1,5 @@
 import test_tabs { css, open_tab }
-import ./playing { answer_at, build, open_at, shown }
+import ./playing { answer_at, build, open_at, shown, step_row }
 
 with test_tabs
 
@@ -31,7 +31,7 @@ test "a worked answer opens the bridge, with its stays gone and paid for" {
   expect shown(tab, ".caption p")
     == "Every stage held, and the worst strain was 94%. You paid $12,485 for 26 pieces."
   expect tab.count(css(".member")) == 23 and tab.count(css(".member.stay")) == 0
-  tab.click(css(".steps li:nth-child(13) .step"))
+  tab.click(step_row(13))
   expect tab.count(css(".member.stay")) == 2
 }
 

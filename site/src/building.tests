@@ -1,7 +1,7 @@
 import test_tabs { BrowserTab, becomes_true, css, open_tab, wait }
 import ./playing {
   aim, answer_at, bracket, build, click_at, draw, go_to, headline, kept_costs, open_at,
-  open_on_touch_screen, open_with_plan, shown, tap_at,
+  open_on_touch_screen, open_with_plan, shown, step_row, tap_at,
 }
 import ./rules/notation { read_plan }
 import ./rules/samples { frail_span }
@@ -66,7 +66,7 @@ test "a build plays by itself, and can be paused, stepped through and resumed" {
   wait(2s)
   expect tab.count(css(".member")) == 2
 
-  tab.click(css(".steps li:nth-child(7) .step"))
+  tab.click(step_row(7))
   expect headline(tab) == "Fitting beam 7" and tab.count(css(".member")) == 7
   expect shown(tab, ".caption p").starts_with("The crane is 2 m out, and $3,320 has been paid.")
   tab.click("Resume")
@@ -236,7 +236,7 @@ test "however a collapse is reached, the label is on what failed until another i
   match each(0..4) {
     0 => tab.press_in("Skip to the result", "enter")
     1 => tab.type("Stage", "20")
-    2 => tab.press_in(css(".steps li:nth-child(18) .step"), "enter")
+    2 => tab.press_in(step_row(18), "enter")
     else => {
       tab.press("p")
       expect becomes_true(6s, () => tab.is_visible("Replay"))
@@ -246,7 +246,7 @@ test "however a collapse is reached, the label is on what failed until another i
   expect shown(tab, ".reading") == "Deck 13 swung loose"
   tab.press_in(css("#scene"), "right")
   expect shown(tab, ".reading") == "Beam 3"
-  tab.hover(css(".steps li:nth-child(5) .step"))
+  tab.hover(step_row(5))
   expect shown(tab, ".reading") == "Deck 5"
 }
 
@@ -255,7 +255,7 @@ test "a row that's undone from under the pointer doesn't keep the label" {
   draw(tab, (0.0, 0.0), (2.0, 0.0))
   draw(tab, (2.0, 0.0), (2.0, 1.0))
   draw(tab, (0.0, 0.0), (0.0, 1.0))
-  tab.hover(css(".steps li:nth-child(3) .step"))
+  tab.hover(step_row(3))
   tab.press("ctrl+z")
   build(tab)
   expect shown(tab, ".reading") == "Deck 1 swung loose"

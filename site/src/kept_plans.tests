@@ -4,7 +4,7 @@ import test_tabs { BrowserTab, css }
 import ./acts { replaced_deck }
 import ./playing {
   answer_at, build, choose, click_at, draw, draw_by_touch, go_to, kept_costs, open_at,
-  open_on_touch_screen, open_with_save, shown,
+  open_on_touch_screen, open_with_save, shown, step_row,
 }
 import ./rules/notation { read_plan }
 import ./rules/samples { frail_span }
@@ -191,7 +191,7 @@ test "an opening at the same cost leaves Best as it was, and a cheaper one repla
 
   // The last two pieces change places.
   tab.click("Edit")
-  tab.click(css(".steps li:nth-child(14) .step"))
+  tab.click(step_row(14))
   tab.click("Number")
   click_at(tab, 8.0, -1.0)
   expect shown(tab, ".charge").ends_with("$400 | $600")

@@ -2,7 +2,7 @@
 import test_tabs { BrowserTab, css, open_tab }
 import ./playing {
   aim, answer_at, build, click_at, draw, headline, kept_costs, open_at, open_with_plan, shown,
-  test_span,
+  step_row, test_span,
 }
 import ./rules/notation { read_plan }
 
@@ -75,7 +75,7 @@ test "a move leaves Best and the stars alone" {
 
 test "a stay follows its joint and comes down at the same step, and the gold line stays" {
   tab = answer_at("Ferry Cut")
-  tab.click(css(".steps li:nth-child(5) .step"))
+  tab.click(step_row(5))
   answer = rows(tab)
   expect shown(tab, "#cost") == "$12,485"
   tab.click("Move")

@@ -1,5 +1,5 @@
 import test_tabs { BrowserTab, css, wait }
-import ./playing { answer_at, click_at, draw, open_at, shown }
+import ./playing { answer_at, click_at, draw, open_at, shown, step_row }
 
 with test_tabs
 
@@ -76,7 +76,7 @@ test "steps can be moved in the list, but a stay can't come down before it's up"
 test "the crane stands where it would fit the chosen step" {
   tab = open_at("Mill Race")
   for (row, x) in [(1, -80), (5, -40), (7, 40), (13, 120), (14, 200)] {
-    tab.click(css(".steps li:nth-child({row}) .step"))
+    tab.click(step_row(row))
     expect tab.attribute(css(".crane"), "transform") == "translate({x} 0) rotate(0)"
     expect tab.attribute(css(".reach"), "transform") == "translate({x} 0)"
   }

@@ -1,6 +1,6 @@
 // These read the drawing of a build back, and compare it with what should be there.
 import test_tabs { BrowserTab, css, open_tab }
-import ./playing { aim, answer_at, bracket, build, click_at, draw, go_to, open_at, shown }
+import ./playing { aim, answer_at, bracket, build, click_at, draw, go_to, open_at, shown, step_row }
 
 with test_tabs
 
@@ -84,7 +84,7 @@ test "a number sits on its piece, and what isn't standing at the marker is faint
   expect shown(tab, "[transform^='translate(120 0)'] > .tag") == "7"
 
   // Step 13 puts up the second of three stays, and step 14 takes down the first.
-  tab.click(css(".steps li:nth-child(14) .step"))
+  tab.click(step_row(14))
   expect squares(tab, ".drawn.stay:not(.absent) path", "d") == [-1.0, -5.0, 6.0, 0.0]
   expect tab.count(css(".drawn:not(.absent)")) == 12
   expect shown(tab, ".tag.later").starts_with("15 | 16")

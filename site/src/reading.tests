@@ -1,7 +1,7 @@
 // The load that's read belongs to the piece that's seen under the pointer.
 import test_tabs { BrowserTab, becomes_true, css }
 import ./playing {
-  aim, answer_at, build, draw, open_with_plan, reading_at, shown, tap_at, test_span,
+  aim, answer_at, build, draw, open_with_plan, reading_at, shown, step_row, tap_at, test_span,
 }
 import ./rules/answers { worked_answer }
 import ./rules/levels { Level }
@@ -25,7 +25,7 @@ test "a buckled beam is read where it has sagged to" {
     expect reading_at(tab, x, 0.63) == "Beam 31 · 52.7 t push · 132%"
   }
 
-  tab.hover(css(".steps li:nth-child(31) .step"))
+  tab.hover(step_row(31))
   expect tab.attribute(css(".picked"), "d") == tab.attribute(css(".culprit"), "d")
 }
 

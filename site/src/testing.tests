@@ -2,7 +2,7 @@
 import test_tabs { BrowserTab, becomes_true, css, open_tab, wait }
 import ./playing {
   aim, answer_at, build, click_at, draw, headline, kept_costs, open_at, open_with_plan, save_of,
-  shown, test_span,
+  shown, step_row, test_span,
 }
 import ./rules/answers { starting_plan, worked_answer }
 import ./rules/levels { Level }
@@ -110,14 +110,14 @@ test "a test that passes, fails or is refused leaves the gold line, Undo and the
   )
   tab = open_with_plan(level, read_plan(plan))
   for button in ["Clear", "Undo"] { tab.click(button) }
-  tab.click(css(".steps li:nth-child(2) .step"))
+  tab.click(step_row(2))
   before = desk_and_save(tab)
   expect before.0 == "2" and before.2
 
   tab.click("Test span")
   if tab.is_visible("Pause") {
     for button in ["Go to the start", "Go to the last piece"] { tab.click(button) }
-    tab.click(css(".steps li:nth-child(3) .step"))
+    tab.click(step_row(3))
     expect tab.is_visible("Replay") and shown(tab, ".reading").starts_with("Deck 3")
   }
 

@@ -106,9 +106,9 @@ test "the keys come to every piece, stays included, and Enter goes to its stage"
 
 test "a row of the list stands for its piece" {
   tab = ferry_cut_built()
-  tab.hover(css(".steps li:nth-child(11) .step"))
+  tab.hover(step_row(11))
   expect shown(tab, ".reading") == "Deck 11 · 42.3 t push · 94% at stage 33"
-  tab.click(css(".steps li:nth-child(11) .step"))
+  tab.click(step_row(11))
   expect shown(tab, "#stage") == "Stage 33 of 61"
 }
 
