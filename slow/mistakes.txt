@@ -208,7 +208,7 @@ picture/pen_marks.stet: stet test site/src/picture.tests --only stroke
 - pen.tool == :erase} d={line_of(piece)}
 + pen.tool == :erase} d={line_of(desk.pieces.first() else piece)}
 
-rules/pointing.stet: stet test site/src/rules/pointing.tests
+rules/placement.stet: stet test site/src/rules/pointing.tests
 - for y in -rows..=rows
 + for y in 1 - rows..=rows
 

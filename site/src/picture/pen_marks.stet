@@ -2,8 +2,7 @@
 import ../rules/gorge { Gorge }
 import ../rules/joint { Attempt, Move }
 import ../rules/piece { Piece }
-import ../rules/placement { objection_to }
-import ../rules/pointing { grid_points }
+import ../rules/placement { grid_points, objection_to }
 import ../rules/vector { Vector, middle_of }
 import ../rules/verdict { pull_limit, push_limit }
 import ../state/desk

@@ -2,9 +2,8 @@
 import ./gorge { Gorge }
 import ./joint { Move, try_moving }
 import ./piece { Piece, Point }
-import ./placement { clash, objection_to, steel_between, suits_site }
+import ./placement { clash, grid_points, objection_to, steel_between, suits_site }
 import ./plan { Plan }
-import ./pointing { grid_points }
 
 pub fn could_be_drawn(plan: Plan, gorge: Gorge) -> Bool {
   claim result == are_sound(plan.pieces(), gorge, grid_points(gorge))

@@ -2,10 +2,10 @@
 import ./buildable { can_do_first }
 import ./crane { is_in_reach, reaches }
 import ./gorge { Gorge, bank_width }
+import ./joining { joined_points, touches }
 import ./piece { Piece, Point }
 import ./plan { Plan }
 import ./schedule { Snag }
-import ./span_test { joined_points, touches }
 
 // Why no numbering could get a step done, even over a whole deck.
 pub type Flaw =

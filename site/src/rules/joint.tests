@@ -3,7 +3,7 @@ import ./drawable { could_be_drawn }
 import ./levels { Level }
 import ./notation { read_piece, read_plan }
 import ./piece { Kind }
-import ./pointing { grid_points }
+import ./placement { grid_points }
 import ./samples { creek }
 
 fn attempt(plan: Str, joint: Point, to: Point, gorge: Gorge = creek()) -> Attempt {

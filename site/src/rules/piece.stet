@@ -62,3 +62,9 @@ pub fn Piece.price(self) -> Int {
 }
 
 pub fn Piece.kilograms(self) -> F64 { @meters() * F64(@kind.kilograms_a_meter) }
+
+pub spec fn has_no_repeats(pieces: [Piece]) -> Bool {
+  every later in 0..pieces.size {
+    every earlier in 0..later { pieces[earlier] != pieces[later] }
+  }
+}

@@ -1,6 +1,6 @@
 // What may be drawn where. Whether it can be built is another matter.
-import ./gorge { Gorge }
-import ./piece { Kind, Piece, Point, is_within }
+import ./gorge { Gorge, bank_width }
+import ./piece { Kind, Piece, Point, is_within, meters_per_square }
 
 pub table Objection | text: Str {
   too_long          | "Too long"
@@ -10,6 +10,21 @@ pub table Objection | text: Str {
   taken             | "There's a piece here already"
   misses_joint      | "Beams only join at their ends"
   no_length         | "A piece's ends can't meet"
+}
+
+// The points that can be drawn to: the rings, and every point in the open that's near enough to
+// the road's level for the crane to reach.
+pub fn grid_points(gorge: Gorge) -> List<Point> {
+  rows = gorge.crane.reach_meters / meters_per_square
+  var points = gorge.rings.filter(ring => ring.y > rows)
+  for x in -bank_width..=gorge.span + bank_width {
+    for y in -rows..=rows {
+      is_in_pier = gorge.pier is some(pier) and pier.left < x < pier.right and y < pier.top
+      if (y >= 0 or 0 <= x <= gorge.span) and not is_in_pier { points.push(Point(x, y)) }
+    }
+  }
+
+  points
 }
 
 // Steel that lies along the road is deck, so the player never has to choose.

@@ -1,6 +1,7 @@
 // What the player means by pointing at a place.
-import ./gorge { Gorge, bank_width }
-import ./piece { Piece, Point, meters_per_square }
+import ./gorge { Gorge }
+import ./piece { Piece, Point }
+import ./placement { grid_points }
 import ./vector { Vector, middle_of }
 
 // How many squares away from a piece the pointer can be, and still pick it.
@@ -10,21 +11,6 @@ const pick_distance = 0.45
 const half_thickness = 0.1
 
 const rounding_error = 0.000_001
-
-// The points that can be drawn to: the rings, and every point in the open that's near enough to
-// the road's level for the crane to reach.
-pub fn grid_points(gorge: Gorge) -> List<Point> {
-  rows = gorge.crane.reach_meters / meters_per_square
-  var points = gorge.rings.filter(ring => ring.y > rows)
-  for x in -bank_width..=gorge.span + bank_width {
-    for y in -rows..=rows {
-      is_in_pier = gorge.pier is some(pier) and pier.left < x < pier.right and y < pier.top
-      if (y >= 0 or 0 <= x <= gorge.span) and not is_in_pier { points.push(Point(x, y)) }
-    }
-  }
-
-  points
-}
 
 pub fn nearest_point(gorge: Gorge, at: Vector) -> Point {
   nearest = grid_points(gorge).min_by(point => (Vector.at(point) - at).length())

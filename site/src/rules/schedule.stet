@@ -5,8 +5,8 @@ import ./buildable {
 }
 import ./crane { can_drive, has_road, is_in_reach, is_nearest_stand, nearest_stand }
 import ./gorge { Gorge }
-import ./piece { Coordinate, Piece, Point }
-import ./plan { Plan, Step, fitting, removal }
+import ./piece { Coordinate, Piece, Point, has_no_repeats }
+import ./plan { Plan, fitting, removal }
 
 // The crane starts this many squares from the edge, and parks as far onto the other bank.
 pub const parking_distance = 2
@@ -39,12 +39,6 @@ pub spec fn is_true_to(plan: Plan, stage: Stage) -> Bool {
       and every piece: Piece {
         stage.standing.has(piece) == (so_far.has(fitting(piece)) and not so_far.has(removal(piece)))
       }
-  }
-}
-
-pub spec fn has_no_repeats(pieces: [Piece]) -> Bool {
-  every later in 0..pieces.size {
-    every earlier in 0..later { pieces[earlier] != pieces[later] }
   }
 }
 

@@ -3,6 +3,7 @@ import ./buildable { can_do_first, road_leads_to }
 import ./crane { can_drive, has_road }
 import ./drawable { could_be_drawn, drawn_steel_is_in_place, is_in_place }
 import ./gorge { Gorge }
+import ./joining { is_closed, joined_points, touches }
 import ./piece { Piece, Point }
 import ./plan { Plan }
 import ./schedule { Stage, is_true_to, parking_distance }
@@ -93,36 +94,6 @@ spec fn is_sound_span(gorge: Gorge, steel: [Piece]) -> Bool {
 
 spec fn is_decked_over(gorge: Gorge, steel: [Piece]) -> Bool {
   every x in 0..gorge.span { has_road(gorge, steel, x) }
-}
-
-// The roots, and every point that steel joins to one.
-pub fn joined_points(roots: [Point], steel: [Piece]) -> Set<Point> {
-  claim is_closed(roots, steel, result)
-  claim every other: Set<Point> {
-    if is_closed(roots, steel, other) {
-      every point in result { other.has(point) }
-    }
-  }
-
-  var joints = Set.of(roots)
-  loop {
-    invariant every root in roots { joints.has(root) }
-
-    next =
-      steel.first_where(piece => joints.has(piece.from) != joints.has(piece.to)) else return joints
-    joints.add(next.from)
-    joints.add(next.to)
-  }
-}
-
-// These points take in the roots, and no piece leads out of them.
-pub spec fn is_closed(roots: [Point], steel: [Piece], points: Set<Point>) -> Bool {
-  (every root in roots { points.has(root) })
-    and every piece in steel { points.has(piece.from) == points.has(piece.to) }
-}
-
-pub fn touches(piece: Piece, points: Set<Point>) -> Bool {
-  points.has(piece.from) or points.has(piece.to)
 }
 
 // Passing depends only on a plan's steel, and never on its numbering or its stays.

@@ -1,8 +1,7 @@
 // Decides whether one stage holds.
 import ./frame { crane_weights }
 import ./gorge { Gorge }
-import ./piece { Coordinate, Kind, Piece, Point, meters_per_square }
-import ./schedule { has_no_repeats }
+import ./piece { Coordinate, Kind, Piece, Point, has_no_repeats, meters_per_square }
 import ./statics { analyze, response_to }
 import ./vector { Vector }
 

@@ -4,8 +4,7 @@ import ../rules/flaw { flaw_in }
 import ../rules/gorge { Gorge }
 import ../rules/notation { read_plan }
 import ../rules/piece { Piece, Point }
-import ../rules/placement { objection_to, steel_between }
-import ../rules/pointing { grid_points }
+import ../rules/placement { grid_points, objection_to, steel_between }
 import ../rules/samples { creek }
 import ../rules/schedule { latest, schedule }
 import ../rules/span_test { test_span }
