@@ -59,16 +59,16 @@ test "Number orders pieces as they're clicked, and a second click takes a stay d
   expect names(tab) == "Beam, 5.7 m | Deck, 4.0 m | Stay, 12.0 m | Remove stay 3"
 }
 
-fn move_up(tab: BrowserTab, row: Int) {
+fn put_earlier(tab: BrowserTab, row: Int) {
   tab.focus(css(".steps li:nth-child({row}) button:not(.step)"))
   for key in ["space", "up", "space"] { tab.press(key) }
 }
 
 test "steps can be moved in the list, but a stay can't come down before it's up" {
   tab = stayed_deck()
-  move_up(tab, 4)
+  put_earlier(tab, 4)
   expect names(tab) == "Deck, 4.0 m | Stay, 12.0 m | Remove stay 2 | Beam, 5.7 m"
-  move_up(tab, 3)
+  put_earlier(tab, 3)
   expect names(tab) == "Deck, 4.0 m | Stay, 12.0 m | Remove stay 2 | Beam, 5.7 m"
   expect tab.is_visible("A stay has to go up before it comes down.")
 }
@@ -90,7 +90,7 @@ test "a step that can't be done is pointed out until it's mended" {
   draw(tab, (0.0, 0.0), (2.0, 0.0))
   expect shown(tab, ".caption h2") == "Step 1 is out of the crane's reach"
   expect tab.attribute(css(".culprit"), "d") == "M 80 0 L 160 0"
-  move_up(tab, 2)
+  put_earlier(tab, 2)
   expect shown(tab, ".caption h2") == "Otter Gap, 16 m" and tab.count(css(".culprit")) == 0
   draw(tab, (1.0, 1.0), (2.0, 1.0))
   expect shown(tab, ".caption h2") == "Step 3 has nothing to hold on to"

@@ -47,7 +47,7 @@ pub view Order() {
         id={step => step}
         name={step => step_name(desk.plan, step)}
         label="Steps"
-        on.move={run(:move(value.from.index, value.to.index))}
+        on.move={run(:reorder(value.from.index, value.to.index))}
       >
         view row(step) { <Row step={step}/> }
       </Sortable>

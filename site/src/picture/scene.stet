@@ -26,7 +26,7 @@ pub view Scene() {
   var tap: Tap? = none
 
   fn follow(event: PointerEvent) {
-    pen.move_to(framing.camera.position_at(event.x / event.width, event.y / event.height))
+    pen.aim_at(framing.camera.position_at(event.x / event.width, event.y / event.height))
   }
 
   fn press(event: PointerEvent) {
@@ -63,7 +63,7 @@ pub view Scene() {
       framing.follow(motion, event.width, event.height)
     }
 
-    if @pointers.count() > 1 { pen.move_to(none) } else { follow(event) }
+    if @pointers.count() > 1 { pen.aim_at(none) } else { follow(event) }
   }
 
   // With nothing to move, the wheel is left to scroll the page.
@@ -91,7 +91,7 @@ pub view Scene() {
       pen.cancel()
     }
     on.wheel={turn_wheel(event)}
-    on.pointerleave={if not event.touch { pen.move_to(none) }}
+    on.pointerleave={if not event.touch { pen.aim_at(none) }}
   >
     <Backdrop gorge={desk.gorge}/>
     <Ground gorge={desk.gorge}/>
@@ -131,11 +131,11 @@ fn steer_pen(event: KeyEvent) {
 }
 
 fn steer(direction: Direction, event: KeyEvent) {
-  if event.shift { framing.look(:toward(direction)) } else { move_pen(direction.vector()) }
+  if event.shift { framing.look(:toward(direction)) } else { nudge_pen(direction.vector()) }
 }
 
 // During a trial, the pen only reads the loads of the pieces that are shown.
-fn move_pen(direction: Vector) {
+fn nudge_pen(direction: Vector) {
   framing.fetch_pen()
   match playback.trial {
     some(_) if playback.is_showing_worst => pen.hop(direction, playback.pickable)

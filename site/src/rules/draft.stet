@@ -52,7 +52,7 @@ pub fn Draft.erase(edit self, piece: Piece) {
   @plan.erase(piece)
 }
 
-pub fn Draft.move(edit self, from: Size, to: Size) -> Bool { @plan.move(from, to) }
+pub fn Draft.reorder(edit self, from: Size, to: Size) -> Bool { @plan.reorder(from, to) }
 
 // Returns why the joint can't be moved, if it can't.
 pub fn Draft.move_joint(edit self, move: Move, gorge: Gorge) -> Refusal? {
@@ -77,7 +77,7 @@ pub fn Draft.number(edit self, piece: Piece) {
 
   marker = @marker()
   if @plan.steps[marker..].find_where(step => step.piece == piece) is some(ahead) {
-    if @move(marker + ahead, marker) { @place_marker(marker + 1) }
+    if @reorder(marker + ahead, marker) { @place_marker(marker + 1) }
   } else if @plan.steps.find(fitting(piece)) is some(at) {
     @place_marker(at + 1)
   }

@@ -2,7 +2,7 @@ import ./piece { Kind, Point }
 import ./plan { removal }
 
 type Choice = Int where 0 <= it < 6
-type Edit = add(Choice) | erase(Choice) | number(Choice) | mark(Choice) | move(Choice, Choice)
+type Edit = add(Choice) | erase(Choice) | number(Choice) | mark(Choice) | reorder(Choice, Choice)
 
 // A stay costs $60 a square, and a beam $200.
 fn piece_for(choice: Choice) -> Piece {
@@ -28,7 +28,7 @@ test "after any edits, the cost is that of each piece that's left, taken once" (
       }
       :number(choice) => draft.number(piece_for(choice))
       :mark(at) => draft.place_marker(at)
-      :move(from, to) => if max(from, to) < draft.plan.steps.size { _ = draft.move(from, to) }
+      :reorder(from, to) => if max(from, to) < draft.plan.steps.size { _ = draft.reorder(from, to) }
     }
 
     var cost = 0

@@ -11,7 +11,7 @@ pub fn read_plan(text: Str) -> Plan {
     if not plan.has(piece) {
       plan.add(piece, at)
     } else if plan.steps.find(removal(piece)) is some(from) {
-      _ = plan.move(from, at)
+      _ = plan.reorder(from, at)
     }
   }
 

@@ -112,21 +112,21 @@ pub fn Plan.with_pieces(self, pieces: [Piece]) -> Plan {
   Plan { steps: List.filled_by(@steps.size, at => Step { job: @steps[at].job, piece: pieces[at] }) }
 }
 
-// Moves a step to another position. Returns false if a stay would come down before it went up.
-pub fn Plan.move(edit self, from: Size, to: Size) -> Bool {
+// Puts a step at another position. Returns false if a stay would come down before it went up.
+pub fn Plan.reorder(edit self, from: Size, to: Size) -> Bool {
   require from < @steps.size and to < @steps.size
   claim if result { @steps[to] == old @steps[from] } else { identical(self, old self) }
   claim @steps.size == old @steps.size and @cost() == old @cost()
   claim is_permutation(@steps, old @steps)
 
-  // The other steps keep their order, and steel can always be moved.
+  // The other steps keep their order, and steel can always be reordered.
   claim if result {
     @steps[..to] + @steps[to + 1..] == old (@steps[..from] + @steps[from + 1..])
   }
 
   claim result or @steps[from].piece.is_stay()
 
-  // A move is only refused if it would pass the same stay's other step.
+  // A step is only refused if it would pass the same stay's other step.
   claim result or any passed in min(from, to)..=max(from, to) {
     passed != from and @steps[passed].piece == @steps[from].piece
   }

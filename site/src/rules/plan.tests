@@ -24,17 +24,17 @@ test "erasing a stay erases its removal too" {
   expect outline(plan) == "fit deck, fit beam"
 }
 
-test "a step moves either way" {
+test "a step can be put earlier or later" {
   var plan = stayed_deck()
-  expect plan.move(3, 2)
+  expect plan.reorder(3, 2)
   expect plan == read_plan("deck 0,0 2,0; stay -1,4 2,0; remove -1,4 2,0; beam 0,-2 2,0")
-  expect plan.move(0, 3)
+  expect plan.reorder(0, 3)
   expect outline(plan) == "fit stay, remove stay, fit beam, fit deck"
 }
 
 test "a stay can't come down before it goes up" {
   var plan = stayed_deck()
-  expect not plan.move(3, 1)
-  expect not plan.move(1, 3)
+  expect not plan.reorder(3, 1)
+  expect not plan.reorder(1, 3)
   expect plan == stayed_deck()
 }

@@ -113,7 +113,7 @@ pub fn thrifty_plan(level: Level) -> Text {
   }
 }
 
-// A plan, or just the start of one, with some pieces added, moved or erased.
+// A plan, or just the start of one, with some pieces added, reordered or erased.
 pub fn altered(gorge: Gorge, take plan: Plan, seed: u16) -> Plan {
   var rng = random.new(seed)
   if rng.below(2) == 0 {
@@ -129,7 +129,7 @@ pub fn altered(gorge: Gorge, take plan: Plan, seed: u16) -> Plan {
     var added: Piece? = none
     match rng.below(20) {
       0 if at < plan.steps.size => plan.erase(plan.steps[at].piece)
-      1 | 2 if at < plan.steps.size => _ = plan.move(at, max(at - 1, 0))
+      1 | 2 if at < plan.steps.size => _ = plan.reorder(at, max(at - 1, 0))
       3..=5 => added = steel_between(gorge, from, nearby)
       6..=11 => added = steel_between(gorge, from, to)
       else => added = Piece.between(:stay, from, to)

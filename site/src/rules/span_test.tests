@@ -37,7 +37,7 @@ test "of two pieces that are equally overloaded from the start, the lower number
     expect trial.outcome == :collapsed(Failure { piece, cause: :buckled })
       and trial.last_stage() == 0
     expect trial.verdicts[0].strains[30..32].map(strain => strain.percent) == [132, 132]
-    expect plan.move(31, 30)
+    expect plan.reorder(31, 30)
   }
 }
 

@@ -73,12 +73,12 @@ test "a bridge that stands but doesn't cross isn't opened" {
 
 test "however a plan is shuffled, its later steps make no difference to its earlier stages" (
   level: Level,
-  moves: [(u8, u8); 2],
+  reorderings: [(u8, u8); 2],
   kept: u8,
 ) {
   var plan = worked_answer(level)
   size = plan.steps.size
-  for (from, to) in moves { _ = plan.move(Int(from) % size, Int(to) % size) }
+  for (from, to) in reorderings { _ = plan.reorder(Int(from) % size, Int(to) % size) }
 
   cut = Int(kept) % size
   var shortened = copy plan

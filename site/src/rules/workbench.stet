@@ -2,7 +2,7 @@
 import extra/undo { History }
 import ./draft { Draft }
 import ./gorge { Gorge }
-import ./joint { Refusal }
+import ./joint { Move, Refusal }
 import ./plan { Plan }
 import ./shelf { exchanged, is_full }
 
@@ -28,7 +28,7 @@ pub fn Workbench.change(edit self, make_change: fn(edit Draft)) {
   if @now.draft.plan != before.draft.plan { @history.record(before) }
 }
 
-pub fn Workbench.move_joint(edit self, move: joint.Move, gorge: Gorge) -> Refusal? {
+pub fn Workbench.move_joint(edit self, move: Move, gorge: Gorge) -> Refusal? {
   claim @shelf() == old @shelf()
 
   // One Undo puts back the plan and the gold line. If nothing moved, there's nothing new to undo.

@@ -2,7 +2,7 @@ import ./notation { read_piece, read_plan }
 import ./piece { Point }
 import ./samples { creek, plan_of, stayed_bridge }
 
-type Move = stroke | clear | show_answer | choose_oldest | choose_newest | undo | redo
+type Act = stroke | clear | show_answer | choose_oldest | choose_newest | undo | redo
 
 const answer = plan_of(0)
 
@@ -12,8 +12,8 @@ fn with_shelf_of(count: Size) -> Workbench {
 }
 
 // `count` makes each stroke a new piece.
-fn make(edit bench: Workbench, move: Move, count: Int) {
-  match move {
+fn act_out(edit bench: Workbench, act: Act, count: Int) {
+  match act {
     :stroke => bench.change(it => it.add(read_piece("beam 0,0 {count % 100},{2 + count / 100}")))
     :clear => bench.replace_plan(Plan(), answer)
     :show_answer => bench.replace_plan(answer, answer)
@@ -28,21 +28,22 @@ fn own_plans(bench: Workbench) -> List<Plan> {
   (bench.shelf() + [bench.draft().plan]).filter(plan => plan != Plan() and plan != answer)
 }
 
-// Makes the moves, beside two plain lists of what Undo and Redo would take back and make again.
-fn expect_no_choice_loses_a_plan(shelved: Size, moves: [Move]) {
-  var bench = with_shelf_of(shelved), done = List<Move>(), undone = List<Move>()
-  for count, move in moves {
+// Goes through the acts, beside two plain lists of what Undo and Redo would take back and make
+// again.
+fn expect_no_choice_loses_a_plan(shelved: Size, acts: [Act]) {
+  var bench = with_shelf_of(shelved), done = List<Act>(), undone = List<Act>()
+  for count, act in acts {
     (plan, plans) = (copy bench.draft().plan, own_plans(bench))
-    make(edit bench, move, count)
-    var change: Move? = move
-    if move == :undo {
+    act_out(edit bench, act, count)
+    var change: Act? = act
+    if act == :undo {
       change = done.pop()
       if change is some(taken_back) { undone.push(taken_back) }
-    } else if move == :redo {
+    } else if act == :redo {
       change = undone.pop()
       if change is some(made_again) { done.push(made_again) }
     } else if bench.draft().plan != plan {
-      done.push(move)
+      done.push(act)
       undone.clear()
     }
 
@@ -57,38 +58,32 @@ fn expect_no_choice_loses_a_plan(shelved: Size, moves: [Move]) {
   }
 }
 
-fn there_and_back(moves: [Move]) -> List<Move> {
-  moves + moves.map(_ => Move.undo) + moves.map(_ => Move.redo)
+fn there_and_back(acts: [Act]) -> List<Act> {
+  acts + acts.map(_ => Act.undo) + acts.map(_ => Act.redo)
 }
 
-test "no choice loses a plan, and nor does undoing or redoing one" (moves: List<Move>) {
-  for shelved in 7..=10 {
-    expect_no_choice_loses_a_plan(shelved, there_and_back(moves))
-  }
+test "no choice loses a plan, and nor does undoing or redoing one" (acts: List<Act>) {
+  for shelved in 7..=10 { expect_no_choice_loses_a_plan(shelved, there_and_back(acts)) }
 }
 
-test "that holds for every four moves, on a shelf that's full or nearly" {
+test "that holds for every four acts, on a shelf that's full or nearly" {
   for n in 0..7.pow(4) {
-    moves = List.filled_by(4, place => Move.all[n / 7.pow(place) % 7])
-    for shelved in [9, 10] {
-      expect_no_choice_loses_a_plan(shelved, there_and_back(moves))
-    }
+    acts = List.filled_by(4, place => Act.all[n / 7.pow(place) % 7])
+    for shelved in [9, 10] { expect_no_choice_loses_a_plan(shelved, there_and_back(acts)) }
   }
 }
 
 test "it holds when later Clears have pushed out both the plan chosen and the one replaced" {
-  var moves: List<Move> = [:choose_oldest]
-  for _ in 0..11 { moves += [:stroke, :clear] }
-  for shelved in [1, 9, 10] {
-    expect_no_choice_loses_a_plan(shelved, there_and_back(moves))
-  }
+  var acts: List<Act> = [:choose_oldest]
+  for _ in 0..11 { acts += [:stroke, :clear] }
+  for shelved in [1, 9, 10] { expect_no_choice_loses_a_plan(shelved, there_and_back(acts)) }
 }
 
 test "Undo puts a full shelf back in order, and leaves a plan on one that had room" {
-  for move in [Move.clear, :choose_oldest] {
+  for act in [Act.clear, :choose_oldest] {
     for (shelved, left) in [(10, 10), (9, 10), (2, 3)] {
       var bench = with_shelf_of(shelved)
-      make(edit bench, move, 0)
+      act_out(edit bench, act, 0)
       bench.undo()
       expect bench.draft().plan == plan_of(shelved + 1)
       expect bench.shelf() == with_shelf_of(left).shelf()
@@ -103,11 +98,11 @@ test "a joint's move is one change, which leaves the gold line and the shelf alo
 
   // One is put back where it was, and the other is refused.
   for to in [Point(4, 0), Point(2, 0)] {
-    _ = bench.move_joint(joint.Move { joint: Point(4, 0), to }, creek())
+    _ = bench.move_joint(Move { joint: Point(4, 0), to }, creek())
     expect bench.draft() == before and not bench.can_undo()
   }
 
-  expect bench.move_joint(joint.Move { joint: Point(4, 0), to: Point(4, -1) }, creek()) is none
+  expect bench.move_joint(Move { joint: Point(4, 0), to: Point(4, -1) }, creek()) is none
   after = copy bench.draft()
   expect after.plan != before.plan and after.marker() == before.marker() and bench.shelf() == shelf
   bench.undo()

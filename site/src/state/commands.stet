@@ -14,7 +14,7 @@ pub type Action =
   | pick_up(Tool)
   | go_to(step: Size)
   | go_to_end
-  | move(from: Size, to: Size)
+  | reorder(from: Size, to: Size)
   | clear
   | show_answer
   | choose(Plan)
@@ -69,7 +69,7 @@ fn run_at_desk(chosen: Action) {
     :pick_up(tool) => pen.pick_up(tool)
     :go_to(step) => desk.place_marker(step)
     :go_to_end => desk.release_marker()
-    :move(from, to) => desk.move_step(from, to)
+    :reorder(from, to) => desk.reorder(from, to)
     :clear => desk.replace_plan(Plan())
     :show_answer => desk.replace_plan(worked_answer(desk.level))
     :choose(plan) => desk.replace_plan(plan)

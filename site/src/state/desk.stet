@@ -76,8 +76,8 @@ pub fn add(piece: Piece) { change_draft(it => it.add(piece)) }
 pub fn erase(piece: Piece) { change_draft(it => it.erase(piece)) }
 pub fn number(piece: Piece) { change_draft(it => it.number(piece)) }
 
-pub fn move_step(from: Size, to: Size) {
-  change_draft(it => if not it.move(from, to) {
+pub fn reorder(from: Size, to: Size) {
+  change_draft(it => if not it.reorder(from, to) {
     toasts.show("A stay has to go up before it comes down.", kind: :warning)
   })
 }

@@ -84,7 +84,7 @@ pub fn pick_up(tool: Tool) {
 pub fn point_out(piece: Piece?) { @pointed_out = piece }
 
 // A row that's taken from under the pointer never hears it leave, so this lets go of that too.
-pub fn move_to(position: Vector?) {
+pub fn aim_at(position: Vector?) {
   @position = position
   @pointed_out = none
   @tapped = none
@@ -95,7 +95,7 @@ pub fn move_to(position: Vector?) {
 pub fn keep_tapped_piece() { @tapped = @piece_under }
 
 pub fn steer_to(position: Vector?) {
-  move_to(position)
+  aim_at(position)
   @is_on_keys = true
 }
 

@@ -168,7 +168,7 @@ pub fn play_or_pause(run: Run) {
 // Stops at a stage, or at the last one if the trial didn't get that far.
 pub fn show(stage: Int) {
   if @trial is some(trial) {
-    move_to(trial, F64(stage))
+    seek(trial, F64(stage))
     @phase = :still
   }
 }
@@ -185,7 +185,7 @@ pub fn show_step(number: Size) {
   show(@trial?.stages.find_where(each => each.done == number) else Int.max_value())
 }
 
-fn move_to(trial: Trial, time: F64) {
+fn seek(trial: Trial, time: F64) {
   @is_showing_worst = false
   @time = time.clamp(0.0, F64(trial.last_stage()))
   @furthest_stage = max(@furthest_stage, @stage)
@@ -194,7 +194,7 @@ fn move_to(trial: Trial, time: F64) {
   if not trial.is_test() { desk.take_in(trial) }
 
   // A finger or the keys leave the pen on a piece, which would take the label from the culprit.
-  if trial.culprit() is not none { pen.move_to(none) }
+  if trial.culprit() is not none { pen.aim_at(none) }
 }
 
 task animate {
@@ -229,7 +229,7 @@ fn advance_trial(trial: Trial, seconds: F64) {
   next = min(@stage + 1, trial.last_stage())
   pace = if trial.step_done_at(next) is none { seconds_a_square } else { seconds_a_step }
   speed = if @is_fast { fast_speed } else { 1.0 }
-  move_to(trial, @time + seconds * speed / pace)
+  seek(trial, @time + seconds * speed / pace)
   if @stage < trial.last_stage() { return }
 
   wants_motion = not Window.matches_media("(prefers-reduced-motion: reduce)")

@@ -17,7 +17,7 @@ test "the plans that come with the game aren't set aside" {
   expect_read_back(level, each(starting_plan(level), worked_answer(level)))
 }
 
-// Strokes begin anywhere in the picture or just beyond it, and steps are moved and erased.
+// Strokes begin anywhere in the picture or just beyond it, and steps are reordered and erased.
 test "no plan that a player can make is set aside" (level: Level, seed: u32) {
   gorge = level.gorge()
   var rng = random.new(seed), draft = Draft(worked_answer(level))
@@ -31,7 +31,7 @@ test "no plan that a player can make is set aside" (level: Level, seed: u32) {
     }
 
     (from, to) = (rng.below(draft.plan.steps.size), rng.below(draft.plan.steps.size))
-    _ = draft.move(from, to)
+    _ = draft.reorder(from, to)
     if rng.below(8) == 0 { draft.erase(copy draft.plan.steps[to].piece) }
   }
 
