@@ -7,8 +7,8 @@ rules/verdict.stet: stet prove judge
 + strain_under(piece, (forces.get(piece) else 0.0) / 2.0)
 
 rules/verdict.stet: stet prove judge
--   match analyze(gorge, arranged(standing, order), crane_x)
-+   match analyze(gorge, arranged(standing, order), min(crane_x, -1))
+-   match analyze(gorge, arranged(standing, arrangement), crane_x)
++   match analyze(gorge, arranged(standing, arrangement), min(crane_x, -1))
 
 rules/verdict.stet: stet prove judge
 - unstable(standing, Failure { piece, cause: :swung })
@@ -39,8 +39,8 @@ rules/crane.stet: stet prove nearest_stand
 + (best - crane_x).abs() < (x
 
 state/desk.stet: stet prove site/src/app.stet
-- pub fn release_marker() { @bench.change(it => it.release_marker()) }
-+ pub fn release_marker() { archive.keep_plans(@level, @plan, @shelf) }
+- pub fn release_gold_line() { @bench.change(it => it.release_gold_line()) }
++ pub fn release_gold_line() { archive.keep_plans(@level, @plan, @shelf) }
 
 rules/shelf.stet: stet prove exchanged
 - if shelf.has(plan) { plan } else { wanted }
@@ -177,8 +177,8 @@ picture/blueprint.stet: stet test site/src/picture.tests --only faint
 + so_far.has(step)
 
 picture/blueprint.stet: stet test site/src/picture.tests --only faint
-- at >= marker
-+ at > marker
+- at >= gold_line
++ at > gold_line
 
 picture/scenery.stet: stet test site/src/picture.tests --only anchors
 - placed(Vector.at(anchor))

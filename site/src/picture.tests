@@ -79,7 +79,7 @@ test "the anchors, rings, rock and crane are drawn as the rules have them" {
   expect is_drawn_at(tab, ".ring", -1, 7) and is_drawn_at(tab, ".ring", 19, 7)
 }
 
-test "a number sits on its piece, and what isn't standing at the marker is faint" {
+test "a number sits on its piece, and what isn't standing at the gold line is faint" {
   tab = answer_at("Ferry Cut")
   expect shown(tab, "[transform^='translate(120 0)'] > .tag") == "7"
 

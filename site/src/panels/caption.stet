@@ -42,12 +42,12 @@ view WhileDrawing() {
     <Message title={snag_headline(desk.plan, step, snag)} is_alarm>
       {snag_advice(desk.plan, step, snag, desk.flaw)}
     </Message>
-  } else if pen.tool == :number and desk.marker < desk.plan.steps.size {
-    <Message title="Which piece is step {desk.marker + 1}?">
+  } else if pen.tool == :number and desk.gold_line < desk.plan.steps.size {
+    <Message title="Which piece is step {desk.gold_line + 1}?">
       "Click a faint piece to fit it next, or a stay that's up to take it down next."
     </Message>
-  } else if desk.plan.steps[desk.marker..].any(step => step.job == :fit) {
-    <Message title="What you draw now becomes step {desk.marker + 1}">
+  } else if desk.plan.steps[desk.gold_line..].any(step => step.job == :fit) {
+    <Message title="What you draw now becomes step {desk.gold_line + 1}">
       "Faint pieces aren't standing at this point. Choose a step in the list to work from there."
     </Message>
   } else {

@@ -23,7 +23,7 @@ p { margin: 1rem 0.5rem; color: var(--muted-foreground) }
 .step:hover { background: var(--edge) }
 .later { opacity: 0.6 }
 
-/* The marker is a gold line between two steps. */
+/* The gold line lies between two steps. */
 .step[aria-current="step"] { background: var(--edge); box-shadow: inset 0 -2px var(--gold) }
 .at-start { box-shadow: inset 0 2px var(--gold) }
 

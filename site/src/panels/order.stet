@@ -11,11 +11,11 @@ import ../words/names { dollars, step_name }
 import ./kept_plans { KeptPlans }
 
 pub view Order() {
-  task follow_marker {
+  task follow_gold_line {
     restart on playback.steps_done
 
     await next_draw()
-    scroll_to_marker()
+    scroll_to_gold_line()
   }
 
   <section class="order">
@@ -90,7 +90,7 @@ view Row(step: Step) {
 }
 
 // This scrolls only the list, since scrolling the page would take the picture off a phone's screen.
-fn scroll_to_marker() {
+fn scroll_to_gold_line() {
   list = document.query_selector(".steps") else return
   row = list.query_selector("[aria-current=step]") else {
     list.scroll_top = 0.0

@@ -5,11 +5,12 @@ import ../rules/pointing { tag_position }
 import ../rules/vector { Vector }
 import ./camera { line, placed }
 
-// Pieces that aren't standing at the marker are faint, and so are those of a joint that's `lifted`.
-pub view Blueprint(plan: Plan, marker: Size, lifted: Point?, label_scale: F64) {
+// Pieces that aren't standing at the gold line are faint, and so are those of a joint that's
+// `lifted`.
+pub view Blueprint(plan: Plan, gold_line: Size, lifted: Point?, label_scale: F64) {
   live pieces = plan.pieces()
 
-  so_far = plan.steps[..marker]
+  so_far = plan.steps[..gold_line]
 
   for step in plan.steps key step {
     if step.job == :remove { continue }
@@ -23,7 +24,7 @@ pub view Blueprint(plan: Plan, marker: Size, lifted: Point?, label_scale: F64) {
     if step.job == :remove { continue }
     until = plan.number_of(removal(step.piece)).map(end => "–{end}") else ""
     <g transform="{placed(tag_position(step.piece, @pieces))} scale({label_scale})">
-      <Tag piece={step.piece} label="{at + 1}{until}" is_later={at >= marker}/>
+      <Tag piece={step.piece} label="{at + 1}{until}" is_later={at >= gold_line}/>
     </g>
   }
 }

@@ -161,7 +161,7 @@ view DrawingBoard() {
   if @culprit is some(piece) { <path class="culprit" d={line_of(piece)}/> }
   <Blueprint
     plan={desk.plan}
-    marker={desk.marker}
+    gold_line={desk.gold_line}
     lifted={pen.held?.joint}
     label_scale={framing.viewport.label_scale()}
   />

@@ -2,7 +2,13 @@ import ./piece { Kind, Point }
 import ./plan { removal }
 
 type Choice = Int where 0 <= it < 6
-type Edit = add(Choice) | erase(Choice) | number(Choice) | mark(Choice) | reorder(Choice, Choice)
+
+type Edit =
+  | add(Choice)
+  | erase(Choice)
+  | number(Choice)
+  | place_line(Choice)
+  | reorder(Choice, Choice)
 
 // A stay costs $60 a square, and a beam $200.
 fn piece_for(choice: Choice) -> Piece {
@@ -27,7 +33,7 @@ test "after any edits, the cost is that of each piece that's left, taken once" (
         left.swap_remove(choice)
       }
       :number(choice) => draft.number(piece_for(choice))
-      :mark(at) => draft.place_marker(at)
+      :place_line(at) => draft.place_gold_line(at)
       :reorder(from, to) => if max(from, to) < draft.plan.steps.size { _ = draft.reorder(from, to) }
     }
 

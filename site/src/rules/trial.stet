@@ -6,7 +6,9 @@ import ./plan { Plan, Step }
 import ./schedule {
   Snag, Stage, ends_at_home, is_faithful, is_real_gap, is_real_snag, is_true_to, latest, schedule,
 }
-import ./verdict { Failure, Order, Verdict, arranged, broke_first, first_to_break, holds_up, judge }
+import ./verdict {
+  Arrangement, Failure, Verdict, arranged, broke_first, first_to_break, holds_up, judge,
+}
 
 // Only a build opens, and only a test passes.
 pub type Outcome = opened | passed | gap_in_deck | snagged(Snag) | collapsed(Failure)
@@ -64,7 +66,7 @@ pub fn judge_in_turn(gorge: Gorge, plan: Plan, stages: [Stage], if_all_hold: Out
 
   var verdicts = List<Verdict>()
   for at, stage in stages {
-    verdict = judge(gorge, stage.standing, stage.crane_x, order_for(stage))
+    verdict = judge(gorge, stage.standing, stage.crane_x, arrangement_for(stage))
     verdicts.push(verdict)
     if verdict.failure is some(failure) {
       first = if at == 0 or verdict.is_loose() {
@@ -81,12 +83,12 @@ pub fn judge_in_turn(gorge: Gorge, plan: Plan, stages: [Stage], if_all_hold: Out
 }
 
 // The drive home is solved just as the test is, so the two can't differ by so much as a rounding.
-fn order_for(stage: Stage) -> Order {
+fn arrangement_for(stage: Stage) -> Arrangement {
   if stage.errand == :building { :as_fitted } else { :by_position }
 }
 
 pub spec fn holds(gorge: Gorge, stage: Stage) -> Bool {
-  holds_up(gorge, arranged(stage.standing, order_for(stage)), stage.crane_x)
+  holds_up(gorge, arranged(stage.standing, arrangement_for(stage)), stage.crane_x)
 }
 
 pub spec fn is_fairly_judged(gorge: Gorge, trial: Trial) -> Bool {
@@ -95,7 +97,7 @@ pub spec fn is_fairly_judged(gorge: Gorge, trial: Trial) -> Bool {
     and verdicts.size == stages.size
     // Every stage is judged on what stands at that moment, with the crane where it then is.
     and (every at, stage in stages {
-      identical(verdicts[at], judge(gorge, stage.standing, stage.crane_x, order_for(stage)))
+      identical(verdicts[at], judge(gorge, stage.standing, stage.crane_x, arrangement_for(stage)))
     })
     // A trial ends at the first stage that fails.
     and (every at in 0..last { verdicts[at].failure is none })

@@ -34,13 +34,13 @@ pub data Verdict { strains: List<Strain>, shifts: Map<Point, Vector> = Map(), fa
 
 // The order in which the solver takes the pieces decides which loose one it names, and its last
 // digits. By position, even those owe nothing to the numbering.
-pub type Order = as_fitted | by_position
+pub type Arrangement = as_fitted | by_position
 
-pub fn arranged(pieces: [Piece], order: Order) -> List<Piece> {
+pub fn arranged(pieces: [Piece], arrangement: Arrangement) -> List<Piece> {
   claim is_permutation(result, pieces)
 
   var list: List<Piece> = pieces
-  if order == :by_position { list.sort_by(position_of) }
+  if arrangement == :by_position { list.sort_by(position_of) }
   list
 }
 
@@ -66,17 +66,17 @@ pub fn judge(
   gorge: Gorge,
   standing: [Piece],
   crane_x: Coordinate,
-  order: Order = :as_fitted,
+  arrangement: Arrangement = :as_fitted,
 ) -> Verdict {
   claim result.strains.size == standing.size
   claim every at, strain in result.strains { strain.piece == standing[at] }
-  claim (result.failure is none) == holds_up(gorge, arranged(standing, order), crane_x)
+  claim (result.failure is none) == holds_up(gorge, arranged(standing, arrangement), crane_x)
   claim if result.failure is none {
     every strain in result.strains { is_bearable(strain) }
   }
 
   // The verdict is the solver's answer for these pieces, with the crane at this spot.
-  claim match analyze(gorge, arranged(standing, order), crane_x) {
+  claim match analyze(gorge, arranged(standing, arrangement), crane_x) {
     :swinging(piece) => result.failure == Failure { piece, cause: :swung }
     :leaning_on(piece) => result.failure == Failure { piece, cause: :slackened }
     :balanced(forces, shifts) => result.failure?.cause is none | some(:snapped | :buckled)
@@ -99,7 +99,7 @@ pub fn judge(
     }
   }
 
-  match analyze(gorge, arranged(standing, order), crane_x) {
+  match analyze(gorge, arranged(standing, arrangement), crane_x) {
     :swinging(piece) => unstable(standing, Failure { piece, cause: :swung })
     :leaning_on(piece) => unstable(standing, Failure { piece, cause: :slackened })
     :balanced(forces, shifts) => {

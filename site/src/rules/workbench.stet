@@ -21,7 +21,7 @@ pub fn Workbench.shelf(self) -> [Plan] { @now.shelf.value }
 pub fn Workbench.can_undo(self) -> Bool { @history.can_undo() }
 pub fn Workbench.can_redo(self) -> Bool { @history.can_redo() }
 
-// An edit that only moves the marker isn't a change to undo.
+// An edit that only moves the gold line isn't a change to undo.
 pub fn Workbench.change(edit self, make_change: fn(edit Draft)) {
   before = copy @now
   make_change(edit @now.draft)

@@ -93,7 +93,7 @@ test "Undo puts a full shelf back in order, and leaves a plan on one that had ro
 
 test "a joint's move is one change, which leaves the gold line and the shelf alone" {
   var bench = Workbench(read_plan(stayed_bridge), with_shelf_of(each(2, 10)).shelf())
-  if each(false, true) { bench.change(it => it.place_marker(3)) }
+  if each(false, true) { bench.change(it => it.place_gold_line(3)) }
   (before, shelf) = (copy bench.draft(), copy bench.shelf())
 
   // One is put back where it was, and the other is refused.
@@ -104,7 +104,9 @@ test "a joint's move is one change, which leaves the gold line and the shelf alo
 
   expect bench.move_joint(Move { joint: Point(4, 0), to: Point(4, -1) }, creek()) is none
   after = copy bench.draft()
-  expect after.plan != before.plan and after.marker() == before.marker() and bench.shelf() == shelf
+  expect after.plan != before.plan
+    and after.gold_line() == before.gold_line()
+    and bench.shelf() == shelf
   bench.undo()
   expect bench.draft() == before and bench.shelf() == shelf and not bench.can_undo()
   bench.redo()

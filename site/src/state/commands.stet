@@ -67,8 +67,8 @@ fn run_at_desk(chosen: Action) {
   match chosen {
     :open(level) => desk.open(level)
     :pick_up(tool) => pen.pick_up(tool)
-    :go_to(step) => desk.place_marker(step)
-    :go_to_end => desk.release_marker()
+    :go_to(step) => desk.place_gold_line(step)
+    :go_to_end => desk.release_gold_line()
     :reorder(from, to) => desk.reorder(from, to)
     :clear => desk.replace_plan(Plan())
     :show_answer => desk.replace_plan(worked_answer(desk.level))

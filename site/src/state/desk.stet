@@ -21,7 +21,7 @@ pub live gorge = @level.gorge()
 pub live plan = @bench.draft().plan
 pub live shelf: List<Plan> = @bench.shelf()
 pub live pieces = @plan.pieces()
-pub live marker = @bench.draft().marker()
+pub live gold_line = @bench.draft().gold_line()
 pub live can_undo = @bench.can_undo()
 pub live can_redo = @bench.can_redo()
 
@@ -33,8 +33,10 @@ live planned = schedule(@gorge, @plan)
 
 pub live last_stage = @planned.stages.size - 1
 
-pub live crane_x =
-  (@planned.stages.first_where(stage => stage.done == @marker) else latest(@planned.stages)).crane_x
+pub live crane_x = {
+  at_gold_line = @planned.stages.first_where(stage => stage.done == @gold_line)
+  (at_gold_line else latest(@planned.stages)).crane_x
+}
 
 pub live snag: (Step, Snag)? = match @planned.ending {
   :snagged(reason) => (@plan.steps[latest(@planned.stages).done], reason)
@@ -59,17 +61,21 @@ fn saved_bench(level: Level) -> Workbench {
   Workbench(archive.plan_for(level), archive.shelf_for(level))
 }
 
-pub fn place_marker(marker: Size) { @bench.change(it => it.place_marker(marker)) }
+pub fn place_gold_line(gold_line: Size) { @bench.change(it => it.place_gold_line(gold_line)) }
 pub fn begin_numbering() { @bench.change(it => it.begin_numbering()) }
-pub fn release_marker() { @bench.change(it => it.release_marker()) }
+pub fn release_gold_line() { @bench.change(it => it.release_gold_line()) }
 
-// Records a success, or leaves the marker where a build went wrong, ready for the mend.
+// Records a success, or leaves the gold line where a build went wrong, ready for the mend.
 pub fn take_in(trial: Trial) {
-  // A test never moves the marker, or counts toward Best or the stars.
+  // A test never moves the gold line, or counts toward Best or the stars.
   proved require not trial.is_test()
 
   if trial.outcome == :opened { archive.record_opening(@level, trial.plan) }
-  if trial.steps_before_trouble() is some(done) { place_marker(done) } else { release_marker() }
+  if trial.steps_before_trouble() is some(done) {
+    place_gold_line(done)
+  } else {
+    release_gold_line()
+  }
 }
 
 pub fn add(piece: Piece) { change_draft(it => it.add(piece)) }

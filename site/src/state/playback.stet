@@ -88,7 +88,7 @@ pub live can_show_worst =
 pub live steps_done = if @trial is some(trial) and not trial.is_test() {
   trial.stages[@stage].done
 } else {
-  desk.marker
+  desk.gold_line
 }
 
 pub live moment: Snapshot? = match @phase {
