@@ -121,7 +121,7 @@ aside h2 {
   .site { display: grid; grid-template-columns: 8.5rem minmax(0, 1fr) }
   #scene { grid-area: 1 / 2; justify-self: center; max-width: calc((100svh - 1.5rem) * 16 / 9) }
   main .site > .view-controls { grid-area: 2 / 2; border: 0 }
-  main .site > .run-bar { grid-area: 3 / 2; align-items: center; height: auto; translate: none }
+  main .site > .trial-bar { grid-area: 3 / 2; align-items: center; height: auto; translate: none }
   main .site > :is(.caption, .strip) { grid-column: 1 / -1 }
 
   main .site > .toolbar { grid-area: 1 / 1 / 4; display: grid; grid-template-columns: 1fr 1fr; align-content: start }

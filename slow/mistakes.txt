@@ -329,11 +329,11 @@ rules/best.stet: stet prove best_after
 + if passes_test(gorge, opened) { earlier }
 
 state/playback.stet: stet prove site/src/app.stet
-- if not trial.is_test() { desk.take_in(trial) }
+- if trial.kind() == :build { desk.take_in(trial) }
 + if trial.outcome != :passed { desk.take_in(trial) }
 
 state/playback.stet: stet test site/src/testing.tests --only gold
-- some(trial) and not trial.is_test() {
+- some(trial) and trial.kind() == :build {
 + some(trial) and trial.last_stage() > 0 {
 
 state/playback.stet: stet test site/src/reading.tests --only hide

@@ -7,10 +7,10 @@ import ./panels/bill { Bill, Stars }
 import ./panels/caption { Caption }
 import ./panels/help { Help }
 import ./panels/order { Order }
-import ./panels/run_bar { RunBar }
 import ./panels/shield { Shield }
 import ./panels/timeline { Strip }
 import ./panels/toolbar { Toolbar }
+import ./panels/trial_bar { TrialBar }
 import ./panels/view_controls { ViewControls }
 import ./picture/scene { Scene }
 import ./rules/levels { Level }
@@ -31,7 +31,7 @@ view Page() {
     on.pointerdown={pen.hear_of(event.id, event.touch)}
     on.pointerup={shield.hear_of(event)}
     on.keydown={
-      if @listener.press(event, commands.with_aliases) is some(chosen) { commands.run(chosen) }
+      if @listener.press(event, commands.with_aliases) is some(chosen) { commands.perform(chosen) }
     }
   >
     <header>
@@ -41,7 +41,7 @@ view Page() {
         aria-label="Crossings"
         items={Level.all}
         selected={desk.level}
-        on.select={commands.run(:open(value))}
+        on.select={commands.perform(:open(value))}
       >
         view label(level) {
           <span>{level.title}</span>
@@ -54,7 +54,7 @@ view Page() {
       <tabs.Panel id="levels" class="workspace">
         <section class="site" aria-label="The site">
           <Toolbar/>
-          if playback.run is some(kind) { <RunBar kind={kind}/> }
+          if playback.trial?.kind() is some(kind) { <TrialBar kind={kind}/> }
           <Scene/>
           <ViewControls/>
           <Caption/>

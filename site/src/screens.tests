@@ -55,7 +55,7 @@ test "on a small laptop, the toolbar keeps to one row" {
   expect tab.bounding_box(css(".tools")).y == tab.bounding_box(css(".play")).y
 }
 
-test "on a small laptop, starting a run moves neither the picture nor the button that pauses it" {
+test "on a small laptop, starting a trial moves neither the picture nor the button that pauses it" {
   tab = open_tab("/")
   tab.resize(1280, 680)
   before = tab.bounding_boxes(css("#scene, .play"))

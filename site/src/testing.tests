@@ -25,13 +25,13 @@ test "the first bridge passes the test, which pays for nothing and opens nothing
 test "a test plays, pauses and goes to any stage as a build does, and is labeled as a test" {
   tab = open_tab("/")
   tab.set_frame_rate(10)
-  expect shown(tab, ".run-bar .badge") == ""
+  expect shown(tab, ".trial-bar .badge") == ""
   tab.press("t")
   expect headline(tab) == "Testing the span's own weight" and tab.count(css(".member")) == 18
   wait(1100ms)
   tab.press("p")
   wait(1s)
-  expect shown(tab, "#stage") == "Stage 3 of 12" and shown(tab, ".run-bar .badge") == "Span test"
+  expect shown(tab, "#stage") == "Stage 3 of 12" and shown(tab, ".trial-bar .badge") == "Span test"
   tab.type("Stage", "4")
   expect shown(tab, ".caption p")
     == "The crane is 4 m out. Hardest worked is beam 4, at 34% of its limit."
@@ -41,7 +41,7 @@ test "a test plays, pauses and goes to any stage as a build does, and is labeled
   tab.click("Replay")
   expect shown(tab, "#stage") == "Stage 0 of 12"
   tab.click("Build")
-  expect shown(tab, "#stage") == "Stage 0 of 42" and shown(tab, ".run-bar .badge") == "The build"
+  expect shown(tab, "#stage") == "Stage 0 of 42" and shown(tab, ".trial-bar .badge") == "The build"
 }
 
 test "a test has no stays, and one that it leaves out doesn't hide the steel behind it" {

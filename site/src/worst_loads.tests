@@ -160,7 +160,7 @@ test "a drag from a piece moves the picture, and chooses nothing" {
   expect tab.is_checked("Worst loads") and tab.attribute(css("#scene"), "viewBox") != view_before
 }
 
-test "going to any stage, or leaving the run, turns the switch off" {
+test "going to any stage, or leaving the trial, turns the switch off" {
   set_time_limit(120s)
   tab = ferry_cut_built()
   expect tab.is_checked("Worst loads")

@@ -2,7 +2,7 @@
 import ../rules/schedule { latest }
 import ../rules/span_test { test_span }
 import ../rules/trial { Trial }
-import ../state/commands { run }
+import ../state/commands { perform }
 import ../state/desk
 import ../state/pen
 import ../state/playback
@@ -66,7 +66,7 @@ view Message(title: Str, is_alarm: Bool = false, children: view()) {
 
 view Progress(trial: Trial) {
   stage = trial.stages[playback.stage]
-  paid = if trial.is_test() { "" } else { ", and {dollars(stage.paid)} has been paid" }
+  paid = if trial.kind() == :span_test { "" } else { ", and {dollars(stage.paid)} has been paid" }
 
   <Message title={capitalized(activity(trial, playback.stage))}>
     "The crane is {whereabouts(desk.gorge, stage.crane_x)}{paid}."
@@ -86,7 +86,7 @@ view Worst(trial: Trial) {
       <button on.click={playback.show(load.stage)}>"Go to stage {load.stage}"</button>
     }
   } else {
-    <Message title="Worst loads in this {if trial.is_test() { "test" } else { "build" }}">
+    <Message title="Worst loads in this {if trial.kind() == :span_test { "test" } else { "build" }}">
       "Each piece is colored by the nearest that it came to its limit, so blue steel has strength to spare. Point at one, or tap it, to read its load."
     </Message>
   }
@@ -101,7 +101,7 @@ view Outcome(trial: Trial) {
         "Every stage held, and the worst strain was {trial.peak_percent()}%. You paid {dollars(last.paid)} for {trial.plan.pieces().size.with_noun("piece", "pieces")}."
       </Message>
       if desk.level.next() is some(next) {
-        <button on.click={run(:open(next))}>"On to {next.title}"</button>
+        <button on.click={perform(:open(next))}>"On to {next.title}"</button>
       }
     }
     :passed => <Message title="The span passes the test">
@@ -122,7 +122,7 @@ view Outcome(trial: Trial) {
     :collapsed(failure) => {
       (title, advice) =
         (failure_headline(desk.gorge, trial, failure), failure_advice(desk.gorge, trial, failure))
-      if trial.is_test() {
+      if trial.kind() == :span_test {
         <Message title={title} is_alarm>{advice}</Message>
       } else {
         <Setback trial={trial} title={title} advice={advice}/>
@@ -140,9 +140,9 @@ view Setback(trial: Trial, title: Str, advice: Str, must_redraw: Bool = false) {
     <strong class="diagnosis">{diagnosis(@finding, must_redraw)}</strong>
   </Message>
   if @finding == :fails {
-    <button on.click={run(:play(:span_test))}>"See the test"</button>
+    <button on.click={perform(:play(:span_test))}>"See the test"</button>
   }
   if trial.outcome is :collapsed(_) and trial.steps_before_trouble() is not none {
-    <button on.click={run(:pick_up(:number))}>"Renumber from here"</button>
+    <button on.click={perform(:pick_up(:number))}>"Renumber from here"</button>
   }
 }

@@ -5,7 +5,7 @@ import ../picture/thumbnail { Thumbnail }
 import ../rules/plan { Plan }
 import ../rules/span_test { passes_test }
 import ../state/archive
-import ../state/commands { run }
+import ../state/commands { perform }
 import ../state/desk
 import ../words/names { dollars }
 
@@ -14,7 +14,7 @@ pub view KeptPlans() {
 
   fn choose(plan: Plan) {
     @is_open = false
-    run(:choose(plan))
+    perform(:choose(plan))
   }
 
   <button class="small" on.click={@is_open = true}><Icon name={icons.library}/>"Kept plans"</button>

@@ -3,7 +3,7 @@ import browser
 import icons { Icon }
 import extra/sortable { Sortable }
 import ../rules/plan { Step }
-import ../state/commands { run }
+import ../state/commands { perform }
 import ../state/desk
 import ../state/pen
 import ../state/playback
@@ -25,7 +25,7 @@ pub view Order() {
         class="ghost icon small"
         aria-label="Go to the start"
         data-tip="Go to the start"
-        on.click={run(:go_to(0))}
+        on.click={perform(:go_to(0))}
       >
         <Icon name={icons.arrow_up_to_line}/>
       </button>
@@ -33,7 +33,7 @@ pub view Order() {
         class="ghost icon small"
         aria-label="Go to the last piece"
         data-tip="Go to the last piece"
-        on.click={run(:go_to_end)}
+        on.click={perform(:go_to_end)}
       >
         <Icon name={icons.arrow_down_to_line}/>
       </button>
@@ -47,7 +47,7 @@ pub view Order() {
         id={step => step}
         name={step => step_name(desk.plan, step)}
         label="Steps"
-        on.move={run(:reorder(value.from.index, value.to.index))}
+        on.move={perform(:reorder(value.from.index, value.to.index))}
       >
         view row(step) { <Row step={step}/> }
       </Sortable>
@@ -57,11 +57,11 @@ pub view Order() {
       <button
         class="ghost small"
         data-tip="Replaces your plan. Undo brings it back."
-        on.click={run(:show_answer)}
+        on.click={perform(:show_answer)}
       >
         <Icon name={icons.lightbulb}/>"Show an answer"
       </button>
-      <button class="ghost small" disabled={desk.plan.steps.is_empty()} on.click={run(:clear)}>
+      <button class="ghost small" disabled={desk.plan.steps.is_empty()} on.click={perform(:clear)}>
         <Icon name={icons.trash_2}/>"Clear"
       </button>
     </footer>
@@ -76,7 +76,7 @@ view Row(step: Step) {
     class.later={@number > playback.steps_done}
     class.removal={step.job == :remove}
     aria-current={if @number == playback.steps_done { "step" } else { "false" }}
-    on.click={run(:go_to(@number))}
+    on.click={perform(:go_to(@number))}
     on.pointerenter={pen.point_out(step.piece)}
     on.pointerleave={pen.point_out(none)}
   >

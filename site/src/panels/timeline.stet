@@ -3,7 +3,7 @@ import ../picture/works { hue_for }
 import ../rules/piece { Kind }
 import ../rules/trial { Trial }
 import ../rules/verdict { pull_limit }
-import ../state/commands { run }
+import ../state/commands { perform }
 import ../state/playback
 import ../words/names { dollars }
 import ../words/report { activity }
@@ -32,7 +32,7 @@ view Timeline(trial: Trial) {
       role="switch"
       disabled={not playback.can_show_worst}
       checked={playback.is_showing_worst}
-      on.change={run(:toggle_worst)}
+      on.change={perform(:toggle_worst)}
     />
     "Worst loads"
   </label>

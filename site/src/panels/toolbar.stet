@@ -1,9 +1,10 @@
 // The row of tools above the picture.
 import icons { Icon }
-import ../state/commands { run }
+import ../rules/trial { TrialKind }
+import ../state/commands { perform }
 import ../state/desk
 import ../state/pen { Tool }
-import ../state/playback { Run }
+import ../state/playback
 
 pub view Toolbar() {
   <div class="toolbar">
@@ -29,7 +30,7 @@ pub view Toolbar() {
       aria-label="Undo"
       data-tip="Undo"
       disabled={not desk.can_undo}
-      on.click={run(:undo)}
+      on.click={perform(:undo)}
     >
       <Icon name={icons.undo_2}/>
     </button>
@@ -38,7 +39,7 @@ pub view Toolbar() {
       aria-label="Redo"
       data-tip="Redo"
       disabled={not desk.can_redo}
-      on.click={run(:redo)}
+      on.click={perform(:redo)}
     >
       <Icon name={icons.redo_2}/>
     </button>
@@ -54,16 +55,19 @@ view ToolButton(tool: Tool, tip: Str, children: view()) {
     class="ghost"
     data-tip={tip}
     aria-pressed={pen.tool == tool and playback.trial is none}
-    on.click={run(:pick_up(tool))}
+    on.click={perform(:pick_up(tool))}
   >
     children()
   </button>
 }
 
-// The button that starts a run also pauses, resumes and replays it.
-view PlayButton(kind: Run, children: view()) {
-  <button class.primary={kind == (playback.run else :build)} on.click={run(:play(kind))}>
-    if playback.run != kind {
+// The button that starts a trial also pauses, resumes and replays it.
+view PlayButton(kind: TrialKind, children: view()) {
+  <button
+    class.primary={kind == (playback.trial?.kind() else :build)}
+    on.click={perform(:play(kind))}
+  >
+    if playback.trial?.kind() != kind {
       children()
     } else if playback.phase != :still {
       <Icon name={icons.pause}/>"Pause"

@@ -23,7 +23,7 @@ pub view Works(trial: Trial, moment: Snapshot) {
   }
   if playback.is_at_result and trial.outcome == :opened {
     <Celebration span={desk.gorge.span}/>
-  } else if playback.phase is :still | :running and not trial.is_test() {
+  } else if playback.phase is :still | :running and trial.kind() == :build {
     <Reach crane={desk.gorge.crane} base={moment.crane.base}/>
   }
   <Rods rods={moment.rods} culprit={@culprit}/>

@@ -10,6 +10,8 @@ import ./verdict {
   Arrangement, Failure, Verdict, arranged, broke_first, first_to_break, holds_up, judge,
 }
 
+pub type TrialKind = build | span_test
+
 // Only a build opens, and only a test passes.
 pub type Outcome = opened | passed | gap_in_deck | snagged(Snag) | collapsed(Failure)
 
@@ -135,7 +137,9 @@ proof fn finishes_with_last_step(plan: Plan, stage: Stage) {
   claim if stage.done == plan.steps.size { is_finished(plan, stage) }
 }
 
-pub fn Trial.is_test(self) -> Bool { @stages[0].errand == :testing }
+pub fn Trial.kind(self) -> TrialKind {
+  if @stages[0].errand == :testing { :span_test } else { :build }
+}
 
 pub fn Trial.last_stage(self) -> Size { @stages.size - 1 }
 
@@ -160,7 +164,7 @@ pub fn Trial.culprit(self) -> Piece? {
 
 // How many steps were safely done, if the trouble came before the last of them was.
 pub fn Trial.steps_before_trouble(self) -> Size? {
-  if @is_test() { return none }
+  if @kind() == :span_test { return none }
   last_sound_stage = if @outcome is :collapsed(_) { @last_stage() - 1 } else { @last_stage() }
   done = @stages[last_sound_stage].done
   if done < @plan.steps.size { done } else { none }

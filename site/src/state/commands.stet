@@ -3,11 +3,12 @@ import widgets/shortcuts { Command }
 import ../rules/answers { worked_answer }
 import ../rules/levels { Level }
 import ../rules/plan { Plan }
+import ../rules/trial { TrialKind }
 import ./archive
 import ./desk
 import ./framing { Look }
 import ./pen { Tool }
-import ./playback { Run }
+import ./playback
 
 pub type Action =
   | open(Level)
@@ -21,7 +22,7 @@ pub type Action =
   | undo
   | redo
   | look(Look)
-  | play(Run)
+  | play(TrialKind)
   | toggle_worst
   | edit_plan
 
@@ -33,7 +34,11 @@ pub live all: List<Command<Action>> = [
   Command { id: :pick_up(:move), label: "Move a joint", keys: "m" },
   Command { id: :undo, label: "Undo", keys: "mod+z" },
   Command { id: :redo, label: "Redo", keys: "mod+shift+z" },
-  Command { id: :play(playback.run else :build), label: "Build, pause or replay", keys: "p" },
+  Command {
+    id: :play(playback.trial?.kind() else :build),
+    label: "Build, pause or replay",
+    keys: "p",
+  },
   Command { id: :play(:span_test), label: "Test the span", keys: "t" },
   Command { id: :toggle_worst, label: "Worst loads, at a result", keys: "w" },
   Command { id: :edit_plan, label: "Drop a stroke or a move, or leave a run", keys: "escape" },
@@ -48,7 +53,7 @@ pub live with_aliases = @all + [
   Command { id: Action.look(:closer), label: "Zoom in", keys: "=" },
 ]
 
-pub fn run(chosen: Action) {
+pub fn perform(chosen: Action) {
   if (chosen == :undo and not desk.can_undo) or (chosen == :redo and not desk.can_redo) { return }
   if chosen is not :look(_) { pen.cancel() }
   match chosen {
@@ -57,12 +62,12 @@ pub fn run(chosen: Action) {
     :toggle_worst => playback.toggle_worst()
     :go_to(step) if playback.trial is not none => playback.show_step(step)
     :go_to_end if playback.trial is not none => playback.show_result()
-    else => run_at_desk(chosen)
+    else => perform_at_desk(chosen)
   }
 }
 
 // A trial shows the plan as it was, so it's put away before anything can change that.
-fn run_at_desk(chosen: Action) {
+fn perform_at_desk(chosen: Action) {
   playback.close()
   match chosen {
     :open(level) => desk.open(level)
@@ -89,6 +94,6 @@ pub fn follow_other_tab() {
     return
   }
 
-  run(:edit_plan)
+  perform(:edit_plan)
   desk.load_plan()
 }

@@ -33,10 +33,8 @@ live planned = schedule(@gorge, @plan)
 
 pub live last_stage = @planned.stages.size - 1
 
-pub live crane_x = {
-  at_gold_line = @planned.stages.first_where(stage => stage.done == @gold_line)
-  (at_gold_line else latest(@planned.stages)).crane_x
-}
+pub live crane_x = @planned.stages.first_where(stage => stage.done == @gold_line)?.crane_x
+  else latest(@planned.stages).crane_x
 
 pub live snag: (Step, Snag)? = match @planned.ending {
   :snagged(reason) => (@plan.steps[latest(@planned.stages).done], reason)
@@ -68,7 +66,7 @@ pub fn release_gold_line() { @bench.change(it => it.release_gold_line()) }
 // Records a success, or leaves the gold line where a build went wrong, ready for the mend.
 pub fn take_in(trial: Trial) {
   // A test never moves the gold line, or counts toward Best or the stars.
-  proved require not trial.is_test()
+  proved require trial.kind() == :build
 
   if trial.outcome == :opened { archive.record_opening(@level, trial.plan) }
   if trial.steps_before_trouble() is some(done) {

@@ -6,7 +6,7 @@ import ../rules/plan { Plan }
 import ../rules/pointing { Line, nearest_piece, piece_seen_at }
 import ../rules/schedule { parking_distance }
 import ../rules/span_test { Obstacle, test_span }
-import ../rules/trial { Trial, try_building }
+import ../rules/trial { Trial, TrialKind, try_building }
 import ../rules/vector { Vector }
 import ../rules/worst_loads { WorstLoad, worst_loads }
 import ./desk
@@ -17,7 +17,6 @@ const seconds_a_square = 0.3
 const fast_speed = 4.0
 const rewind_speed = 2.5
 
-pub type Run = build | span_test
 pub type Phase = still | running | falling | rewinding
 
 // There's no trial while the player is drawing.
@@ -46,8 +45,6 @@ tested claim if @is_showing_worst and @trial is some(shown) {
   shown.verdicts.any(verdict => not verdict.is_loose())
 }
 
-pub live run: Run? = @trial.map(trial => if trial.is_test() { Run.span_test } else { Run.build })
-
 // A stroke is made without leaving the desk, and may have mended this.
 pub live obstacle: Obstacle? = match @refused {
   some((plan, found)) if plan == desk.plan => found
@@ -55,7 +52,7 @@ pub live obstacle: Obstacle? = match @refused {
 }
 
 // The stage that would come last if nothing failed.
-pub live planned_last_stage = if @run == :span_test {
+pub live planned_last_stage = if @trial?.kind() == :span_test {
   desk.gorge.span + 2 * parking_distance
 } else {
   desk.last_stage
@@ -80,12 +77,12 @@ pub live pickable: List<Piece> = if @is_showing_worst { @worst.keys() } else { d
 pub live stage: Size = @time.floor().to_int_clamped(0, @trial?.last_stage() else 0)
 pub live is_at_result = @phase == :still and @trial?.last_stage() == @stage
 
-// A frame that's loose at stage 0 ends the run before any load has been worked out.
+// A frame that's loose at stage 0 ends the trial before any load has been worked out.
 pub live can_show_worst =
   @is_at_result and @trial is some(trial) and not trial.verdicts[0].is_loose()
 
 // A test follows no order, so it leaves the list's gold line alone.
-pub live steps_done = if @trial is some(trial) and not trial.is_test() {
+pub live steps_done = if @trial is some(trial) and trial.kind() == :build {
   trial.stages[@stage].done
 } else {
   desk.gold_line
@@ -119,9 +116,9 @@ pub fn piece_at(at: Vector) -> Piece? {
   }
 }
 
-pub fn start(run: Run) {
+pub fn start(kind: TrialKind) {
   close()
-  match run {
+  match kind {
     :build => play(try_building(desk.gorge, desk.plan))
     :span_test => match test_span(desk.gorge, desk.plan) {
       :tried(trial) => play(trial)
@@ -155,9 +152,9 @@ pub fn choose(piece: Piece) {
   if @worst.get(piece) is some(load) { show(load.stage) }
 }
 
-pub fn play_or_pause(run: Run) {
-  if @run != run or @is_at_result {
-    start(run)
+pub fn play_or_pause(kind: TrialKind) {
+  if @trial?.kind() != kind or @is_at_result {
+    start(kind)
   } else if @phase == :still {
     @phase = :running
   } else {
@@ -180,7 +177,7 @@ pub fn show_step(number: Size) {
   if number == 0 { return show(0) }
   piece = desk.plan.steps[number - 1].piece
   if @worst.has(piece) { return choose(piece) }
-  if @run == :span_test { return pen.point_out(piece) }
+  if @trial?.kind() == :span_test { return pen.point_out(piece) }
 
   show(@trial?.stages.find_where(each => each.done == number) else Int.max_value())
 }
@@ -191,7 +188,7 @@ fn seek(trial: Trial, time: F64) {
   @furthest_stage = max(@furthest_stage, @stage)
   if @stage < trial.last_stage() { return }
 
-  if not trial.is_test() { desk.take_in(trial) }
+  if trial.kind() == :build { desk.take_in(trial) }
 
   // A finger or the keys leave the pen on a piece, which would take the label from the culprit.
   if trial.culprit() is not none { pen.aim_at(none) }

@@ -11,7 +11,7 @@ import ./names { capitalized, piece_name, tonnes }
 
 // What the crane did to arrive at this stage.
 pub fn activity(trial: Trial, stage: Size) -> Text {
-  if trial.is_test() {
+  if trial.kind() == :span_test {
     return if stage == 0 { "testing the span's own weight" } else { "testing the span" }
   }
 

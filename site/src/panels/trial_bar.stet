@@ -1,11 +1,12 @@
 // The row that says whether a test or a build is showing, with the buttons for either.
 import icons { Icon }
-import ../state/commands { run }
-import ../state/playback { Run }
+import ../rules/trial { TrialKind }
+import ../state/commands { perform }
+import ../state/playback
 import ./shield
 
-pub view RunBar(kind: Run) {
-  <div class="run-bar">
+pub view TrialBar(kind: TrialKind) {
+  <div class="trial-bar">
     match kind {
       :build => <span class="badge">"The build"</span>
       :span_test => <span class="badge testing">"Span test"</span>
@@ -13,7 +14,7 @@ pub view RunBar(kind: Run) {
     <button
       on.click={
         shield.raise(event)
-        run(:edit_plan)
+        perform(:edit_plan)
       }
     >
       <Icon name={icons.pencil}/>"Edit"
