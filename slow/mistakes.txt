@@ -405,13 +405,13 @@ rules/flaw.stet: stet prove site/src/rules/flaw.stet
 + gorge.anchors + on_road
 
 rules/flaw.stet: stet test site/src/words/advice.tests
-- if snag == :out_of_reach {
-+ if snag == :unattached {
+- if reason == :out_of_reach {
++ if reason == :unattached {
 
 rules/flaw.stet: stet test site/src/words/advice.tests
 - steel.filter(piece => is_ever_in_reach(gorge, piece))
 + steel.filter(piece => is_ever_in_reach(gorge, piece) or piece.across() > 0)
 
 panels/caption.stet: stet test site/src/snags.tests --only middle
-- must_redraw={desk.flaw is not none}
-+ must_redraw={desk.flaw is none}
+- advice={advice} snag={snag}
++ advice={advice} snag={Snag { ..snag, flaw: none }}

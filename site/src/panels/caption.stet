@@ -1,5 +1,6 @@
 // The words under the picture, which say what's happening and what to do about it.
 import ../rules/schedule { latest }
+import ../rules/snag { Snag, snag_after }
 import ../rules/span_test { test_span }
 import ../rules/trial { Trial }
 import ../state/commands { perform }
@@ -38,9 +39,9 @@ view WhileDrawing() {
     <Message title={obstacle_headline(desk.plan, obstacle)} is_alarm>
       {obstacle_advice(obstacle)}
     </Message>
-  } else if desk.snag is some((step, snag)) {
-    <Message title={snag_headline(desk.plan, step, snag)} is_alarm>
-      {snag_advice(desk.plan, step, snag, desk.flaw)}
+  } else if desk.snag is some(snag) {
+    <Message title={snag_headline(desk.plan, snag)} is_alarm>
+      {snag_advice(desk.plan, snag)}
     </Message>
   } else if pen.tool == :number and desk.gold_line < desk.plan.steps.size {
     <Message title="Which piece is step {desk.gold_line + 1}?">
@@ -110,14 +111,10 @@ view Outcome(trial: Trial) {
     :gap_in_deck => <Message title="The deck doesn't reach the far bank" is_alarm>
       "Nothing fell, but the crane has to drive all the way across. Lay deck along the whole road."
     </Message>
-    :snagged(snag) => {
-      step = trial.plan.steps[last.done]
-      <Setback
-        trial={trial}
-        title={snag_headline(trial.plan, step, snag)}
-        advice={snag_advice(trial.plan, step, snag, desk.flaw)}
-        must_redraw={desk.flaw is not none}
-      />
+    :snagged(reason) => {
+      snag = snag_after(desk.gorge, trial.plan, trial.stages, reason)
+      (title, advice) = (snag_headline(trial.plan, snag), snag_advice(trial.plan, snag))
+      <Setback trial={trial} title={title} advice={advice} snag={snag}/>
     }
     :collapsed(failure) => {
       (title, advice) =
@@ -132,12 +129,12 @@ view Outcome(trial: Trial) {
 }
 
 // A build that has gone wrong, and whether the design or the order is at fault.
-view Setback(trial: Trial, title: Str, advice: Str, must_redraw: Bool = false) {
+view Setback(trial: Trial, title: Str, advice: Str, snag: Snag? = none) {
   live finding = test_span(desk.gorge, trial.plan).finding()
 
   <Message title={title} is_alarm>
     "{advice} "
-    <strong class="diagnosis">{diagnosis(@finding, must_redraw)}</strong>
+    <strong class="diagnosis">{diagnosis(@finding, snag)}</strong>
   </Message>
   if @finding == :fails {
     <button on.click={perform(:play(:span_test))}>"See the test"</button>

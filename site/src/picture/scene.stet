@@ -152,7 +152,7 @@ view DrawingBoard() {
   live culprit: Piece? = match playback.obstacle {
     some(:unjoined(piece)) => piece
     some(:gap_in_deck) => none
-    none => desk.snag.map(((step, _)) => step.piece)
+    none => desk.snag?.step.piece
   }
 
   <Grid gorge={desk.gorge}/>

@@ -5,7 +5,7 @@ import ./gorge { Gorge, bank_width }
 import ./joining { joined_points, touches }
 import ./piece { Piece, Point }
 import ./plan { Plan }
-import ./schedule { Snag }
+import ./schedule { SnagReason }
 
 // Why no numbering could get a step done, even over a whole deck.
 pub type Flaw =
@@ -18,10 +18,10 @@ pub type Flaw =
   // A stay is tied to this steel, which is joined to no anchor.
   | tied_to_unjoined(Piece)
 
-pub fn flaw_in(gorge: Gorge, plan: Plan, piece: Piece, snag: Snag) -> Flaw? {
+pub fn flaw_in(gorge: Gorge, plan: Plan, piece: Piece, reason: SnagReason) -> Flaw? {
   if not is_ever_in_reach(gorge, piece) { return :beyond_reach }
 
-  (steel, held) = (plan.steel(), held_points(gorge, plan, snag))
+  (steel, held) = (plan.steel(), held_points(gorge, plan, reason))
   loose_ends = [piece.from, piece.to].filter(end => not held.has(end))
   loose_end = try loose_ends.first()
   if loose_ends.any(end => not steel.any(each => each.ends_at(end))) { return :untied }
@@ -37,9 +37,9 @@ pub fn flaw_in(gorge: Gorge, plan: Plan, piece: Piece, snag: Snag) -> Flaw? {
 
 // The points that the ground holds, or that steel which the crane can reach joins to it. A step
 // that's waiting for more deck may get its hold from that deck too.
-fn held_points(gorge: Gorge, plan: Plan, snag: Snag) -> Set<Point> {
+fn held_points(gorge: Gorge, plan: Plan, reason: SnagReason) -> Set<Point> {
   steel = plan.steel()
-  on_road = if snag == :out_of_reach { road_joints(gorge, steel) } else { [] }
+  on_road = if reason == :out_of_reach { road_joints(gorge, steel) } else { [] }
   reachable = steel.filter(piece => is_ever_in_reach(gorge, piece))
   joined_points(gorge.anchors + gorge.rings + on_road, reachable)
 }
@@ -71,15 +71,15 @@ pub proof fn no_numbering_mends_a_flaw(
   renumbered: Plan,
   done: Size,
   piece: Piece,
-  snag: Snag,
+  reason: SnagReason,
 ) {
-  require flaw_in(gorge, plan, piece, snag) returns _
-    and flaw_in(gorge, plan, piece, snag) is not none
+  require flaw_in(gorge, plan, piece, reason) returns _
+    and flaw_in(gorge, plan, piece, reason) is not none
   require every each: Piece { renumbered.has(each) == plan.has(each) }
   require can_do_first(gorge, renumbered, done)
   claim every step in renumbered.steps[..done] { step.piece != piece }
 
-  if held_points(gorge, plan, snag) returns held {
+  if held_points(gorge, plan, reason) returns held {
     fitted_pieces_are_held(gorge, renumbered, held, done)
   }
 }

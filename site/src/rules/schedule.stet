@@ -24,9 +24,9 @@ pub data Stage {
 }
 
 // Why the next step can't be carried out.
-pub type Snag = out_of_reach | unattached
+pub type SnagReason = out_of_reach | unattached
 
-pub type Ending = crossed | gap_in_deck | snagged(Snag)
+pub type Ending = crossed | gap_in_deck | snagged(SnagReason)
 
 pub data Schedule { stages: List<Stage>, ending: Ending }
 
@@ -99,8 +99,8 @@ pub spec fn ends_at_home(gorge: Gorge, plan: Plan, stages: [Stage]) -> Bool {
 }
 
 // The step after those that are done can't be carried out, for the reason that's given.
-pub spec fn is_real_snag(gorge: Gorge, plan: Plan, done: Size, snag: Snag) -> Bool {
-  done < plan.steps.size and match snag {
+pub spec fn is_real_snag(gorge: Gorge, plan: Plan, done: Size, reason: SnagReason) -> Bool {
+  done < plan.steps.size and match reason {
     :out_of_reach => not can_be_reached(gorge, plan.steps[..done], plan.steps[done].piece)
     :unattached => not has_a_hold(gorge, plan.steps[..done], plan.steps[done].piece)
   }
@@ -119,7 +119,7 @@ pub fn schedule(gorge: Gorge, plan: Plan) -> Schedule {
     match result.ending {
       :crossed => is_buildable(gorge, plan) and ends_at_home(gorge, plan, result.stages)
       :gap_in_deck => is_real_gap(gorge, plan, last.done)
-      :snagged(snag) => is_real_snag(gorge, plan, last.done, snag)
+      :snagged(reason) => is_real_snag(gorge, plan, last.done, reason)
     }
   }
 

@@ -4,7 +4,8 @@ import ./gorge { Gorge }
 import ./piece { Piece }
 import ./plan { Plan, Step }
 import ./schedule {
-  Snag, Stage, ends_at_home, is_faithful, is_real_gap, is_real_snag, is_true_to, latest, schedule,
+  SnagReason, Stage, ends_at_home, is_faithful, is_real_gap, is_real_snag, is_true_to, latest,
+  schedule,
 }
 import ./verdict {
   Arrangement, Failure, Verdict, arranged, broke_first, first_to_break, holds_up, judge,
@@ -13,7 +14,7 @@ import ./verdict {
 pub type TrialKind = build | span_test
 
 // Only a build opens, and only a test passes.
-pub type Outcome = opened | passed | gap_in_deck | snagged(Snag) | collapsed(Failure)
+pub type Outcome = opened | passed | gap_in_deck | snagged(SnagReason) | collapsed(Failure)
 
 // There's a verdict for each stage.
 pub data Trial { plan: Plan, stages: List<Stage>, verdicts: List<Verdict>, outcome: Outcome }
@@ -35,7 +36,7 @@ pub fn try_building(gorge: Gorge, plan: Plan) -> Trial {
   // Work goes on up to the first step that can't be done, and a snag or a gap is never made up.
   claim can_do_first(gorge, plan, latest(result.stages).done)
   claim match result.outcome {
-    :snagged(snag) => is_real_snag(gorge, plan, latest(result.stages).done, snag)
+    :snagged(reason) => is_real_snag(gorge, plan, latest(result.stages).done, reason)
     :gap_in_deck => is_real_gap(gorge, plan, latest(result.stages).done)
     :opened | :collapsed(_) => true
     :passed => false
@@ -47,7 +48,7 @@ pub fn try_building(gorge: Gorge, plan: Plan) -> Trial {
   if_all_hold: Outcome = match planned.ending {
     :crossed => :opened
     :gap_in_deck => :gap_in_deck
-    :snagged(snag) => :snagged(snag)
+    :snagged(reason) => :snagged(reason)
   }
 
   judge_in_turn(gorge, plan, planned.stages, if_all_hold)

@@ -3,12 +3,12 @@ import widgets/toasts
 import ../rules/answers { worked_answer }
 import ../rules/draft { Draft }
 import ../rules/drawable { could_be_drawn }
-import ../rules/flaw { Flaw, flaw_in }
 import ../rules/joint { Move }
 import ../rules/levels { Level }
 import ../rules/piece { Piece }
-import ../rules/plan { Plan, Step }
-import ../rules/schedule { Snag, latest, schedule }
+import ../rules/plan { Plan }
+import ../rules/schedule { latest, schedule }
+import ../rules/snag { Snag, snag_after }
 import ../rules/trial { Trial }
 import ../rules/workbench { Workbench }
 import ../words/advice { refusal_headline }
@@ -36,14 +36,9 @@ pub live last_stage = @planned.stages.size - 1
 pub live crane_x = @planned.stages.first_where(stage => stage.done == @gold_line)?.crane_x
   else latest(@planned.stages).crane_x
 
-pub live snag: (Step, Snag)? = match @planned.ending {
-  :snagged(reason) => (@plan.steps[latest(@planned.stages).done], reason)
+pub live snag: Snag? = match @planned.ending {
+  :snagged(reason) => snag_after(@gorge, @plan, @planned.stages, reason)
   else => none
-}
-
-pub live flaw: Flaw? = match @snag {
-  some((step, reason)) => flaw_in(@gorge, @plan, step.piece, reason)
-  none => none
 }
 
 pub fn open(level: Level) {

@@ -4,7 +4,7 @@ import ../rules/flaw { Flaw }
 import ../rules/joint { Refusal }
 import ../rules/levels { Level }
 import ../rules/plan { Plan, Step }
-import ../rules/schedule { Snag }
+import ../rules/snag { Snag }
 import ../rules/span_test { Finding, Obstacle }
 import ./names { capitalized, piece_name }
 
@@ -23,18 +23,18 @@ table brief(level: Level) -> Str {
   :long_water  => "The long one. Move your stays outward as the deck grows, and mind the order that they come down in: the bridge has to stand without them."
 }
 
-pub fn snag_headline(plan: Plan, step: Step, snag: Snag) -> Text {
-  trouble = match snag {
+pub fn snag_headline(plan: Plan, snag: Snag) -> Text {
+  trouble = match snag.reason {
     :out_of_reach => "is out of the crane's reach"
     :unattached => "has nothing to hold on to"
   }
 
-  "Step {plan.number_of(step) else 0} {trouble}"
+  "Step {plan.number_of(snag.step) else 0} {trouble}"
 }
 
-pub fn snag_advice(plan: Plan, step: Step, snag: Snag, flaw: Flaw?) -> Text {
-  if flaw is some(found) { return what_to_redraw(plan, found) }
-  match (snag, step.piece.is_stay()) {
+pub fn snag_advice(plan: Plan, snag: Snag) -> Text {
+  if snag.flaw is some(flaw) { return what_to_redraw(plan, flaw) }
+  match (snag.reason, snag.step.piece.is_stay()) {
     (:out_of_reach, false) => "The crane has to get both ends of a beam inside its circle, and it can only drive on deck. Lay more deck first."
     (:out_of_reach, true) => "The crane has to get one end of a stay inside its circle, and it can only drive on deck. Lay more deck first."
     (:unattached, false) =>
@@ -75,9 +75,12 @@ pub fn obstacle_advice(obstacle: Obstacle) -> Str {
   }
 }
 
-pub table diagnosis(finding: Finding, must_redraw: Bool) -> Str {
-  :passes     | true  => "The finished span passes the test."
-  :passes     | false => "The finished span passes the test, so look at the order and the stays."
-  :fails      | _     => "The finished span fails the test too."
-  :unfinished | _     => "The span's deck isn't finished, so it can't be tested yet."
+// What the span's test adds to the caption of a build that has collapsed, or has met this snag.
+pub fn diagnosis(finding: Finding, snag: Snag?) -> Str {
+  match finding {
+    :passes if snag?.flaw is not none => "The finished span passes the test."
+    :passes => "The finished span passes the test, so look at the order and the stays."
+    :fails => "The finished span fails the test too."
+    :unfinished => "The span's deck isn't finished, so it can't be tested yet."
+  }
 }

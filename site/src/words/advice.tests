@@ -1,12 +1,12 @@
 // Follows a snag's advice on plans that are drawn at random, to see that it can help.
 import random
-import ../rules/flaw { flaw_in }
 import ../rules/gorge { Gorge }
 import ../rules/notation { read_plan }
 import ../rules/piece { Piece, Point }
 import ../rules/placement { grid_points, objection_to, steel_between }
 import ../rules/samples { creek }
 import ../rules/schedule { latest, schedule }
+import ../rules/snag { snag_after }
 import ../rules/span_test { test_span }
 
 // Half of these begin with a whole deck. Most pieces start at the end of another.
@@ -65,9 +65,8 @@ fn can_come_next(gorge: Gorge, take done: Plan, piece: Piece) -> Bool {
 }
 
 // All that a build's caption says under its headline. While drawing, it's the first part of this.
-fn caption_for(gorge: Gorge, plan: Plan, step: Step, snag: Snag) -> Text {
-  (flaw, finding) = (flaw_in(gorge, plan, step.piece, snag), test_span(gorge, plan).finding())
-  "{snag_advice(plan, step, snag, flaw)} {diagnosis(finding, flaw is not none)}"
+fn caption_for(gorge: Gorge, plan: Plan, snag: Snag) -> Text {
+  "{snag_advice(plan, snag)} {diagnosis(test_span(gorge, plan).finding(), snag)}"
 }
 
 // Returns the caption, if the plan snags.
@@ -75,17 +74,17 @@ fn check_advice(seed: u16) -> Text? {
   gorge = creek()
   plan = scribble(gorge, seed)
   planned = schedule(gorge, plan)
-  :snagged(snag) = planned.ending else return none
+  :snagged(reason) = planned.ending else return none
   at = latest(planned.stages).done
   (step, decked) = (plan.steps[at], try with_whole_deck(gorge, plan))
-  caption = caption_for(gorge, plan, step, snag)
+  caption = caption_for(gorge, plan, snag_after(gorge, plan, planned.stages, reason))
   says_redraw = ["Redraw", "Join"].any(words => caption.contains(words))
   says_wait =
     ["later number", "more deck", "the order", "already standing"].any(it => caption.contains(it))
   expect says_redraw != says_wait
 
   if not can_be_renumbered(gorge, decked, step.piece) { expect says_redraw }
-  if can_be_renumbered(gorge, if snag == :out_of_reach { decked } else { plan }, step.piece) {
+  if can_be_renumbered(gorge, if reason == :out_of_reach { decked } else { plan }, step.piece) {
     expect says_wait
   }
 
@@ -110,8 +109,9 @@ test "that holds for thousands of plans, which meet every kind of advice" {
 
 fn advice_on_first_step(text: Str) -> Text {
   plan = read_plan(text)
-  :snagged(snag) = schedule(creek(), plan).ending else return "It can be done."
-  snag_advice(plan, plan.steps[0], snag, flaw_in(creek(), plan, plan.steps[0].piece, snag))
+  planned = schedule(creek(), plan)
+  :snagged(reason) = planned.ending else return "It can be done."
+  snag_advice(plan, snag_after(creek(), plan, planned.stages, reason))
 }
 
 test "a step that's held up by another piece's flaw names that piece" {
