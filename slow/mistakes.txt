@@ -136,9 +136,9 @@ picture/works.stet: stet test site/src/picture.tests --only members
 - middle = rod.from.toward(rod.to, 0.5)
 + middle = rod.from.toward(rod.to, 0.0)
 
-picture/works.stet: stet test site/src/picture.tests --only failed
-- if playback.is_at_result { trial.culprit() } else { none }
-+ trial.culprit()
+state/playback.stet: stet test site/src/picture.tests --only failed
+- if @is_at_result { showing.trial?.culprit() } else { none }
++ showing.trial?.culprit()
 
 picture/works.stet: stet test site/src/saving.tests --only stays
 - playback.is_at_result and trial.outcome == :opened
@@ -299,8 +299,8 @@ state/pen.stet: stet test site/src/zooming.tests --only whatever
 + first.pointer_id != pointer_id and @start is none { interrupt() }
 
 state/framing.stet: stet test site/src/zooming.tests --only failed
-- failed_piece() + crane(moment.crane)
-+ failed_piece()[..0] + crane(moment.crane)
+- failed_piece() + crane()
++ failed_piece()[..0] + crane()
 
 # The span test, the drive home and worst loads.
 
@@ -332,7 +332,7 @@ state/playback.stet: stet prove site/src/app.stet
 - if trial.kind() == :build { desk.take_in(trial) }
 + if trial.outcome != :passed { desk.take_in(trial) }
 
-state/playback.stet: stet test site/src/testing.tests --only gold
+panels/order.stet: stet test site/src/testing.tests --only gold
 - some(trial) and trial.kind() == :build {
 + some(trial) and trial.last_stage() > 0 {
 
@@ -389,8 +389,8 @@ state/playback.stet: stet test site/src/reading.tests --only outline
 + piece_seen_at(lines, @unbuilt[..0], at)
 
 picture/scene.stet: stet test site/src/reading.tests --only another
-- if event.touch and playback.trial is not none
-+ if event.pen and playback.trial is not none
+- if event.touch and showing.trial is not none
++ if event.pen and showing.trial is not none
 
 panels/shield.stet: stet test site/src/dialogs.tests --only taps
 - finger_slop = 32.0

@@ -18,7 +18,7 @@ import ./state/archive
 import ./state/commands
 import ./state/desk
 import ./state/pen
-import ./state/playback
+import ./state/showing
 
 // Whatever saves a plan first looks for another tab's change to it.
 claim before archive.keep_plans(_, _, _) { desk.is_overtaken returned false }
@@ -54,7 +54,7 @@ view Page() {
       <tabs.Panel id="levels" class="workspace">
         <section class="site" aria-label="The site">
           <Toolbar/>
-          if playback.trial?.kind() is some(kind) { <TrialBar kind={kind}/> }
+          if showing.trial?.kind() is some(kind) { <TrialBar kind={kind}/> }
           <Scene/>
           <ViewControls/>
           <Caption/>

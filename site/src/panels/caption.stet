@@ -7,6 +7,7 @@ import ../state/commands { perform }
 import ../state/desk
 import ../state/pen
 import ../state/playback
+import ../state/showing
 import ../words/advice {
   diagnosis, introduction, obstacle_advice, obstacle_headline, refusal_headline, snag_advice,
   snag_headline,
@@ -16,12 +17,12 @@ import ../words/report { activity, failure_advice, failure_headline, whereabouts
 
 pub view Caption() {
   // While it's busy, a screen reader waits and doesn't read out every stage.
-  <div class="caption" role="status" aria-busy={playback.phase != :still}>
-    match playback.trial {
-      none => <WhileDrawing/>
-      some(trial) if playback.is_showing_worst => <Worst trial={trial}/>
-      some(trial) if playback.stage < trial.last_stage() => <Progress trial={trial}/>
-      some(trial) => <Outcome trial={trial}/>
+  <div class="caption" role="status" aria-busy={showing.is_moving}>
+    match showing.now {
+      :drawing(_) => <WhileDrawing/>
+      :stages(trial, _) if playback.stage < trial.last_stage() => <Progress trial={trial}/>
+      :stages(trial, _) => <Outcome trial={trial}/>
+      :worst_loads(trial, _) => <Worst trial={trial}/>
     }
   </div>
 }
@@ -35,7 +36,7 @@ view WhileDrawing() {
     <Message title={refusal_headline(desk.plan, refusal)} is_alarm>
       "{refusal.objection.text}."
     </Message>
-  } else if playback.obstacle is some(obstacle) {
+  } else if showing.obstacle is some(obstacle) {
     <Message title={obstacle_headline(desk.plan, obstacle)} is_alarm>
       {obstacle_advice(obstacle)}
     </Message>
@@ -84,7 +85,7 @@ view Worst(trial: Trial) {
 
     // A mouse would stop pointing at its piece on the way to this.
     if pen.is_on_touch {
-      <button on.click={playback.show(load.stage)}>"Go to stage {load.stage}"</button>
+      <button on.click={playback.stop_at(load.stage)}>"Go to stage {load.stage}"</button>
     }
   } else {
     <Message title="Worst loads in this {if trial.kind() == :span_test { "test" } else { "build" }}">

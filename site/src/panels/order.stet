@@ -7,12 +7,20 @@ import ../state/commands { perform }
 import ../state/desk
 import ../state/pen
 import ../state/playback
+import ../state/showing
 import ../words/names { dollars, step_name }
 import ./kept_plans { KeptPlans }
 
+// The gold line keeps up with a build. A test follows no order, so it leaves the line alone.
+live steps_done = if showing.trial is some(trial) and trial.kind() == :build {
+  trial.stages[playback.stage].done
+} else {
+  desk.gold_line
+}
+
 pub view Order() {
   task follow_gold_line {
-    restart on playback.steps_done
+    restart on @steps_done
 
     await next_draw()
     scroll_to_gold_line()
@@ -38,7 +46,7 @@ pub view Order() {
         <Icon name={icons.arrow_down_to_line}/>
       </button>
     </header>
-    <div class="steps" class.at-start={playback.steps_done == 0}>
+    <div class="steps" class.at-start={@steps_done == 0}>
       if desk.plan.steps.is_empty() {
         <p>"Nothing is drawn yet. Drag from a green anchor to draw the first piece."</p>
       }
@@ -73,9 +81,9 @@ view Row(step: Step) {
 
   <button
     class="plain step {step.piece.kind.name}"
-    class.later={@number > playback.steps_done}
+    class.later={@number > @steps_done}
     class.removal={step.job == :remove}
-    aria-current={if @number == playback.steps_done { "step" } else { "false" }}
+    aria-current={if @number == @steps_done { "step" } else { "false" }}
     on.click={perform(:go_to(@number))}
     on.pointerenter={pen.point_out(step.piece)}
     on.pointerleave={pen.point_out(none)}

@@ -1,16 +1,19 @@
 // The strip under the picture. It has a bar for each stage of a trial, and otherwise the catalog.
 import ../picture/works { hue_for }
 import ../rules/piece { Kind }
+import ../rules/schedule { parking_distance }
 import ../rules/trial { Trial }
 import ../rules/verdict { pull_limit }
 import ../state/commands { perform }
+import ../state/desk
 import ../state/playback
+import ../state/showing
 import ../words/names { dollars }
 import ../words/report { activity }
 
 pub view Strip() {
   <div class="strip">
-    if playback.trial is some(trial) { <Timeline trial={trial}/> } else { <Catalog/> }
+    if showing.trial is some(trial) { <Timeline trial={trial}/> } else { <Catalog/> }
   </div>
 }
 
@@ -18,21 +21,27 @@ pub view Strip() {
 view Timeline(trial: Trial) {
   var is_dragging = false
 
+  // The stage that would come last if nothing failed.
+  live planned_last_stage = match trial.kind() {
+    :build => desk.last_stage
+    :span_test => desk.gorge.span + 2 * parking_distance
+  }
+
   fn scrub(event: PointerEvent) {
-    playback.show((event.x / event.width * F64(playback.planned_last_stage + 1)).to_int_clamped())
+    playback.stop_at((event.x / event.width * F64(@planned_last_stage + 1)).to_int_clamped())
   }
 
   <p>
-    <strong id="stage">"Stage {playback.stage} of {playback.planned_last_stage}"</strong>
+    <strong id="stage">"Stage {playback.stage} of {@planned_last_stage}"</strong>
     "Worst strain in each"
   </p>
   <label class="worst">
     <input
       type="checkbox"
       role="switch"
-      disabled={not playback.can_show_worst}
-      checked={playback.is_showing_worst}
-      on.change={perform(:toggle_worst)}
+      disabled={not showing.has_worst_loads}
+      checked={showing.now is :worst_loads(_, _)}
+      on.change={perform(:toggle_worst_loads)}
     />
     "Worst loads"
   </label>
@@ -49,11 +58,7 @@ view Timeline(trial: Trial) {
     }
     on.pointercancel={@is_dragging = false}
   >
-    <svg
-      viewBox="0 0 {playback.planned_last_stage + 1} 100"
-      preserveAspectRatio="none"
-      aria-hidden="true"
-    >
+    <svg viewBox="0 0 {@planned_last_stage + 1} 100" preserveAspectRatio="none" aria-hidden="true">
       for stage, verdict in trial.verdicts key stage {
         if stage > playback.furthest_stage { continue }
         height = if verdict.failure is none { verdict.worst_percent() } else { 100 }
@@ -75,7 +80,7 @@ view Timeline(trial: Trial) {
       min="0"
       max={trial.last_stage()}
       value={Int(playback.stage)}
-      on.input={playback.show(value)}
+      on.input={playback.stop_at(value)}
     />
   </div>
 }

@@ -5,6 +5,7 @@ import ../state/commands { perform }
 import ../state/desk
 import ../state/pen { Tool }
 import ../state/playback
+import ../state/showing
 
 pub view Toolbar() {
   <div class="toolbar">
@@ -54,7 +55,7 @@ view ToolButton(tool: Tool, tip: Str, children: view()) {
   <button
     class="ghost"
     data-tip={tip}
-    aria-pressed={pen.tool == tool and playback.trial is none}
+    aria-pressed={pen.tool == tool and showing.trial is none}
     on.click={perform(:pick_up(tool))}
   >
     children()
@@ -64,12 +65,12 @@ view ToolButton(tool: Tool, tip: Str, children: view()) {
 // The button that starts a trial also pauses, resumes and replays it.
 view PlayButton(kind: TrialKind, children: view()) {
   <button
-    class.primary={kind == (playback.trial?.kind() else :build)}
+    class.primary={kind == (showing.trial?.kind() else :build)}
     on.click={perform(:play(kind))}
   >
-    if playback.trial?.kind() != kind {
+    if showing.trial?.kind() != kind {
       children()
-    } else if playback.phase != :still {
+    } else if showing.is_moving {
       <Icon name={icons.pause}/>"Pause"
     } else {
       <Icon name={icons.play}/>

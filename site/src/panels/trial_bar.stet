@@ -33,7 +33,7 @@ pub view TrialBar(kind: TrialKind) {
       aria-label="Skip to the result"
       data-tip="Skip to the result"
       disabled={playback.is_at_result}
-      on.click={playback.show_result()}
+      on.click={playback.skip_to_result()}
     >
       <Icon name={icons.skip_forward}/>
     </button>

@@ -8,6 +8,7 @@ import ../state/desk
 import ../state/framing { Direction }
 import ../state/pen
 import ../state/playback
+import ../state/showing
 import ./blueprint { Blueprint }
 import ./camera { line_of, placed }
 import ./crawler { Crawler, Reach }
@@ -36,7 +37,7 @@ pub view Scene() {
     if event.button != 0 { return pen.cancel() }
     @pointers.press(event)
     if is_second_finger(event) { return }
-    if playback.trial is none { pen.put_down(event.id) }
+    if showing.trial is none { pen.put_down(event.id) }
 
     // A finger can't hover, so its first tap on a piece only reads it.
     if playback.worst_pointed_at?.strain.piece is some(piece)
@@ -49,7 +50,7 @@ pub view Scene() {
     @pointers.lift(event)
     follow(event)
     pen.lift()
-    if event.touch and playback.trial is not none { pen.keep_tapped_piece() }
+    if event.touch and showing.trial is not none { pen.keep_tapped_piece() }
     if @tap.take() is some(ended) { playback.choose(ended.piece) }
   }
 
@@ -95,16 +96,14 @@ pub view Scene() {
   >
     <Backdrop gorge={desk.gorge}/>
     <Ground gorge={desk.gorge}/>
-    if playback.is_showing_worst {
-      <WorstLoads/>
-    } else if playback.trial is some(trial) and playback.moment is some(moment) {
-      <Works trial={trial} moment={moment}/>
-    } else {
-      <DrawingBoard/>
+    match showing.now {
+      :drawing(_) => <DrawingBoard/>
+      :stages(trial, phase) => <Works trial={trial} phase={phase}/>
+      :worst_loads(_, loads) => <WorstLoads loads={loads}/>
     }
     <PointedOut/>
     <River gorge={desk.gorge}/>
-    if playback.phase == :rewinding {
+    if showing.now is :stages(_, :rewinding) {
       overhead = Vector { x: framing.camera.middle().x, y: framing.camera.top - 1.2 }
       <text class="callout rewinding" transform={placed(overhead)}>"◀◀ Rewinding"</text>
     }
@@ -122,8 +121,8 @@ fn steer_pen(event: KeyEvent) {
     "ArrowRight" => steer(:right, event)
     "ArrowUp" => steer(:up, event)
     "ArrowDown" => steer(:down, event)
-    "Enter" | " " if playback.trial is none => pen.tap()
-    "Enter" | " " if playback.worst_pointed_at is some(load) => playback.show(load.stage)
+    "Enter" | " " if showing.trial is none => pen.tap()
+    "Enter" | " " if playback.worst_pointed_at is some(load) => playback.stop_at(load.stage)
     else => return
   }
 
@@ -137,19 +136,19 @@ fn steer(direction: Direction, event: KeyEvent) {
 // During a trial, the pen only reads the loads of the pieces that are shown.
 fn nudge_pen(direction: Vector) {
   framing.fetch_pen()
-  match playback.trial {
-    some(_) if playback.is_showing_worst => pen.hop(direction, playback.pickable)
-    some(trial) => pen.hop(direction, trial.stages[playback.stage].standing)
-    none => pen.nudge(direction)
+  match showing.now {
+    :drawing(_) => pen.nudge(direction)
+    :stages(trial, _) => pen.hop(direction, trial.stages[playback.stage].standing)
+    :worst_loads(_, loads) => pen.hop(direction, loads.keys())
   }
 
-  if playback.trial is not none or not pen.aims_at_dots { framing.show_picked_piece() }
+  if showing.trial is not none or not pen.aims_at_dots { framing.show_picked_piece() }
 }
 
 // The crane is faint here, so that the plan can be read over it.
 view DrawingBoard() {
   live base = Vector { x: F64(desk.crane_x) }
-  live culprit: Piece? = match playback.obstacle {
+  live culprit: Piece? = match showing.obstacle {
     some(:unjoined(piece)) => piece
     some(:gap_in_deck) => none
     none => desk.snag?.step.piece

@@ -1,36 +1,38 @@
 // The bridge as it's being built or tested, glowing with strain.
-import ../motion/snapshot { Rod, Snapshot }
+import ../motion/snapshot { Rod }
 import ../rules/gorge { water_level }
 import ../rules/piece { Piece }
 import ../rules/trial { Trial }
 import ../rules/vector { Vector }
 import ../rules/verdict { Strain }
+import ../rules/worst_loads { WorstLoad }
 import ../state/desk
 import ../state/framing
 import ../state/pen
 import ../state/playback
+import ../state/showing { Phase }
 import ../words/report { reading, worst_reading }
 import ./camera { line, line_of, placed }
 import ./celebration { Celebration }
 import ./crawler { Crawler, Reach }
 
-pub view Works(trial: Trial, moment: Snapshot) {
-  live culprit = if playback.is_at_result { trial.culprit() } else { none }
+pub view Works(trial: Trial, phase: Phase) {
+  moment = playback.moment else return
 
   for piece in playback.unbuilt key piece {
     <path class="unbuilt" d={line_of(piece)}/>
-    if piece == @culprit { <path class="culprit" d={line_of(piece)}/> }
+    if piece == playback.culprit { <path class="culprit" d={line_of(piece)}/> }
   }
   if playback.is_at_result and trial.outcome == :opened {
     <Celebration span={desk.gorge.span}/>
-  } else if playback.phase is :still | :running and trial.kind() == :build {
+  } else if phase is :still | :running and trial.kind() == :build {
     <Reach crane={desk.gorge.crane} base={moment.crane.base}/>
   }
-  <Rods rods={moment.rods} culprit={@culprit}/>
+  <Rods rods={moment.rods} culprit={playback.culprit}/>
   <Crawler crane={desk.gorge.crane} pose={moment.crane}/>
   if moment.crane.base.y < water_level { <Splash sinking={moment.crane.base}/> }
-  if playback.phase == :still {
-    inspected = pen.pointed_out else pen.piece_under else @culprit
+  if phase == :still {
+    inspected = pen.pointed_out else pen.piece_under else playback.culprit
     if moment.rods.first_where(rod => rod.piece == inspected) is some(rod) {
       <Reading rod={rod} text={reading(trial, playback.stage, rod.piece)}/>
     }
@@ -38,8 +40,8 @@ pub view Works(trial: Trial, moment: Snapshot) {
 }
 
 // Every piece that stood, colored by its worst load. It's no one stage, so it has no crane or sag.
-pub view WorstLoads() {
-  live rods = playback.worst.values().map(load => unsagged(load.strain))
+pub view WorstLoads(loads: Map<Piece, WorstLoad>) {
+  live rods = loads.values().map(load => unsagged(load.strain))
 
   <Rods rods={@rods} chosen={playback.worst_pointed_at?.strain.piece}/>
   if playback.worst_pointed_at is some(load) {

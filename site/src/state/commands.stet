@@ -9,6 +9,7 @@ import ./desk
 import ./framing { Look }
 import ./pen { Tool }
 import ./playback
+import ./showing
 
 pub type Action =
   | open(Level)
@@ -23,7 +24,7 @@ pub type Action =
   | redo
   | look(Look)
   | play(TrialKind)
-  | toggle_worst
+  | toggle_worst_loads
   | edit_plan
 
 pub live all: List<Command<Action>> = [
@@ -35,12 +36,12 @@ pub live all: List<Command<Action>> = [
   Command { id: :undo, label: "Undo", keys: "mod+z" },
   Command { id: :redo, label: "Redo", keys: "mod+shift+z" },
   Command {
-    id: :play(playback.trial?.kind() else :build),
+    id: :play(showing.trial?.kind() else :build),
     label: "Build, pause or replay",
     keys: "p",
   },
   Command { id: :play(:span_test), label: "Test the span", keys: "t" },
-  Command { id: :toggle_worst, label: "Worst loads, at a result", keys: "w" },
+  Command { id: :toggle_worst_loads, label: "Worst loads, at a result", keys: "w" },
   Command { id: :edit_plan, label: "Drop a stroke or a move, or leave a run", keys: "escape" },
   Command { id: :look(:closer), label: "Zoom in", keys: "plus" },
   Command { id: :look(:further), label: "Zoom out", keys: "-" },
@@ -59,16 +60,16 @@ pub fn perform(chosen: Action) {
   match chosen {
     :look(way) => framing.look(way)
     :play(kind) => playback.play_or_pause(kind)
-    :toggle_worst => playback.toggle_worst()
-    :go_to(step) if playback.trial is not none => playback.show_step(step)
-    :go_to_end if playback.trial is not none => playback.show_result()
+    :toggle_worst_loads => showing.toggle_worst_loads()
+    :go_to(step) if showing.trial is some(trial) => playback.show_step(trial, step)
+    :go_to_end if showing.trial is not none => playback.skip_to_result()
     else => perform_at_desk(chosen)
   }
 }
 
 // A trial shows the plan as it was, so it's put away before anything can change that.
 fn perform_at_desk(chosen: Action) {
-  playback.close()
+  showing.return_to_drawing()
   match chosen {
     :open(level) => desk.open(level)
     :pick_up(tool) => pen.pick_up(tool)
@@ -80,7 +81,7 @@ fn perform_at_desk(chosen: Action) {
     :choose(plan) => desk.replace_plan(plan)
     :undo => desk.undo_change()
     :redo => desk.redo_change()
-    :edit_plan | :play(_) | :toggle_worst | :look(_) => {}
+    :edit_plan | :play(_) | :toggle_worst_loads | :look(_) => {}
   }
 
   // A fresh sheet has nothing to number or erase.

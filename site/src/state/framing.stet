@@ -1,13 +1,13 @@
 // The part of the picture that the player is looking at.
 import extra/gestures { Motion }
 import extra/zoomable/zoom { Zoom }
-import ../motion/pose { Pose }
 import ../picture/camera { Camera }
 import ../picture/viewport { Viewport, margin }
 import ../rules/vector { Vector, middle_of }
 import ./desk
 import ./pen
 import ./playback
+import ./showing
 
 // Two steps put Long Water's dots over 30 pixels apart on a phone.
 const zoom_step = 1.6
@@ -32,19 +32,19 @@ pub live viewport = Viewport { whole: Camera(desk.gorge), zoom: @zoom }
 pub live camera = @viewport.camera()
 
 // What has to stay in view as it moves. The first point is the one that matters most.
-live subject: List<Vector> = match playback.moment {
-  some(_) if playback.is_showing_worst => []
-  some(moment) => failed_piece() + crane(moment.crane)
-  none => [pen.steered_to].filter_map(at => at)
+live subject: List<Vector> = match showing.now {
+  :drawing(_) => [pen.steered_to].filter_map(at => at)
+  :stages(_, _) => failed_piece() + crane()
+  :worst_loads(_, _) => []
 }
 
 fn failed_piece() -> List<Vector> {
-  if not playback.is_at_result { return [] }
-  piece = playback.trial?.culprit() else return []
+  piece = playback.culprit else return []
   [middle_of(piece), Vector.at(piece.from), Vector.at(piece.to)]
 }
 
-fn crane(pose: Pose) -> List<Vector> {
+fn crane() -> List<Vector> {
+  pose = playback.moment?.crane else return []
   middle = pose.base + pose.boom_tip() / 2.0
   [middle][..] + pose.outline()
 }
@@ -95,7 +95,7 @@ fn enlarge(factor: F64) {
 // The keyboard's pen is pushed along by the view's edge, and the view stops where the dots do.
 fn shift(offset: Vector) {
   @zoom = @viewport.shifted(offset).zoom
-  if playback.trial is none and pen.steered_to is some(at) {
+  if showing.trial is none and pen.steered_to is some(at) {
     pen.steer_to(@camera.nearest_inside(at, margin + 0.5))
     bring_into_view(@subject)
   }

@@ -7,6 +7,7 @@ import ../rules/pointing { nearest_piece, nearest_point, next_point, next_tag, t
 import ../rules/vector { Vector }
 import ./desk
 import ./playback
+import ./showing
 
 pub type Tool = beam | stay | number | erase | move
 
@@ -50,7 +51,7 @@ pub live piece_under: Piece? = picked_piece()
 fn picked_piece() -> Piece? {
   at = try @position
   if @is_on_keys { return nearest_piece(playback.pickable, at) }
-  if playback.trial is not none and @tapped is some(piece) { return piece }
+  if showing.trial is not none and @tapped is some(piece) { return piece }
   playback.piece_at(at)
 }
 
