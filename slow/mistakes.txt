@@ -212,7 +212,7 @@ rules/placement.stet: stet test site/src/rules/pointing.tests
 - for y in -rows..=rows
 + for y in 1 - rows..=rows
 
-rules/pointing.stet: stet test site/src/rules/pointing.tests
+rules/rod.stet: stet test site/src/rules/pointing.tests
 - share.clamp(0.0, 1.0)
 + share.clamp(0.0, 1.3)
 
@@ -337,8 +337,8 @@ panels/order.stet: stet test site/src/testing.tests --only gold
 + some(trial) and trial.last_stage() > 0 {
 
 state/playback.stet: stet test site/src/reading.tests --only hide
-- piece_seen_at(lines, @unbuilt, at)
-+ piece_seen_at(lines[..0], desk.pieces, at)
+- piece_seen_at(moment.rods, @unbuilt, at)
++ piece_seen_at(moment.rods[..0], desk.pieces, at)
 
 picture/scene.stet: stet test site/src/worst_loads.tests --only finger
 - piece == last_read or not event.touch
@@ -385,8 +385,8 @@ panels/caption.stet: stet test site/src/moving.tests --only would
 # Readings, double clicks and advice.
 
 state/playback.stet: stet test site/src/reading.tests --only outline
-- piece_seen_at(lines, @unbuilt, at)
-+ piece_seen_at(lines, @unbuilt[..0], at)
+- piece_seen_at(moment.rods, @unbuilt, at)
++ piece_seen_at(moment.rods, @unbuilt[..0], at)
 
 picture/scene.stet: stet test site/src/reading.tests --only another
 - if event.touch and showing.trial is not none

@@ -1,6 +1,7 @@
 // What to draw at any moment of a build, including the moments between its stages.
 import ../rules/frame { deck_under }
 import ../rules/piece { Piece, Point }
+import ../rules/rod { Rod }
 import ../rules/trial { Trial }
 import ../rules/vector { Vector, middle_of }
 import ../rules/verdict { Verdict }
@@ -12,7 +13,6 @@ const sag_exaggeration = 10.0
 // The hook takes this share of a step to swing into place, and the load changes in the rest.
 const swing_share = 0.7
 
-pub data Rod { piece: Piece, from: Vector, to: Vector, percent: F64, opacity: F64 = 1.0 }
 pub data Snapshot { rods: List<Rod>, crane: Pose }
 
 // A time of 2.5 is halfway from stage 2 to stage 3.
@@ -92,9 +92,4 @@ fn blend(before: Snapshot, after: Snapshot, swing: F64, settling: F64) -> Snapsh
   }
 
   Snapshot { rods, crane }
-}
-
-fn Rod.toward(self, other: Rod, share: F64) -> Rod {
-  percent = @percent + (other.percent - @percent) * share
-  Rod { ..self, from: @from.toward(other.from, share), to: @to.toward(other.to, share), percent }
 }

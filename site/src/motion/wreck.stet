@@ -2,12 +2,13 @@
 import ../rules/frame { deck_under }
 import ../rules/gorge { Gorge, Zone, water_level }
 import ../rules/piece { Piece, Point }
+import ../rules/rod { Rod }
 import ../rules/schedule { latest }
 import ../rules/trial { Trial }
 import ../rules/vector { Vector }
 import ../rules/verdict { judge }
 import ./pose { Pose }
-import ./snapshot { Rod, Snapshot, snapshot_of }
+import ./snapshot { Snapshot, snapshot_of }
 
 pub const frames_a_second = 60.0
 const frame_count = 150

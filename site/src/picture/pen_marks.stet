@@ -37,7 +37,7 @@ pub view PenMarks() {
 
 pub view PointedOut() {
   if pen.pointed_out is some(piece) and desk.plan.has(piece) {
-    sagged = playback.sagged?.first_where(each => each.piece == piece)
+    sagged = playback.moment?.rods.first_where(rod => rod.piece == piece)
     <path class="picked" d={sagged.map(it => line(it.from, it.to)) else line_of(piece)}/>
   }
 }

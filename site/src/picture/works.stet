@@ -1,10 +1,9 @@
 // The bridge as it's being built or tested, glowing with strain.
-import ../motion/snapshot { Rod }
 import ../rules/gorge { water_level }
 import ../rules/piece { Piece }
+import ../rules/rod { Rod }
 import ../rules/trial { Trial }
 import ../rules/vector { Vector }
-import ../rules/verdict { Strain }
 import ../rules/worst_loads { WorstLoad }
 import ../state/desk
 import ../state/framing
@@ -41,17 +40,13 @@ pub view Works(trial: Trial, phase: Phase) {
 
 // Every piece that stood, colored by its worst load. It's no one stage, so it has no crane or sag.
 pub view WorstLoads(loads: Map<Piece, WorstLoad>) {
-  live rods = loads.values().map(load => unsagged(load.strain))
+  live rods =
+    loads.values().map(load => Rod.as_drawn(load.strain.piece, percent: load.strain.percent))
 
   <Rods rods={@rods} chosen={playback.worst_pointed_at?.strain.piece}/>
   if playback.worst_pointed_at is some(load) {
-    <Reading rod={unsagged(load.strain)} text={worst_reading(desk.plan, load)}/>
+    <Reading rod={Rod.as_drawn(load.strain.piece)} text={worst_reading(desk.plan, load)}/>
   }
-}
-
-fn unsagged(strain: Strain) -> Rod {
-  piece = strain.piece
-  Rod { piece, from: Vector.at(piece.from), to: Vector.at(piece.to), percent: F64(strain.percent) }
 }
 
 view Rods(rods: [Rod], culprit: Piece? = none, chosen: Piece? = none) {

@@ -2,6 +2,7 @@
 import ./gorge { Gorge }
 import ./piece { Piece, Point }
 import ./placement { grid_points }
+import ./rod { Rod }
 import ./vector { Vector, middle_of }
 
 // How many squares away from a piece the pointer can be, and still pick it.
@@ -49,36 +50,26 @@ fn column_order(at: Vector, direction: Vector) -> (F64, F64) {
   (at.x * direction.x, at.y * direction.x)
 }
 
-// A piece, and where the picture shows its ends.
-pub data Line { piece: Piece, from: Vector, to: Vector }
-
-fn as_drawn(piece: Piece) -> Line {
-  Line { piece, from: Vector.at(piece.from), to: Vector.at(piece.to) }
+pub fn nearest_piece(pieces: [Piece], at: Vector) -> Piece? {
+  nearest_of(pieces.map(piece => Rod.as_drawn(piece)), at)
 }
-
-pub fn nearest_piece(pieces: [Piece], at: Vector) -> Piece? { nearest_of(pieces.map(as_drawn), at) }
 
 // In a build or a test, what's standing has sagged, and covers the outlines of what's still to
 // come.
-pub fn piece_seen_at(standing: [Line], outlined: [Piece], at: Vector) -> Piece? {
+pub fn piece_seen_at(standing: [Rod], outlined: [Piece], at: Vector) -> Piece? {
   if nearest_piece(outlined, at) is some(outline) {
-    clearance = as_drawn(outline).distance_to(at) + half_thickness
-    if standing.all(line => line.distance_to(at) > clearance) { return outline }
+    clearance = Rod.as_drawn(outline).distance_to(at) + half_thickness
+    if standing.all(rod => rod.distance_to(at) > clearance) { return outline }
   }
 
   nearest_of(standing, at)
 }
 
 // Pieces that lie along each other are equally near, so the one with the nearest number is picked.
-fn nearest_of(lines: [Line], at: Vector) -> Piece? {
-  least = try lines.map(line => line.distance_to(at)).min()
+fn nearest_of(rods: [Rod], at: Vector) -> Piece? {
+  least = try rods.map(rod => rod.distance_to(at)).min()
   if least > pick_distance { return none }
-  pieces = lines.map(line => line.piece)
-  nearest = lines.filter(line => line.distance_to(at) < least + rounding_error)
-  nearest.min_by(line => (tag_position(line.piece, pieces) - at).length())?.piece
-}
-
-fn Line.distance_to(self, at: Vector) -> F64 {
-  share = (at - @from).dot(@to - @from) / (@to - @from).dot(@to - @from)
-  (@from.toward(@to, share.clamp(0.0, 1.0)) - at).length()
+  pieces = rods.map(rod => rod.piece)
+  nearest = rods.filter(rod => rod.distance_to(at) < least + rounding_error)
+  nearest.min_by(rod => (tag_position(rod.piece, pieces) - at).length())?.piece
 }

@@ -39,7 +39,7 @@ test "the nearest piece is picked, and none from beyond its end" {
 
 test "an outline is picked only where no standing piece covers it" {
   [beam, stay] = pieces("beam 0,0 4,0; stay 0,0 3,0") else panic("there are two")
-  standing = [Line { piece: beam, from: Vector {}, to: Vector { x: 4.0, y: -0.4 } }]
+  standing = [Rod { piece: beam, from: Vector {}, to: Vector { x: 4.0, y: -0.4 } }]
   expect piece_seen_at(standing, [stay], Vector { x: 0.5 }) == beam
   expect piece_seen_at(standing, [stay], Vector { x: 3.0 }) == stay
   expect piece_seen_at(standing, [stay], Vector { x: 3.0, y: -0.3 }) == beam

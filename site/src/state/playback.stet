@@ -2,7 +2,7 @@
 // through it.
 import ../motion/snapshot { Snapshot, snapshot_at }
 import ../rules/piece { Piece }
-import ../rules/pointing { Line, nearest_piece, piece_seen_at }
+import ../rules/pointing { nearest_piece, piece_seen_at }
 import ../rules/trial { Trial, TrialKind }
 import ../rules/vector { Vector }
 import ../rules/worst_loads { WorstLoad }
@@ -54,16 +54,9 @@ pub live pickable: List<Piece> = if showing.now is :worst_loads(_, loads) {
   desk.pieces
 }
 
-// Where the standing pieces are shown.
-pub live sagged: List<Line>? = @moment.map(moment => moment.rods.map(rod => Line {
-  piece: rod.piece,
-  from: rod.from,
-  to: rod.to,
-}))
-
 pub fn piece_at(at: Vector) -> Piece? {
-  match @sagged {
-    some(lines) => piece_seen_at(lines, @unbuilt, at)
+  match @moment {
+    some(moment) => piece_seen_at(moment.rods, @unbuilt, at)
     none => nearest_piece(@pickable, at)
   }
 }
