@@ -336,15 +336,15 @@ panels/order.stet: stet test site/src/testing.tests --only gold
 - some(trial) and trial.kind() == :build {
 + some(trial) and trial.last_stage() > 0 {
 
-state/playback.stet: stet test site/src/reading.tests --only hide
-- piece_seen_at(moment.rods, @unbuilt, at)
+state/picking.stet: stet test site/src/reading.tests --only hide
+- piece_seen_at(moment.rods, playback.unbuilt, at)
 + piece_seen_at(moment.rods[..0], desk.pieces, at)
 
-picture/scene.stet: stet test site/src/worst_loads.tests --only finger
+state/picking.stet: stet test site/src/worst_loads.tests --only finger
 - piece == last_read or not event.touch
 + piece == last_read or event.button == 0
 
-picture/scene.stet: stet test site/src/worst_loads.tests --only drag
+state/picking.stet: stet test site/src/worst_loads.tests --only drag
 - tap_slop = 8.0
 + tap_slop = 800.0
 
@@ -384,11 +384,11 @@ panels/caption.stet: stet test site/src/moving.tests --only would
 
 # Readings, double clicks and advice.
 
-state/playback.stet: stet test site/src/reading.tests --only outline
-- piece_seen_at(moment.rods, @unbuilt, at)
-+ piece_seen_at(moment.rods, @unbuilt[..0], at)
+state/picking.stet: stet test site/src/reading.tests --only outline
+- piece_seen_at(moment.rods, playback.unbuilt, at)
++ piece_seen_at(moment.rods, playback.unbuilt[..0], at)
 
-picture/scene.stet: stet test site/src/reading.tests --only another
+state/picking.stet: stet test site/src/reading.tests --only another
 - if event.touch and showing.trial is not none
 + if event.pen and showing.trial is not none
 

@@ -6,6 +6,7 @@ import ../rules/trial { Trial }
 import ../state/commands { perform }
 import ../state/desk
 import ../state/pen
+import ../state/picking
 import ../state/playback
 import ../state/showing
 import ../words/advice {
@@ -79,7 +80,7 @@ view Progress(trial: Trial) {
 }
 
 view Worst(trial: Trial) {
-  if playback.worst_pointed_at is some(load) {
+  if picking.worst_load is some(load) {
     way = if pen.is_on_touch { "Tap it again" } else { "Click it, or press Enter," }
     <Message title={worst_reading(trial.plan, load)}>"{way} to see that stage."</Message>
 

@@ -5,7 +5,7 @@ import extra/sortable { Sortable }
 import ../rules/plan { Step }
 import ../state/commands { perform }
 import ../state/desk
-import ../state/pen
+import ../state/picking
 import ../state/playback
 import ../state/showing
 import ../words/names { dollars, step_name }
@@ -85,8 +85,8 @@ view Row(step: Step) {
     class.removal={step.job == :remove}
     aria-current={if @number == @steps_done { "step" } else { "false" }}
     on.click={perform(:go_to(@number))}
-    on.pointerenter={pen.point_out(step.piece)}
-    on.pointerleave={pen.point_out(none)}
+    on.pointerenter={picking.point_out(step.piece)}
+    on.pointerleave={picking.point_out(none)}
   >
     <span class="position">"{@number}"</span>
     <span class="swatch"></span>

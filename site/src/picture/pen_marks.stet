@@ -8,6 +8,7 @@ import ../rules/verdict { pull_limit, push_limit }
 import ../state/desk
 import ../state/framing
 import ../state/pen
+import ../state/picking
 import ../state/playback
 import ../words/names { dollars, length_of, tonnes }
 import ./camera { line, line_of, placed, spot }
@@ -30,13 +31,13 @@ pub view PenMarks() {
     if pen.point is some(point) {
       <circle class="aim" transform={placed(Vector.at(point))} r="9"/>
     }
-  } else if pen.piece_under is some(piece) {
+  } else if picking.under_pen is some(piece) {
     <path class="picked" class.doomed={pen.tool == :erase} d={line_of(piece)}/>
   }
 }
 
 pub view PointedOut() {
-  if pen.pointed_out is some(piece) and desk.plan.has(piece) {
+  if picking.pointed_out is some(piece) and desk.plan.has(piece) {
     sagged = playback.moment?.rods.first_where(rod => rod.piece == piece)
     <path class="picked" d={sagged.map(it => line(it.from, it.to)) else line_of(piece)}/>
   }

@@ -7,6 +7,7 @@ import ../rules/vector { Vector }
 import ../state/desk
 import ../state/framing { Direction }
 import ../state/pen
+import ../state/picking
 import ../state/playback
 import ../state/showing
 import ./blueprint { Blueprint }
@@ -16,50 +17,34 @@ import ./pen_marks { Grid, PenMarks, PointedOut }
 import ./scenery { Backdrop, Ground, River }
 import ./works { Works, WorstLoads }
 
-// A press that strays this many pixels is a drag.
-const tap_slop = 8.0
-
-// A press that will choose a piece in Worst loads, unless it turns into a gesture.
-data Tap { piece: Piece, x: F64, y: F64 }
-
 pub view Scene() {
   var pointers = Pointers()
-  var tap: Tap? = none
 
   fn follow(event: PointerEvent) {
     pen.aim_at(framing.camera.position_at(event.x / event.width, event.y / event.height))
   }
 
   fn press(event: PointerEvent) {
-    last_read = playback.worst_pointed_at?.strain.piece
-    @tap = none
+    last_read = picking.worst_load?.strain.piece
+    picking.drop_press()
     follow(event)
     if event.button != 0 { return pen.cancel() }
     @pointers.press(event)
     if is_second_finger(event) { return }
     if showing.trial is none { pen.put_down(event.id) }
-
-    // A finger can't hover, so its first tap on a piece only reads it.
-    if playback.worst_pointed_at?.strain.piece is some(piece)
-        and (piece == last_read or not event.touch) {
-      @tap = Tap { piece, x: event.x, y: event.y }
-    }
+    picking.press(event, last_read)
   }
 
   fn lift(event: PointerEvent) {
     @pointers.lift(event)
     follow(event)
     pen.lift()
-    if event.touch and showing.trial is not none { pen.keep_tapped_piece() }
-    if @tap.take() is some(ended) { playback.choose(ended.piece) }
+    picking.lift(event)
   }
 
   // A drag that isn't the pen's, as with two fingers or during a build, moves the picture.
   fn drag(event: PointerEvent) {
-    if @tap is some(begun) and (event.x - begun.x).hypot(event.y - begun.y) > tap_slop {
-      @tap = none
-    }
-
+    picking.drag(event)
     if @pointers.move(event) is some(motion) and not pen.is_pressed {
       framing.follow(motion, event.width, event.height)
     }
@@ -88,7 +73,7 @@ pub view Scene() {
     on.pointerup={lift(event)}
     on.pointercancel={
       @pointers.cancel(event)
-      @tap = none
+      picking.drop_press()
       pen.cancel()
     }
     on.wheel={turn_wheel(event)}
@@ -122,7 +107,7 @@ fn steer_pen(event: KeyEvent) {
     "ArrowUp" => steer(:up, event)
     "ArrowDown" => steer(:down, event)
     "Enter" | " " if showing.trial is none => pen.tap()
-    "Enter" | " " if playback.worst_pointed_at is some(load) => playback.stop_at(load.stage)
+    "Enter" | " " if picking.worst_load is some(load) => playback.stop_at(load.stage)
     else => return
   }
 
@@ -133,16 +118,12 @@ fn steer(direction: Direction, event: KeyEvent) {
   if event.shift { framing.look(:toward(direction)) } else { nudge_pen(direction.vector()) }
 }
 
-// During a trial, the pen only reads the loads of the pieces that are shown.
+// The keys go from dot to dot for a tool that aims at dots, and otherwise from piece to piece.
 fn nudge_pen(direction: Vector) {
   framing.fetch_pen()
-  match showing.now {
-    :drawing(_) => pen.nudge(direction)
-    :stages(trial, _) => pen.hop(direction, trial.stages[playback.stage].standing)
-    :worst_loads(_, loads) => pen.hop(direction, loads.keys())
-  }
-
-  if showing.trial is not none or not pen.aims_at_dots { framing.show_picked_piece() }
+  if showing.now is :drawing(_) and pen.aims_at_dots { return pen.nudge(direction) }
+  picking.hop(direction)
+  framing.show_picked_piece()
 }
 
 // The crane is faint here, so that the plan can be read over it.

@@ -7,7 +7,7 @@ import ../rules/vector { Vector }
 import ../rules/worst_loads { WorstLoad }
 import ../state/desk
 import ../state/framing
-import ../state/pen
+import ../state/picking
 import ../state/playback
 import ../state/showing { Phase }
 import ../words/report { reading, worst_reading }
@@ -30,11 +30,8 @@ pub view Works(trial: Trial, phase: Phase) {
   <Rods rods={moment.rods} culprit={playback.culprit}/>
   <Crawler crane={desk.gorge.crane} pose={moment.crane}/>
   if moment.crane.base.y < water_level { <Splash sinking={moment.crane.base}/> }
-  if phase == :still {
-    inspected = pen.pointed_out else pen.piece_under else playback.culprit
-    if moment.rods.first_where(rod => rod.piece == inspected) is some(rod) {
-      <Reading rod={rod} text={reading(trial, playback.stage, rod.piece)}/>
-    }
+  if phase == :still and moment.rods.first_where(rod => rod.piece == picking.labeled) is some(rod) {
+    <Reading rod={rod} text={reading(trial, playback.stage, rod.piece)}/>
   }
 }
 
@@ -43,8 +40,8 @@ pub view WorstLoads(loads: Map<Piece, WorstLoad>) {
   live rods =
     loads.values().map(load => Rod.as_drawn(load.strain.piece, percent: load.strain.percent))
 
-  <Rods rods={@rods} chosen={playback.worst_pointed_at?.strain.piece}/>
-  if playback.worst_pointed_at is some(load) {
+  <Rods rods={@rods} chosen={picking.worst_load?.strain.piece}/>
+  if picking.worst_load is some(load) {
     <Reading rod={Rod.as_drawn(load.strain.piece)} text={worst_reading(desk.plan, load)}/>
   }
 }
@@ -66,7 +63,7 @@ view Rods(rods: [Rod], culprit: Piece? = none, chosen: Piece? = none) {
 // It's left behind with a piece that's out of view, so that it isn't taken for another's.
 view Reading(rod: Rod, text: Str) {
   middle = rod.from.toward(rod.to, 0.5)
-  is_seen = framing.camera.shows(middle) or rod.piece == pen.piece_under
+  is_seen = framing.camera.shows(middle) or rod.piece == picking.under_pen
   at = if is_seen { framing.viewport.callout_position(middle, text) } else { middle }
 
   <text class="callout reading" transform={placed(at)} y="26">{text}</text>

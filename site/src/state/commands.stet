@@ -8,6 +8,7 @@ import ./archive
 import ./desk
 import ./framing { Look }
 import ./pen { Tool }
+import ./picking
 import ./playback
 import ./showing
 
@@ -61,7 +62,7 @@ pub fn perform(chosen: Action) {
     :look(way) => framing.look(way)
     :play(kind) => playback.play_or_pause(kind)
     :toggle_worst_loads => showing.toggle_worst_loads()
-    :go_to(step) if showing.trial is some(trial) => playback.show_step(trial, step)
+    :go_to(step) if showing.trial is some(trial) => picking.choose_row(trial, step)
     :go_to_end if showing.trial is not none => playback.skip_to_result()
     else => perform_at_desk(chosen)
   }

@@ -6,6 +6,7 @@ import ../picture/viewport { Viewport, margin }
 import ../rules/vector { Vector, middle_of }
 import ./desk
 import ./pen
+import ./picking
 import ./playback
 import ./showing
 
@@ -63,7 +64,7 @@ pub fn fetch_pen() {
 
 // Shows as much of it as fits, and always its number, where the pen is.
 pub fn show_picked_piece() {
-  (some(piece), some(at)) = (pen.piece_under, pen.position) else return
+  (some(piece), some(at)) = (picking.under_pen, pen.position) else return
   for point in [Vector.at(piece.from), Vector.at(piece.to), at] { bring_into_view([point]) }
 }
 

@@ -3,11 +3,10 @@ import widgets/toasts
 import ../rules/joint { Attempt, Move, try_moving }
 import ../rules/piece { Piece, Point }
 import ../rules/placement { objection_to, steel_between }
-import ../rules/pointing { nearest_piece, nearest_point, next_point, next_tag, tag_position }
+import ../rules/pointing { nearest_point, next_point }
 import ../rules/vector { Vector }
 import ./desk
-import ./playback
-import ./showing
+import ./picking
 
 pub type Tool = beam | stay | number | erase | move
 
@@ -20,16 +19,12 @@ pub var tool = Tool.beam
 pub var start: Point? = none
 pub var position: Vector? = none
 var press: Press? = none
-var is_on_keys = false
 
-// The piece that a finger was lifted from, during a build or a test.
-var tapped: Piece? = none
+// Whether the keys put the pen where it is.
+pub var is_on_keys = false
 
 // Whether the last press on the page was a finger's.
 pub var is_on_touch = false
-
-// The piece whose row in the list is under the pointer.
-pub var pointed_out: Piece? = none
 
 pub live aims_at_dots = @tool is :beam | :stay | :move
 pub live is_pressed = @press is not none
@@ -42,17 +37,6 @@ pub live steered_to: Vector? = if not @is_on_keys {
   @point.map(Vector.at)
 } else {
   @position
-}
-
-pub live piece_under: Piece? = picked_piece()
-
-// A pointer goes by what's shown. The keys and a tap leave no pointer in the picture, so they keep
-// their piece however it sags at another stage.
-fn picked_piece() -> Piece? {
-  at = try @position
-  if @is_on_keys { return nearest_piece(playback.pickable, at) }
-  if showing.trial is not none and @tapped is some(piece) { return piece }
-  playback.piece_at(at)
 }
 
 // The piece that the stroke would make if it ended now.
@@ -82,33 +66,21 @@ pub fn pick_up(tool: Tool) {
   @tool = tool
 }
 
-pub fn point_out(piece: Piece?) { @pointed_out = piece }
-
-// A row that's taken from under the pointer never hears it leave, so this lets go of that too.
 pub fn aim_at(position: Vector?) {
   @position = position
-  @pointed_out = none
-  @tapped = none
   @is_on_keys = false
+  picking.let_go()
   if @is_pressed and @point != @start and edit @press is some(press) { press.has_left_start = true }
 }
-
-pub fn keep_tapped_piece() { @tapped = @piece_under }
 
 pub fn steer_to(position: Vector?) {
   aim_at(position)
   @is_on_keys = true
 }
 
-// The keys move the pen from dot to dot while drawing or moving, and otherwise from piece to piece.
+// Takes the pen to the next dot.
 pub fn nudge(direction: Vector) {
-  if not @aims_at_dots { return hop(direction, desk.pieces) }
   steer_to(next_point(desk.gorge, @position else Vector {}, direction))
-}
-
-pub fn hop(direction: Vector, among: [Piece]) {
-  tags = among.map(piece => tag_position(piece, playback.pickable))
-  steer_to(next_tag(tags, @position else Vector {}, direction))
 }
 
 pub fn tap() {
@@ -150,8 +122,8 @@ pub fn lift() {
   match @tool {
     :beam | :stay => if @point != @start or not ended.began_stroke { finish_stroke() }
     :move => if ended.has_left_start or not ended.began_stroke { finish_move() }
-    :number => if @piece_under is some(piece) { desk.number(piece) }
-    :erase => if @piece_under is some(piece) { desk.erase(piece) }
+    :number => if picking.under_pen is some(piece) { desk.number(piece) }
+    :erase => if picking.under_pen is some(piece) { desk.erase(piece) }
   }
 }
 

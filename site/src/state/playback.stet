@@ -2,10 +2,7 @@
 // through it.
 import ../motion/snapshot { Snapshot, snapshot_at }
 import ../rules/piece { Piece }
-import ../rules/pointing { nearest_piece, piece_seen_at }
 import ../rules/trial { Trial, TrialKind }
-import ../rules/vector { Vector }
-import ../rules/worst_loads { WorstLoad }
 import ./desk
 import ./fall
 import ./pen
@@ -39,42 +36,6 @@ pub live unbuilt: List<Piece> = match showing.trial {
     .filter(step => step.job == :fit)
     .map(step => step.piece)
   none => []
-}
-
-pub live worst_pointed_at: WorstLoad? = if (pen.pointed_out else pen.piece_under) is some(piece) {
-  showing.worst_load_on(piece)
-} else {
-  none
-}
-
-// What the pen can pick in the plan as it's drawn. Worst loads leaves out a piece that never stood.
-pub live pickable: List<Piece> = if showing.now is :worst_loads(_, loads) {
-  loads.keys()
-} else {
-  desk.pieces
-}
-
-pub fn piece_at(at: Vector) -> Piece? {
-  match @moment {
-    some(moment) => piece_seen_at(moment.rods, @unbuilt, at)
-    none => nearest_piece(@pickable, at)
-  }
-}
-
-// While the switch is on, goes to the stage of a piece's worst load.
-pub fn choose(piece: Piece) {
-  if showing.worst_load_on(piece) is some(load) { stop_at(load.stage) }
-}
-
-// In Worst loads, a step stands for its piece. So it does in a test, which has no stage for it.
-pub fn show_step(trial: Trial, number: Size) {
-  if number == 0 { return stop_at(0) }
-  piece = trial.plan.steps[number - 1].piece
-  if showing.worst_load_on(piece) is some(load) { return stop_at(load.stage) }
-  match trial.kind() {
-    :span_test => pen.point_out(piece)
-    :build => stop_at(trial.stages.find_where(each => each.done == number) else trial.last_stage())
-  }
 }
 
 pub fn toggle_speed() { @is_fast = not @is_fast }
