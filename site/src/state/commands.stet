@@ -56,38 +56,48 @@ pub live with_aliases = @all + [
 ]
 
 pub fn perform(chosen: Action) {
+  // A shortcut does no more than its button, which is disabled then.
   if (chosen == :undo and not desk.can_undo) or (chosen == :redo and not desk.can_redo) { return }
+
+  // A stroke lasts through a look, so that its other end can be out of view.
   if chosen is not :look(_) { pen.cancel() }
+
   match chosen {
     :look(way) => framing.look(way)
     :play(kind) => playback.play_or_pause(kind)
     :toggle_worst_loads => showing.toggle_worst_loads()
+    :edit_plan => showing.return_to_drawing()
     :go_to(step) if showing.trial is some(trial) => picking.choose_row(trial, step)
+    :go_to(step) => at_desk(() => desk.place_gold_line(step))
     :go_to_end if showing.trial is not none => playback.skip_to_result()
-    else => perform_at_desk(chosen)
+    :go_to_end => at_desk(() => desk.release_gold_line())
+    :open(level) => at_desk(() => open_crossing(level))
+    :pick_up(tool) => at_desk(() => pen.pick_up(tool))
+    :reorder(from, to) => at_desk(() => desk.reorder(from, to))
+    :clear => at_desk(() => clear_sheet())
+    :show_answer => at_desk(() => desk.replace_plan(worked_answer(desk.level)))
+    :choose(plan) => at_desk(() => desk.replace_plan(plan))
+    :undo => at_desk(() => desk.undo_change())
+    :redo => at_desk(() => desk.redo_change())
   }
 }
 
 // A trial shows the plan as it was, so it's put away before anything can change that.
-fn perform_at_desk(chosen: Action) {
+fn at_desk(work: fn()) {
   showing.return_to_drawing()
-  match chosen {
-    :open(level) => desk.open(level)
-    :pick_up(tool) => pen.pick_up(tool)
-    :go_to(step) => desk.place_gold_line(step)
-    :go_to_end => desk.release_gold_line()
-    :reorder(from, to) => desk.reorder(from, to)
-    :clear => desk.replace_plan(Plan())
-    :show_answer => desk.replace_plan(worked_answer(desk.level))
-    :choose(plan) => desk.replace_plan(plan)
-    :undo => desk.undo_change()
-    :redo => desk.redo_change()
-    :edit_plan | :play(_) | :toggle_worst_loads | :look(_) => {}
-  }
+  work()
+}
 
-  // A fresh sheet has nothing to number or erase.
-  if chosen is :open(_) | :clear { pen.pick_up(:beam) }
-  if chosen is :open(_) { framing.look(:whole) }
+fn open_crossing(level: Level) {
+  desk.open(level)
+  pen.pick_up(:beam)
+  framing.look(:whole)
+}
+
+// A blank sheet has nothing to number, erase or move.
+fn clear_sheet() {
+  desk.replace_plan(Plan())
+  pen.pick_up(:beam)
 }
 
 // Takes up a change that another tab has made to this crossing's plan or its shelf.
