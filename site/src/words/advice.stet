@@ -8,19 +8,19 @@ import ../rules/snag { Snag }
 import ../rules/span_test { Finding, Obstacle }
 import ./names { capitalized, piece_name }
 
-pub fn introduction(level: Level, plan: Plan) -> Text {
-  if level == :otter_gap and plan.steps.is_empty() { return "A blank sheet. {brief(level)}" }
-  if level != :mill_race or plan != starting_plan(level) { return brief(level) }
-  "The last engineer left a sound bridge, numbered in an unsound order. Every stage has to hold up the crane that's building it. Press Build, and see what happens."
-}
+pub fn introduction(level: Level, plan: Plan) -> Text { brief(level, plan == starting_plan(level)) }
 
-table brief(level: Level) -> Str {
-  :mill_race   => "Every stage has to hold up the crane, so close each triangle before the crane rolls onto it. Once the bridge opens, see how much steel it can do without."
-  :otter_gap   => "Draw triangles outward from the green anchors, with a deck along the road. Pieces are fitted in the order that you draw them."
-  :the_stack   => "A heavier crane, and a rock halfway. The longer an arm grows, the harder it works its root, so get a foot down on the stack as soon as you can."
-  :ferry_cut   => "One pin can't hold an arm out, and nothing may hang below the deck. Hold the truss up with stays from the mast's ring until it lands on the far side."
-  :ravens_leap => "There's no mast here, only a ring in the ground. A stay needs height to pull from, so you'll have to raise that yourself."
-  :long_water  => "The long one. Move your stays outward as the deck grows, and mind the order that they come down in: the bridge has to stand without them."
+const how_to_draw = "Draw triangles outward from the green anchors, with a deck along the road. Pieces are fitted in the order that you draw them."
+
+table brief(level: Level, has_starting_plan: Bool) -> Text {
+  :mill_race   | true  => "The last engineer left a sound bridge, numbered in an unsound order. Every stage has to hold up the crane that's building it. Press Build, and see what happens."
+  :mill_race   | false => "Every stage has to hold up the crane, so close each triangle before the crane rolls onto it. Once the bridge opens, see how much steel it can do without."
+  :otter_gap   | true  => "A blank sheet. {how_to_draw}"
+  :otter_gap   | false => how_to_draw
+  :the_stack   | _     => "A heavier crane, and a rock halfway. The longer an arm grows, the harder it works its root, so get a foot down on the stack as soon as you can."
+  :ferry_cut   | _     => "One pin can't hold an arm out, and nothing may hang below the deck. Hold the truss up with stays from the mast's ring until it lands on the far side."
+  :ravens_leap | _     => "There's no mast here, only a ring in the ground. A stay needs height to pull from, so you'll have to raise that yourself."
+  :long_water  | _     => "The long one. Move your stays outward as the deck grows, and mind the order that they come down in: the bridge has to stand without them."
 }
 
 pub fn snag_headline(plan: Plan, snag: Snag) -> Text {
