@@ -29,7 +29,6 @@ view Page() {
   <div
     class="game dark"
     on.pointerdown={pen.hear_of(event.id, event.touch)}
-    on.pointerup={shield.hear_of(event)}
     on.keydown={
       if @listener.press(event, commands.with_aliases) is some(chosen) { commands.perform(chosen) }
     }

@@ -3,6 +3,7 @@ import icons { Icon }
 import widgets/dialog
 import widgets/shortcuts
 import ../state/commands
+import ./shield
 
 pub view Help() {
   var is_open = false
@@ -16,7 +17,12 @@ pub view Help() {
     <Icon name={icons.circle_help}/>
   </button>
   if @is_open {
-    <dialog.Dialog class="help" aria-label="Instructions" on.close={@is_open = false}>
+    <dialog.Dialog
+      class="help"
+      aria-label="Instructions"
+      on.click={shield.raise(event)}
+      on.close={@is_open = false}
+    >
       <header>
         <h2>"The building is the test"</h2>
         <button class="ghost icon" aria-label="Close" on.click={@is_open = false}>

@@ -8,6 +8,7 @@ import ../state/archive
 import ../state/commands { perform }
 import ../state/desk
 import ../words/names { dollars }
+import ./shield
 
 pub view KeptPlans() {
   var is_open = false
@@ -19,7 +20,12 @@ pub view KeptPlans() {
 
   <button class="small" on.click={@is_open = true}><Icon name={icons.library}/>"Kept plans"</button>
   if @is_open {
-    <dialog.Dialog class="kept" aria-labelledby="kept-title" on.close={@is_open = false}>
+    <dialog.Dialog
+      class="kept"
+      aria-labelledby="kept-title"
+      on.click={shield.raise(event)}
+      on.close={@is_open = false}
+    >
       <header>
         <h2 id="kept-title">"Kept plans for {desk.level.title}"</h2>
         <button class="ghost icon" aria-label="Close" on.click={@is_open = false}>

@@ -1,6 +1,9 @@
 // A click may take away what was clicked, as when it closes a dialog, and the rest of a double
 // click would then land on what's behind. So for a moment, an unseen shield covers that spot.
-import browser
+//
+// Stet's pages drop the rest of a double click only if the first half put another control in its
+// place. What a dialog or Edit uncovers is the picture, which isn't one, and a press there draws or
+// erases.
 
 const double_click_time = 500ms
 
@@ -12,11 +15,7 @@ data Spot { x: F64, y: F64, slop: F64 }
 
 var covered: Spot? = none
 
-// This has to hear every pointer that's lifted on the page.
-pub fn hear_of(event: PointerEvent) {
-  if browser.event_of(event.handle)?.target_element?.closest("dialog") is not none { raise(event) }
-}
-
+// Whatever may vanish from over the picture calls this when it's clicked.
 pub fn raise(event: PointerEvent) {
   slop = if event.touch or event.pen { finger_slop } else { mouse_slop }
   cover(Spot { x: event.client_x, y: event.client_y, slop })
