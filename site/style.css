@@ -112,7 +112,9 @@ aside h2 {
 }
 
 /* A swipe on the picture draws, so on a phone that's held sideways it must never fill the screen.
-   The tools stand beside it, and the list, which takes swipes too, leaves a band at each side. */
+   The tools stand beside it, and the list, which takes swipes too, leaves a band at each side.
+   This only places the panels. Those that also change shape repeat the query in their own sheets:
+   toolbar.css, trial_bar.css and view_controls.css. */
 @media (orientation: landscape) and (max-height: 37.5rem) and (pointer: coarse),
   (orientation: landscape) and (max-height: 30rem) and (max-width: 60rem) {
   .workspace { grid-template-columns: minmax(0, 1fr) }
@@ -120,13 +122,8 @@ aside h2 {
 
   .site { display: grid; grid-template-columns: 8.5rem minmax(0, 1fr) }
   #scene { grid-area: 1 / 2; justify-self: center; max-width: calc((100svh - 1.5rem) * 16 / 9) }
-  main .site > .view-controls { grid-area: 2 / 2; border: 0 }
-  main .site > .trial-bar { grid-area: 3 / 2; align-items: center; height: auto; translate: none }
-  main .site > :is(.caption, .strip) { grid-column: 1 / -1 }
-
-  main .site > .toolbar { grid-area: 1 / 1 / 4; display: grid; grid-template-columns: 1fr 1fr; align-content: start }
-  main .site > .toolbar > :is(.tools, .play) { grid-column: 1 / -1; display: grid; grid-template-columns: subgrid; margin: 0 }
-  main .site > .toolbar button { width: 100% }
-  main .site > .toolbar .tools button { flex-direction: column; gap: 0; height: 2.75rem; padding: 0; line-height: 1.2 }
-  main .site > .toolbar .play button { grid-column: 1 / -1 }
+  .toolbar { grid-area: 1 / 1 / 4 }
+  .view-controls { grid-area: 2 / 2 }
+  .trial-bar { grid-area: 3 / 2 }
+  .caption, .strip { grid-column: 1 / -1 }
 }

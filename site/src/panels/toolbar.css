@@ -15,3 +15,13 @@
   .tools { width: 100%; margin: 0 }
   .tools button { flex: 1; flex-direction: column; gap: 0; height: auto; padding: 0.2rem 0; line-height: 1.2 }
 }
+
+/* On a sideways phone (see style.css), the tools stand beside the picture, in two columns. */
+@media (orientation: landscape) and (max-height: 37.5rem) and (pointer: coarse),
+  (orientation: landscape) and (max-height: 30rem) and (max-width: 60rem) {
+  .toolbar { display: grid; grid-template-columns: 1fr 1fr; align-content: start }
+  .tools, .play { grid-column: 1 / -1; display: grid; grid-template-columns: subgrid; margin: 0 }
+  .toolbar button { width: 100% }
+  .tools button { flex-direction: column; gap: 0; height: 2.75rem; padding: 0; line-height: 1.2 }
+  .play button { grid-column: 1 / -1 }
+}

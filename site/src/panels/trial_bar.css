@@ -7,3 +7,9 @@
 @media (min-width: 60.01rem) {
   .trial-bar { position: relative; align-items: start; height: 0; padding-bottom: 0; translate: 0 0.5rem }
 }
+
+/* On a sideways phone (see style.css), it has a row of its own, however wide the screen is. */
+@media (orientation: landscape) and (max-height: 37.5rem) and (pointer: coarse),
+  (orientation: landscape) and (max-height: 30rem) and (max-width: 60rem) {
+  .trial-bar { align-items: center; height: auto; translate: none }
+}

@@ -16,3 +16,9 @@
   .view-controls :global(button) { width: 2.5rem; min-width: 0; height: 2.5rem; min-height: 0; padding: 0 }
   .arrows { margin-right: auto }
 }
+
+/* On a sideways phone (see style.css), its row stops at the tools, so it has no line under it. */
+@media (orientation: landscape) and (max-height: 37.5rem) and (pointer: coarse),
+  (orientation: landscape) and (max-height: 30rem) and (max-width: 60rem) {
+  .view-controls { border: 0 }
+}
