@@ -8,15 +8,17 @@ import ./rules/samples { frail_span }
 
 with test_tabs
 
+// This is the example in README.md.
 test "the first bridge falls, and opens once one beam is renumbered" {
   tab = open_tab("/")
   build(tab)
   expect headline(tab) == "Deck 13 swung loose while the crane was crawling to step 14"
   expect tab.count(css(".member")) == 13 and tab.count(css(".unbuilt")) == 5
-  expect tab.count(css(".firework")) == 0
+  expect tab.count(css(".firework")) == 0 and shown(tab, "#stage") == "Stage 20 of 42"
 
   tab.click("Renumber from here")
   expect headline(tab) == "Which piece is step 14?"
+  expect shown(tab, "[transform^='translate(220 -40)'] > .tag") == "18"
   click_at(tab, 5.5, 1.0)
   build(tab)
   expect headline(tab) == "The bridge is open ★★☆" and tab.count(css(".firework")) == 5
